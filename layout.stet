@@ -1,0 +1,153 @@
+// Layouts, which say where each byte of a type is and what it may hold. The constructors refuse
+// anything without a valid value, so every Layout has at least one.
+import ./integer { Integer, Interval, merged }
+
+const max_size = 1 << 56  // This is the most that a Size holds.
+
+pub type Layout {
+  pub readonly size: Size,
+  pub readonly alignment: Alignment,
+  internal readonly shape: Shape,
+}
+
+pub type Alignment = Size where it.is_power_of_two()
+
+// Any byte of a layout that no part of its shape covers is padding. Intervals are always merged.
+internal type Shape =
+  | integer(Integer, List<Interval>)
+  | array(Layout, Size)
+  | record(List<Member>)
+  | union(Union)
+
+internal data Member { name: Text, offset: Size, layout: Layout }
+
+// `tags` has the tags of all the cases.
+internal data Union { tag: Integer, tags: List<Interval>, payload_offset: Size, cases: List<Case> }
+
+// One case of a tagged union, which applies when the tag has any of these values.
+pub data Case { name: Text, tags: List<Interval>, payload: Layout = Layout.padding(0) }
+
+// :natural pads each part to its alignment, as C does. :packed adds no padding, and has an
+// alignment of 1.
+pub type Packing = natural | packed
+
+pub type LayoutError =
+  | no_values
+  | backward_interval(Interval)
+  | interval_does_not_fit(Interval)
+  | repeated_tag(i128)
+  | bad_alignment(Int)
+  | too_large
+
+LayoutError is Shown {
+  fn text(self) -> Text {
+    match self {
+      :no_values => "an integer or a case needs at least one value, and a union at least one case"
+      :backward_interval(interval) => "the interval {interval} ends before it starts"
+      :interval_does_not_fit(interval) => "the integer can't hold {interval}"
+      :repeated_tag(tag) => "two cases have the tag {tag}"
+      :bad_alignment(n) => "the alignment {n} isn't a power of two up to 2^56"
+      :too_large => "the layout is larger than 2^56 bytes"
+    }
+  }
+}
+
+// An integer that may have any value.
+pub fn Layout.integer(integer: Integer) -> Layout { integer_layout(integer, [integer.range()]) }
+
+// An integer that's only valid in the given intervals, which may overlap and be in any order.
+pub fn Layout.ranged(integer: Integer, allowed: [Interval]) -> Layout fails LayoutError {
+  integer_layout(integer, checked_values(integer, allowed))
+}
+
+// Bytes that may hold anything, or may never have been written.
+pub fn Layout.padding(size: Size) -> Layout { Layout { size, alignment: 1, shape: :record([]) } }
+
+pub fn Layout.array(take element: Layout, count: Size) -> Layout fails LayoutError {
+  size = checked_size(i128(element.size) * count)
+  Layout { size, alignment: element.alignment, shape: :array(element, count) }
+}
+
+// Named fields, one after another. The names are only used to say where something is.
+pub fn Layout.record(take fields: List<(Text, Layout)>, packing: Packing = :natural) -> Layout
+    fails LayoutError {
+  var members = List<Member>(), end: Size = 0, alignment: Alignment = 1
+  for (name, layout) in take fields {
+    needed = packing.alignment_of(layout.alignment)
+    offset = round_up(end, needed)
+    end = checked_size(offset + layout.size)
+    if needed > alignment { alignment = needed }
+    members.push(Member { name, offset, layout })
+  }
+
+  Layout { size: round_up(end, alignment), alignment, shape: :record(members) }
+}
+
+// A tag and then the payload of the case that it selects, like a C struct that holds a tag and a
+// union. All payloads start at the same offset, and a short one is followed by padding.
+pub fn Layout.union(tag: Integer, take cases: List<Case>, packing: Packing = :natural) -> Layout
+    fails LayoutError {
+  var payload_size: Size = 0, payload_alignment: Alignment = 1
+  for edit case in cases {
+    case.tags = checked_values(tag, case.tags)
+    payload_size = max(payload_size, case.payload.size)
+    payload_alignment = max(payload_alignment, packing.alignment_of(case.payload.alignment))
+  }
+
+  tags = distinct_tags(cases)
+  payload_offset = round_up(tag.size, payload_alignment)
+  alignment = max(payload_alignment, packing.alignment_of(tag.alignment()))
+  size = round_up(checked_size(payload_offset + payload_size), alignment)
+  Layout { size, alignment, shape: :union(Union { tag, tags, payload_offset, cases }) }
+}
+
+// The same bytes with a higher or lower alignment. As in C, padding is added at the end until the
+// size is a multiple of it.
+pub fn Layout.aligned_to(take self, bytes: Int) -> Layout fails LayoutError {
+  alignment = Alignment.of(bytes) else fail :bad_alignment(bytes)
+  size = round_up(@size, alignment)
+  Layout { size, alignment, shape: :record([Member { name: "", offset: 0, layout: self }]) }
+}
+
+fn Packing.alignment_of(self, natural: Alignment) -> Alignment {
+  match self {
+    :natural => natural
+    :packed => 1
+  }
+}
+
+fn integer_layout(integer: Integer, take allowed: List<Interval>) -> Layout {
+  Layout { size: integer.size, alignment: integer.alignment(), shape: :integer(integer, allowed) }
+}
+
+fn checked_values(integer: Integer, intervals: [Interval]) -> List<Interval> fails LayoutError {
+  if intervals.is_empty() { fail :no_values }
+  range = integer.range()
+  for interval in intervals {
+    if interval.low > interval.high { fail :backward_interval(interval) }
+    if interval.low < range.low or interval.high > range.high {
+      fail :interval_does_not_fit(interval)
+    }
+  }
+
+  merged(intervals)
+}
+
+fn distinct_tags(cases: [Case]) -> List<Interval> fails LayoutError {
+  if cases.is_empty() { fail :no_values }
+  var tags = cases.flat_map(case => case.tags)
+  tags.sort_by(interval => interval.low)
+  for i in 1..tags.size {
+    if tags[i].low <= tags[i - 1].high { fail :repeated_tag(tags[i].low) }
+  }
+
+  merged(tags)
+}
+
+fn checked_size(size: i128) -> Size fails LayoutError {
+  if size > max_size { fail :too_large }
+  Int(size)
+}
+
+// The result fits, since the largest size is a multiple of every alignment.
+fn round_up(size: Size, alignment: Alignment) -> Size { size.round_up(alignment) }

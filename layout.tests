@@ -1,0 +1,87 @@
+import ./reinterpret { between, exactly, int8, uint16, uint32, uint64, uint8 }
+
+fn offsets(layout: Layout) -> List<Size> {
+  :record(members) = layout.shape else panic("it's a record")
+  members.map(member => member.offset)
+}
+
+fn mixed_fields() -> List<(Text, Layout)> {
+  [("a", Layout.integer(uint8)), ("b", Layout.integer(uint32)), ("c", Layout.integer(uint16))]
+}
+
+test "a record is laid out as in C" {
+  record = Layout.record(mixed_fields())
+  expect offsets(record) == [0, 4, 8] and record.size == 12 and record.alignment == 4
+}
+
+test "a packed record has no padding" {
+  record = Layout.record(mixed_fields(), :packed)
+  expect offsets(record) == [0, 1, 5] and record.size == 7 and record.alignment == 1
+}
+
+test "a union's payloads share the strictest alignment" {
+  cases: List<Case> = [
+    Case { name: "none", tags: [exactly(0)] },
+    Case { name: "text", tags: [exactly(1)], payload: Layout.array(Layout.integer(uint8), 5) },
+    Case { name: "number", tags: [exactly(2)], payload: Layout.integer(uint32) },
+  ]
+
+  natural = Layout.union(uint8, cases)
+  expect natural.size == 12 and natural.alignment == 4
+  expect natural.shape is :union(union) and union.payload_offset == 4
+  wide_tag = Layout.union(uint64, cases)
+  expect wide_tag.size == 16 and wide_tag.alignment == 8
+  packed = Layout.union(uint16, cases, :packed)
+  expect packed.size == 7 and packed.alignment == 1
+}
+
+test "a new alignment pads the size to a multiple of it" {
+  raised = Layout.integer(uint16).aligned_to(16)
+  expect raised.size == 16 and raised.alignment == 16
+  lowered = Layout.integer(uint64).aligned_to(2)
+  expect lowered.size == 8 and lowered.alignment == 2
+  bad = each(0, -4, 12, 1 << 57)
+  expect Layout.padding(1).aligned_to(bad) fails :bad_alignment(_)
+}
+
+test "an empty array keeps its element's alignment" {
+  empty = Layout.array(Layout.integer(uint32), 0)
+  expect empty.size == 0 and empty.alignment == 4
+}
+
+test "intervals are sorted and merged" {
+  layout = Layout.ranged(int8, [between(5, 9), exactly(-128), between(0, 4), between(6, 7)])
+  expect layout.shape == :integer(int8, [exactly(-128), between(0, 9)])
+}
+
+test "values that an integer can't have are refused" {
+  expect Layout.ranged(uint8, []) fails :no_values
+  expect Layout.ranged(uint8, [between(2, 1)]) fails :backward_interval(_)
+  expect Layout.ranged(uint8, [between(0, 256)]) fails :interval_does_not_fit(_)
+  expect Layout.ranged(uint8, [exactly(-1)]) fails :interval_does_not_fit(_)
+  expect Layout.ranged(int8, [exactly(128)]) fails :interval_does_not_fit(_)
+  expect Layout.ranged(int8, [exactly(-129)]) fails :interval_does_not_fit(_)
+  expect Layout.ranged(uint64, [exactly(i128.max_value())]) fails :interval_does_not_fit(_)
+  expect Layout.ranged(uint64, [exactly(0xffff_ffff_ffff_ffff)]).size == 8
+}
+
+test "a union needs cases whose tags are distinct" {
+  expect Layout.union(uint8, []) fails :no_values
+  expect Layout.union(uint8, [Case { name: "a", tags: [] }]) fails :no_values
+  overlapping: List<Case> = [
+    Case { name: "a", tags: [exactly(9)] },
+    Case { name: "b", tags: [between(0, 9)] },
+  ]
+
+  expect Layout.union(uint8, overlapping) fails :repeated_tag(9)
+}
+
+test "a layout can be as large as a Size, and no larger" {
+  largest = Layout.array(Layout.integer(uint64), 1 << 53)
+  expect largest.size == max_size
+  expect Layout.array(largest, max_size) fails :too_large
+  expect Layout.record([("a", largest), ("b", Layout.padding(1))]) fails :too_large
+  expect Layout.union(uint8, [
+    Case { name: "a", tags: [exactly(0)], payload: largest },
+  ]) fails :too_large
+}

@@ -1,0 +1,274 @@
+// A layout as a graph of the byte sequences that it permits.
+//
+// Each node reads one byte, and each byte leads to just one node, so a value is one path. An array
+// is a loop around one copy of its element. Loops need no counters, because every size is fixed,
+// and so the offset alone says whether an array is over.
+import ./integer { Integer, Interval }
+import ./layout { Layout, Member, Union }
+
+internal type NodeId = u32
+internal type LoopId = u32
+
+// Every graph starts with the same nodes. A path that has gone wrong ends in one of the first two,
+// which absorb the remaining bytes.
+internal const read_padding: NodeId = 0
+internal const rejected: NodeId = 1
+
+// Node `rejected + n` reads n more bytes and then rejects. Real code loads a whole integer, so the
+// rest of one is still read as data after its first byte has ruled it out.
+const last_failing: NodeId = rejected + 7
+internal const accepted: NodeId = last_failing + 1
+
+// An edge takes the bytes that are above the previous edge's `last`, up to its own.
+internal data Edge { last: u8, target: NodeId }
+
+internal type Step =
+  | data(first_edge: u32, end_edge: u32)  // These edges cover 0 to 255, and no undefined byte.
+  | padding(next: NodeId)
+  | end_of_element(LoopId)  // This reads nothing, and `settle` passes over it.
+  | end
+
+// `inside` is the innermost loop around the node.
+internal data Node { step: Step, inside: LoopId? }
+
+// Where something starts, counted from the start of the enclosing loop's element, or of the value.
+data Place { inside: LoopId?, offset: Size }
+
+type Loop { place: Place, size: Size, stride: Size, body: NodeId, exit: NodeId }
+
+// The offsets that one run of a loop covers.
+internal data Span { id: LoopId, start: Size, end: Size, stride: Size }
+
+internal type Graph {
+  internal readonly start: NodeId,
+  internal readonly nodes: List<Node>,
+  internal readonly edges: List<Edge>,
+  loops: List<Loop>,
+}
+
+internal fn has_failed(node: NodeId) -> Bool { node <= last_failing }
+
+internal fn Graph.new(layout: Layout) -> Graph {
+  var graph = Graph { start: accepted, nodes: [], edges: [], loops: [] }
+  whole = Place { inside: none, offset: 0 }
+  graph.loops.push(Loop { place: whole, size: layout.size, stride: 1, body: 0, exit: 0 })
+  for sink in [read_padding, rejected] { _ = graph.add_node(:padding(sink), 0) }
+  for next in rejected..last_failing {
+    _ = graph.add_data([Edge { last: 255, target: next }], none)
+  }
+
+  _ = graph.add_node(:end, none)
+  graph.start = graph.add_layout(layout, whole, accepted)
+  graph
+}
+
+// Given the target of an edge, returns the node that reads the byte at this offset.
+internal fn Graph.settle(self, target: NodeId, offset: Size) -> NodeId {
+  var node = target
+  while @nodes[node].step is :end_of_element(id) {
+    if @span(id, offset - 1).end != offset { return @loops[id].body }
+    node = @loops[id].exit
+  }
+
+  node
+}
+
+// Returns the run of a loop that holds the byte at this offset.
+fn Graph.span(self, id: LoopId, offset: Size) -> Span {
+  Loop { place, size, stride, .. } = @loops[id]
+  var start = place.offset
+  if place.inside is some(parent) {
+    outer = @span(parent, offset)
+    start += offset - (offset - outer.start) % outer.stride
+  }
+
+  Span { id, start, end: start + size, stride }
+}
+
+// The graph is built from the end. Each of these adds the nodes for one part, leads them to `next`,
+// and returns the first of them.
+
+fn Graph.add_layout(edit self, layout: Layout, place: Place, next: NodeId) -> NodeId {
+  if layout.size == 0 { return next }
+  match layout.shape {
+    :integer(integer, allowed) => @add_integer(integer, allowed.map(each => (each, next)), place)
+    :array(element, _) => @add_array(element, layout.size, place, next)
+    :record(members) => @add_record(members, layout.size, place, next)
+    :union(union) => @add_union(union, layout.size, place, next)
+  }
+}
+
+fn Graph.add_array(edit self, element: Layout, size: Size, place: Place, next: NodeId) -> NodeId {
+  if element.size == size { return @add_layout(element, place, next) }
+
+  // An array of arrays is one loop, whose stride is as short as it can be.
+  if element.shape is :array(inner, _) { return @add_array(inner, size, place, next) }
+  if element.shape is :record([only]) and only.layout.size == element.size {
+    return @add_array(only.layout, size, place, next)
+  }
+
+  id = u32(@loops.size)
+  @loops.push(Loop { place, size, stride: element.size, body: next, exit: next })
+  again = @add_node(:end_of_element(id), id)
+  body = @add_layout(element, Place { inside: id, offset: 0 }, again)
+  @loops[id].body = body
+  body
+}
+
+fn Graph.add_record(
+  edit self,
+  members: [Member],
+  size: Size,
+  place: Place,
+  next: NodeId,
+) -> NodeId {
+  var node = next, end = size
+  for member in reverse members {
+    node = @add_padding(member.offset + member.layout.size, end, place, node)
+    node = @add_layout(member.layout, place.plus(member.offset), node)
+    end = member.offset
+  }
+
+  @add_padding(0, end, place, node)
+}
+
+fn Graph.add_union(edit self, union: Union, size: Size, place: Place, next: NodeId) -> NodeId {
+  // The cases share their trailing padding, which each joins at its own offset.
+  tail = @add_padding(union.payload_offset, size, place, next)
+  var routes = List<(Interval, NodeId)>()
+  for case in union.cases {
+    after = if union.payload_offset + case.payload.size < size { tail } else { next }
+    payload = @add_layout(case.payload, place.plus(union.payload_offset), after)
+    gap = @add_padding(union.tag.size, union.payload_offset, place, payload)
+    for tags in case.tags { routes.push((tags, gap)) }
+  }
+
+  @add_integer(union.tag, routes, place)
+}
+
+fn Graph.add_padding(edit self, from: Size, to: Size, place: Place, next: NodeId) -> NodeId {
+  if to - from > 1 {
+    return @add_array(Layout.padding(1), to - from, place.plus(from), next)
+  }
+
+  if to == from { next } else { @add_node(:padding(next), place.inside) }
+}
+
+fn Place.plus(self, bytes: Size) -> Place { Place { ..self, offset: @offset + bytes } }
+
+fn Graph.add_node(edit self, step: Step, inside: LoopId?) -> NodeId {
+  @nodes.push(Node { step, inside })
+  u32(@nodes.size - 1)
+}
+
+fn Graph.add_data(edit self, edges: [Edge], inside: LoopId?) -> NodeId {
+  first = u32(@edges.size)
+  @edges.extend(edges)
+  @add_node(:data(first, u32(@edges.size)), inside)
+}
+
+// A list of bands says where each bit pattern of an integer leads. A band lasts until the next one
+// starts, the first starts at 0, and neighbors have different targets.
+data Band { start: u64, target: NodeId }
+
+// What the nodes of one integer share. `known` finds a node by its size and bands, so that no two
+// do the same job.
+type IntegerNodes {
+  integer: Integer,
+  inside: LoopId?,
+  known: Map<(Int, List<Band>), NodeId> = Map(),
+}
+
+// Each interval leads to its own node, and any other value is rejected.
+fn Graph.add_integer(
+  edit self,
+  integer: Integer,
+  routes: [(Interval, NodeId)],
+  place: Place,
+) -> NodeId {
+  var shared = IntegerNodes { integer, inside: place.inside }
+  @add_bytes(integer.size, bands_of(integer, routes), edit shared)
+}
+
+// Adds the nodes for the last `size` bytes of an integer.
+fn Graph.add_bytes(
+  edit self,
+  size: Int,
+  take bands: List<Band>,
+  edit shared: IntegerNodes,
+) -> NodeId {
+  if bands is [only] {
+    if only.target == rejected { return rejected + u32(size) }
+    if size == 0 { return only.target }
+  }
+
+  key = (size, bands)
+  if shared.known.get(key) is some(node) { return node }
+
+  var edges = List<Edge>()
+  for last in last_bytes_of_groups(key.1, size, shared.integer) {
+    target = @add_bytes(size - 1, bands_after(key.1, last, size, shared.integer), edit shared)
+    if edges.last()?.target == target { _ = edges.pop() }
+    edges.push(Edge { last, target })
+  }
+
+  node = @add_data(edges, shared.inside)
+  shared.known[key] = node
+  node
+}
+
+fn bands_of(integer: Integer, routes: [(Interval, NodeId)]) -> List<Band> {
+  // A negative value's bits are those of a large positive one.
+  count = integer.value_count()
+  var patterns = List<(i128, i128, NodeId)>()
+  for (Interval { low, high }, target) in routes {
+    if low < 0 { patterns.push((low + count, min(high, -1) + count, target)) }
+    if high >= 0 { patterns.push((max(low, 0), high, target)) }
+  }
+
+  patterns.sort()
+  var bands: List<Band> = [Band { start: 0, target: rejected }]
+  for (low, high, target) in patterns {
+    push_band(edit bands, u64(low), target)
+    if high + 1 < count { push_band(edit bands, u64(high + 1), rejected) }
+  }
+
+  bands
+}
+
+// Splits the values of the next byte into groups that leave the same bands for the later bytes.
+fn last_bytes_of_groups(bands: [Band], size: Int, integer: Integer) -> List<u8> {
+  var lasts: List<u8> = [255]
+  for band in bands[1..] {
+    byte = u8.wrap(if integer.order == :big { band.start >> (8 * size - 8) } else { band.start })
+    if byte > 0 { lasts.push(byte - 1) }
+    if integer.order == :big { lasts.push(byte) }
+  }
+
+  lasts.sort()
+  lasts.dedup()
+  lasts
+}
+
+// Returns the bands for the later bytes of an integer, once the next byte is known.
+fn bands_after(bands: [Band], byte: u8, size: Int, integer: Integer) -> List<Band> {
+  count = i128(1) << (8 * size - 8)
+  var rest = List<Band>()
+  for band in bands {
+    // This is the least value of the later bytes that brings the whole integer up to the band.
+    start: i128 = match integer.order {
+      :big => max(i128(band.start) - count * byte, 0)
+      :little => (i128(band.start) - byte + 255) >> 8
+    }
+
+    if start >= count { break }
+    push_band(edit rest, u64(start), band.target)
+  }
+
+  rest
+}
+
+fn push_band(edit bands: List<Band>, start: u64, target: NodeId) {
+  if bands.last()?.start == start { _ = bands.pop() }
+  if bands.last()?.target != target { bands.push(Band { start, target }) }
+}

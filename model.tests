@@ -1,0 +1,142 @@
+// The plain version that the tests compare the graphs with. It reads one whole value at a time,
+// and lists every value of a small layout. A byte is none if it was never written.
+import random { Rng }
+import ./integer { Integer, Interval }
+import ./layout { Case, Layout, Packing }
+
+// A fault has the offset of the first integer that's wrong.
+pub type Reading = valid | invalid(Int) | undefined(Int)
+
+pub fn number_at(integer: Integer, bytes: [u8?], at: Int) -> i128? {
+  var value: i128 = 0, limit: i128 = 1
+  for i in 0..integer.size {
+    byte = try bytes[if integer.order == :big { at + i } else { at + integer.size - 1 - i }]
+    value = value * 256 + byte
+    limit *= 256
+  }
+
+  if integer.is_signed and value >= limit / 2 { value - limit } else { value }
+}
+
+pub fn is_among(value: i128, intervals: [Interval]) -> Bool {
+  intervals.any(interval => interval.low <= value <= interval.high)
+}
+
+pub fn read_as(layout: Layout, bytes: [u8?], at: Int = 0) -> Reading {
+  match layout.shape {
+    :integer(integer, allowed) => {
+      value = number_at(integer, bytes, at) else return :undefined(at)
+      if not is_among(value, allowed) { return :invalid(at) }
+    }
+    :array(element, count) => for i in 0..count {
+      reading = read_as(element, bytes, at + i * element.size)
+      if reading != :valid { return reading }
+    }
+    :record(members) => for member in members {
+      reading = read_as(member.layout, bytes, at + member.offset)
+      if reading != :valid { return reading }
+    }
+    :union(union) => {
+      tag = number_at(union.tag, bytes, at) else return :undefined(at)
+      case = union.cases.first_where(each => is_among(tag, each.tags)) else return :invalid(at)
+      return read_as(case.payload, bytes, at + union.payload_offset)
+    }
+  }
+
+  :valid
+}
+
+// The bounds in a random layout are made of these bytes alone. So every other byte acts like 64 or
+// like 192, and the alphabet stands for all 257 things that a byte can be.
+const bound_bytes: [u8; 4] = [0, 1, 128, 255]
+const alphabet: [u8?; 7] = [0, 1, 64, 128, 192, 255, none]
+
+pub fn all_byte_strings(size: Size) -> List<List<u8?>> {
+  var strings: List<List<u8?>> = [[]]
+  for _ in 0..size {
+    strings = strings.flat_map(start => alphabet.map(byte => start + [byte]))
+  }
+
+  strings
+}
+
+// How often a random layout has padding where it could have data, and a range where it could have
+// any value.
+pub data Style { padding: F64, ranges: F64 }
+
+pub fn random_style(edit rng: Rng) -> Style {
+  Style { padding: [0.0, 0.0, 0.1, 0.4][rng.below(4)], ranges: [0.1, 0.5, 0.9][rng.below(3)] }
+}
+
+// Returns a layout of exactly this size.
+pub fn random_layout(edit rng: Rng, size: Size, style: Style) -> Layout {
+  if size == 0 or (size <= 4 and rng.chance(style.padding)) { return Layout.padding(size) }
+  if size == 1 or (size <= 8 and rng.chance(0.25)) {
+    integer = random_integer(edit rng, size)
+    if not rng.chance(style.ranges) { return Layout.integer(integer) }
+    return Layout.ranged(integer, random_intervals(edit rng, integer))
+  }
+
+  part = random_compound(edit rng, size, style)
+  if part.size > size { return random_layout(edit rng, size, style) }
+  if part.size == size { return part }
+  var fields: List<(Text, Layout)> = [
+    ("part", part),
+    ("rest", random_layout(edit rng, size - part.size, style)),
+  ]
+
+  rng.shuffle(edit fields)
+  Layout.record(fields, :packed)
+}
+
+// Returns a layout of roughly this size.
+fn random_compound(edit rng: Rng, size: Size, style: Style) -> Layout {
+  packing: Packing = if rng.chance(style.padding) { :natural } else { :packed }
+  match rng.below(4) {
+    0 | 1 => {
+      stride = rng.between(1, if rng.chance(0.7) { min(size / 2, 5) } else { size - 1 })
+      Layout.array(random_layout(edit rng, stride, style), size / stride)
+    }
+    2 => {
+      first = random_layout(edit rng, rng.below(size), style)
+      second = random_layout(edit rng, rng.between(1, size - max(first.size, 1)), style)
+      Layout.record([("first", first), ("second", second)], packing)
+    }
+    else => {
+      tag = random_integer(edit rng, rng.between(1, 2))
+      var cases = List<Case>()
+      for i, tags in random_intervals(edit rng, tag) {
+        room = size - tag.size
+        used = if rng.chance(style.padding) { rng.below(room + 1) } else { room }
+        payload = random_layout(edit rng, used, style)
+        cases.push(Case { name: "case{i}", tags: [tags], payload })
+      }
+
+      Layout.union(tag, cases, packing)
+    }
+  }
+}
+
+pub fn random_integer(edit rng: Rng, size: Int) -> Integer {
+  Integer { size, is_signed: rng.chance(0.3), order: if rng.chance(0.5) { :big } else { :little } }
+}
+
+// Returns intervals that don't overlap.
+fn random_intervals(edit rng: Rng, integer: Integer) -> List<Interval> {
+  var bounds = List<i128>()
+  for _ in 0..rng.between(1, 5) {
+    var bytes = List<u8?>()
+    for _ in 0..integer.size { bytes.push(bound_bytes[rng.below(4)]) }
+    bounds.push_unique(number_at(integer, bytes, 0) else panic("each byte is defined"))
+  }
+
+  bounds.sort()
+  var intervals = List<Interval>(), at = 0
+  while at < bounds.size {
+    last = if at + 1 < bounds.size and rng.chance(0.7) { at + 1 } else { at }
+    intervals.push(Interval { low: bounds[at], high: bounds[last] })
+    at = last + 1
+  }
+
+  intervals
+}

@@ -1,0 +1,32 @@
+test "a sample has the bytes that were joined" (joins: List<(u8, u8)>, cut: (u8, u8)) {
+  var trails = Trails()
+  var made: List<(Trail, List<u8?>)> = [
+    (no_bytes, []),
+    (undefined_byte, [none]),
+    (0, [0]),
+    (255, [255]),
+  ]
+
+  for (a, b) in joins.first_items(10) {
+    (left, right) = (made[a % made.size], made[b % made.size])
+    made.push((trails.join(left.0, right.0), left.1 + right.1))
+  }
+
+  for (trail, bytes) in made {
+    sample = trails.sample(trail)
+    expect sample.bytes() == bytes
+    to = cut.1 % (bytes.size + 1)
+    from = cut.0 % (to + 1)
+    expect sample.slice(from, to) == bytes[from..to]
+  }
+}
+
+test "a huge sample stays small, and any part of it can be read" {
+  var trails = Trails()
+  _ = trails.join(8, 9)
+  var trail = trails.join(7, undefined_byte)
+  for _ in 0..50 { trail = trails.join(trail, trail) }
+  sample = trails.sample(trail)
+  expect sample.size == 1 << 51 and sample.trails.joins.size == 51
+  expect sample.slice(sample.size - 3, sample.size) == [none, 7, none]
+}

@@ -17,6 +17,9 @@ internal data Findings {
   has_valid_value: Bool = false,
   invalid_value: Failure? = none,
   padding_read: Failure? = none,
+
+  // For each integer of the destination, whether it's the first wrong one in some value.
+  can_fail: List<Bool>,
 }
 
 data Pair { source: NodeId, destination: NodeId }
@@ -29,15 +32,22 @@ data Path { pair: Pair, trail: Trail, bytes_read: Size }
 // duplicate.
 data Candidate { path: Path, last: Trail }
 
-type Walk { source: Graph, destination: Graph, trails: Trails }
+type Walk { source: Graph, destination: Graph, trails: Trails, can_fail: List<Bool> }
 
 internal fn compare(source: Layout, destination: Layout) -> Findings {
   require source.size == destination.size
 
-  var walk = Walk { source: Graph(source), destination: Graph(destination), trails: Trails() }
+  var walk = Walk {
+    source: Graph(source),
+    destination: Graph(destination),
+    trails: Trails(),
+    can_fail: List.filled(destination.integer_count, false),
+  }
+
   start = Pair { source: walk.source.start, destination: walk.destination.start }
-  var findings = Findings {}
-  for path in walk.cross([start], 0, source.size) {
+  paths = walk.cross([start], 0, source.size)
+  var findings = Findings { can_fail: walk.can_fail }
+  for path in paths {
     match path.pair.destination {
       graph.accepted => findings.has_valid_value = true
       graph.rejected => findings.invalid_value = walk.failure(path)
@@ -66,7 +76,7 @@ fn Walk.cross(edit self, starts: [Pair], from: Size, to: Size) -> List<Path> {
 }
 
 // Adds a candidate for each group of bytes that the source permits and both graphs treat alike.
-fn Walk.step(self, path: Path, offset: Size, edit out: List<Candidate>) {
+fn Walk.step(edit self, path: Path, offset: Size, edit out: List<Candidate>) {
   match (@source.nodes[path.pair.source].step, @destination.nodes[path.pair.destination].step) {
     (:padding(next), :padding(other)) =>
       @follow(path, offset, undefined_byte, next, other, edit out)
@@ -74,7 +84,8 @@ fn Walk.step(self, path: Path, offset: Size, edit out: List<Candidate>) {
       @follow(path, offset, undefined_byte, next, read_padding, edit out)
     (:data(first, end), :padding(other)) => {
       var byte: Trail = 0
-      for edge in @source.edges[first..end] {
+      for at in first..end {
+        edge = @source.edges[at]
         @follow(path, offset, byte, edge.target, other, edit out)
         byte = Trail(edge.last) + 1
       }
@@ -94,7 +105,7 @@ fn Walk.step(self, path: Path, offset: Size, edit out: List<Candidate>) {
 }
 
 fn Walk.follow(
-  self,
+  edit self,
   path: Path,
   offset: Size,
   byte: Trail,
@@ -103,6 +114,10 @@ fn Walk.follow(
   edit out: List<Candidate>,
 ) {
   if has_failed(source) { return }  // No valid source value has this byte.
+  if has_failed(destination) and @destination.nodes[path.pair.destination].integer is some(number) {
+    @can_fail[number] = true
+  }
+
   pair = Pair {
     source: @source.settle(source, offset + 1),
     destination: @destination.settle(destination, offset + 1),

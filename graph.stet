@@ -28,11 +28,12 @@ internal type Step =
   | end_of_element(LoopId)  // This reads nothing, and `settle` passes over it.
   | end
 
-// `inside` is the innermost loop around the node.
-internal data Node { step: Step, inside: LoopId? }
+// `inside` is the innermost loop around the node, and `integer` is the number of the layout's
+// integer that it reads a byte of.
+internal data Node { step: Step, inside: LoopId? = none, integer: u32? = none }
 
 // Where something starts, counted from the start of the enclosing loop's element, or of the value.
-data Place { inside: LoopId?, offset: Size }
+data Place { inside: LoopId?, offset: Size, first_integer: Size }
 
 type Loop { place: Place, size: Size, stride: Size, body: NodeId, exit: NodeId }
 
@@ -50,14 +51,17 @@ internal fn has_failed(node: NodeId) -> Bool { node <= last_failing }
 
 internal fn Graph.new(layout: Layout) -> Graph {
   var graph = Graph { start: accepted, nodes: [], edges: [], loops: [] }
-  whole = Place { inside: none, offset: 0 }
+  whole = Place { inside: none, offset: 0, first_integer: 0 }
   graph.loops.push(Loop { place: whole, size: layout.size, stride: 1, body: 0, exit: 0 })
-  for sink in [read_padding, rejected] { _ = graph.add_node(:padding(sink), 0) }
-  for next in rejected..last_failing {
-    _ = graph.add_data([Edge { last: 255, target: next }], none)
+  for sink in [read_padding, rejected] {
+    _ = graph.add_node(Node { step: :padding(sink), inside: 0 })
   }
 
-  _ = graph.add_node(:end, none)
+  for next in rejected..last_failing {
+    _ = graph.add_node(Node { step: graph.add_edges([Edge { last: 255, target: next }]) })
+  }
+
+  _ = graph.add_node(Node { step: :end })
   graph.start = graph.add_layout(layout, whole, accepted)
   graph
 }
@@ -109,8 +113,8 @@ fn Graph.add_array(edit self, element: Layout, size: Size, place: Place, next: N
 
   id = u32(@loops.size)
   @loops.push(Loop { place, size, stride: element.size, body: next, exit: next })
-  again = @add_node(:end_of_element(id), id)
-  body = @add_layout(element, Place { inside: id, offset: 0 }, again)
+  again = @add_node(Node { step: :end_of_element(id), inside: id })
+  body = @add_layout(element, Place { ..place, inside: id, offset: 0 }, again)
   @loops[id].body = body
   body
 }
@@ -122,10 +126,11 @@ fn Graph.add_record(
   place: Place,
   next: NodeId,
 ) -> NodeId {
-  var node = next, end = size
+  var node = next, end = size, integers = members.sum(member => member.layout.integer_count)
   for member in reverse members {
+    integers -= member.layout.integer_count
     node = @add_padding(member.offset + member.layout.size, end, place, node)
-    node = @add_layout(member.layout, place.plus(member.offset), node)
+    node = @add_layout(member.layout, place.plus(member.offset, integers), node)
     end = member.offset
   }
 
@@ -135,10 +140,11 @@ fn Graph.add_record(
 fn Graph.add_union(edit self, union: Union, size: Size, place: Place, next: NodeId) -> NodeId {
   // The cases share their trailing padding, which each joins at its own offset.
   tail = @add_padding(union.payload_offset, size, place, next)
-  var routes = List<(Interval, NodeId)>()
+  var routes = List<(Interval, NodeId)>(), integers = 1
   for case in union.cases {
     after = if union.payload_offset + case.payload.size < size { tail } else { next }
-    payload = @add_layout(case.payload, place.plus(union.payload_offset), after)
+    payload = @add_layout(case.payload, place.plus(union.payload_offset, integers), after)
+    integers += case.payload.integer_count
     gap = @add_padding(union.tag.size, union.payload_offset, place, payload)
     for tags in case.tags { routes.push((tags, gap)) }
   }
@@ -151,20 +157,26 @@ fn Graph.add_padding(edit self, from: Size, to: Size, place: Place, next: NodeId
     return @add_array(Layout.padding(1), to - from, place.plus(from), next)
   }
 
-  if to == from { next } else { @add_node(:padding(next), place.inside) }
+  if to == from {
+    next
+  } else {
+    @add_node(Node { step: :padding(next), inside: place.inside })
+  }
 }
 
-fn Place.plus(self, bytes: Size) -> Place { Place { ..self, offset: @offset + bytes } }
+fn Place.plus(self, bytes: Size, integers: Size = 0) -> Place {
+  Place { ..self, offset: @offset + bytes, first_integer: @first_integer + integers }
+}
 
-fn Graph.add_node(edit self, step: Step, inside: LoopId?) -> NodeId {
-  @nodes.push(Node { step, inside })
+fn Graph.add_node(edit self, node: Node) -> NodeId {
+  @nodes.push(node)
   u32(@nodes.size - 1)
 }
 
-fn Graph.add_data(edit self, edges: [Edge], inside: LoopId?) -> NodeId {
+fn Graph.add_edges(edit self, edges: [Edge]) -> Step {
   first = u32(@edges.size)
   @edges.extend(edges)
-  @add_node(:data(first, u32(@edges.size)), inside)
+  :data(first, u32(@edges.size))
 }
 
 // A list of bands says where each bit pattern of an integer leads. A band lasts until the next one
@@ -173,11 +185,7 @@ data Band { start: u64, target: NodeId }
 
 // What the nodes of one integer share. `known` finds a node by its size and bands, so that no two
 // do the same job.
-type IntegerNodes {
-  integer: Integer,
-  inside: LoopId?,
-  known: Map<(Int, List<Band>), NodeId> = Map(),
-}
+type IntegerNodes { integer: Integer, place: Place, known: Map<(Int, List<Band>), NodeId> = Map() }
 
 // Each interval leads to its own node, and any other value is rejected.
 fn Graph.add_integer(
@@ -186,7 +194,7 @@ fn Graph.add_integer(
   routes: [(Interval, NodeId)],
   place: Place,
 ) -> NodeId {
-  var shared = IntegerNodes { integer, inside: place.inside }
+  var shared = IntegerNodes { integer, place }
   @add_bytes(integer.size, bands_of(integer, routes), edit shared)
 }
 
@@ -212,7 +220,8 @@ fn Graph.add_bytes(
     edges.push(Edge { last, target })
   }
 
-  node = @add_data(edges, shared.inside)
+  Place { inside, first_integer, .. } = shared.place
+  node = @add_node(Node { step: @add_edges(edges), inside, integer: u32(first_integer) })
   shared.known[key] = node
   node
 }

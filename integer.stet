@@ -25,6 +25,16 @@ internal fn Integer.alignment(self) -> Int {
   if @size.is_power_of_two() { @size } else { 1 }
 }
 
+// Reads the integer from the start of the bytes.
+internal fn Integer.decode(self, bytes: [u8]) -> i128 {
+  var bits: u64 = 0
+  for i, byte in bytes[..@size] {
+    bits |= u64(byte) << (8 * if @order == :little { i } else { @size - 1 - i })
+  }
+
+  if bits > @range().high { i128(bits) - @value_count() } else { i128(bits) }
+}
+
 Interval is Shown {
   fn text(self) -> Text {
     if @low == @high { "{@low}" } else { "{@low}..={@high}" }
@@ -43,4 +53,10 @@ internal fn merged(intervals: [Interval]) -> List<Interval> {
   }
 
   out
+}
+
+// The intervals have to be merged.
+internal fn contains(intervals: [Interval], value: i128) -> Bool {
+  at = intervals.partition_point(interval => interval.high < value)
+  at < intervals.size and intervals[at].low <= value
 }

@@ -8,6 +8,10 @@ pub type Layout {
   pub readonly size: Size,
   pub readonly alignment: Alignment,
   internal readonly shape: Shape,
+
+  // The integers and tags in the shape, with an array's element counted once. They're numbered in
+  // the order that they're written, which is how a graph refers to them.
+  internal readonly integer_count: Size,
 }
 
 pub type Alignment = Size where it.is_power_of_two()
@@ -61,11 +65,18 @@ pub fn Layout.ranged(integer: Integer, allowed: [Interval]) -> Layout fails Layo
 }
 
 // Bytes that may hold anything, or may never have been written.
-pub fn Layout.padding(size: Size) -> Layout { Layout { size, alignment: 1, shape: :record([]) } }
+pub fn Layout.padding(size: Size) -> Layout {
+  Layout { size, alignment: 1, shape: :record([]), integer_count: 0 }
+}
 
 pub fn Layout.array(take element: Layout, count: Size) -> Layout fails LayoutError {
   size = checked_size(i128(element.size) * count)
-  Layout { size, alignment: element.alignment, shape: :array(element, count) }
+  Layout {
+    size,
+    alignment: element.alignment,
+    integer_count: element.integer_count,
+    shape: :array(element, count),
+  }
 }
 
 // Named fields, one after another. The names are only used to say where something is.
@@ -80,7 +91,8 @@ pub fn Layout.record(take fields: List<(Text, Layout)>, packing: Packing = :natu
     members.push(Member { name, offset, layout })
   }
 
-  Layout { size: round_up(end, alignment), alignment, shape: :record(members) }
+  integer_count = members.sum(member => member.layout.integer_count)
+  Layout { size: round_up(end, alignment), alignment, shape: :record(members), integer_count }
 }
 
 // A tag and then the payload of the case that it selects, like a C struct that holds a tag and a
@@ -98,7 +110,13 @@ pub fn Layout.union(tag: Integer, take cases: List<Case>, packing: Packing = :na
   payload_offset = round_up(tag.size, payload_alignment)
   alignment = max(payload_alignment, packing.alignment_of(tag.alignment()))
   size = round_up(checked_size(payload_offset + payload_size), alignment)
-  Layout { size, alignment, shape: :union(Union { tag, tags, payload_offset, cases }) }
+  integer_count = 1 + cases.sum(case => case.payload.integer_count)
+  Layout {
+    size,
+    alignment,
+    shape: :union(Union { tag, tags, payload_offset, cases }),
+    integer_count,
+  }
 }
 
 // The same bytes with a higher or lower alignment. As in C, padding is added at the end until the
@@ -106,7 +124,12 @@ pub fn Layout.union(tag: Integer, take cases: List<Case>, packing: Packing = :na
 pub fn Layout.aligned_to(take self, bytes: Int) -> Layout fails LayoutError {
   alignment = Alignment.of(bytes) else fail :bad_alignment(bytes)
   size = round_up(@size, alignment)
-  Layout { size, alignment, shape: :record([Member { name: "", offset: 0, layout: self }]) }
+  Layout {
+    size,
+    alignment,
+    integer_count: @integer_count,
+    shape: :record([Member { name: "", offset: 0, layout: self }]),
+  }
 }
 
 fn Packing.alignment_of(self, natural: Alignment) -> Alignment {
@@ -117,7 +140,12 @@ fn Packing.alignment_of(self, natural: Alignment) -> Alignment {
 }
 
 fn integer_layout(integer: Integer, take allowed: List<Interval>) -> Layout {
-  Layout { size: integer.size, alignment: integer.alignment(), shape: :integer(integer, allowed) }
+  Layout {
+    size: integer.size,
+    alignment: integer.alignment(),
+    shape: :integer(integer, allowed),
+    integer_count: 1,
+  }
 }
 
 fn checked_values(integer: Integer, intervals: [Interval]) -> List<Interval> fails LayoutError {

@@ -140,3 +140,38 @@ fn random_intervals(edit rng: Rng, integer: Integer) -> List<Interval> {
 
   intervals
 }
+
+// Returns a valid value whose padding is undefined. Its integers are mostly at or near a bound.
+pub fn random_value(edit rng: Rng, layout: Layout) -> List<u8?> {
+  var bytes = List<u8?>.filled(layout.size, none)
+  write_value(edit rng, layout, edit bytes)
+  bytes
+}
+
+fn write_value(edit rng: Rng, layout: Layout, edit bytes: [u8?]) {
+  match layout.shape {
+    :integer(integer, allowed) => write_number(edit rng, integer, allowed, edit bytes)
+    :array(element, count) => for i in 0..count {
+      write_value(edit rng, element, edit bytes[i * element.size..])
+    }
+    :record(members) => for member in members {
+      write_value(edit rng, member.layout, edit bytes[member.offset..])
+    }
+    :union(union) => {
+      case = union.cases[rng.below(union.cases.size)]
+      write_number(edit rng, union.tag, case.tags, edit bytes)
+      write_value(edit rng, case.payload, edit bytes[union.payload_offset..])
+    }
+  }
+}
+
+fn write_number(edit rng: Rng, integer: Integer, allowed: [Interval], edit bytes: [u8?]) {
+  for i in 0..integer.size { bytes[i] = alphabet[rng.below(6)] }
+  if number_at(integer, bytes, 0) is some(drawn) and is_among(drawn, allowed) { return }
+  interval = allowed[rng.below(allowed.size)]
+  var value = if rng.chance(0.5) { interval.low } else { interval.high }
+  for i in 0..integer.size {
+    bytes[if integer.order == :big { integer.size - 1 - i } else { i }] = u8(value.floor_mod(256))
+    value = value.floor_div(256)
+  }
+}

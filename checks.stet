@@ -1,0 +1,114 @@
+// The tests that make a conversion safe, as data that a code generator can turn into code.
+import ./integer { Integer, Interval, contains }
+import ./layout { Alignment, Layout }
+
+// Checks have to run in order, and stop at the first that fails, since an earlier one may be what
+// shows that a later one isn't reading padding.
+pub type Check =
+  | address_is_multiple_of(Alignment)
+  | value(ValueCheck)
+  | each_element(ElementChecks)
+  | by_tag(TagChecks)
+
+// The integer at this offset has to be in one of the intervals. A name is a path into the
+// destination, such as "header.flags[].kind".
+pub data ValueCheck { name: Text, offset: Size, integer: Integer, allowed: List<Interval> }
+
+// Each element of an array has to pass these checks, whose offsets count from that element.
+pub data ElementChecks { name: Text, offset: Size, stride: Size, count: Size, checks: List<Check> }
+
+// The branch that has the tag at this offset has to pass. With no such branch, there's nothing to
+// check. A branch's offsets count from the same place as the tag's.
+pub data TagChecks { name: Text, offset: Size, tag: Integer, branches: List<Branch> }
+
+pub data Branch { tags: List<Interval>, checks: List<Check> }
+
+// Returns the checks of just those integers that can fail.
+internal fn value_checks(
+  layout: Layout,
+  can_fail: [Bool],
+  name: Str = "",
+  offset: Size = 0,
+) -> List<Check> {
+  require can_fail.size == layout.integer_count
+
+  var checks = List<Check>()
+  if not can_fail.has(true) { return checks }
+  match layout.shape {
+    :integer(integer, allowed) => checks.push(:value(ValueCheck { name, offset, integer, allowed }))
+    :array(element, count) => {
+      inner = value_checks(element, can_fail, "{name}[]")
+      checks.push(:each_element(ElementChecks {
+        name,
+        offset,
+        stride: element.size,
+        count,
+        checks: inner,
+      }))
+    }
+    :record(members) => {
+      var first = 0
+      for member in members {
+        own = can_fail[first..first + member.layout.integer_count]
+        first += own.size
+        checks += value_checks(
+          member.layout,
+          own,
+          name_within(name, member.name),
+          offset + member.offset,
+        )
+      }
+    }
+    :union(union) => {
+      var branches = List<Branch>(), first = 1
+      for case in union.cases {
+        own = can_fail[first..first + case.payload.integer_count]
+        first += own.size
+        inner = value_checks(
+          case.payload,
+          own,
+          name_within(name, case.name),
+          offset + union.payload_offset,
+        )
+        if not inner.is_empty() { branches.push(Branch { tags: case.tags, checks: inner }) }
+      }
+
+      tag = ValueCheck { name: tag_name(name), offset, integer: union.tag, allowed: union.tags }
+      if can_fail[0] { checks.push(:value(tag)) }
+      if not branches.is_empty() {
+        checks.push(:by_tag(TagChecks { name: tag.name, offset, tag: union.tag, branches }))
+      }
+    }
+  }
+
+  checks
+}
+
+internal fn name_within(outer: Str, inner: Str) -> Text {
+  if outer.is_empty() or inner.is_empty() { "{outer}{inner}" } else { "{outer}.{inner}" }
+}
+
+// The parentheses keep it apart from a case that's called "tag".
+internal fn tag_name(union: Str) -> Text { name_within(union, "(tag)") }
+
+// The bytes have to reach as far as the checks do.
+internal fn all_pass(checks: [Check], bytes: [u8], address: u64) -> Bool {
+  checks.all(check => match check {
+    :address_is_multiple_of(alignment) => address % u64(alignment) == 0
+    :value(field) => contains(field.allowed, field.integer.decode(bytes[field.offset..]))
+    :each_element(array) => {
+      for i in 0..array.count {
+        if not all_pass(array.checks, bytes[array.offset + i * array.stride..], address) {
+          return false
+        }
+      }
+
+      true
+    }
+    :by_tag(union) => {
+      tag = union.tag.decode(bytes[union.offset..])
+      branch = union.branches.first_where(each => contains(each.tags, tag)) else return true
+      all_pass(branch.checks, bytes, address)
+    }
+  })
+}

@@ -2,8 +2,11 @@
 
 pub module
 
+import ./checks
 import ./integer
 import ./layout
+import ./trail
+import ./verdict
 
 pub type Alignment = layout.Alignment
 
@@ -14,6 +17,19 @@ pub type LayoutError = layout.LayoutError
 pub type Integer = integer.Integer
 pub type ByteOrder = integer.ByteOrder
 pub type Interval = integer.Interval
+
+pub type Verdict = verdict.Verdict
+pub type Reason = verdict.Reason
+pub type Conditions = verdict.Conditions
+pub type Counterexample = verdict.Counterexample
+pub type BadValue = verdict.BadValue
+pub type Sample = trail.Sample
+
+pub type Check = checks.Check
+pub type ValueCheck = checks.ValueCheck
+pub type ElementChecks = checks.ElementChecks
+pub type TagChecks = checks.TagChecks
+pub type Branch = checks.Branch
 
 // These are little-endian. For the other order, write `uint32.big_endian()`.
 pub const uint8: Integer = Integer { size: 1 }
@@ -29,3 +45,13 @@ pub const int64: Integer = Integer { size: 8, is_signed: true }
 pub fn between(low: i128, high: i128) -> Interval { Interval { low, high } }
 
 pub fn exactly(value: i128) -> Interval { between(value, value) }
+
+// Decides whether every valid source value can be read as a destination of the same size. To write
+// through the view as well, the reverse conversion also has to be safe.
+pub fn check(source: Layout, destination: Layout) -> Verdict {
+  if source.size != destination.size {
+    return :unusable(:wrong_size(source.size, destination.size))
+  }
+
+  verdict.decide(source, destination)
+}

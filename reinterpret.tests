@@ -1,0 +1,131 @@
+import random
+import ./checks { first_to_fail }
+import ./model { random_layout, random_style, random_value, read_as }
+
+fn byte() -> Layout { Layout.integer(uint8) }
+
+fn flag() -> Layout { Layout.ranged(uint8, [between(0, 1)]) }
+
+fn bytes(count: Size) -> Layout { Layout.array(byte(), count) }
+
+fn optional(take payload: Layout) -> Layout {
+  Layout.union(uint8, [
+    Case { name: "none", tags: [exactly(0)] },
+    Case { name: "some", tags: [exactly(1)], payload },
+  ])
+}
+
+fn value_that_needs_a_check(answer: Verdict) -> BadValue {
+  :safe_after(conditions) = answer else panic("it's safe after checks")
+  :value(bad) = conditions.counterexample else panic("a value is the counterexample")
+  bad
+}
+
+test "a narrower range can be viewed as a wider one, and the reverse needs a check" {
+  expect check(flag(), byte()) is :safe
+  expect value_that_needs_a_check(check(byte(), flag())).sample.bytes() == [2]
+}
+
+test "ranges are compared by their bytes, whatever the sign and order" {
+  minus_one = Layout.ranged(int16, [exactly(-1)])
+  expect check(minus_one, Layout.ranged(uint16, [between(0x8000, 0xffff)])) is :safe
+  small = Layout.ranged(uint16, [between(0, 255)])
+  expect check(small, Layout.ranged(uint16.big_endian(), [between(0, 0xff00)])) is :safe
+  swapped = check(small, Layout.ranged(uint16.big_endian(), [between(0, 0xfeff)]))
+  expect value_that_needs_a_check(swapped).sample.bytes() == [255, 0]
+}
+
+test "the one bad value among 2^64 is found" {
+  hole: i128 = 0x0123_4567_89ab_cdef
+  others = Layout.ranged(uint64, [between(0, hole - 1), between(hole + 1, uint64.range().high)])
+  bad = value_that_needs_a_check(check(Layout.integer(uint64), others))
+  expect bad.sample.bytes() == [0xef, 0xcd, 0xab, 0x89, 0x67, 0x45, 0x23, 0x01]
+}
+
+test "data can be viewed as padding, but padding can't be viewed as data" {
+  padded = Layout.record([("a", byte()), ("b", Layout.integer(uint16))])
+  expect check(Layout.integer(uint32), padded) is :safe
+  expect check(padded, bytes(4)) is :unusable(:reads_padding(bad))
+    and bad.name == "[1]"
+    and bad.offset == 1
+    and bad.sample.bytes() == [0, none, 0, 0]
+}
+
+test "padding in just one case of a union is enough" {
+  expect check(optional(byte()), bytes(2)) is :unusable(:reads_padding(bad))
+    and bad.sample.bytes() == [0, none]
+}
+
+test "a counterexample names the case and field that are wrong" {
+  source = Layout.array(optional(Layout.record([("x", flag()), ("y", byte())])), 2)
+  destination = Layout.array(optional(Layout.record([("x", flag()), ("y", flag())])), 2)
+  bad = value_that_needs_a_check(check(source, destination))
+  expect bad.name == "[0].some.y" and bad.offset == 2
+  expect value_that_needs_a_check(check(bytes(2), optional(byte()))).name == "(tag)"
+}
+
+test "stricter alignment needs the address to be checked" {
+  expect check(Layout.integer(uint32), bytes(4)) is :safe
+  expect check(bytes(4).aligned_to(4), Layout.integer(uint32)) is :safe
+  :safe_after(conditions) =
+    check(bytes(4).aligned_to(2), Layout.integer(uint32)) else panic("no checks")
+  expect conditions.checks == [:address_is_multiple_of(4)]
+  expect conditions.counterexample is :address(2)
+  expect conditions.are_met([1, 2, 3, 4], 0x1004) and not conditions.are_met([1, 2, 3, 4], 0x1002)
+  expect not conditions.are_met([1, 2, 3], 0x1004)
+}
+
+test "alignment matters even with no bytes" {
+  expect check(bytes(0), Layout.array(Layout.integer(uint64), 0)) is :safe_after(conditions)
+    and conditions.checks == [:address_is_multiple_of(8)]
+}
+
+test "layouts with no value in common are unusable" {
+  expect check(flag(), Layout.ranged(uint8, [between(2, 9)])) is :unusable(:never_valid(_))
+}
+
+test "layouts of different sizes are unusable" {
+  expect check(bytes(3), bytes(4)) is :unusable(:wrong_size(3, 4))
+  expect check(bytes(4), bytes(3)) is :unusable(:wrong_size(4, 3))
+}
+
+// Tries what the verdict promises on some values, with the plain reader.
+fn expect_true_verdict(edit rng: random.Rng, answer: Verdict, source: Layout, destination: Layout) {
+  for _ in 0..5 {
+    value = random_value(edit rng, source)
+    is_valid = read_as(destination, value) == :valid
+    address = source.alignment * rng.between(1, 8)
+    is_aligned = address % destination.alignment == 0
+    match answer {
+      :safe => expect is_valid and is_aligned
+      :safe_after(conditions) => {
+        expect (first_to_fail(conditions.checks, value) is none) == is_valid
+        in_memory = value.map(each => each else 0xaa)
+        expect conditions.are_met(in_memory, u64(address)) == (is_valid and is_aligned)
+      }
+      :unusable(:never_valid(_)) => expect not is_valid
+      :unusable(_) => {}
+    }
+  }
+
+  match answer {
+    :safe_after(Conditions { counterexample: :value(bad), .. }) | :unusable(:never_valid(bad)) => {
+      expect bad.sample.size == source.size and read_as(source, bad.sample.bytes()) == :valid
+      expect read_as(destination, bad.sample.bytes()) == :invalid(bad.offset)
+    }
+    :unusable(:reads_padding(bad)) => {
+      expect bad.sample.size == source.size and read_as(source, bad.sample.bytes()) == :valid
+      expect read_as(destination, bad.sample.bytes()) == :undefined(bad.offset)
+    }
+    else => expect answer is not :unusable(_)
+  }
+}
+
+test "every verdict and counterexample holds up against the plain reader" (seed: u64) {
+  var rng = random.new(seed)
+  for size in 0..=64 by 2 {
+    source = random_layout(edit rng, size, random_style(edit rng))
+    destination = random_layout(edit rng, size, random_style(edit rng))
+    expect_true_verdict(edit rng, check(source, destination), source, destination)
+  }
+}

@@ -1,0 +1,92 @@
+// Turns what the graphs show, and the two sizes and alignments, into the answer.
+import ./checks { Check, all_pass, name_within, tag_name, value_checks }
+import ./compare { Failure, compare }
+import ./integer { contains }
+import ./layout { Layout }
+import ./trail { Sample }
+
+pub type Verdict = safe | safe_after(Conditions) | unusable(Reason)
+
+// The checks that have to pass first, and an example of what they stop. That's a value if there is
+// one, and otherwise an address.
+pub data Conditions { source_size: Size, checks: List<Check>, counterexample: Counterexample }
+
+// The address is aligned for the source, and not for the destination.
+pub type Counterexample = value(BadValue) | address(Size)
+
+// Bytes that are valid as the source and not as the destination, with the name and offset of the
+// destination's first integer that's out of range or undefined.
+pub data BadValue { sample: Sample, name: Text, offset: Size }
+
+pub type Reason =
+  | wrong_size(source: Size, destination: Size)
+  | reads_padding(BadValue)  // No check can help, since it would have to read the padding too.
+  | never_valid(BadValue)    // Every source value would fail the checks.
+
+// Says whether a source value with these bytes, at this address, may be viewed as the destination.
+// The bytes are trusted to be valid as the source. It's false if there are too many or too few.
+pub fn Conditions.are_met(self, bytes: [u8], address: u64) -> Bool {
+  bytes.size == @source_size and all_pass(@checks, bytes, address)
+}
+
+internal fn decide(source: Layout, destination: Layout) -> Verdict {
+  require source.size == destination.size
+
+  if source == destination { return :safe }
+  findings = compare(source, destination)
+  if findings.padding_read is some(failure) {
+    return :unusable(:reads_padding(bad_value(destination, failure)))
+  }
+
+  var checks = List<Check>(), counterexample: Counterexample? = none
+  if source.alignment % destination.alignment != 0 {
+    checks.push(:address_is_multiple_of(destination.alignment))
+    counterexample = :address(source.alignment)
+  }
+
+  if findings.invalid_value is some(failure) {
+    example = bad_value(destination, failure)
+    if not findings.has_valid_value { return :unusable(:never_valid(example)) }
+    checks += value_checks(destination, findings.can_fail)
+    counterexample = :value(example)
+  }
+
+  found = counterexample else return :safe
+  :safe_after(Conditions { source_size: source.size, checks, counterexample: found })
+}
+
+fn bad_value(destination: Layout, failure: Failure) -> BadValue {
+  (name, offset) = failed_integer(destination, failure, "", 0)
+  BadValue { sample: failure.value, name, offset }
+}
+
+// Returns the name and offset of the integer that failed, within a part that starts at `start`.
+fn failed_integer(part: Layout, failure: Failure, name: Str, start: Size) -> (Text, Size) {
+  within = failure.offset - start
+  match part.shape {
+    :integer(_, _) => (name, start)
+    :array(element, _) => {
+      index = within / element.size
+      failed_integer(element, failure, "{name}[{index}]", start + index * element.size)
+    }
+    :record(members) => {
+      member = members.last_where(each => each.offset <= within) else panic("padding can't fail")
+      failed_integer(member.layout, failure, name_within(name, member.name), start + member.offset)
+    }
+    :union(union) => {
+      if within < union.tag.size { return (tag_name(name), start) }
+
+      // The tag comes before the failure, so it's defined and valid.
+      tag_bytes = failure.value.slice(start, start + union.tag.size)
+      tag = union.tag.decode(tag_bytes.map(byte => byte else panic("the tag is defined")))
+      case =
+        union.cases.first_where(each => contains(each.tags, tag)) else panic("the tag is valid")
+      failed_integer(
+        case.payload,
+        failure,
+        name_within(name, case.name),
+        start + union.payload_offset,
+      )
+    }
+  }
+}

@@ -3,9 +3,12 @@
 //
 // The walk keeps the pairs of nodes that some source value can reach at the current offset, with
 // one example for each. Values that reach the same pair have the same future, so the work depends
-// on the number of pairs and not on the number of values.
-import ./graph { Graph, NodeId, accepted, has_failed, read_padding, rejected }
+// on the number of pairs and not on the number of values. Where both graphs are in arrays, the
+// pairs soon repeat, and the walk skips to where one of the arrays ends.
+import ./graph { Graph, NodeId, Span, accepted, has_failed, read_padding, rejected }
 import ./layout { Layout }
+import ./path { Pair, Path, chain, empty_paths, pairs_of, repeat }
+import ./skip { Skip, longest_skip }
 import ./trail { Sample, Trail, Trails, no_bytes, undefined_byte }
 
 // A source value that isn't valid as the destination. `offset` is in the first integer that's
@@ -22,17 +25,27 @@ internal data Findings {
   can_fail: List<Bool>,
 }
 
-data Pair { source: NodeId, destination: NodeId }
-
-// One way to reach a pair. `bytes_read` counts the bytes of the trail up to and including the one
-// at which the destination failed, or all of them if it hasn't.
-data Path { pair: Pair, trail: Trail, bytes_read: Size }
-
 // A path whose last byte hasn't been joined to its trail yet, since it may turn out to be a
 // duplicate.
 data Candidate { path: Path, last: Trail }
 
-type Walk { source: Graph, destination: Graph, trails: Trails, can_fail: List<Bool> }
+// A path that has skipped ahead, and waits for the others to reach its offset.
+data Arrival { offset: Size, path: Path }
+
+type Walk {
+  source: Graph,
+  destination: Graph,
+  trails: Trails,
+  can_fail: List<Bool>,
+
+  // The periods that have been crossed, by their first pairs, offset and length. Without these,
+  // each level of nested arrays would double the work.
+  periods: Map<(List<Pair>, Size, Size), List<Path>> = Map(),
+
+  // These are only kept so that find_skip doesn't allocate.
+  source_spans: List<Span> = [],
+  destination_spans: List<Span> = [],
+}
 
 internal fn compare(source: Layout, destination: Layout) -> Findings {
   require source.size == destination.size
@@ -65,13 +78,87 @@ fn Walk.failure(self, path: Path) -> Failure {
 
 // Returns a path to each pair that these pairs lead to, in order of pair.
 fn Walk.cross(edit self, starts: [Pair], from: Size, to: Size) -> List<Path> {
-  var paths = starts.map(pair => Path { pair, trail: no_bytes, bytes_read: 0 })
-  var candidates = List<Candidate>()
-  for offset in from..to {
-    for path in paths { @step(path, offset, edit candidates) }
+  var paths = empty_paths(starts), offset = from, candidates = List<Candidate>()
+  var skipping = Map<Skip, List<Path>>(), ahead = Heap<Arrival>()
+  while offset < to {
+    for path in paths {
+      if @find_skip(path.pair, offset, to) is some(skip) {
+        skipping.get_or_insert(skip, []).push(path)
+      } else {
+        @step(path, offset, edit candidates)
+      }
+    }
+
+    if not skipping.is_empty() {
+      for skip, group in replace(edit skipping, Map()) {
+        for path in @take_skip(group, skip) {
+          ahead.push(Arrival { offset: skip.end(), path }, is_sooner)
+        }
+      }
+    }
+
+    offset = if candidates.is_empty() and ahead.peek() is some(next) {
+      next.offset
+    } else {
+      offset + 1
+    }
+
+    while ahead.peek()?.offset == offset and ahead.pop(is_sooner) is some(arrival) {
+      candidates.push(Candidate { path: arrival.path, last: no_bytes })
+    }
+
     @keep_distinct(edit candidates, edit paths)
   }
 
+  paths
+}
+
+fn is_sooner(a: Arrival, b: Arrival) -> Bool { a.offset < b.offset }
+
+fn Walk.find_skip(edit self, pair: Pair, offset: Size, to: Size) -> Skip? {
+  @source.find_spans(pair.source, offset, edit @source_spans)
+  if @source_spans.is_empty() { return none }
+  @destination.find_spans(pair.destination, offset, edit @destination_spans)
+  longest_skip(@source_spans, @destination_spans, offset, to)
+}
+
+// Extends the paths to the end of the skip. Every period has the same edges, so the first one
+// stands in for them all.
+fn Walk.take_skip(edit self, paths: [Path], skip: Skip) -> List<Path> {
+  // Periods are crossed until the same pairs come back. A lap is twice as long each time that they
+  // don't, so a cycle of any length is found (this is Brent's method).
+  var done = copy paths, left = skip.count, longest_lap = 1
+  while left > 0 {
+    starts = pairs_of(done)
+    var lap = empty_paths(starts), periods = 0, is_cycle = false
+    while periods < min(longest_lap, left) and not is_cycle {
+      period = @cross_period(pairs_of(lap), skip)
+      lap = chain(edit @trails, lap, period)
+      periods += 1
+      is_cycle = pairs_of(lap) == starts
+    }
+
+    laps = if is_cycle { left / periods } else { 1 }
+    done = chain(edit @trails, done, repeat(edit @trails, lap, laps))
+    left -= laps * periods
+    if not is_cycle { longest_lap *= 2 }
+  }
+
+  for edit path in done {
+    path.pair = Pair {
+      source: @source.leave_if_over(path.pair.source, skip.source, skip.end()),
+      destination: @destination.leave_if_over(path.pair.destination, skip.destination, skip.end()),
+    }
+  }
+
+  done
+}
+
+fn Walk.cross_period(edit self, take starts: List<Pair>, skip: Skip) -> List<Path> {
+  key = (starts, skip.start, skip.period)
+  if @periods.get(key) is some(known) { return known }
+  paths = @cross(key.0, skip.start, skip.start + skip.period)
+  @periods[key] = paths
   paths
 }
 

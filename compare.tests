@@ -1,4 +1,7 @@
 import random
+import ./checks { checked_names, value_checks }
+import ./layout { Case }
+import ./reinterpret { uint8, exactly }
 import ./model { all_byte_strings, random_layout, random_style, read_as }
 
 // Expects each example to be a valid source value that fails where it's said to.
@@ -54,4 +57,93 @@ test "a graph has no failure against itself" (seed: u64, size: u8) {
   expect findings.has_valid_value
     and findings.invalid_value is none
     and findings.padding_read is none
+}
+
+// Returns the same bytes with each array written out as a record, so that no array is skipped.
+fn unrolled(layout: Layout) -> Layout {
+  match layout.shape {
+    :integer(_, _) => layout
+    :array(element, count) =>
+      Layout.record(List.filled(count, (Text("[]"), unrolled(element))), :packed)
+    :record(members) => {
+      var fields = List<(Text, Layout)>(), end = 0
+      for member in members {
+        fields.push(("", Layout.padding(member.offset - end)))
+        fields.push((member.name, unrolled(member.layout)))
+        end = member.offset + member.layout.size
+      }
+
+      Layout.record(fields + [("", Layout.padding(layout.size - end))], :packed)
+    }
+    :union(union) => {
+      gap = Layout.padding(union.payload_offset - union.tag.size)
+      cases = union.cases.map(case => {
+        tail = Layout.padding(layout.size - union.payload_offset - case.payload.size)
+        Case {
+          ..case,
+          payload: Layout.record([("", gap), ("", unrolled(case.payload)), ("", tail)], :packed),
+        }
+      })
+
+      Layout.union(union.tag, cases, :packed)
+    }
+  }
+}
+
+fn names_that_fail(layout: Layout, findings: Findings) -> Set<Text> {
+  Set.of(
+    checked_names(value_checks(layout, findings.can_fail)).map(name => name.replace(".[]", "[]"))
+  )
+}
+
+fn expect_same_as_unrolled(source: Layout, destination: Layout) {
+  plain_destination = unrolled(destination)
+  (fast, plain) = (compare(source, destination), compare(unrolled(source), plain_destination))
+  expect fast.has_valid_value == plain.has_valid_value
+  expect (fast.invalid_value is none) == (plain.invalid_value is none)
+  expect (fast.padding_read is none) == (plain.padding_read is none)
+  expect names_that_fail(destination, fast) == names_that_fail(plain_destination, plain)
+  expect_true_examples(fast, source, destination)
+}
+
+test "skipping finds just what walking every byte finds" (seed: u64) {
+  var rng = random.new(seed)
+  for size in [7, 12, 24, 36, 60, 120] {
+    source = random_layout(edit rng, size, random_style(edit rng))
+    expect_same_as_unrolled(source, random_layout(edit rng, size, random_style(edit rng)))
+  }
+}
+
+// A union whose tag decides its one byte of payload.
+fn mapping(payloads: [i128]) -> Layout {
+  Layout.union(uint8, List.filled_by(payloads.size, tag => Case {
+    name: "case{tag}",
+    tags: [exactly(tag)],
+    payload: Layout.ranged(uint8, [exactly(payloads[tag])]),
+  }))
+}
+
+// The source repeats each byte, and the destination is one byte behind and wants each to be one
+// more than the last, modulo the cycle. So one value is valid, and its last byte depends on the
+// count.
+fn counting(cycle: Size, count: Size, last: i128) -> (Layout, Layout) {
+  source = Layout.array(mapping(List.filled_by(cycle, i => i128(i))), count + 1)
+  destination = Layout.record([
+    ("first", Layout.ranged(uint8, [exactly(0)])),
+    ("steps", Layout.array(mapping(List.filled_by(cycle, i => i128((i + 1) % cycle))), count)),
+    ("last", Layout.ranged(uint8, [exactly(last)])),
+  ])
+
+  (source, destination)
+}
+
+test "pairs that take several periods to come back are followed exactly" {
+  (cycle, base) = (each(2, 3, 7), each(0, 1 << 50))
+  for count in base..base + 24 {
+    for last in 0..cycle {
+      (source, destination) = counting(cycle, count, last)
+      expect compare(source, destination).has_valid_value == (last == count % cycle)
+      if base == 0 { expect_same_as_unrolled(source, destination) }
+    }
+  }
 }

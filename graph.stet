@@ -70,23 +70,38 @@ internal fn Graph.new(layout: Layout) -> Graph {
 internal fn Graph.settle(self, target: NodeId, offset: Size) -> NodeId {
   var node = target
   while @nodes[node].step is :end_of_element(id) {
-    if @span(id, offset - 1).end != offset { return @loops[id].body }
+    if @span(id, offset - 1, _ => {}).end != offset { return @loops[id].body }
     node = @loops[id].exit
   }
 
   node
 }
 
-// Returns the run of a loop that holds the byte at this offset.
-fn Graph.span(self, id: LoopId, offset: Size) -> Span {
+// Given a node that was reached as if the loop would go on, returns the one that really reads the
+// byte at this offset.
+internal fn Graph.leave_if_over(self, node: NodeId, span: Span, offset: Size) -> NodeId {
+  if offset < span.end or has_failed(node) { node } else { @settle(@loops[span.id].exit, offset) }
+}
+
+// Replaces `out` with the loops around the node that reads the byte at this offset, outermost
+// first.
+internal fn Graph.find_spans(self, node: NodeId, offset: Size, edit out: List<Span>) {
+  out.clear()
+  if @nodes[node].inside is some(id) { _ = @span(id, offset, span => out.push(span)) }
+}
+
+// Returns the run of a loop that holds the byte at this offset, and visits each run down to it.
+fn Graph.span(self, id: LoopId, offset: Size, visit: fn(Span)) -> Span {
   Loop { place, size, stride, .. } = @loops[id]
   var start = place.offset
   if place.inside is some(parent) {
-    outer = @span(parent, offset)
+    outer = @span(parent, offset, visit)
     start += offset - (offset - outer.start) % outer.stride
   }
 
-  Span { id, start, end: start + size, stride }
+  span = Span { id, start, end: start + size, stride }
+  visit(span)
+  span
 }
 
 // The graph is built from the end. Each of these adds the nodes for one part, leads them to `next`,

@@ -129,3 +129,47 @@ test "every verdict and counterexample holds up against the plain reader" (seed:
     expect_true_verdict(edit rng, check(source, destination), source, destination)
   }
 }
+
+test "the one bad byte in the middle of a huge array is found" {
+  half = 1 << 55
+  flags = Layout.array(flag(), half - 1)
+  source = Layout.record([("a", flags), ("stray", byte()), ("b", flags)])
+  destination = Layout.array(flag(), source.size)
+  bad = value_that_needs_a_check(check(source, destination))
+  expect bad.offset == half - 1 and bad.name == "[{half - 1}]"
+  expect bad.sample.slice(half - 2, half + 1) == [0, 2, 0] and bad.sample.size == source.size
+  expect check(destination, source) is :safe
+}
+
+test "huge arrays with different strides are compared" {
+  count = 1 << 50
+  threes = Layout.record([("a", flag()), ("b", flag()), ("c", Layout.padding(1))])
+  sixes = Layout.record([
+    ("a", bytes(2)),
+    ("", Layout.padding(1)),
+    ("b", flag()),
+    ("", Layout.padding(2)),
+  ])
+  fives = Layout.record([("a", byte()), ("", Layout.padding(4))])
+  source = Layout.array(threes, 10 * count)
+  expect check(source, Layout.array(sixes, 5 * count)) is :safe
+  expect check(source, Layout.array(fives, 6 * count)) is :unusable(:reads_padding(bad))
+    and bad.offset == 5
+}
+
+fn nested(take leaf: Layout, depth: Size) -> Layout {
+  var layout = leaf
+  for _ in 0..depth {
+    layout = Layout.record([("mark", flag()), ("items", Layout.array(layout, 2))])
+  }
+
+  layout
+}
+
+test "deeply nested arrays don't double the work at each level" {
+  (flags, anything) = (nested(flag(), 54), nested(byte(), 54))
+  expect check(flags, anything) is :safe
+  expect value_that_needs_a_check(check(anything, flags)).offset == 54
+  expect check(flags, Layout.array(flag(), flags.size)) is :safe
+  expect value_that_needs_a_check(check(bytes(flags.size), flags)).offset == 0
+}

@@ -48,11 +48,11 @@ type Walk {
 }
 
 internal fn compare(source: Layout, destination: Layout) -> Findings {
-  require source.size == destination.size
+  require destination.size <= source.size
 
   var walk = Walk {
-    source: Graph(source),
-    destination: Graph(destination),
+    source: Graph(source, source.size),
+    destination: Graph(destination, source.size),
     trails: Trails(),
     can_fail: List.filled(destination.integer_count, false),
   }

@@ -49,10 +49,13 @@ internal type Graph {
 
 internal fn has_failed(node: NodeId) -> Bool { node <= last_failing }
 
-internal fn Graph.new(layout: Layout) -> Graph {
+// The graph reads `size` bytes, and those after the layout are padding.
+internal fn Graph.new(layout: Layout, size: Size) -> Graph {
+  require layout.size <= size
+
   var graph = Graph { start: accepted, nodes: [], edges: [], loops: [] }
   whole = Place { inside: none, offset: 0, first_integer: 0 }
-  graph.loops.push(Loop { place: whole, size: layout.size, stride: 1, body: 0, exit: 0 })
+  graph.loops.push(Loop { place: whole, size, stride: 1, body: 0, exit: 0 })
   for sink in [read_padding, rejected] {
     _ = graph.add_node(Node { step: :padding(sink), inside: 0 })
   }
@@ -62,7 +65,8 @@ internal fn Graph.new(layout: Layout) -> Graph {
   }
 
   _ = graph.add_node(Node { step: :end })
-  graph.start = graph.add_layout(layout, whole, accepted)
+  rest = graph.add_padding(layout.size, size, whole, accepted)
+  graph.start = graph.add_layout(layout, whole, rest)
   graph
 }
 

@@ -33,7 +33,7 @@ test "a graph reads every byte string as the plain reader does" (seed: u64) {
   var rng = random.new(seed)
   for size in 0..=4 {
     layout = random_layout(edit rng, size, random_style(edit rng))
-    graph = Graph(layout)
+    graph = Graph(layout, size)
     for bytes in all_byte_strings(size) {
       expect graph.run(bytes) == end_for(read_as(layout, bytes))
     }
@@ -54,7 +54,7 @@ test "an integer's graph is right on both sides of any bound" (seed: u64) {
     bounds[..4].sort()
     allowed = [between(bounds[0], bounds[1]), between(bounds[2], bounds[3])]
     layout = Layout.ranged(integer, allowed)
-    graph = Graph(layout)
+    graph = Graph(layout, size)
     for bound in bounds {
       for distance in [-65536, -256, -1, 0, 1, 256, 65536] {
         bits = u64((bound + distance).floor_mod(integer.value_count()))
@@ -69,5 +69,6 @@ test "an integer's graph is right on both sides of any bound" (seed: u64) {
 test "a graph's size doesn't depend on how many values or elements there are" {
   wide = Layout.ranged(uint64, [between(0x0123_4567_89ab_cdef, 0xfedc_ba98_7654_3210)])
   entry = Layout.record([("kind", Layout.integer(uint8)), ("value", wide)])
-  expect Graph(Layout.array(entry, 1 << 50)).nodes.size < 50
+  entries = Layout.array(entry, 1 << 50)
+  expect Graph(entries, entries.size).nodes.size < 50
 }

@@ -55,3 +55,8 @@ pub fn check(source: Layout, destination: Layout) -> Verdict {
 
   verdict.decide(source, destination)
 }
+
+// Like `check`, but the destination may be shorter, and then only covers the source's first bytes.
+pub fn check_prefix(source: Layout, destination: Layout) -> Verdict {
+  verdict.decide(source, destination)
+}

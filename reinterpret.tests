@@ -173,3 +173,20 @@ test "deeply nested arrays don't double the work at each level" {
   expect check(flags, Layout.array(flag(), flags.size)) is :safe
   expect value_that_needs_a_check(check(bytes(flags.size), flags)).offset == 0
 }
+
+test "a prefix ignores the rest of the source, but has to fit in it" {
+  message = Layout.record([("kind", byte()), ("length", Layout.integer(uint32))])
+  expect check_prefix(message, byte()) is :safe
+  expect value_that_needs_a_check(check_prefix(message, flag())).sample.size == 8
+  expect check_prefix(message, bytes(2)) is :unusable(:reads_padding(_))
+  expect check_prefix(message, bytes(9)) is :unusable(:wrong_size(8, 9))
+}
+
+test "every verdict on a prefix holds up against the plain reader" (seed: u64) {
+  var rng = random.new(seed)
+  for size in 0..=32 by 2 {
+    source = random_layout(edit rng, size, random_style(edit rng))
+    destination = random_layout(edit rng, rng.between(0, size), random_style(edit rng))
+    expect_true_verdict(edit rng, check_prefix(source, destination), source, destination)
+  }
+}

@@ -29,9 +29,9 @@ pub fn Conditions.are_met(self, bytes: [u8], address: u64) -> Bool {
   bytes.size == @source_size and all_pass(@checks, bytes, address)
 }
 
+// Judges a view of the source's first bytes as the destination.
 internal fn decide(source: Layout, destination: Layout) -> Verdict {
-  require source.size == destination.size
-
+  if destination.size > source.size { return :unusable(:wrong_size(source.size, destination.size)) }
   if source == destination { return :safe }
   findings = compare(source, destination)
   if findings.padding_read is some(failure) {

@@ -91,6 +91,41 @@ internal fn name_within(outer: Str, inner: Str) -> Text {
 // The parentheses keep it apart from a case that's called "tag".
 internal fn tag_name(union: Str) -> Text { name_within(union, "(tag)") }
 
+// Adds a line for each check, with the ones that it holds indented below it.
+internal fn describe(checks: [Check], indent: Str, edit lines: List<Text>) {
+  for check in checks {
+    match check {
+      :address_is_multiple_of(alignment) =>
+        lines.push("{indent}the address is a multiple of {alignment}")
+      :value(field) => {
+        subject = name_or(field.name, "the value")
+        lines.push(
+          "{indent}{subject} ({field.integer} at +{field.offset}) is {any_of(field.allowed)}"
+        )
+      }
+      :each_element(array) => {
+        where_they_are = "{array.count} at +{array.offset}, stride {array.stride}"
+        lines.push(
+          "{indent}for each element of {name_or(array.name, "the array")} ({where_they_are}):"
+        )
+        describe(array.checks, "{indent}  ", edit lines)
+      }
+      :by_tag(union) => for branch in union.branches {
+        lines.push(
+          "{indent}if {union.name} ({union.tag} at +{union.offset}) is {any_of(branch.tags)}:"
+        )
+        describe(branch.checks, "{indent}  ", edit lines)
+      }
+    }
+  }
+}
+
+internal fn name_or(name: Str, whole: Str) -> Text {
+  if name.is_empty() { whole } else { name }
+}
+
+fn any_of(intervals: [Interval]) -> Text { intervals.map(interval => "{interval}").join(" or ") }
+
 // The bytes have to reach as far as the checks do.
 internal fn all_pass(checks: [Check], bytes: [u8], address: u64) -> Bool {
   checks.all(check => match check {

@@ -35,6 +35,13 @@ internal fn Integer.decode(self, bytes: [u8]) -> i128 {
   if bits > @range().high { i128(bits) - @value_count() } else { i128(bits) }
 }
 
+Integer is Shown {
+  fn text(self) -> Text {
+    order = if @size == 1 { "" } else if @order == :big { "be" } else { "le" }
+    "{if @is_signed { "i" } else { "u" }}{8 * @size}{order}"
+  }
+}
+
 Interval is Shown {
   fn text(self) -> Text {
     if @low == @high { "{@low}" } else { "{@low}..={@high}" }

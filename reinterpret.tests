@@ -190,3 +190,36 @@ test "every verdict on a prefix holds up against the plain reader" (seed: u64) {
     expect_true_verdict(edit rng, check_prefix(source, destination), source, destination)
   }
 }
+
+test "each kind of verdict can be printed" {
+  expect "{check(flag(), byte())}" == "always safe"
+  expect "{check(byte(), bytes(2))}"
+    == "unusable: the source's size is 1, and the destination's is 2"
+  expect "{check(optional(byte()), bytes(2))}" == """
+    unusable: padding would be read as data
+    counterexample: [00 ??], where [1] at +1 is invalid
+    """
+  expect "{check(flag(), Layout.ranged(int8, [exactly(-1)]))}" == """
+    unusable: no source value is valid as the destination
+    counterexample: [00], where the value at +0 is invalid
+    """
+  expect "{check(bytes(2), Layout.integer(uint16))}" == """
+    safe after checking, in order, that:
+      the address is a multiple of 2
+    counterexample: a source at the address 1
+    """
+}
+
+test "nested checks are indented, and a long counterexample is cut short" {
+  level = Layout.ranged(int16.big_endian(), [between(-3, 3), exactly(99)])
+  destination =
+    Layout.record([("id", bytes(20)), ("levels", Layout.array(optional(level), 5))], :packed)
+  expect "{check(bytes(40), destination)}" == """
+    safe after checking, in order, that:
+      for each element of levels (5 at +20, stride 4):
+        levels[].(tag) (u8 at +0) is 0..=1
+        if levels[].(tag) (u8 at +0) is 1:
+          levels[].some (i16be at +2) is -3..=3 or 99
+    counterexample: [... from +8: {"00 ".repeat(12)}02 {"00 ".repeat(11)}...], where levels[0].(tag) at +20 is invalid
+    """
+}

@@ -1,9 +1,11 @@
 // Turns what the graphs show, and the two sizes and alignments, into the answer.
-import ./checks { Check, all_pass, name_within, tag_name, value_checks }
+import ./checks { Check, all_pass, describe, name_or, name_within, tag_name, value_checks }
 import ./compare { Failure, compare }
 import ./integer { contains }
 import ./layout { Layout }
 import ./trail { Sample }
+
+const shown_bytes = 24
 
 pub type Verdict = safe | safe_after(Conditions) | unusable(Reason)
 
@@ -22,6 +24,53 @@ pub type Reason =
   | wrong_size(source: Size, destination: Size)
   | reads_padding(BadValue)  // No check can help, since it would have to read the padding too.
   | never_valid(BadValue)    // Every source value would fail the checks.
+
+Verdict is Shown {
+  fn text(self) -> Text {
+    match self {
+      :safe => "always safe"
+      :safe_after(conditions) => {
+        var lines: List<Text> = ["safe after checking, in order, that:"]
+        describe(conditions.checks, "  ", edit lines)
+        lines.push("counterexample: {conditions.counterexample}")
+        lines.join("\n")
+      }
+      :unusable(reason) => "unusable: {reason}"
+    }
+  }
+}
+
+Reason is Shown {
+  fn text(self) -> Text {
+    match self {
+      :wrong_size(source, destination) =>
+        "the source's size is {source}, and the destination's is {destination}"
+      :reads_padding(bad) => "padding would be read as data\ncounterexample: {bad}"
+      :never_valid(bad) => "no source value is valid as the destination\ncounterexample: {bad}"
+    }
+  }
+}
+
+Counterexample is Shown {
+  fn text(self) -> Text {
+    match self {
+      :value(bad) => "{bad}"
+      :address(address) => "a source at the address {address}"
+    }
+  }
+}
+
+// Shows the bytes near the offset in hex, with "??" for padding and "..." where some are left out.
+BadValue is Shown {
+  fn text(self) -> Text {
+    from = if @sample.size <= shown_bytes { 0 } else { max(@offset - shown_bytes / 2, 0) }
+    to = min(from + shown_bytes, @sample.size)
+    var words = @sample.slice(from, to).map(byte => byte.map(each => each.hex(2)) else "??")
+    if from > 0 { words.insert(0, "... from +{from}:") }
+    if to < @sample.size { words.push("...") }
+    "[{words.join(" ")}], where {name_or(@name, "the value")} at +{@offset} is invalid"
+  }
+}
 
 // Says whether a source value with these bytes, at this address, may be viewed as the destination.
 // The bytes are trusted to be valid as the source. It's false if there are too many or too few.

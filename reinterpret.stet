@@ -49,6 +49,10 @@ pub fn exactly(value: i128) -> Interval { between(value, value) }
 // Decides whether every valid source value can be read as a destination of the same size. To write
 // through the view as well, the reverse conversion also has to be safe.
 pub fn check(source: Layout, destination: Layout) -> Verdict {
+  claim if source == destination { result is :safe }
+  claim (result is :unusable(:wrong_size(_, _))) == (destination.size != source.size)
+  claim verdict.respects_alignment(result, source, destination)
+
   if source.size != destination.size {
     return :unusable(:wrong_size(source.size, destination.size))
   }
@@ -58,5 +62,9 @@ pub fn check(source: Layout, destination: Layout) -> Verdict {
 
 // Like `check`, but the destination may be shorter, and then only covers the source's first bytes.
 pub fn check_prefix(source: Layout, destination: Layout) -> Verdict {
+  claim if source == destination { result is :safe }
+  claim (result is :unusable(:wrong_size(_, _))) == (destination.size > source.size)
+  claim verdict.respects_alignment(result, source, destination)
+
   verdict.decide(source, destination)
 }

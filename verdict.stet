@@ -78,6 +78,23 @@ pub fn Conditions.are_met(self, bytes: [u8], address: u64) -> Bool {
   bytes.size == @source_size and all_pass(@checks, bytes, address)
 }
 
+// Whether a verdict is right about addresses, for a source that may be at any multiple of its
+// alignment.
+internal spec fn respects_alignment(verdict: Verdict, source: Layout, destination: Layout) -> Bool {
+  is_always_aligned = source.alignment % destination.alignment == 0
+  match verdict {
+    :safe => is_always_aligned
+    :safe_after(conditions) => (is_always_aligned
+        or conditions.checks.first() == :address_is_multiple_of(destination.alignment))
+      and (if conditions.counterexample is :address(at) {
+        at % source.alignment == 0 and at % destination.alignment != 0
+      } else {
+        true
+      })
+    :unusable(_) => true
+  }
+}
+
 // Judges a view of the source's first bytes as the destination.
 internal fn decide(source: Layout, destination: Layout) -> Verdict {
   if destination.size > source.size { return :unusable(:wrong_size(source.size, destination.size)) }

@@ -91,6 +91,7 @@ fn Walk.cross(edit self, starts: [Pair], from: Size, to: Size) -> List<Path> {
 
     if not skipping.is_empty() {
       for skip, group in replace(edit skipping, Map()) {
+        // allow(may-not-terminate): a skip crosses one period, which is at most half of this stretch.
         for path in @take_skip(group, skip) {
           ahead.push(Arrival { offset: skip.end(), path }, is_sooner)
         }

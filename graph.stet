@@ -99,6 +99,7 @@ fn Graph.span(self, id: LoopId, offset: Size, visit: fn(Span)) -> Span {
   Loop { place, size, stride, .. } = @loops[id]
   var start = place.offset
   if place.inside is some(parent) {
+    // allow(may-not-terminate): a loop is at least twice the size of one inside it.
     outer = @span(parent, offset, visit)
     start += offset - (offset - outer.start) % outer.stride
   }
@@ -115,6 +116,7 @@ fn Graph.add_layout(edit self, layout: Layout, place: Place, next: NodeId) -> No
   if layout.size == 0 { return next }
   match layout.shape {
     :integer(integer, allowed) => @add_integer(integer, allowed.map(each => (each, next)), place)
+    // allow(may-not-terminate): each call is for a smaller part of the layout.
     :array(element, _) => @add_array(element, layout.size, place, next)
     :record(members) => @add_record(members, layout.size, place, next)
     :union(union) => @add_union(union, layout.size, place, next)
@@ -234,6 +236,7 @@ fn Graph.add_bytes(
 
   var edges = List<Edge>()
   for last in last_bytes_of_groups(key.1, size, shared.integer) {
+    // allow(may-not-terminate): at size 0 there's just one band, so this is at most 8 deep.
     target = @add_bytes(size - 1, bands_after(key.1, last, size, shared.integer), edit shared)
     if edges.last()?.target == target { _ = edges.pop() }
     edges.push(Edge { last, target })

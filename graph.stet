@@ -204,9 +204,18 @@ fn Graph.add_edges(edit self, edges: [Edge]) -> Step {
 // starts, the first starts at 0, and neighbors have different targets.
 data Band { start: u64, target: NodeId }
 
-// What the nodes of one integer share. `known` finds a node by its size and bands, so that no two
-// do the same job.
-type IntegerNodes { integer: Integer, place: Place, known: Map<(Int, List<Band>), NodeId> = Map() }
+// What the nodes of one integer share.
+type IntegerNodes {
+  integer: Integer,
+  place: Place,
+  by_edges: Map<List<Edge>, NodeId> = Map(),  // This keeps two nodes from doing the same job.
+
+  // A little-endian integer's low bytes come first, and all that matters later is how they compare
+  // with the low bytes of each band's start. Those are sorted in low_starts[n - 1], for n bytes. So
+  // n and a rank in that list identify a node, without its bands being worked out again.
+  low_starts: List<List<u64>> = [],
+  by_rank: Map<(Int, Int), NodeId> = Map(),
+}
 
 // Each interval leads to its own node, and any other value is rejected.
 fn Graph.add_integer(
@@ -215,37 +224,64 @@ fn Graph.add_integer(
   routes: [(Interval, NodeId)],
   place: Place,
 ) -> NodeId {
+  bands = bands_of(integer, routes)
   var shared = IntegerNodes { integer, place }
-  @add_bytes(integer.size, bands_of(integer, routes), edit shared)
+  if integer.order == :little and bands.size > 1 {
+    for n in 1..integer.size {
+      shared.low_starts.push(bands.map(band => band.start % (u64(1) << (8 * n))).sorted())
+    }
+  }
+
+  @add_bytes(integer.size, bands, 0, edit shared)
 }
 
-// Adds the nodes for the last `size` bytes of an integer.
+// Adds the nodes for the last `size` bytes of an integer. `earlier` holds the bytes that lead here,
+// with the first one lowest.
 fn Graph.add_bytes(
   edit self,
   size: Int,
-  take bands: List<Band>,
+  bands: [Band],
+  earlier: u64,
   edit shared: IntegerNodes,
 ) -> NodeId {
   if bands is [only] {
     if only.target == rejected { return rejected + u32(size) }
-    if size == 0 { return only.target }
+    var node = only.target
+    for _ in 0..size {
+      node = @find_or_add_node([Edge { last: 255, target: node }], edit shared)
+    }
+
+    return node
   }
 
-  key = (size, bands)
-  if shared.known.get(key) is some(node) { return node }
-
+  done = shared.integer.size - size
   var edges = List<Edge>()
-  for last in last_bytes_of_groups(key.1, size, shared.integer) {
-    // allow(may-not-terminate): at size 0 there's just one band, so this is at most 8 deep.
-    target = @add_bytes(size - 1, bands_after(key.1, last, size, shared.integer), edit shared)
+  for last in last_bytes_of_groups(bands, size, shared.integer) {
+    prefix = earlier | (u64(last) << (8 * done))
+    key = shared.low_starts.get(done)
+      .map(starts => (done, starts.partition_point(low => low <= prefix)))
+    target = if key is some(rank) and shared.by_rank.get(rank) is some(known) {
+      known
+    } else {
+      // allow(may-not-terminate): at size 0 there's just one band, so this is at most 8 deep.
+      node =
+        @add_bytes(size - 1, bands_after(bands, last, size, shared.integer), prefix, edit shared)
+      if key is some(rank) { shared.by_rank[rank] = node }
+      node
+    }
+
     if edges.last()?.target == target { _ = edges.pop() }
     edges.push(Edge { last, target })
   }
 
+  @find_or_add_node(edges, edit shared)
+}
+
+fn Graph.find_or_add_node(edit self, edges: [Edge], edit shared: IntegerNodes) -> NodeId {
   Place { inside, first_integer, .. } = shared.place
-  node = @add_node(Node { step: @add_edges(edges), inside, integer: u32(first_integer) })
-  shared.known[key] = node
-  node
+  shared.by_edges.get_or_insert_by(edges, () => {
+    @add_node(Node { step: @add_edges(edges), inside, integer: u32(first_integer) })
+  })
 }
 
 fn bands_of(integer: Integer, routes: [(Interval, NodeId)]) -> List<Band> {
@@ -276,7 +312,7 @@ fn last_bytes_of_groups(bands: [Band], size: Int, integer: Integer) -> List<u8> 
     if integer.order == :big { lasts.push(byte) }
   }
 
-  lasts.sort()
+  lasts.sort_by_int(byte => byte)
   lasts.dedup()
   lasts
 }

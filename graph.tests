@@ -29,6 +29,14 @@ fn end_for(reading: Reading) -> NodeId {
   }
 }
 
+// A value that doesn't fit wraps around.
+fn stored(integer: Integer, value: i128) -> List<u8?> {
+  bits = u64(value.floor_mod(integer.value_count()))
+  var bytes: List<u8?> = bits.le_bytes()[..integer.size].map(byte => some(byte))
+  if integer.order == :big { bytes.reverse() }
+  bytes
+}
+
 test "a graph reads every byte string as the plain reader does" (seed: u64) {
   var rng = random.new(seed)
   for size in 0..=4 {
@@ -57,9 +65,7 @@ test "an integer's graph is right on both sides of any bound" (seed: u64) {
     graph = Graph(layout, size)
     for bound in bounds {
       for distance in [-65536, -256, -1, 0, 1, 256, 65536] {
-        bits = u64((bound + distance).floor_mod(integer.value_count()))
-        var bytes: List<u8?> = bits.le_bytes()[..size].map(byte => some(byte))
-        if integer.order == :big { bytes.reverse() }
+        bytes = stored(integer, bound + distance)
         expect graph.run(bytes) == end_for(read_as(layout, bytes))
       }
     }
@@ -71,4 +77,25 @@ test "a graph's size doesn't depend on how many values or elements there are" {
   entry = Layout.record([("kind", Layout.integer(uint8)), ("value", wide)])
   entries = Layout.array(entry, 1 << 50)
   expect Graph(entries, entries.size).nodes.size < 50
+}
+
+test "an integer with many ranges is right on values spliced from their bounds" (seed: u64) {
+  var rng = random.new(seed)
+  integer = random_integer(edit rng, rng.between(2, 8))
+  var bounds = List<i128>()
+  for _ in 0..24 {
+    bounds.push(integer.range().low + i128(rng.next()) % integer.value_count())
+  }
+
+  bounds.sort()
+  layout =
+    Layout.ranged(integer, List.filled_by(12, i => between(bounds[2 * i], bounds[2 * i + 1])))
+  graph = Graph(layout, layout.size)
+  for _ in 0..300 {
+    // The high bytes are a bound's, so the answer turns on the low ones, which are near another's.
+    split = i128(1) << (8 * rng.below(integer.size))
+    (high, low) = (bounds[rng.below(24)], bounds[rng.below(24)] + rng.between(-1, 1))
+    bytes = stored(integer, high - high.floor_mod(split) + low.floor_mod(split))
+    expect graph.run(bytes) == end_for(read_as(layout, bytes))
+  }
 }

@@ -51,11 +51,8 @@ internal fn value_checks(
       for member in members {
         own = can_fail[first..first + member.layout.integer_count]
         first += own.size
-        checks += value_checks(
-          member.layout,
-          own,
-          name_within(name, member.name),
-          offset + member.offset,
+        checks.append(
+          value_checks(member.layout, own, name_within(name, member.name), offset + member.offset)
         )
       }
     }

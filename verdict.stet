@@ -113,7 +113,7 @@ internal fn decide(source: Layout, destination: Layout) -> Verdict {
   if findings.invalid_value is some(failure) {
     example = bad_value(destination, failure)
     if not findings.has_valid_value { return :unusable(:never_valid(example)) }
-    checks += value_checks(destination, findings.can_fail)
+    checks.append(value_checks(destination, findings.can_fail))
     counterexample = :value(example)
   }
 

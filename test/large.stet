@@ -1,0 +1,85 @@
+// Times large conversions, and fails if one has the wrong kind of verdict.
+import random
+import reinterpret {
+  Case, Interval, Layout, Verdict, between, check, exactly, uint16, uint32, uint64, uint8,
+}
+
+type Kind = safe | safe_after | unusable
+
+data WrongVerdict { title: Text }
+
+fn kind_of(verdict: Verdict) -> Kind {
+  match verdict {
+    :safe => :safe
+    :safe_after(_) => :safe_after
+    :unusable(_) => :unusable
+  }
+}
+
+fn time(title: Str, source: Layout, destination: Layout, expected: Kind) {
+  start = Clock.monotonic()
+  kind = kind_of(check(source, destination))
+  Console.print("{title}: {Clock.monotonic() - start}")
+  if kind != expected { fail WrongVerdict { title } }
+}
+
+fn up_to(high: Int) -> Layout { Layout.ranged(uint8, [between(0, high)]) }
+
+fn bytes(count: Size) -> Layout { Layout.array(up_to(255), count) }
+
+fn from_bytes(title: Str, destination: Layout) {
+  time(title, bytes(destination.size), destination, :safe_after)
+}
+
+// Each case has a payload of its own, so the graph can't merge them.
+fn choice(tag_size: Int, count: Size) -> Layout {
+  cases = List.filled_by(count, i => Case {
+    name: "case{i}",
+    tags: [exactly(i)],
+    payload: up_to(i % 256),
+  })
+
+  Layout.union(reinterpret.Integer { size: tag_size }, cases, :packed)
+}
+
+fn rows(width: Size, count: Size, high: Int) -> Layout {
+  Layout.array(
+    Layout.record([("mark", up_to(high)), ("cells", Layout.array(up_to(high), width - 1))]),
+    count,
+  )
+}
+
+fn scattered_intervals(count: Size) -> List<Interval> {
+  var rng = random.new(1), bounds = List<u64>()
+  for _ in 0..2 * count { bounds.push(rng.next()) }
+  bounds.sort()
+  List.filled_by(count, i => between(bounds[2 * i], bounds[2 * i + 1]))
+}
+
+fn main() {
+  scalar = Layout.ranged(uint32, [between(0, 0xd7ff), between(0xe000, 0x10ffff)])
+  entry = Layout.record([("key", scalar), ("kind", choice(1, 3)), ("size", Layout.integer(uint16))])
+  from_bytes("a small record", entry)
+  from_bytes("an array of 2^53 of them", Layout.array(entry, 1 << 53))
+  from_bytes(
+    "a record of 100,000 of them",
+    Layout.record(List.filled_by(100_000, i => ("field{i}", entry))),
+  )
+  from_bytes("a union of 65,536 cases", choice(2, 65_536))
+  from_bytes("a u64 with 1,000 scattered ranges", Layout.ranged(uint64, scattered_intervals(1000)))
+
+  var deep = up_to(1)
+  for _ in 0..2000 { deep = Layout.record([("inner", deep), ("flag", up_to(1))]) }
+  from_bytes("records nested 2,000 deep", deep)
+
+  choices = Layout.array(choice(1, 256), 1 << 50)
+  time(
+    "2^50 unions of 256 cases, one byte out of step",
+    Layout.record([("choices", choices), ("last", up_to(255))]),
+    Layout.record([("first", up_to(255)), ("choices", choices)]),
+    :safe_after,
+  )
+
+  (a, b) = (100_003, 99_991)
+  time("100,000 rows that never line up", rows(a, b, 1), rows(b, a, 2), :safe)
+}

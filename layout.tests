@@ -85,3 +85,12 @@ test "a layout can be as large as a Size, and no larger" {
     Case { name: "a", tags: [exactly(0)], payload: largest },
   ]) fails :too_large
 }
+
+test "a refusal says what's wrong" {
+  _ = Layout.ranged(uint8, [between(1, 300)]) catch e {
+    expect "{e}" == "the integer can't hold 1..=300"
+    return
+  }
+
+  expect false
+}

@@ -223,3 +223,12 @@ test "nested checks are indented, and a long counterexample is cut short" {
     counterexample: [... from +8: {"00 ".repeat(12)}02 {"00 ".repeat(11)}...], where levels[0].(tag) at +20 is invalid
     """
 }
+
+test "an array of realigned elements has their padding" {
+  spaced = Layout.array(flag().aligned_to(4), 1000)
+  expect check(spaced, bytes(4000)) is :unusable(:reads_padding(bad)) and bad.offset == 1
+  rows = Layout.array(Layout.array(flag(), 4).aligned_to(4), 1000)
+  expect check(rows, spaced) is :safe
+  source = Layout.record([("flags", Layout.array(flag(), 3999)), ("stray", byte())])
+  expect value_that_needs_a_check(check(source, rows)).name == "[999][3]"
+}

@@ -16,3 +16,13 @@ SPEC.md leaves these open. Each has the answer that the package gives today.
 5. Any layout can safely be viewed as itself.
 6. The checks that I'm given pass exactly the source values that are valid as the destination.
 7. I get an answer without values being listed, however long my arrays are.
+
+## Other rules
+- The destination is read one whole integer at a time, in address order, up to the first that's invalid. An integer with any padding in it reads padding, even if its other bytes already rule it out.
+- If several reasons apply, a wrong size comes first, then padding, and then having no valid value.
+- If both a value and an address can be wrong, the counterexample is the value.
+- If an integer can be wrong in any element of an array, it's checked in every element.
+- An integer is aligned to its size, or to 1 if its size isn't a power of two. For a target that differs, use `aligned_to`.
+- A negative size or count, an Integer of over 8 bytes, or a slice outside a sample is the caller's mistake, and panics.
+- `are_met` is false for bytes that aren't the source's size.
+- A printed counterexample shows at most 24 bytes, around the integer that's wrong.

@@ -106,6 +106,11 @@ fn random_compound(edit rng: Rng, size: Size, style: Style) -> Layout {
       tag = random_integer(edit rng, rng.between(1, 2))
       var cases = List<Case>()
       for i, tags in random_intervals(edit rng, tag) {
+        if not cases.is_empty() and rng.chance(0.4) {
+          cases[rng.below(cases.size)].tags.push(tags)
+          continue
+        }
+
         room = size - tag.size
         used = if rng.chance(style.padding) { rng.below(room + 1) } else { room }
         payload = random_layout(edit rng, used, style)

@@ -64,6 +64,33 @@ test "a counterexample names the case and field that are wrong" {
   expect value_that_needs_a_check(check(bytes(2), optional(byte()))).name == "(tag)"
 }
 
+// The case "odd" has tags that are apart, with another case's between them.
+fn odd_or_even(take odd: Layout) -> Layout {
+  Layout.union(uint8, [
+    Case { name: "odd", tags: [exactly(1), exactly(3), exactly(5)], payload: odd },
+    Case { name: "even", tags: [exactly(2), exactly(4)], payload: byte() },
+  ])
+}
+
+test "a case's payload is judged, checked and named under each of its tags" {
+  tag = each(1, 3, 5)
+  source = Layout.record([("tag", Layout.ranged(uint8, [exactly(tag)])), ("payload", byte())])
+  expect check(source, odd_or_even(byte())) is :safe
+  answer = check(source, odd_or_even(flag()))
+  bad = value_that_needs_a_check(answer)
+  expect bad.name == "odd" and bad.offset == 1 and bad.sample.bytes() == [u8(tag), 2]
+  expect answer is :safe_after(conditions)
+    and conditions.are_met([u8(tag), 1], 0)
+    and not conditions.are_met([u8(tag), 2], 0)
+}
+
+test "each of a case's tags is a value of the source" {
+  tag = each(1, 3, 5)
+  others = Layout.ranged(uint8, [between(0, tag - 1), between(tag + 1, 255)])
+  answer = check(odd_or_even(byte()), Layout.record([("tag", others), ("payload", byte())]))
+  expect value_that_needs_a_check(answer).sample.bytes() == [u8(tag), 0]
+}
+
 test "stricter alignment needs the address to be checked" {
   expect check(Layout.integer(uint32), bytes(4)) is :safe
   expect check(bytes(4).aligned_to(4), Layout.integer(uint32)) is :safe

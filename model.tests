@@ -70,7 +70,15 @@ pub fn random_style(edit rng: Rng) -> Style {
 
 // Returns a layout of exactly this size.
 pub fn random_layout(edit rng: Rng, size: Size, style: Style) -> Layout {
-  if size == 0 or (size <= 4 and rng.chance(style.padding)) { return Layout.padding(size) }
+  if size == 0 { return random_empty_layout(edit rng, style) }
+  if size <= 4 and rng.chance(style.padding) { return Layout.padding(size) }
+  if rng.chance(0.1) {
+    // Raising a shorter part's alignment adds padding.
+    used = if rng.chance(style.padding) { rng.between(1, size) } else { size }
+    realigned = random_layout(edit rng, used, style).aligned_to(1 << rng.below(5))
+    if realigned.size == size { return realigned }
+  }
+
   if size == 1 or (size <= 8 and rng.chance(0.25)) {
     integer = random_integer(edit rng, size)
     if not rng.chance(style.ranges) { return Layout.integer(integer) }
@@ -89,6 +97,15 @@ pub fn random_layout(edit rng: Rng, size: Size, style: Style) -> Layout {
   Layout.record(fields, :packed)
 }
 
+// An array of no elements has no bytes, but its element has an alignment and numbered integers.
+fn random_empty_layout(edit rng: Rng, style: Style) -> Layout {
+  match rng.below(4) {
+    0 => Layout.padding(0)
+    1 => Layout.array(random_empty_layout(edit rng, style), rng.below(4))
+    else => Layout.array(random_layout(edit rng, rng.between(1, 4), style), 0)
+  }
+}
+
 // Returns a layout of roughly this size.
 fn random_compound(edit rng: Rng, size: Size, style: Style) -> Layout {
   packing: Packing = if rng.chance(style.padding) { :natural } else { :packed }
@@ -100,7 +117,12 @@ fn random_compound(edit rng: Rng, size: Size, style: Style) -> Layout {
     2 => {
       first = random_layout(edit rng, rng.below(size), style)
       second = random_layout(edit rng, rng.between(1, size - max(first.size, 1)), style)
-      Layout.record([("first", first), ("second", second)], packing)
+      var fields: List<(Text, Layout)> = [("first", first), ("second", second)]
+      if rng.chance(0.3) {
+        fields.insert(rng.below(3), ("empty", random_empty_layout(edit rng, style)))
+      }
+
+      Layout.record(fields, packing)
     }
     else => {
       tag = random_integer(edit rng, rng.between(1, 2))

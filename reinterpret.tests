@@ -1,5 +1,5 @@
 import random
-import ./checks { first_to_fail }
+import ./checks { checked_names, first_to_fail }
 import ./model { random_layout, random_style, random_value, read_as }
 
 fn byte() -> Layout { Layout.integer(uint8) }
@@ -105,6 +105,14 @@ test "stricter alignment needs the address to be checked" {
 test "alignment matters even with no bytes" {
   expect check(bytes(0), Layout.array(Layout.integer(uint64), 0)) is :safe_after(conditions)
     and conditions.checks == [:address_is_multiple_of(8)]
+}
+
+test "an array of no elements is never checked or named" {
+  nothing = Layout.array(flag(), 0)
+  destination = Layout.record([("before", nothing), ("flag", flag()), ("after", nothing)])
+  answer = check(byte(), destination)
+  expect value_that_needs_a_check(answer).name == "flag"
+  expect answer is :safe_after(conditions) and checked_names(conditions.checks) == ["flag"]
 }
 
 test "layouts with no value in common are unusable" {

@@ -21,6 +21,38 @@ fn value_that_needs_a_check(answer: Verdict) -> BadValue {
   bad
 }
 
+test "each named integer has its own size, range and byte order" {
+  (integer, size, low, high) = each<(Integer, Int, i128, i128)>(
+    (uint8, 1, 0, 255),
+    (uint16, 2, 0, 65_535),
+    (uint32, 4, 0, 4_294_967_295),
+    (uint64, 8, 0, 18_446_744_073_709_551_615),
+    (int8, 1, -128, 127),
+    (int16, 2, -32_768, 32_767),
+    (int32, 4, -2_147_483_648, 2_147_483_647),
+    (int64, 8, -9_223_372_036_854_775_808, 9_223_372_036_854_775_807),
+  )
+
+  expect integer.range() == between(low, high)
+  expect Layout.integer(integer).size == size and Layout.integer(integer).alignment == size
+  one = List<u8?>.filled_by(size, at => u8(at == 0))
+  expect only_value(Layout.ranged(integer, [exactly(1)])) == one
+  expect only_value(Layout.ranged(integer.big_endian(), [exactly(1)])) == one.reversed()
+}
+
+// Returns the bytes of a layout's one value, which mustn't start with 7.
+fn only_value(layout: Layout) -> List<u8?> {
+  :unusable(:never_valid(bad)) =
+    check_prefix(layout, Layout.ranged(uint8, [exactly(7)])) else panic("it can start with 7")
+  bad.sample.bytes()
+}
+
+test "the checks are only met by as many bytes as the source has" {
+  :safe_after(conditions) = check_prefix(bytes(3), flag()) else panic("no checks")
+  size = each(0..=5)
+  expect conditions.are_met(List.filled(size, u8(1)), 0) == (size == 3)
+}
+
 test "a narrower range can be viewed as a wider one, and the reverse needs a check" {
   expect check(flag(), byte()) is :safe
   expect value_that_needs_a_check(check(byte(), flag())).sample.bytes() == [2]

@@ -9,7 +9,13 @@ import ./graph { Graph, NodeId, Span, accepted, has_failed, read_padding, reject
 import ./layout { Layout }
 import ./path { Pair, Path, chain, empty_paths, pairs_of, repeat }
 import ./skip { Skip, longest_skip }
-import ./trail { Sample, Trail, Trails, no_bytes, undefined_byte }
+import ./trail { Sample, Trail, Trails, forgotten, no_bytes, undefined_byte }
+
+// Arrays that never line up need new trails and periods for each element. So that their memory
+// doesn't grow with their length, a walk only remembers so many, for each node of its graphs.
+const joins_per_node = 16
+const least_nodes = 1 << 16  // Smaller graphs get as much room as this many nodes would.
+const joins_per_period = 64
 
 // A source value that isn't valid as the destination. `offset` is in the first integer that's
 // wrong.
@@ -41,30 +47,25 @@ type Walk {
   // The periods that have been crossed, by their first pairs, offset and length. Without these,
   // each level of nested arrays would double the work.
   periods: Map<(List<Pair>, Size, Size), List<Path>> = Map(),
+  max_periods: Size,
 
   // These are only kept so that find_skip doesn't allocate.
   source_spans: List<Span> = [],
   destination_spans: List<Span> = [],
 }
 
-internal fn compare(source: Layout, destination: Layout) -> Findings {
+// `max_joins` is for tests, and changes only the time and memory that it takes.
+internal fn compare(source: Layout, destination: Layout, max_joins: Size? = none) -> Findings {
   require destination.size <= source.size
 
-  var walk = Walk {
-    source: Graph(source, source.size),
-    destination: Graph(destination, source.size),
-    trails: Trails(),
-    can_fail: List.filled(destination.integer_count, false),
-  }
-
-  start = Pair { source: walk.source.start, destination: walk.destination.start }
-  paths = walk.cross([start], 0, source.size)
+  var walk = Walk(source, destination, max_joins)
+  paths = walk.cross([walk.start()], 0, source.size)
   var findings = Findings { can_fail: walk.can_fail }
   for path in paths {
     match path.pair.destination {
       graph.accepted => findings.has_valid_value = true
-      graph.rejected => findings.invalid_value = walk.failure(path)
-      graph.read_padding => findings.padding_read = walk.failure(path)
+      graph.rejected => findings.invalid_value = walk.failure(path, source.size)
+      graph.read_padding => findings.padding_read = walk.failure(path, source.size)
       else => panic("both graphs end at the same offset")
     }
   }
@@ -72,8 +73,41 @@ internal fn compare(source: Layout, destination: Layout) -> Findings {
   findings
 }
 
-fn Walk.failure(self, path: Path) -> Failure {
-  Failure { value: @trails.sample(path.trail), offset: path.bytes_read - 1 }
+fn Walk.new(source: Layout, destination: Layout, max_joins: Size?) -> Walk {
+  source_graph = Graph(source, source.size)
+  destination_graph = Graph(destination, source.size)
+  nodes = source_graph.nodes.size + destination_graph.nodes.size
+  limit = max_joins else joins_per_node * max(nodes, least_nodes)
+  Walk {
+    source: source_graph,
+    destination: destination_graph,
+    trails: Trails(limit),
+    can_fail: List.filled(destination.integer_count, false),
+    max_periods: limit / joins_per_period,
+  }
+}
+
+fn Walk.start(self) -> Pair {
+  Pair { source: @source.start, destination: @destination.start }
+}
+
+// Returns a value that ends where this path through all `size` bytes does.
+fn Walk.failure(self, path: Path, size: Size) -> Failure {
+  if path.trail != forgotten { return failure_on(path, @trails) }
+
+  // A second walk forgets no trail. But from the end of the integer that's wrong it only follows
+  // values that have failed, and those skip over the source's arrays whatever the destination has.
+  var walk = Walk { ..self, trails: Trails(), periods: Map() }
+  middle = min(path.bytes_read + 7, size)
+  first = walk.cross([walk.start()], 0, middle)
+    .filter(each => each.pair.destination == path.pair.destination)
+  second = walk.cross(pairs_of(first), middle, size)
+  [whole] = chain(edit walk.trails, first, second) else panic("the first walk found such a value")
+  failure_on(whole, walk.trails)
+}
+
+fn failure_on(path: Path, trails: Trails) -> Failure {
+  Failure { value: trails.sample(path.trail), offset: path.bytes_read - 1 }
 }
 
 // Returns a path to each pair that these pairs lead to, in order of pair.
@@ -159,6 +193,7 @@ fn Walk.cross_period(edit self, take starts: List<Pair>, skip: Skip) -> List<Pat
   key = (starts, skip.start, skip.period)
   if @periods.get(key) is some(known) { return known }
   paths = @cross(key.0, skip.start, skip.start + skip.period)
+  if @periods.size >= @max_periods { @periods.clear() }
   @periods[key] = paths
   paths
 }

@@ -114,6 +114,20 @@ test "skipping finds just what walking every byte finds" (seed: u64) {
   }
 }
 
+test "a walk that runs out of room finds the same" (seed: u64) {
+  var rng = random.new(seed)
+  for size in [1, 3, 7, 12, 24, 36, 60, 120] {
+    source = random_layout(edit rng, size, random_style(edit rng))
+    destination = random_layout(edit rng, size, random_style(edit rng))
+    roomy = compare(source, destination)
+    cramped = compare(source, destination, max_joins: rng.below(3 * size))
+    expect cramped.has_valid_value == roomy.has_valid_value and cramped.can_fail == roomy.can_fail
+    expect (cramped.invalid_value is none) == (roomy.invalid_value is none)
+    expect (cramped.padding_read is none) == (roomy.padding_read is none)
+    expect_true_examples(cramped, source, destination)
+  }
+}
+
 // A union whose tag decides its one byte of payload.
 fn mapping(payloads: [i128]) -> Layout {
   Layout.union(uint8, List.filled_by(payloads.size, tag => Case {

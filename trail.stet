@@ -6,20 +6,23 @@ internal type Trail = u32
 
 internal const undefined_byte: Trail = 256
 internal const no_bytes: Trail = 257
-const first_join: Trail = 258
+internal const forgotten: Trail = 258  // This stands for any trail that there was no room for.
+const first_join: Trail = 259
 
 type Join { left: Trail, right: Trail, size: Size }
 
-internal type Trails { joins: List<Join> }
+internal type Trails { joins: List<Join>, limit: Size? }
 
 // The bytes of one value. It may be far larger than memory, so ask for the part that you need.
 pub type Sample { pub readonly size: Size, trails: Trails, root: Trail }
 
-internal fn Trails.new() -> Trails { Trails { joins: [] } }
+// Once it holds `limit` joins, any new one is forgotten.
+internal fn Trails.new(limit: Size? = none) -> Trails { Trails { joins: [], limit } }
 
 internal fn Trails.join(edit self, left: Trail, right: Trail) -> Trail {
   if left == no_bytes { return right }
   if right == no_bytes { return left }
+  if left == forgotten or right == forgotten or @limit == @joins.size { return forgotten }
   @joins.push(Join { left, right, size: @size_of(left) + @size_of(right) })
   first_join + u32(@joins.size - 1)
 }
@@ -30,6 +33,8 @@ fn Trails.size_of(self, trail: Trail) -> Size {
 
 // Copies one trail out, without the joins that only other trails use.
 internal fn Trails.sample(self, root: Trail) -> Sample {
+  require root != forgotten
+
   var is_used = List.filled(first_join + @joins.size, false)
   is_used[root] = true
   for i, join in reverse @joins {

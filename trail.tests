@@ -21,6 +21,15 @@ test "a sample has the bytes that were joined" (joins: List<(u8, u8)>, cut: (u8,
   }
 }
 
+test "a join that there's no room for is forgotten, and so is all that it's part of" {
+  var trails = Trails(1)
+  kept = trails.join(1, 2)
+  expect trails.join(kept, 3) == forgotten and trails.join(forgotten, no_bytes) == forgotten
+  expect trails.join(no_bytes, kept) == kept and trails.sample(kept).bytes() == [1, 2]
+  var roomy = Trails()
+  expect roomy.join(forgotten, 3) == forgotten and roomy.join(3, forgotten) == forgotten
+}
+
 test "a huge sample stays small, and any part of it can be read" {
   var trails = Trails()
   _ = trails.join(8, 9)

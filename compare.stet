@@ -5,6 +5,7 @@
 // one example for each. Values that reach the same pair have the same future, so the work depends
 // on the number of pairs and not on the number of values. Where both graphs are in arrays, the
 // pairs soon repeat, and the walk skips to where one of the arrays ends.
+import sorted { SortedMap }
 import ./graph { Graph, NodeId, Span, accepted, has_failed, read_padding, rejected }
 import ./layout { Layout }
 import ./path { Pair, Path, chain, empty_paths, pairs_of, repeat }
@@ -35,8 +36,9 @@ internal data Findings {
 // duplicate.
 data Candidate { path: Path, last: Trail }
 
-// A path that has skipped ahead, and waits for the others to reach its offset.
-data Arrival { offset: Size, path: Path }
+// Paths that have skipped ahead, and wait for the others to reach their offset. There's only one
+// for each offset and pair, or a new one could be waiting for every element of an array.
+type Arrivals = SortedMap<(Size, NodeId, NodeId), Path>
 
 type Walk {
   source: Graph,
@@ -113,7 +115,7 @@ fn failure_on(path: Path, trails: Trails) -> Failure {
 // Returns a path to each pair that these pairs lead to, in order of pair.
 fn Walk.cross(edit self, starts: [Pair], from: Size, to: Size) -> List<Path> {
   var paths = empty_paths(starts), offset = from, candidates = List<Candidate>()
-  var skipping = Map<Skip, List<Path>>(), ahead = Heap<Arrival>()
+  var skipping = Map<Skip, List<Path>>(), ahead = Arrivals.new()
   while offset < to {
     for path in paths {
       if @find_skip(path.pair, offset, to) is some(skip) {
@@ -126,20 +128,18 @@ fn Walk.cross(edit self, starts: [Pair], from: Size, to: Size) -> List<Path> {
     if not skipping.is_empty() {
       for skip, group in replace(edit skipping, Map()) {
         // allow(may-not-terminate): a skip crosses one period, which is at most half of this stretch.
-        for path in @take_skip(group, skip) {
-          ahead.push(Arrival { offset: skip.end(), path }, is_sooner)
-        }
+        for path in @take_skip(group, skip) { add_arrival(edit ahead, skip.end(), path) }
       }
     }
 
-    offset = if candidates.is_empty() and ahead.peek() is some(next) {
-      next.offset
+    offset = if candidates.is_empty() and ahead.first() is some(next) {
+      next.key.0
     } else {
       offset + 1
     }
 
-    while ahead.peek()?.offset == offset and ahead.pop(is_sooner) is some(arrival) {
-      candidates.push(Candidate { path: arrival.path, last: no_bytes })
+    while ahead.first()?.key.0 == offset and ahead.pop_first() is some(arrival) {
+      candidates.push(Candidate { path: arrival.value, last: no_bytes })
     }
 
     @keep_distinct(edit candidates, edit paths)
@@ -148,7 +148,11 @@ fn Walk.cross(edit self, starts: [Pair], from: Size, to: Size) -> List<Path> {
   paths
 }
 
-fn is_sooner(a: Arrival, b: Arrival) -> Bool { a.offset < b.offset }
+fn add_arrival(edit ahead: Arrivals, offset: Size, path: Path) {
+  key = (offset, path.pair.source, path.pair.destination)
+  if ahead.get(key) is some(other) and other.bytes_read <= path.bytes_read { return }
+  _ = ahead.put(key, path)
+}
 
 fn Walk.find_skip(edit self, pair: Pair, offset: Size, to: Size) -> Skip? {
   @source.find_spans(pair.source, offset, edit @source_spans)

@@ -128,6 +128,31 @@ test "a walk that runs out of room finds the same" (seed: u64) {
   }
 }
 
+fn rows(width: Size, count: Size) -> Layout {
+  byte = Layout.integer(uint8)
+  Layout.array(Layout.record([("mark", byte), ("cells", Layout.array(byte, width - 1))]), count)
+}
+
+test "what a walk remembers doesn't grow with rows that never line up" {
+  (source, destination) = (rows(1009, 997), rows(997, 1009))
+  var walk = Walk(source, destination, 640)
+  paths = walk.cross([walk.start()], 0, source.size)
+  expect paths.map(path => path.trail) == [forgotten] and 0 < walk.periods.size <= 10
+
+  huge = rows(1 << 28, 1 << 27)
+  expect Walk(huge, huge, none).max_periods == Walk(source, destination, none).max_periods
+}
+
+test "of the paths that skip to one offset and pair, only the one that fails first waits" {
+  var ahead = Arrivals.new()
+  pair = Pair { source: accepted, destination: rejected }
+  for bytes_read in [5, 3, 9] {
+    add_arrival(edit ahead, 100, Path { origin: 0, pair, trail: no_bytes, bytes_read })
+  }
+
+  expect ahead.values().map(path => path.bytes_read) == [3]
+}
+
 // A union whose tag decides its one byte of payload.
 fn mapping(payloads: [i128]) -> Layout {
   Layout.union(uint8, List.filled_by(payloads.size, tag => Case {

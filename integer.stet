@@ -22,6 +22,8 @@ internal fn Integer.value_count(self) -> i128 { i128(1) << (8 * @size) }
 
 // An integer whose size isn't a power of two, such as a 24-bit sample, is stored as plain bytes.
 internal fn Integer.alignment(self) -> Int {
+  claim result == if @size is 1 | 2 | 4 | 8 { @size } else { 1 }
+
   if @size.is_power_of_two() { @size } else { 1 }
 }
 

@@ -57,19 +57,38 @@ LayoutError is Shown {
 }
 
 // An integer that may have any value.
-pub fn Layout.integer(integer: Integer) -> Layout { integer_layout(integer, [integer.range()]) }
+pub fn Layout.integer(integer: Integer) -> Layout {
+  claim result.size == integer.size and result.alignment == integer.alignment()
+
+  integer_layout(integer, [integer.range()])
+}
 
 // An integer that's only valid in the given intervals, which may overlap and be in any order.
 pub fn Layout.ranged(integer: Integer, allowed: [Interval]) -> Layout fails LayoutError {
+  claim if succeeds {
+    result.size == integer.size and result.alignment == integer.alignment()
+  }
+
   integer_layout(integer, checked_values(integer, allowed))
 }
 
 // Bytes that may hold anything, or may never have been written.
 pub fn Layout.padding(size: Size) -> Layout {
+  claim result.size == size and result.alignment == 1 and result.shape is :record([])
+
   Layout { size, alignment: 1, shape: :record([]), integer_count: 0 }
 }
 
 pub fn Layout.array(take element: Layout, count: Size) -> Layout fails LayoutError {
+  claim fails == (element.size * count > 1 << 56)
+  claim if succeeds {
+    result.size == element.size * count and result.alignment == element.alignment
+  }
+
+  claim if succeeds {
+    result.shape is :array(each, n) and identical(each, element) and n == count
+  }
+
   size = checked_size(i128(element.size) * count)
   Layout {
     size,
@@ -82,8 +101,20 @@ pub fn Layout.array(take element: Layout, count: Size) -> Layout fails LayoutErr
 // Named fields, one after another. The names are only used to say where something is.
 pub fn Layout.record(take fields: List<(Text, Layout)>, packing: Packing = :natural) -> Layout
     fails LayoutError {
+  spec parts = (old fields).map(field => field.1)
+
+  claim if succeeds { result.alignment == strictest(parts, packing) }
+  claim if succeeds {
+    result.shape is :record(members)
+      and are_placed(members, fields, packing)
+      and is_rounded_up(result.size, end_of(members, members.size), result.alignment)
+  }
+
   var members = List<Member>(), end: Size = 0, alignment: Alignment = 1
-  for (name, layout) in take fields {
+  for done, (name, layout) in take fields {
+    invariant are_placed(members, (old fields)[..done], packing), end == end_of(members, done)
+    invariant alignment == strictest(parts[..done], packing)
+
     needed = packing.alignment_of(layout.alignment)
     offset = round_up(end, needed)
     end = checked_size(offset + layout.size)
@@ -99,17 +130,44 @@ pub fn Layout.record(take fields: List<(Text, Layout)>, packing: Packing = :natu
 // union. All payloads start at the same offset, and a short one is followed by padding.
 pub fn Layout.union(tag: Integer, take cases: List<Case>, packing: Packing = :natural) -> Layout
     fails LayoutError {
+  spec payloads = (old cases).map(case => case.payload)
+
+  claim if succeeds {
+    result.alignment == max(strictest(payloads, packing), needs(tag.alignment(), packing))
+  }
+
+  claim if succeeds {
+    result.shape is :union(union)
+      and is_rounded_up(union.payload_offset, tag.size, strictest(payloads, packing))
+      and is_rounded_up(result.size, union.payload_offset + largest(payloads), result.alignment)
+  }
+
+  claim if succeeds and packing == :natural and result.shape is :union(union) {
+    every payload in payloads {
+      result.alignment % payload.alignment == 0 and union.payload_offset % payload.alignment == 0
+    }
+  }
+
   var payload_size: Size = 0, payload_alignment: Alignment = 1
-  for edit case in cases {
-    case.tags = checked_values(tag, case.tags)
+  for done, case in cases {
+    invariant payload_size == largest(payloads[..done])
+    invariant payload_alignment == strictest(payloads[..done], packing)
+
     payload_size = max(payload_size, case.payload.size)
     payload_alignment = max(payload_alignment, packing.alignment_of(case.payload.alignment))
   }
 
+  for edit case in cases { case.tags = checked_values(tag, case.tags) }
   tags = distinct_tags(cases)
   payload_offset = round_up(tag.size, payload_alignment)
   alignment = max(payload_alignment, packing.alignment_of(tag.alignment()))
   size = round_up(checked_size(payload_offset + payload_size), alignment)
+  prove if packing == :natural {
+    every payload in payloads {
+      payload_alignment % payload.alignment == 0 and alignment % payload.alignment == 0
+    }
+  }
+
   integer_count = 1 + cases.sum(case => case.payload.integer_count)
   Layout {
     size,
@@ -122,6 +180,15 @@ pub fn Layout.union(tag: Integer, take cases: List<Case>, packing: Packing = :na
 // The same bytes with a higher or lower alignment. As in C, padding is added at the end until the
 // size is a multiple of it.
 pub fn Layout.aligned_to(take self, bytes: Int) -> Layout fails LayoutError {
+  claim fails == not (bytes.is_power_of_two() and bytes <= 1 << 56)
+  claim if succeeds {
+    result.alignment == bytes and is_rounded_up(result.size, @size, bytes)
+  }
+
+  claim if succeeds {
+    result.shape is :record([only]) and only.offset == 0 and identical(only.layout, self)
+  }
+
   alignment = Alignment.of(bytes) else fail :bad_alignment(bytes)
   size = round_up(@size, alignment)
   Layout {
@@ -129,6 +196,45 @@ pub fn Layout.aligned_to(take self, bytes: Int) -> Layout fails LayoutError {
     alignment,
     integer_count: @integer_count,
     shape: :record([Member { name: "", offset: 0, layout: self }]),
+  }
+}
+
+// C's rules for laying out a type, which the constructors' claims are written in.
+
+spec fn needs(alignment: Int, packing: Packing) -> Int {
+  if packing == :packed { 1 } else { alignment }
+}
+
+spec fn is_rounded_up(rounded: Int, least: Int, alignment: Int) -> Bool {
+  alignment > 0 and rounded % alignment == 0 and least <= rounded < least + alignment
+}
+
+spec fn strictest(parts: [Layout], packing: Packing) -> Int {
+  claim result == 1 or any part in parts { part.alignment == result }
+  claim every part in parts { needs(part.alignment, packing) <= result }
+
+  last = parts.last() else return 1
+  max(strictest(parts[..parts.size - 1], packing), needs(last.alignment, packing))
+}
+
+spec fn largest(parts: [Layout]) -> Int {
+  claim every part in parts { part.size <= result }
+
+  last = parts.last() else return 0
+  max(largest(parts[..parts.size - 1]), last.size)
+}
+
+// Where the first `count` members end.
+internal spec fn end_of(members: [Member], count: Int) -> Int {
+  if members.get(count - 1) is some(last) { last.offset + last.layout.size } else { 0 }
+}
+
+// Whether each field is at the first offset after the one before that's aligned for it.
+spec fn are_placed(members: [Member], fields: [(Text, Layout)], packing: Packing) -> Bool {
+  members.size == fields.size and every i, member in members {
+    member.name == fields[i].0
+      and identical(member.layout, fields[i].1)
+      and is_rounded_up(member.offset, end_of(members, i), needs(member.layout.alignment, packing))
   }
 }
 

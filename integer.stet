@@ -13,12 +13,69 @@ pub fn Integer.big_endian(self) -> Integer { Integer { ..self, order: :big } }
 
 // Returns every value that the integer can hold.
 pub fn Integer.range(self) -> Interval {
+  claim result.high == result.low + radix(@size) - 1
+  claim 2 * result.low == if @is_signed { -radix(@size) } else { 0 }
+
   count = @value_count()
   low = if @is_signed { -count / 2 } else { 0 }
   Interval { low, high: low + count - 1 }
 }
 
-internal fn Integer.value_count(self) -> i128 { i128(1) << (8 * @size) }
+internal fn Integer.value_count(self) -> i128 {
+  claim result == radix(@size)
+
+  i128(1) << (8 * @size)
+}
+
+// How many values this many bytes have.
+internal spec fn radix(size: Int) -> Int {
+  match size {
+    1 => 1 << 8
+    2 => 1 << 16
+    3 => 1 << 24
+    4 => 1 << 32
+    5 => 1 << 40
+    6 => 1 << 48
+    7 => 1 << 56
+    8 => 1 << 64
+    else => 1
+  }
+}
+
+internal spec fn is_among(value: Int, intervals: [Interval]) -> Bool {
+  any interval in intervals { interval.low <= value <= interval.high }
+}
+
+// Any integer, so that a claim about every value has no limit of 64 bits.
+internal spec data Number { value: Int }
+
+internal spec fn have_same_values(a: [Interval], b: [Interval]) -> Bool {
+  every n: Number { is_among(n.value, a) == is_among(n.value, b) }
+}
+
+// Whether no interval is backward, and the integer can hold all of their values.
+internal spec fn fit_in(intervals: [Interval], integer: Integer) -> Bool {
+  every interval in intervals {
+    integer.range().low <= interval.low <= interval.high <= integer.range().high
+  }
+}
+
+internal spec fn are_ascending(intervals: [Interval]) -> Bool {
+  (every interval in intervals { interval.low <= interval.high }) and every j in 0..intervals.size {
+    every i in 0..j { intervals[i].high < intervals[j].low }
+  }
+}
+
+internal spec fn holders(intervals: [Interval], value: Int) -> Int {
+  intervals.count(interval => interval.low <= value <= interval.high)
+}
+
+internal proof fn held_at_most_once(intervals: [Interval], value: Int) {
+  require are_ascending(intervals)
+  claim holders(intervals, value) == Int(is_among(value, intervals))
+
+  if intervals.size > 0 { held_at_most_once(intervals[..intervals.size - 1], value) }
+}
 
 // An integer whose size isn't a power of two, such as a 24-bit sample, is stored as plain bytes.
 internal fn Integer.alignment(self) -> Int {
@@ -52,8 +109,26 @@ Interval is Shown {
 
 // Returns the same values as intervals that are in order, and don't overlap or touch.
 internal fn merged(intervals: [Interval]) -> List<Interval> {
+  proved require every interval in intervals { interval.low <= interval.high }
+  claim are_ascending(result), have_same_values(result, intervals)
+  claim result.is_empty() == intervals.is_empty()
+  claim every interval in result {
+    (any given in intervals { given.low == interval.low })
+      and any given in intervals { given.high == interval.high }
+  }
+
   var out = List<Interval>()
-  for interval in intervals.sorted_by(each => each.low) {
+  sorted = intervals.sorted_by(each => each.low)
+  for done, interval in sorted {
+    invariant are_ascending(out),
+      have_same_values(out, sorted[..done]),
+      out.is_empty() == (done == 0)
+    invariant done == 0 or out[out.size - 1].low <= sorted[done - 1].low
+    invariant every each in out {
+      (any given in intervals { given.low == each.low })
+        and any given in intervals { given.high == each.high }
+    }
+
     if edit out.last() is some(last) and interval.low <= last.high + 1 {
       last.high = max(last.high, interval.high)
     } else {
@@ -64,8 +139,9 @@ internal fn merged(intervals: [Interval]) -> List<Interval> {
   out
 }
 
-// The intervals have to be merged.
 internal fn contains(intervals: [Interval], value: i128) -> Bool {
+  claim if are_ascending(intervals) { result == is_among(value, intervals) }
+
   at = intervals.partition_point(interval => interval.high < value)
   at < intervals.size and intervals[at].low <= value
 }

@@ -1,6 +1,9 @@
 // Layouts, which say where each byte of a type is and what it may hold. The constructors refuse
 // anything without a valid value, so every Layout has at least one.
-import ./integer { Integer, Interval, merged }
+import ./integer {
+  Integer, Interval, Number, are_ascending, fit_in, have_same_values, held_at_most_once, holders,
+  is_among, merged,
+}
 
 const max_size = 1 << 56  // This is the most that a Size holds.
 
@@ -13,6 +16,7 @@ pub type Layout {
   // the order that they're written, which is how a graph refers to them.
   internal readonly integer_count: Size,
 }
+  claim is_consistent(@shape, @size, @integer_count)
 
 pub type Alignment = Size where it.is_power_of_two()
 
@@ -59,6 +63,9 @@ LayoutError is Shown {
 // An integer that may have any value.
 pub fn Layout.integer(integer: Integer) -> Layout {
   claim result.size == integer.size and result.alignment == integer.alignment()
+  claim result.shape is :integer(stored, [allowed])
+    and stored == integer
+    and allowed == integer.range()
 
   integer_layout(integer, [integer.range()])
 }
@@ -67,6 +74,11 @@ pub fn Layout.integer(integer: Integer) -> Layout {
 pub fn Layout.ranged(integer: Integer, allowed: [Interval]) -> Layout fails LayoutError {
   claim if succeeds {
     result.size == integer.size and result.alignment == integer.alignment()
+  }
+
+  claim succeeds == (allowed.size > 0 and fit_in(allowed, integer))
+  claim if succeeds {
+    result.shape is :integer(stored, kept) and stored == integer and have_same_values(kept, allowed)
   }
 
   integer_layout(integer, checked_values(integer, allowed))
@@ -142,6 +154,12 @@ pub fn Layout.union(tag: Integer, take cases: List<Case>, packing: Packing = :na
       and is_rounded_up(result.size, union.payload_offset + largest(payloads), result.alignment)
   }
 
+  claim if succeeds and result.shape is :union(union) {
+    union.tag == tag
+      and union.cases.size == cases.size
+      and every i, case in cases { is_same_case(union.cases[i], case) }
+  }
+
   claim if succeeds and packing == :natural and result.shape is :union(union) {
     every payload in payloads {
       result.alignment % payload.alignment == 0 and union.payload_offset % payload.alignment == 0
@@ -157,8 +175,17 @@ pub fn Layout.union(tag: Integer, take cases: List<Case>, packing: Packing = :na
     payload_alignment = max(payload_alignment, packing.alignment_of(case.payload.alignment))
   }
 
-  for edit case in cases { case.tags = checked_values(tag, case.tags) }
-  tags = distinct_tags(cases)
+  for done, edit case in cases {
+    invariant cases.size == (old cases).size
+    invariant every i in done..cases.size { identical(cases[i], (old cases)[i]) }
+    invariant every i in 0..done {
+      is_same_case(cases[i], (old cases)[i]) and are_values_of(cases[i].tags, tag)
+    }
+
+    case.tags = checked_values(tag, case.tags)
+  }
+
+  tags = distinct_tags(tag, cases)
   payload_offset = round_up(tag.size, payload_alignment)
   alignment = max(payload_alignment, packing.alignment_of(tag.alignment()))
   size = round_up(checked_size(payload_offset + payload_size), alignment)
@@ -197,6 +224,52 @@ pub fn Layout.aligned_to(take self, bytes: Int) -> Layout fails LayoutError {
     integer_count: @integer_count,
     shape: :record([Member { name: "", offset: 0, layout: self }]),
   }
+}
+
+// Whether the parts are in order, within the size, and counted.
+spec fn is_consistent(shape: Shape, size: Int, integer_count: Int) -> Bool {
+  match shape {
+    :integer(integer, allowed) =>
+      size == integer.size and integer_count == 1 and are_values_of(allowed, integer)
+    :array(element, count) =>
+      size == element.size * count and integer_count == element.integer_count
+    :record(members) => are_in_order(members, size)
+      and integer_count == members.sum(member => member.layout.integer_count)
+    :union(union) => is_consistent_union(union, size)
+      and integer_count == 1 + union.cases.sum(case => case.payload.integer_count)
+  }
+}
+
+internal spec fn are_values_of(intervals: [Interval], integer: Integer) -> Bool {
+  intervals.size > 0 and fit_in(intervals, integer) and are_ascending(intervals)
+}
+
+internal spec fn are_in_order(members: [Member], size: Int) -> Bool {
+  every i, member in members {
+    end_of(members, i) <= member.offset and member.offset + member.layout.size <= size
+  }
+}
+
+internal spec fn is_consistent_union(union: Union, size: Int) -> Bool {
+  union.tag.size <= union.payload_offset <= size
+    and union.cases.size > 0
+    and are_values_of(union.tags, union.tag)
+    and select_one_case(union.tags, union.cases)
+    and every case in union.cases {
+      are_values_of(case.tags, union.tag) and union.payload_offset + case.payload.size <= size
+    }
+}
+
+// Whether each of these tags belongs to just one case, and the cases have no others.
+internal spec fn select_one_case(tags: [Interval], cases: [Case]) -> Bool {
+  opaque
+  every n: Number {
+    cases.count(case => is_among(n.value, case.tags)) == Int(is_among(n.value, tags))
+  }
+}
+
+spec fn is_same_case(a: Case, b: Case) -> Bool {
+  a.name == b.name and identical(a.payload, b.payload) and have_same_values(a.tags, b.tags)
 }
 
 // C's rules for laying out a type, which the constructors' claims are written in.
@@ -246,6 +319,8 @@ fn Packing.alignment_of(self, natural: Alignment) -> Alignment {
 }
 
 fn integer_layout(integer: Integer, take allowed: List<Interval>) -> Layout {
+  proved require are_values_of(allowed, integer)
+
   Layout {
     size: integer.size,
     alignment: integer.alignment(),
@@ -255,6 +330,11 @@ fn integer_layout(integer: Integer, take allowed: List<Interval>) -> Layout {
 }
 
 fn checked_values(integer: Integer, intervals: [Interval]) -> List<Interval> fails LayoutError {
+  claim succeeds == (intervals.size > 0 and fit_in(intervals, integer))
+  claim if succeeds {
+    are_values_of(result, integer) and have_same_values(result, intervals)
+  }
+
   if intervals.is_empty() { fail :no_values }
   range = integer.range()
   for interval in intervals {
@@ -267,15 +347,44 @@ fn checked_values(integer: Integer, intervals: [Interval]) -> List<Interval> fai
   merged(intervals)
 }
 
-fn distinct_tags(cases: [Case]) -> List<Interval> fails LayoutError {
+fn distinct_tags(tag: Integer, cases: [Case]) -> List<Interval> fails LayoutError {
+  proved require every case in cases { are_values_of(case.tags, tag) }
+  claim if succeeds {
+    are_values_of(result, tag) and select_one_case(result, cases)
+  }
+
   if cases.is_empty() { fail :no_values }
   var tags = cases.flat_map(case => case.tags)
+  spec unsorted = tags
   tags.sort_by(interval => interval.low)
   for i in 1..tags.size {
+    invariant are_ascending(tags[..i])
+
     if tags[i].low <= tags[i - 1].high { fail :repeated_tag(tags[i].low) }
   }
 
+  prove every n: Number {
+    cases.count(case => is_among(n.value, case.tags)) == Int(is_among(n.value, tags))
+  } by {
+    count_cases(cases, n.value)
+    held_at_most_once(tags, n.value)
+    prove holders(tags, n.value) == holders(unsorted, n.value)
+  }
+
   merged(tags)
+}
+
+proof fn count_cases(cases: [Case], tag: Int) {
+  spec count = cases.count(case => is_among(tag, case.tags))
+  spec intervals = holders(cases.flat_map(case => case.tags), tag)
+
+  claim count <= intervals, (count == 0) == (intervals == 0)
+
+  if cases.last() is some(last) {
+    count_cases(cases[..cases.size - 1], tag)
+    prove cases.flat_map(case => case.tags)
+      == cases[..cases.size - 1].flat_map(case => case.tags) + last.tags
+  }
 }
 
 fn checked_size(size: i128) -> Size fails LayoutError {

@@ -3,6 +3,7 @@
 // Each node reads one byte, and each byte leads to just one node, so a value is one path. An array
 // is a loop around one copy of its element. Loops need no counters, because every size is fixed,
 // and so the offset alone says whether an array is over.
+import ./bands { Band, Route, bands_after, bands_of, last_bytes_of_groups }
 import ./integer { Integer, Interval }
 import ./layout { Layout, Member, Union }
 
@@ -115,7 +116,8 @@ fn Graph.span(self, id: LoopId, offset: Size, visit: fn(Span)) -> Span {
 fn Graph.add_layout(edit self, layout: Layout, place: Place, next: NodeId) -> NodeId {
   if layout.size == 0 { return next }
   match layout.shape {
-    :integer(integer, allowed) => @add_integer(integer, allowed.map(each => (each, next)), place)
+    :integer(integer, allowed) =>
+      @add_integer(integer, allowed.map(values => Route { values, target: next }), place)
     // allow(may-not-terminate): each call is for a smaller part of the layout.
     :array(element, _) => @add_array(element, layout.size, place, next)
     :record(members) => @add_record(members, layout.size, place, next)
@@ -161,13 +163,13 @@ fn Graph.add_record(
 fn Graph.add_union(edit self, union: Union, size: Size, place: Place, next: NodeId) -> NodeId {
   // The cases share their trailing padding, which each joins at its own offset.
   tail = @add_padding(union.payload_offset, size, place, next)
-  var routes = List<(Interval, NodeId)>(), integers = 1
+  var routes = List<Route>(), integers = 1
   for case in union.cases {
     after = if union.payload_offset + case.payload.size < size { tail } else { next }
     payload = @add_layout(case.payload, place.plus(union.payload_offset, integers), after)
     integers += case.payload.integer_count
     gap = @add_padding(union.tag.size, union.payload_offset, place, payload)
-    for tags in case.tags { routes.push((tags, gap)) }
+    for tags in case.tags { routes.push(Route { values: tags, target: gap }) }
   }
 
   @add_integer(union.tag, routes, place)
@@ -200,10 +202,6 @@ fn Graph.add_edges(edit self, edges: [Edge]) -> Step {
   :data(first, u32(@edges.size))
 }
 
-// A list of bands says where each bit pattern of an integer leads. A band lasts until the next one
-// starts, the first starts at 0, and neighbors have different targets.
-data Band { start: u64, target: NodeId }
-
 // What the nodes of one integer share.
 type IntegerNodes {
   integer: Integer,
@@ -218,12 +216,7 @@ type IntegerNodes {
 }
 
 // Each interval leads to its own node, and any other value is rejected.
-fn Graph.add_integer(
-  edit self,
-  integer: Integer,
-  routes: [(Interval, NodeId)],
-  place: Place,
-) -> NodeId {
+fn Graph.add_integer(edit self, integer: Integer, routes: [Route], place: Place) -> NodeId {
   bands = bands_of(integer, routes)
   var shared = IntegerNodes { integer, place }
   if integer.order == :little and bands.size > 1 {
@@ -282,60 +275,4 @@ fn Graph.find_or_add_node(edit self, edges: [Edge], edit shared: IntegerNodes) -
   shared.by_edges.get_or_insert_by(edges, () => {
     @add_node(Node { step: @add_edges(edges), inside, integer: u32(first_integer) })
   })
-}
-
-fn bands_of(integer: Integer, routes: [(Interval, NodeId)]) -> List<Band> {
-  // A negative value's bits are those of a large positive one.
-  count = integer.value_count()
-  var patterns = List<(i128, i128, NodeId)>()
-  for (Interval { low, high }, target) in routes {
-    if low < 0 { patterns.push((low + count, min(high, -1) + count, target)) }
-    if high >= 0 { patterns.push((max(low, 0), high, target)) }
-  }
-
-  patterns.sort()
-  var bands: List<Band> = [Band { start: 0, target: rejected }]
-  for (low, high, target) in patterns {
-    push_band(edit bands, u64(low), target)
-    if high + 1 < count { push_band(edit bands, u64(high + 1), rejected) }
-  }
-
-  bands
-}
-
-// Splits the values of the next byte into groups that leave the same bands for the later bytes.
-fn last_bytes_of_groups(bands: [Band], size: Int, integer: Integer) -> List<u8> {
-  var lasts: List<u8> = [255]
-  for band in bands[1..] {
-    byte = u8.wrap(if integer.order == :big { band.start >> (8 * size - 8) } else { band.start })
-    if byte > 0 { lasts.push(byte - 1) }
-    if integer.order == :big { lasts.push(byte) }
-  }
-
-  lasts.sort_by_int(byte => byte)
-  lasts.dedup()
-  lasts
-}
-
-// Returns the bands for the later bytes of an integer, once the next byte is known.
-fn bands_after(bands: [Band], byte: u8, size: Int, integer: Integer) -> List<Band> {
-  count = i128(1) << (8 * size - 8)
-  var rest = List<Band>()
-  for band in bands {
-    // This is the least value of the later bytes that brings the whole integer up to the band.
-    start: i128 = match integer.order {
-      :big => max(i128(band.start) - count * byte, 0)
-      :little => (i128(band.start) - byte + 255) >> 8
-    }
-
-    if start >= count { break }
-    push_band(edit rest, u64(start), band.target)
-  }
-
-  rest
-}
-
-fn push_band(edit bands: List<Band>, start: u64, target: NodeId) {
-  if bands.last()?.start == start { _ = bands.pop() }
-  if bands.last()?.target != target { bands.push(Band { start, target }) }
 }

@@ -47,7 +47,7 @@ fn Graph.add_array(edit self, element: Layout, size: Size, place: Place, next: N
   }
 
   id = u32(@loops.size)
-  @loops.push(Loop { place, size, stride: element.size, body: next, exit: next })
+  @loops.push(Loop { place, size, stride: element.size, body: rejected, exit: next })
   again = @add_node(Node { step: :end_of_element(id), inside: id })
   body = @add_layout(element, Place { ..place, inside: id, offset: 0 }, again)
   @loops[id].body = body

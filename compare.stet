@@ -185,8 +185,18 @@ fn Walk.take_skip(edit self, paths: [Path], skip: Skip) -> List<Path> {
 
   for edit path in done {
     path.pair = Pair {
-      source: @source.leave_if_over(path.pair.source, skip.source, skip.end()),
-      destination: @destination.leave_if_over(path.pair.destination, skip.destination, skip.end()),
+      source: @source.leave_if_over(
+        path.pair.source,
+        skip.source,
+        skip.end(),
+        proof_only(skip.start),
+      ),
+      destination: @destination.leave_if_over(
+        path.pair.destination,
+        skip.destination,
+        skip.end(),
+        proof_only(skip.start),
+      ),
     }
   }
 

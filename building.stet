@@ -104,87 +104,24 @@ fn Place.plus(self, bytes: Size, integers: Size = 0) -> Place {
 }
 
 fn Graph.add_node(edit self, node: Node) -> NodeId {
+  proved require @is_sound(), @is_sound_node(@nodes.size, node)
+  claim @grew_from(old self), result == old @nodes.size, result > accepted
+  claim @nodes == old @nodes + [node], @loops == old @loops, @edges == old @edges
+
+  spec before = self
   @nodes.push(node)
+  proof stays_sound(self, before)
   u32(@nodes.size - 1)
 }
 
 fn Graph.add_edges(edit self, edges: [Edge]) -> Step {
+  proved require @is_sound()
+  claim @grew_from(old self), @nodes == old @nodes, @loops == old @loops
+  claim result is :data(first, end) and first <= end <= @edges.size and @edges[first..end] == edges
+
+  spec before = self
   first = u32(@edges.size)
   @edges.extend(edges)
+  proof stays_sound(self, before)
   :data(first, u32(@edges.size))
-}
-
-// What the nodes of one integer share.
-type IntegerNodes {
-  integer: Integer,
-  place: Place,
-  by_edges: Map<List<Edge>, NodeId> = Map(),  // This keeps two nodes from doing the same job.
-
-  // A little-endian integer's low bytes come first, and all that matters later is how they compare
-  // with the low bytes of each band's start. Those are sorted in low_starts[n - 1], for n bytes. So
-  // n and a rank in that list identify a node, without its bands being worked out again.
-  low_starts: List<List<u64>> = [],
-  by_rank: Map<(Int, Int), NodeId> = Map(),
-}
-
-// Each interval leads to its own node, and any other value is rejected.
-fn Graph.add_integer(edit self, integer: Integer, routes: [Route], place: Place) -> NodeId {
-  bands = bands_of(integer, routes)
-  var shared = IntegerNodes { integer, place }
-  if integer.order == :little and bands.size > 1 {
-    for n in 1..integer.size {
-      shared.low_starts.push(bands.map(band => band.start % (u64(1) << (8 * n))).sorted())
-    }
-  }
-
-  @add_bytes(integer.size, bands, 0, edit shared)
-}
-
-// Adds the nodes for the last `size` bytes of an integer. `earlier` holds the bytes that lead here,
-// with the first one lowest.
-fn Graph.add_bytes(
-  edit self,
-  size: Int,
-  bands: [Band],
-  earlier: u64,
-  edit shared: IntegerNodes,
-) -> NodeId {
-  if bands is [only] {
-    if only.target == rejected { return rejected + u32(size) }
-    var node = only.target
-    for _ in 0..size {
-      node = @find_or_add_node([Edge { last: 255, target: node }], edit shared)
-    }
-
-    return node
-  }
-
-  done = shared.integer.size - size
-  var edges = List<Edge>()
-  for last in last_bytes_of_groups(bands, size, shared.integer) {
-    prefix = earlier | (u64(last) << (8 * done))
-    key = shared.low_starts.get(done)
-      .map(starts => (done, starts.partition_point(low => low <= prefix)))
-    target = if key is some(rank) and shared.by_rank.get(rank) is some(known) {
-      known
-    } else {
-      // allow(may-not-terminate): at size 0 there's just one band, so this is at most 8 deep.
-      node =
-        @add_bytes(size - 1, bands_after(bands, last, size, shared.integer), prefix, edit shared)
-      if key is some(rank) { shared.by_rank[rank] = node }
-      node
-    }
-
-    if edges.last()?.target == target { _ = edges.pop() }
-    edges.push(Edge { last, target })
-  }
-
-  @find_or_add_node(edges, edit shared)
-}
-
-fn Graph.find_or_add_node(edit self, edges: [Edge], edit shared: IntegerNodes) -> NodeId {
-  Place { inside, first_integer, .. } = shared.place
-  shared.by_edges.get_or_insert_by(edges, () => {
-    @add_node(Node { step: @add_edges(edges), inside, integer: u32(first_integer) })
-  })
 }

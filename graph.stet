@@ -3,11 +3,22 @@
 // Each node reads one byte, and each byte leads to just one node, so a value is one path. An array
 // is a loop around one copy of its element. Loops need no counters, because every size is fixed,
 // and so the offset alone says whether an array is over.
-part building, proofs/graph
+part building, integer_nodes, proofs/graph, proofs/growth, proofs/integer_nodes
 
-import ./bands { Band, Route, bands_after, bands_of, last_bytes_of_groups }
-import ./integer { Integer, Interval }
-import ./layout { Layout, Member, Union }
+import ./bands {
+  Band, Route, a_group_acts_alike, are_bands, are_groups, are_routes, bands_after, bands_of,
+  is_routed, last_bytes_of_groups, look_up, look_up_alike,
+}
+import ./integer {
+  Integer, Interval, Number, are_ascending, held_at_most_once, holders, is_among, radix,
+}
+import ./layout {
+  Layout, Member, Union, are_in_order, are_values_of, end_of, is_consistent_union, select_one_case,
+}
+import ./meaning {
+  Outcome, Value, bits_at, flatten, integers_in_cases, integers_in_members, joined,
+  no_bytes_are_valid, number_at, read_value, read_elements, read_members, read_part, signed, unwrap,
+}
 
 internal type NodeId = u32
 internal type LoopId = u32
@@ -222,6 +233,21 @@ internal spec fn Graph.culprit(self, node: NodeId, offset: Int, bytes: [u8?]) ->
   target = @target(node, bytes[0])
   if has_failed(target) { return @nodes.get(node)?.integer }
   @culprit(@settled(target, offset + 1), offset + 1, bytes[1..])
+}
+
+// What the graph says about the bytes from this offset on.
+internal spec fn Graph.outcome(self, target: NodeId, offset: Int, bytes: [u8?]) -> Outcome {
+  opaque
+  if offset < 0 or offset > bytes.size { return :undefined }
+  node = @settled(target, offset)
+  outcome_at(@after(node, offset, bytes[offset..]), @culprit(node, offset, bytes[offset..]))
+}
+
+// An integer's number is -1 if the path had failed before it started.
+internal spec fn outcome_at(end: NodeId, culprit: u32?) -> Outcome {
+  if end == read_padding { return :undefined }
+  if not has_failed(end) { return :valid }
+  :invalid(if culprit is some(number) { Int(number) } else { -1 })
 }
 
 // Turns a position in the element of `outer` into one in the element of a loop inside it. With no

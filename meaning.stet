@@ -5,20 +5,22 @@ import ./layout { Case, Layout, Member }
 
 // Integers are read whole and in order, up to the first that's out of range or has an undefined
 // byte. An invalid one is given by its number in the layout.
-internal spec type Reading = valid | invalid(integer: Int) | undefined
+internal spec type Outcome = valid | invalid(integer: Int) | undefined
 
 // Any bytes, so that a claim about every value covers those that are larger than memory too.
 internal spec data Value { bytes: [u8?] }
 
 internal spec fn is_value_of(layout: Layout, bytes: [u8?]) -> Bool {
-  bytes.size == layout.size and read_as(layout, bytes) is :valid
+  bytes.size == layout.size and read_value(layout, bytes) is :valid
 }
 
 // Reads the first bytes.
-internal spec fn read_as(layout: Layout, bytes: [u8?]) -> Reading { read_part(layout, bytes, 0, 0) }
+internal spec fn read_value(layout: Layout, bytes: [u8?]) -> Outcome {
+  read_part(layout, bytes, 0, 0)
+}
 
 // Reads a part that starts at the offset `at`, and whose integers are numbered from `first`.
-internal spec fn read_part(layout: Layout, bytes: [u8?], at: Int, first: Int) -> Reading {
+internal spec fn read_part(layout: Layout, bytes: [u8?], at: Int, first: Int) -> Outcome {
   opaque
   match layout.shape {
     :integer(integer, allowed) => {
@@ -46,7 +48,7 @@ internal spec fn read_elements(
   bytes: [u8?],
   at: Int,
   first: Int,
-) -> Reading {
+) -> Outcome {
   opaque
   if count <= 0 { return :valid }
   read_part(element, bytes, at, first)
@@ -60,7 +62,7 @@ internal spec fn read_members(
   bytes: [u8?],
   at: Int,
   first: Int,
-) -> Reading {
+) -> Outcome {
   opaque
   if index < 0 or index >= members.size { return :valid }
   read_part(
@@ -71,7 +73,7 @@ internal spec fn read_members(
   ).then(read_members(members, index + 1, bytes, at, first))
 }
 
-internal spec fn Reading.then(self, later: Reading) -> Reading {
+internal spec fn Outcome.then(self, later: Outcome) -> Outcome {
   if self is :valid { later } else { self }
 }
 

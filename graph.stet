@@ -3,7 +3,7 @@
 // Each node reads one byte, and each byte leads to just one node, so a value is one path. An array
 // is a loop around one copy of its element. Loops need no counters, because every size is fixed,
 // and so the offset alone says whether an array is over.
-part building, integer_nodes, proofs/graph, proofs/growth, proofs/integer_nodes
+part building, integer_nodes, proofs/building, proofs/graph, proofs/growth, proofs/integer_nodes
 
 import ./bands {
   Band, Route, a_group_acts_alike, are_bands, are_groups, are_routes, bands_after, bands_of,
@@ -13,7 +13,8 @@ import ./integer {
   Integer, Interval, Number, are_ascending, held_at_most_once, holders, is_among, radix,
 }
 import ./layout {
-  Layout, Member, Union, are_in_order, are_values_of, end_of, is_consistent_union, select_one_case,
+  Case, Layout, Member, Union, are_in_order, are_values_of, end_of, is_consistent_union,
+  select_one_case,
 }
 import ./meaning {
   Outcome, Value, bits_at, flatten, integers_in_cases, integers_in_members, joined,
@@ -233,6 +234,17 @@ internal spec fn Graph.culprit(self, node: NodeId, offset: Int, bytes: [u8?]) ->
   target = @target(node, bytes[0])
   if has_failed(target) { return @nodes.get(node)?.integer }
   @culprit(@settled(target, offset + 1), offset + 1, bytes[1..])
+}
+
+// Whether the graph reads any bytes just as the layout does.
+internal spec fn Graph.means(self, layout: Layout) -> Bool {
+  opaque
+  every value: Value {
+    if value.bytes.size == @size() {
+      read_value(layout, value.bytes)
+        == outcome_at(@after(@start, 0, value.bytes), @culprit(@start, 0, value.bytes))
+    }
+  }
 }
 
 // What the graph says about the bytes from this offset on.

@@ -5,7 +5,7 @@ part of graph
 internal fn Graph.new(layout: Layout, size: Size) -> Graph {
   require layout.size <= size
   claim result.is_finished(), result.size() == size, result.is_at(result.start, 0)
-  claim result.means(layout)
+  claim result.is_sound(), not has_failed(result.start), result.means(layout)
 
   var graph = Graph.empty(size)
   whole = Place { inside: none, offset: 0, first_integer: 0 }

@@ -5,10 +5,15 @@
 // one example for each. Values that reach the same pair have the same future, so the work depends
 // on the number of pairs and not on the number of values. Where both graphs are in arrays, the
 // pairs soon repeat, and the walk skips to where one of the arrays ends.
+part proofs/real_paths
+
 import sorted { SortedMap }
-import ./graph { Graph, NodeId, Span, accepted, has_failed, read_padding, rejected }
+import ./graph { Graph, NodeId, Span, outcome_at, accepted, has_failed, read_padding, rejected }
 import ./layout { Layout }
-import ./path { Pair, Path, chain, empty_paths, pairs_of, repeat }
+import ./meaning { is_value_of, read_value, Value }
+import ./path {
+  Pair, Path, are_spelled, chain, empty_paths, ends_of, is_chain, is_spelled, pairs_of,
+}
 import ./skip { Skip, longest_skip }
 import ./trail { Sample, Trail, Trails, forgotten, no_bytes, undefined_byte }
 
@@ -40,9 +45,10 @@ data Candidate { path: Path, last: Trail }
 // for each offset and pair, or a new one could be waiting for every element of an array.
 type Arrivals = SortedMap<(Size, NodeId, NodeId), Path>
 
+data Graphs { source: Graph, destination: Graph }
+
 type Walk {
-  source: Graph,
-  destination: Graph,
+  graphs: Graphs,
   trails: Trails,
   can_fail: List<Bool>,
 
@@ -59,15 +65,40 @@ type Walk {
 // `max_joins` is for tests, and changes only the time and memory that it takes.
 internal fn compare(source: Layout, destination: Layout, max_joins: Size? = none) -> Findings {
   require destination.size <= source.size
+  claim if result.invalid_value is some(failure) {
+    is_value_of(source, failure.value.contents())
+      and read_value(destination, failure.value.contents()) is :invalid(_)
+  }
+
+  claim if result.padding_read is some(failure) {
+    is_value_of(source, failure.value.contents())
+      and read_value(destination, failure.value.contents()) is :undefined
+  }
+
+  claim if result.has_valid_value {
+    any value: Value {
+      is_value_of(source, value.bytes) and read_value(destination, value.bytes) is :valid
+    }
+  }
 
   var walk = Walk(source, destination, max_joins)
   paths = walk.cross([walk.start()], 0, source.size)
   var findings = Findings { can_fail: walk.can_fail }
   for path in paths {
+    invariant findings.are_true(source, destination)
+
+    proof walk.graphs.judge_path(path, source, destination)
     match path.pair.destination {
       graph.accepted => findings.has_valid_value = true
-      graph.rejected => findings.invalid_value = walk.failure(path, source.size)
-      graph.read_padding => findings.padding_read = walk.failure(path, source.size)
+      graph.rejected | graph.read_padding => {
+        failure = walk.failure(path, source.size)
+        proof walk.graphs.judge(failure.value.contents(), source, destination)
+        if path.pair.destination == rejected {
+          findings.invalid_value = failure
+        } else {
+          findings.padding_read = failure
+        }
+      }
       else => panic("both graphs end at the same offset")
     }
   }
@@ -76,13 +107,14 @@ internal fn compare(source: Layout, destination: Layout, max_joins: Size? = none
 }
 
 fn Walk.new(source: Layout, destination: Layout, max_joins: Size?) -> Walk {
+  claim result.is_ready(), result.graphs.stand_for(source, destination)
+
   source_graph = Graph(source, source.size)
   destination_graph = Graph(destination, source.size)
   nodes = source_graph.nodes.size + destination_graph.nodes.size
   limit = max_joins else joins_per_node * max(nodes, least_nodes)
   Walk {
-    source: source_graph,
-    destination: destination_graph,
+    graphs: Graphs { source: source_graph, destination: destination_graph },
     trails: Trails(limit),
     can_fail: List.filled(destination.integer_count, false),
     max_periods: limit / joins_per_period,
@@ -90,11 +122,18 @@ fn Walk.new(source: Layout, destination: Layout, max_joins: Size?) -> Walk {
 }
 
 fn Walk.start(self) -> Pair {
-  Pair { source: @source.start, destination: @destination.start }
+  Pair { source: @graphs.source.start, destination: @graphs.destination.start }
 }
 
 // Returns a value that ends where this path through all `size` bytes does.
 fn Walk.failure(self, path: Path, size: Size) -> Failure {
+  proved require @is_ready(), size == @graphs.source.size(), @graphs.can_start(@graphs.beginning())
+  proved require @graphs.follow(path, @graphs.beginning(), path.pair, size),
+    is_spelled(path, @trails),
+    path.pair.destination <= rejected
+  claim result.value.contents().size == size,
+    @graphs.end_at(result.value.contents(), path.pair.destination)
+
   if path.trail != forgotten { return failure_on(path, @trails) }
 
   // A second walk forgets no trail. But from the end of the integer that's wrong it only follows
@@ -103,135 +142,399 @@ fn Walk.failure(self, path: Path, size: Size) -> Failure {
   middle = min(path.bytes_read + 7, size)
   first = walk.cross([walk.start()], 0, middle)
     .filter(each => each.pair.destination == path.pair.destination)
+  proof @graphs.start_from(first, @graphs.beginning(), middle)
   second = walk.cross(pairs_of(first), middle, size)
-  [whole] = chain(edit walk.trails, first, second) else panic("the first walk found such a value")
+  chained = chain(edit walk.trails, first, second)
+  [whole] = chained else panic("the first walk found such a value")
+  proof @graphs.fail_for_good(chained, first, second, middle, path.pair.destination)
   failure_on(whole, walk.trails)
 }
 
 fn failure_on(path: Path, trails: Trails) -> Failure {
+  proved require is_spelled(path, trails)
+  claim result.value.contents() == path.bytes
+
   Failure { value: trails.sample(path.trail), offset: path.bytes_read - 1 }
 }
 
 // Returns a path to each pair that these pairs lead to, in order of pair.
 fn Walk.cross(edit self, starts: [Pair], from: Size, to: Size) -> List<Path> {
+  spec start = Start { pairs: starts, offset: from }
+
+  proved require @can_go(start, from, to)
+  claim @went_on_from(old self), @has(result, start, to)
+
   var paths = empty_paths(starts), offset = from, candidates = List<Candidate>()
   var skipping = Map<Skip, List<Path>>(), ahead = Arrivals.new()
+  proof @begin(paths, start)
   while offset < to {
-    for path in paths {
-      if @find_skip(path.pair, offset, to) is some(skip) {
-        skipping.get_or_insert(skip, []).push(path)
-      } else {
-        @step(path, offset, edit candidates)
-      }
-    }
+    invariant @went_on_from(old self),
+      from <= offset <= to,
+      candidates.is_empty(),
+      skipping.is_empty()
+    invariant @has(paths, start, offset), @has_arrivals(ahead, start, offset + 1, to)
 
+    @step_or_group(paths, offset, to, edit candidates, edit skipping, proof_only(start))
     if not skipping.is_empty() {
-      for skip, group in replace(edit skipping, Map()) {
-        // allow(may-not-terminate): a skip crosses one period, which is at most half of this stretch.
-        for path in @take_skip(group, skip) { add_arrival(edit ahead, skip.end(), path) }
-      }
+      // allow(may-not-terminate): a skip crosses one period, which is at most half of this stretch.
+      @take_skips(
+        replace(edit skipping, Map()),
+        edit ahead,
+        proof_only(start),
+        proof_only(offset),
+        proof_only(to),
+      )
     }
 
-    offset = if candidates.is_empty() and ahead.first() is some(next) {
-      next.key.0
-    } else {
-      offset + 1
-    }
-
-    while ahead.first()?.key.0 == offset and ahead.pop_first() is some(arrival) {
-      candidates.push(Candidate { path: arrival.value, last: no_bytes })
-    }
-
-    @keep_distinct(edit candidates, edit paths)
+    offset = @arrive(edit ahead, offset + 1, edit candidates, proof_only(start), proof_only(to))
+    @keep_distinct(edit candidates, edit paths, proof_only(start), proof_only(offset))
   }
 
   paths
 }
 
+// Each path either takes one step, or joins the group of those that can take the same skip.
+fn Walk.step_or_group(
+  edit self,
+  paths: [Path],
+  offset: Size,
+  to: Size,
+  edit candidates: List<Candidate>,
+  edit skipping: Map<Skip, List<Path>>,
+  start: ProofOnly<Start>,
+) {
+  proved require @can_go(start, offset + 1, to),
+    @has(paths, start, offset),
+    candidates.is_empty(),
+    skipping.is_empty()
+  claim @went_on_from(old self),
+    @has_candidates(candidates, start, offset + 1),
+    @has_groups(skipping, start, offset, to)
+
+  for path in paths {
+    invariant @went_on_from(old self), identical(@trails, old @trails)
+    invariant @has_candidates(candidates, start, offset + 1),
+      @has_groups(skipping, start, offset, to)
+
+    proof @graphs.stay_in_step(path, start, offset)
+    if @find_skip(path.pair, offset, to) is some(skip) {
+      skipping.get_or_insert(skip, []).push(path)
+    } else {
+      @step(path, offset, edit candidates, start)
+    }
+  }
+}
+
+fn Walk.take_skips(
+  edit self,
+  skipping: Map<Skip, List<Path>>,
+  edit ahead: Arrivals,
+  start: ProofOnly<Start>,
+  offset: ProofOnly<Int>,
+  to: ProofOnly<Int>,
+) {
+  proved require @can_go(start, offset, to),
+    @has_groups(skipping, start, offset, to),
+    @has_arrivals(ahead, start, offset + 1, to)
+  claim @went_on_from(old self), @has_arrivals(ahead, start, offset + 1, to)
+
+  for skip, group in skipping {
+    invariant @went_on_from(old self), @has_arrivals(ahead, start, offset + 1, to)
+
+    prove @is_group(group, skip, start, offset, to)
+    arrivals = @take_skip(group, skip, start)
+    end = skip.end()
+    prove end > offset
+    for path in arrivals {
+      invariant @has_arrivals(ahead, start, offset + 1, to)
+
+      add_arrival(edit ahead, end, path)
+    }
+  }
+}
+
 fn add_arrival(edit ahead: Arrivals, offset: Size, path: Path) {
-  key = (offset, path.pair.source, path.pair.destination)
+  proved require ahead.is_valid()
+  claim ahead.is_valid()
+  claim every entry in ahead.entries() {
+    (entry.key == key_of(offset, path) and identical(entry.value, path))
+      or any earlier in (old ahead).entries() { identical(earlier, entry) }
+  }
+
+  key = key_of(offset, path)
   if ahead.get(key) is some(other) and other.bytes_read <= path.bytes_read { return }
   _ = ahead.put(key, path)
 }
 
+fn key_of(offset: Size, path: Path) -> (Size, NodeId, NodeId) {
+  (offset, path.pair.source, path.pair.destination)
+}
+
+// Returns the first offset from `next` on that any path is at, and makes candidates of those that
+// have been waiting there.
+fn Walk.arrive(
+  self,
+  edit ahead: Arrivals,
+  next: Size,
+  edit candidates: List<Candidate>,
+  start: ProofOnly<Start>,
+  to: ProofOnly<Int>,
+) -> Size {
+  proved require next <= to,
+    @has_arrivals(ahead, start, next, to),
+    @has_candidates(candidates, start, next)
+  claim next <= result <= to,
+    @has_arrivals(ahead, start, result + 1, to),
+    @has_candidates(candidates, start, result)
+
+  offset = if candidates.is_empty() and ahead.first() is some(first) { first.key.0 } else { next }
+  while ahead.first()?.key.0 == offset and ahead.pop_first() is some(arrival) {
+    invariant @has_arrivals(ahead, start, offset, to), @has_candidates(candidates, start, offset)
+
+    candidates.push(Candidate { path: arrival.value, last: no_bytes })
+  }
+
+  offset
+}
+
 fn Walk.find_skip(edit self, pair: Pair, offset: Size, to: Size) -> Skip? {
-  @source.find_spans(pair.source, offset, edit @source_spans)
+  proved require @graphs.are_ready(),
+    @graphs.are_at(pair, offset),
+    offset < to <= @graphs.source.size()
+  claim identical(self, Walk {
+    ..old self,
+    source_spans: @source_spans,
+    destination_spans: @destination_spans,
+  })
+
+  claim if result is some(skip) { is_ahead(skip, offset, to) and @graphs.can_skip(pair, skip) }
+
+  @graphs.source.find_spans(pair.source, offset, edit @source_spans)
   if @source_spans.is_empty() { return none }
-  @destination.find_spans(pair.destination, offset, edit @destination_spans)
+  @graphs.destination.find_spans(pair.destination, offset, edit @destination_spans)
   longest_skip(@source_spans, @destination_spans, offset, to)
 }
 
 // Extends the paths to the end of the skip. Every period has the same edges, so the first one
 // stands in for them all.
-fn Walk.take_skip(edit self, paths: [Path], skip: Skip) -> List<Path> {
+fn Walk.take_skip(edit self, paths: [Path], skip: Skip, start: ProofOnly<Start>) -> List<Path> {
+  proved require @can_take(skip, ends_of(paths)), @has(paths, start, skip.start)
+  claim @went_on_from(old self), @has(result, start, skip.after(skip.count))
+
   // Periods are crossed until the same pairs come back. A lap is twice as long each time that they
   // don't, so a cycle of any length is found (this is Brent's method).
   var done = copy paths, left = skip.count, longest_lap = 1
+  proof @graphs.set_out(paths, skip, start)
   while left > 0 {
-    starts = pairs_of(done)
-    var lap = empty_paths(starts), periods = 0, is_cycle = false
-    while periods < min(longest_lap, left) and not is_cycle {
-      period = @cross_period(pairs_of(lap), skip)
-      lap = chain(edit @trails, lap, period)
-      periods += 1
-      is_cycle = pairs_of(lap) == starts
-    }
+    invariant @went_on_from(old self),
+      0 <= left <= skip.count,
+      longest_lap >= 1,
+      are_spelled(done, @trails)
+    invariant @graphs.have_skipped(done, skip, start, skip.count - left)
 
+    starts = pairs_of(done)
+    (lap, periods, is_cycle) = @find_lap(starts, skip, min(longest_lap, left))
     laps = if is_cycle { left / periods } else { 1 }
-    done = chain(edit @trails, done, repeat(edit @trails, lap, laps))
+    rest = @repeat(lap, laps, proof_only(skip), proof_only(starts), proof_only(periods))
+    spec before = done
+    done = chain(edit @trails, done, rest)
+    proof @graphs.skip_on(done, before, rest, skip, start, skip.count - left, laps * periods)
     left -= laps * periods
     if not is_cycle { longest_lap *= 2 }
   }
 
-  for edit path in done {
-    path.pair = Pair {
-      source: @source.leave_if_over(
-        path.pair.source,
-        skip.source,
-        skip.end(),
-        proof_only(skip.start),
-      ),
-      destination: @destination.leave_if_over(
-        path.pair.destination,
-        skip.destination,
-        skip.end(),
-        proof_only(skip.start),
-      ),
-    }
-  }
-
-  done
+  @leave(done, skip, start)
 }
 
-fn Walk.cross_period(edit self, take starts: List<Pair>, skip: Skip) -> List<Path> {
-  key = (starts, skip.start, skip.period)
-  if @periods.get(key) is some(known) { return known }
-  paths = @cross(key.0, skip.start, skip.start + skip.period)
+// Crosses periods until the pairs come back, or `most` of them. Returns the paths, how many periods
+// they cross, and whether the pairs came back.
+fn Walk.find_lap(edit self, starts: [Pair], skip: Skip, most: Int) -> (List<Path>, Int, Bool) {
+  proved require @can_take(skip, starts), most >= 1
+  claim @went_on_from(old self), 1 <= result.1 <= most, not result.2 or ends_of(result.0) == starts
+  claim @has_lap(result.0, skip, starts, result.1)
+
+  var lap = @cross_period(starts, skip), periods = 1
+  loop {
+    invariant @went_on_from(old self), 1 <= periods <= most, @has_lap(lap, skip, starts, periods)
+
+    ends = pairs_of(lap)
+    is_cycle = ends == starts
+    if is_cycle or periods == most { return (lap, periods, is_cycle) }
+    period = @cross_period(ends, skip)
+    lap = @chain_laps(
+      lap,
+      period,
+      proof_only(skip),
+      proof_only(starts),
+      proof_only(periods),
+      proof_only(1),
+    )
+    periods += 1
+  }
+}
+
+// Chains a lap to itself, by squaring. To go more than once, it has to end at the pairs that it
+// starts from.
+fn Walk.repeat(
+  edit self,
+  lap: [Path],
+  times: Size,
+  skip: ProofOnly<Skip>,
+  starts: ProofOnly<[Pair]>,
+  periods: ProofOnly<Int>,
+) -> List<Path> {
+  proved require @can_take(skip, starts), @has_lap(lap, skip, starts, periods), periods >= 1
+  proved require times == 1 or (times > 1 and ends_of(lap) == starts), times * periods <= skip.count
+  claim @went_on_from(old self),
+    @has_lap(result, skip, starts, times * periods),
+    ends_of(result) == ends_of(lap)
+  decreases times
+
+  if times <= 1 { return copy lap }
+  half = @repeat(lap, times / 2, skip, starts, periods)
+  spec halfway = times / 2 * periods
+  even = @chain_laps(half, half, skip, starts, proof_only(halfway), proof_only(halfway))
+  if times % 2 == 0 { return even }
+  @chain_laps(even, lap, skip, starts, proof_only(2 * halfway), periods)
+}
+
+// The last two arguments are how many periods each lap crosses.
+fn Walk.chain_laps(
+  edit self,
+  first: [Path],
+  second: [Path],
+  skip: ProofOnly<Skip>,
+  starts: ProofOnly<[Pair]>,
+  early: ProofOnly<Int>,
+  late: ProofOnly<Int>,
+) -> List<Path> {
+  proved require @is_ready(), skip.is_possible(), early >= 1, late >= 1
+  proved require @has_lap(first, skip, starts, early), @has_lap(second, skip, ends_of(first), late)
+  claim @went_on_from(old self),
+    @has_lap(result, skip, starts, early + late),
+    ends_of(result) == ends_of(second)
+
+  paths = chain(edit @trails, first, second)
+  proof @graphs.lap_on(paths, first, second, skip, starts, early, late)
+  paths
+}
+
+fn Walk.cross_period(edit self, starts: [Pair], skip: Skip) -> List<Path> {
+  proved require @can_take(skip, starts)
+  claim @went_on_from(old self), @has_lap(result, skip, starts, 1)
+
+  key = (copy starts, skip.start, skip.period)
+  proof @graphs.start_period(starts, skip)
+  if @periods.get(key) is some(known) {
+    prove @has_period(key, known)
+    proof @graphs.one_lap(known, skip, starts)
+    return known
+  }
+
+  paths = @cross(starts, skip.start, skip.start + skip.period)
+  proof @graphs.one_lap(paths, skip, starts)
   if @periods.size >= @max_periods { @periods.clear() }
   @periods[key] = paths
   paths
 }
 
+// Moves the paths out of each loop that ends with the skip.
+fn Walk.leave(self, take paths: List<Path>, skip: Skip, start: ProofOnly<Start>) -> List<Path> {
+  proved require @is_ready(),
+    skip.is_possible(),
+    are_spelled(paths, @trails),
+    @graphs.have_skipped(paths, skip, start, skip.count)
+  claim @has(result, start, skip.after(skip.count))
+  claim result.size == paths.size
+    and every i, path in result { path.pair == @graphs.left(paths[i].pair, skip, skip.count) }
+
+  end = skip.end()
+  for done, edit path in paths {
+    invariant paths.size == (old paths).size
+    invariant every i, each in paths {
+      identical(
+        each,
+        if i < done {
+          Path { ..(old paths)[i], pair: @graphs.left((old paths)[i].pair, skip, skip.count) }
+        } else {
+          (old paths)[i]
+        },
+      )
+    }
+
+    path.pair = Pair {
+      source: @graphs.source.leave_if_over(
+        path.pair.source,
+        skip.source,
+        end,
+        proof_only(skip.start),
+      ),
+      destination: @graphs.destination.leave_if_over(
+        path.pair.destination,
+        skip.destination,
+        end,
+        proof_only(skip.start),
+      ),
+    }
+  }
+
+  prove every i, path in paths { is_spelled(path, @trails) } by {
+    prove is_spelled((old paths)[i], @trails)
+  }
+
+  paths
+}
+
 // Adds a candidate for each group of bytes that the source permits and both graphs treat alike.
-fn Walk.step(edit self, path: Path, offset: Size, edit out: List<Candidate>) {
-  match (@source.nodes[path.pair.source].step, @destination.nodes[path.pair.destination].step) {
+fn Walk.step(
+  edit self,
+  path: Path,
+  offset: Size,
+  edit out: List<Candidate>,
+  start: ProofOnly<Start>,
+) {
+  proved require @can_step(path, offset, start), @has_candidates(out, start, offset + 1)
+  claim @only_marked(old self), @has_candidates(out, start, offset + 1)
+
+  Pair { source, destination } = path.pair
+  proof @graphs.source.can_step(source, offset)
+  proof @graphs.destination.can_step(destination, offset)
+  match (@graphs.source.nodes[source].step, @graphs.destination.nodes[destination].step) {
     (:padding(next), :padding(other)) =>
-      @follow(path, offset, undefined_byte, next, other, edit out)
+      @follow(path, offset, undefined_byte, next, other, edit out, start)
     (:padding(next), :data(_, _)) =>
-      @follow(path, offset, undefined_byte, next, read_padding, edit out)
+      @follow(path, offset, undefined_byte, next, read_padding, edit out, start)
     (:data(first, end), :padding(other)) => {
       var byte: Trail = 0
       for at in first..end {
-        edge = @source.edges[at]
-        @follow(path, offset, byte, edge.target, other, edit out)
+        invariant @only_marked(old self), @has_candidates(out, start, offset + 1)
+        invariant byte == if at == first { 0 } else { @graphs.source.edges[at - 1].last + 1 }
+
+        proof @graphs.source.edge_takes(source, first, end, at)
+        edge = @graphs.source.edges[at]
+        @follow(path, offset, byte, edge.target, other, edit out, start)
         byte = Trail(edge.last) + 1
       }
     }
-    (:data(first, _), :data(other_first, _)) => {
+    (:data(first, _end), :data(other_first, _other_end)) => {
       var byte: Trail = 0, at = first, other_at = other_first
+      proof @graphs.source.edge_takes(source, first, _end, at)
+      proof @graphs.destination.edge_takes(destination, other_first, _other_end, other_at)
       while byte <= 255 {
-        (edge, other) = (@source.edges[at], @destination.edges[other_at])
-        @follow(path, offset, byte, edge.target, other.target, edit out)
+        invariant @only_marked(old self), @has_candidates(out, start, offset + 1)
+        invariant byte > 255 or is_edge_for(@graphs.source, first, _end, at, byte)
+        invariant byte > 255
+          or is_edge_for(@graphs.destination, other_first, _other_end, other_at, byte)
+
+        proof @graphs.source.edge_takes(source, first, _end, at)
+        proof @graphs.destination.edge_takes(destination, other_first, _other_end, other_at)
+        proof if at + 1 < _end { @graphs.source.edge_takes(source, first, _end, at + 1) }
+        proof if other_at + 1 < _other_end {
+          @graphs.destination.edge_takes(destination, other_first, _other_end, other_at + 1)
+        }
+
+        (edge, other) = (@graphs.source.edges[at], @graphs.destination.edges[other_at])
+        @follow(path, offset, byte, edge.target, other.target, edit out, start)
         byte = Trail(min(edge.last, other.last)) + 1
         if edge.last < byte { at += 1 }
         if other.last < byte { other_at += 1 }
@@ -249,29 +552,58 @@ fn Walk.follow(
   source: NodeId,
   destination: NodeId,
   edit out: List<Candidate>,
+  start: ProofOnly<Start>,
 ) {
+  proved require @can_step(path, offset, start),
+    @has_candidates(out, start, offset + 1),
+    byte <= undefined_byte
+  proved require source == @graphs.source.target(path.pair.source, u8.of(byte))
+  proved require destination == @graphs.destination.target(path.pair.destination, u8.of(byte))
+  claim @only_marked(old self), @has_candidates(out, start, offset + 1)
+
   if has_failed(source) { return }  // No valid source value has this byte.
-  if has_failed(destination) and @destination.nodes[path.pair.destination].integer is some(number) {
+  if has_failed(destination)
+      and @graphs.destination.nodes[path.pair.destination].integer is some(number) {
     @can_fail[number] = true
   }
 
+  proof @graphs.source.can_step(path.pair.source, offset)
+  proof @graphs.destination.can_step(path.pair.destination, offset)
   pair = Pair {
-    source: @source.settle(source, offset + 1),
-    destination: @destination.settle(destination, offset + 1),
+    source: @graphs.source.settle(source, offset + 1),
+    destination: @graphs.destination.settle(destination, offset + 1),
   }
 
   bytes_read = path.bytes_read + Int(not has_failed(path.pair.destination))
-  out.push(Candidate { path: Path { ..path, pair, bytes_read }, last: byte })
+  candidate = Candidate {
+    path: Path { ..path, pair, bytes_read, bytes: proof_only(path.bytes + [u8.of(byte)]) },
+    last: byte,
+  }
+
+  proof @one_byte(path, candidate, start, offset)
+  out.push(candidate)
 }
 
 // Replaces the paths with one candidate for each pair. It prefers one that fails early, which makes
 // a counterexample easier to read.
-fn Walk.keep_distinct(edit self, edit candidates: List<Candidate>, edit paths: List<Path>) {
+fn Walk.keep_distinct(
+  edit self,
+  edit candidates: List<Candidate>,
+  edit paths: List<Path>,
+  start: ProofOnly<Start>,
+  offset: ProofOnly<Int>,
+) {
+  proved require @is_ready(), @has_candidates(candidates, start, offset)
+  claim @went_on_from(old self), @has(paths, start, offset), candidates.is_empty()
+
   candidates.sort_by(
     each => (each.path.pair.source, each.path.pair.destination, each.path.bytes_read)
   )
   paths.clear()
-  for Candidate { path, last } in candidates {
+  for done, Candidate { path, last } in candidates {
+    invariant @went_on_from(old self), @has(paths, start, offset)
+
+    prove is_almost_spelled(candidates[done], @trails)
     if paths.last()?.pair != path.pair {
       paths.push(Path { ..path, trail: @trails.join(path.trail, last) })
     }

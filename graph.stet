@@ -59,7 +59,7 @@ data Place { inside: LoopId?, offset: Size, first_integer: Size }
 type Loop { place: Place, size: Size, stride: Size, body: NodeId, exit: NodeId } where stride >= 1
 
 // The offsets that one run of a loop covers.
-internal data Span { id: LoopId, start: Size, end: Size, stride: Size }
+internal data Span { id: LoopId, start: Size, end: Size, stride: Size } where stride >= 1
 
 internal type Graph {
   internal readonly start: NodeId,

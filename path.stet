@@ -7,10 +7,21 @@ internal data Pair { source: NodeId, destination: NodeId }
 
 // One way to reach a pair. `origin` is the position of the pair that it started from. `bytes_read`
 // counts the bytes of the trail up to and including the one at which the destination failed, or all
-// of them if it hasn't.
-internal data Path { origin: u32, pair: Pair, trail: Trail, bytes_read: Size }
+// of them if it hasn't. Proofs know its bytes even once the trail is forgotten.
+internal data Path {
+  origin: u32,
+  pair: Pair,
+  trail: Trail,
+  bytes_read: Size,
+  bytes: ProofOnly<List<u8?>> = proof_only([]),
+}
 
 internal fn empty_paths(pairs: [Pair]) -> List<Path> {
+  claim result.size == pairs.size
+  claim every i, path in result {
+    path.origin == i and path.pair == pairs[i] and path.trail == no_bytes and path.bytes.size == 0
+  }
+
   List.filled_by(pairs.size, i => Path {
     origin: u32(i),
     pair: pairs[i],
@@ -19,31 +30,61 @@ internal fn empty_paths(pairs: [Pair]) -> List<Path> {
   })
 }
 
-internal fn pairs_of(paths: [Path]) -> List<Pair> { paths.map(path => path.pair) }
+internal fn pairs_of(paths: [Path]) -> List<Pair> {
+  claim result == ends_of(paths)
+
+  paths.map(path => path.pair)
+}
 
 // Joins two stretches. The second has to start from the pairs that the first ends at.
 internal fn chain(edit trails: Trails, first: [Path], second: [Path]) -> List<Path> {
-  second.map(after => {
+  proved require are_spelled(first, trails), are_spelled(second, trails)
+  claim trails.extends(old trails), are_spelled(result, trails), is_chain(result, first, second)
+
+  var paths = List<Path>()
+  paths.reserve(second.size)
+  for done, after in second {
+    invariant trails.extends(old trails),
+      are_spelled(paths, trails),
+      is_chain(paths, first, second[..done])
+
     before = first[after.origin]
-    Path {
+    prove is_spelled(before, trails), is_spelled(after, trails)
+    paths.push(Path {
       origin: before.origin,
       pair: after.pair,
       trail: trails.join(before.trail, after.trail),
       bytes_read: before.bytes_read + after.bytes_read,
-    }
-  })
-}
-
-// Chains a stretch to itself, by squaring. To go more than once, it has to end at the pairs that it
-// starts from.
-internal fn repeat(edit trails: Trails, lap: [Path], times: Size) -> List<Path> {
-  require times >= 1
-
-  var total = copy lap
-  for bit in reverse 0..Int(u64(times).bit_width()) - 1 {
-    total = chain(edit trails, total, total)
-    if (times >> bit) & 1 == 1 { total = chain(edit trails, total, lap) }
+      bytes: proof_only(before.bytes + after.bytes),
+    })
   }
 
-  total
+  paths
+}
+
+internal spec fn ends_of(paths: [Path]) -> [Pair] { paths.map(path => path.pair) }
+
+internal spec fn is_chain(paths: [Path], first: [Path], second: [Path]) -> Bool {
+  paths.size == second.size and every i, path in paths {
+    first.get(second[i].origin) is some(before)
+      and path.origin == before.origin
+      and path.pair == second[i].pair
+      and path.bytes == before.bytes + second[i].bytes
+  }
+}
+
+internal spec fn is_spelled(path: Path, trails: Trails) -> Bool {
+  opaque
+  trails.spells(path.trail, path.bytes)
+}
+
+internal spec fn are_spelled(paths: [Path], trails: Trails) -> Bool {
+  every path in paths { is_spelled(path, trails) }
+}
+
+internal proof fn still_spelled(path: Path, later: Trails, earlier: Trails) {
+  about later.extends(earlier), is_spelled(path, earlier)
+  claim if later.extends(earlier) and is_spelled(path, earlier) { is_spelled(path, later) }
+
+  if later.extends(earlier) and is_spelled(path, earlier) { later.keeps(earlier, path.trail) }
 }

@@ -4,13 +4,37 @@ import ./graph { Span }
 // From `start`, both graphs go through the same `period` bytes `count` times, inside these loops.
 internal data Skip { start: Size, period: Size, count: Size, source: Span, destination: Span }
 
-internal fn Skip.end(self) -> Size { @start + @period * @count }
+internal fn Skip.end(self) -> Size {
+  claim result == @after(@count)
+
+  @start + @period * @count
+}
+
+// The offset after this many periods.
+internal spec fn Skip.after(self, periods: Int) -> Int { @start + @period * periods }
+
+// Whether each period is a whole number of elements, and both loops last until the end.
+internal spec fn Skip.is_possible(self) -> Bool {
+  @period > 0 and @count >= 2 and @suits(@source) and @suits(@destination)
+}
+
+internal spec fn Skip.suits(self, span: Span) -> Bool {
+  span.stride > 0 and @period % span.stride == 0 and @after(@count) <= span.end
+}
 
 // Returns the skip from this offset that goes furthest, given the loops that each graph is in.
 internal fn longest_skip(sources: [Span], destinations: [Span], start: Size, limit: Size) -> Skip? {
+  claim result is not some(skip) or is_among_spans(skip, sources, destinations, start, limit)
+
   var longest: Skip? = none
   for source in sources {
+    invariant longest is not some(found)
+      or is_among_spans(found, sources, destinations, start, limit)
+
     for destination in destinations {
+      invariant longest is not some(found)
+        or is_among_spans(found, sources, destinations, start, limit)
+
       skip = skip_within(source, destination, start, limit) else continue
       if skip.end() > (longest?.end() else start) { longest = skip }
     }
@@ -19,7 +43,23 @@ internal fn longest_skip(sources: [Span], destinations: [Span], start: Size, lim
   longest
 }
 
+internal spec fn is_among_spans(
+  skip: Skip,
+  sources: [Span],
+  destinations: [Span],
+  start: Int,
+  limit: Int,
+) -> Bool {
+  skip.is_possible()
+    and skip.start == start
+    and skip.after(skip.count) <= limit
+    and sources.has(skip.source)
+    and destinations.has(skip.destination)
+}
+
 fn skip_within(source: Span, destination: Span, start: Size, limit: Size) -> Skip? {
+  claim result is not some(skip) or is_among_spans(skip, [source], [destination], start, limit)
+
   // A skip waits for the start of the larger element. Then paths skip together, and the arrays
   // inside that element aren't cut in two.
   larger = if source.stride >= destination.stride { source } else { destination }
@@ -29,6 +69,17 @@ fn skip_within(source: Span, destination: Span, start: Size, limit: Size) -> Ski
   // The elements line up again after their least common multiple. The first period stands in for
   // the rest, so it mustn't be the last, where a loop may end.
   period = i128(source.stride / source.stride.gcd(destination.stride)) * destination.stride
+  proof common_multiple(source.stride, destination.stride, source.stride.gcd(destination.stride))
   if room < 2 * period { return none }
   Skip { start, period: Int(period), count: room / Int(period), source, destination }
+}
+
+proof fn common_multiple(a: Int, b: Int, divisor: Int) {
+  spec multiple = a / divisor * b
+
+  require a > 0, b > 0, divisor > 0, a % divisor == 0, b % divisor == 0
+
+  claim multiple > 0, multiple % a == 0, multiple % b == 0
+
+  prove multiple == b / divisor * a
 }

@@ -12,7 +12,7 @@ const first_join: Trail = 259
 type Join { left: Trail, right: Trail, size: Size }
 
 internal type Trails { joins: List<Join>, limit: Size? }
-  claim every i, join in @joins { is_join_of_earlier(@joins, i) }
+  claim every i in 0..@joins.size { is_join_of_earlier(@joins, i) }
 
 // The bytes of one value. It may be far larger than memory, so ask for the part that you need.
 pub type Sample { pub readonly size: Size, trails: Trails, root: Trail }
@@ -53,6 +53,11 @@ internal spec fn Trails.has(self, trail: Trail) -> Bool { trail < first_join + @
 
 internal spec fn Trails.extends(self, earlier: Trails) -> Bool {
   earlier.joins.is_prefix_of(@joins)
+}
+
+// Whether the trail has these bytes, unless it was forgotten.
+internal spec fn Trails.spells(self, trail: Trail, bytes: [u8?]) -> Bool {
+  @has(trail) and (trail == forgotten or @bytes(trail) == bytes)
 }
 
 proof fn bytes_stay(later: [Join], earlier: [Join], trail: Trail) {

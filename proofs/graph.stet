@@ -444,3 +444,101 @@ proof fn Graph.exit_arrives(self, node: NodeId, span: Span, offset: Int) {
   @position_in_span(span, span.end - 1)
   @arrive(exit, place.inside, none, span.end, place.offset + size)
 }
+
+proof fn Graph.settles(self, target: NodeId, offset: Int) {
+  require @is_sound(), @arrives_in(target, none, offset)
+  decreases target
+  claim @is_at(@settled(target, offset), offset)
+
+  unfold @settled(target, offset)
+  if @nodes.get(target)?.step is some(:end_of_element(id)) {
+    @pass_end(target, id, none, offset)
+    if @position_in(@loops[id].place.inside, none, offset - 1)
+        == @loops[id].place.offset + @loops[id].size - 1 {
+      @settles(@loops[id].exit, offset)
+    }
+  }
+}
+
+internal proof fn Graph.stays_in_step(self, node: NodeId, offset: Int, bytes: [u8?]) {
+  require @is_sound(), @is_at(node, offset), offset + bytes.size <= @size()
+  decreases bytes.size
+  claim @is_at(@after(node, offset, bytes), offset + bytes.size)
+
+  unfold @after(node, offset, bytes)
+  if bytes.size > 0 {
+    @can_step(node, offset)
+    prove @arrives(@target(node, bytes[0]), offset + 1)
+    @settles(@target(node, bytes[0]), offset + 1)
+    @stays_in_step(@settled(@target(node, bytes[0]), offset + 1), offset + 1, bytes[1..])
+  }
+}
+
+// The edge at this index takes the bytes that are above the one before it.
+internal proof fn Graph.edge_takes(self, node: NodeId, first: u32, end: u32, at: Int) {
+  require @nodes.get(node)?.step == Step.data(first, end),
+    first <= at < end,
+    end <= @edges.size,
+    cover_all_bytes(@edges[first..end])
+  claim every byte: u8 {
+    if (at == first or @edges[at - 1].last < byte) and byte <= @edges[at].last {
+      @target(node, byte) == @edges[at].target
+    }
+  } by {
+    unfold @target(node, byte)
+    edge_for(@edges[first..end], at - first, byte)
+  }
+
+  claim at == first or @edges[at - 1].last < @edges[at].last
+  claim (at + 1 == end) == (@edges[at].last == 255)
+
+  edges = @edges[first..end]
+  prove edges[at - first] == @edges[at], at == first or edges[at - first - 1] == @edges[at - 1]
+  prove at + 1 == end or edges[at - first].last < edges[edges.size - 1].last
+}
+
+internal proof fn Graph.after_one_byte(self, node: NodeId, offset: Int, bytes: [u8?]) {
+  require bytes.size == 1
+  claim @after(node, offset, bytes) == @settled(@target(node, bytes[0]), offset + 1)
+  claim @culprit(node, offset, bytes) is none
+    or (has_failed(@target(node, bytes[0]))
+      and @culprit(node, offset, bytes) == @nodes.get(node)?.integer)
+
+  unfold @after(node, offset, bytes) 2
+  unfold @culprit(node, offset, bytes) 2
+}
+
+internal proof fn Graph.settling_never_fails(self, target: NodeId, offset: Int) {
+  require @is_finished(), not has_failed(target)
+  decreases target
+  claim not has_failed(@settled(target, offset))
+
+  unfold @is_finished()
+  unfold @settled(target, offset)
+  if @nodes.get(target)?.step is some(:end_of_element(id)) {
+    @node_is_sound(target)
+    unfold @is_sound_node(target, @nodes[target])
+    @loop_is_sound(id)
+    unfold @is_sound_loop(id, @loops[id])
+    @settling_never_fails(@loops[id].exit, offset)
+  }
+}
+
+internal proof fn Graph.leaving_never_fails(self, node: NodeId, span: Span, offset: Int) {
+  require @is_finished(), @is_within(node, span, offset), not has_failed(node)
+  claim every later: Int { not has_failed(@left_if_over(node, span, later)) } by {
+    unfold @is_finished()
+    unfold @is_within(node, span, offset)
+    @loop_is_sound(span.id)
+    unfold @is_sound_loop(span.id, @loops[span.id])
+    @settling_never_fails(@loops[span.id].exit, later)
+  }
+}
+
+internal proof fn Graph.reads_as(self, layout: Layout, value: Value) {
+  require @means(layout), value.bytes.size == @size()
+  claim read_value(layout, value.bytes)
+    == outcome_at(@after(@start, 0, value.bytes), @culprit(@start, 0, value.bytes))
+
+  unfold @means(layout)
+}

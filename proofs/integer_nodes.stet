@@ -602,7 +602,7 @@ proof fn Graph.remember(
 
 // From edges to a node.
 
-internal proof fn edge_for(edges: [Edge], index: Int, byte: u8) {
+proof fn edge_for(edges: [Edge], index: Int, byte: u8) {
   require cover_all_bytes(edges),
     0 <= index < edges.size,
     index == 0 or edges[index - 1].last < byte,

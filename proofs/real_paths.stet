@@ -1,0 +1,532 @@
+// Why every path of a walk is real: its bytes are valid as the source, and lead to its pair.
+part of compare
+
+spec fn Graphs.are_ready(self) -> Bool {
+  @source.is_finished()
+    and @source.is_sound()
+    and @destination.is_finished()
+    and @destination.is_sound()
+    and @source.size() == @destination.size()
+}
+
+spec fn Graphs.are_at(self, pair: Pair, offset: Int) -> Bool {
+  not has_failed(pair.source)
+    and @source.is_at(pair.source, offset)
+    and @destination.is_at(pair.destination, offset)
+}
+
+// Whether the source permits these bytes at this offset, and they lead from one pair to the other.
+spec fn Graphs.lead(self, start: Pair, offset: Int, bytes: [u8?], end: Pair) -> Bool {
+  opaque
+  not has_failed(end.source)
+    and @source.after(start.source, offset, bytes) == end.source
+    and @destination.after(start.destination, offset, bytes) == end.destination
+}
+
+proof fn Graphs.lead_on(
+  self,
+  start: Pair,
+  offset: Int,
+  first: [u8?],
+  middle: Pair,
+  second: [u8?],
+  end: Pair,
+) {
+  require @are_ready(),
+    @lead(start, offset, first, middle),
+    @lead(middle, offset + first.size, second, end)
+  claim @lead(start, offset, first + second, end)
+
+  @source.split(start.source, offset, first, second)
+  @destination.split(start.destination, offset, first, second)
+}
+
+// Where some paths begin.
+spec data Start { pairs: [Pair], offset: Int }
+
+spec fn Graphs.can_start(self, start: Start) -> Bool {
+  opaque
+  start.offset >= 0 and every pair in start.pairs { @are_at(pair, start.offset) }
+}
+
+// Whether the path's bytes really lead from its origin to this pair, and end at this offset.
+spec fn Graphs.follow(self, path: Path, start: Start, end: Pair, offset: Int) -> Bool {
+  start.pairs.get(path.origin) is some(origin)
+    and start.offset + path.bytes.size == offset
+    and @lead(origin, start.offset, path.bytes, end)
+}
+
+spec fn Graphs.are_real(self, paths: [Path], start: Start, offset: Int) -> Bool {
+  every path in paths { @follow(path, start, path.pair, offset) }
+}
+
+proof fn Graphs.stay_in_step(self, path: Path, start: Start, offset: Int) {
+  require @are_ready(),
+    @can_start(start),
+    @follow(path, start, path.pair, offset),
+    offset <= @source.size()
+  claim @are_at(path.pair, offset), offset >= 0
+
+  unfold @can_start(start)
+  origin = start.pairs[path.origin]
+  unfold @lead(origin, start.offset, path.bytes, path.pair)
+  @source.stays_in_step(origin.source, start.offset, path.bytes)
+  @destination.stays_in_step(origin.destination, start.offset, path.bytes)
+}
+
+spec fn Walk.is_ready(self) -> Bool {
+  @graphs.are_ready() and every key, paths in @periods { @has_period(key, paths) }
+}
+
+spec fn Walk.has_period(self, key: (List<Pair>, Size, Size), paths: [Path]) -> Bool {
+  @has(paths, Start { pairs: key.0, offset: key.1 }, key.1 + key.2)
+}
+
+spec fn Walk.went_on_from(self, earlier: Walk) -> Bool {
+  @is_ready() and identical(@graphs, earlier.graphs) and @trails.extends(earlier.trails)
+}
+
+spec fn Walk.only_marked(self, earlier: Walk) -> Bool {
+  identical(self, Walk { ..earlier, can_fail: @can_fail })
+}
+
+spec fn Walk.can_go(self, start: Start, offset: Int, to: Int) -> Bool {
+  @is_ready() and @graphs.can_start(start) and start.offset <= offset <= to <= @graphs.source.size()
+}
+
+spec fn Walk.can_step(self, path: Path, offset: Int, start: Start) -> Bool {
+  @graphs.are_ready()
+    and @graphs.are_at(path.pair, offset)
+    and offset < @graphs.source.size()
+    and @graphs.follow(path, start, path.pair, offset)
+    and is_spelled(path, @trails)
+}
+
+spec fn Walk.has(self, paths: [Path], start: Start, offset: Int) -> Bool {
+  @graphs.are_real(paths, start, offset) and are_spelled(paths, @trails)
+}
+
+spec fn Walk.has_candidates(self, candidates: [Candidate], start: Start, offset: Int) -> Bool {
+  every candidate in candidates {
+    @graphs.follow(candidate.path, start, candidate.path.pair, offset)
+      and is_almost_spelled(candidate, @trails)
+  }
+}
+
+spec fn is_almost_spelled(candidate: Candidate, trails: Trails) -> Bool {
+  opaque
+  Candidate { path, last } = candidate
+  last <= no_bytes
+    and trails.has(path.trail)
+    and (path.trail == forgotten or trails.bytes(path.trail) + trails.bytes(last) == path.bytes)
+}
+
+proof fn still_almost_spelled(candidate: Candidate, later: Trails, earlier: Trails) {
+  about later.extends(earlier), is_almost_spelled(candidate, earlier)
+  claim if later.extends(earlier) and is_almost_spelled(candidate, earlier) {
+    is_almost_spelled(candidate, later)
+  }
+
+  if later.extends(earlier) and is_almost_spelled(candidate, earlier) {
+    later.keeps(earlier, candidate.path.trail)
+    later.keeps(earlier, candidate.last)
+  }
+}
+
+spec fn Walk.has_arrivals(self, ahead: Arrivals, start: Start, from: Int, to: Int) -> Bool {
+  ahead.is_valid() and every entry in ahead.entries() {
+    from <= entry.key.0 <= to
+      and entry.key == key_of(entry.key.0, entry.value)
+      and @graphs.follow(entry.value, start, entry.value.pair, entry.key.0)
+      and is_spelled(entry.value, @trails)
+  }
+}
+
+spec fn Walk.has_groups(
+  self,
+  skipping: Map<Skip, List<Path>>,
+  start: Start,
+  offset: Int,
+  to: Int,
+) -> Bool {
+  every skip, group in skipping { @is_group(group, skip, start, offset, to) }
+}
+
+spec fn Walk.is_group(self, group: [Path], skip: Skip, start: Start, offset: Int, to: Int) -> Bool {
+  is_ahead(skip, offset, to)
+    and @has(group, start, offset)
+    and every path in group { @graphs.can_skip(path.pair, skip) }
+}
+
+spec fn is_ahead(skip: Skip, offset: Int, to: Int) -> Bool {
+  skip.is_possible() and skip.start == offset and skip.after(skip.count) <= to
+}
+
+spec fn is_edge_for(graph: Graph, first: Int, end: Int, at: Int, byte: Int) -> Bool {
+  0 <= first <= at < end <= graph.edges.size
+    and (at == first or graph.edges[at - 1].last < byte)
+    and byte <= graph.edges[at].last
+}
+
+proof fn Walk.begin(self, paths: [Path], start: Start) {
+  require @graphs.can_start(start), paths.size == start.pairs.size
+  require every i, path in paths {
+    path.origin == i
+      and path.pair == start.pairs[i]
+      and path.trail == no_bytes
+      and path.bytes.size == 0
+  }
+
+  claim @has(paths, start, start.offset)
+
+  unfold @graphs.can_start(start)
+}
+
+proof fn Walk.one_byte(self, path: Path, candidate: Candidate, start: Start, offset: Int) {
+  spec byte = u8.of(candidate.last)
+  spec source = @graphs.source.target(path.pair.source, byte)
+  spec destination = @graphs.destination.target(path.pair.destination, byte)
+
+  require @can_step(path, offset, start), candidate.last <= undefined_byte, not has_failed(source)
+  require candidate.path.origin == path.origin,
+    candidate.path.trail == path.trail,
+    candidate.path.bytes == path.bytes + [byte]
+  require candidate.path.pair == Pair {
+    source: @graphs.source.settled(source, offset + 1),
+    destination: @graphs.destination.settled(destination, offset + 1),
+  }
+
+  claim @has_candidates([candidate], start, offset + 1)
+
+  @graphs.source.can_step(path.pair.source, offset)
+  @graphs.source.settling_never_fails(source, offset + 1)
+  @graphs.source.after_one_byte(path.pair.source, offset, [byte])
+  @graphs.destination.after_one_byte(path.pair.destination, offset, [byte])
+  @graphs.lead_on(
+    start.pairs[path.origin],
+    start.offset,
+    path.bytes,
+    path.pair,
+    [byte],
+    candidate.path.pair,
+  )
+}
+
+proof fn Graphs.start_from(self, paths: [Path], start: Start, offset: Int) {
+  require @are_ready(),
+    @can_start(start),
+    @are_real(paths, start, offset),
+    0 <= offset <= @source.size()
+  claim @can_start(Start { pairs: ends_of(paths), offset })
+
+  prove every path in paths { @are_at(path.pair, offset) } by { @stay_in_step(path, start, offset) }
+}
+
+// Skips. A path that's part way through one is at a pair for the start of a period, as if both
+// loops went on.
+
+spec fn Graphs.can_skip(self, pair: Pair, skip: Skip) -> Bool {
+  not has_failed(pair.source)
+    and @source.is_within(pair.source, skip.source, skip.start)
+    and @destination.is_within(pair.destination, skip.destination, skip.start)
+}
+
+spec fn Walk.can_take(self, skip: Skip, pairs: [Pair]) -> Bool {
+  @is_ready()
+    and is_ahead(skip, skip.start, @graphs.source.size())
+    and every pair in pairs { @graphs.can_skip(pair, skip) }
+}
+
+// The pair that such a path is really at, after this many periods.
+spec fn Graphs.left(self, pair: Pair, skip: Skip, periods: Int) -> Pair {
+  opaque
+  Pair {
+    source: @source.left_if_over(pair.source, skip.source, skip.after(periods)),
+    destination: @destination.left_if_over(pair.destination, skip.destination, skip.after(periods)),
+  }
+}
+
+proof fn Graphs.not_over(self, pair: Pair, skip: Skip, periods: Int) {
+  require skip.is_possible(), periods < skip.count
+  claim @left(pair, skip, periods) == pair
+
+  prove skip.after(periods) < skip.after(skip.count)
+}
+
+spec fn Graphs.have_skipped(self, paths: [Path], skip: Skip, start: Start, periods: Int) -> Bool {
+  every path in paths {
+    @can_skip(path.pair, skip)
+      and @follow(path, start, @left(path.pair, skip, periods), skip.after(periods))
+  }
+}
+
+// Whether the path crosses this many periods, wherever in the skip they are.
+spec fn Graphs.is_lap(self, path: Path, skip: Skip, starts: [Pair], periods: Int) -> Bool {
+  opaque
+  path.bytes.size == skip.period * periods
+    and starts.get(path.origin) is some(origin)
+    and every first in 0..skip.count {
+      if first + periods <= skip.count {
+        @lead(origin, skip.after(first), path.bytes, @left(path.pair, skip, first + periods))
+      }
+    }
+}
+
+spec fn Graphs.are_laps(self, paths: [Path], skip: Skip, starts: [Pair], periods: Int) -> Bool {
+  every path in paths {
+    @can_skip(path.pair, skip) and @is_lap(path, skip, starts, periods)
+  }
+}
+
+spec fn Walk.has_lap(self, paths: [Path], skip: Skip, starts: [Pair], periods: Int) -> Bool {
+  @graphs.are_laps(paths, skip, starts, periods) and are_spelled(paths, @trails)
+}
+
+proof fn Graphs.set_out(self, paths: [Path], skip: Skip, start: Start) {
+  require skip.is_possible(),
+    @are_real(paths, start, skip.start),
+    every pair in ends_of(paths) { @can_skip(pair, skip) }
+  claim @have_skipped(paths, skip, start, 0)
+
+  prove every i, path in paths {
+    @can_skip(path.pair, skip) and @left(path.pair, skip, 0) == path.pair
+  } by {
+    prove ends_of(paths)[i] == path.pair
+    @not_over(path.pair, skip, 0)
+  }
+}
+
+proof fn Graphs.start_period(self, starts: [Pair], skip: Skip) {
+  require @are_ready(), skip.is_possible(), every pair in starts { @can_skip(pair, skip) }
+  claim @can_start(Start { pairs: starts, offset: skip.start }),
+    skip.start + skip.period <= skip.after(skip.count)
+
+  prove every pair in starts { @are_at(pair, skip.start) } by {
+    unfold @source.is_within(pair.source, skip.source, skip.start)
+    unfold @destination.is_within(pair.destination, skip.destination, skip.start)
+    @source.stays_within(pair.source, skip.source, skip.start, skip.start)
+    @destination.stays_within(pair.destination, skip.destination, skip.start, skip.start)
+  }
+}
+
+// One graph reads a later period as it does the first.
+proof fn later_period(
+  graph: Graph,
+  node: NodeId,
+  span: Span,
+  skip: Skip,
+  index: Int,
+  bytes: [u8?],
+) {
+  spec end = graph.after(node, skip.start, bytes)
+
+  require graph.is_finished(),
+    graph.is_sound(),
+    graph.is_within(node, span, skip.start),
+    skip.is_possible(),
+    skip.suits(span)
+  require 0 <= index < skip.count, bytes.size == skip.period
+
+  claim graph.after(node, skip.after(index), bytes)
+    == graph.left_if_over(end, span, skip.after(index + 1))
+  claim graph.culprit(node, skip.after(index), bytes) == graph.culprit(node, skip.start, bytes)
+  claim graph.is_within(end, span, skip.start)
+  claim has_failed(graph.left_if_over(end, span, skip.after(index + 1))) == has_failed(end)
+
+  prove skip.start <= skip.after(index),
+    skip.after(index + 1) <= skip.after(skip.count),
+    skip.start + 2 * skip.period <= skip.after(skip.count)
+  prove skip.period * index == span.stride * (skip.period / span.stride * index)
+  prove (skip.after(index) - skip.start) % span.stride == 0
+  graph.periods_are_alike(node, span, skip.start, skip.after(index), bytes)
+  unfold graph.is_within(node, span, skip.start)
+  graph.stays_within(end, span, skip.start + skip.period, skip.start)
+  if not has_failed(end) { graph.leaving_never_fails(end, span, skip.start) }
+}
+
+proof fn Graphs.one_lap(self, paths: [Path], skip: Skip, starts: [Pair]) {
+  require @are_ready(), skip.is_possible(), every pair in starts { @can_skip(pair, skip) }
+  require @are_real(paths, Start { pairs: starts, offset: skip.start }, skip.start + skip.period)
+  claim @are_laps(paths, skip, starts, 1)
+
+  prove every path in paths {
+    @can_skip(path.pair, skip) and @is_lap(path, skip, starts, 1)
+  } by {
+    origin = starts[path.origin]
+    unfold @lead(origin, skip.start, path.bytes, path.pair)
+    later_period(@source, origin.source, skip.source, skip, 0, path.bytes)
+    later_period(@destination, origin.destination, skip.destination, skip, 0, path.bytes)
+    prove every index in 0..skip.count {
+      @lead(origin, skip.after(index), path.bytes, @left(path.pair, skip, index + 1))
+    } by {
+      later_period(@source, origin.source, skip.source, skip, index, path.bytes)
+      later_period(@destination, origin.destination, skip.destination, skip, index, path.bytes)
+      unfold @left(path.pair, skip, index + 1)
+    }
+
+    unfold @is_lap(path, skip, starts, 1)
+  }
+}
+
+proof fn Graphs.lap_on(
+  self,
+  paths: [Path],
+  first: [Path],
+  second: [Path],
+  skip: Skip,
+  starts: [Pair],
+  early: Int,
+  late: Int,
+) {
+  require @are_ready(), skip.is_possible(), early >= 1, late >= 1, is_chain(paths, first, second)
+  require @are_laps(first, skip, starts, early), @are_laps(second, skip, ends_of(first), late)
+  claim @are_laps(paths, skip, starts, early + late), ends_of(paths) == ends_of(second)
+
+  prove every i, path in paths { @is_lap(path, skip, starts, early + late) } by {
+    (before, after) = (first[second[i].origin], second[i])
+    unfold @is_lap(before, skip, starts, early)
+    unfold @is_lap(after, skip, ends_of(first), late)
+    origin = starts[path.origin]
+    prove every index in 0..skip.count {
+      if index + early + late <= skip.count {
+        @lead(origin, skip.after(index), path.bytes, @left(path.pair, skip, index + early + late))
+      }
+    } by {
+      @not_over(before.pair, skip, index + early)
+      prove @lead(
+        before.pair,
+        skip.after(index + early),
+        after.bytes,
+        @left(path.pair, skip, index + early + late),
+      )
+      @lead_on(
+        origin,
+        skip.after(index),
+        before.bytes,
+        before.pair,
+        after.bytes,
+        @left(path.pair, skip, index + early + late),
+      )
+    }
+
+    unfold @is_lap(path, skip, starts, early + late)
+  }
+}
+
+proof fn Graphs.skip_on(
+  self,
+  paths: [Path],
+  first: [Path],
+  second: [Path],
+  skip: Skip,
+  start: Start,
+  early: Int,
+  late: Int,
+) {
+  require @are_ready(),
+    skip.is_possible(),
+    early >= 0,
+    late >= 1,
+    early + late <= skip.count,
+    is_chain(paths, first, second)
+  require @have_skipped(first, skip, start, early), @are_laps(second, skip, ends_of(first), late)
+  claim @have_skipped(paths, skip, start, early + late), ends_of(paths) == ends_of(second)
+
+  prove every i, path in paths {
+    @follow(path, start, @left(path.pair, skip, early + late), skip.after(early + late))
+  } by {
+    (before, after) = (first[second[i].origin], second[i])
+    unfold @is_lap(after, skip, ends_of(first), late)
+    @not_over(before.pair, skip, early)
+    prove @lead(before.pair, skip.after(early), after.bytes, @left(path.pair, skip, early + late))
+    @lead_on(
+      start.pairs[path.origin],
+      start.offset,
+      before.bytes,
+      before.pair,
+      after.bytes,
+      @left(path.pair, skip, early + late),
+    )
+  }
+}
+
+// Whole values.
+
+spec fn Graphs.beginning(self) -> Start {
+  Start { pairs: [Pair { source: @source.start, destination: @destination.start }], offset: 0 }
+}
+
+spec fn Graphs.stand_for(self, source: Layout, destination: Layout) -> Bool {
+  @are_ready()
+    and @source.size() == source.size
+    and @source.means(source)
+    and @destination.means(destination)
+    and @can_start(@beginning())
+}
+
+// Whether the source accepts these bytes, and they take the destination to this node.
+spec fn Graphs.end_at(self, bytes: [u8?], node: NodeId) -> Bool {
+  not has_failed(@source.after(@source.start, 0, bytes))
+    and @destination.after(@destination.start, 0, bytes) == node
+}
+
+spec fn Findings.are_true(self, source: Layout, destination: Layout) -> Bool {
+  (@invalid_value is not some(failure)
+      or (is_value_of(source, failure.value.contents())
+        and read_value(destination, failure.value.contents()) is :invalid(_)))
+    and (@padding_read is not some(failure)
+      or (is_value_of(source, failure.value.contents())
+        and read_value(destination, failure.value.contents()) is :undefined))
+    and (not @has_valid_value or any value: Value {
+      is_value_of(source, value.bytes) and read_value(destination, value.bytes) is :valid
+    })
+}
+
+proof fn Graphs.judge(self, bytes: [u8?], source: Layout, destination: Layout) {
+  require @stand_for(source, destination), bytes.size == source.size
+  claim is_value_of(source, bytes) == not has_failed(@source.after(@source.start, 0, bytes))
+  claim read_value(destination, bytes) == outcome_at(
+    @destination.after(@destination.start, 0, bytes),
+    @destination.culprit(@destination.start, 0, bytes),
+  )
+
+  @source.reads_as(source, Value { bytes })
+  @destination.reads_as(destination, Value { bytes })
+}
+
+proof fn Graphs.judge_path(self, path: Path, source: Layout, destination: Layout) {
+  require @stand_for(source, destination), @follow(path, @beginning(), path.pair, source.size)
+  claim if path.pair.destination == accepted {
+    any value: Value {
+      is_value_of(source, value.bytes) and read_value(destination, value.bytes) is :valid
+    }
+  }
+
+  value = Value { bytes: path.bytes }
+  @judge(value.bytes, source, destination)
+  prove if path.pair.destination == accepted {
+    is_value_of(source, value.bytes) and read_value(destination, value.bytes) is :valid
+  }
+}
+
+proof fn Graphs.fail_for_good(
+  self,
+  paths: [Path],
+  first: [Path],
+  second: [Path],
+  middle: Int,
+  sink: NodeId,
+) {
+  require @are_ready(),
+    paths.size == 1,
+    is_chain(paths, first, second),
+    sink <= rejected,
+    every path in first { path.pair.destination == sink }
+  require @are_real(first, @beginning(), middle),
+    @are_real(second, Start { pairs: ends_of(first), offset: middle }, @source.size())
+  claim paths[0].bytes.size == @source.size(), @end_at(paths[0].bytes, sink)
+
+  (before, after) = (first[second[0].origin], second[0])
+  @lead_on(@beginning().pairs[0], 0, before.bytes, before.pair, after.bytes, after.pair)
+  @destination.failure_lasts(sink, middle, after.bytes)
+}

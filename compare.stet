@@ -5,12 +5,12 @@
 // one example for each. Values that reach the same pair have the same future, so the work depends
 // on the number of pairs and not on the number of values. Where both graphs are in arrays, the
 // pairs soon repeat, and the walk skips to where one of the arrays ends.
-part proofs/real_paths
+part proofs/no_value_missed, proofs/real_paths
 
 import sorted { SortedMap }
 import ./graph { Graph, NodeId, Span, outcome_at, accepted, has_failed, read_padding, rejected }
 import ./layout { Layout }
-import ./meaning { is_value_of, read_value, Value }
+import ./meaning { Outcome, Value, is_value_of, read_value }
 import ./path {
   Pair, Path, are_spelled, chain, empty_paths, ends_of, is_chain, is_spelled, pairs_of,
 }
@@ -35,6 +35,17 @@ internal data Findings {
 
   // For each integer of the destination, whether it's the first wrong one in some value.
   can_fail: List<Bool>,
+}
+
+// Whether the findings allow for a source value that the destination reads like this. Once padding
+// has been read, they say no more.
+internal spec fn Findings.include(self, outcome: Outcome) -> Bool {
+  @padding_read is not none or match outcome {
+    :valid => @has_valid_value
+    :invalid(integer) =>
+      @invalid_value is not none and (integer < 0 or @can_fail.get(integer) == true)
+    :undefined => false
+  }
 }
 
 // A path whose last byte hasn't been joined to its trail yet, since it may turn out to be a
@@ -81,11 +92,18 @@ internal fn compare(source: Layout, destination: Layout, max_joins: Size? = none
     }
   }
 
+  claim result.can_fail.size == destination.integer_count
+  claim every value: Value {
+    if is_value_of(source, value.bytes) { result.include(read_value(destination, value.bytes)) }
+  }
+
   var walk = Walk(source, destination, max_joins)
   paths = walk.cross([walk.start()], 0, source.size)
   var findings = Findings { can_fail: walk.can_fail }
-  for path in paths {
+  for done, path in paths {
     invariant findings.are_true(source, destination)
+    invariant findings.can_fail == walk.can_fail,
+      every each in paths[..done] { findings.note(each.pair.destination) }
 
     proof walk.graphs.judge_path(path, source, destination)
     match path.pair.destination {
@@ -103,11 +121,19 @@ internal fn compare(source: Layout, destination: Layout, max_joins: Size? = none
     }
   }
 
+  prove every value: Value {
+    if is_value_of(source, value.bytes) { findings.include(read_value(destination, value.bytes)) }
+  } by {
+    walk.misses_nothing(paths, findings, value.bytes, source, destination)
+  }
+
   findings
 }
 
 fn Walk.new(source: Layout, destination: Layout, max_joins: Size?) -> Walk {
-  claim result.is_ready(), result.graphs.stand_for(source, destination)
+  claim result.is_ready(),
+    result.graphs.stand_for(source, destination),
+    result.can_fail.size == destination.integer_count
 
   source_graph = Graph(source, source.size)
   destination_graph = Graph(destination, source.size)
@@ -162,7 +188,7 @@ fn Walk.cross(edit self, starts: [Pair], from: Size, to: Size) -> List<Path> {
   spec start = Start { pairs: starts, offset: from }
 
   proved require @can_go(start, from, to)
-  claim @went_on_from(old self), @has(result, start, to)
+  claim @went_on_from(old self), @has(result, start, to), @covers(starts, from, ends_of(result), to)
 
   var paths = empty_paths(starts), offset = from, candidates = List<Candidate>()
   var skipping = Map<Skip, List<Path>>(), ahead = Arrivals.new()
@@ -173,6 +199,11 @@ fn Walk.cross(edit self, starts: [Pair], from: Size, to: Size) -> List<Path> {
       candidates.is_empty(),
       skipping.is_empty()
     invariant @has(paths, start, offset), @has_arrivals(ahead, start, offset + 1, to)
+    invariant every probe: Probe {
+      if probe.suits(@can_fail, to) and @graphs.is_among(probe, from, starts) {
+        @graphs.is_on(probe, offset, paths) or @graphs.is_waiting(probe, ahead)
+      }
+    }
 
     @step_or_group(paths, offset, to, edit candidates, edit skipping, proof_only(start))
     if not skipping.is_empty() {
@@ -190,6 +221,7 @@ fn Walk.cross(edit self, starts: [Pair], from: Size, to: Size) -> List<Path> {
     @keep_distinct(edit candidates, edit paths, proof_only(start), proof_only(offset))
   }
 
+  proof @on_ends(paths, starts, from, to)
   paths
 }
 
@@ -210,17 +242,31 @@ fn Walk.step_or_group(
   claim @went_on_from(old self),
     @has_candidates(candidates, start, offset + 1),
     @has_groups(skipping, start, offset, to)
+  claim every probe: Probe {
+    if probe.suits(@can_fail, to) and @graphs.is_on(probe, offset, paths) {
+      @graphs.is_placed(probe, offset, candidates, skipping)
+    }
+  }
 
-  for path in paths {
+  for done, path in paths {
     invariant @went_on_from(old self), identical(@trails, old @trails)
+    invariant every probe: Probe {
+      if probe.suits(@can_fail, to) and @graphs.is_on(probe, offset, paths[..done]) {
+        @graphs.is_placed(probe, offset, candidates, skipping)
+      }
+    }
+
     invariant @has_candidates(candidates, start, offset + 1),
       @has_groups(skipping, start, offset, to)
 
     proof @graphs.stay_in_step(path, start, offset)
     if @find_skip(path.pair, offset, to) is some(skip) {
+      spec before = skipping
       skipping.get_or_insert(skip, []).push(path)
+      proof @graphs.join_group(before, skipping, skip, path, offset)
     } else {
       @step(path, offset, edit candidates, start)
+      proof @take_step(path.pair, offset, to, candidates)
     }
   }
 }
@@ -237,25 +283,55 @@ fn Walk.take_skips(
     @has_groups(skipping, start, offset, to),
     @has_arrivals(ahead, start, offset + 1, to)
   claim @went_on_from(old self), @has_arrivals(ahead, start, offset + 1, to)
+  claim every probe: Probe {
+    if probe.suits(@can_fail, to)
+        and (@graphs.is_waiting(probe, old ahead) or @graphs.is_grouped(probe, offset, skipping)) {
+      @graphs.is_waiting(probe, ahead)
+    }
+  }
 
   for skip, group in skipping {
     invariant @went_on_from(old self), @has_arrivals(ahead, start, offset + 1, to)
+    invariant every probe: Probe {
+      if @graphs.is_waiting(probe, old ahead) { @graphs.is_waiting(probe, ahead) }
+    }
+
+    invariant every probe: Probe {
+      every other, members in skipping {
+        if not _rest.has(other)
+            and probe.suits(@can_fail, to)
+            and @graphs.is_on(probe, offset, members) {
+          @graphs.is_waiting(probe, ahead)
+        }
+      }
+    }
 
     prove @is_group(group, skip, start, offset, to)
     arrivals = @take_skip(group, skip, start)
     end = skip.end()
     prove end > offset
-    for path in arrivals {
+    spec before = ahead
+    for done, path in arrivals {
       invariant @has_arrivals(ahead, start, offset + 1, to)
+      invariant every probe: Probe {
+        if @graphs.is_waiting(probe, before) or @graphs.is_on(probe, end, arrivals[..done]) {
+          @graphs.is_waiting(probe, ahead)
+        }
+      }
 
+      spec earlier = ahead
       add_arrival(edit ahead, end, path)
+      proof @graphs.start_waiting(earlier, ahead, end, path)
     }
+
+    proof @on_paths(group, offset, arrivals, end, to)
   }
 }
 
 fn add_arrival(edit ahead: Arrivals, offset: Size, path: Path) {
   proved require ahead.is_valid()
   claim ahead.is_valid()
+  claim was_added(ahead, old ahead, key_of(offset, path))
   claim every entry in ahead.entries() {
     (entry.key == key_of(offset, path) and identical(entry.value, path))
       or any earlier in (old ahead).entries() { identical(earlier, entry) }
@@ -286,10 +362,20 @@ fn Walk.arrive(
   claim next <= result <= to,
     @has_arrivals(ahead, start, result + 1, to),
     @has_candidates(candidates, start, result)
+  claim every probe: Probe {
+    if @graphs.is_candidate(probe, next, old candidates) or @graphs.is_waiting(probe, old ahead) {
+      @graphs.is_candidate(probe, result, candidates) or @graphs.is_waiting(probe, ahead)
+    }
+  }
 
   offset = if candidates.is_empty() and ahead.first() is some(first) { first.key.0 } else { next }
   while ahead.first()?.key.0 == offset and ahead.pop_first() is some(arrival) {
     invariant @has_arrivals(ahead, start, offset, to), @has_candidates(candidates, start, offset)
+    invariant every probe: Probe {
+      if @graphs.is_candidate(probe, next, old candidates) or @graphs.is_waiting(probe, old ahead) {
+        @graphs.is_candidate(probe, offset, candidates) or @graphs.is_waiting(probe, ahead)
+      }
+    }
 
     candidates.push(Candidate { path: arrival.value, last: no_bytes })
   }
@@ -320,17 +406,20 @@ fn Walk.find_skip(edit self, pair: Pair, offset: Size, to: Size) -> Skip? {
 fn Walk.take_skip(edit self, paths: [Path], skip: Skip, start: ProofOnly<Start>) -> List<Path> {
   proved require @can_take(skip, ends_of(paths)), @has(paths, start, skip.start)
   claim @went_on_from(old self), @has(result, start, skip.after(skip.count))
+  claim @covers(ends_of(paths), skip.start, ends_of(result), skip.after(skip.count))
 
   // Periods are crossed until the same pairs come back. A lap is twice as long each time that they
   // don't, so a cycle of any length is found (this is Brent's method).
   var done = copy paths, left = skip.count, longest_lap = 1
   proof @graphs.set_out(paths, skip, start)
+  proof @no_laps(ends_of(paths), skip)
   while left > 0 {
     invariant @went_on_from(old self),
       0 <= left <= skip.count,
       longest_lap >= 1,
       are_spelled(done, @trails)
     invariant @graphs.have_skipped(done, skip, start, skip.count - left)
+    invariant @covers_laps(ends_of(paths), ends_of(done), skip, skip.count - left)
 
     starts = pairs_of(done)
     (lap, periods, is_cycle) = @find_lap(starts, skip, min(longest_lap, left))
@@ -339,11 +428,15 @@ fn Walk.take_skip(edit self, paths: [Path], skip: Skip, start: ProofOnly<Start>)
     spec before = done
     done = chain(edit @trails, done, rest)
     proof @graphs.skip_on(done, before, rest, skip, start, skip.count - left, laps * periods)
+    proof @add_laps(ends_of(paths), starts, ends_of(done), skip, skip.count - left, laps * periods)
     left -= laps * periods
     if not is_cycle { longest_lap *= 2 }
   }
 
-  @leave(done, skip, start)
+  spec ends = ends_of(done)
+  arrivals = @leave(done, skip, start)
+  proof @all_laps(ends_of(paths), ends, ends_of(arrivals), skip)
+  arrivals
 }
 
 // Crosses periods until the pairs come back, or `most` of them. Returns the paths, how many periods
@@ -416,6 +509,7 @@ fn Walk.chain_laps(
 
   paths = chain(edit @trails, first, second)
   proof @graphs.lap_on(paths, first, second, skip, starts, early, late)
+  proof @add_laps(starts, ends_of(first), ends_of(second), skip, early, late)
   paths
 }
 
@@ -428,11 +522,13 @@ fn Walk.cross_period(edit self, starts: [Pair], skip: Skip) -> List<Path> {
   if @periods.get(key) is some(known) {
     prove @has_period(key, known)
     proof @graphs.one_lap(known, skip, starts)
+    proof @first_lap(starts, ends_of(known), skip)
     return known
   }
 
   paths = @cross(starts, skip.start, skip.start + skip.period)
   proof @graphs.one_lap(paths, skip, starts)
+  proof @first_lap(starts, ends_of(paths), skip)
   if @periods.size >= @max_periods { @periods.clear() }
   @periods[key] = paths
   paths
@@ -494,7 +590,8 @@ fn Walk.step(
   start: ProofOnly<Start>,
 ) {
   proved require @can_step(path, offset, start), @has_candidates(out, start, offset + 1)
-  claim @only_marked(old self), @has_candidates(out, start, offset + 1)
+  claim @only_marked(old self), @has_candidates(out, start, offset + 1), (old out).is_prefix_of(out)
+  claim every byte: u8? { @has_tried(byte, path.pair, offset, out) }
 
   Pair { source, destination } = path.pair
   proof @graphs.source.can_step(source, offset)
@@ -508,6 +605,8 @@ fn Walk.step(
       var byte: Trail = 0
       for at in first..end {
         invariant @only_marked(old self), @has_candidates(out, start, offset + 1)
+        invariant (old out).is_prefix_of(out),
+          every tried: u8 { tried >= byte or @has_tried(tried, path.pair, offset, out) }
         invariant byte == if at == first { 0 } else { @graphs.source.edges[at - 1].last + 1 }
 
         proof @graphs.source.edge_takes(source, first, end, at)
@@ -522,6 +621,8 @@ fn Walk.step(
       proof @graphs.destination.edge_takes(destination, other_first, _other_end, other_at)
       while byte <= 255 {
         invariant @only_marked(old self), @has_candidates(out, start, offset + 1)
+        invariant (old out).is_prefix_of(out),
+          every tried: u8 { tried >= byte or @has_tried(tried, path.pair, offset, out) }
         invariant byte > 255 or is_edge_for(@graphs.source, first, _end, at, byte)
         invariant byte > 255
           or is_edge_for(@graphs.destination, other_first, _other_end, other_at, byte)
@@ -559,7 +660,8 @@ fn Walk.follow(
     byte <= undefined_byte
   proved require source == @graphs.source.target(path.pair.source, u8.of(byte))
   proved require destination == @graphs.destination.target(path.pair.destination, u8.of(byte))
-  claim @only_marked(old self), @has_candidates(out, start, offset + 1)
+  claim @only_marked(old self), @has_candidates(out, start, offset + 1), (old out).is_prefix_of(out)
+  claim @has_followed(path.pair, offset, source, destination, out)
 
   if has_failed(source) { return }  // No valid source value has this byte.
   if has_failed(destination)
@@ -582,6 +684,7 @@ fn Walk.follow(
 
   proof @one_byte(path, candidate, start, offset)
   out.push(candidate)
+  prove out[out.size - 1].path.pair == pair
 }
 
 // Replaces the paths with one candidate for each pair. It prefers one that fails early, which makes
@@ -595,6 +698,9 @@ fn Walk.keep_distinct(
 ) {
   proved require @is_ready(), @has_candidates(candidates, start, offset)
   claim @went_on_from(old self), @has(paths, start, offset), candidates.is_empty()
+  claim every candidate in old candidates {
+    any path in paths { path.pair == candidate.path.pair }
+  }
 
   candidates.sort_by(
     each => (each.path.pair.source, each.path.pair.destination, each.path.bytes_read)
@@ -602,6 +708,9 @@ fn Walk.keep_distinct(
   paths.clear()
   for done, Candidate { path, last } in candidates {
     invariant @went_on_from(old self), @has(paths, start, offset)
+    invariant every candidate in candidates[..done] {
+      any kept in paths { kept.pair == candidate.path.pair }
+    }
 
     prove is_almost_spelled(candidates[done], @trails)
     if paths.last()?.pair != path.pair {

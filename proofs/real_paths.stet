@@ -80,14 +80,18 @@ spec fn Walk.is_ready(self) -> Bool {
 
 spec fn Walk.has_period(self, key: (List<Pair>, Size, Size), paths: [Path]) -> Bool {
   @has(paths, Start { pairs: key.0, offset: key.1 }, key.1 + key.2)
+    and @covers(key.0, key.1, ends_of(paths), key.1 + key.2)
 }
 
 spec fn Walk.went_on_from(self, earlier: Walk) -> Bool {
-  @is_ready() and identical(@graphs, earlier.graphs) and @trails.extends(earlier.trails)
+  @is_ready()
+    and identical(@graphs, earlier.graphs)
+    and @trails.extends(earlier.trails)
+    and @kept_marks(earlier)
 }
 
 spec fn Walk.only_marked(self, earlier: Walk) -> Bool {
-  identical(self, Walk { ..earlier, can_fail: @can_fail })
+  identical(self, Walk { ..earlier, can_fail: @can_fail }) and @kept_marks(earlier)
 }
 
 spec fn Walk.can_go(self, start: Start, offset: Int, to: Int) -> Bool {
@@ -279,7 +283,9 @@ spec fn Graphs.are_laps(self, paths: [Path], skip: Skip, starts: [Pair], periods
 }
 
 spec fn Walk.has_lap(self, paths: [Path], skip: Skip, starts: [Pair], periods: Int) -> Bool {
-  @graphs.are_laps(paths, skip, starts, periods) and are_spelled(paths, @trails)
+  @graphs.are_laps(paths, skip, starts, periods)
+    and are_spelled(paths, @trails)
+    and @covers_laps(starts, ends_of(paths), skip, periods)
 }
 
 proof fn Graphs.set_out(self, paths: [Path], skip: Skip, start: Start) {

@@ -1,4 +1,5 @@
 // This file is only here for its proofs, and the package's users can't import it.
+import ./meaning { Value, is_value_of, read_value }
 import ./reinterpret { Case, Integer, Layout, check, check_prefix }
 
 // A view that's called safe never leads to a misaligned load, or to one past the source's end.
@@ -11,6 +12,37 @@ pub proof fn a_safe_view_is_aligned_and_in_bounds(
   require address % source.alignment == 0
   claim address % destination.alignment == 0
   claim destination.size <= source.size
+}
+
+// Nor does it show a value that's out of range, or one with a byte that was never written.
+pub proof fn a_safe_view_is_valid(source: Layout, destination: Layout, bytes: [u8?]) {
+  require check(source, destination) is :safe or check_prefix(source, destination) is :safe
+  require is_value_of(source, bytes)
+  claim read_value(destination, bytes) is :valid
+
+  value = Value { bytes }
+  prove read_value(destination, value.bytes) is :valid
+}
+
+// One value that would show its padding is enough to refuse a view, with checks or without.
+pub proof fn a_view_of_padding_is_refused(source: Layout, destination: Layout, bytes: [u8?]) {
+  require is_value_of(source, bytes), read_value(destination, bytes) is :undefined
+  claim if check(source, destination) returns verdict { verdict is :unusable(_) }
+  claim if check_prefix(source, destination) returns verdict { verdict is :unusable(_) }
+
+  value = Value { bytes }
+  prove read_value(destination, value.bytes) is :undefined
+}
+
+// A checker that refused everything would keep those rules too.
+pub proof fn a_harmless_view_is_called_safe(source: Layout, destination: Layout) {
+  require destination.size <= source.size, source.alignment % destination.alignment == 0
+  require every value: Value {
+    if is_value_of(source, value.bytes) { read_value(destination, value.bytes) is :valid }
+  }
+
+  claim check_prefix(source, destination) is :safe
+  claim destination.size < source.size or check(source, destination) is :safe
 }
 
 // At an address that's aligned for a record, each of its fields is aligned too.

@@ -52,6 +52,7 @@ pub fn check(source: Layout, destination: Layout) -> Verdict {
   claim if source == destination { result is :safe }
   claim (result is :unusable(:wrong_size(_, _))) == (destination.size != source.size)
   claim verdict.respects_alignment(result, source, destination)
+  claim verdict.respects_values(result, source, destination)
 
   if source.size != destination.size {
     return :unusable(:wrong_size(source.size, destination.size))
@@ -65,6 +66,7 @@ pub fn check_prefix(source: Layout, destination: Layout) -> Verdict {
   claim if source == destination { result is :safe }
   claim (result is :unusable(:wrong_size(_, _))) == (destination.size > source.size)
   claim verdict.respects_alignment(result, source, destination)
+  claim verdict.respects_values(result, source, destination)
 
   verdict.decide(source, destination)
 }

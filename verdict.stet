@@ -3,6 +3,7 @@ import ./checks { Check, all_pass, describe, name_or, name_within, tag_name, val
 import ./compare { Failure, compare }
 import ./integer { contains }
 import ./layout { Layout }
+import ./meaning { Value, is_value_of, read_value }
 import ./trail { Sample }
 
 const shown_bytes = 24
@@ -95,8 +96,59 @@ internal spec fn respects_alignment(verdict: Verdict, source: Layout, destinatio
   }
 }
 
+// Whether a verdict is right about every valid source value, whatever its padding holds and even if
+// that's undefined.
+internal spec fn respects_values(verdict: Verdict, source: Layout, destination: Layout) -> Bool {
+  match verdict {
+    :safe => are_all_valid(source, destination)
+    :safe_after(conditions) => never_reads_padding(source, destination)
+      and match conditions.counterexample {
+        :value(bad) =>
+          is_invalid_example(bad, source, destination) and is_any_valid(source, destination)
+        :address(_) => are_all_valid(source, destination)
+      }
+    :unusable(:reads_padding(bad)) => is_value_of(source, bad.value().bytes)
+      and read_value(destination, bad.value().bytes) is :undefined
+    :unusable(:never_valid(bad)) => is_invalid_example(bad, source, destination)
+      and not is_any_valid(source, destination)
+      and never_reads_padding(source, destination)
+    :unusable(:wrong_size(_, _)) => true
+  }
+}
+
+internal spec fn are_all_valid(source: Layout, destination: Layout) -> Bool {
+  every value: Value {
+    if is_value_of(source, value.bytes) { read_value(destination, value.bytes) is :valid }
+  }
+}
+
+spec fn is_any_valid(source: Layout, destination: Layout) -> Bool {
+  any value: Value {
+    is_value_of(source, value.bytes) and read_value(destination, value.bytes) is :valid
+  }
+}
+
+spec fn never_reads_padding(source: Layout, destination: Layout) -> Bool {
+  every value: Value {
+    if is_value_of(source, value.bytes) { read_value(destination, value.bytes) is not :undefined }
+  }
+}
+
+// A sample is one of the values that `every value: Value` ranges over.
+internal spec fn BadValue.value(self) -> Value { Value { bytes: @sample.contents() } }
+
+spec fn is_invalid_example(bad: BadValue, source: Layout, destination: Layout) -> Bool {
+  is_value_of(source, bad.value().bytes)
+    and read_value(destination, bad.value().bytes) is :invalid(_)
+}
+
 // Judges a view of the source's first bytes as the destination.
 internal fn decide(source: Layout, destination: Layout) -> Verdict {
+  claim (result is :unusable(:wrong_size(_, _))) == (destination.size > source.size)
+  claim if source == destination { result is :safe }
+  claim respects_alignment(result, source, destination),
+    respects_values(result, source, destination)
+
   if destination.size > source.size { return :unusable(:wrong_size(source.size, destination.size)) }
   if source == destination { return :safe }
   findings = compare(source, destination)
@@ -122,6 +174,8 @@ internal fn decide(source: Layout, destination: Layout) -> Verdict {
 }
 
 fn bad_value(destination: Layout, failure: Failure) -> BadValue {
+  claim identical(result.sample, failure.value)
+
   (name, offset) = failed_integer(destination, failure, "", 0)
   BadValue { sample: failure.value, name, offset }
 }

@@ -1,6 +1,9 @@
 // The tests that make a conversion safe, as data that a code generator can turn into code.
-import ./integer { Integer, Interval, contains }
+part proofs/checks
+
+import ./integer { Integer, Interval, are_ascending, contains, is_among }
 import ./layout { Alignment, Layout }
+import ./meaning { defined, number_at }
 
 // Checks have to run in order, and stop at the first that fails, since an earlier one may be what
 // shows that a later one isn't reading padding.
@@ -123,14 +126,41 @@ internal fn name_or(name: Str, whole: Str) -> Text {
 
 fn any_of(intervals: [Interval]) -> Text { intervals.map(interval => "{interval}").join(" or ") }
 
-// The bytes have to reach as far as the checks do.
-internal fn all_pass(checks: [Check], bytes: [u8], address: u64) -> Bool {
-  checks.all(check => match check {
+// Runs the checks of a part that starts at the offset `at`. The bytes have to reach as far as the
+// checks do.
+internal fn all_pass(checks: [Check], bytes: [u8], address: u64, at: Size = 0) -> Bool {
+  claim if are_tidy(checks) {
+    result == (run_checks(checks, Memory { bytes: defined(bytes), address }, at) is :passed)
+  }
+
+  spec memory = Memory { bytes: defined(bytes), address }
+  for done, check in checks {
+    invariant not are_tidy(checks) or run_checks(checks[..done], memory, at) is :passed
+
+    proof run_up_to(checks, done, memory, at)
+    if not passes(check, bytes, address, at) { return false }
+  }
+
+  true
+}
+
+fn passes(check: Check, bytes: [u8], address: u64, at: Size) -> Bool {
+  spec memory = Memory { bytes: defined(bytes), address }
+
+  claim if is_tidy(check) { result == (run_check(check, memory, at) is :passed) }
+
+  proof unfold run_check(check, memory, at)
+  proof unfold is_tidy(check)
+  match check {
     :address_is_multiple_of(alignment) => address % u64(alignment) == 0
-    :value(field) => contains(field.allowed, field.integer.decode(bytes[field.offset..]))
+    :value(field) => contains(field.allowed, field.integer.decode(bytes, at + field.offset))
     :each_element(array) => {
       for i in 0..array.count {
-        if not all_pass(array.checks, bytes[array.offset + i * array.stride..], address) {
+        invariant not is_tidy(check)
+          or run_elements(array, 0, memory, at) == run_elements(array, i, memory, at)
+
+        proof unfold run_elements(array, i, memory, at)
+        if not all_pass(array.checks, bytes, address, at + array.offset + i * array.stride) {
           return false
         }
       }
@@ -138,9 +168,71 @@ internal fn all_pass(checks: [Check], bytes: [u8], address: u64) -> Bool {
       true
     }
     :by_tag(union) => {
-      tag = union.tag.decode(bytes[union.offset..])
-      branch = union.branches.first_where(each => contains(each.tags, tag)) else return true
-      all_pass(branch.checks, bytes, address)
+      tag = union.tag.decode(bytes, at + union.offset)
+      index = union.branches.find_where(each => contains(each.tags, tag)) else return true
+      all_pass(union.branches[index].checks, bytes, address, at)
     }
-  })
+  }
+}
+
+// What follows says what it means to run checks, as the comments on their types do.
+
+internal spec type Run = passed | stopped | read_padding
+
+internal spec data Memory { bytes: [u8?], address: Int }
+
+internal spec fn Run.then(self, later: Run) -> Run {
+  if self is :passed { later } else { self }
+}
+
+internal spec fn run_checks(checks: [Check], memory: Memory, at: Int) -> Run {
+  first_stop(checks.map(check => run_check(check, memory, at)))
+}
+
+spec fn first_stop(runs: [Run]) -> Run { runs.first_where(run => run is not :passed) else :passed }
+
+internal spec fn run_check(check: Check, memory: Memory, at: Int) -> Run {
+  opaque
+  match check {
+    :address_is_multiple_of(alignment) => if memory.address % alignment == 0 {
+      :passed
+    } else {
+      :stopped
+    }
+    :value(field) => {
+      value = number_at(field.integer, memory.bytes, at + field.offset) else return :read_padding
+      if is_among(value, field.allowed) { :passed } else { :stopped }
+    }
+    :each_element(array) => run_elements(array, 0, memory, at)
+    :by_tag(union) => {
+      tag = number_at(union.tag, memory.bytes, at + union.offset) else return :read_padding
+      index = union.branches.find_where(branch => is_among(tag, branch.tags)) else return :passed
+      run_checks(union.branches[index].checks, memory, at)
+    }
+  }
+}
+
+// Runs the checks of the elements from this index on.
+spec fn run_elements(array: ElementChecks, index: Int, memory: Memory, at: Int) -> Run {
+  opaque
+  if index >= array.count { return :passed }
+  run_checks(array.checks, memory, at + array.offset + index * array.stride)
+    .then(run_elements(array, index + 1, memory, at))
+}
+
+// Whether every list of intervals is in order, so that it can be searched by halves.
+internal spec fn are_tidy(checks: [Check]) -> Bool {
+  every check in checks { is_tidy(check) }
+}
+
+internal spec fn is_tidy(check: Check) -> Bool {
+  opaque
+  match check {
+    :address_is_multiple_of(_) => true
+    :value(field) => are_ascending(field.allowed)
+    :each_element(array) => are_tidy(array.checks)
+    :by_tag(union) => every branch in union.branches {
+      are_ascending(branch.tags) and are_tidy(branch.checks)
+    }
+  }
 }

@@ -1,9 +1,7 @@
 import random
 import ./compare { compare }
 import ./layout { Case }
-import ./model {
-  all_byte_strings, is_among, number_at, random_layout, random_style, random_value, read_as,
-}
+import ./model { all_byte_strings, random_layout, random_style, random_value, read_as }
 import ./reinterpret { between, exactly, uint16, uint8 }
 
 // Runs checks as their comments describe, and returns the name of the one that fails. Reading an
@@ -13,18 +11,20 @@ pub fn first_to_fail(checks: [Check], bytes: [u8?], at: Int = 0) -> Text? {
     match check {
       :address_is_multiple_of(_) => {}
       :value(field) => {
-        value =
-          number_at(field.integer, bytes, at + field.offset) else panic("a check read padding")
-        if not is_among(value, field.allowed) { return field.name }
+        value = model.number_at(field.integer, bytes, at + field.offset)
+          else panic("a check read padding")
+        if not model.is_among(value, field.allowed) { return field.name }
       }
       :each_element(array) => for i in 0..array.count {
         start = at + array.offset + i * array.stride
         if first_to_fail(array.checks, bytes, start) is some(name) { return name }
       }
       :by_tag(union) => {
-        tag = number_at(union.tag, bytes, at + union.offset) else panic("a check read padding")
+        tag = model.number_at(union.tag, bytes, at + union.offset)
+          else panic("a check read padding")
         for branch in union.branches {
-          if is_among(tag, branch.tags) and first_to_fail(branch.checks, bytes, at) is some(name) {
+          if model.is_among(tag, branch.tags)
+              and first_to_fail(branch.checks, bytes, at) is some(name) {
             return name
           }
         }

@@ -1,5 +1,7 @@
 // How an integer is stored, and sets of its values.
 
+import ./meaning { bits_at, defined, joined, number_at }
+
 pub type ByteOrder = little | big
 
 // An integer of one to eight bytes. A signed one is in two's complement.
@@ -84,11 +86,23 @@ internal fn Integer.alignment(self) -> Int {
   if @size.is_power_of_two() { @size } else { 1 }
 }
 
-// Reads the integer from the start of the bytes.
-internal fn Integer.decode(self, bytes: [u8]) -> i128 {
+// Reads the integer at this offset.
+internal fn Integer.decode(self, bytes: [u8], at: Size = 0) -> i128 {
+  claim number_at(self, defined(bytes), at) == result
+
   var bits: u64 = 0
-  for i, byte in bytes[..@size] {
-    bits |= u64(byte) << (8 * if @order == :little { i } else { @size - 1 - i })
+  for i in reverse 0..@size {
+    invariant bits_at(@order, @size - i, defined(bytes), at + i) == bits
+
+    byte = u64(bytes[at + i])
+    spec rest = bits
+    bits = if @order == :little {
+      bits * 256 + byte
+    } else {
+      bits + (byte << (8 * (@size - 1 - i)))
+    }
+
+    prove bits == joined(@order, @size - i, byte, rest) by { cases @size - i }
   }
 
   if bits > @range().high { i128(bits) - @value_count() } else { i128(bits) }

@@ -14,6 +14,9 @@ internal spec fn is_value_of(layout: Layout, bytes: [u8?]) -> Bool {
   bytes.size == layout.size and read_value(layout, bytes) is :valid
 }
 
+// Bytes in memory, whose padding holds something.
+internal spec fn defined(bytes: [u8]) -> [u8?] { bytes.map(byte => some(byte)) }
+
 // Reads the first bytes.
 internal spec fn read_value(layout: Layout, bytes: [u8?]) -> Outcome {
   read_part(layout, bytes, 0, 0)

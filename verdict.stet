@@ -1,9 +1,12 @@
 // Turns what the graphs show, and the two sizes and alignments, into the answer.
-import ./checks { Check, all_pass, describe, name_or, name_within, tag_name, value_checks }
+import ./checks {
+  Check, Memory, all_pass, are_tidy, run_checks, describe, name_or, name_within, tag_name,
+  value_checks,
+}
 import ./compare { Failure, compare }
 import ./integer { contains }
 import ./layout { Layout }
-import ./meaning { Value, is_value_of, read_value }
+import ./meaning { Value, defined, is_value_of, read_value }
 import ./trail { Sample }
 
 const shown_bytes = 24
@@ -76,6 +79,12 @@ BadValue is Shown {
 // Says whether a source value with these bytes, at this address, may be viewed as the destination.
 // The bytes are trusted to be valid as the source. It's false if there are too many or too few.
 pub fn Conditions.are_met(self, bytes: [u8], address: u64) -> Bool {
+  claim if are_tidy(@checks) {
+    result
+      == (bytes.size == @source_size
+        and run_checks(@checks, Memory { bytes: defined(bytes), address }, 0) is :passed)
+  }
+
   bytes.size == @source_size and all_pass(@checks, bytes, address)
 }
 

@@ -1,9 +1,12 @@
 // The tests that make a conversion safe, as data that a code generator can turn into code.
 part proofs/checks
 
-import ./integer { Integer, Interval, are_ascending, contains, is_among }
-import ./layout { Alignment, Layout }
-import ./meaning { defined, number_at }
+import ./integer { Integer, Interval, Number, are_ascending, contains, is_among }
+import ./layout { Alignment, Layout, Member, Union, select_one_case }
+import ./meaning {
+  Outcome, defined, integers_in_cases, integers_in_members, number_at, read_elements, read_members,
+  read_part,
+}
 
 // Checks have to run in order, and stop at the first that fails, since an earlier one may be what
 // shows that a later one isn't reading padding.
@@ -34,6 +37,7 @@ internal fn value_checks(
   offset: Size = 0,
 ) -> List<Check> {
   require can_fail.size == layout.integer_count
+  claim are_tidy(result), every test: Test { test.agrees(result, layout, can_fail, offset) }
 
   var checks = List<Check>()
   if not can_fail.has(true) { return checks }
@@ -49,39 +53,86 @@ internal fn value_checks(
         checks: inner,
       }))
     }
-    :record(members) => {
-      var first = 0
-      for member in members {
-        own = can_fail[first..first + member.layout.integer_count]
-        first += own.size
-        checks.append(
-          value_checks(member.layout, own, name_within(name, member.name), offset + member.offset)
-        )
-      }
-    }
+    :record(members) => checks = member_checks(members, can_fail, name, offset)
     :union(union) => {
-      var branches = List<Branch>(), first = 1
-      for case in union.cases {
-        own = can_fail[first..first + case.payload.integer_count]
-        first += own.size
-        inner = value_checks(
-          case.payload,
-          own,
-          name_within(name, case.name),
-          offset + union.payload_offset,
-        )
-        if not inner.is_empty() { branches.push(Branch { tags: case.tags, checks: inner }) }
-      }
-
+      branches = branches_of(union, can_fail, name, offset)
       tag = ValueCheck { name: tag_name(name), offset, integer: union.tag, allowed: union.tags }
+      spec (all_branches, tag_check) = (branches, tag)
       if can_fail[0] { checks.push(:value(tag)) }
+      spec early = checks
       if not branches.is_empty() {
         checks.push(:by_tag(TagChecks { name: tag.name, offset, tag: union.tag, branches }))
+      }
+
+      prove every test: Test { test.agrees(checks, layout, can_fail, offset) } by {
+        test.of_union(early, checks[early.size..], all_branches, layout, union, can_fail, offset)
+        prove checks == early + checks[early.size..]
       }
     }
   }
 
+  prove every test: Test { test.agrees(checks, layout, can_fail, offset) } by {
+    test.of_part(checks, layout, can_fail, offset)
+  }
+
   checks
+}
+
+fn member_checks(members: [Member], can_fail: [Bool], name: Str, offset: Size) -> List<Check> {
+  claim are_tidy(result),
+    every test: Test {
+      test.has_checked(result, members, members.size, can_fail, offset)
+    }
+
+  var checks = List<Check>(), first = 0
+  for done, member in members {
+    invariant first == integers_in_members(members[..done]), are_tidy(checks)
+    invariant every test: Test { test.has_checked(checks, members, done, can_fail, offset) }
+
+    own = can_fail[first..first + member.layout.integer_count]
+    inner = value_checks(member.layout, own, name_within(name, member.name), offset + member.offset)
+    prove every test: Test {
+      test.has_checked(checks + inner, members, done + 1, can_fail, offset)
+    } by {
+      test.of_member(checks, inner, members, done, can_fail, own, offset)
+    }
+
+    checks.append(inner)
+    first += own.size
+  }
+
+  checks
+}
+
+fn branches_of(union: Union, can_fail: [Bool], name: Str, offset: Size) -> List<Branch> {
+  proved require select_one_case(union.tags, union.cases),
+    every case in union.cases { are_ascending(case.tags) }
+  claim every branch in result { are_ascending(branch.tags) and are_tidy(branch.checks) }
+  claim every test: Test {
+    test.has_branched(result, union, union.cases.size, can_fail, offset)
+  }
+
+  var branches = List<Branch>(), first = 1
+  for done, case in union.cases {
+    invariant first == 1 + integers_in_cases(union.cases[..done])
+    invariant every branch in branches { are_ascending(branch.tags) and are_tidy(branch.checks) }
+    invariant every test: Test { test.has_branched(branches, union, done, can_fail, offset) }
+
+    own = can_fail[first..first + case.payload.integer_count]
+    inner =
+      value_checks(case.payload, own, name_within(name, case.name), offset + union.payload_offset)
+    spec (before, added) = (branches, inner)
+    if not inner.is_empty() { branches.push(Branch { tags: case.tags, checks: inner }) }
+    prove every test: Test {
+      test.has_branched(branches, union, done + 1, can_fail, offset)
+    } by {
+      test.of_case(before, branches, added, union, done, can_fail, own, offset)
+    }
+
+    first += own.size
+  }
+
+  branches
 }
 
 internal fn name_within(outer: Str, inner: Str) -> Text {
@@ -206,10 +257,14 @@ internal spec fn run_check(check: Check, memory: Memory, at: Int) -> Run {
     :each_element(array) => run_elements(array, 0, memory, at)
     :by_tag(union) => {
       tag = number_at(union.tag, memory.bytes, at + union.offset) else return :read_padding
-      index = union.branches.find_where(branch => is_among(tag, branch.tags)) else return :passed
-      run_checks(union.branches[index].checks, memory, at)
+      run_branch(union.branches, tag, memory, at)
     }
   }
+}
+
+spec fn run_branch(branches: [Branch], tag: Int, memory: Memory, at: Int) -> Run {
+  index = branches.find_where(branch => is_among(tag, branch.tags)) else return :passed
+  run_checks(branches[index].checks, memory, at)
 }
 
 // Runs the checks of the elements from this index on.
@@ -218,6 +273,33 @@ spec fn run_elements(array: ElementChecks, index: Int, memory: Memory, at: Int) 
   if index >= array.count { return :passed }
   run_checks(array.checks, memory, at + array.offset + index * array.stride)
     .then(run_elements(array, index + 1, memory, at))
+}
+
+// Any run of a part's checks. Their offsets count from `base`, and `first` is the number of the
+// part's first integer.
+internal spec data Test { memory: Memory, base: Int, first: Int }
+
+// Whether the checks pass the part if it's valid, and stop it if an integer that can fail does.
+internal spec fn Test.agrees(
+  self,
+  checks: [Check],
+  layout: Layout,
+  can_fail: [Bool],
+  offset: Int,
+) -> Bool {
+  @matches(
+    run_checks(checks, @memory, @base),
+    read_part(layout, @memory.bytes, @base + offset, @first),
+    can_fail,
+  )
+}
+
+spec fn Test.matches(self, run: Run, outcome: Outcome, can_fail: [Bool]) -> Bool {
+  match outcome {
+    :valid => run is :passed
+    :invalid(number) => run is :stopped or can_fail.get(number - @first) != true
+    :undefined => true
+  }
 }
 
 // Whether every list of intervals is in order, so that it can be searched by halves.

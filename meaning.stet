@@ -25,6 +25,9 @@ internal spec fn read_value(layout: Layout, bytes: [u8?]) -> Outcome {
 // Reads a part that starts at the offset `at`, and whose integers are numbered from `first`.
 internal spec fn read_part(layout: Layout, bytes: [u8?], at: Int, first: Int) -> Outcome {
   opaque
+
+  claim if result is :invalid(number) { first <= number < first + layout.integer_count }
+
   match layout.shape {
     :integer(integer, allowed) => {
       value = number_at(integer, bytes, at) else return :undefined
@@ -53,6 +56,9 @@ internal spec fn read_elements(
   first: Int,
 ) -> Outcome {
   opaque
+
+  claim if result is :invalid(number) { first <= number < first + element.integer_count }
+
   if count <= 0 { return :valid }
   read_part(element, bytes, at, first)
     .then(read_elements(element, count - 1, bytes, at + element.size, first))
@@ -67,6 +73,9 @@ internal spec fn read_members(
   first: Int,
 ) -> Outcome {
   opaque
+
+  claim if result is :invalid(number) { first <= number < first + integers_in_members(members) }
+
   if index < 0 or index >= members.size { return :valid }
   read_part(
     members[index].layout,

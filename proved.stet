@@ -1,5 +1,6 @@
 // This file is only here for its proofs, and the package's users can't import it.
-import ./meaning { Value, is_value_of, read_value }
+import ./checks { Memory }
+import ./meaning { Value, defined, is_value_of, read_value }
 import ./reinterpret { Case, Integer, Layout, check, check_prefix }
 
 // A view that's called safe never leads to a misaligned load, or to one past the source's end.
@@ -32,6 +33,32 @@ pub proof fn a_view_of_padding_is_refused(source: Layout, destination: Layout, b
 
   value = Value { bytes }
   prove read_value(destination, value.bytes) is :undefined
+}
+
+// `are_met` lets through just the source values that are valid and aligned as the destination.
+pub proof fn only_a_fit_value_meets_its_checks(
+  source: Layout,
+  destination: Layout,
+  bytes: [u8],
+  address: u64,
+) {
+  spec is_fit =
+    address % destination.alignment == 0 and read_value(destination, defined(bytes)) is :valid
+
+  require is_value_of(source, defined(bytes)), address % source.alignment == 0
+
+  claim if check(source, destination) returns :safe_after(conditions)
+      and conditions.are_met(bytes, address) returns is_met {
+    is_met == is_fit
+  }
+
+  claim if check_prefix(source, destination) returns :safe_after(conditions)
+      and conditions.are_met(bytes, address) returns is_met {
+    is_met == is_fit
+  }
+
+  memory = Memory { bytes: defined(bytes), address }
+  prove is_value_of(source, memory.bytes)
 }
 
 // A checker that refused everything would keep those rules too.

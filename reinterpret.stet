@@ -53,6 +53,7 @@ pub fn check(source: Layout, destination: Layout) -> Verdict {
   claim (result is :unusable(:wrong_size(_, _))) == (destination.size != source.size)
   claim verdict.respects_alignment(result, source, destination)
   claim verdict.respects_values(result, source, destination)
+  claim verdict.has_exact_checks(result, source, destination)
 
   if source.size != destination.size {
     return :unusable(:wrong_size(source.size, destination.size))
@@ -67,6 +68,7 @@ pub fn check_prefix(source: Layout, destination: Layout) -> Verdict {
   claim (result is :unusable(:wrong_size(_, _))) == (destination.size > source.size)
   claim verdict.respects_alignment(result, source, destination)
   claim verdict.respects_values(result, source, destination)
+  claim verdict.has_exact_checks(result, source, destination)
 
   verdict.decide(source, destination)
 }

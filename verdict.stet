@@ -1,7 +1,7 @@
 // Turns what the graphs show, and the two sizes and alignments, into the answer.
 import ./checks {
-  Check, Memory, all_pass, are_tidy, run_checks, describe, name_or, name_within, tag_name,
-  value_checks,
+  Check, Memory, Run, Test, run_both, run_check, run_one, all_pass, are_tidy, run_checks, describe,
+  name_or, name_within, tag_name, value_checks,
 }
 import ./compare { Failure, compare }
 import ./integer { contains }
@@ -151,12 +151,32 @@ spec fn is_invalid_example(bad: BadValue, source: Layout, destination: Layout) -
     and read_value(destination, bad.value().bytes) is :invalid(_)
 }
 
+// Whether a verdict's checks pass just the source values that are valid and aligned as the
+// destination, and stop the others without reading an undefined byte.
+internal spec fn has_exact_checks(verdict: Verdict, source: Layout, destination: Layout) -> Bool {
+  :safe_after(conditions) = verdict else return true
+  conditions.source_size == source.size and are_tidy(conditions.checks) and every memory: Memory {
+    if is_value_of(source, memory.bytes)
+        and memory.address >= 0
+        and memory.address % source.alignment == 0 {
+      run_checks(conditions.checks, memory, 0) == right_run(memory, destination)
+    }
+  }
+}
+
+internal spec fn right_run(memory: Memory, destination: Layout) -> Run {
+  is_fit =
+    memory.address % destination.alignment == 0 and read_value(destination, memory.bytes) is :valid
+  if is_fit { :passed } else { :stopped }
+}
+
 // Judges a view of the source's first bytes as the destination.
 internal fn decide(source: Layout, destination: Layout) -> Verdict {
   claim (result is :unusable(:wrong_size(_, _))) == (destination.size > source.size)
   claim if source == destination { result is :safe }
   claim respects_alignment(result, source, destination),
     respects_values(result, source, destination)
+  claim has_exact_checks(result, source, destination)
 
   if destination.size > source.size { return :unusable(:wrong_size(source.size, destination.size)) }
   if source == destination { return :safe }
@@ -171,14 +191,45 @@ internal fn decide(source: Layout, destination: Layout) -> Verdict {
     counterexample = :address(source.alignment)
   }
 
+  spec early = checks
+  prove every memory: Memory {
+    if memory.address >= 0 and memory.address % source.alignment == 0 {
+      run_checks(early, memory, 0)
+        == if memory.address % destination.alignment == 0 { :passed } else { :stopped }
+    }
+  } by {
+    if early is [check] { run_one(check, memory, 0) }
+  }
+
   if findings.invalid_value is some(failure) {
     example = bad_value(destination, failure)
     if not findings.has_valid_value { return :unusable(:never_valid(example)) }
-    checks.append(value_checks(destination, findings.can_fail))
+    late = value_checks(destination, findings.can_fail)
+    prove every memory: Memory {
+      if is_value_of(source, memory.bytes)
+          and memory.address >= 0
+          and memory.address % source.alignment == 0 {
+        run_checks(early + late, memory, 0) == right_run(memory, destination)
+      }
+    } by {
+      (value, test) = (Value { bytes: memory.bytes }, Test { memory, base: 0, first: 0 })
+      prove findings.include(read_value(destination, value.bytes)),
+        test.agrees(late, destination, findings.can_fail, 0)
+      run_both(early, late, memory, 0)
+    }
+
+    checks.append(late)
     counterexample = :value(example)
   }
 
   found = counterexample else return :safe
+  prove every memory: Memory {
+    if is_value_of(source, memory.bytes) { findings.include(read_value(destination, memory.bytes)) }
+  } by {
+    value = Value { bytes: memory.bytes }
+    prove findings.include(read_value(destination, value.bytes))
+  }
+
   :safe_after(Conditions { source_size: source.size, checks, counterexample: found })
 }
 

@@ -28,3 +28,248 @@ proof fn run_up_to(checks: [Check], index: Int, memory: Memory, at: Int) {
   run_both(checks[..index], [checks[index]], memory, at)
   run_both(checks[..index + 1], checks[index + 1..], memory, at)
 }
+
+// Whether the checks are right for the members before this index.
+spec fn Test.has_checked(
+  self,
+  checks: [Check],
+  members: [Member],
+  index: Int,
+  can_fail: [Bool],
+  offset: Int,
+) -> Bool {
+  run = run_checks(checks, @memory, @base)
+  outcome = read_members(members, 0, @memory.bytes, @base + offset, @first)
+  (run is :passed
+      and outcome == read_members(members, index, @memory.bytes, @base + offset, @first))
+    or (outcome is not :valid and @matches(run, outcome, can_fail))
+}
+
+// Whether `own` is the part of `can_fail` for a layout's integers, which come after `earlier`
+// others.
+spec fn is_part_of(own: [Bool], can_fail: [Bool], earlier: Int, layout: Layout) -> Bool {
+  0 <= earlier
+    and earlier + layout.integer_count <= can_fail.size
+    and own == can_fail[earlier..earlier + layout.integer_count]
+}
+
+proof fn Test.of_member(
+  self,
+  checks: [Check],
+  inner: [Check],
+  members: [Member],
+  index: Int,
+  can_fail: [Bool],
+  own: [Bool],
+  offset: Int,
+) {
+  spec earlier = integers_in_members(members[..index])
+
+  require 0 <= index < members.size, @has_checked(checks, members, index, can_fail, offset)
+  require is_part_of(own, can_fail, earlier, members[index].layout)
+  require every test: Test {
+    test.agrees(inner, members[index].layout, own, offset + members[index].offset)
+  }
+
+  claim @has_checked(checks + inner, members, index + 1, can_fail, offset)
+
+  prove Test { ..self, first: @first + earlier }.agrees(
+    inner,
+    members[index].layout,
+    own,
+    offset + members[index].offset,
+  )
+  run_both(checks, inner, @memory, @base)
+  unfold read_members(members, index, @memory.bytes, @base + offset, @first)
+}
+
+proof fn Test.of_elements(
+  self,
+  array: ElementChecks,
+  element: Layout,
+  can_fail: [Bool],
+  index: Int,
+) {
+  spec at = @base + array.offset + index * array.stride
+
+  require array.stride == element.size,
+    every test: Test { test.agrees(array.checks, element, can_fail, 0) }
+  decreases array.count - index
+
+  claim @matches(
+    run_elements(array, index, @memory, @base),
+    read_elements(element, array.count - index, @memory.bytes, at, @first),
+    can_fail,
+  )
+
+  unfold run_elements(array, index, @memory, @base)
+  unfold read_elements(element, array.count - index, @memory.bytes, at, @first)
+  if index < array.count {
+    prove Test { ..self, base: at }.agrees(array.checks, element, can_fail, 0)
+    @of_elements(array, element, can_fail, index + 1)
+  }
+}
+
+// Whether the branches are right for the cases before this index, and have no other tag.
+spec fn Test.has_branched(
+  self,
+  branches: [Branch],
+  union: Union,
+  index: Int,
+  can_fail: [Bool],
+  offset: Int,
+) -> Bool {
+  tag = number_at(union.tag, @memory.bytes, @base + offset) else return true
+  if union.cases.find_where(case => is_among(tag, case.tags)) is some(found) and found < index {
+    first = @first + 1 + integers_in_cases(union.cases[..found])
+    outcome = read_part(
+      union.cases[found].payload,
+      @memory.bytes,
+      @base + offset + union.payload_offset,
+      first,
+    )
+    return @matches(run_branch(branches, tag, @memory, @base), outcome, can_fail)
+  }
+
+  every branch in branches { not is_among(tag, branch.tags) }
+}
+
+// A tag is valid if a case has it, and then that's the only one.
+proof fn one_case(union: Union, tag: Int, index: Int) {
+  spec found = union.cases.find_where(case => is_among(tag, case.tags))
+
+  require select_one_case(union.tags, union.cases)
+
+  claim is_among(tag, union.tags) == (found is not none)
+  claim if union.cases.get(index) is some(case) and is_among(tag, case.tags) { found == index }
+
+  unfold select_one_case(union.tags, union.cases)
+  n = Number { value: tag }
+  prove union.cases.count(case => is_among(n.value, case.tags))
+    == Int(is_among(n.value, union.tags))
+  if 0 <= index < union.cases.size {
+    count_join(union.cases[..index], union.cases[index..], case => is_among(tag, case.tags))
+  }
+}
+
+proof fn Test.of_case(
+  self,
+  before: [Branch],
+  branches: [Branch],
+  inner: [Check],
+  union: Union,
+  index: Int,
+  can_fail: [Bool],
+  own: [Bool],
+  offset: Int,
+) {
+  spec earlier = 1 + integers_in_cases(union.cases[..index])
+  spec case = union.cases[index]
+
+  require 0 <= index < union.cases.size,
+    select_one_case(union.tags, union.cases),
+    @has_branched(before, union, index, can_fail, offset)
+  require is_part_of(own, can_fail, earlier, case.payload)
+  require every test: Test {
+    test.agrees(inner, case.payload, own, offset + union.payload_offset)
+  }
+
+  require before.is_prefix_of(branches), branches.size == before.size + Int(inner.size > 0)
+  require inner.size == 0
+    or (branches[before.size].tags == case.tags
+      and identical(branches[before.size].checks[..], inner))
+
+  claim @has_branched(branches, union, index + 1, can_fail, offset)
+
+  prove Test { ..self, first: @first + earlier }.agrees(
+    inner,
+    case.payload,
+    own,
+    offset + union.payload_offset,
+  )
+  if number_at(union.tag, @memory.bytes, @base + offset) is some(tag) {
+    one_case(union, tag, index)
+    prove run_branch(branches, tag, @memory, @base)
+      == if is_among(tag, case.tags) {
+        run_checks(inner, @memory, @base)
+      } else {
+        run_branch(before, tag, @memory, @base)
+      }
+  }
+}
+
+// `early` has any check of the tag, and `late` any check of the branches.
+proof fn Test.of_union(
+  self,
+  early: [Check],
+  late: [Check],
+  branches: [Branch],
+  layout: Layout,
+  union: Union,
+  can_fail: [Bool],
+  offset: Int,
+) {
+  require layout.shape is :union(own) and identical(own, union),
+    @has_branched(branches, union, union.cases.size, can_fail, offset)
+  require if can_fail.get(0) != true {
+    early.size == 0
+  } else {
+    early is [:value(tag)]
+      and tag.offset == offset
+      and tag.integer == union.tag
+      and tag.allowed == union.tags
+  }
+
+  require if branches.size == 0 {
+    late.size == 0
+  } else {
+    late is [:by_tag(all)]
+      and all.offset == offset
+      and all.tag == union.tag
+      and identical(all.branches[..], branches)
+  }
+
+  claim @agrees(early + late, layout, can_fail, offset)
+
+  run_both(early, late, @memory, @base)
+  unfold read_part(layout, @memory.bytes, @base + offset, @first)
+  if number_at(union.tag, @memory.bytes, @base + offset) is some(tag) {
+    one_case(union, tag, 0)
+    if early is [check] {
+      run_one(check, @memory, @base)
+      unfold run_check(check, @memory, @base)
+    }
+
+    if late is [check] {
+      run_one(check, @memory, @base)
+      unfold run_check(check, @memory, @base)
+    }
+  }
+}
+
+proof fn Test.of_part(self, checks: [Check], layout: Layout, can_fail: [Bool], offset: Int) {
+  require match layout.shape {
+    :integer(integer, allowed) => checks is [:value(field)]
+      and field.offset == offset
+      and field.integer == integer
+      and field.allowed == allowed
+    :array(element, count) => checks is [:each_element(array)]
+      and array.offset == offset
+      and array.stride == element.size
+      and array.count == count
+      and every test: Test { test.agrees(array.checks, element, can_fail, 0) }
+    :record(members) => @has_checked(checks, members, members.size, can_fail, offset)
+    :union(_) => @agrees(checks, layout, can_fail, offset)
+  }
+
+  claim @agrees(checks, layout, can_fail, offset)
+
+  unfold read_part(layout, @memory.bytes, @base + offset, @first)
+  if checks is [check] {
+    run_one(check, @memory, @base)
+    unfold run_check(check, @memory, @base)
+    if check is :each_element(array) and layout.shape is :array(element, _) {
+      @of_elements(array, element, can_fail, 0)
+    }
+  }
+}

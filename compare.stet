@@ -15,7 +15,7 @@ import ./path {
   Pair, Path, are_spelled, chain, empty_paths, ends_of, is_chain, is_spelled, pairs_of,
 }
 import ./skip { Skip, longest_skip }
-import ./trail { Sample, Trail, Trails, forgotten, no_bytes, undefined_byte }
+import ./trail { Piece, Sample, Trail, Trails, forgotten, no_bytes, undefined_byte }
 
 // Arrays that never line up need new trails and periods for each element. So that their memory
 // doesn't grow with their length, a walk only remembers so many, for each node of its graphs.
@@ -602,7 +602,7 @@ fn Walk.step(
     (:padding(next), :data(_, _)) =>
       @follow(path, offset, undefined_byte, next, read_padding, edit out, start)
     (:data(first, end), :padding(other)) => {
-      var byte: Trail = 0
+      var byte: Piece = 0
       for at in first..end {
         invariant @only_marked(old self), @has_candidates(out, start, offset + 1)
         invariant (old out).is_prefix_of(out),
@@ -612,11 +612,11 @@ fn Walk.step(
         proof @graphs.source.edge_takes(source, first, end, at)
         edge = @graphs.source.edges[at]
         @follow(path, offset, byte, edge.target, other, edit out, start)
-        byte = Trail(edge.last) + 1
+        byte = Piece(edge.last) + 1
       }
     }
     (:data(first, _end), :data(other_first, _other_end)) => {
-      var byte: Trail = 0, at = first, other_at = other_first
+      var byte: Piece = 0, at = first, other_at = other_first
       proof @graphs.source.edge_takes(source, first, _end, at)
       proof @graphs.destination.edge_takes(destination, other_first, _other_end, other_at)
       while byte <= 255 {
@@ -636,7 +636,7 @@ fn Walk.step(
 
         (edge, other) = (@graphs.source.edges[at], @graphs.destination.edges[other_at])
         @follow(path, offset, byte, edge.target, other.target, edit out, start)
-        byte = Trail(min(edge.last, other.last)) + 1
+        byte = Piece(min(edge.last, other.last)) + 1
         if edge.last < byte { at += 1 }
         if other.last < byte { other_at += 1 }
       }
@@ -649,7 +649,7 @@ fn Walk.follow(
   edit self,
   path: Path,
   offset: Size,
-  byte: Trail,
+  byte: Piece,
   source: NodeId,
   destination: NodeId,
   edit out: List<Candidate>,
@@ -679,7 +679,7 @@ fn Walk.follow(
   bytes_read = path.bytes_read + Int(not has_failed(path.pair.destination))
   candidate = Candidate {
     path: Path { ..path, pair, bytes_read, bytes: proof_only(path.bytes + [u8.of(byte)]) },
-    last: byte,
+    last: Trail { piece: byte },
   }
 
   proof @one_byte(path, candidate, start, offset)

@@ -1,7 +1,7 @@
 import random
 import ./checks { checked_names, value_checks }
 import ./layout { Case }
-import ./reinterpret { uint8, exactly }
+import ./reinterpret { between, exactly, uint8 }
 import ./model { all_byte_strings, random_layout, random_style, read_as }
 
 // Expects each example to be a valid source value that fails where it's said to.
@@ -128,19 +128,28 @@ test "a walk that runs out of room finds the same" (seed: u64) {
   }
 }
 
-fn rows(width: Size, count: Size) -> Layout {
-  byte = Layout.integer(uint8)
-  Layout.array(Layout.record([("mark", byte), ("cells", Layout.array(byte, width - 1))]), count)
+fn rows(width: Size, count: Size, least_mark: i128 = 0) -> Layout {
+  (byte, mark) = (Layout.integer(uint8), Layout.ranged(uint8, [between(least_mark, 255)]))
+  Layout.array(Layout.record([("mark", mark), ("cells", Layout.array(byte, width - 1))]), count)
 }
 
 test "what a walk remembers doesn't grow with rows that never line up" {
-  (source, destination) = (rows(1009, 997), rows(997, 1009))
+  (source, destination) = (rows(1009, 997, 1), rows(997, 1009))
   var walk = Walk(source, destination, 640)
   paths = walk.cross([walk.start()], 0, source.size)
   expect paths.map(path => path.trail) == [forgotten] and 0 < walk.periods.size <= 10
 
   huge = rows(1 << 28, 1 << 27)
   expect Walk(huge, huge, none).max_periods == Walk(source, destination, none).max_periods
+}
+
+test "a counterexample that's all one byte until it goes wrong needs no room for its rows" {
+  (byte, flag) = (Layout.integer(uint8), Layout.ranged(uint8, [between(0, 1)]))
+  source = Layout.record([("rows", rows(1009, 997)), ("last", byte)])
+  destination = Layout.record([("rows", rows(997, 1009)), ("last", flag)])
+  var walk = Walk(source, destination, 1)
+  paths = walk.cross([walk.start()], 0, source.size)
+  expect paths.size == 2 and paths.all(path => path.trail != forgotten)
 }
 
 test "of the paths that skip to one offset and pair, only the one that fails first waits" {

@@ -120,7 +120,8 @@ spec fn Walk.has_candidates(self, candidates: [Candidate], start: Start, offset:
 spec fn is_almost_spelled(candidate: Candidate, trails: Trails) -> Bool {
   opaque
   Candidate { path, last } = candidate
-  last <= no_bytes
+  last.piece <= no_bytes.piece
+    and last.times == 1
     and trails.has(path.trail)
     and (path.trail == forgotten or trails.bytes(path.trail) + trails.bytes(last) == path.bytes)
 }
@@ -187,11 +188,14 @@ proof fn Walk.begin(self, paths: [Path], start: Start) {
 }
 
 proof fn Walk.one_byte(self, path: Path, candidate: Candidate, start: Start, offset: Int) {
-  spec byte = u8.of(candidate.last)
+  spec byte = u8.of(candidate.last.piece)
   spec source = @graphs.source.target(path.pair.source, byte)
   spec destination = @graphs.destination.target(path.pair.destination, byte)
 
-  require @can_step(path, offset, start), candidate.last <= undefined_byte, not has_failed(source)
+  require @can_step(path, offset, start),
+    candidate.last.piece <= undefined_byte,
+    candidate.last.times == 1,
+    not has_failed(source)
   require candidate.path.origin == path.origin,
     candidate.path.trail == path.trail,
     candidate.path.bytes == path.bytes + [byte]

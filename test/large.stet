@@ -82,4 +82,16 @@ fn main() {
 
   (a, b) = (100_003, 99_991)
   time("100,000 rows that never line up", rows(a, b, 1), rows(b, a, 2), :safe)
+  time("the same, with checks", rows(a, b, 2), rows(b, a, 1), :safe_after)
+
+  // Each mark is 1 and each cell may be 0, so the counterexample is too varied for one walk to
+  // keep.
+  (c, d) = (1_000_003, 999_983)
+  marked = Layout.record([("mark", Layout.ranged(uint8, [exactly(1)])), ("cells", bytes(c - 1))])
+  time(
+    "a million rows that never line up, and then a byte to check",
+    Layout.record([("rows", Layout.array(marked, d)), ("last", up_to(2))]),
+    Layout.record([("rows", rows(d, c, 255)), ("last", up_to(1))]),
+    :safe_after,
+  )
 }

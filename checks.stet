@@ -195,7 +195,8 @@ internal fn all_pass(checks: [Check], bytes: [u8], address: u64, at: Size = 0) -
   true
 }
 
-fn passes(check: Check, bytes: [u8], address: u64, at: Size) -> Bool {
+// This is inline because a call for each check makes `are_met` a tenth slower.
+inline fn passes(check: Check, bytes: [u8], address: u64, at: Size) -> Bool {
   spec memory = Memory { bytes: defined(bytes), address }
 
   claim if is_tidy(check) { result == (run_check(check, memory, at) is :passed) }

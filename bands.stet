@@ -1,6 +1,6 @@
 // Where each bit pattern of an integer leads, and what's left of that once its first byte is known.
 import ./graph { NodeId, rejected }
-import ./integer { ByteOrder, Integer, Interval, Number, holders, radix }
+import ./integer { ByteOrder, Integer, Interval, Number, radix }
 import ./meaning { joined, signed }
 
 // A band lasts until the next one starts, the first starts at 0, and neighbors have different
@@ -78,8 +78,6 @@ proof fn counted_twice(routes: [Route], i: Int, value: Int) {
   claim if routes[i - 1].has(value) and routes[i].has(value) {
     routes.count(route => route.has(value)) >= 2
   }
-
-  count_join(routes[..i], routes[i..], route => route.has(value))
 }
 
 // Returns the routes for the integer's bits. A negative value's are those of a large positive one.
@@ -163,9 +161,6 @@ proof fn add_route(
     == ((after.size > before.size and after[before.size].has(bits))
       or (after.size > before.size + 1 and after[before.size + 1].has(bits)))
   claim stand_for(after, routes[..done + 1], bits, value)
-
-  unfold stand_for(before, routes[..done], bits, value)
-  unfold stand_for(after, routes[..done + 1], bits, value)
 }
 
 // The first of `size` bytes of a number.
@@ -201,7 +196,6 @@ internal fn last_bytes_of_groups(bands: [Band], size: Int, integer: Integer) -> 
     invariant lasts.has(255), are_groups(lasts, bands[..done + 1], size, integer.order)
 
     byte = u8.wrap(if integer.order == :big { band.start >> (8 * size - 8) } else { band.start })
-    prove byte == first_byte(integer.order, size, band.start) by { cases size }
     if byte > 0 { lasts.push(byte - 1) }
     if integer.order == :big { lasts.push(byte) }
   }
@@ -224,16 +218,6 @@ internal proof fn a_group_acts_alike(
   require byte <= last, every other in lasts { other < byte or other >= last }
   claim look_up(bands, joined(order, size, byte, rest))
     == look_up(bands, joined(order, size, last, rest))
-
-  unfold are_groups(lasts, bands, size, order)
-  prove every band in bands {
-    (band.start <= joined(order, size, byte, rest))
-      == (band.start <= joined(order, size, last, rest))
-  } by {
-    cases size
-  }
-
-  look_up_alike(bands, joined(order, size, byte, rest), joined(order, size, last, rest))
 }
 
 internal proof fn look_up_alike(bands: [Band], a: Int, b: Int) {
@@ -252,7 +236,7 @@ internal fn bands_after(bands: [Band], byte: u8, size: Int, integer: Integer) ->
   }
 
   count = i128(1) << (8 * size - 8)
-  prove count == radix(size - 1) by { cases size }
+  prove count == radix(size - 1)
   var rest = List<Band>()
   for done, band in bands {
     invariant if done == 0 {
@@ -270,16 +254,7 @@ internal fn bands_after(bands: [Band], byte: u8, size: Int, integer: Integer) ->
       :little => (i128(band.start) - byte + 255) >> 8
     }
 
-    prove start == least_rest(integer.order, size, byte, band.start)
-    if start >= count {
-      prove every bits in 0..count {
-        look_up(rest, bits) == look_up(bands, joined(integer.order, size, byte, bits))
-      } by {
-        later_bands_are_unused(bands, done, joined(integer.order, size, byte, bits))
-      }
-
-      return rest
-    }
+    if start >= count { return rest }
 
     push_band(edit rest, u64(start), band.target)
   }
@@ -293,13 +268,6 @@ spec fn least_rest(order: ByteOrder, size: Int, byte: Int, start: Int) -> Int {
     :big => max(start - byte * radix(size - 1), 0)
     :little => (start - byte + 255) / 256
   }
-}
-
-proof fn later_bands_are_unused(bands: [Band], count: Int, bits: Int) {
-  require 0 <= count <= bands.size, every i in count..bands.size { bands[i].start > bits }
-  claim look_up(bands, bits) == look_up(bands[..count], bits)
-
-  if count < bands.size { later_bands_are_unused(bands[..bands.size - 1], count, bits) }
 }
 
 fn push_band(edit bands: List<Band>, start: u64, target: NodeId) {

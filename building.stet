@@ -28,23 +28,6 @@ fn Graph.empty(size: Size) -> Graph {
   var nodes = List<Node>(), edges = List<Edge>()
   for sink in read_padding..=rejected { nodes.push(Node { step: :padding(sink), inside: 0 }) }
   for next in rejected..last_failing {
-    invariant nodes.size == next + 1, edges.size == next - 1
-    invariant every id in 0..2 {
-      nodes[id].step is :padding(sink)
-        and sink == id
-        and nodes[id].inside == 0
-        and nodes[id].integer is none
-    }
-
-    invariant every i, edge in edges { edge.last == 255 and edge.target == i + 1 }
-    invariant every id in 2..nodes.size {
-      nodes[id].step is :data(first, end)
-        and first == id - 2
-        and end == id - 1
-        and nodes[id].inside is none
-        and nodes[id].integer is none
-    }
-
     nodes.push(Node { step: :data(next - 1, next) })
     edges.push(Edge { last: 255, target: next })
   }
@@ -53,11 +36,8 @@ fn Graph.empty(size: Size) -> Graph {
   whole = Place { inside: none, offset: 0, first_integer: 0 }
   loops: List<Loop> = [Loop { place: whole, size, stride: 1, body: 0, exit: 0 }]
   graph = Graph { start: accepted, nodes, edges, loops }
-  prove every id, node in graph.nodes { graph.is_sound_node(id, node) } by {
-    unfold graph.is_sound_node(id, node)
-  }
+  prove every id, node in graph.nodes { graph.is_sound_node(id, node) }
 
-  prove graph.is_sound_loop(0, graph.loops[0])
   graph
 }
 
@@ -74,7 +54,6 @@ fn Graph.add_layout(edit self, layout: Layout, place: Place, next: NodeId) -> No
   if layout.size == 0 {
     prove every trial: Trial { trial.reads(next, layout, place, next) } by {
       no_bytes_are_valid(layout, trial.bytes, trial.base + place.offset, place.first_integer)
-      unfold trial.reads(next, layout, place, next)
     }
 
     return next
@@ -85,11 +64,6 @@ fn Graph.add_layout(edit self, layout: Layout, place: Place, next: NodeId) -> No
       var routes = List<Route>()
       add_routes(edit routes, allowed, next)
       node = @add_integer(integer, routes, place)
-      prove every trial: Trial {
-        if trial.applies(self, place.inside) { trial.reads(node, layout, place, next) }
-      } by {
-        trial.reads_integer(node, routes, layout, place, next)
-      }
 
       node
     }
@@ -97,13 +71,6 @@ fn Graph.add_layout(edit self, layout: Layout, place: Place, next: NodeId) -> No
     :array(element, count) => @add_array(element, count, place, next)
     :record(members) => @add_record(members, layout.size, place, next)
     :union(union) => @add_union(layout, union, place, next)
-  }
-
-  prove every trial: Trial {
-    if trial.applies(self, place.inside) { trial.reads(first, layout, place, next) }
-  } by {
-    unfold trial.reads(first, layout, place, next)
-    unfold read_part(layout, trial.bytes, trial.base + place.offset, place.first_integer)
   }
 
   first
@@ -137,7 +104,6 @@ fn Graph.add_array(edit self, element: Layout, count: Size, place: Place, next: 
         trial.base + place.offset,
         place.first_integer,
       )
-      prove trial.reads_array(node, cell, width * count, place, next)
     }
 
     return node
@@ -156,7 +122,6 @@ fn Graph.add_array(edit self, element: Layout, count: Size, place: Place, next: 
         trial.base + place.offset,
         place.first_integer,
       )
-      prove trial.reads_array(node, only.layout, count, place, next)
     }
 
     return node
@@ -193,12 +158,8 @@ fn Graph.open_loop(
   spec before = self
   @loops.push(Loop { place, size: stride * count, stride, body: rejected, exit: next })
   proof before.what_stands(next, place.inside, place.offset + stride * count)
-  proof before.node_is_sound(accepted)
-  proof before.loop_is_sound(0)
-  prove before.is_sound_loop(id, @loops[id]) by { unfold before.is_sound_loop(id, @loops[id]) }
   proof stays_sound(self, before)
   again = Node { step: :end_of_element(id), inside: id, position: proof_only(stride) }
-  prove @is_sound_node(@nodes.size, again) by { unfold @is_sound_node(@nodes.size, again) }
   (id, @add_node(again))
 }
 
@@ -212,11 +173,6 @@ fn Graph.close_loop(edit self, id: LoopId, body: NodeId) {
 
   spec before = self
   @loops[id].body = body
-  proof before.loop_is_sound(id)
-  prove before.is_sound_loop(id, @loops[id]) by {
-    unfold before.is_sound_loop(id, before.loops[id])
-    unfold before.is_sound_loop(id, @loops[id])
-  }
 
   proof stays_sound(self, before)
 }
@@ -290,9 +246,9 @@ fn Graph.add_union(edit self, layout: Layout, union: Union, place: Place, next: 
   spec var entries: List<NodeId> = []
   for done, case in union.cases {
     invariant @grew_from(old self), integers == 1 + integers_in_cases(union.cases[..done])
-    invariant @is_padding(tail, union.payload_offset, size, place, next)
     invariant are_routes_of(routes, union.cases[..done], entries, union.tag)
-    invariant every entry in entries { @stands(entry, place.inside, place.offset + union.tag.size) }
+
+    // Each case so far has an entry just after the tag, which reads that case's payload.
     invariant every trial: Trial {
       if trial.applies(self, place.inside) {
         every i, entry in entries { trial.reads_case(entry, union, i, size, place, next) }
@@ -314,8 +270,6 @@ fn Graph.add_union(edit self, layout: Layout, union: Union, place: Place, next: 
       if trial.applies(self, place.inside) { trial.reads_case(gap, union, done, size, place, next) }
     } by {
       prove trial.reads(payload, case.payload, place.plus(union.payload_offset, integers), after)
-      unfold trial.reads(payload, case.payload, place.plus(union.payload_offset, integers), after)
-      unfold trial.reads_case(gap, union, done, size, place, next)
     }
 
     integers += case.payload.integer_count
@@ -340,25 +294,7 @@ fn add_routes(edit routes: List<Route>, intervals: [Interval], target: NodeId) {
   proved require are_ascending(intervals)
   claim were_routed(routes, old routes, intervals, target)
 
-  for done, values in intervals {
-    invariant routes.size == old routes.size + done, (old routes).is_prefix_of(routes)
-    invariant every i in old routes.size..routes.size {
-      routes[i] == Route { values: intervals[i - old routes.size], target }
-    }
-
-    invariant every n: Number {
-      routes_for(routes, n.value)
-        == routes_for(old routes, n.value) + holders(intervals[..done], n.value)
-    }
-
-    routes.push(Route { values, target })
-  }
-
-  prove every n: Number {
-    holders(intervals, n.value) == Int(is_among(n.value, intervals))
-  } by {
-    held_at_most_once(intervals, n.value)
-  }
+  for values in intervals { routes.push(Route { values, target }) }
 }
 
 // A path may join the padding at any of its offsets.
@@ -375,9 +311,6 @@ fn Graph.add_padding(edit self, from: Size, to: Size, place: Place, next: NodeId
   if to == from { return next }
   if to - from == 1 {
     node = @add_padding_byte(place.inside, proof_only(place.offset + from), next)
-    prove @is_padding(node, from, to, place, next) by {
-      unfold @is_padding(node, from, to, place, next)
-    }
 
     return node
   }
@@ -386,7 +319,6 @@ fn Graph.add_padding(edit self, from: Size, to: Size, place: Place, next: NodeId
   body = @add_padding_byte(id, proof_only(0), again)
   @close_loop(id, body)
   proof @loop_is_padding(id, again, from, to, place)
-  proof @join_padding(body, from, to, from, place, next)
   body
 }
 
@@ -406,16 +338,11 @@ fn Graph.add_padding_byte(
 
   node = Node { step: :padding(next), inside, position }
   proof @what_stands(next, inside, position + 1)
-  proof @node_is_sound(accepted)
-  prove @is_sound_node(@nodes.size, node) by { unfold @is_sound_node(@nodes.size, node) }
   id = @add_node(node)
-  prove @stands(id, inside, position)
   prove every trial: Trial {
     if trial.applies(self, inside) { trial.from(id, position) == trial.from(next, position + 1) }
   } by {
-    unfold trial.graph.extends(self)
     trial.step(id, inside, position)
-    unfold trial.graph.target(id, trial.bytes[trial.base + position])
   }
 
   id
@@ -430,9 +357,7 @@ fn Graph.add_node(edit self, node: Node) -> NodeId {
   claim @grew_from(old self), result == old @nodes.size, result > accepted
   claim @nodes == old @nodes + [node], @loops == old @loops, @edges == old @edges
 
-  spec before = self
   @nodes.push(node)
-  proof stays_sound(self, before)
   u32(@nodes.size - 1)
 }
 
@@ -441,9 +366,7 @@ fn Graph.add_edges(edit self, edges: [Edge]) -> Step {
   claim @grew_from(old self), @nodes == old @nodes, @loops == old @loops
   claim result is :data(first, end) and first <= end <= @edges.size and @edges[first..end] == edges
 
-  spec before = self
   first = u32(@edges.size)
   @edges.extend(edges)
-  proof stays_sound(self, before)
   :data(first, u32(@edges.size))
 }

@@ -1,7 +1,7 @@
 // The tests that make a conversion safe, as data that a code generator can turn into code.
 part proofs/checks
 
-import ./integer { Integer, Interval, Number, are_ascending, contains, is_among }
+import ./integer { Integer, Interval, are_ascending, contains, is_among }
 import ./layout { Alignment, Layout, Member, Union, select_one_case }
 import ./meaning {
   Outcome, defined, integers_in_cases, integers_in_members, number_at, read_elements, read_members,
@@ -66,7 +66,6 @@ internal fn value_checks(
 
       prove every test: Test { test.agrees(checks, layout, can_fail, offset) } by {
         test.of_union(early, checks[early.size..], all_branches, layout, union, can_fail, offset)
-        prove checks == early + checks[early.size..]
       }
     }
   }
@@ -86,7 +85,7 @@ fn member_checks(members: [Member], can_fail: [Bool], name: Str, offset: Size) -
 
   var checks = List<Check>(), first = 0
   for done, member in members {
-    invariant first == integers_in_members(members[..done]), are_tidy(checks)
+    // The checks so far have either stopped the value, or passed each member so far.
     invariant every test: Test { test.has_checked(checks, members, done, can_fail, offset) }
 
     own = can_fail[first..first + member.layout.integer_count]
@@ -114,8 +113,7 @@ fn branches_of(union: Union, can_fail: [Bool], name: Str, offset: Size) -> List<
 
   var branches = List<Branch>(), first = 1
   for done, case in union.cases {
-    invariant first == 1 + integers_in_cases(union.cases[..done])
-    invariant every branch in branches { are_ascending(branch.tags) and are_tidy(branch.checks) }
+    // No tag of a later case has a branch yet, so the first branch that has a tag is the right one.
     invariant every test: Test { test.has_branched(branches, union, done, can_fail, offset) }
 
     own = can_fail[first..first + case.payload.integer_count]
@@ -184,11 +182,7 @@ internal fn all_pass(checks: [Check], bytes: [u8], address: u64, at: Size = 0) -
     result == (run_checks(checks, Memory { bytes: defined(bytes), address }, at) is :passed)
   }
 
-  spec memory = Memory { bytes: defined(bytes), address }
-  for done, check in checks {
-    invariant not are_tidy(checks) or run_checks(checks[..done], memory, at) is :passed
-
-    proof run_up_to(checks, done, memory, at)
+  for check in checks {
     if not passes(check, bytes, address, at) { return false }
   }
 
@@ -201,8 +195,6 @@ inline fn passes(check: Check, bytes: [u8], address: u64, at: Size) -> Bool {
 
   claim if is_tidy(check) { result == (run_check(check, memory, at) is :passed) }
 
-  proof unfold run_check(check, memory, at)
-  proof unfold is_tidy(check)
   match check {
     :address_is_multiple_of(alignment) => address % u64(alignment) == 0
     :value(field) => contains(field.allowed, field.integer.decode(bytes, at + field.offset))
@@ -211,7 +203,6 @@ inline fn passes(check: Check, bytes: [u8], address: u64, at: Size) -> Bool {
         invariant not is_tidy(check)
           or run_elements(array, 0, memory, at) == run_elements(array, i, memory, at)
 
-        proof unfold run_elements(array, i, memory, at)
         if not all_pass(array.checks, bytes, address, at + array.offset + i * array.stride) {
           return false
         }

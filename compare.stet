@@ -8,7 +8,7 @@
 part proofs/no_value_missed, proofs/real_paths
 
 import sorted { SortedMap }
-import ./graph { Graph, NodeId, Span, outcome_at, accepted, has_failed, read_padding, rejected }
+import ./graph { Graph, NodeId, Span, accepted, has_failed, outcome_at, read_padding, rejected }
 import ./layout { Layout }
 import ./meaning { Outcome, Value, is_value_of, read_value }
 import ./path {
@@ -100,17 +100,14 @@ internal fn compare(source: Layout, destination: Layout, max_joins: Size? = none
   var walk = Walk(source, destination, max_joins)
   paths = walk.cross([walk.start()], 0, source.size)
   var findings = Findings { can_fail: walk.can_fail }
-  for done, path in paths {
+  for path in paths {
     invariant findings.are_true(source, destination)
-    invariant findings.can_fail == walk.can_fail,
-      every each in paths[..done] { findings.note(each.pair.destination) }
 
     proof walk.graphs.judge_path(path, source, destination)
     match path.pair.destination {
       graph.accepted => findings.has_valid_value = true
       graph.rejected | graph.read_padding => {
         failure = walk.failure(path, source.size)
-        proof walk.graphs.judge(failure.value.contents(), source, destination)
         if path.pair.destination == rejected {
           findings.invalid_value = failure
         } else {
@@ -192,7 +189,6 @@ fn Walk.cross(edit self, starts: [Pair], from: Size, to: Size) -> List<Path> {
 
   var paths = empty_paths(starts), offset = from, candidates = List<Candidate>()
   var skipping = Map<Skip, List<Path>>(), ahead = Arrivals.new()
-  proof @begin(paths, start)
   while offset < to {
     invariant @went_on_from(old self),
       from <= offset <= to,
@@ -221,7 +217,6 @@ fn Walk.cross(edit self, starts: [Pair], from: Size, to: Size) -> List<Path> {
     @keep_distinct(edit candidates, edit paths, proof_only(start), proof_only(offset))
   }
 
-  proof @on_ends(paths, starts, from, to)
   paths
 }
 
@@ -248,14 +243,7 @@ fn Walk.step_or_group(
     }
   }
 
-  for done, path in paths {
-    invariant @went_on_from(old self), identical(@trails, old @trails)
-    invariant every probe: Probe {
-      if probe.suits(@can_fail, to) and @graphs.is_on(probe, offset, paths[..done]) {
-        @graphs.is_placed(probe, offset, candidates, skipping)
-      }
-    }
-
+  for path in paths {
     invariant @has_candidates(candidates, start, offset + 1),
       @has_groups(skipping, start, offset, to)
 
@@ -312,16 +300,13 @@ fn Walk.take_skips(
     prove end > offset
     spec before = ahead
     for done, path in arrivals {
-      invariant @has_arrivals(ahead, start, offset + 1, to)
       invariant every probe: Probe {
         if @graphs.is_waiting(probe, before) or @graphs.is_on(probe, end, arrivals[..done]) {
           @graphs.is_waiting(probe, ahead)
         }
       }
 
-      spec earlier = ahead
       add_arrival(edit ahead, end, path)
-      proof @graphs.start_waiting(earlier, ahead, end, path)
     }
 
     proof @on_paths(group, offset, arrivals, end, to)
@@ -371,11 +356,6 @@ fn Walk.arrive(
   offset = if candidates.is_empty() and ahead.first() is some(first) { first.key.0 } else { next }
   while ahead.first()?.key.0 == offset and ahead.pop_first() is some(arrival) {
     invariant @has_arrivals(ahead, start, offset, to), @has_candidates(candidates, start, offset)
-    invariant every probe: Probe {
-      if @graphs.is_candidate(probe, next, old candidates) or @graphs.is_waiting(probe, old ahead) {
-        @graphs.is_candidate(probe, offset, candidates) or @graphs.is_waiting(probe, ahead)
-      }
-    }
 
     candidates.push(Candidate { path: arrival.value, last: no_bytes })
   }
@@ -411,13 +391,13 @@ fn Walk.take_skip(edit self, paths: [Path], skip: Skip, start: ProofOnly<Start>)
   // Periods are crossed until the same pairs come back. A lap is twice as long each time that they
   // don't, so a cycle of any length is found (this is Brent's method).
   var done = copy paths, left = skip.count, longest_lap = 1
-  proof @graphs.set_out(paths, skip, start)
-  proof @no_laps(ends_of(paths), skip)
   while left > 0 {
     invariant @went_on_from(old self),
       0 <= left <= skip.count,
       longest_lap >= 1,
       are_spelled(done, @trails)
+
+    // The paths so far are real, and between them they stand for every value.
     invariant @graphs.have_skipped(done, skip, start, skip.count - left)
     invariant @covers_laps(ends_of(paths), ends_of(done), skip, skip.count - left)
 
@@ -428,7 +408,6 @@ fn Walk.take_skip(edit self, paths: [Path], skip: Skip, start: ProofOnly<Start>)
     spec before = done
     done = chain(edit @trails, done, rest)
     proof @graphs.skip_on(done, before, rest, skip, start, skip.count - left, laps * periods)
-    proof @add_laps(ends_of(paths), starts, ends_of(done), skip, skip.count - left, laps * periods)
     left -= laps * periods
     if not is_cycle { longest_lap *= 2 }
   }
@@ -448,8 +427,6 @@ fn Walk.find_lap(edit self, starts: [Pair], skip: Skip, most: Int) -> (List<Path
 
   var lap = @cross_period(starts, skip), periods = 1
   loop {
-    invariant @went_on_from(old self), 1 <= periods <= most, @has_lap(lap, skip, starts, periods)
-
     ends = pairs_of(lap)
     is_cycle = ends == starts
     if is_cycle or periods == most { return (lap, periods, is_cycle) }
@@ -509,7 +486,6 @@ fn Walk.chain_laps(
 
   paths = chain(edit @trails, first, second)
   proof @graphs.lap_on(paths, first, second, skip, starts, early, late)
-  proof @add_laps(starts, ends_of(first), ends_of(second), skip, early, late)
   paths
 }
 
@@ -546,7 +522,6 @@ fn Walk.leave(self, take paths: List<Path>, skip: Skip, start: ProofOnly<Start>)
 
   end = skip.end()
   for done, edit path in paths {
-    invariant paths.size == (old paths).size
     invariant every i, each in paths {
       identical(
         each,
@@ -572,10 +547,6 @@ fn Walk.leave(self, take paths: List<Path>, skip: Skip, start: ProofOnly<Start>)
         proof_only(skip.start),
       ),
     }
-  }
-
-  prove every i, path in paths { is_spelled(path, @trails) } by {
-    prove is_spelled((old paths)[i], @trails)
   }
 
   paths
@@ -604,12 +575,10 @@ fn Walk.step(
     (:data(first, end), :padding(other)) => {
       var byte: Piece = 0
       for at in first..end {
-        invariant @only_marked(old self), @has_candidates(out, start, offset + 1)
         invariant (old out).is_prefix_of(out),
           every tried: u8 { tried >= byte or @has_tried(tried, path.pair, offset, out) }
         invariant byte == if at == first { 0 } else { @graphs.source.edges[at - 1].last + 1 }
 
-        proof @graphs.source.edge_takes(source, first, end, at)
         edge = @graphs.source.edges[at]
         @follow(path, offset, byte, edge.target, other, edit out, start)
         byte = Piece(edge.last) + 1
@@ -618,9 +587,7 @@ fn Walk.step(
     (:data(first, _end), :data(other_first, _other_end)) => {
       var byte: Piece = 0, at = first, other_at = other_first
       proof @graphs.source.edge_takes(source, first, _end, at)
-      proof @graphs.destination.edge_takes(destination, other_first, _other_end, other_at)
       while byte <= 255 {
-        invariant @only_marked(old self), @has_candidates(out, start, offset + 1)
         invariant (old out).is_prefix_of(out),
           every tried: u8 { tried >= byte or @has_tried(tried, path.pair, offset, out) }
         invariant byte > 255 or is_edge_for(@graphs.source, first, _end, at, byte)
@@ -628,11 +595,6 @@ fn Walk.step(
           or is_edge_for(@graphs.destination, other_first, _other_end, other_at, byte)
 
         proof @graphs.source.edge_takes(source, first, _end, at)
-        proof @graphs.destination.edge_takes(destination, other_first, _other_end, other_at)
-        proof if at + 1 < _end { @graphs.source.edge_takes(source, first, _end, at + 1) }
-        proof if other_at + 1 < _other_end {
-          @graphs.destination.edge_takes(destination, other_first, _other_end, other_at + 1)
-        }
 
         (edge, other) = (@graphs.source.edges[at], @graphs.destination.edges[other_at])
         @follow(path, offset, byte, edge.target, other.target, edit out, start)
@@ -684,7 +646,6 @@ fn Walk.follow(
 
   proof @one_byte(path, candidate, start, offset)
   out.push(candidate)
-  prove out[out.size - 1].path.pair == pair
 }
 
 // Replaces the paths with one candidate for each pair. It prefers one that fails early, which makes

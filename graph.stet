@@ -9,13 +9,8 @@ import ./bands {
   Band, Route, a_group_acts_alike, are_bands, are_groups, are_routes, bands_after, bands_of,
   is_routed, last_bytes_of_groups, look_up, look_up_alike,
 }
-import ./integer {
-  Integer, Interval, Number, are_ascending, held_at_most_once, holders, is_among, radix,
-}
-import ./layout {
-  Case, Layout, Member, Union, are_in_order, are_values_of, end_of, is_consistent_union,
-  select_one_case,
-}
+import ./integer { Integer, Interval, Number, are_ascending, is_among, radix }
+import ./layout { Case, Layout, Member, Union, are_in_order, are_values_of, is_consistent_union }
 import ./meaning {
   Outcome, Value, bits_at, flatten, integers_in_cases, integers_in_members, joined,
   no_bytes_are_valid, number_at, read_value, read_elements, read_members, read_part, signed, unwrap,
@@ -77,8 +72,6 @@ internal fn Graph.settle(self, target: NodeId, offset: Size) -> NodeId {
 
   var node = target
   while @nodes[node].step is :end_of_element(id) {
-    invariant @arrives(node, offset), @settled(node, offset) == @settled(target, offset)
-
     proof @pass_end(node, id, none, offset)
     if @span(id, offset - 1).end != offset { return @loops[id].body }
     node = @loops[id].exit
@@ -112,7 +105,6 @@ internal fn Graph.find_spans(self, node: NodeId, offset: Size, edit out: List<Sp
 
   out.clear()
   if @nodes[node].inside is some(id) {
-    proof @has_a_loop(node, id, offset)
     _ = @push_spans(id, offset, edit out)
     prove every span in out { @is_within(node, span, offset) } by {
       @is_around(node, id, span, offset)
@@ -125,8 +117,6 @@ fn Graph.push_spans(self, id: LoopId, offset: Size, edit out: List<Span>) -> Spa
   proved require @is_sound(), @position_in(id, none, offset) is not none, out.is_empty()
   claim @holds(result, id, offset), result.id == id
   claim every span in out { @holds(span, id, offset) }
-
-  proof @go_out(id, none, offset)
 
   // allow(may-not-terminate): a loop is at least twice the size of one inside it.
   outer: Span? = if @loops[id].place.inside is some(parent) {
@@ -147,8 +137,6 @@ fn Graph.span(self, id: LoopId, offset: Size) -> Span {
   claim @position_in(@loops[id].place.inside, none, offset)
     == @loops[id].place.offset + offset - result.start
 
-  proof @go_out(id, none, offset)
-
   // allow(may-not-terminate): a loop is at least twice the size of one inside it.
   outer: Span? = if @loops[id].place.inside is some(parent) { @span(parent, offset) } else { none }
   @span_within(id, outer, offset)
@@ -165,7 +153,6 @@ fn Graph.span_within(self, id: LoopId, outer: Span?, offset: Size) -> Span {
 
   Loop { place, size, stride, .. } = @loops[id]
   var start = place.offset
-  proof @go_out(id, none, offset)
   if outer is some(span) {
     proof @position_in_span(span, offset)
     start += offset - (offset - span.start) % span.stride

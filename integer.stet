@@ -102,7 +102,7 @@ internal fn Integer.decode(self, bytes: [u8], at: Size = 0) -> i128 {
       bits + (byte << (8 * (@size - 1 - i)))
     }
 
-    prove bits == joined(@order, @size - i, byte, rest) by { cases @size - i }
+    prove bits == joined(@order, @size - i, byte, rest)
   }
 
   if bits > @range().high { i128(bits) - @value_count() } else { i128(bits) }
@@ -138,10 +138,6 @@ internal fn merged(intervals: [Interval]) -> List<Interval> {
       have_same_values(out, sorted[..done]),
       out.is_empty() == (done == 0)
     invariant done == 0 or out[out.size - 1].low <= sorted[done - 1].low
-    invariant every each in out {
-      (any given in intervals { given.low == each.low })
-        and any given in intervals { given.high == each.high }
-    }
 
     if edit out.last() is some(last) and interval.low <= last.high + 1 {
       last.high = max(last.high, interval.high)

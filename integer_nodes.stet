@@ -51,21 +51,10 @@ fn low_starts_of(bands: [Band], integer: Integer) -> List<List<u64>> {
   var lists = List<List<u64>>()
   if integer.order == :big or bands.size <= 1 { return lists }
   for n in 1..integer.size {
-    invariant lists.size == n - 1
-    invariant every i, starts in lists { are_low_starts(starts, bands, i + 1) }
-
     count = u64(1) << (8 * n)
-    prove count == radix(n) by { cases n }
     lows = bands.map(band => band.start % count)
-    spec unsorted = lows
     starts = lows.sorted()
-    prove every i, band in bands {
-      any low in starts { low == band.start % count }
-    } by {
-      prove starts.has(unsorted[i])
-    }
 
-    prove are_low_starts(starts, bands, n)
     lists.push(starts)
   }
 
@@ -85,7 +74,6 @@ fn Graph.add_bytes(
   proved require @is_site(site), @has_made(made, site), @are_left(bands, size, earlier, site)
   claim @grew_from(old self), @has_made(made, site), @decodes(result, whole(bands, size), site)
 
-  proof unfold @are_left(bands, size, earlier, site)
   if bands is [only] {
     if only.target == rejected {
       proof @rejects_all(bands, size, site)
@@ -95,10 +83,6 @@ fn Graph.add_bytes(
     var node = only.target
     proof @ends_integer(bands, site)
     for left in 0..size {
-      invariant @grew_from(old self),
-        @has_made(made, site),
-        @decodes(node, whole(bands, left), site)
-
       edges: List<Edge> = [Edge { last: 255, target: node }]
       proof @one_edge(edges, bands, left + 1, site)
       node = @find_or_add_node(left + 1, edges, proof_only(bands), site, edit made)
@@ -121,19 +105,8 @@ fn Graph.add_bytes(
 
     target = @add_bytes_after(last, size, bands, earlier, site, edit made)
     proof @group_decodes(target, lasts, done, bands, size, site)
-    spec before = edges
     if edges.last()?.target == target { _ = edges.pop() }
     edges.push(Edge { last, target })
-    proof @push_edge(
-      before,
-      edges,
-      if done == 0 { -1 } else { Int(lasts[done - 1]) },
-      last,
-      target,
-      bands,
-      size,
-      site,
-    )
   }
 
   @find_or_add_node(size, edges, proof_only(bands), site, edit made)
@@ -157,10 +130,8 @@ fn Graph.add_bytes_after(
     @has_made(made, site),
     @decodes(result, part_after(byte, bands, size, site), site)
 
-  proof unfold @are_left(bands, size, earlier, site)
   done = site.integer.size - size
   prefix = earlier + (u64(byte) << (8 * done))
-  prove prefix == earlier + radix(done) * byte by { cases done }
   proof @longer_prefix(byte, bands, size, earlier, prefix, site)
   key = rank_key(site, done, prefix)
   if key is some(rank) and made.by_rank.get(rank) is some(known) {
@@ -173,7 +144,6 @@ fn Graph.add_bytes_after(
 
   // allow(may-not-terminate): at size 0 there's just one band, so this is at most 8 deep.
   node = @add_bytes(size - 1, later, prefix, site, edit made)
-  proof @decodes_alike(node, whole(later, size - 1), part_after(byte, bands, size, site), site)
   if key is some(rank) {
     spec before = made
     made.by_rank[rank] = node
@@ -211,7 +181,6 @@ fn Graph.find_or_add_node(
 
   key = (size, edges)
   if made.by_edges.get(key) is some(known) {
-    prove @has_edges(known, key.1, size, site) by { unfold @has_made(made, site) }
     proof @node_decodes(known, key.1, _bands, size, site)
     return known
   }
@@ -226,15 +195,8 @@ fn Graph.find_or_add_node(
 
   proof @edges_make_a_node(node, key.1, _bands, size, site)
   id = @add_node(node)
-  prove @has_edges(id, key.1, size, site)
   proof @node_decodes(id, key.1, _bands, size, site)
-  prove @has_made(made, site)
-  spec before = made
   made.by_edges[key] = id
-  prove @has_made(made, site) by {
-    unfold @has_made(before, site)
-    unfold @has_made(made, site)
-  }
 
   id
 }

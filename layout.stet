@@ -175,15 +175,7 @@ pub fn Layout.union(tag: Integer, take cases: List<Case>, packing: Packing = :na
     payload_alignment = max(payload_alignment, packing.alignment_of(case.payload.alignment))
   }
 
-  for done, edit case in cases {
-    invariant cases.size == (old cases).size
-    invariant every i in done..cases.size { identical(cases[i], (old cases)[i]) }
-    invariant every i in 0..done {
-      is_same_case(cases[i], (old cases)[i]) and are_values_of(cases[i].tags, tag)
-    }
-
-    case.tags = checked_values(tag, case.tags)
-  }
+  for edit case in cases { case.tags = checked_values(tag, case.tags) }
 
   tags = distinct_tags(tag, cases)
   payload_offset = round_up(tag.size, payload_alignment)
@@ -380,11 +372,7 @@ proof fn count_cases(cases: [Case], tag: Int) {
 
   claim count <= intervals, (count == 0) == (intervals == 0)
 
-  if cases.last() is some(last) {
-    count_cases(cases[..cases.size - 1], tag)
-    prove cases.flat_map(case => case.tags)
-      == cases[..cases.size - 1].flat_map(case => case.tags) + last.tags
-  }
+  if cases.last() is some(last) { count_cases(cases[..cases.size - 1], tag) }
 }
 
 fn checked_size(size: i128) -> Size fails LayoutError {

@@ -130,7 +130,6 @@ internal proof fn no_bytes_are_valid(layout: Layout, bytes: [u8?], at: Int, firs
   require layout.size == 0
   claim read_part(layout, bytes, at, first) is :valid
 
-  unfold read_part(layout, bytes, at, first)
   if layout.shape is :array(element, count) {
     if count > 0 { no_bytes_are_valid(element, bytes, at, first) }
     repeats_in_place(element, count, bytes, at, first)
@@ -207,7 +206,6 @@ internal proof fn flatten(
   if count > 0 {
     flatten(row, cell, width, count - 1, bytes, at + row.size, first)
     split_elements(cell, width, width * (count - 1), bytes, at, first)
-    unfold read_part(row, bytes, at, first)
   }
 }
 
@@ -227,6 +225,5 @@ internal proof fn unwrap(
   if count > 0 and outer.shape is :record(members) {
     unwrap(outer, inner, count - 1, bytes, at + outer.size, first)
     unfold read_part(outer, bytes, at, first)
-    unfold read_members(members, 0, bytes, at, first) 2
   }
 }

@@ -43,11 +43,7 @@ internal fn chain(edit trails: Trails, first: [Path], second: [Path]) -> List<Pa
 
   var paths = List<Path>()
   paths.reserve(second.size)
-  for done, after in second {
-    invariant trails.extends(old trails),
-      are_spelled(paths, trails),
-      is_chain(paths, first, second[..done])
-
+  for after in second {
     before = first[after.origin]
     prove is_spelled(before, trails), is_spelled(after, trails)
     paths.push(Path {

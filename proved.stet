@@ -1,5 +1,4 @@
 // This file is only here for its proofs, and the package's users can't import it.
-import ./checks { Memory }
 import ./meaning { Value, defined, is_value_of, read_value }
 import ./reinterpret { Case, Integer, Layout, check, check_prefix }
 
@@ -20,9 +19,6 @@ pub proof fn a_safe_view_is_valid(source: Layout, destination: Layout, bytes: [u
   require check(source, destination) is :safe or check_prefix(source, destination) is :safe
   require is_value_of(source, bytes)
   claim read_value(destination, bytes) is :valid
-
-  value = Value { bytes }
-  prove read_value(destination, value.bytes) is :valid
 }
 
 // One value that would show its padding is enough to refuse a view, with checks or without.
@@ -30,9 +26,6 @@ pub proof fn a_view_of_padding_is_refused(source: Layout, destination: Layout, b
   require is_value_of(source, bytes), read_value(destination, bytes) is :undefined
   claim if check(source, destination) returns verdict { verdict is :unusable(_) }
   claim if check_prefix(source, destination) returns verdict { verdict is :unusable(_) }
-
-  value = Value { bytes }
-  prove read_value(destination, value.bytes) is :undefined
 }
 
 // `are_met` lets through just the source values that are valid and aligned as the destination.
@@ -56,9 +49,6 @@ pub proof fn only_a_fit_value_meets_its_checks(
       and conditions.are_met(bytes, address) returns is_met {
     is_met == is_fit
   }
-
-  memory = Memory { bytes: defined(bytes), address }
-  prove is_value_of(source, memory.bytes)
 }
 
 // A checker that refused everything would keep those rules too.

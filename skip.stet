@@ -28,13 +28,7 @@ internal fn longest_skip(sources: [Span], destinations: [Span], start: Size, lim
 
   var longest: Skip? = none
   for source in sources {
-    invariant longest is not some(found)
-      or is_among_spans(found, sources, destinations, start, limit)
-
     for destination in destinations {
-      invariant longest is not some(found)
-        or is_among_spans(found, sources, destinations, start, limit)
-
       skip = skip_within(source, destination, start, limit) else continue
       if skip.end() > (longest?.end() else start) { longest = skip }
     }
@@ -69,17 +63,6 @@ fn skip_within(source: Span, destination: Span, start: Size, limit: Size) -> Ski
   // The elements line up again after their least common multiple. The first period stands in for
   // the rest, so it mustn't be the last, where a loop may end.
   period = i128(source.stride / source.stride.gcd(destination.stride)) * destination.stride
-  proof common_multiple(source.stride, destination.stride, source.stride.gcd(destination.stride))
   if room < 2 * period { return none }
   Skip { start, period: Int(period), count: room / Int(period), source, destination }
-}
-
-proof fn common_multiple(a: Int, b: Int, divisor: Int) {
-  spec multiple = a / divisor * b
-
-  require a > 0, b > 0, divisor > 0, a % divisor == 0, b % divisor == 0
-
-  claim multiple > 0, multiple % a == 0, multiple % b == 0
-
-  prove multiple == b / divisor * a
 }

@@ -62,11 +62,8 @@ fn Trails.add(edit self, left: Trail, right: Trail) -> Piece {
   piece = first_join + u32(@joins.size)
   spec before = @joins
   @joins.push(Join { left, right, size: @size_of(left) + @size_of(right) })
-  prove every earlier in 0..piece { bytes_in(@joins, earlier) == bytes_in(before, earlier) } by {
-    bytes_stay(@joins, before, earlier)
-  }
+  prove every earlier in 0..piece { bytes_in(@joins, earlier) == bytes_in(before, earlier) }
 
-  proof unfold bytes_in(@joins, piece)
   piece
 }
 
@@ -74,7 +71,6 @@ fn Trails.size_of(self, trail: Trail) -> Size {
   claim if @has(trail) and trail != forgotten { result == @bytes(trail).size }
 
   Trail { piece, times } = trail
-  proof unfold bytes_in(@joins, piece)
   times * if piece >= first_join { @joins[piece - first_join].size } else { Int(piece != empty) }
 }
 
@@ -177,7 +173,6 @@ fn Trails.split(self, trail: Trail) -> (Trail, Trail) {
     return (Trail { piece, times: times / 2 }, Trail { piece, times: times - times / 2 })
   }
 
-  proof unfold bytes_in(@joins, piece)
   Join { left, right, .. } = @joins[piece - first_join]
   (left, right)
 }
@@ -267,8 +262,6 @@ proof fn bytes_stay(later: [Join], earlier: [Join], piece: Piece) {
   decreases piece
   claim bytes_in(later, piece) == bytes_in(earlier, piece)
 
-  unfold bytes_in(later, piece)
-  unfold bytes_in(earlier, piece)
   if earlier.get(piece - first_join) is some(join)
       and join.left.piece < piece
       and join.right.piece < piece {

@@ -1,7 +1,7 @@
 // Turns what the graphs show, and the two sizes and alignments, into the answer.
 import ./checks {
-  Check, Memory, Run, Test, run_both, run_check, run_one, all_pass, are_tidy, run_checks, describe,
-  name_or, name_within, tag_name, value_checks,
+  Check, Memory, Run, Test, all_pass, are_tidy, describe, name_or, name_within, run_both,
+  run_checks, run_one, tag_name, value_checks,
 }
 import ./compare { Failure, compare }
 import ./integer { contains }

@@ -121,8 +121,6 @@ proof fn Graph.join_padding(
       trial.from(node, place.offset + offset) == trial.from(next, place.offset + to)
     }
   }
-
-  unfold @is_padding(node, from, to, place, next)
 }
 
 // Loops.
@@ -144,20 +142,11 @@ proof fn Graph.enter(self, id: LoopId, again: NodeId, index: Int) {
   claim @stands(each.body, each.place.inside, each.place.offset + index * each.stride)
 
   position = each.place.offset + index * each.stride
-  @loop_is_sound(id)
-  unfold @is_sound_loop(id, each)
-  unfold position_among(@loops, id, each.place.inside, position)
-  prove (index * each.stride) % each.stride == 0
   @compose(@nodes[each.body].inside, id, each.place.inside, position, 0)
 }
 
 spec fn Trial.of_element(self, each: Loop, index: Int) -> Trial {
   Trial { ..self, base: @base + each.place.offset + index * each.stride }
-}
-
-proof fn within_element(index: Int, stride: Int, offset: Int) {
-  require index >= 0, index * stride <= offset < index * stride + stride
-  claim offset % stride == offset - index * stride
 }
 
 // Each element is a trial of the loop's body, which ends where the next one starts.
@@ -177,37 +166,14 @@ proof fn Trial.element(self, graph: Graph, id: LoopId, again: NodeId, index: Int
     start + each.stride,
   )
 
-  prove @graph.loops.get(id) == each by { unfold @graph.extends(graph) }
   @graph.loop_is_sound(id)
-  unfold @graph.is_sound_loop(id, each)
-  unfold @is_in(each.place.inside)
   prove every offset in inner.base..inner.base + each.stride {
     @graph.position_in(id, none, offset) == offset - inner.base
-  } by {
-    unfold position_among(@graph.loops, id, none, offset)
-    prove @graph.position_in(each.place.inside, none, offset) == offset - @base
-    within_element(index, each.stride, offset - @base - each.place.offset)
   }
 
-  prove inner.is_in(id) by { unfold inner.is_in(id) }
-  end = inner.base + each.stride
   @graph.what_stands(again, id, each.stride)
   @graph.what_stands(each.body, id, 0)
   @graph.node_is_sound(again)
-  unfold @graph.is_sound_node(again, @graph.nodes[again])
-  prove @graph.position_in(each.place.inside, none, end - 1) == start + each.stride - 1
-  next = if index * each.stride + each.stride < each.size { each.body } else { each.exit }
-  prove @graph.settled(again, end) == @graph.settled(next, end) by {
-    unfold @graph.settled(again, end)
-    unfold @graph.settled(each.body, end)
-  }
-
-  unfold inner.from(again, each.stride)
-  unfold inner.from(each.body, 0)
-  unfold @from(each.body, start)
-  unfold @from(next, start + each.stride)
-  unfold @graph.outcome(again, end, @bytes)
-  unfold @graph.outcome(next, end, @bytes)
 }
 
 proof fn Trial.reads_elements(
@@ -239,19 +205,12 @@ proof fn Trial.reads_elements(
   prove (index * each.stride + each.stride < each.size) == (index + 1 < count),
     index * each.stride + each.stride <= each.size
   @element(graph, id, again, index)
-  inner = @of_element(each, index)
-  prove inner.reads(each.body, element, Place { ..each.place, inside: id, offset: 0 }, again)
-  unfold inner.reads(each.body, element, Place { ..each.place, inside: id, offset: 0 }, again)
-  unfold read_elements(element, count - index, @bytes, @base + start, each.place.first_integer) 2
   if index + 1 < count { @reads_elements(graph, id, again, element, count, index + 1) }
 }
 
 proof fn Graph.one_element(self, node: NodeId, element: Layout, place: Place, next: NodeId) {
   claim every trial: Trial {
     if trial.reads(node, element, place, next) { trial.reads_array(node, element, 1, place, next) }
-  } by {
-    unfold trial.reads(node, element, place, next)
-    unfold read_elements(element, 1, trial.bytes, trial.base + place.offset, place.first_integer) 2
   }
 }
 
@@ -272,7 +231,6 @@ proof fn Trial.skips_padding(self, graph: Graph, id: LoopId, again: NodeId, inde
     == @from(each.exit, each.place.offset + each.size)
 
   @element(graph, id, again, index)
-  prove @of_element(each, index).from(each.body, 0) == @of_element(each, index).from(again, 1)
   if index + 1 < each.size { @skips_padding(graph, id, again, index + 1) }
 }
 
@@ -287,7 +245,6 @@ proof fn Graph.loop_is_padding(self, id: LoopId, again: NodeId, from: Int, to: I
 
   claim @is_padding(each.body, from, to, place, each.exit)
 
-  unfold @is_padding(each.body, from, to, place, each.exit)
   prove every position in place.offset + from..place.offset + to {
     @stands(each.body, place.inside, position) and every trial: Trial {
       if trial.applies(self, place.inside) {
@@ -325,30 +282,6 @@ spec fn were_routed(
     and every n: Number {
       routes_for(routes, n.value) == routes_for(before, n.value) + Int(is_among(n.value, intervals))
     }
-}
-
-proof fn Trial.reads_integer(
-  self,
-  node: NodeId,
-  routes: [Route],
-  layout: Layout,
-  place: Place,
-  next: NodeId,
-) {
-  require layout.shape is :integer(integer, allowed)
-    and were_routed(routes, [], allowed, next)
-    and @follows(node, routes, integer, place)
-  claim @reads(node, layout, place, next)
-
-  unfold @reads(node, layout, place, next)
-  unfold read_part(layout, @bytes, @base + place.offset, place.first_integer)
-  if layout.shape is :integer(integer, allowed) {
-    unfold @follows(node, routes, integer, place)
-    if number_at(integer, @bytes, @base + place.offset) is some(value) {
-      n = Number { value }
-      prove routes_for(routes, n.value) == Int(is_among(n.value, allowed))
-    }
-  }
 }
 
 // Whether the tags of each case, and no others, are routed to its entry.
@@ -392,29 +325,11 @@ proof fn route_case(
   claim are_routes_of(routes, cases[..index + 1], entries + [entry], tag)
 
   unfold serve_cases(before, cases[..index], entries)
-  unfold serve_cases(routes, cases[..index + 1], entries + [entry])
-  prove every n: Number {
-    serve_tag(routes, cases[..index + 1], entries + [entry], n.value)
-  } by {
-    prove serve_tag(before, cases[..index], entries, n.value)
-    unfold serve_tag(before, cases[..index], entries, n.value)
-    unfold serve_tag(routes, cases[..index + 1], entries + [entry], n.value)
-    if cases[index].tags.find_where(values => values.low <= n.value <= values.high) is some(at) {
-      prove routes[before.size + at].has(n.value) and routes[before.size + at].target == entry
-    }
-  }
 }
 
 proof fn routes_are_distinct(routes: [Route], union: Union, size: Int, entries: [NodeId]) {
   require is_consistent_union(union, size), are_routes_of(routes, union.cases, entries, union.tag)
   claim are_routes(routes, union.tag)
-
-  unfold serve_cases(routes, union.cases, entries)
-  unfold select_one_case(union.tags, union.cases)
-  prove every n: Number { routes.count(route => route.has(n.value)) <= 1 } by {
-    prove serve_tag(routes, union.cases, entries, n.value)
-    unfold serve_tag(routes, union.cases, entries, n.value)
-  }
 }
 
 proof fn Trial.reads_union(
@@ -433,17 +348,10 @@ proof fn Trial.reads_union(
   require every i, entry in entries { @reads_case(entry, union, i, layout.size, place, next) }
   claim @reads(node, layout, place, next)
 
-  unfold @reads(node, layout, place, next)
-  unfold read_part(layout, @bytes, @base + place.offset, place.first_integer)
-  unfold @follows(node, routes, union.tag, place)
-  unfold serve_cases(routes, union.cases, entries)
   if number_at(union.tag, @bytes, @base + place.offset) is some(value) {
     n = Number { value }
     prove serve_tag(routes, union.cases, entries, n.value)
     unfold serve_tag(routes, union.cases, entries, value)
-    if union.cases.find_where(case => is_among(value, case.tags)) is some(index) {
-      unfold @reads_case(entries[index], union, index, layout.size, place, next)
-    }
   }
 }
 

@@ -4,29 +4,10 @@ part of checks
 internal proof fn run_both(first: [Check], second: [Check], memory: Memory, at: Int) {
   claim run_checks(first + second, memory, at)
     == run_checks(first, memory, at).then(run_checks(second, memory, at))
-
-  prove (first + second).map(check => run_check(check, memory, at))
-    == first.map(check => run_check(check, memory, at))
-      + second.map(check => run_check(check, memory, at))
 }
 
 internal proof fn run_one(check: Check, memory: Memory, at: Int) {
   claim run_checks([check], memory, at) == run_check(check, memory, at)
-}
-
-proof fn run_up_to(checks: [Check], index: Int, memory: Memory, at: Int) {
-  spec so_far = run_checks(checks[..index + 1], memory, at)
-
-  require 0 <= index < checks.size
-
-  claim so_far == run_checks(checks[..index], memory, at).then(run_check(checks[index], memory, at))
-  claim so_far is :passed or run_checks(checks, memory, at) == so_far
-
-  prove checks[..index + 1] == checks[..index] + [checks[index]],
-    checks == checks[..index + 1] + checks[index + 1..]
-  run_one(checks[index], memory, at)
-  run_both(checks[..index], [checks[index]], memory, at)
-  run_both(checks[..index + 1], checks[index + 1..], memory, at)
 }
 
 // Whether the checks are right for the members before this index.
@@ -80,7 +61,6 @@ proof fn Test.of_member(
     offset + members[index].offset,
   )
   run_both(checks, inner, @memory, @base)
-  unfold read_members(members, index, @memory.bytes, @base + offset, @first)
 }
 
 proof fn Test.of_elements(
@@ -102,8 +82,6 @@ proof fn Test.of_elements(
     can_fail,
   )
 
-  unfold run_elements(array, index, @memory, @base)
-  unfold read_elements(element, array.count - index, @memory.bytes, at, @first)
   if index < array.count {
     prove Test { ..self, base: at }.agrees(array.checks, element, can_fail, 0)
     @of_elements(array, element, can_fail, index + 1)
@@ -142,14 +120,6 @@ proof fn one_case(union: Union, tag: Int, index: Int) {
 
   claim is_among(tag, union.tags) == (found is not none)
   claim if union.cases.get(index) is some(case) and is_among(tag, case.tags) { found == index }
-
-  unfold select_one_case(union.tags, union.cases)
-  n = Number { value: tag }
-  prove union.cases.count(case => is_among(n.value, case.tags))
-    == Int(is_among(n.value, union.tags))
-  if 0 <= index < union.cases.size {
-    count_join(union.cases[..index], union.cases[index..], case => is_among(tag, case.tags))
-  }
 }
 
 proof fn Test.of_case(
@@ -233,18 +203,7 @@ proof fn Test.of_union(
 
   run_both(early, late, @memory, @base)
   unfold read_part(layout, @memory.bytes, @base + offset, @first)
-  if number_at(union.tag, @memory.bytes, @base + offset) is some(tag) {
-    one_case(union, tag, 0)
-    if early is [check] {
-      run_one(check, @memory, @base)
-      unfold run_check(check, @memory, @base)
-    }
-
-    if late is [check] {
-      run_one(check, @memory, @base)
-      unfold run_check(check, @memory, @base)
-    }
-  }
+  if number_at(union.tag, @memory.bytes, @base + offset) is some(tag) { one_case(union, tag, 0) }
 }
 
 proof fn Test.of_part(self, checks: [Check], layout: Layout, can_fail: [Bool], offset: Int) {
@@ -264,10 +223,7 @@ proof fn Test.of_part(self, checks: [Check], layout: Layout, can_fail: [Bool], o
 
   claim @agrees(checks, layout, can_fail, offset)
 
-  unfold read_part(layout, @memory.bytes, @base + offset, @first)
   if checks is [check] {
-    run_one(check, @memory, @base)
-    unfold run_check(check, @memory, @base)
     if check is :each_element(array) and layout.shape is :array(element, _) {
       @of_elements(array, element, can_fail, 0)
     }

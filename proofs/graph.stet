@@ -11,23 +11,6 @@ proof fn Graph.loop_is_sound(self, id: LoopId) {
   claim id < @loops.size and @is_sound_loop(id, @loops[id])
 }
 
-// A position in a loop comes from one in the loop around it.
-proof fn Graph.go_out(self, id: LoopId, outer: LoopId?, position: Int) {
-  require @is_sound(), @position_in(id, outer, position) is not none, outer != id
-  claim @loops.get(id) is some(Loop { place, size, stride, .. })
-    and rank(place.inside) <= id
-    and (id == 0 or place.inside != 0)
-    and size % stride == 0
-    and place.offset + size <= @extent(place.inside)
-    and @position_in(place.inside, outer, position) is some(within)
-    and place.offset <= within < place.offset + size
-    and @position_in(id, outer, position) == (within - place.offset) % stride
-
-  unfold position_among(@loops, id, outer, position)
-  @loop_is_sound(id)
-  unfold @is_sound_loop(id, @loops[id])
-}
-
 proof fn Graph.compose(
   self,
   inner: LoopId?,
@@ -41,10 +24,8 @@ proof fn Graph.compose(
   decreases rank(inner)
   claim @position_in(inner, outer, position) == @position_in(inner, middle, within)
 
-  unfold position_among(@loops, inner, middle, within)
   if inner != middle and inner is some(id) {
     @compose(@loops[id].place.inside, middle, outer, position, within)
-    unfold position_among(@loops, inner, outer, position)
   }
 }
 
@@ -67,7 +48,6 @@ proof fn Graph.move(self, inner: LoopId?, outer: LoopId?, position: Int, distanc
   claim inner == outer or 0 <= position + distance < @extent(outer)
 
   if inner != outer and inner is some(id) {
-    @go_out(id, outer, position)
     Loop { place, size, stride, .. } = @loops[id]
     stays_in_element(
       (@position_in(place.inside, outer, position) else 0) - place.offset,
@@ -76,7 +56,6 @@ proof fn Graph.move(self, inner: LoopId?, outer: LoopId?, position: Int, distanc
       distance,
     )
     @move(place.inside, outer, position, distance)
-    unfold position_among(@loops, inner, outer, position + distance)
   }
 }
 
@@ -86,10 +65,7 @@ proof fn Graph.position_in_span(self, span: Span, offset: Int) {
   claim @position_in(@loops[span.id].place.inside, none, offset)
     == @loops[span.id].place.offset + offset - span.start
 
-  @loop_is_sound(span.id)
-  unfold @is_sound_loop(span.id, @loops[span.id])
   @move(@loops[span.id].place.inside, none, span.start, offset - span.start)
-  unfold position_among(@loops, span.id, none, offset)
 }
 
 // A node that stands inside an element reads a byte, and one at its end is that end.
@@ -105,10 +81,7 @@ proof fn Graph.what_stands(self, node: NodeId, inside: LoopId?, position: Int) {
     }
   }
 
-  @node_is_sound(node)
-  unfold @is_sound_node(node, @nodes[node])
   if @nodes[node].inside != inside and @nodes[node].inside is some(id) {
-    @go_out(id, inside, position)
     @move(id, inside, position, 0)
   }
 }
@@ -126,8 +99,6 @@ proof fn Graph.arrive(
   require has_failed(target) or @stands(target, inner, within)
   claim @arrives_in(target, outer, position)
 
-  @node_is_sound(target)
-  unfold @is_sound_node(target, @nodes[target])
   if not has_failed(target) {
     @what_stands(target, inner, within)
     if within < @extent(inner) or inner is none {
@@ -152,37 +123,15 @@ proof fn Graph.pass_end(self, node: NodeId, id: LoopId, outer: LoopId?, position
         or (@stands(body, outer, position) and @nodes[body].step is :padding(_) | :data(_, _))
     }
 
-  @node_is_sound(node)
-  unfold @is_sound_node(node, @nodes[node])
   @loop_is_sound(id)
-  unfold @is_sound_loop(id, @loops[id])
-  @go_out(id, outer, position - 1)
   Loop { place, size, stride, body, exit } = @loops[id]
   within = @position_in(place.inside, outer, position - 1) else 0
   if within == place.offset + size - 1 {
     @arrive(exit, place.inside, outer, position, within + 1)
   } else if body != rejected {
     @move(place.inside, outer, position - 1, 1)
-    unfold position_among(@loops, id, outer, position)
-    prove (within - place.offset + 1) % stride == 0
     @compose(@nodes[body].inside, id, outer, position, 0)
-    @what_stands(body, id, 0)
   }
-}
-
-proof fn Graph.has_a_loop(self, node: NodeId, id: LoopId, offset: Int) {
-  require @is_sound(),
-    @is_at(node, offset),
-    0 <= offset < @size(),
-    node < @nodes.size,
-    @nodes[node].inside == id
-  claim @position_in(id, none, offset) is not none
-
-  @node_is_sound(node)
-  unfold @is_sound_node(node, @nodes[node])
-  @loop_is_sound(0)
-  unfold @is_sound_loop(0, @loops[0])
-  unfold position_among(@loops, id, none, offset)
 }
 
 proof fn Graph.decompose(self, inner: LoopId, middle: LoopId, offset: Int, within: Int) {
@@ -193,9 +142,7 @@ proof fn Graph.decompose(self, inner: LoopId, middle: LoopId, offset: Int, withi
     middle > 0 or inner == 0
 
   if inner != middle and @loops[inner].place.inside is some(parent) {
-    @go_out(inner, none, offset)
     @decompose(parent, middle, offset, within)
-    unfold position_among(@loops, inner, middle, within)
   }
 }
 
@@ -208,8 +155,6 @@ proof fn Graph.is_around(self, node: NodeId, id: LoopId, span: Span, offset: Int
   claim @is_within(node, span, offset)
 
   if not has_failed(node) {
-    @node_is_sound(node)
-    unfold @is_sound_node(node, @nodes[node])
     @position_in_span(span, offset)
     @decompose(id, span.id, offset, (offset - span.start) % span.stride)
   }
@@ -224,7 +169,6 @@ internal proof fn Graph.failure_lasts(self, node: NodeId, offset: Int, bytes: [u
   claim if node <= rejected { @after(node, offset, bytes) == node }
 
   if bytes.size > 0 {
-    @step_after_failure(node, offset, bytes[0])
     @failure_lasts(@target(node, bytes[0]), offset + 1, bytes[1..])
   }
 }
@@ -236,24 +180,12 @@ internal proof fn Graph.step_after_failure(self, node: NodeId, offset: Int, byte
   claim @target(node, byte)
     == if node <= rejected { node } else if byte is none { read_padding } else { node - 1 }
   claim node < @nodes.size and @nodes[node].integer is none
-
-  @node_is_sound(node)
-  unfold @is_sound_node(node, @nodes[node])
-  unfold @target(node, byte)
-  target = @target(node, byte)
-  prove has_failed(target)
-  @node_is_sound(target)
-  unfold @is_sound_node(target, @nodes[target])
 }
 
 proof fn Graph.step_arrives(self, node: NodeId, outer: LoopId?, position: Int, byte: u8?) {
   require @is_sound(), @stands(node, outer, position), position < @extent(outer)
   claim @arrives_in(@target(node, byte), outer, position + 1)
 
-  @what_stands(node, outer, position)
-  @node_is_sound(node)
-  unfold @is_sound_node(node, @nodes[node])
-  unfold @target(node, byte)
   @arrive(@target(node, byte), @nodes[node].inside, outer, position + 1, @nodes[node].position + 1)
 }
 
@@ -267,16 +199,8 @@ internal proof fn Graph.can_step(self, node: NodeId, offset: Int) {
     else => false
   }
 
-  @node_is_sound(node)
-  unfold @is_sound_node(node, @nodes[node])
-  if not has_failed(node) { @what_stands(node, none, offset) }
   prove every byte: u8? { @arrives(@target(node, byte), offset + 1) } by {
-    if has_failed(node) {
-      @step_after_failure(node, offset, byte)
-      @arrive(@target(node, byte), none, none, 1, 1)
-    } else {
-      @step_arrives(node, none, offset, byte)
-    }
+    if has_failed(node) {} else { @step_arrives(node, none, offset, byte) }
   }
 }
 
@@ -292,15 +216,8 @@ internal proof fn Graph.split(self, node: NodeId, offset: Int, first: [u8?], sec
   claim @culprit(node, offset, first + second) == @culprit(node, offset, first)
     or @culprit(node, offset, first) is none
 
-  unfold @after(node, offset, first)
-  unfold @culprit(node, offset, first)
   if first.size > 0 {
-    unfold @after(node, offset, first + second)
-    unfold @culprit(node, offset, first + second)
-    prove (first + second)[1..] == first[1..] + second
     @split(@settled(@target(node, first[0]), offset + 1), offset + 1, first[1..], second)
-  } else {
-    prove first + second == second
   }
 }
 
@@ -322,17 +239,9 @@ proof fn Graph.settle_alike(self, target: NodeId, id: LoopId, position: Int, a: 
         }
     }
 
-  unfold @is_finished()
-  @go_out(id, none, a)
-  unfold @settled(target, a + 1)
-  unfold @settled(target, b + 1)
-  @node_is_sound(target)
-  unfold @is_sound_node(target, @nodes[target])
   if @nodes[target].step is :end_of_element(inner) {
     if inner != id {
       @pass_end(target, inner, id, position + 1)
-      @loop_is_sound(inner)
-      unfold @is_sound_loop(inner, @loops[inner])
       Loop { place, size, body, exit, .. } = @loops[inner]
       @compose(place.inside, id, none, a, position)
       @compose(place.inside, id, none, b, position)
@@ -357,32 +266,17 @@ proof fn Graph.step_alike(self, node: NodeId, span: Span, a: Int, b: Int, byte: 
   claim @is_within(next, span, a + 1)
   claim @settled(@target(node, byte), b + 1) == @left_if_over(next, span, b + 1)
 
-  unfold @is_finished()
-  unfold @is_within(node, span, a)
-  unfold @is_within(next, span, a + 1)
   target = @target(node, byte)
   if has_failed(node) { @step_after_failure(node, a, byte) }
-  if has_failed(target) {
-    @step_after_failure(target, a + 1, none)
-    @step_after_failure(target, b + 1, none)
-  } else {
+  if has_failed(target) {} else {
     position = (a - span.start) % span.stride
     @loop_is_sound(span.id)
-    unfold @is_sound_loop(span.id, @loops[span.id])
-    same_position(a - span.start, b - span.start, span.stride, span.end - span.start)
     @position_in_span(span, a)
     @position_in_span(span, b)
     @step_arrives(node, span.id, position, byte)
     @settle_alike(target, span.id, position, a, b)
     @settle_alike(target, span.id, position, b, a)
   }
-}
-
-proof fn same_position(a: Int, b: Int, stride: Int, size: Int) {
-  require 0 <= a <= b < size, stride > 0, (b - a) % stride == 0, size % stride == 0
-  claim a % stride == b % stride
-  claim (a + 1) % stride == if a % stride + 1 < stride { a % stride + 1 } else { 0 }
-  claim b + 1 < size or b % stride + 1 == stride
 }
 
 // Bytes lead to the same node at `b` as they do at `a`, unless the loop ends with them.
@@ -404,10 +298,6 @@ internal proof fn Graph.periods_are_alike(
   claim @after(node, b, bytes) == @left_if_over(@after(node, a, bytes), span, b + bytes.size)
   claim @culprit(node, b, bytes) == @culprit(node, a, bytes)
 
-  unfold @after(node, a, bytes)
-  unfold @after(node, b, bytes)
-  unfold @culprit(node, a, bytes)
-  unfold @culprit(node, b, bytes)
   if bytes.size > 0 {
     @step_alike(node, span, a, b, bytes[0])
     if bytes.size > 1 {
@@ -423,13 +313,11 @@ internal proof fn Graph.stays_within(self, node: NodeId, span: Span, a: Int, b: 
     span.stride > 0 and (b - a) % span.stride == 0
   claim @is_within(node, span, b), @is_at(node, b)
 
-  unfold @is_within(node, span, a)
   if not has_failed(node) {
     position = (b - span.start) % span.stride
     prove position == (a - span.start) % span.stride
     @position_in_span(span, b)
     @compose(@nodes[node].inside, span.id, none, b, position)
-    @what_stands(node, span.id, position)
   }
 }
 
@@ -437,9 +325,6 @@ proof fn Graph.exit_arrives(self, node: NodeId, span: Span, offset: Int) {
   require @is_sound(), @is_within(node, span, offset), not has_failed(node)
   claim span.id < @loops.size and @arrives(@loops[span.id].exit, span.end)
 
-  unfold @is_within(node, span, offset)
-  @loop_is_sound(span.id)
-  unfold @is_sound_loop(span.id, @loops[span.id])
   Loop { place, size, exit, .. } = @loops[span.id]
   @position_in_span(span, span.end - 1)
   @arrive(exit, place.inside, none, span.end, place.offset + size)
@@ -450,7 +335,6 @@ proof fn Graph.settles(self, target: NodeId, offset: Int) {
   decreases target
   claim @is_at(@settled(target, offset), offset)
 
-  unfold @settled(target, offset)
   if @nodes.get(target)?.step is some(:end_of_element(id)) {
     @pass_end(target, id, none, offset)
     if @position_in(@loops[id].place.inside, none, offset - 1)
@@ -465,10 +349,8 @@ internal proof fn Graph.stays_in_step(self, node: NodeId, offset: Int, bytes: [u
   decreases bytes.size
   claim @is_at(@after(node, offset, bytes), offset + bytes.size)
 
-  unfold @after(node, offset, bytes)
   if bytes.size > 0 {
     @can_step(node, offset)
-    prove @arrives(@target(node, bytes[0]), offset + 1)
     @settles(@target(node, bytes[0]), offset + 1)
     @stays_in_step(@settled(@target(node, bytes[0]), offset + 1), offset + 1, bytes[1..])
   }
@@ -484,28 +366,10 @@ internal proof fn Graph.edge_takes(self, node: NodeId, first: u32, end: u32, at:
     if (at == first or @edges[at - 1].last < byte) and byte <= @edges[at].last {
       @target(node, byte) == @edges[at].target
     }
-  } by {
-    unfold @target(node, byte)
-    edge_for(@edges[first..end], at - first, byte)
   }
 
   claim at == first or @edges[at - 1].last < @edges[at].last
   claim (at + 1 == end) == (@edges[at].last == 255)
-
-  edges = @edges[first..end]
-  prove edges[at - first] == @edges[at], at == first or edges[at - first - 1] == @edges[at - 1]
-  prove at + 1 == end or edges[at - first].last < edges[edges.size - 1].last
-}
-
-internal proof fn Graph.after_one_byte(self, node: NodeId, offset: Int, bytes: [u8?]) {
-  require bytes.size == 1
-  claim @after(node, offset, bytes) == @settled(@target(node, bytes[0]), offset + 1)
-  claim @culprit(node, offset, bytes) is none
-    or (has_failed(@target(node, bytes[0]))
-      and @culprit(node, offset, bytes) == @nodes.get(node)?.integer)
-
-  unfold @after(node, offset, bytes) 2
-  unfold @culprit(node, offset, bytes) 2
 }
 
 internal proof fn Graph.settling_never_fails(self, target: NodeId, offset: Int) {
@@ -513,13 +377,7 @@ internal proof fn Graph.settling_never_fails(self, target: NodeId, offset: Int) 
   decreases target
   claim not has_failed(@settled(target, offset))
 
-  unfold @is_finished()
-  unfold @settled(target, offset)
   if @nodes.get(target)?.step is some(:end_of_element(id)) {
-    @node_is_sound(target)
-    unfold @is_sound_node(target, @nodes[target])
-    @loop_is_sound(id)
-    unfold @is_sound_loop(id, @loops[id])
     @settling_never_fails(@loops[id].exit, offset)
   }
 }
@@ -527,18 +385,6 @@ internal proof fn Graph.settling_never_fails(self, target: NodeId, offset: Int) 
 internal proof fn Graph.leaving_never_fails(self, node: NodeId, span: Span, offset: Int) {
   require @is_finished(), @is_within(node, span, offset), not has_failed(node)
   claim every later: Int { not has_failed(@left_if_over(node, span, later)) } by {
-    unfold @is_finished()
-    unfold @is_within(node, span, offset)
-    @loop_is_sound(span.id)
-    unfold @is_sound_loop(span.id, @loops[span.id])
     @settling_never_fails(@loops[span.id].exit, later)
   }
-}
-
-internal proof fn Graph.reads_as(self, layout: Layout, value: Value) {
-  require @means(layout), value.bytes.size == @size()
-  claim read_value(layout, value.bytes)
-    == outcome_at(@after(@start, 0, value.bytes), @culprit(@start, 0, value.bytes))
-
-  unfold @means(layout)
 }

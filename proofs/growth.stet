@@ -72,9 +72,6 @@ proof fn positions_stay(
   decreases rank(inner)
   claim later.position_in(inner, outer, position) == earlier.position_in(inner, outer, position)
 
-  unfold later.extends(earlier)
-  unfold position_among(earlier.loops, inner, outer, position)
-  unfold position_among(later.loops, inner, outer, position)
   if inner != outer and inner is some(id) {
     positions_stay(later, earlier, earlier.loops[id].place.inside, outer, position)
   }
@@ -87,30 +84,8 @@ proof fn still_stands(later: Graph, earlier: Graph, node: NodeId, inside: LoopId
   }
 
   if later.extends(earlier) and earlier.stands(node, inside, position) {
-    unfold later.extends(earlier)
     positions_stay(later, earlier, earlier.nodes[node].inside, inside, position)
   }
-}
-
-proof fn node_stays_sound(later: Graph, earlier: Graph, id: Int, node: Node) {
-  require later.extends(earlier), earlier.loops.size > 0, earlier.is_sound_node(id, node)
-  claim later.is_sound_node(id, node)
-
-  unfold later.extends(earlier)
-  unfold earlier.is_sound_node(id, node)
-  unfold later.is_sound_node(id, node)
-  if id > last_failing and node.step is :data(first, end) {
-    prove later.edges[first..end] == earlier.edges[first..end]
-  }
-}
-
-proof fn loop_stays_sound(later: Graph, earlier: Graph, id: Int, each: Loop) {
-  require later.extends(earlier), earlier.is_sound_loop(id, each)
-  claim later.is_sound_loop(id, each)
-
-  unfold later.extends(earlier)
-  unfold earlier.is_sound_loop(id, each)
-  unfold later.is_sound_loop(id, each)
 }
 
 proof fn stays_sound(later: Graph, earlier: Graph) {
@@ -124,16 +99,6 @@ proof fn stays_sound(later: Graph, earlier: Graph) {
   }
 
   claim later.is_sound()
-
-  unfold later.extends(earlier)
-  unfold earlier.is_sound()
-  prove every id, node in later.nodes { later.is_sound_node(id, node) } by {
-    node_stays_sound(later, earlier, id, node)
-  }
-
-  prove every id, each in later.loops { later.is_sound_loop(id, each) } by {
-    loop_stays_sound(later, earlier, id, each)
-  }
 }
 
 // A node that reads a byte gets the blame if that byte makes the value invalid.
@@ -152,40 +117,13 @@ proof fn Trial.step(self, node: NodeId, inside: LoopId?, position: Int) {
             later
           }
   }
-
-  unfold @is_in(inside)
-  at = @base + position
-  target = @graph.target(node, @bytes[at])
-  if has_failed(node) {
-    @graph.step_after_failure(node, at, @bytes[at])
-  } else {
-    @graph.what_stands(node, inside, position)
-  }
-
-  unfold @graph.settled(node, at)
-  unfold @from(node, position)
-  unfold @from(target, position + 1)
-  unfold @graph.outcome(node, at, @bytes)
-  unfold @graph.outcome(target, at + 1, @bytes)
-  unfold @graph.after(node, at, @bytes[at..])
-  unfold @graph.culprit(node, at, @bytes[at..])
-  prove @bytes[at..][1..] == @bytes[at + 1..]
-  if has_failed(target) {
-    @graph.step_after_failure(target, at + 1, none)
-    @graph.failure_lasts(target, at + 1, @bytes[at + 1..])
-  }
 }
 
 proof fn Trial.sinks(self, inside: LoopId?, position: Int) {
   require @graph.is_sound(), @is_in(inside), 0 <= position <= @graph.extent(inside)
   claim @from(read_padding, position) is :undefined, @from(rejected, position) == :invalid(-1)
 
-  unfold @is_in(inside)
   at = @base + position
-  @graph.step_after_failure(read_padding, at, none)
-  @graph.step_after_failure(rejected, at, none)
   @graph.failure_lasts(read_padding, at, @bytes[at..])
   @graph.failure_lasts(rejected, at, @bytes[at..])
-  unfold @from(read_padding, position)
-  unfold @from(rejected, position)
 }

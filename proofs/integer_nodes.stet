@@ -168,9 +168,6 @@ proof fn still_decodes(later: Graph, earlier: Graph, node: NodeId, rest: Rest, s
   claim if later.extends(earlier) and earlier.decodes(node, rest, site) {
     later.decodes(node, rest, site)
   }
-
-  unfold earlier.decodes(node, rest, site)
-  unfold later.decodes(node, rest, site)
 }
 
 proof fn still_left(
@@ -185,9 +182,6 @@ proof fn still_left(
   claim if later.extends(earlier) and earlier.are_left(bands, size, bytes, site) {
     later.are_left(bands, size, bytes, site)
   }
-
-  unfold earlier.are_left(bands, size, bytes, site)
-  unfold later.are_left(bands, size, bytes, site)
 }
 
 proof fn still_edges(
@@ -203,9 +197,6 @@ proof fn still_edges(
   claim if later.extends(earlier) and earlier.are_edges(edges, last, bands, size, site) {
     later.are_edges(edges, last, bands, size, site)
   }
-
-  unfold earlier.are_edges(edges, last, bands, size, site)
-  unfold later.are_edges(edges, last, bands, size, site)
 }
 
 proof fn still_has_edges(
@@ -220,10 +211,6 @@ proof fn still_has_edges(
   claim if later.extends(earlier) and earlier.has_edges(id, edges, size, site) {
     later.has_edges(id, edges, size, site)
   }
-
-  unfold later.extends(earlier)
-  unfold earlier.has_edges(id, edges, size, site)
-  unfold later.has_edges(id, edges, size, site)
 }
 
 proof fn still_serves(later: Graph, earlier: Graph, node: NodeId, key: (Int, Int), site: Site) {
@@ -231,32 +218,11 @@ proof fn still_serves(later: Graph, earlier: Graph, node: NodeId, key: (Int, Int
   claim if later.extends(earlier) and earlier.serves_rank(node, key, site) {
     later.serves_rank(node, key, site)
   }
-
-  unfold earlier.serves_rank(node, key, site)
-  unfold later.serves_rank(node, key, site)
 }
 
 proof fn still_made(later: Graph, earlier: Graph, made: Made, site: Site) {
   about later.extends(earlier), earlier.has_made(made, site)
   claim if later.extends(earlier) and earlier.has_made(made, site) { later.has_made(made, site) }
-
-  unfold earlier.has_made(made, site)
-  unfold later.has_made(made, site)
-}
-
-proof fn Graph.decodes_alike(self, node: NodeId, a: Rest, b: Rest, site: Site) {
-  require @decodes(node, a, site), are_alike(a, b), a.size <= 8
-  claim @decodes(node, b, site)
-
-  unfold @decodes(node, a, site)
-  unfold @decodes(node, b, site)
-  prove every trial: Trial {
-    if trial.applies(self, site.place.inside) { trial.decodes(node, b, site) }
-  } by {
-    prove trial.decodes(node, a, site)
-    unfold trial.decodes(node, a, site)
-    unfold trial.decodes(node, b, site)
-  }
 }
 
 // With just one band.
@@ -276,10 +242,7 @@ proof fn Trial.rejects_all(self, size: Int, site: Site) {
   @sinks(site.place.inside, position)
   if size > 0 {
     @rejects_all(size - 1, site)
-    @sinks(site.place.inside, position + 1)
     @step(u32(rejected + size), site.place.inside, position)
-    unfold @is_in(site.place.inside)
-    @graph.step_after_failure(u32(rejected + size), 0, @bytes[@base + position])
   }
 }
 
@@ -290,15 +253,12 @@ proof fn Graph.rejects_all(self, bands: [Band], size: Int, site: Site) {
     size <= 7
   claim @decodes(u32(rejected + size), whole(bands, size), site)
 
-  unfold @decodes(u32(rejected + size), whole(bands, size), site)
-  prove every bits in 0..radix(size) { whole(bands, size).target(bits) == rejected }
   prove every trial: Trial {
     if trial.applies(self, site.place.inside) {
       trial.decodes(u32(rejected + size), whole(bands, size), site)
     }
   } by {
     trial.rejects_all(size, site)
-    unfold trial.decodes(u32(rejected + size), whole(bands, size), site)
   }
 }
 
@@ -307,12 +267,6 @@ proof fn Graph.ends_integer(self, bands: [Band], site: Site) {
     and only.start == 0
     and @stands(look_up(bands, 0), site.place.inside, site.position(0))
   claim @decodes(bands[0].target, whole(bands, 0), site)
-
-  unfold @decodes(bands[0].target, whole(bands, 0), site)
-  prove whole(bands, 0).target(0) == bands[0].target
-  prove every trial: Trial { trial.decodes(bands[0].target, whole(bands, 0), site) } by {
-    unfold trial.decodes(bands[0].target, whole(bands, 0), site)
-  }
 }
 
 proof fn Graph.one_edge(self, edges: [Edge], bands: [Band], size: Int, site: Site) {
@@ -323,23 +277,6 @@ proof fn Graph.one_edge(self, edges: [Edge], bands: [Band], size: Int, site: Sit
   claim @are_edges(edges, 255, bands, size, site)
 
   unfold @are_edges(edges, 255, bands, size, site)
-  prove every byte: u8 {
-    @decodes(edges[0].target, part_after(byte, bands, size, site), site)
-  } by {
-    prove every bits in 0..radix(size - 1) {
-      whole(bands, size - 1).target(bits) == part_after(byte, bands, size, site).target(bits)
-    } by {
-      unfold whole(bands, size - 1).target(bits)
-      part_target(byte, bands, size, site, bits)
-    }
-
-    @decodes_alike(
-      edges[0].target,
-      whole(bands, size - 1),
-      part_after(byte, bands, size, site),
-      site,
-    )
-  }
 }
 
 // With several.
@@ -351,10 +288,6 @@ proof fn part_target(byte: u8, bands: [Band], size: Int, site: Site, bits: Int) 
 
   claim part_after(byte, bands, size, site).target(bits) == look_up(bands, number)
   claim whole(bands, size).target(number) == look_up(bands, number), 0 <= number < radix(size)
-
-  unfold part_after(byte, bands, size, site).target(bits)
-  unfold whole(bands, size).target(number)
-  cases size
 }
 
 proof fn Graph.group_decodes(
@@ -383,47 +316,7 @@ proof fn Graph.group_decodes(
       part_after(lasts[index], bands, size, site).target(bits)
         == part_after(byte, bands, size, site).target(bits)
     } by {
-      part_target(byte, bands, size, site, bits)
-      part_target(lasts[index], bands, size, site, bits)
       a_group_acts_alike(lasts, bands, size, site.integer.order, byte, lasts[index], bits)
-    }
-
-    @decodes_alike(
-      target,
-      part_after(lasts[index], bands, size, site),
-      part_after(byte, bands, size, site),
-      site,
-    )
-  }
-}
-
-proof fn Graph.push_edge(
-  self,
-  before: [Edge],
-  after: [Edge],
-  previous: Int,
-  last: u8,
-  target: NodeId,
-  bands: [Band],
-  size: Int,
-  site: Site,
-) {
-  require @are_edges(before, previous, bands, size, site), previous < last
-  require after
-    == (if before.last()?.target == target { before[..before.size - 1] } else { before })
-      + [Edge { last, target }]
-  require every byte: u8 {
-    if previous < byte <= last { @decodes(target, part_after(byte, bands, size, site), site) }
-  }
-
-  claim @are_edges(after, last, bands, size, site)
-
-  unfold @are_edges(before, previous, bands, size, site)
-  unfold @are_edges(after, last, bands, size, site)
-  prove every byte: u8 {
-    if byte <= last {
-      target_among(after, byte)
-        == if byte <= previous { target_among(before, byte) } else { target }
     }
   }
 }
@@ -445,19 +338,12 @@ proof fn Graph.longer_prefix(
   claim site.integer.order == :big
     or are_alike(part_after(byte, bands, size, site), site.after_low_bytes(prefix, done + 1))
 
-  unfold @are_left(bands, size, earlier, site)
-  prove radix(done + 1) == 256 * radix(done)
   if site.integer.order == :little {
     prove every bits in 0..radix(size - 1) {
       part_after(byte, bands, size, site).target(bits)
         == site.after_low_bytes(prefix, done + 1).target(bits)
     } by {
       part_target(byte, bands, size, site, bits)
-      prove whole(bands, size).target(byte + 256 * bits)
-        == site.after_low_bytes(earlier, done).target(byte + 256 * bits)
-      unfold site.after_low_bytes(earlier, done).target(byte + 256 * bits)
-      unfold site.after_low_bytes(prefix, done + 1).target(bits)
-      prove earlier + radix(done) * (byte + 256 * bits) == prefix + radix(done + 1) * bits
     }
   }
 }
@@ -484,21 +370,6 @@ proof fn Graph.later_bands(
     are_alike(whole(later, size - 1), part_after(byte, bands, size, site))
 
   @longer_prefix(byte, bands, size, earlier, prefix, site)
-  unfold @are_left(bands, size, earlier, site)
-  unfold @are_left(later, size - 1, prefix, site)
-  prove every bits in 0..radix(size - 1) {
-    whole(later, size - 1).target(bits) == part_after(byte, bands, size, site).target(bits)
-  } by {
-    part_target(byte, bands, size, site, bits)
-    unfold whole(later, size - 1).target(bits)
-  }
-
-  prove every bits in 0..radix(size - 1) {
-    look_up(later, bits) == rejected
-      or @stands(look_up(later, bits), site.place.inside, site.position(0))
-  } by {
-    part_target(byte, bands, size, site, bits)
-  }
 }
 
 // Low bytes that have the same rank leave the same bands.
@@ -509,30 +380,16 @@ proof fn same_rank(a: Int, b: Int, place: Int, starts: [u64], count: Int, site: 
     has_rank(b, place, starts)
   claim are_alike(site.after_low_bytes(a, count), site.after_low_bytes(b, count))
 
-  unfold has_rank(a, place, starts)
-  unfold has_rank(b, place, starts)
   scale = radix(count)
   prove every bits in 0..radix(site.integer.size - count) {
     site.after_low_bytes(a, count).target(bits) == site.after_low_bytes(b, count).target(bits)
   } by {
     prove every band in site.bands {
       (band.start <= a + scale * bits) == (band.start <= b + scale * bits)
-    } by {
-      prove (band.start % scale <= a) == (band.start % scale <= b)
-      same_side(band.start, a, b, scale, bits)
     }
 
     look_up_alike(site.bands, a + scale * bits, b + scale * bits)
-    unfold site.after_low_bytes(a, count).target(bits)
-    unfold site.after_low_bytes(b, count).target(bits)
   }
-}
-
-proof fn same_side(start: Int, a: Int, b: Int, scale: Int, high: Int) {
-  require start >= 0, 0 <= a < scale, 0 <= b < scale, (start % scale <= a) == (start % scale <= b)
-  claim (start <= a + scale * high) == (start <= b + scale * high)
-
-  cases start / scale < high, start / scale == high
 }
 
 proof fn Graph.recall(
@@ -552,12 +409,6 @@ proof fn Graph.recall(
     and (not are_low_starts(starts, site.bands, key.0 + 1) or has_rank(prefix, key.1, starts))
   require site.integer.order == :big or are_alike(rest, site.after_low_bytes(prefix, key.0 + 1))
   claim @decodes(node, rest, site)
-
-  unfold site.has_low_starts()
-  unfold @has_made(made, site)
-  prove @serves_rank(node, key, site)
-  unfold @serves_rank(node, key, site)
-  @decodes_alike(node, site.after_low_bytes(prefix, key.0 + 1), rest, site)
 }
 
 proof fn Graph.remember(
@@ -584,7 +435,6 @@ proof fn Graph.remember(
 
   claim @has_made(after, site)
 
-  unfold site.has_low_starts()
   starts = site.low_starts[key.0]
   prove every other in 0..radix(key.0 + 1) {
     if has_rank(other, key.1, starts) {
@@ -592,12 +442,7 @@ proof fn Graph.remember(
     }
   } by {
     same_rank(prefix, other, key.1, starts, key.0 + 1, site)
-    @decodes_alike(node, rest, site.after_low_bytes(other, key.0 + 1), site)
   }
-
-  prove @serves_rank(node, key, site) by { unfold @serves_rank(node, key, site) }
-  unfold @has_made(before, site)
-  unfold @has_made(after, site)
 }
 
 // From edges to a node.
@@ -625,17 +470,11 @@ proof fn Graph.edges_make_a_node(
     and @edges[first..end] == edges
   claim @is_sound_node(@nodes.size, node)
 
-  @node_is_sound(accepted)
-  unfold @are_edges(edges, 255, bands, size, site)
   prove every i, edge in edges {
     has_failed(edge.target) or @stands(edge.target, node.inside, node.position + 1)
   } by {
     edge_for(edges, i, edge.last)
-    prove @decodes(edge.target, part_after(edge.last, bands, size, site), site)
-    unfold @decodes(edge.target, part_after(edge.last, bands, size, site), site)
   }
-
-  unfold @is_sound_node(@nodes.size, node)
 }
 
 proof fn Trial.node_decodes(self, id: NodeId, edges: [Edge], bands: [Band], size: Int, site: Site) {
@@ -644,23 +483,12 @@ proof fn Trial.node_decodes(self, id: NodeId, edges: [Edge], bands: [Band], size
   claim @decodes(id, whole(bands, size), site)
 
   position = site.position(size)
-  unfold @graph.has_edges(id, edges, size, site)
   @step(id, site.place.inside, position)
   @sinks(site.place.inside, position + 1)
-  unfold @graph.target(id, @bytes[@base + position])
-  unfold @decodes(id, whole(bands, size), site)
   if @bytes[@base + position] is some(byte) {
     (target, rest) = (target_among(edges, byte), part_after(byte, bands, size, site))
-    prove @graph.decodes(target, rest, site) by {
-      unfold @graph.are_edges(edges, 255, bands, size, site)
-    }
 
-    unfold @graph.decodes(target, rest, site)
     prove @decodes(target, rest, site)
-    unfold @decodes(target, rest, site)
-    if bits_at(site.integer.order, size - 1, @bytes, @base + position + 1) is some(bits) {
-      part_target(byte, bands, size, site, bits)
-    }
   }
 }
 
@@ -669,8 +497,6 @@ proof fn Graph.node_decodes(self, id: NodeId, edges: [Edge], bands: [Band], size
   require @are_edges(edges, 255, bands, size, site), @has_edges(id, edges, size, site)
   claim @decodes(id, whole(bands, size), site)
 
-  unfold @has_edges(id, edges, size, site)
-  unfold @decodes(id, whole(bands, size), site)
   prove every trial: Trial {
     if trial.applies(self, site.place.inside) { trial.decodes(id, whole(bands, size), site) }
   } by {
@@ -698,9 +524,6 @@ proof fn Site.takes_a_value(self, routes: [Route]) {
   require @has_routes(routes)
 
   claim 0 <= bits < radix(@integer.size), look_up(@bands, bits) != rejected
-
-  prove signed(@integer, bits) == low
-  prove is_routed(routes, low, look_up(@bands, bits))
 }
 
 proof fn Graph.routes_make_a_site(self, site: Site, routes: [Route]) {
@@ -709,13 +532,6 @@ proof fn Graph.routes_make_a_site(self, site: Site, routes: [Route]) {
   claim @are_left(site.bands, site.integer.size, 0, site)
 
   site.takes_a_value(routes)
-  unfold @are_left(site.bands, site.integer.size, 0, site)
-  prove every bits in 0..radix(site.integer.size) {
-    look_up(site.bands, bits) == rejected
-      or @stands(look_up(site.bands, bits), site.place.inside, site.position(0))
-  } by {
-    prove is_routed(routes, signed(site.integer, bits), look_up(site.bands, bits))
-  }
 }
 
 proof fn Graph.follows_routes(self, node: NodeId, site: Site, routes: [Route]) {
@@ -731,25 +547,5 @@ proof fn Graph.follows_routes(self, node: NodeId, site: Site, routes: [Route]) {
   }
 
   site.takes_a_value(routes)
-  prove every bits in 0..radix(site.integer.size) {
-    all.target(bits) == look_up(site.bands, bits)
-  } by {
-    unfold all.target(bits)
-  }
-
-  unfold @decodes(node, all, site)
-  prove not has_failed(node)
-  prove every trial: Trial {
-    if trial.applies(self, site.place.inside) {
-      trial.follows(node, routes, site.integer, site.place)
-    }
-  } by {
-    prove trial.decodes(node, all, site)
-    unfold trial.decodes(node, all, site)
-    unfold trial.follows(node, routes, site.integer, site.place)
-    if bits_at(site.integer.order, site.integer.size, trial.bytes, trial.base + site.place.offset)
-        is some(bits) {
-      prove is_routed(routes, signed(site.integer, bits), look_up(site.bands, bits))
-    }
-  }
+  prove every bits in 0..radix(site.integer.size) { all.target(bits) == look_up(site.bands, bits) }
 }

@@ -159,9 +159,6 @@ proof fn still_covers(
   claim if has_marks(later, earlier) and graphs.cover(earlier, starts, from, ends, to) {
     graphs.cover(later, starts, from, ends, to)
   }
-
-  unfold graphs.cover(earlier, starts, from, ends, to)
-  unfold graphs.cover(later, starts, from, ends, to)
 }
 
 proof fn still_covers_laps(
@@ -177,30 +174,12 @@ proof fn still_covers_laps(
   claim if has_marks(later, earlier) and graphs.cover_laps(earlier, starts, ends, skip, periods) {
     graphs.cover_laps(later, starts, ends, skip, periods)
   }
-
-  unfold graphs.cover_laps(earlier, starts, ends, skip, periods)
-  unfold graphs.cover_laps(later, starts, ends, skip, periods)
 }
 
 proof fn Graphs.on_or_among(self, offset: Int, paths: [Path]) {
   claim every probe: Probe {
     @is_on(probe, offset, paths) == @is_among(probe, offset, ends_of(paths))
   }
-
-  prove every i, path in paths { ends_of(paths)[i] == path.pair }
-}
-
-proof fn Walk.on_ends(self, paths: [Path], starts: [Pair], from: Int, to: Int) {
-  require every probe: Probe {
-    if probe.suits(@can_fail, to) and @graphs.is_among(probe, from, starts) {
-      @graphs.is_on(probe, to, paths)
-    }
-  }
-
-  claim @covers(starts, from, ends_of(paths), to)
-
-  @graphs.on_or_among(to, paths)
-  unfold @graphs.cover(@can_fail, starts, from, ends_of(paths), to)
 }
 
 proof fn Walk.on_paths(self, first: [Path], from: Int, second: [Path], end: Int, to: Int) {
@@ -210,10 +189,6 @@ proof fn Walk.on_paths(self, first: [Path], from: Int, second: [Path], end: Int,
       @graphs.is_on(probe, end, second)
     }
   }
-
-  @graphs.on_or_among(from, first)
-  @graphs.on_or_among(end, second)
-  unfold @graphs.cover(@can_fail, ends_of(first), from, ends_of(second), end)
 }
 
 spec fn Probe.part(self, offset: Int, size: Int) -> [u8?] {
@@ -233,11 +208,8 @@ proof fn Graphs.go_on(self, probe: Probe, offset: Int, pair: Pair, size: Int, en
   claim part.size == size, not has_failed(@source.after(pair.source, offset, part))
   claim if @stands_in(end, pair, offset, part, probe.marks) { @meets(probe, offset + size, end) }
 
-  unfold @meets(probe, offset, pair)
-  unfold @meets(probe, offset + size, end)
   done = offset - probe.offset
   (before, after) = (probe.bytes[..done], probe.bytes[done + size..])
-  prove probe.bytes[..done + size] == before + part, probe.bytes == (before + part) + after
   @source.split(probe.start.source, probe.offset, before, part)
   @source.split(probe.start.source, probe.offset, before + part, after)
   @destination.split(probe.start.destination, probe.offset, before, part)
@@ -301,10 +273,6 @@ proof fn still_followed(
       and graphs.were_followed(earlier, pair, offset, source, destination, out) {
     graphs.were_followed(later, pair, offset, source, destination, more)
   }
-
-  unfold has_marks(later, earlier)
-  unfold graphs.were_followed(earlier, pair, offset, source, destination, out)
-  unfold graphs.were_followed(later, pair, offset, source, destination, more)
 }
 
 // Where the source has padding, the undefined byte stands for all the others.
@@ -322,29 +290,20 @@ proof fn Walk.take_step(self, pair: Pair, offset: Int, to: Int, out: [Candidate]
     }
   } by {
     part = probe.part(offset, 1)
-    @graphs.go_on(probe, offset, pair, 1, pair)
-    @graphs.source.after_one_byte(pair.source, offset, part)
-    @graphs.destination.after_one_byte(pair.destination, offset, part)
     source = @graphs.source.target(pair.source, part[0])
     destination = @graphs.destination.target(pair.destination, part[0])
-    if has_failed(source) { @graphs.source.step_after_failure(source, offset + 1, none) }
-    @graphs.destination.step_after_failure(read_padding, offset + 1, none)
-    prove @has_tried(part[0], pair, offset, out)
     followed = if @has_followed(pair, offset, source, destination, out) {
       destination
     } else {
       read_padding
     }
 
-    unfold @graphs.were_followed(@can_fail, pair, offset, source, followed, out)
-    unfold has_marks(probe.marks, @can_fail)
     next = Pair {
       source: @graphs.source.settled(source, offset + 1),
       destination: @graphs.destination.settled(followed, offset + 1),
     }
 
     @graphs.go_on(probe, offset, pair, 1, next)
-    prove @graphs.meets(probe, offset + 1, next)
   }
 }
 
@@ -368,12 +327,6 @@ proof fn Graphs.join_group(
     if @is_grouped(probe, offset, before) or @meets(probe, offset, path.pair) {
       @is_grouped(probe, offset, after)
     }
-  } by {
-    group = after[skip]
-    prove group[group.size - 1].pair == path.pair
-    prove every other, members in before {
-      if @is_on(probe, offset, members) { @is_on(probe, offset, after[other]) }
-    }
   }
 }
 
@@ -383,20 +336,7 @@ spec fn was_added(ahead: Arrivals, earlier: Arrivals, key: (Size, NodeId, NodeId
   }
 }
 
-proof fn Graphs.start_waiting(self, earlier: Arrivals, ahead: Arrivals, offset: Size, path: Path) {
-  require was_added(ahead, earlier, key_of(offset, path))
-  claim every probe: Probe {
-    if @is_waiting(probe, earlier) or @meets(probe, offset, path.pair) { @is_waiting(probe, ahead) }
-  }
-}
-
 // Skips.
-
-proof fn Walk.no_laps(self, pairs: [Pair], skip: Skip) {
-  claim @covers_laps(pairs, pairs, skip, 0)
-
-  unfold @graphs.cover_laps(@can_fail, pairs, pairs, skip, 0)
-}
 
 // A probe's bytes for a later period are a probe of the first.
 proof fn Walk.later_lap(
@@ -418,32 +358,20 @@ proof fn Walk.later_lap(
     @graphs.meets(probe, skip.after(index), start)
   claim @graphs.is_skipping(probe, skip, index + 1, ends)
 
-  prove skip.after(index) + skip.period == skip.after(index + 1),
-    skip.after(index + 1) <= skip.after(skip.count)
-
   bytes = probe.part(skip.after(index), skip.period)
   @graphs.go_on(probe, skip.after(index), start, skip.period, start)
   later_period(@graphs.source, start.source, skip.source, skip, index, bytes)
   later_period(@graphs.destination, start.destination, skip.destination, skip, index, bytes)
   early = Probe { start, offset: skip.start, bytes, marks: probe.marks }
-  prove @graphs.meets(early, skip.start, start) by {
-    unfold @graphs.meets(early, skip.start, start)
-  }
+  prove @graphs.meets(early, skip.start, start)
 
-  unfold @graphs.cover(@can_fail, starts, skip.start, ends, skip.start + skip.period)
-  prove @graphs.is_among(early, skip.start + skip.period, ends)
   prove every end in ends {
     if @graphs.meets(early, skip.start + skip.period, end) {
       @graphs.meets(probe, skip.after(index + 1), @graphs.left(end, skip, index + 1))
     }
   } by {
-    unfold @graphs.meets(early, skip.start + skip.period, end)
-    prove bytes[..skip.period] == bytes
-    unfold @graphs.left(end, skip, index + 1)
     @graphs.go_on(probe, skip.after(index), start, skip.period, @graphs.left(end, skip, index + 1))
   }
-
-  unfold @graphs.is_skipping(probe, skip, index + 1, ends)
 }
 
 proof fn Walk.first_lap(self, starts: [Pair], ends: [Pair], skip: Skip) {
@@ -461,7 +389,6 @@ proof fn Walk.first_lap(self, starts: [Pair], ends: [Pair], skip: Skip) {
       }
     }
   } by {
-    unfold @graphs.is_skipping(probe, skip, first, starts)
     if starts.first_where(
       pair => @graphs.meets(probe, skip.after(first), @graphs.left(pair, skip, first))
     ) is some(start) {
@@ -469,39 +396,6 @@ proof fn Walk.first_lap(self, starts: [Pair], ends: [Pair], skip: Skip) {
       @later_lap(probe, start, starts, ends, skip, first)
     }
   }
-
-  unfold @graphs.cover_laps(@can_fail, starts, ends, skip, 1)
-}
-
-proof fn Walk.add_laps(
-  self,
-  starts: [Pair],
-  middle: [Pair],
-  ends: [Pair],
-  skip: Skip,
-  early: Int,
-  late: Int,
-) {
-  require early >= 0,
-    late >= 0,
-    @covers_laps(starts, middle, skip, early),
-    @covers_laps(middle, ends, skip, late)
-  claim @covers_laps(starts, ends, skip, early + late)
-
-  unfold @graphs.cover_laps(@can_fail, starts, middle, skip, early)
-  unfold @graphs.cover_laps(@can_fail, middle, ends, skip, late)
-  prove every probe: Probe {
-    every first in 0..=skip.count - early - late {
-      if probe.suits(@can_fail, skip.after(skip.count))
-          and @graphs.is_skipping(probe, skip, first, starts) {
-        @graphs.is_skipping(probe, skip, first + early + late, ends)
-      }
-    }
-  } by {
-    prove @graphs.is_skipping(probe, skip, first + early, middle)
-  }
-
-  unfold @graphs.cover_laps(@can_fail, starts, ends, skip, early + late)
 }
 
 proof fn Walk.all_laps(self, starts: [Pair], ends: [Pair], arrivals: [Pair], skip: Skip) {
@@ -509,27 +403,6 @@ proof fn Walk.all_laps(self, starts: [Pair], ends: [Pair], arrivals: [Pair], ski
   require arrivals.size == ends.size,
     every i, end in ends { arrivals[i] == @graphs.left(end, skip, skip.count) }
   claim @covers(starts, skip.start, arrivals, skip.after(skip.count))
-
-  unfold @graphs.cover_laps(@can_fail, starts, ends, skip, skip.count)
-  prove every pair in starts { @graphs.left(pair, skip, 0) == pair } by {
-    @graphs.not_over(pair, skip, 0)
-  }
-
-  prove every probe: Probe {
-    if probe.suits(@can_fail, skip.after(skip.count))
-        and @graphs.is_among(probe, skip.start, starts) {
-      @graphs.is_among(probe, skip.after(skip.count), arrivals)
-    }
-  } by {
-    prove @graphs.is_skipping(probe, skip, 0, starts) by {
-      unfold @graphs.is_skipping(probe, skip, 0, starts)
-    }
-
-    prove @graphs.is_skipping(probe, skip, skip.count, ends)
-    unfold @graphs.is_skipping(probe, skip, skip.count, ends)
-  }
-
-  unfold @graphs.cover(@can_fail, starts, skip.start, arrivals, skip.after(skip.count))
 }
 
 // Whole values.

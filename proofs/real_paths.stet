@@ -67,9 +67,7 @@ proof fn Graphs.stay_in_step(self, path: Path, start: Start, offset: Int) {
     offset <= @source.size()
   claim @are_at(path.pair, offset), offset >= 0
 
-  unfold @can_start(start)
   origin = start.pairs[path.origin]
-  unfold @lead(origin, start.offset, path.bytes, path.pair)
   @source.stays_in_step(origin.source, start.offset, path.bytes)
   @destination.stays_in_step(origin.destination, start.offset, path.bytes)
 }
@@ -134,7 +132,6 @@ proof fn still_almost_spelled(candidate: Candidate, later: Trails, earlier: Trai
 
   if later.extends(earlier) and is_almost_spelled(candidate, earlier) {
     later.keeps(earlier, candidate.path.trail)
-    later.keeps(earlier, candidate.last)
   }
 }
 
@@ -173,20 +170,6 @@ spec fn is_edge_for(graph: Graph, first: Int, end: Int, at: Int, byte: Int) -> B
     and byte <= graph.edges[at].last
 }
 
-proof fn Walk.begin(self, paths: [Path], start: Start) {
-  require @graphs.can_start(start), paths.size == start.pairs.size
-  require every i, path in paths {
-    path.origin == i
-      and path.pair == start.pairs[i]
-      and path.trail == no_bytes
-      and path.bytes.size == 0
-  }
-
-  claim @has(paths, start, start.offset)
-
-  unfold @graphs.can_start(start)
-}
-
 proof fn Walk.one_byte(self, path: Path, candidate: Candidate, start: Start, offset: Int) {
   spec byte = u8.of(candidate.last.piece)
   spec source = @graphs.source.target(path.pair.source, byte)
@@ -206,10 +189,7 @@ proof fn Walk.one_byte(self, path: Path, candidate: Candidate, start: Start, off
 
   claim @has_candidates([candidate], start, offset + 1)
 
-  @graphs.source.can_step(path.pair.source, offset)
   @graphs.source.settling_never_fails(source, offset + 1)
-  @graphs.source.after_one_byte(path.pair.source, offset, [byte])
-  @graphs.destination.after_one_byte(path.pair.destination, offset, [byte])
   @graphs.lead_on(
     start.pairs[path.origin],
     start.offset,
@@ -257,8 +237,6 @@ spec fn Graphs.left(self, pair: Pair, skip: Skip, periods: Int) -> Pair {
 proof fn Graphs.not_over(self, pair: Pair, skip: Skip, periods: Int) {
   require skip.is_possible(), periods < skip.count
   claim @left(pair, skip, periods) == pair
-
-  prove skip.after(periods) < skip.after(skip.count)
 }
 
 spec fn Graphs.have_skipped(self, paths: [Path], skip: Skip, start: Start, periods: Int) -> Bool {
@@ -292,30 +270,13 @@ spec fn Walk.has_lap(self, paths: [Path], skip: Skip, starts: [Pair], periods: I
     and @covers_laps(starts, ends_of(paths), skip, periods)
 }
 
-proof fn Graphs.set_out(self, paths: [Path], skip: Skip, start: Start) {
-  require skip.is_possible(),
-    @are_real(paths, start, skip.start),
-    every pair in ends_of(paths) { @can_skip(pair, skip) }
-  claim @have_skipped(paths, skip, start, 0)
-
-  prove every i, path in paths {
-    @can_skip(path.pair, skip) and @left(path.pair, skip, 0) == path.pair
-  } by {
-    prove ends_of(paths)[i] == path.pair
-    @not_over(path.pair, skip, 0)
-  }
-}
-
 proof fn Graphs.start_period(self, starts: [Pair], skip: Skip) {
   require @are_ready(), skip.is_possible(), every pair in starts { @can_skip(pair, skip) }
   claim @can_start(Start { pairs: starts, offset: skip.start }),
     skip.start + skip.period <= skip.after(skip.count)
 
   prove every pair in starts { @are_at(pair, skip.start) } by {
-    unfold @source.is_within(pair.source, skip.source, skip.start)
-    unfold @destination.is_within(pair.destination, skip.destination, skip.start)
     @source.stays_within(pair.source, skip.source, skip.start, skip.start)
-    @destination.stays_within(pair.destination, skip.destination, skip.start, skip.start)
   }
 }
 
@@ -343,14 +304,7 @@ proof fn later_period(
   claim graph.is_within(end, span, skip.start)
   claim has_failed(graph.left_if_over(end, span, skip.after(index + 1))) == has_failed(end)
 
-  prove skip.start <= skip.after(index),
-    skip.after(index + 1) <= skip.after(skip.count),
-    skip.start + 2 * skip.period <= skip.after(skip.count)
-  prove skip.period * index == span.stride * (skip.period / span.stride * index)
-  prove (skip.after(index) - skip.start) % span.stride == 0
   graph.periods_are_alike(node, span, skip.start, skip.after(index), bytes)
-  unfold graph.is_within(node, span, skip.start)
-  graph.stays_within(end, span, skip.start + skip.period, skip.start)
   if not has_failed(end) { graph.leaving_never_fails(end, span, skip.start) }
 }
 
@@ -363,7 +317,6 @@ proof fn Graphs.one_lap(self, paths: [Path], skip: Skip, starts: [Pair]) {
     @can_skip(path.pair, skip) and @is_lap(path, skip, starts, 1)
   } by {
     origin = starts[path.origin]
-    unfold @lead(origin, skip.start, path.bytes, path.pair)
     later_period(@source, origin.source, skip.source, skip, 0, path.bytes)
     later_period(@destination, origin.destination, skip.destination, skip, 0, path.bytes)
     prove every index in 0..skip.count {
@@ -371,10 +324,7 @@ proof fn Graphs.one_lap(self, paths: [Path], skip: Skip, starts: [Pair]) {
     } by {
       later_period(@source, origin.source, skip.source, skip, index, path.bytes)
       later_period(@destination, origin.destination, skip.destination, skip, index, path.bytes)
-      unfold @left(path.pair, skip, index + 1)
     }
-
-    unfold @is_lap(path, skip, starts, 1)
   }
 }
 
@@ -395,20 +345,12 @@ proof fn Graphs.lap_on(
   prove every i, path in paths { @is_lap(path, skip, starts, early + late) } by {
     (before, after) = (first[second[i].origin], second[i])
     unfold @is_lap(before, skip, starts, early)
-    unfold @is_lap(after, skip, ends_of(first), late)
     origin = starts[path.origin]
     prove every index in 0..skip.count {
       if index + early + late <= skip.count {
         @lead(origin, skip.after(index), path.bytes, @left(path.pair, skip, index + early + late))
       }
     } by {
-      @not_over(before.pair, skip, index + early)
-      prove @lead(
-        before.pair,
-        skip.after(index + early),
-        after.bytes,
-        @left(path.pair, skip, index + early + late),
-      )
       @lead_on(
         origin,
         skip.after(index),
@@ -418,8 +360,6 @@ proof fn Graphs.lap_on(
         @left(path.pair, skip, index + early + late),
       )
     }
-
-    unfold @is_lap(path, skip, starts, early + late)
   }
 }
 
@@ -446,9 +386,6 @@ proof fn Graphs.skip_on(
     @follow(path, start, @left(path.pair, skip, early + late), skip.after(early + late))
   } by {
     (before, after) = (first[second[i].origin], second[i])
-    unfold @is_lap(after, skip, ends_of(first), late)
-    @not_over(before.pair, skip, early)
-    prove @lead(before.pair, skip.after(early), after.bytes, @left(path.pair, skip, early + late))
     @lead_on(
       start.pairs[path.origin],
       start.offset,
@@ -499,9 +436,6 @@ proof fn Graphs.judge(self, bytes: [u8?], source: Layout, destination: Layout) {
     @destination.after(@destination.start, 0, bytes),
     @destination.culprit(@destination.start, 0, bytes),
   )
-
-  @source.reads_as(source, Value { bytes })
-  @destination.reads_as(destination, Value { bytes })
 }
 
 proof fn Graphs.judge_path(self, path: Path, source: Layout, destination: Layout) {
@@ -510,12 +444,6 @@ proof fn Graphs.judge_path(self, path: Path, source: Layout, destination: Layout
     any value: Value {
       is_value_of(source, value.bytes) and read_value(destination, value.bytes) is :valid
     }
-  }
-
-  value = Value { bytes: path.bytes }
-  @judge(value.bytes, source, destination)
-  prove if path.pair.destination == accepted {
-    is_value_of(source, value.bytes) and read_value(destination, value.bytes) is :valid
   }
 }
 

@@ -17,11 +17,10 @@ import ./path {
 import ./skip { Skip, longest_skip }
 import ./trail { Piece, Sample, Trail, Trails, forgotten, no_bytes, undefined_byte }
 
-// Arrays that never line up need new trails and periods for each element. So that their memory
-// doesn't grow with their length, a walk only remembers so many, for each node of its graphs.
+// Arrays that never line up need new trails for each element. So that their memory doesn't grow
+// with their length, a walk only keeps so many, for each node of its graphs.
 const joins_per_node = 16
 const least_nodes = 1 << 16  // Smaller graphs get as much room as this many nodes would.
-const joins_per_period = 64
 
 // A source value that isn't valid as the destination. `offset` is in the first integer that's
 // wrong.
@@ -56,6 +55,8 @@ data Candidate { path: Path, last: Trail }
 // for each offset and pair, or a new one could be waiting for every element of an array.
 type Arrivals = SortedMap<(Size, NodeId, NodeId), Path>
 
+type Periods = Map<(List<Pair>, Size, Size), List<Path>>
+
 data Graphs { source: Graph, destination: Graph }
 
 type Walk {
@@ -65,8 +66,7 @@ type Walk {
 
   // The periods that have been crossed, by their first pairs, offset and length. Without these,
   // each level of nested arrays would double the work.
-  periods: Map<(List<Pair>, Size, Size), List<Path>> = Map(),
-  max_periods: Size,
+  periods: Periods = Map(),
 
   // These are only kept so that find_skip doesn't allocate.
   source_spans: List<Span> = [],
@@ -132,17 +132,16 @@ fn Walk.new(source: Layout, destination: Layout, max_joins: Size?) -> Walk {
     result.graphs.stand_for(source, destination),
     result.can_fail.size == destination.integer_count
 
-  source_graph = Graph(source, source.size)
-  destination_graph = Graph(destination, source.size)
-  nodes = source_graph.nodes.size + destination_graph.nodes.size
-  limit = max_joins else joins_per_node * max(nodes, least_nodes)
-  Walk {
-    graphs: Graphs { source: source_graph, destination: destination_graph },
-    trails: Trails(limit),
-    can_fail: List.filled(destination.integer_count, false),
-    max_periods: limit / joins_per_period,
+  graphs = Graphs {
+    source: Graph(source, source.size),
+    destination: Graph(destination, source.size),
   }
+
+  limit = max_joins else joins_per_node * max(graphs.node_count(), least_nodes)
+  Walk { graphs, trails: Trails(limit), can_fail: List.filled(destination.integer_count, false) }
 }
+
+fn Graphs.node_count(self) -> Int { @source.nodes.size + @destination.nodes.size }
 
 fn Walk.start(self) -> Pair {
   Pair { source: @graphs.source.start, destination: @graphs.destination.start }
@@ -188,7 +187,7 @@ fn Walk.cross(edit self, starts: [Pair], from: Size, to: Size) -> List<Path> {
   claim @went_on_from(old self), @has(result, start, to), @covers(starts, from, ends_of(result), to)
 
   var paths = empty_paths(starts), offset = from, candidates = List<Candidate>()
-  var skipping = Map<Skip, List<Path>>(), ahead = Arrivals.new()
+  var skipping = Map<Skip, List<Path>>(), ahead = Arrivals.new(), skips = 0
   while offset < to {
     invariant @went_on_from(old self),
       from <= offset <= to,
@@ -203,6 +202,16 @@ fn Walk.cross(edit self, starts: [Pair], from: Size, to: Size) -> List<Path> {
 
     @step_or_group(paths, offset, to, edit candidates, edit skipping, proof_only(start))
     if not skipping.is_empty() {
+      // With more skips than nodes, this stretch is going through an array one element at a time,
+      // so it stops keeping their periods. Dropping older ones instead would slow down nested
+      // arrays.
+      skips += 1
+      kept: Periods? = if skips > @graphs.node_count() {
+        replace(edit @periods, Map())
+      } else {
+        none
+      }
+
       // allow(may-not-terminate): a skip crosses one period, which is at most half of this stretch.
       @take_skips(
         replace(edit skipping, Map()),
@@ -211,6 +220,8 @@ fn Walk.cross(edit self, starts: [Pair], from: Size, to: Size) -> List<Path> {
         proof_only(offset),
         proof_only(to),
       )
+
+      if take kept is some(periods) { @periods = periods }
     }
 
     offset = @arrive(edit ahead, offset + 1, edit candidates, proof_only(start), proof_only(to))
@@ -505,7 +516,6 @@ fn Walk.cross_period(edit self, starts: [Pair], skip: Skip) -> List<Path> {
   paths = @cross(starts, skip.start, skip.start + skip.period)
   proof @graphs.one_lap(paths, skip, starts)
   proof @first_lap(starts, ends_of(paths), skip)
-  if @periods.size >= @max_periods { @periods.clear() }
   @periods[key] = paths
   paths
 }

@@ -49,6 +49,17 @@ fn rows(width: Size, count: Size, high: Int) -> Layout {
   )
 }
 
+// Each level doubles the work if the walk forgets the periods inside it.
+fn nested(depth: Size, width: Size, high: Int) -> Layout {
+  others = Layout.record(List.filled_by(width, i => ("field{i}", Layout.array(up_to(high), 4))))
+  var layout = up_to(high)
+  for _ in 0..depth {
+    layout = Layout.record([("items", Layout.array(layout, 2)), ("others", others)])
+  }
+
+  layout
+}
+
 fn scattered_intervals(count: Size) -> List<Interval> {
   var rng = random.new(1), bounds = List<u64>()
   for _ in 0..2 * count { bounds.push(rng.next()) }
@@ -71,6 +82,13 @@ fn main() {
   var deep = up_to(1)
   for _ in 0..2000 { deep = Layout.record([("inner", deep), ("flag", up_to(1))]) }
   from_bytes("records nested 2,000 deep", deep)
+
+  time(
+    "arrays nested 38 deep, with 200 more at each level",
+    nested(38, 200, 2),
+    nested(38, 200, 1),
+    :safe_after,
+  )
 
   choices = Layout.array(choice(1, 256), 1 << 50)
   time(

@@ -20,12 +20,13 @@ test "a packed record has no padding" {
 }
 
 test "a union's payloads share the strictest alignment" {
-  cases: List<Case> = [
+  var cases: List<Case> = [
     Case { name: "none", tags: [exactly(0)] },
     Case { name: "text", tags: [exactly(1)], payload: Layout.array(Layout.integer(uint8), 5) },
     Case { name: "number", tags: [exactly(2)], payload: Layout.integer(uint32) },
   ]
 
+  cases.swap(each(0..3), 2)  // The strictest may be any of them.
   natural = Layout.union(uint8, cases)
   expect natural.size == 12 and natural.alignment == 4
   expect natural.shape is :union(union) and union.payload_offset == 4

@@ -7,6 +7,7 @@ SPEC.md leaves these open. Each has the answer that the package gives today.
 - **What if only some cases of a union have padding where the destination has data?** That's unusable, unless an earlier integer of the destination rejects all of those cases. Checks test the destination's rules, and never narrow the source further.
 - **Where is a union's tag?** At its start. A tag that follows its payload, or hides in the middle of one, can't be described.
 - **May the view be written through?** The answer is about reading. To write, the reverse conversion has to be safe too.
+- **How soon does an answer have to come?** Rule 7 sets no limit, and today there's none. Arrays that never line up are walked one element at a time, which takes minutes for the longest, and nesting them multiplies that. A counterexample that only goes wrong after many such elements may also take memory for each, and so can run out. README.md has the figures. A limit would need a fourth answer, such as "too costly to decide".
 
 ## Rules that must always hold
 1. If a conversion is called safe, every valid source value is a valid destination value.

@@ -52,7 +52,7 @@ A call fails with a `LayoutError` if it makes no sense, as with an empty range o
 A value counterexample has the `name` and `offset` of the first integer that's wrong, and a `sample`. `sample.bytes()` returns all of its bytes, with none for padding, and `sample.slice(from, to)` reads part of one that's too large for memory.
 
 ## How it works, and how fast
-Each layout becomes a graph whose edges are ranges of bytes, with a loop for each array (graph.stet). The two graphs are walked together, keeping the pairs of nodes that a source value can reach (compare.stet). Inside arrays those pairs soon repeat, and the walk skips ahead.
+Each layout becomes a graph whose edges are ranges of bytes, with a loop for each array (graph.stet and building.stet). The two graphs are walked together, keeping the pairs of nodes that a source value can reach (compare.stet). Inside arrays those pairs soon repeat, and the walk skips ahead.
 
 | Conversion, from test/large.stet | Time |
 |-|-|
@@ -63,18 +63,31 @@ Each layout becomes a graph whose edges are ranges of bytes, with a loop for eac
 | Bytes to a u64 with 1,000 scattered ranges | 0.7 s |
 | Bytes to a record of 100,000 small records | 1 s |
 
-Arrays that never line up take time for each element. Where arrays of records are nested and are out of step at every level, each level doubles the time, which is about 3 s at 18 levels.
+Arrays that never line up take time for each element: about 2 s for a million rows of a million bytes, and four times that if they need checks. 2^28 - 1 by 2^27 bytes takes about 9 minutes (slow/rows.stet). Where arrays of records are nested and are out of step at every level, each level doubles the time, which is about 1 to 3 s at 18 levels.
+
+Memory depends on how many parts the layouts have, and not on how long their arrays are. All of those rows take under 50 MB. The exception is a counterexample that only goes wrong after many rows that never line up, and whose bytes until then aren't all alike. It has to hold each of those rows, which is about 300 MB for a million.
 
 ## What's proved, and what's tested
-Proved, for every call that returns:
-- Any layout can safely be viewed as itself. Equal layouts are recognized before any graph is built.
-- A conversion that's called safe needs no stricter alignment than the source has, and no more bytes. If one that's safe after checks needs stricter alignment, its first check is of the address.
+meaning.stet says what makes bytes a valid value of a layout, and the claims are in its terms. They cover layouts of every size, and values whose padding holds anything or was never written. proved.stet has the main ones, and proofs/ has the reasons.
+
+Proved of `check` and `check_prefix`, for every call that returns:
+- If a conversion is called safe, every valid source value is a valid destination value. It needs no stricter alignment than the source has, and no more bytes.
+- Any conversion like that is called safe. So any layout can safely be viewed as itself.
+- If any source value would have its padding read as data, the conversion is unusable.
+- For a valid source at an address that's aligned for it, the checks pass exactly when the value is valid and the address is aligned as the destination. No check reads padding, and `are_met` gives that same answer. If the alignment is stricter, the first check is of the address.
+- Every value counterexample is valid as the source and not as the destination. It has padding where data is read if that's the reason given, and otherwise an integer that's out of range. `sample.bytes()` and `sample.slice` return those bytes.
 - An address counterexample is aligned for the source and not for the destination.
-- A conversion is refused for its size exactly when the sizes don't fit.
+- A conversion is refused for its size exactly when the sizes don't fit, and for having no valid value only if it has none.
 
-Everything about the bytes' values is only tested:
-- A safe conversion has no invalid value, and neither it nor any check reads padding as data.
-- Every value counterexample is valid as the source and invalid as the destination.
-- The checks pass exactly the valid values, and each of them fails for some value.
+Proved of the constructors, for every call that succeeds:
+- Sizes, offsets and alignments follow C's rules, so a field or a payload that isn't packed is never misaligned.
+- An integer or a case has just the values that it was given, and no two cases share a tag.
 
-Those tests compare with a plain reader (model.tests), on every kind of byte string for random layouts of up to 4 bytes, and on sampled values for longer ones. Skipping is compared with the same layouts written out without arrays. The sizes, offsets and alignments that the constructors work out are tested by examples.
+The proofs don't say that a call returns. A bug could still make one panic or run forever, but not give a wrong verdict. These are only tested:
+- That an answer comes, and how soon. Memory is measured by hand, though tests check the limits on what a walk keeps.
+- The `name` and `offset` of a counterexample, the names in checks, and all printed text.
+- That no check is needless: each of them fails for some source value.
+- When `Layout.record` and `Layout.union` fail, and which error any constructor gives.
+- That `uint8` to `int64` and `big_endian()` describe the integers that they're named for.
+
+The tests also compare every part with a plain reader (model.tests), which was written apart from meaning.stet and so would show a mistake in it. They use every kind of byte string for random layouts of up to 4 bytes, and sampled values for longer ones. Skipping is compared with the same layouts written out without arrays.

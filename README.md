@@ -72,7 +72,7 @@ meaning.stet says what makes bytes a valid value of a layout, and the claims are
 
 Proved of `check` and `check_prefix`, for every call that returns:
 - If a conversion is called safe, every valid source value is a valid destination value. It needs no stricter alignment than the source has, and no more bytes.
-- Any conversion like that is called safe. So any layout can safely be viewed as itself.
+- Any conversion like that is called safe, though `check` also needs equal sizes. So any layout can safely be viewed as itself.
 - If any source value would have its padding read as data, the conversion is unusable.
 - For a valid source at an address that's aligned for it, the checks pass exactly when the value is valid and the address is aligned as the destination. No check reads padding, and `are_met` gives that same answer. If the alignment is stricter, the first check is of the address.
 - Every value counterexample is valid as the source and not as the destination. It has padding where data is read if that's the reason given, and otherwise an integer that's out of range. `sample.bytes()` and `sample.slice` return those bytes.
@@ -90,4 +90,4 @@ The proofs don't say that a call returns. A bug could still make one panic or ru
 - When `Layout.record` and `Layout.union` fail, and which error any constructor gives.
 - That `uint8` to `int64` and `big_endian()` describe the integers that they're named for.
 
-The tests also compare every part with a plain reader (model.tests), which was written apart from meaning.stet and so would show a mistake in it. They use every kind of byte string for random layouts of up to 4 bytes, and sampled values for longer ones. Skipping is compared with the same layouts written out without arrays.
+The tests also compare every part with a plain reader (model.tests), which shares no code with meaning.stet, and so would show a slip in it. They use every kind of byte string for random layouts of up to 4 bytes, and sampled values for longer ones. Skipping is compared with the same layouts written out without arrays.

@@ -193,3 +193,44 @@ test "pairs that take several periods to come back are followed exactly" {
     }
   }
 }
+
+// The source repeats each byte, and the destination is one byte behind. So the destination reads a
+// row of tags, which starts with one of `firsts` and where each has to be in the last one's
+// `nexts`.
+fn stepping(firsts: [Int], nexts: [List<Int>], count: Size, last: Int) -> (Layout, Layout) {
+  cases = List.filled_by(nexts.size, tag => Case {
+    name: "case{tag}",
+    tags: [exactly(tag)],
+    payload: one_of(nexts[tag]),
+  })
+
+  source = Layout.array(mapping(List.filled_by(nexts.size, i => i128(i))), count + 1)
+  destination = Layout.record([
+    ("first", one_of(firsts)),
+    ("steps", Layout.array(Layout.union(uint8, cases), count)),
+    ("last", one_of([last])),
+  ])
+
+  (source, destination)
+}
+
+fn one_of(values: [Int]) -> Layout { Layout.ranged(uint8, values.map(value => exactly(value))) }
+
+// Returns the first tag of each cycle, and the tag that follows each tag.
+fn cycles(lengths: [Int]) -> (List<Int>, List<List<Int>>) {
+  var firsts = List<Int>(), nexts = List<List<Int>>()
+  for length in lengths {
+    first = nexts.size
+    firsts.push(first)
+    for i in 1..=length { nexts.push([first + i % length]) }
+  }
+
+  (firsts, nexts)
+}
+
+test "cycles that hardly ever come back together are followed through a huge array" {
+  (firsts, nexts) = cycles([29, 23, 19, 17, 13, 11, 7, 5, 3, 2])
+  (count, extra) = (1 << 50, each(0, 1))
+  (source, destination) = stepping(firsts, nexts, count + extra, count % 29)
+  expect compare(source, destination).has_valid_value == (extra == 0)
+}

@@ -234,3 +234,37 @@ test "cycles that hardly ever come back together are followed through a huge arr
   (source, destination) = stepping(firsts, nexts, count + extra, count % 29)
   expect compare(source, destination).has_valid_value == (extra == 0)
 }
+
+// Returns the tags that can come `count` steps after each tag.
+fn tags_after(nexts: [List<Int>], count: Size) -> List<List<Int>> {
+  if count == 0 { return List.filled_by(nexts.size, tag => [tag]) }
+  half = tags_after(nexts, count / 2)
+  even = half.map(tags => any_after(tags, half))
+  if count % 2 == 0 { even } else { even.map(tags => any_after(tags, nexts)) }
+}
+
+fn any_after(tags: [Int], nexts: [List<Int>]) -> List<Int> {
+  Set.of(tags.flat_map(tag => nexts[tag])).keys()
+}
+
+test "any rule from one tag to the next is judged exactly, in work that its length doesn't set" (
+  seed: u64,
+) {
+  var rng = random.new(seed)
+  var (firsts, nexts) = cycles(List.filled_by(rng.between(1, 6), _ => rng.between(1, 13)))
+  for _ in 0..rng.below(3) { nexts[rng.below(nexts.size)].push(rng.below(nexts.size)) }
+  for _ in 0..rng.below(3) { firsts.push(rng.below(nexts.size)) }
+  for count in [rng.below(5000), rng.below(1 << 54)] {
+    lasts = any_after(firsts, tags_after(nexts, count))
+    last = if rng.chance(0.5) { lasts[rng.below(lasts.size)] } else { rng.below(nexts.size) }
+    (source, destination) = stepping(firsts, nexts, count, last)
+    var walk = Walk(source, destination, none)
+    _ = walk.cross([walk.start()], 0, source.size)
+    expect walk.periods.size <= 5 * walk.graphs.node_count()
+
+    findings = compare(source, destination)
+    expect findings.has_valid_value == lasts.has(last)
+    expect findings.can_fail.last() == (lasts != [last])
+    if count < 5000 { expect_true_examples(findings, source, destination) }
+  }
+}

@@ -52,13 +52,14 @@ A call fails with a `LayoutError` if it makes no sense, as with an empty range o
 A value counterexample has the `name` and `offset` of the first integer that's wrong, and a `sample`. `sample.bytes()` returns all of its bytes, with none for padding, and `sample.slice(from, to)` reads part of one that's too large for memory.
 
 ## How it works, and how fast
-Each layout becomes a graph whose edges are ranges of bytes, with a loop for each array (graph.stet and building.stet). The two graphs are walked together, keeping the pairs of nodes that a source value can reach (compare.stet). Inside arrays those pairs soon repeat, and the walk skips ahead.
+Each layout becomes a graph whose edges are ranges of bytes, with a loop for each array (graph.stet and building.stet). The two graphs are walked together, keeping the pairs of nodes that a source value can reach (compare.stet). Inside arrays those pairs usually soon repeat, and the walk skips ahead. If they don't, it finds where each pair leads after 1, 2, 4 and so on elements.
 
 | Conversion, from test/large.stet | Time |
 |-|-|
 | Bytes to a small record, or to an array of 2^53 of them | under 0.1 ms |
 | 2^50 unions of 256 cases, read one byte out of step | 11 ms |
 | Bytes to a union of 65,536 cases | 0.12 s |
+| 2^50 unions of 238 cases, out of step, whose tags go round cycles of 13 lengths | 0.14 s |
 | 100,000 rows of 100,000 bytes, to rows that never line up with them | 0.2 s |
 | Bytes to a u64 with 1,000 scattered ranges | 0.7 s |
 | Bytes to a record of 100,000 small records | 1 s |

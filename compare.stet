@@ -4,7 +4,7 @@
 // The walk keeps the pairs of nodes that some source value can reach at the current offset, with
 // one example for each. Values that reach the same pair have the same future, so the work depends
 // on the number of pairs and not on the number of values. Where both graphs are in arrays, the
-// pairs soon repeat, and the walk skips to where one of the arrays ends.
+// same edges repeat, and the walk skips to where one of the arrays ends.
 part proofs/no_value_missed, proofs/real_paths
 
 import sorted { SortedMap }
@@ -12,7 +12,8 @@ import ./graph { Graph, NodeId, Span, accepted, has_failed, outcome_at, read_pad
 import ./layout { Layout }
 import ./meaning { Outcome, Value, is_value_of, read_value }
 import ./path {
-  Pair, Path, are_spelled, chain, empty_paths, ends_of, is_chain, is_spelled, pairs_of,
+  Pair, Path, are_spelled, chain, empty_paths, ends_of, is_chain, is_spelled, one_to_each_pair,
+  pairs_of,
 }
 import ./skip { Skip, longest_skip }
 import ./trail { Piece, Sample, Trail, Trails, forgotten, no_bytes, undefined_byte }
@@ -57,12 +58,16 @@ type Arrivals = SortedMap<(Size, NodeId, NodeId), Path>
 
 type Periods = Map<(List<Pair>, Size, Size), List<Path>>
 
+// The paths from one pair across some number of a skip's periods.
+type Leaps = Map<(Pair, Size), List<Path>>
+
 data Graphs { source: Graph, destination: Graph }
 
 type Walk {
   graphs: Graphs,
   trails: Trails,
   can_fail: List<Bool>,
+  max_lap: Size,  // The longest cycle of periods that a skip looks for.
 
   // The periods that have been crossed, by their first pairs, offset and length. Without these,
   // each level of nested arrays would double the work.
@@ -73,8 +78,13 @@ type Walk {
   destination_spans: List<Span> = [],
 }
 
-// `max_joins` is for tests, and changes only the time and memory that it takes.
-internal fn compare(source: Layout, destination: Layout, max_joins: Size? = none) -> Findings {
+// `max_joins` and `max_lap` are for tests, and change only the time and memory that it takes.
+internal fn compare(
+  source: Layout,
+  destination: Layout,
+  max_joins: Size? = none,
+  max_lap: Size? = none,
+) -> Findings {
   require destination.size <= source.size
   claim if result.invalid_value is some(failure) {
     is_value_of(source, failure.value.contents())
@@ -97,7 +107,7 @@ internal fn compare(source: Layout, destination: Layout, max_joins: Size? = none
     if is_value_of(source, value.bytes) { result.include(read_value(destination, value.bytes)) }
   }
 
-  var walk = Walk(source, destination, max_joins)
+  var walk = Walk(source, destination, max_joins, max_lap)
   paths = walk.cross([walk.start()], 0, source.size)
   var findings = Findings { can_fail: walk.can_fail }
   for path in paths {
@@ -127,7 +137,7 @@ internal fn compare(source: Layout, destination: Layout, max_joins: Size? = none
   findings
 }
 
-fn Walk.new(source: Layout, destination: Layout, max_joins: Size?) -> Walk {
+fn Walk.new(source: Layout, destination: Layout, max_joins: Size?, max_lap: Size? = none) -> Walk {
   claim result.is_ready(),
     result.graphs.stand_for(source, destination),
     result.can_fail.size == destination.integer_count
@@ -138,7 +148,12 @@ fn Walk.new(source: Layout, destination: Layout, max_joins: Size?) -> Walk {
   }
 
   limit = max_joins else joins_per_node * max(graphs.node_count(), least_nodes)
-  Walk { graphs, trails: Trails(limit), can_fail: List.filled(destination.integer_count, false) }
+  Walk {
+    graphs,
+    trails: Trails(limit),
+    can_fail: List.filled(destination.integer_count, false),
+    max_lap: max_lap else graphs.node_count(),
+  }
 }
 
 fn Graphs.node_count(self) -> Int { @source.nodes.size + @destination.nodes.size }
@@ -400,7 +415,8 @@ fn Walk.take_skip(edit self, paths: [Path], skip: Skip, start: ProofOnly<Start>)
   claim @covers(ends_of(paths), skip.start, ends_of(result), skip.after(skip.count))
 
   // Periods are crossed until the same pairs come back. A lap is twice as long each time that they
-  // don't, so a cycle of any length is found (this is Brent's method).
+  // don't (this is Brent's method). Pairs that go round cycles of different lengths may hardly ever
+  // come back together, so once laps are too long, the rest is crossed in one leap.
   var done = copy paths, left = skip.count, longest_lap = 1
   while left > 0 {
     invariant @went_on_from(old self),
@@ -413,7 +429,13 @@ fn Walk.take_skip(edit self, paths: [Path], skip: Skip, start: ProofOnly<Start>)
     invariant @covers_laps(ends_of(paths), ends_of(done), skip, skip.count - left)
 
     starts = pairs_of(done)
-    (lap, periods, is_cycle) = @find_lap(starts, skip, min(longest_lap, left))
+    (lap, periods, is_cycle) = if longest_lap <= @max_lap {
+      @find_lap(starts, skip, min(longest_lap, left))
+    } else {
+      var known = Leaps()
+      (@leap(starts, skip, left, edit known), left, false)
+    }
+
     laps = if is_cycle { left / periods } else { 1 }
     rest = @repeat(lap, laps, proof_only(skip), proof_only(starts), proof_only(periods))
     spec before = done
@@ -477,6 +499,64 @@ fn Walk.repeat(
   even = @chain_laps(half, half, skip, starts, proof_only(halfway), proof_only(halfway))
   if times % 2 == 0 { return even }
   @chain_laps(even, lap, skip, starts, proof_only(2 * halfway), periods)
+}
+
+// Crosses this many periods from each pair by itself. That's slower than finding a short cycle, but
+// its work only grows with the number of pairs and the logarithm of the periods.
+fn Walk.leap(
+  edit self,
+  starts: [Pair],
+  skip: Skip,
+  periods: Size,
+  edit known: Leaps,
+) -> List<Path> {
+  proved require @can_take(skip, starts), periods >= 1, @has_leaps(known, skip)
+  claim @went_on_from(old self), @has_lap(result, skip, starts, periods), @has_leaps(known, skip)
+
+  var paths = List<Path>()
+  for done, start in starts {
+    invariant @went_on_from(old self), @has_leaps(known, skip)
+    invariant @graphs.are_laps(paths, skip, starts, periods), are_spelled(paths, @trails)
+    invariant @covers_laps(starts[..done], ends_of(paths), skip, periods)
+
+    origin = u32(done)
+    own = @leap_from(start, skip, periods, edit known)
+    spec before = paths
+    paths.append(own.map(path => Path { ..path, origin }))
+    proof @add_leap(paths, before, own, skip, starts, origin, periods)
+  }
+
+  spec ends = ends_of(paths)
+  distinct = one_to_each_pair(paths)
+  proof @graphs.cover_more(@can_fail, starts, ends, ends_of(distinct), skip, periods)
+  distinct
+}
+
+fn Walk.leap_from(
+  edit self,
+  start: Pair,
+  skip: Skip,
+  periods: Size,
+  edit known: Leaps,
+) -> List<Path> {
+  proved require @can_take(skip, [start]), periods >= 1, @has_leaps(known, skip)
+  claim @went_on_from(old self), @has_lap(result, skip, [start], periods), @has_leaps(known, skip)
+
+  if periods == 1 { return @cross_period([start], skip) }
+  if known.get((start, periods)) is some(paths) { return paths }
+  (early, late) = (periods / 2, periods - periods / 2)
+  first = @leap_from(start, skip, early, edit known)
+  second = @leap(pairs_of(first), skip, late, edit known)
+  paths = @chain_laps(
+    first,
+    second,
+    proof_only(skip),
+    proof_only([start]),
+    proof_only(early),
+    proof_only(late),
+  )
+  known[(start, periods)] = paths
+  paths
 }
 
 // The last two arguments are how many periods each lap crosses.

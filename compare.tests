@@ -114,17 +114,33 @@ test "skipping finds just what walking every byte finds" (seed: u64) {
   }
 }
 
+// Compares these findings with those of a walk that has the usual limits.
+fn expect_usual_findings(findings: Findings, source: Layout, destination: Layout) {
+  usual = compare(source, destination)
+  expect findings.has_valid_value == usual.has_valid_value and findings.can_fail == usual.can_fail
+  expect (findings.invalid_value is none) == (usual.invalid_value is none)
+  expect (findings.padding_read is none) == (usual.padding_read is none)
+  expect_true_examples(findings, source, destination)
+}
+
 test "a walk that runs out of room finds the same" (seed: u64) {
   var rng = random.new(seed)
   for size in [1, 3, 7, 12, 24, 36, 60, 120] {
     source = random_layout(edit rng, size, random_style(edit rng))
     destination = random_layout(edit rng, size, random_style(edit rng))
-    roomy = compare(source, destination)
     cramped = compare(source, destination, max_joins: rng.below(3 * size))
-    expect cramped.has_valid_value == roomy.has_valid_value and cramped.can_fail == roomy.can_fail
-    expect (cramped.invalid_value is none) == (roomy.invalid_value is none)
-    expect (cramped.padding_read is none) == (roomy.padding_read is none)
-    expect_true_examples(cramped, source, destination)
+    expect_usual_findings(cramped, source, destination)
+  }
+}
+
+test "leaping finds just what looking for cycles finds" (seed: u64) {
+  var rng = random.new(seed)
+  for size in [2, 7, 12, 24, 36, 60, 120] {
+    source = random_layout(edit rng, size, random_style(edit rng))
+    destination = random_layout(edit rng, size, random_style(edit rng))
+    max_joins: Size? = if rng.chance(0.5) { rng.below(3 * size) } else { none }
+    leaping = compare(source, destination, max_joins, max_lap: rng.below(2))
+    expect_usual_findings(leaping, source, destination)
   }
 }
 

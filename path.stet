@@ -36,6 +36,25 @@ internal fn pairs_of(paths: [Path]) -> List<Pair> {
   paths.map(path => path.pair)
 }
 
+// Of the paths that end at the same pair, keeps one that fails first.
+internal fn one_to_each_pair(take paths: List<Path>) -> List<Path> {
+  claim every kept in result {
+    any path in old paths { identical(path, kept) }
+  }
+
+  claim every path in old paths {
+    any kept in result { kept.pair == path.pair }
+  }
+
+  paths.sort_by(path => (path.pair.source, path.pair.destination, path.bytes_read))
+  var distinct = List<Path>()
+  for path in paths {
+    if distinct.last()?.pair != path.pair { distinct.push(path) }
+  }
+
+  distinct
+}
+
 // Joins two stretches. The second has to start from the pairs that the first ends at.
 internal fn chain(edit trails: Trails, first: [Path], second: [Path]) -> List<Path> {
   proved require are_spelled(first, trails), are_spelled(second, trails)

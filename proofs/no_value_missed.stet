@@ -405,6 +405,34 @@ proof fn Walk.all_laps(self, starts: [Pair], ends: [Pair], arrivals: [Pair], ski
   claim @covers(starts, skip.start, arrivals, skip.after(skip.count))
 }
 
+proof fn Graphs.cover_both(
+  self,
+  can_fail: [Bool],
+  starts: [Pair],
+  ends: [Pair],
+  other_starts: [Pair],
+  other_ends: [Pair],
+  skip: Skip,
+  periods: Int,
+) {
+  require @cover_laps(can_fail, starts, ends, skip, periods)
+  require @cover_laps(can_fail, other_starts, other_ends, skip, periods)
+  claim @cover_laps(can_fail, starts + other_starts, ends + other_ends, skip, periods)
+}
+
+proof fn Graphs.cover_more(
+  self,
+  can_fail: [Bool],
+  starts: [Pair],
+  ends: [Pair],
+  more: [Pair],
+  skip: Skip,
+  periods: Int,
+) {
+  require @cover_laps(can_fail, starts, ends, skip, periods), every end in ends { more.has(end) }
+  claim @cover_laps(can_fail, starts, more, skip, periods)
+}
+
 // Whole values.
 
 // Whether the findings tell of a path that ends at this node.

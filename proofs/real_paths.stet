@@ -270,6 +270,50 @@ spec fn Walk.has_lap(self, paths: [Path], skip: Skip, starts: [Pair], periods: I
     and @covers_laps(starts, ends_of(paths), skip, periods)
 }
 
+spec fn Walk.has_leaps(self, known: Leaps, skip: Skip) -> Bool {
+  every key, paths in known { @has_lap(paths, skip, [key.0], key.1) }
+}
+
+// The laps from one more of the starts join those from the earlier ones.
+proof fn Walk.add_leap(
+  self,
+  paths: [Path],
+  before: [Path],
+  own: [Path],
+  skip: Skip,
+  starts: [Pair],
+  origin: u32,
+  periods: Int,
+) {
+  require origin < starts.size, @has_lap(own, skip, [starts[origin]], periods)
+  require @graphs.are_laps(before, skip, starts, periods), are_spelled(before, @trails)
+  require @covers_laps(starts[..origin], ends_of(before), skip, periods)
+  require identical(paths, before + own.map(path => Path { ..path, origin }))
+  claim @graphs.are_laps(paths, skip, starts, periods), are_spelled(paths, @trails)
+  claim @covers_laps(starts[..origin + 1], ends_of(paths), skip, periods)
+
+  prove every path in own {
+    @graphs.is_lap(Path { ..path, origin }, skip, starts, periods)
+      and is_spelled(Path { ..path, origin }, @trails)
+  } by {
+    unfold @graphs.is_lap(path, skip, [starts[origin]], periods)
+    unfold is_spelled(path, @trails)
+  }
+
+  prove ends_of(paths) == ends_of(before) + ends_of(own)
+  prove starts[..origin + 1] == starts[..origin] + [starts[origin]]
+
+  @graphs.cover_both(
+    @can_fail,
+    starts[..origin],
+    ends_of(before),
+    [starts[origin]],
+    ends_of(own),
+    skip,
+    periods,
+  )
+}
+
 proof fn Graphs.start_period(self, starts: [Pair], skip: Skip) {
   require @are_ready(), skip.is_possible(), every pair in starts { @can_skip(pair, skip) }
   claim @can_start(Start { pairs: starts, offset: skip.start }),

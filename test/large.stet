@@ -60,6 +60,35 @@ fn nested(depth: Size, width: Size, high: Int) -> Layout {
   layout
 }
 
+// The payload of each case is one value, which is given for each tag.
+fn mapping(payloads: [Int]) -> Layout {
+  Layout.union(uint8, List.filled_by(payloads.size, tag => Case {
+    name: "case{tag}",
+    tags: [exactly(tag)],
+    payload: Layout.ranged(uint8, [exactly(payloads[tag])]),
+  }))
+}
+
+// The source repeats each byte, and the destination is one byte behind. So its tags go round one
+// of these cycles.
+fn time_cycles(title: Str, lengths: [Int], count: Size) {
+  var firsts = List<Interval>(), nexts = List<Int>()
+  for length in lengths {
+    first = nexts.size
+    firsts.push(exactly(first))
+    for i in 1..=length { nexts.push(first + i % length) }
+  }
+
+  source = Layout.array(mapping(List.filled_by(nexts.size, tag => tag)), count + 1)
+  destination = Layout.record([
+    ("first", Layout.ranged(uint8, firsts)),
+    ("steps", Layout.array(mapping(nexts), count)),
+    ("last", up_to(255)),
+  ])
+
+  time(title, source, destination, :safe_after)
+}
+
 fn scattered_intervals(count: Size) -> List<Interval> {
   var rng = random.new(1), bounds = List<u64>()
   for _ in 0..2 * count { bounds.push(rng.next()) }
@@ -97,6 +126,9 @@ fn main() {
     Layout.record([("first", up_to(255)), ("choices", choices)]),
     :safe_after,
   )
+
+  primes = [2, 3, 5, 7, 11, 13, 17, 19, 23, 29, 31, 37, 41]
+  time_cycles("2^50 unions whose tags go round cycles of 13 lengths", primes, 1 << 50)
 
   (a, b) = (100_003, 99_991)
   time("100,000 rows that never line up", rows(a, b, 1), rows(b, a, 2), :safe)

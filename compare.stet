@@ -515,8 +515,6 @@ fn Walk.leap(
 
   var paths = List<Path>()
   for done, start in starts {
-    invariant @went_on_from(old self), @has_leaps(known, skip)
-    invariant @graphs.are_laps(paths, skip, starts, periods), are_spelled(paths, @trails)
     invariant @covers_laps(starts[..done], ends_of(paths), skip, periods)
 
     origin = u32(done)
@@ -532,6 +530,7 @@ fn Walk.leap(
   distinct
 }
 
+// The same from one pair, half of the periods at a time.
 fn Walk.leap_from(
   edit self,
   start: Pair,

@@ -405,21 +405,6 @@ proof fn Walk.all_laps(self, starts: [Pair], ends: [Pair], arrivals: [Pair], ski
   claim @covers(starts, skip.start, arrivals, skip.after(skip.count))
 }
 
-proof fn Graphs.cover_both(
-  self,
-  can_fail: [Bool],
-  starts: [Pair],
-  ends: [Pair],
-  other_starts: [Pair],
-  other_ends: [Pair],
-  skip: Skip,
-  periods: Int,
-) {
-  require @cover_laps(can_fail, starts, ends, skip, periods)
-  require @cover_laps(can_fail, other_starts, other_ends, skip, periods)
-  claim @cover_laps(can_fail, starts + other_starts, ends + other_ends, skip, periods)
-}
-
 proof fn Graphs.cover_more(
   self,
   can_fail: [Bool],

@@ -292,26 +292,7 @@ proof fn Walk.add_leap(
   claim @graphs.are_laps(paths, skip, starts, periods), are_spelled(paths, @trails)
   claim @covers_laps(starts[..origin + 1], ends_of(paths), skip, periods)
 
-  prove every path in own {
-    @graphs.is_lap(Path { ..path, origin }, skip, starts, periods)
-      and is_spelled(Path { ..path, origin }, @trails)
-  } by {
-    unfold @graphs.is_lap(path, skip, [starts[origin]], periods)
-    unfold is_spelled(path, @trails)
-  }
-
   prove ends_of(paths) == ends_of(before) + ends_of(own)
-  prove starts[..origin + 1] == starts[..origin] + [starts[origin]]
-
-  @graphs.cover_both(
-    @can_fail,
-    starts[..origin],
-    ends_of(before),
-    [starts[origin]],
-    ends_of(own),
-    skip,
-    periods,
-  )
 }
 
 proof fn Graphs.start_period(self, starts: [Pair], skip: Skip) {

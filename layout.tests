@@ -77,6 +77,29 @@ test "a union needs cases whose tags are distinct" {
   expect Layout.union(uint8, overlapping) fails :repeated_tag(9)
 }
 
+test "a union is refused just when two cases share a tag, which is the one that's named" {
+  (low, high) = (each(0..8), each(0..8))
+  cases: List<Case> = [
+    Case { name: "a", tags: [between(2, 5)] },
+    Case { name: "b", tags: [between(min(low, high), max(low, high))] },
+  ]
+
+  shared = [2, 3, 4, 5].filter(tag => min(low, high) <= tag <= max(low, high))
+  _ = Layout.union(uint8, cases) catch e {
+    expect e is :repeated_tag(tag) and shared.any(each => each == tag)
+    return
+  }
+
+  expect shared.is_empty()
+}
+
+test "a record or a union can fill a Size to its last byte" {
+  most = Layout.padding(max_size - 1)
+  expect Layout.record([("a", most), ("b", Layout.integer(uint8))]).size == 1 << 56
+  expect Layout.union(uint8, [Case { name: "a", tags: [exactly(0)], payload: most }]).size
+    == 1 << 56
+}
+
 test "a layout can be as large as a Size, and no larger" {
   largest = Layout.array(Layout.integer(uint64), 1 << 53)
   expect largest.size == max_size

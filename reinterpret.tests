@@ -291,6 +291,45 @@ test "nested checks are indented, and a long counterexample is cut short" {
     """
 }
 
+test "every branch is printed, with all of its tags and its offset" {
+  choice = Layout.union(
+    uint16,
+    [
+      Case { name: "odd", tags: [exactly(1), between(3, 5)], payload: flag() },
+      Case { name: "any", tags: [exactly(0)], payload: byte() },
+      Case { name: "two", tags: [exactly(2)], payload: Layout.ranged(int8, [exactly(-1)]) },
+    ],
+    :packed,
+  )
+
+  destination = Layout.record([("id", bytes(300)), ("choice", choice)])
+  lines = "{check(bytes(303), destination)}".lines()
+  expect lines[1..lines.size - 1].join("\n") == """
+      choice.(tag) (u16le at +300) is 0..=5
+      if choice.(tag) (u16le at +300) is 1 or 3..=5:
+        choice.odd (u8 at +302) is 0..=1
+      if choice.(tag) (u16le at +300) is 2:
+        choice.two (i8 at +302) is -1
+    """
+}
+
+test "a printed counterexample shows the wrong byte, wherever it is" {
+  (before, after) = (each(0..40), each(0, 1, 11, 12, 40))
+  destination = Layout.record([("a", bytes(before)), ("flag", flag()), ("b", bytes(after))])
+  (shown, rest) = "{value_that_needs_a_check(check(bytes(destination.size), destination))}".cut(']')
+  expect rest == ", where flag at +{before} is invalid"
+  words = shown[1..].words().list()
+  from = if words[0] == "..." {
+    words[2].trim_chars(":").to_int() else panic("an offset")
+  } else {
+    0
+  }
+
+  hex = words.filter(word => word.size == 2)
+  expect hex.size <= 24 and hex.find("02") == before - from
+  expect shown.ends_with("...") == (from + hex.size < destination.size)
+}
+
 test "an array of realigned elements has their padding" {
   spaced = Layout.array(flag().aligned_to(4), 1000)
   expect check(spaced, bytes(4000)) is :unusable(:reads_padding(bad)) and bad.offset == 1

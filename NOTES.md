@@ -7,7 +7,9 @@ SPEC.md leaves these open. Each has the answer that the package gives today.
 - **What if only some cases of a union have padding where the destination has data?** That's unusable, unless an earlier integer of the destination rejects all of those cases. Checks test the destination's rules, and never narrow the source further.
 - **Where is a union's tag?** At its start. A tag that follows its payload, or hides in the middle of one, can't be described.
 - **May the view be written through?** The answer is about reading. To write, the reverse conversion has to be safe too.
-- **How soon does an answer have to come?** Rule 7 sets no limit, and today there's none. Arrays that never line up are walked one element at a time, which takes minutes for the longest, and nesting them multiplies that. A counterexample that only goes wrong after many such elements may also take memory for each, and so can run out. README.md has the figures. A limit would need a fourth answer, such as "too costly to decide".
+- **How soon does an answer have to come?** Rule 7 sets no limit, and today there's none. Arrays that never line up are walked one element at a time, which takes minutes for the longest. Each level of nested arrays that are out of step doubles the time and can double the memory. A counterexample that only goes wrong after many such elements may also take memory for each. So rule 7 can fail for want of time or memory, and README.md has the figures. Two layouts can state any subset-sum problem that fits their size, so no known method is quick for all of them. A limit would need a fourth answer, such as "too costly to decide".
+- **Can layouts come from someone who isn't trusted?** Not today. Besides those costs, nothing limits how deeply a layout is nested, and 100,000 levels or more can use up memory or the stack. Allowing it would take that fourth answer, and a `LayoutError` for depth.
+- **Does `are_met` have to be quick for a union of thousands of cases?** Today it tries the branches in turn, so whoever chooses the bytes can make 400 KB take 30 s with 65,536 cases. A search by halves would need a sorted table in the public `TagChecks`, which anyone who edits its branches would have to keep in step.
 
 ## Rules that must always hold
 1. If a conversion is called safe, every valid source value is a valid destination value.

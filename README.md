@@ -64,9 +64,16 @@ Each layout becomes a graph whose edges are ranges of bytes, with a loop for eac
 | Bytes to a u64 with 1,000 scattered ranges | 0.7 s |
 | Bytes to a record of 100,000 small records | 1 s |
 
-Arrays that never line up take time for each element: about 2 s for a million rows of a million bytes, and four times that if they need checks. 2^28 - 1 by 2^27 bytes takes about 9 minutes (slow/rows.stet). Where arrays of records are nested and are out of step at every level, each level doubles the time, which is about 1 to 3 s at 18 levels.
+Arrays that never line up take time for each element: about 2 s for a million rows of a million bytes, and four times that if they need checks. 2^28 - 1 by 2^27 bytes takes about 9 minutes (slow/rows.stet). Where arrays of records are nested and are out of step at every level, each level doubles the time and can double the memory. That's about 1 to 3 s at 18 levels, and up to 40 s and 1 GB at 23.
 
-Memory depends on how many parts the layouts have, and not on how long their arrays are. All of those rows take under 50 MB. The exception is a counterexample that only goes wrong after many rows that never line up, and whose bytes until then aren't all alike. It has to hold each of those rows, which is about 300 MB for a million.
+Otherwise memory depends on how many parts the layouts have, and not on how long their arrays are. All of those rows take under 50 MB. The exception is a counterexample that only goes wrong after many rows that never line up, and whose bytes until then aren't all alike. It has to hold each of those rows, which is about 300 MB for a million.
+
+A few other things cost more than their size suggests:
+- A little-endian integer takes time for the square of its scattered ranges. A u64 with 10,000 takes 27 s and 600 MB. Single values and big-endian integers don't.
+- Tags that go round cycles of many lengths can take time for the cube of their cases. With 150 more cases that can all follow each other, that's about 15 s.
+- A layout that's used in several places counts as new parts in each. A million fields take 700 MB.
+- Nesting takes memory for the square of its depth, which is 100 MB at 10,000 levels and 10 GB at 100,000. A million levels overflow the stack.
+- `are_met` tries a union's branches in turn. Each element takes up to 1 µs with 256 of them, and 0.3 ms with 65,536, so generate a `switch` for a wide union.
 
 ## What's proved, and what's tested
 meaning.stet says what makes bytes a valid value of a layout, and the claims are in its terms. They cover layouts of every size, and values whose padding holds anything or was never written. proved.stet has the main ones, and proofs/ has the reasons.
@@ -81,7 +88,7 @@ Proved of `check` and `check_prefix`, for every call that returns:
 - A conversion is refused for its size exactly when the sizes don't fit, and for having no valid value only if it has none.
 
 Proved of the constructors, for every call that succeeds:
-- Sizes, offsets and alignments follow C's rules, so a field or a payload that isn't packed is never misaligned.
+- Sizes, offsets and alignments follow C's rules, so a field or a payload that isn't packed is aligned whenever its record or union is. Putting that in a packed layout, or lowering its alignment, gives this up.
 - An integer or a case has just the values that it was given, and no two cases share a tag.
 
 The proofs don't say that a call returns. A bug could still make one panic or run forever, but not give a wrong verdict. These are only tested:

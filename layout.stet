@@ -4,8 +4,7 @@ import ./integer {
   Integer, Interval, Number, are_ascending, fit_in, have_same_values, held_at_most_once, holders,
   is_among, merged,
 }
-
-const max_size = 1 << 56  // This is the most that a Size holds.
+import ./lengths { max_size }
 
 pub type Layout {
   pub readonly size: Size,

@@ -5,6 +5,7 @@ pub module
 import ./checks
 import ./integer
 import ./layout
+import ./lengths
 import ./trail
 import ./verdict
 
@@ -14,6 +15,7 @@ pub type Layout = layout.Layout
 pub type Case = layout.Case
 pub type Packing = layout.Packing
 pub type LayoutError = layout.LayoutError
+pub type Lengths = lengths.Lengths
 pub type Integer = integer.Integer
 pub type ByteOrder = integer.ByteOrder
 pub type Interval = integer.Interval

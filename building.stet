@@ -69,6 +69,7 @@ fn Graph.add_layout(edit self, layout: Layout, place: Place, next: NodeId) -> No
     }
     // allow(may-not-terminate): each call is for a smaller part of the layout.
     :array(element, count) => @add_array(element, count, place, next)
+    :slice(_, _) => panic("a graph is built from a fixed layout")
     :record(members) => @add_record(members, layout.size, place, next)
     :union(union) => @add_union(layout, union, place, next)
   }

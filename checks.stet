@@ -53,6 +53,7 @@ internal fn value_checks(
         checks: inner,
       }))
     }
+    :slice(_, _) => panic("slices aren't judged yet")
     :record(members) => checks = member_checks(members, can_fail, name, offset)
     :union(union) => {
       branches = branches_of(union, can_fail, name, offset)

@@ -62,7 +62,7 @@ test "a graph has no failure against itself" (seed: u64, size: u8) {
 // Returns the same bytes with each array written out as a record, so that no array is skipped.
 fn unrolled(layout: Layout) -> Layout {
   match layout.shape {
-    :integer(_, _) => layout
+    :integer(_, _) | :slice(_, _) => layout
     :array(element, count) =>
       Layout.record(List.filled(count, (Text("[]"), unrolled(element))), :packed)
     :record(members) => {

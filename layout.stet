@@ -4,11 +4,13 @@ import ./integer {
   Integer, Interval, Number, are_ascending, fit_in, have_same_values, held_at_most_once, holders,
   is_among, merged,
 }
-import ./lengths { max_size }
+import ./lengths { Lengths, max_size }
 
+// A layout that ends in a slice is open. It has a tail, and its size is its shortest length.
 pub type Layout {
   pub readonly size: Size,
   pub readonly alignment: Alignment,
+  pub readonly tail: Tail? = none,
   internal readonly shape: Shape,
 
   // The integers and tags in the shape, with an array's element counted once. They're numbered in
@@ -17,12 +19,16 @@ pub type Layout {
 }
   claim is_consistent(@shape, @size, @integer_count)
 
+// Where an open layout's elements start, the size of each, and the counts that its slice was given.
+pub data Tail { offset: Size, stride: Size, least: Size, most: Size? } where stride >= 1
+
 pub type Alignment = Size where it.is_power_of_two()
 
 // Any byte of a layout that no part of its shape covers is padding. Intervals are always merged.
 internal type Shape =
   | integer(Integer, List<Interval>)
   | array(Layout, Size)
+  | slice(element: Layout, most: Size?)
   | record(List<Member>)
   | union(Union)
 
@@ -45,6 +51,9 @@ pub type LayoutError =
   | repeated_tag(i128)
   | bad_alignment(Int)
   | too_large
+  | misplaced_slice
+  | empty_element
+  | backward_counts(least: Int, most: Int)
 
 LayoutError is Shown {
   fn text(self) -> Text {
@@ -55,6 +64,10 @@ LayoutError is Shown {
       :repeated_tag(tag) => "two cases have the tag {tag}"
       :bad_alignment(n) => "the alignment {n} isn't a power of two up to 2^56"
       :too_large => "the layout is larger than 2^56 bytes"
+      :misplaced_slice => "a layout with a slice can't be an element, a payload or an earlier field"
+      :empty_element => "a slice's element needs at least one byte"
+      :backward_counts(least, most) =>
+        "a slice can't have at least {least} and at most {most} elements"
     }
   }
 }
@@ -91,7 +104,7 @@ pub fn Layout.padding(size: Size) -> Layout {
 }
 
 pub fn Layout.array(take element: Layout, count: Size) -> Layout fails LayoutError {
-  claim fails == (element.size * count > 1 << 56)
+  claim fails == (element.is_open() or element.size * count > 1 << 56)
   claim if succeeds {
     result.size == element.size * count and result.alignment == element.alignment
   }
@@ -100,6 +113,7 @@ pub fn Layout.array(take element: Layout, count: Size) -> Layout fails LayoutErr
     result.shape is :array(each, n) and identical(each, element) and n == count
   }
 
+  if element.is_open() { fail :misplaced_slice }
   size = checked_size(i128(element.size) * count)
   Layout {
     size,
@@ -109,7 +123,32 @@ pub fn Layout.array(take element: Layout, count: Size) -> Layout fails LayoutErr
   }
 }
 
-// Named fields, one after another. The names are only used to say where something is.
+// Any number of elements from least to most, with nothing after them. Without a most count, there
+// may be as many as keep the whole layout within 2^56 bytes.
+pub fn Layout.slice(take element: Layout, least: Int = 0, most: Int? = none) -> Layout
+    fails LayoutError {
+  require least >= 0, most is not some(count) or count >= 0
+
+  if element.is_open() { fail :misplaced_slice }
+  if element.size == 0 { fail :empty_element }
+  if most is some(count) {
+    if least > count { fail :backward_counts(least, count) }
+    _ = checked_size(i128(element.size) * count)
+  }
+
+  size = checked_size(i128(element.size) * least)
+  tail = Tail { offset: 0, stride: element.size, least, most }
+  Layout {
+    size,
+    alignment: element.alignment,
+    tail,
+    integer_count: element.integer_count,
+    shape: :slice(element, tail.most),
+  }
+}
+
+// Named fields, one after another. The names are only used to say where something is. If the last
+// field is open, so is the record, and no padding follows it.
 pub fn Layout.record(take fields: List<(Text, Layout)>, packing: Packing = :natural) -> Layout
     fails LayoutError {
   spec parts = (old fields).map(field => field.1)
@@ -118,7 +157,15 @@ pub fn Layout.record(take fields: List<(Text, Layout)>, packing: Packing = :natu
   claim if succeeds {
     result.shape is :record(members)
       and are_placed(members, fields, packing)
-      and is_rounded_up(result.size, end_of(members, members.size), result.alignment)
+      and ends_after(result, end_of(members, members.size))
+  }
+
+  claim if succeeds {
+    result.is_open() == (parts.last() is some(last) and last.is_open())
+  }
+
+  if fields.find_where(field => field.1.is_open()) is some(at) and at < fields.size - 1 {
+    fail :misplaced_slice
   }
 
   var members = List<Member>(), end: Size = 0, alignment: Alignment = 1
@@ -134,7 +181,9 @@ pub fn Layout.record(take fields: List<(Text, Layout)>, packing: Packing = :natu
   }
 
   integer_count = members.sum(member => member.layout.integer_count)
-  Layout { size: round_up(end, alignment), alignment, shape: :record(members), integer_count }
+  tail = checked_tail(members)
+  size = if tail is none { round_up(end, alignment) } else { end }
+  Layout { size, alignment, tail, shape: :record(members), integer_count }
 }
 
 // A tag and then the payload of the case that it selects, like a C struct that holds a tag and a
@@ -165,6 +214,7 @@ pub fn Layout.union(tag: Integer, take cases: List<Case>, packing: Packing = :na
     }
   }
 
+  if cases.any(case => case.payload.is_open()) { fail :misplaced_slice }
   var payload_size: Size = 0, payload_alignment: Alignment = 1
   for done, case in cases {
     invariant payload_size == largest(payloads[..done])
@@ -196,11 +246,11 @@ pub fn Layout.union(tag: Integer, take cases: List<Case>, packing: Packing = :na
 }
 
 // The same bytes with a higher or lower alignment. As in C, padding is added at the end until the
-// size is a multiple of it.
+// size is a multiple of it, unless the layout is open.
 pub fn Layout.aligned_to(take self, bytes: Int) -> Layout fails LayoutError {
   claim fails == not (bytes.is_power_of_two() and bytes <= 1 << 56)
   claim if succeeds {
-    result.alignment == bytes and is_rounded_up(result.size, @size, bytes)
+    result.alignment == bytes and result.tail == @tail and ends_after(result, @size)
   }
 
   claim if succeeds {
@@ -208,13 +258,28 @@ pub fn Layout.aligned_to(take self, bytes: Int) -> Layout fails LayoutError {
   }
 
   alignment = Alignment.of(bytes) else fail :bad_alignment(bytes)
-  size = round_up(@size, alignment)
+  size = if @is_open() { @size } else { round_up(@size, alignment) }
   Layout {
     size,
     alignment,
+    tail: @tail,
     integer_count: @integer_count,
     shape: :record([Member { name: "", offset: 0, layout: self }]),
   }
+}
+
+pub fn Layout.is_open(self) -> Bool { @tail is not none }
+
+// Returns every length that a value of this layout can have.
+pub fn Layout.lengths(self) -> Lengths {
+  Tail { offset, stride, most, .. } = @tail else return Lengths { shortest: @size, longest: @size }
+  count = elements_in(max_size - offset, stride, most)
+  Lengths { shortest: @size, longest: offset + count * stride, step: stride }
+}
+
+// A slice takes as many elements as there's room for, up to its most count.
+internal fn elements_in(room: Size, stride: Size, most: Size?) -> Size {
+  if most is some(count) { min(room / stride, count) } else { room / stride }
 }
 
 // Whether the parts are in order, within the size, and counted.
@@ -224,6 +289,7 @@ spec fn is_consistent(shape: Shape, size: Int, integer_count: Int) -> Bool {
       size == integer.size and integer_count == 1 and are_values_of(allowed, integer)
     :array(element, count) =>
       size == element.size * count and integer_count == element.integer_count
+    :slice(element, _) => element.size > 0 and integer_count == element.integer_count
     :record(members) => are_in_order(members, size)
       and integer_count == members.sum(member => member.layout.integer_count)
     :union(union) => is_consistent_union(union, size)
@@ -271,6 +337,15 @@ spec fn needs(alignment: Int, packing: Packing) -> Int {
 
 spec fn is_rounded_up(rounded: Int, least: Int, alignment: Int) -> Bool {
   alignment > 0 and rounded % alignment == 0 and least <= rounded < least + alignment
+}
+
+// Whether the layout has the right size for parts that end here.
+spec fn ends_after(layout: Layout, end: Int) -> Bool {
+  if layout.is_open() {
+    layout.size == end
+  } else {
+    is_rounded_up(layout.size, end, layout.alignment)
+  }
 }
 
 spec fn strictest(parts: [Layout], packing: Packing) -> Int {
@@ -372,6 +447,15 @@ proof fn count_cases(cases: [Case], tag: Int) {
   claim count <= intervals, (count == 0) == (intervals == 0)
 
   if cases.last() is some(last) { count_cases(cases[..cases.size - 1], tag) }
+}
+
+// Returns the tail of a record with these members.
+fn checked_tail(members: [Member]) -> Tail? fails LayoutError {
+  last = try members.last()
+  inner = try last.layout.tail
+  tail = Tail { ..inner, offset: last.offset + inner.offset }
+  if tail.most is some(count) { _ = checked_size(tail.offset + i128(tail.stride) * count) }
+  tail
 }
 
 fn checked_size(size: i128) -> Size fails LayoutError {

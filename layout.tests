@@ -118,3 +118,79 @@ test "a refusal says what's wrong" {
 
   expect false
 }
+
+fn any_bytes() -> Layout { Layout.slice(Layout.integer(uint8)) }
+
+test "a slice has its element's alignment, and a length for each count" {
+  words = Layout.slice(Layout.integer(uint32), 2, 5)
+  expect words.is_open() and words.size == 8 and words.alignment == 4
+  expect words.lengths() == Lengths { shortest: 8, longest: 20, step: 4 }
+  expect any_bytes().lengths() == Lengths { shortest: 0, longest: 1 << 56 }
+  expect Layout.slice(Layout.integer(uint8), 3, 3).is_open()
+  expect Layout.integer(uint32).lengths() == Lengths { shortest: 4, longest: 4 }
+}
+
+test "a slice is placed as an array would be, and no padding follows it" {
+  element = Layout.integer(each(uint8, uint16, uint64))
+  (packing, least) = (each(Packing.all), each(0, 3))
+  open = Layout.record(mixed_fields() + [("d", Layout.slice(element, least))], packing)
+  fixed = Layout.record(mixed_fields() + [("d", Layout.array(element, least))], packing)
+  expect offsets(open) == offsets(fixed) and open.alignment == fixed.alignment
+  expect open.tail == Tail { offset: offsets(fixed)[3], stride: element.size, least, most: none }
+  expect open.size == offsets(fixed)[3] + least * element.size
+}
+
+test "an open layout can end another record, or be realigned, and gains no padding at its end" {
+  inner =
+    Layout.record([("a", Layout.integer(uint32)), ("b", Layout.integer(uint8)), ("c", any_bytes())])
+  expect inner.tail?.offset == 5
+  outer = Layout.record([("mark", Layout.integer(uint8)), ("inner", inner)])
+  expect outer.tail?.offset == 9 and outer.lengths() == Lengths { shortest: 9, longest: 1 << 56 }
+  alignment = each(1, 16)
+  realigned = outer.aligned_to(alignment)
+  expect realigned.alignment == alignment and realigned.lengths() == outer.lengths()
+}
+
+test "an open layout can't be an element, a payload or an earlier field" {
+  open = each(
+    any_bytes(),
+    any_bytes().aligned_to(2),
+    Layout.slice(Layout.integer(uint8), 1, 1),
+    Layout.record([("a", Layout.integer(uint8)), ("b", any_bytes())]),
+  )
+
+  expect Layout.array(open, each(0, 2)) fails :misplaced_slice
+  expect Layout.slice(open) fails :misplaced_slice
+  expect Layout.union(uint8, [
+    Case { name: "a", tags: [exactly(0)], payload: open },
+  ]) fails :misplaced_slice
+  later = each(Layout.integer(uint8), Layout.padding(0), any_bytes())
+  expect Layout.record([("open", open), ("later", later)]) fails :misplaced_slice
+}
+
+test "a slice needs an element with bytes, and counts that are in order" {
+  expect Layout.slice(Layout.record([])) fails :empty_element
+  expect Layout.slice(Layout.integer(uint8), 3, 2) fails :backward_counts(3, 2)
+}
+
+test "a stated count can't take the whole past 2^56 bytes" {
+  (word, too_many) = (Layout.integer(uint32), each((1 << 54) + 1, 1 << 55, Int.max_value()))
+  expect Layout.slice(word, too_many) fails :too_large
+  expect Layout.slice(word, most: too_many) fails :too_large
+
+  full = each(Layout.slice(word, 1 << 54), Layout.slice(word, most: 1 << 54))
+  expect full.lengths().longest == 1 << 56
+  expect Layout.record([("a", word), ("b", full)]) fails :too_large
+  expect Layout.record([
+    ("a", word),
+    ("b", Layout.record([("c", full)]).aligned_to(1)),
+  ]) fails :too_large
+}
+
+test "a slice with no most count stops at the last element that 2^56 bytes hold" {
+  fields: List<(Text, Layout)> = [
+    ("a", Layout.integer(uint8)),
+    ("b", Layout.slice(Layout.integer(uint32))),
+  ]
+  expect Layout.record(fields, :packed).lengths().longest == (1 << 56) - 3
+}

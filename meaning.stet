@@ -34,6 +34,8 @@ internal spec fn read_part(layout: Layout, bytes: [u8?], at: Int, first: Int) ->
       if is_among(value, allowed) { :valid } else { :invalid(first) }
     }
     :array(element, count) => read_elements(element, count, bytes, at, first)
+    :slice(element, most) =>
+      read_elements(element, slice_count(bytes.size - at, element.size, most), bytes, at, first)
     :record(members) => read_members(members, 0, bytes, at, first)
     :union(union) => {
       tag = number_at(union.tag, bytes, at) else return :undefined
@@ -46,6 +48,12 @@ internal spec fn read_part(layout: Layout, bytes: [u8?], at: Int, first: Int) ->
       )
     }
   }
+}
+
+// How many elements a slice has, if the bytes end this far after its start.
+internal spec fn slice_count(room: Int, stride: Int, most: Size?) -> Int {
+  if room < 0 or stride <= 0 { return 0 }
+  if most is some(count) and count < room / stride { count } else { room / stride }
 }
 
 internal spec fn read_elements(

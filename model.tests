@@ -32,6 +32,14 @@ pub fn read_as(layout: Layout, bytes: [u8?], at: Int = 0) -> Reading {
       reading = read_as(element, bytes, at + i * element.size)
       if reading != :valid { return reading }
     }
+    :slice(element, most) => {
+      var count = 0
+      while count != most and at + (count + 1) * element.size <= bytes.size {
+        reading = read_as(element, bytes, at + count * element.size)
+        if reading != :valid { return reading }
+        count += 1
+      }
+    }
     :record(members) => for member in members {
       reading = read_as(member.layout, bytes, at + member.offset)
       if reading != :valid { return reading }
@@ -180,6 +188,9 @@ fn write_value(edit rng: Rng, layout: Layout, edit bytes: [u8?]) {
     :integer(integer, allowed) => write_number(edit rng, integer, allowed, edit bytes)
     :array(element, count) => for i in 0..count {
       write_value(edit rng, element, edit bytes[i * element.size..])
+    }
+    :slice(element, _) => for at in 0..bytes.size by element.size {
+      write_value(edit rng, element, edit bytes[at..])
     }
     :record(members) => for member in members {
       write_value(edit rng, member.layout, edit bytes[member.offset..])

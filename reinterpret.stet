@@ -15,6 +15,7 @@ pub type Layout = layout.Layout
 pub type Case = layout.Case
 pub type Packing = layout.Packing
 pub type LayoutError = layout.LayoutError
+pub type Tail = layout.Tail
 pub type Lengths = lengths.Lengths
 pub type Integer = integer.Integer
 pub type ByteOrder = integer.ByteOrder

@@ -172,6 +172,7 @@ internal spec fn right_run(memory: Memory, destination: Layout) -> Run {
 
 // Judges a view of the source's first bytes as the destination.
 internal fn decide(source: Layout, destination: Layout) -> Verdict {
+  require not source.is_open(), not destination.is_open()
   claim (result is :unusable(:wrong_size(_, _))) == (destination.size > source.size)
   claim if source == destination { result is :safe }
   claim respects_alignment(result, source, destination),
@@ -245,7 +246,7 @@ fn failed_integer(part: Layout, failure: Failure, name: Str, start: Size) -> (Te
   within = failure.offset - start
   match part.shape {
     :integer(_, _) => (name, start)
-    :array(element, _) => {
+    :array(element, _) | :slice(element, _) => {
       index = within / element.size
       failed_integer(element, failure, "{name}[{index}]", start + index * element.size)
     }

@@ -217,6 +217,7 @@ proof fn Test.of_part(self, checks: [Check], layout: Layout, can_fail: [Bool], o
       and array.stride == element.size
       and array.count == count
       and every test: Test { test.agrees(array.checks, element, can_fail, 0) }
+    :slice(_, _) => false
     :record(members) => @has_checked(checks, members, members.size, can_fail, offset)
     :union(_) => @agrees(checks, layout, can_fail, offset)
   }

@@ -194,3 +194,34 @@ test "a slice with no most count stops at the last element that 2^56 bytes hold"
   ]
   expect Layout.record(fields, :packed).lengths().longest == (1 << 56) - 3
 }
+
+test "a length makes whole elements, and a prefix view leaves the rest over" {
+  words = Layout.slice(Layout.integer(uint32))
+  expect words.fit(12) == Fit { count: 3, left_over: 0 } and words.fit(10) is none
+  expect words.fit_prefix(10) == Fit { count: 2, left_over: 2 }
+  expect words.fit(1 << 56) == Fit { count: 1 << 54, left_over: 0 }
+}
+
+test "a fit has the largest count that's allowed and that there's room for" {
+  (least, most) = each<(Int, Int?)>((0, none), (2, none), (0, 0), (2, 2), (1, 4))
+  slice = Layout.slice(Layout.padding(3), least, most)
+  layout = Layout.record([("a", Layout.integer(uint16)), ("b", slice)])
+  for length in 0..24 {
+    var expected: Fit? = none
+    for count in least..=(most else length) {
+      if 2 + 3 * count <= length { expected = Fit { count, left_over: length - 2 - 3 * count } }
+    }
+
+    is_whole = expected?.left_over == 0
+    expect layout.fit_prefix(length) == expected
+    expect layout.fit(length) == if is_whole { expected } else { none }
+    expect layout.lengths_that_fit(:prefix).has(length) == (expected is not none)
+    expect layout.lengths_that_fit(:whole).has(length) == is_whole
+  }
+}
+
+test "a layout with no slice fits with a count of 0" {
+  word = Layout.integer(uint32)
+  expect word.fit(4) == Fit { count: 0, left_over: 0 } and word.fit(5) is none
+  expect word.fit_prefix(5) == Fit { count: 0, left_over: 1 } and word.fit_prefix(3) is none
+}

@@ -16,6 +16,7 @@ pub type Case = layout.Case
 pub type Packing = layout.Packing
 pub type LayoutError = layout.LayoutError
 pub type Tail = layout.Tail
+pub type Fit = layout.Fit
 pub type Lengths = lengths.Lengths
 pub type Integer = integer.Integer
 pub type ByteOrder = integer.ByteOrder

@@ -1,11 +1,14 @@
 // Builds the graph of a layout.
 part of graph
 
-// The graph reads `size` bytes, and those after the layout are padding.
+// The graph reads `size` bytes. A slice takes what it can of them, and any that are left are
+// padding.
 internal fn Graph.new(layout: Layout, size: Size) -> Graph {
   require layout.size <= size
   claim result.is_finished(), result.size() == size, result.is_at(result.start, 0)
   claim result.is_sound(), not has_failed(result.start), result.means(layout)
+
+  if layout.is_open() { return Graph(layout.fixed_within(size), size) }
 
   var graph = Graph.empty(size)
   whole = Place { inside: none, offset: 0, first_integer: 0 }

@@ -45,7 +45,7 @@ pub fn checked_names(checks: [Check]) -> List<Text> {
 }
 
 fn checks_for(source: Layout, destination: Layout) -> List<Check>? {
-  findings = compare(source, destination)
+  findings = compare(source, destination, source.size)
   if findings.padding_read is not none { return none }
   value_checks(destination, findings.can_fail)
 }

@@ -78,14 +78,16 @@ type Walk {
   destination_spans: List<Span> = [],
 }
 
-// `max_joins` and `max_lap` are for tests, and change only the time and memory that it takes.
+// Judges the source's values of one length. `max_joins` and `max_lap` are for tests, and change
+// only the time and memory that it takes.
 internal fn compare(
   source: Layout,
   destination: Layout,
+  length: Size,
   max_joins: Size? = none,
   max_lap: Size? = none,
 ) -> Findings {
-  require destination.size <= source.size
+  require source.lengths().has(length), destination.size <= length
   claim if result.invalid_value is some(failure) {
     is_value_of(source, failure.value.contents())
       and read_value(destination, failure.value.contents()) is :invalid(_)
@@ -107,8 +109,8 @@ internal fn compare(
     if is_value_of(source, value.bytes) { result.include(read_value(destination, value.bytes)) }
   }
 
-  var walk = Walk(source, destination, max_joins, max_lap)
-  paths = walk.cross([walk.start()], 0, source.size)
+  var walk = Walk(source, destination, length, max_joins, max_lap)
+  paths = walk.cross([walk.start()], 0, length)
   var findings = Findings { can_fail: walk.can_fail }
   for path in paths {
     invariant findings.are_true(source, destination)
@@ -117,7 +119,7 @@ internal fn compare(
     match path.pair.destination {
       graph.accepted => findings.has_valid_value = true
       graph.rejected | graph.read_padding => {
-        failure = walk.failure(path, source.size)
+        failure = walk.failure(path, length)
         if path.pair.destination == rejected {
           findings.invalid_value = failure
         } else {
@@ -137,15 +139,18 @@ internal fn compare(
   findings
 }
 
-fn Walk.new(source: Layout, destination: Layout, max_joins: Size?, max_lap: Size? = none) -> Walk {
+fn Walk.new(
+  source: Layout,
+  destination: Layout,
+  length: Size,
+  max_joins: Size?,
+  max_lap: Size? = none,
+) -> Walk {
   claim result.is_ready(),
     result.graphs.stand_for(source, destination),
     result.can_fail.size == destination.integer_count
 
-  graphs = Graphs {
-    source: Graph(source, source.size),
-    destination: Graph(destination, source.size),
-  }
+  graphs = Graphs { source: Graph(source, length), destination: Graph(destination, length) }
 
   limit = max_joins else joins_per_node * max(graphs.node_count(), least_nodes)
   Walk {

@@ -2,19 +2,21 @@ import random
 import ./checks { checked_names, value_checks }
 import ./layout { Case }
 import ./reinterpret { between, exactly, uint8 }
-import ./model { all_byte_strings, random_layout, random_style, read_as }
+import ./model {
+  all_byte_strings, random_layout, random_open_layout, random_style, random_value, read_as,
+}
 
 // Expects each example to be a valid source value that fails where it's said to.
-fn expect_true_examples(findings: Findings, source: Layout, destination: Layout) {
+fn expect_true_examples(findings: Findings, source: Layout, destination: Layout, length: Size) {
   if findings.invalid_value is some(failure) {
     bytes = failure.value.bytes()
-    expect bytes.size == source.size and read_as(source, bytes) == :valid
+    expect bytes.size == length and read_as(source, bytes) == :valid
     expect read_as(destination, bytes) is :invalid(at) and at <= failure.offset < at + 8
   }
 
   if findings.padding_read is some(failure) {
     bytes = failure.value.bytes()
-    expect bytes.size == source.size and read_as(source, bytes) == :valid
+    expect bytes.size == length and read_as(source, bytes) == :valid
     expect read_as(destination, bytes) is :undefined(at) and at <= failure.offset < at + 8
   }
 }
@@ -42,18 +44,18 @@ test "the walk finds just what trying every value finds" (seed: u64) {
     }
 
     readings = values.map(bytes => read_as(destination, bytes))
-    findings = compare(source, destination)
+    findings = compare(source, destination, source.size)
     expect findings.has_valid_value == readings.has(:valid)
     expect (findings.invalid_value is not none) == readings.any(each => each is :invalid(_))
     expect (findings.padding_read is not none) == readings.any(each => each is :undefined(_))
-    expect_true_examples(findings, source, destination)
+    expect_true_examples(findings, source, destination, source.size)
   }
 }
 
 test "a graph has no failure against itself" (seed: u64, size: u8) {
   var rng = random.new(seed)
   layout = random_layout(edit rng, size, random_style(edit rng))
-  findings = compare(layout, layout)
+  findings = compare(layout, layout, size)
   expect findings.has_valid_value
     and findings.invalid_value is none
     and findings.padding_read is none
@@ -98,12 +100,15 @@ fn names_that_fail(layout: Layout, findings: Findings) -> Set<Text> {
 
 fn expect_same_as_unrolled(source: Layout, destination: Layout) {
   plain_destination = unrolled(destination)
-  (fast, plain) = (compare(source, destination), compare(unrolled(source), plain_destination))
+  (fast, plain) = (
+    compare(source, destination, source.size),
+    compare(unrolled(source), plain_destination, source.size),
+  )
   expect fast.has_valid_value == plain.has_valid_value
   expect (fast.invalid_value is none) == (plain.invalid_value is none)
   expect (fast.padding_read is none) == (plain.padding_read is none)
   expect names_that_fail(destination, fast) == names_that_fail(plain_destination, plain)
-  expect_true_examples(fast, source, destination)
+  expect_true_examples(fast, source, destination, source.size)
 }
 
 test "skipping finds just what walking every byte finds" (seed: u64) {
@@ -116,11 +121,11 @@ test "skipping finds just what walking every byte finds" (seed: u64) {
 
 // Compares these findings with those of a walk that has the usual limits.
 fn expect_usual_findings(findings: Findings, source: Layout, destination: Layout) {
-  usual = compare(source, destination)
+  usual = compare(source, destination, source.size)
   expect findings.has_valid_value == usual.has_valid_value and findings.can_fail == usual.can_fail
   expect (findings.invalid_value is none) == (usual.invalid_value is none)
   expect (findings.padding_read is none) == (usual.padding_read is none)
-  expect_true_examples(findings, source, destination)
+  expect_true_examples(findings, source, destination, source.size)
 }
 
 test "a walk that runs out of room finds the same" (seed: u64) {
@@ -128,7 +133,7 @@ test "a walk that runs out of room finds the same" (seed: u64) {
   for size in [1, 3, 7, 12, 24, 36, 60, 120] {
     source = random_layout(edit rng, size, random_style(edit rng))
     destination = random_layout(edit rng, size, random_style(edit rng))
-    cramped = compare(source, destination, max_joins: rng.below(3 * size))
+    cramped = compare(source, destination, source.size, max_joins: rng.below(3 * size))
     expect_usual_findings(cramped, source, destination)
   }
 }
@@ -139,7 +144,7 @@ test "leaping finds just what looking for cycles finds" (seed: u64) {
     source = random_layout(edit rng, size, random_style(edit rng))
     destination = random_layout(edit rng, size, random_style(edit rng))
     max_joins: Size? = if rng.chance(0.5) { rng.below(3 * size) } else { none }
-    leaping = compare(source, destination, max_joins, max_lap: rng.below(2))
+    leaping = compare(source, destination, source.size, max_joins, max_lap: rng.below(2))
     expect_usual_findings(leaping, source, destination)
   }
 }
@@ -151,7 +156,7 @@ fn rows(width: Size, count: Size, least_mark: i128 = 0) -> Layout {
 
 test "what a walk remembers doesn't grow with rows that never line up" {
   (source, destination) = (rows(1009, 997, 1), rows(997, 1009))
-  var walk = Walk(source, destination, 640)
+  var walk = Walk(source, destination, source.size, 640)
   paths = walk.cross([walk.start()], 0, source.size)
   expect paths.map(path => path.trail) == [forgotten]
   expect 0 < walk.periods.size <= walk.graphs.node_count() < 50
@@ -161,7 +166,7 @@ test "a counterexample that's all one byte until it goes wrong needs no room for
   (byte, flag) = (Layout.integer(uint8), Layout.ranged(uint8, [between(0, 1)]))
   source = Layout.record([("rows", rows(1009, 997)), ("last", byte)])
   destination = Layout.record([("rows", rows(997, 1009)), ("last", flag)])
-  var walk = Walk(source, destination, 1)
+  var walk = Walk(source, destination, source.size, 1)
   paths = walk.cross([walk.start()], 0, source.size)
   expect paths.size == 2 and paths.all(path => path.trail != forgotten)
 }
@@ -204,7 +209,7 @@ test "pairs that take several periods to come back are followed exactly" {
   for count in base..base + 24 {
     for last in 0..cycle {
       (source, destination) = counting(cycle, count, last)
-      expect compare(source, destination).has_valid_value == (last == count % cycle)
+      expect compare(source, destination, source.size).has_valid_value == (last == count % cycle)
       if base == 0 { expect_same_as_unrolled(source, destination) }
     }
   }
@@ -248,7 +253,7 @@ test "cycles that hardly ever come back together are followed through a huge arr
   (firsts, nexts) = cycles([29, 23, 19, 17, 13, 11, 7, 5, 3, 2])
   (count, extra) = (1 << 50, each(0, 1))
   (source, destination) = stepping(firsts, nexts, count + extra, count % 29)
-  expect compare(source, destination).has_valid_value == (extra == 0)
+  expect compare(source, destination, source.size).has_valid_value == (extra == 0)
 }
 
 // Returns the tags that can come `count` steps after each tag.
@@ -274,13 +279,35 @@ test "any rule from one tag to the next is judged exactly, in work that its leng
     lasts = any_after(firsts, tags_after(nexts, count))
     last = if rng.chance(0.5) { lasts[rng.below(lasts.size)] } else { rng.below(nexts.size) }
     (source, destination) = stepping(firsts, nexts, count, last)
-    var walk = Walk(source, destination, none)
+    var walk = Walk(source, destination, source.size, none)
     _ = walk.cross([walk.start()], 0, source.size)
     expect walk.periods.size <= 5 * walk.graphs.node_count()
 
-    findings = compare(source, destination)
+    findings = compare(source, destination, source.size)
     expect findings.has_valid_value == lasts.has(last)
     expect findings.can_fail.last() == (lasts != [last])
-    if count < 5000 { expect_true_examples(findings, source, destination) }
+    if count < 5000 {
+      expect_true_examples(findings, source, destination, source.size)
+    }
+  }
+}
+
+test "open layouts are compared at the length that's asked for" (seed: u64) {
+  var rng = random.new(seed)
+  for scale in 1..=8 {
+    source = random_open_layout(edit rng, scale, random_style(edit rng))
+    destination = random_open_layout(edit rng, scale, random_style(edit rng))
+    length = source.lengths().first_from(min(rng.below(60), source.lengths().longest))
+    if length < destination.size { continue }
+    findings = compare(source, destination, length)
+    for _ in 0..10 {
+      match read_as(destination, random_value(edit rng, source, length)) {
+        :valid => expect findings.has_valid_value
+        :invalid(_) => expect findings.invalid_value is not none
+        :undefined(_) => expect findings.padding_read is not none
+      }
+    }
+
+    expect_true_examples(findings, source, destination, length)
   }
 }

@@ -105,6 +105,21 @@ pub fn random_layout(edit rng: Rng, size: Size, style: Style) -> Layout {
   Layout.record(fields, :packed)
 }
 
+// Returns a slice whose element has up to `scale` bytes, after up to two headers of less than that.
+pub fn random_open_layout(edit rng: Rng, scale: Size, style: Style) -> Layout {
+  least = if rng.chance(0.6) { 0 } else { rng.between(1, 2) }
+  most: Int? = if rng.chance(0.6) { none } else { least + rng.below(5) }
+  var layout = Layout.slice(random_layout(edit rng, rng.between(1, scale), style), least, most)
+  for _ in 0..rng.below(3) {
+    packing: Packing = if rng.chance(style.padding) { :natural } else { :packed }
+    head = random_layout(edit rng, rng.below(scale), style)
+    layout = Layout.record([("head", head), ("tail", layout)], packing)
+    if rng.chance(0.2) { layout = layout.aligned_to(1 << rng.below(4)) }
+  }
+
+  layout
+}
+
 // An array of no elements has no bytes, but its element has an alignment and numbered integers.
 fn random_empty_layout(edit rng: Rng, style: Style) -> Layout {
   match rng.below(4) {
@@ -177,8 +192,8 @@ fn random_intervals(edit rng: Rng, integer: Integer) -> List<Interval> {
 }
 
 // Returns a valid value whose padding is undefined. Its integers are mostly at or near a bound.
-pub fn random_value(edit rng: Rng, layout: Layout) -> List<u8?> {
-  var bytes = List<u8?>.filled(layout.size, none)
+pub fn random_value(edit rng: Rng, layout: Layout, length: Size? = none) -> List<u8?> {
+  var bytes = List<u8?>.filled(length else layout.size, none)
   write_value(edit rng, layout, edit bytes)
   bytes
 }

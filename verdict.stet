@@ -181,7 +181,7 @@ internal fn decide(source: Layout, destination: Layout) -> Verdict {
 
   if destination.size > source.size { return :unusable(:wrong_size(source.size, destination.size)) }
   if source == destination { return :safe }
-  findings = compare(source, destination)
+  findings = compare(source, destination, source.size)
   if findings.padding_read is some(failure) {
     return :unusable(:reads_padding(bad_value(destination, failure)))
   }

@@ -29,3 +29,26 @@ internal fn Layout.lengths_that_fit(self, view: View) -> Lengths {
     :prefix => Lengths { shortest: @size, longest: max_size }
   }
 }
+
+// Returns the layout with an array in place of its slice, of as many elements as there's room for.
+internal fn Layout.fixed_within(self, room: Size) -> Layout {
+  require @is_open(), @size <= room
+
+  match @shape {
+    :slice(element, most) => {
+      count = elements_in(room, element.size, most)
+      @with_shape(:array(element, count), element.size * count)
+    }
+    :record(members) => {
+      Member { name, offset, layout } = members[members.size - 1]
+      last = Member { name, offset, layout: layout.fixed_within(room - offset) }
+      size = offset + last.layout.size
+      @with_shape(:record(members[..members.size - 1] + [last]), size)
+    }
+    else => panic("only a slice or a record is open")
+  }
+}
+
+fn Layout.with_shape(self, take shape: Shape, size: Size) -> Layout {
+  Layout { size, alignment: @alignment, shape, integer_count: @integer_count }
+}

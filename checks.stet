@@ -2,18 +2,21 @@
 part proofs/checks
 
 import ./integer { Integer, Interval, are_ascending, contains, is_among }
-import ./layout { Alignment, Layout, Member, Union, select_one_case }
+import ./layout { Alignment, Layout, Member, Union, elements_in, select_one_case }
+import ./lengths { Lengths }
 import ./meaning {
   Outcome, defined, integers_in_cases, integers_in_members, number_at, read_elements, read_members,
-  read_part,
+  read_part, slice_count,
 }
 
 // Checks have to run in order, and stop at the first that fails, since an earlier one may be what
 // shows that a later one isn't reading padding.
 pub type Check =
   | address_is_multiple_of(Alignment)
+  | length_is(Lengths)
   | value(ValueCheck)
   | each_element(ElementChecks)
+  | each_in_slice(SliceChecks)
   | by_tag(TagChecks)
 
 // The integer at this offset has to be in one of the intervals. A name is a path into the
@@ -22,6 +25,10 @@ pub data ValueCheck { name: Text, offset: Size, integer: Integer, allowed: List<
 
 // Each element of an array has to pass these checks, whose offsets count from that element.
 pub data ElementChecks { name: Text, offset: Size, stride: Size, count: Size, checks: List<Check> }
+
+// The same for a slice. Its elements are all the whole ones between the offset and the end of the
+// bytes, or just the first `most` of them.
+pub data SliceChecks { name: Text, offset: Size, stride: Size, most: Size?, checks: List<Check> }
 
 // The branch that has the tag at this offset has to pass. With no such branch, there's nothing to
 // check. A branch's offsets count from the same place as the tag's.
@@ -53,7 +60,16 @@ internal fn value_checks(
         checks: inner,
       }))
     }
-    :slice(_, _) => panic("slices aren't judged yet")
+    :slice(element, most) => {
+      inner = value_checks(element, can_fail, "{name}[]")
+      checks.push(:each_in_slice(SliceChecks {
+        name,
+        offset,
+        stride: element.size,
+        most,
+        checks: inner,
+      }))
+    }
     :record(members) => checks = member_checks(members, can_fail, name, offset)
     :union(union) => {
       branches = branches_of(union, can_fail, name, offset)
@@ -147,6 +163,7 @@ internal fn describe(checks: [Check], indent: Str, edit lines: List<Text>) {
     match check {
       :address_is_multiple_of(alignment) =>
         lines.push("{indent}the address is a multiple of {alignment}")
+      :length_is(lengths) => lines.push("{indent}the length is {lengths}")
       :value(field) => {
         subject = name_or(field.name, "the value")
         lines.push(
@@ -159,6 +176,14 @@ internal fn describe(checks: [Check], indent: Str, edit lines: List<Text>) {
           "{indent}for each element of {name_or(array.name, "the array")} ({where_they_are}):"
         )
         describe(array.checks, "{indent}  ", edit lines)
+      }
+      :each_in_slice(slice) => {
+        count = if slice.most is some(most) { "up to {most}" } else { "any number" }
+        where_they_are = "{count} at +{slice.offset}, stride {slice.stride}"
+        lines.push(
+          "{indent}for each element of {name_or(slice.name, "the slice")} ({where_they_are}):"
+        )
+        describe(slice.checks, "{indent}  ", edit lines)
       }
       :by_tag(union) => for branch in union.branches {
         lines.push(
@@ -198,18 +223,13 @@ inline fn passes(check: Check, bytes: [u8], address: u64, at: Size) -> Bool {
 
   match check {
     :address_is_multiple_of(alignment) => address % u64(alignment) == 0
+    :length_is(lengths) => lengths.has(bytes.size)
     :value(field) => contains(field.allowed, field.integer.decode(bytes, at + field.offset))
-    :each_element(array) => {
-      for i in 0..array.count {
-        invariant not is_tidy(check)
-          or run_elements(array, 0, memory, at) == run_elements(array, i, memory, at)
-
-        if not all_pass(array.checks, bytes, address, at + array.offset + i * array.stride) {
-          return false
-        }
-      }
-
-      true
+    :each_element(array) =>
+      elements_pass(array.checks, array.stride, array.count, bytes, address, at + array.offset)
+    :each_in_slice(slice) => {
+      count = elements_in(bytes.size - (at + slice.offset), slice.stride, slice.most)
+      elements_pass(slice.checks, slice.stride, count, bytes, address, at + slice.offset)
     }
     :by_tag(union) => {
       tag = union.tag.decode(bytes, at + union.offset)
@@ -217,6 +237,29 @@ inline fn passes(check: Check, bytes: [u8], address: u64, at: Size) -> Bool {
       all_pass(union.branches[index].checks, bytes, address, at)
     }
   }
+}
+
+inline fn elements_pass(
+  checks: [Check],
+  stride: Size,
+  count: Size,
+  bytes: [u8],
+  address: u64,
+  at: Int,
+) -> Bool {
+  spec memory = Memory { bytes: defined(bytes), address }
+  spec run = run_elements(checks, stride, count, memory, at)
+
+  claim if are_tidy(checks) { result == (run is :passed) }
+
+  for i in 0..count {
+    invariant not are_tidy(checks)
+      or run == run_elements(checks, stride, count - i, memory, at + i * stride)
+
+    if not all_pass(checks, bytes, address, at + i * stride) { return false }
+  }
+
+  true
 }
 
 // What follows says what it means to run checks, as the comments on their types do.
@@ -243,11 +286,17 @@ internal spec fn run_check(check: Check, memory: Memory, at: Int) -> Run {
     } else {
       :stopped
     }
+    :length_is(lengths) => if lengths.include(memory.bytes.size) { :passed } else { :stopped }
     :value(field) => {
       value = number_at(field.integer, memory.bytes, at + field.offset) else return :read_padding
       if is_among(value, field.allowed) { :passed } else { :stopped }
     }
-    :each_element(array) => run_elements(array, 0, memory, at)
+    :each_element(array) =>
+      run_elements(array.checks, array.stride, array.count, memory, at + array.offset)
+    :each_in_slice(slice) => {
+      count = slice_count(memory.bytes.size - (at + slice.offset), slice.stride, slice.most)
+      run_elements(slice.checks, slice.stride, count, memory, at + slice.offset)
+    }
     :by_tag(union) => {
       tag = number_at(union.tag, memory.bytes, at + union.offset) else return :read_padding
       run_branch(union.branches, tag, memory, at)
@@ -260,12 +309,11 @@ spec fn run_branch(branches: [Branch], tag: Int, memory: Memory, at: Int) -> Run
   run_checks(branches[index].checks, memory, at)
 }
 
-// Runs the checks of the elements from this index on.
-spec fn run_elements(array: ElementChecks, index: Int, memory: Memory, at: Int) -> Run {
+// Runs the checks of `count` elements, of which the first starts at `at`.
+spec fn run_elements(checks: [Check], stride: Int, count: Int, memory: Memory, at: Int) -> Run {
   opaque
-  if index >= array.count { return :passed }
-  run_checks(array.checks, memory, at + array.offset + index * array.stride)
-    .then(run_elements(array, index + 1, memory, at))
+  if count <= 0 { return :passed }
+  run_checks(checks, memory, at).then(run_elements(checks, stride, count - 1, memory, at + stride))
 }
 
 // Any run of a part's checks. Their offsets count from `base`, and `first` is the number of the
@@ -303,9 +351,10 @@ internal spec fn are_tidy(checks: [Check]) -> Bool {
 internal spec fn is_tidy(check: Check) -> Bool {
   opaque
   match check {
-    :address_is_multiple_of(_) => true
+    :address_is_multiple_of(_) | :length_is(_) => true
     :value(field) => are_ascending(field.allowed)
     :each_element(array) => are_tidy(array.checks)
+    :each_in_slice(slice) => are_tidy(slice.checks)
     :by_tag(union) => every branch in union.branches {
       are_ascending(branch.tags) and are_tidy(branch.checks)
     }

@@ -10,6 +10,11 @@ pub fn first_to_fail(checks: [Check], bytes: [u8?], at: Int = 0) -> Text? {
   for check in checks {
     match check {
       :address_is_multiple_of(_) => {}
+      :length_is(Lengths { shortest, longest, step }) => {
+        if bytes.size < shortest or bytes.size > longest or bytes.size % step != shortest % step {
+          return "(length)"
+        }
+      }
       :value(field) => {
         value = model.number_at(field.integer, bytes, at + field.offset)
           else panic("a check read padding")
@@ -18,6 +23,14 @@ pub fn first_to_fail(checks: [Check], bytes: [u8?], at: Int = 0) -> Text? {
       :each_element(array) => for i in 0..array.count {
         start = at + array.offset + i * array.stride
         if first_to_fail(array.checks, bytes, start) is some(name) { return name }
+      }
+      :each_in_slice(slice) => {
+        var start = at + slice.offset, count = 0
+        while count != slice.most and start + slice.stride <= bytes.size {
+          if first_to_fail(slice.checks, bytes, start) is some(name) { return name }
+          start += slice.stride
+          count += 1
+        }
       }
       :by_tag(union) => {
         tag = model.number_at(union.tag, bytes, at + union.offset)
@@ -37,9 +50,10 @@ pub fn first_to_fail(checks: [Check], bytes: [u8?], at: Int = 0) -> Text? {
 
 pub fn checked_names(checks: [Check]) -> List<Text> {
   checks.flat_map(check => match check {
-    :address_is_multiple_of(_) => List<Text>()
+    :address_is_multiple_of(_) | :length_is(_) => List<Text>()
     :value(field) => [field.name]
     :each_element(array) => checked_names(array.checks)
+    :each_in_slice(slice) => checked_names(slice.checks)
     :by_tag(union) => union.branches.flat_map(branch => checked_names(branch.checks))
   })
 }
@@ -104,4 +118,41 @@ test "a tag's check can keep padding from being read, but not within one integer
 
   // This permits the same bytes, but its check would load both of them.
   expect checks_for(optional, Layout.ranged(uint16.big_endian(), [between(256, 511)])) is none
+}
+
+// The checks of one byte and then a slice of 16-bit flags.
+fn checks_of_flags(most: Int?) -> List<Check> {
+  flags = Layout.slice(Layout.ranged(uint16, [between(0, 1)]), 0, most)
+  layout = Layout.record([("id", Layout.integer(uint8)), ("flags", flags)], :packed)
+  value_checks(layout, [false, true])
+}
+
+test "a slice's checks cover each whole element up to its most count, and no other byte" {
+  (most, length) = (each<Int?>(none, 0, 2), each(1..10))
+  for wrong in 0..length {
+    bytes = List<u8>.filled_by(length, at => if at == wrong { 2 } else { 0 })
+    is_in_element = 1 <= wrong <= 2 * min((length - 1) / 2, most else length)
+    expect all_pass(checks_of_flags(most), bytes, 0) == not is_in_element
+    expect (first_to_fail(checks_of_flags(most), bytes.map(byte => some(byte))) is not none)
+      == is_in_element
+  }
+}
+
+test "a length check passes just its lengths" {
+  checks: List<Check> = [:length_is(Lengths { shortest: 3, longest: 7, step: 2 })]
+  length = each(0..12)
+  expect all_pass(checks, List.filled(length, u8(0)), 0) == [3, 5, 7].has(length)
+}
+
+test "the checks of a length and of a slice can be printed" {
+  var lines = List<Text>()
+  describe([:length_is(Lengths { shortest: 1, longest: 5, step: 2 })], "", edit lines)
+  describe(checks_of_flags(2) + checks_of_flags(none), "", edit lines)
+  expect lines.join("\n") == """
+    the length is 1, 3 or 5
+    for each element of flags (up to 2 at +1, stride 2):
+      flags[] (u16le at +0) is 0..=1
+    for each element of flags (any number at +1, stride 2):
+      flags[] (u16le at +0) is 0..=1
+    """
 }

@@ -7,6 +7,12 @@ pub data Lengths { shortest: Size, longest: Size, step: Size = 1 }
   where step >= 1 and shortest <= longest and (longest - shortest) % step == 0
 
 pub fn Lengths.has(self, length: Size) -> Bool {
+  claim result == @include(length)
+
+  @shortest <= length <= @longest and (length - @shortest) % @step == 0
+}
+
+internal spec fn Lengths.include(self, length: Int) -> Bool {
   @shortest <= length <= @longest and (length - @shortest) % @step == 0
 }
 

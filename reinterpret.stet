@@ -32,6 +32,7 @@ pub type Sample = trail.Sample
 pub type Check = checks.Check
 pub type ValueCheck = checks.ValueCheck
 pub type ElementChecks = checks.ElementChecks
+pub type SliceChecks = checks.SliceChecks
 pub type TagChecks = checks.TagChecks
 pub type Branch = checks.Branch
 

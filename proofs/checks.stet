@@ -65,26 +65,24 @@ proof fn Test.of_member(
 
 proof fn Test.of_elements(
   self,
-  array: ElementChecks,
+  checks: [Check],
   element: Layout,
   can_fail: [Bool],
-  index: Int,
+  count: Int,
+  at: Int,
 ) {
-  spec at = @base + array.offset + index * array.stride
-
-  require array.stride == element.size,
-    every test: Test { test.agrees(array.checks, element, can_fail, 0) }
-  decreases array.count - index
+  require every test: Test { test.agrees(checks, element, can_fail, 0) }
+  decreases count
 
   claim @matches(
-    run_elements(array, index, @memory, @base),
-    read_elements(element, array.count - index, @memory.bytes, at, @first),
+    run_elements(checks, element.size, count, @memory, at),
+    read_elements(element, count, @memory.bytes, at, @first),
     can_fail,
   )
 
-  if index < array.count {
-    prove Test { ..self, base: at }.agrees(array.checks, element, can_fail, 0)
-    @of_elements(array, element, can_fail, index + 1)
+  if count > 0 {
+    prove Test { ..self, base: at }.agrees(checks, element, can_fail, 0)
+    @of_elements(checks, element, can_fail, count - 1, at + element.size)
   }
 }
 
@@ -217,7 +215,11 @@ proof fn Test.of_part(self, checks: [Check], layout: Layout, can_fail: [Bool], o
       and array.stride == element.size
       and array.count == count
       and every test: Test { test.agrees(array.checks, element, can_fail, 0) }
-    :slice(_, _) => false
+    :slice(element, most) => checks is [:each_in_slice(slice)]
+      and slice.offset == offset
+      and slice.stride == element.size
+      and slice.most == most
+      and every test: Test { test.agrees(slice.checks, element, can_fail, 0) }
     :record(members) => @has_checked(checks, members, members.size, can_fail, offset)
     :union(_) => @agrees(checks, layout, can_fail, offset)
   }
@@ -226,7 +228,12 @@ proof fn Test.of_part(self, checks: [Check], layout: Layout, can_fail: [Bool], o
 
   if checks is [check] {
     if check is :each_element(array) and layout.shape is :array(element, _) {
-      @of_elements(array, element, can_fail, 0)
+      @of_elements(array.checks, element, can_fail, array.count, @base + offset)
+    }
+
+    if check is :each_in_slice(slice) and layout.shape is :slice(element, most) {
+      count = slice_count(@memory.bytes.size - (@base + offset), element.size, most)
+      @of_elements(slice.checks, element, can_fail, count, @base + offset)
     }
   }
 }

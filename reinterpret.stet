@@ -51,8 +51,8 @@ pub fn between(low: i128, high: i128) -> Interval { Interval { low, high } }
 
 pub fn exactly(value: i128) -> Interval { between(value, value) }
 
-// Decides whether every valid source value can be read as a destination of the same size. To write
-// through the view as well, the reverse conversion also has to be safe.
+// Decides whether every valid source value can be read as a destination of the same length. To
+// write through the view as well, the reverse conversion also has to be safe.
 pub fn check(source: Layout, destination: Layout) -> Verdict {
   claim if source == destination { result is :safe }
   claim (result is :unusable(:wrong_size(_, _))) == (destination.size != source.size)
@@ -60,14 +60,11 @@ pub fn check(source: Layout, destination: Layout) -> Verdict {
   claim verdict.respects_values(result, source, destination)
   claim verdict.has_exact_checks(result, source, destination)
 
-  if source.size != destination.size {
-    return :unusable(:wrong_size(source.size, destination.size))
-  }
-
-  verdict.decide(source, destination)
+  verdict.decide(source, destination, :whole)
 }
 
 // Like `check`, but the destination may be shorter, and then only covers the source's first bytes.
+// A slice takes as many elements as there's room for, up to its most count.
 pub fn check_prefix(source: Layout, destination: Layout) -> Verdict {
   claim if source == destination { result is :safe }
   claim (result is :unusable(:wrong_size(_, _))) == (destination.size > source.size)
@@ -75,5 +72,5 @@ pub fn check_prefix(source: Layout, destination: Layout) -> Verdict {
   claim verdict.respects_values(result, source, destination)
   claim verdict.has_exact_checks(result, source, destination)
 
-  verdict.decide(source, destination)
+  verdict.decide(source, destination, :prefix)
 }

@@ -3,10 +3,12 @@ import ./checks {
   Check, Memory, Run, Test, all_pass, are_tidy, describe, name_or, name_within, run_both,
   run_checks, run_one, tag_name, value_checks,
 }
-import ./compare { Failure, compare }
+import ./compare { Failure }
 import ./integer { contains }
-import ./layout { Layout }
+import ./layout { Layout, View }
+import ./lengths { Lengths }
 import ./meaning { Value, defined, is_value_of, read_value }
+import ./survey { survey }
 import ./trail { Sample }
 
 const shown_bytes = 24
@@ -14,18 +16,28 @@ const shown_bytes = 24
 pub type Verdict = safe | safe_after(Conditions) | unusable(Reason)
 
 // The checks that have to pass first, and an example of what they stop. That's a value if there is
-// one, and otherwise an address.
-pub data Conditions { source_size: Size, checks: List<Check>, counterexample: Counterexample }
+// one, else a length, else an address. An open source has `source_lengths`, and its size is the
+// shortest of them.
+pub data Conditions {
+  source_size: Size,
+  source_lengths: Lengths? = none,
+  checks: List<Check>,
+  counterexample: Counterexample,
+}
 
-// The address is aligned for the source, and not for the destination.
-pub type Counterexample = value(BadValue) | address(Size)
+pub type Counterexample =
+  | value(BadValue)
+  | length(Size)   // This is the source's shortest length that doesn't fit.
+  | address(Size)  // This is aligned for the source, and not for the destination.
 
 // Bytes that are valid as the source and not as the destination, with the name and offset of the
 // destination's first integer that's out of range or undefined.
 pub data BadValue { sample: Sample, name: Text, offset: Size }
 
+// A wrong size is given as :wrong_lengths if either layout is open.
 pub type Reason =
   | wrong_size(source: Size, destination: Size)
+  | wrong_lengths(source: Lengths, destination: Lengths)
   | reads_padding(BadValue)  // No check can help, since it would have to read the padding too.
   | never_valid(BadValue)    // Every source value would fail the checks.
 
@@ -49,6 +61,8 @@ Reason is Shown {
     match self {
       :wrong_size(source, destination) =>
         "the source's size is {source}, and the destination's is {destination}"
+      :wrong_lengths(source, destination) =>
+        "the source's length is {source}, and the destination's is {destination}"
       :reads_padding(bad) => "padding would be read as data\ncounterexample: {bad}"
       :never_valid(bad) => "no source value is valid as the destination\ncounterexample: {bad}"
     }
@@ -59,6 +73,7 @@ Counterexample is Shown {
   fn text(self) -> Text {
     match self {
       :value(bad) => "{bad}"
+      :length(length) => "a source of length {length}"
       :address(address) => "a source at the address {address}"
     }
   }
@@ -77,7 +92,7 @@ BadValue is Shown {
 }
 
 // Says whether a source value with these bytes, at this address, may be viewed as the destination.
-// The bytes are trusted to be valid as the source. It's false if there are too many or too few.
+// The bytes are trusted to be valid as the source. It's false if the source can't have that many.
 pub fn Conditions.are_met(self, bytes: [u8], address: u64) -> Bool {
   claim if are_tidy(@checks) {
     result
@@ -85,7 +100,8 @@ pub fn Conditions.are_met(self, bytes: [u8], address: u64) -> Bool {
         and run_checks(@checks, Memory { bytes: defined(bytes), address }, 0) is :passed)
   }
 
-  bytes.size == @source_size and all_pass(@checks, bytes, address)
+  is_source_length = @source_lengths?.has(bytes.size) else (bytes.size == @source_size)
+  is_source_length and all_pass(@checks, bytes, address)
 }
 
 // Whether a verdict is right about addresses, for a source that may be at any multiple of its
@@ -114,14 +130,14 @@ internal spec fn respects_values(verdict: Verdict, source: Layout, destination: 
       and match conditions.counterexample {
         :value(bad) =>
           is_invalid_example(bad, source, destination) and is_any_valid(source, destination)
-        :address(_) => are_all_valid(source, destination)
+        :length(_) | :address(_) => are_all_valid(source, destination)
       }
     :unusable(:reads_padding(bad)) => is_value_of(source, bad.value().bytes)
       and read_value(destination, bad.value().bytes) is :undefined
     :unusable(:never_valid(bad)) => is_invalid_example(bad, source, destination)
       and not is_any_valid(source, destination)
       and never_reads_padding(source, destination)
-    :unusable(:wrong_size(_, _)) => true
+    :unusable(:wrong_size(_, _) | :wrong_lengths(_, _)) => true
   }
 }
 
@@ -170,18 +186,18 @@ internal spec fn right_run(memory: Memory, destination: Layout) -> Run {
   if is_fit { :passed } else { :stopped }
 }
 
-// Judges a view of the source's first bytes as the destination.
-internal fn decide(source: Layout, destination: Layout) -> Verdict {
-  require not source.is_open(), not destination.is_open()
+// Judges a view of the source as the destination, at every length that the source can have.
+internal fn decide(source: Layout, destination: Layout, view: View) -> Verdict {
   claim (result is :unusable(:wrong_size(_, _))) == (destination.size > source.size)
   claim if source == destination { result is :safe }
   claim respects_alignment(result, source, destination),
     respects_values(result, source, destination)
   claim has_exact_checks(result, source, destination)
 
-  if destination.size > source.size { return :unusable(:wrong_size(source.size, destination.size)) }
+  (lengths, needed) = (source.lengths(), destination.lengths_that_fit(view))
+  fitting = lengths.shared_with(needed) else return :unusable(wrong_size(source, destination))
   if source == destination { return :safe }
-  findings = compare(source, destination, source.size)
+  findings = survey(source, destination, fitting)
   if findings.padding_read is some(failure) {
     return :unusable(:reads_padding(bad_value(destination, failure)))
   }
@@ -190,6 +206,11 @@ internal fn decide(source: Layout, destination: Layout) -> Verdict {
   if source.alignment % destination.alignment != 0 {
     checks.push(:address_is_multiple_of(destination.alignment))
     counterexample = :address(source.alignment)
+  }
+
+  if lengths.shortest_outside(needed) is some(length) {
+    checks.push(:length_is(needed))
+    counterexample = :length(length)
   }
 
   spec early = checks
@@ -231,7 +252,21 @@ internal fn decide(source: Layout, destination: Layout) -> Verdict {
     prove findings.include(read_value(destination, value.bytes))
   }
 
-  :safe_after(Conditions { source_size: source.size, checks, counterexample: found })
+  source_lengths: Lengths? = if source.is_open() { lengths } else { none }
+  :safe_after(Conditions {
+    source_size: source.size,
+    source_lengths,
+    checks,
+    counterexample: found,
+  })
+}
+
+fn wrong_size(source: Layout, destination: Layout) -> Reason {
+  if source.is_open() or destination.is_open() {
+    :wrong_lengths(source.lengths(), destination.lengths())
+  } else {
+    :wrong_size(source.size, destination.size)
+  }
 }
 
 fn bad_value(destination: Layout, failure: Failure) -> BadValue {

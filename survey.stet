@@ -26,20 +26,22 @@ internal fn survey(source: Layout, destination: Layout, lengths: Lengths) -> Fin
   findings
 }
 
-// Given one value with this fault, returns one that's as short as any.
+// Given one value with this fault, returns one that's as short as any. `guesses` is for tests, and
+// changes only the time that it takes.
 fn shortest_failure(
   source: Layout,
   destination: Layout,
   lengths: Lengths,
   fault: Fault,
   take known: Failure,
+  guesses: Size = 2,
 ) -> Failure {
   var best = known, low = lengths.shortest, tries = 0
   while low <= best.value.size - lengths.step {
     // A walk usually finds the earliest failure. So the first try cuts the value off after it, and
     // the second shows that nothing shorter fails. If that's wrong, the rest go by halves.
     high = best.value.size - lengths.step
-    guess = if tries < 2 {
+    guess = if tries < guesses {
       destination.lengths().first_from(best.offset + 1)
     } else {
       (low + high) / 2

@@ -1,12 +1,14 @@
 // Times large conversions, and fails if one has the wrong kind of verdict.
 import random
 import reinterpret {
-  Case, Interval, Layout, Verdict, between, check, exactly, uint16, uint32, uint64, uint8,
+  Case, Interval, Layout, Verdict, between, check, check_prefix, exactly, uint16, uint32, uint64,
+  uint8,
 }
 
 type Kind = safe | safe_after | unusable
 
 data WrongVerdict { title: Text }
+data TooSlow {}
 
 fn kind_of(verdict: Verdict) -> Kind {
   match verdict {
@@ -16,9 +18,10 @@ fn kind_of(verdict: Verdict) -> Kind {
   }
 }
 
-fn time(title: Str, source: Layout, destination: Layout, expected: Kind) {
+fn time(title: Str, source: Layout, destination: Layout, expected: Kind, is_prefix: Bool = false) {
   start = Clock.monotonic()
-  kind = kind_of(check(source, destination))
+  kind =
+    kind_of(if is_prefix { check_prefix(source, destination) } else { check(source, destination) })
   Console.print("{title}: {Clock.monotonic() - start}")
   if kind != expected { fail WrongVerdict { title } }
 }
@@ -42,12 +45,11 @@ fn choice(tag_size: Int, count: Size) -> Layout {
   Layout.union(reinterpret.Integer { size: tag_size }, cases, :packed)
 }
 
-fn rows(width: Size, count: Size, high: Int) -> Layout {
-  Layout.array(
-    Layout.record([("mark", up_to(high)), ("cells", Layout.array(up_to(high), width - 1))]),
-    count,
-  )
+fn row(width: Size, high: Int) -> Layout {
+  Layout.record([("mark", up_to(high)), ("cells", Layout.array(up_to(high), width - 1))])
 }
+
+fn rows(width: Size, count: Size, high: Int) -> Layout { Layout.array(row(width, high), count) }
 
 // Each level doubles the work if the walk forgets the periods inside it.
 fn nested(depth: Size, width: Size, high: Int) -> Layout {
@@ -94,6 +96,37 @@ fn scattered_intervals(count: Size) -> List<Interval> {
   for _ in 0..2 * count { bounds.push(rng.next()) }
   bounds.sort()
   List.filled_by(count, i => between(bounds[2 * i], bounds[2 * i + 1]))
+}
+
+fn time_slices(entry: Layout) {
+  (buffer, flags) = (Layout.slice(up_to(255)), Layout.slice(up_to(1)))
+  time("a slice of small records", buffer, Layout.slice(entry), :safe_after)
+
+  start = Clock.monotonic()
+  late = Layout.record([("flags", Layout.array(up_to(1), 1_000_000)), ("rest", buffer)])
+  time("a slice that only goes wrong after a million flags", late, flags, :safe_after)
+  time(
+    "slices of 1,009 bytes and of 997 flags",
+    Layout.slice(bytes(1009)),
+    Layout.slice(Layout.array(up_to(1), 997)),
+    :safe_after,
+  )
+  if Clock.monotonic() - start > 1s { fail TooSlow {} }
+
+  choices = Layout.slice(choice(1, 256))
+  behind = Layout.record([("first", up_to(255)), ("choices", choices)])
+  time(
+    "a slice of unions of 256 cases, one byte out of step",
+    choices,
+    behind,
+    :safe_after,
+    is_prefix: true,
+  )
+  time("a slice of unions of 65,536 cases", buffer, Layout.slice(choice(2, 65_536)), :safe_after)
+
+  (wide, narrow) = (Layout.slice(row(100_003, 2)), Layout.slice(row(99_991, 1)))
+  time("slices of rows of 100,000 bytes that seldom line up", wide, narrow, :safe_after)
+  time("the same, as a prefix", wide, narrow, :safe_after, is_prefix: true)
 }
 
 fn main() {
@@ -144,4 +177,6 @@ fn main() {
     Layout.record([("rows", rows(d, c, 255)), ("last", up_to(1))]),
     :safe_after,
   )
+
+  time_slices(entry)
 }

@@ -8,6 +8,7 @@ internal fn Graph.new(layout: Layout, size: Size) -> Graph {
   claim result.is_finished(), result.size() == size, result.is_at(result.start, 0)
   claim result.is_sound(), not has_failed(result.start), result.means(layout)
 
+  // allow(may-not-terminate): the layout that's passed on isn't open.
   if layout.is_open() { return Graph(layout.fixed_within(size), size) }
 
   var graph = Graph.empty(size)

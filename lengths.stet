@@ -1,4 +1,5 @@
 // The lengths that a layout can have, and the ones that two layouts share.
+part proofs/lengths
 
 internal const max_size = 1 << 56  // This is the most that a Size holds.
 
@@ -13,6 +14,11 @@ pub fn Lengths.has(self, length: Size) -> Bool {
 }
 
 internal spec fn Lengths.include(self, length: Int) -> Bool {
+  opaque
+
+  claim if result { @shortest <= length <= @longest }
+  claim result or (length != @shortest and length != @longest)
+
   @shortest <= length <= @longest and (length - @shortest) % @step == 0
 }
 
@@ -34,53 +40,118 @@ Lengths is Shown {
 
 // Returns the lengths that both have, if there are any.
 internal fn Lengths.shared_with(self, other: Lengths) -> Lengths? {
+  claim every length: Size {
+    (result is some(both) and both.include(length)) == (@include(length) and other.include(length))
+  }
+
   // By the Chinese remainder theorem, the two meet only if the gap between them is a multiple of
   // their steps' greatest common divisor, and then meet again after their least common multiple.
-  (divisor, factor, _) = bezout(@step, other.step)
+  (divisor, factor, _other_factor) = bezout(@step, other.step)
   gap = other.shortest - @shortest
+  prove every length: Size {
+    if @include(length) and other.include(length) { gap % divisor == 0 }
+  } by {
+    gap_is_divided(@step, other.step, divisor, gap, length - @shortest)
+  }
+
   if gap % divisor != 0 { return none }
   cycle = other.step / divisor
-  meeting = @shortest + (factor * (gap / divisor)).floor_mod(cycle) * @step
+  steps = (factor * (gap / divisor)).floor_mod(cycle)
+  meeting = @shortest + steps * @step
   (low, high) = (max(@shortest, other.shortest), min(@longest, other.longest))
-  lengths_through(meeting, i128(cycle) * @step, low, high)
+  step = i128(cycle) * @step
+  prove every length: Size {
+    (@include(length) and other.include(length))
+      == (low <= length <= high and (length - meeting) % step == 0)
+  } by {
+    where_steps_meet(
+      @step,
+      other.step,
+      divisor,
+      factor,
+      _other_factor,
+      gap,
+      steps,
+      length - @shortest,
+    )
+  }
+
+  lengths_through(meeting, step, low, high)
 }
 
 // Returns the lengths from low to high that are a whole number of steps from `origin`.
 fn lengths_through(origin: i128, step: i128, low: Size, high: Size) -> Lengths? {
+  require step > 0
+  claim every length: Size {
+    (result is some(all) and all.include(length))
+      == (low <= length <= high and (length - origin) % step == 0)
+  }
+
   first = low + (origin - low).floor_mod(step)
+  proof is_multiple(origin - first, step, (origin - low).floor_div(step))
+  prove every length: Size {
+    ((length - origin) % step == 0) == ((length - first) % step == 0)
+  } by {
+    add_multiples(origin - first, length - origin, step)
+  }
+
   if first > high { return none }
-  last = high - (high - first) % step
 
   // A step that's never taken may be too large for a Size.
-  Lengths {
-    shortest: Int(first),
-    longest: Int(last),
-    step: if first < last { Int(step) } else { 1 },
+  if first + step > high { return Lengths { shortest: Int(first), longest: Int(first) } }
+  last = first + (high - first) / step * step
+  prove every length: Size {
+    if (length - first) % step == 0 and length <= high { length <= last }
   }
+
+  Lengths { shortest: Int(first), longest: Int(last), step: Int(step) }
 }
 
 // Returns the greatest common divisor of a and b, and an x and a y for which it's a * x + b * y.
 fn bezout(a: Size, b: Size) -> (Size, i128, i128) {
   decreases b
+  claim result.0 == a * result.1 + b * result.2
+  claim if a > 0 { result.0 > 0 and a % result.0 == 0 and b % result.0 == 0 }
 
   if b == 0 { return (a, 1, 0) }
+
+  // allow(deep-input): Euclid's algorithm takes under 90 steps for any two Sizes.
   (divisor, x, y) = bezout(b, a % b)
   (divisor, y, x - a / b * y)
 }
 
 // Returns the shortest of these lengths that the other doesn't have.
 internal fn Lengths.shortest_outside(self, other: Lengths) -> Size? {
+  claim if result is some(length) { @include(length) and not other.include(length) }
+  claim every length: Size {
+    if @include(length) and not other.include(length) { result is some(first) and first <= length }
+  } by {
+    @count_from(@shortest, length)
+    if other.include(@shortest) and other.include(@shortest + @step) {
+      other.count_from(@shortest, @shortest + @step)
+      other.count_from(@shortest, length)
+      gap_is_divided(@step, other.step, other.step, length - @shortest, length - @shortest)
+    }
+  }
+
   if not other.has(@shortest) { return @shortest }
   if @shortest == @longest { return none }
   if not other.has(@shortest + @step) { return @shortest + @step }
 
   // The other has two in a row, so it has all of them until it ends.
+  proof @count_from(@shortest, @longest)
   if @longest <= other.longest { none } else { @first_from(other.longest + 1) }
 }
 
 // Returns the shortest of these lengths that's at least this long.
 internal fn Lengths.first_from(self, least: Size) -> Size {
   require least <= @longest
+  claim @include(result), least <= result
+  claim every length: Size {
+    if @include(length) and least <= length { result <= length }
+  } by {
+    @count_from(result, length)
+  }
 
   if least <= @shortest { @shortest } else { least + (@shortest - least).floor_mod(@step) }
 }

@@ -8,8 +8,20 @@ internal fn Graph.new(layout: Layout, size: Size) -> Graph {
   claim result.is_finished(), result.size() == size, result.is_at(result.start, 0)
   claim result.is_sound(), not has_failed(result.start), result.means(layout)
 
-  // allow(may-not-terminate): the layout that's passed on isn't open.
-  if layout.is_open() { return Graph(layout.fixed_within(size), size) }
+  if layout.is_open() {
+    fixed = layout.fixed_within(size)
+    prove every value: Value {
+      if value.bytes.size == size {
+        read_value(fixed, value.bytes) == read_value(layout, value.bytes)
+      }
+    } by {
+      spot = Spot { bytes: value.bytes, at: 0, first: 0 }
+      prove spot.of(fixed) == spot.of(layout)
+    }
+
+    // allow(may-not-terminate): this layout isn't open.
+    return Graph(fixed, size)
+  }
 
   var graph = Graph.empty(size)
   whole = Place { inside: none, offset: 0, first_integer: 0 }
@@ -49,7 +61,7 @@ fn Graph.empty(size: Size) -> Graph {
 // and returns the first of them.
 
 fn Graph.add_layout(edit self, layout: Layout, place: Place, next: NodeId) -> NodeId {
-  proved require @can_follow(next, place, layout.size)
+  proved require layout.tail is none, @can_follow(next, place, layout.size)
   claim @grew_from(old self), @stands(result, place.inside, place.offset)
   claim every trial: Trial {
     if trial.applies(self, place.inside) { trial.reads(result, layout, place, next) }
@@ -82,7 +94,10 @@ fn Graph.add_layout(edit self, layout: Layout, place: Place, next: NodeId) -> No
 }
 
 fn Graph.add_array(edit self, element: Layout, count: Size, place: Place, next: NodeId) -> NodeId {
-  proved require element.size > 0, count > 0, @can_follow(next, place, element.size * count)
+  proved require element.tail is none,
+    element.size > 0,
+    count > 0,
+    @can_follow(next, place, element.size * count)
   claim @grew_from(old self), @stands(result, place.inside, place.offset)
   claim every trial: Trial {
     if trial.applies(self, place.inside) { trial.reads_array(result, element, count, place, next) }
@@ -190,6 +205,7 @@ fn Graph.add_record(
   next: NodeId,
 ) -> NodeId {
   proved require are_in_order(members, size), @can_follow(next, place, size)
+  proved require every member in members { member.layout.tail is none }
   claim @grew_from(old self), @stands(result, place.inside, place.offset)
   claim every trial: Trial {
     if trial.applies(self, place.inside) {

@@ -10,7 +10,7 @@ part proofs/no_value_missed, proofs/real_paths
 import sorted { SortedMap }
 import ./graph { Graph, NodeId, Span, accepted, has_failed, outcome_at, read_padding, rejected }
 import ./layout { Layout }
-import ./meaning { Outcome, Value, is_value_of, read_value }
+import ./meaning { Outcome, Value, has_length, is_value_of, read_value }
 import ./path {
   Pair, Path, are_spelled, chain, empty_paths, ends_of, is_chain, is_spelled, one_to_each_pair,
   pairs_of,
@@ -46,6 +46,23 @@ internal spec fn Findings.include(self, outcome: Outcome) -> Bool {
       @invalid_value is not none and (integer < 0 or @can_fail.get(integer) == true)
     :undefined => false
   }
+}
+
+// Whether some source value of this length bears out each finding.
+internal spec fn Findings.are_true(self, source: Layout, destination: Layout, length: Int) -> Bool {
+  (@invalid_value is not some(failure)
+      or (failure.value.size == length
+        and is_value_of(source, failure.value.contents())
+        and read_value(destination, failure.value.contents()) is :invalid(_)))
+    and (@padding_read is not some(failure)
+      or (failure.value.size == length
+        and is_value_of(source, failure.value.contents())
+        and read_value(destination, failure.value.contents()) is :undefined))
+    and (not @has_valid_value or any value: Value {
+      value.bytes.size == length
+        and is_value_of(source, value.bytes)
+        and read_value(destination, value.bytes) is :valid
+    })
 }
 
 // A path whose last byte hasn't been joined to its trail yet, since it may turn out to be a
@@ -88,32 +105,19 @@ internal fn compare(
   max_lap: Size? = none,
 ) -> Findings {
   require source.lengths().has(length), destination.size <= length
-  claim if result.invalid_value is some(failure) {
-    is_value_of(source, failure.value.contents())
-      and read_value(destination, failure.value.contents()) is :invalid(_)
-  }
-
-  claim if result.padding_read is some(failure) {
-    is_value_of(source, failure.value.contents())
-      and read_value(destination, failure.value.contents()) is :undefined
-  }
-
-  claim if result.has_valid_value {
-    any value: Value {
-      is_value_of(source, value.bytes) and read_value(destination, value.bytes) is :valid
-    }
-  }
-
+  claim result.are_true(source, destination, length)
   claim result.can_fail.size == destination.integer_count
   claim every value: Value {
-    if is_value_of(source, value.bytes) { result.include(read_value(destination, value.bytes)) }
+    if value.bytes.size == length and is_value_of(source, value.bytes) {
+      result.include(read_value(destination, value.bytes))
+    }
   }
 
   var walk = Walk(source, destination, length, max_joins, max_lap)
   paths = walk.cross([walk.start()], 0, length)
   var findings = Findings { can_fail: walk.can_fail }
   for path in paths {
-    invariant findings.are_true(source, destination)
+    invariant findings.are_true(source, destination, length)
 
     proof walk.graphs.judge_path(path, source, destination)
     match path.pair.destination {
@@ -131,7 +135,9 @@ internal fn compare(
   }
 
   prove every value: Value {
-    if is_value_of(source, value.bytes) { findings.include(read_value(destination, value.bytes)) }
+    if value.bytes.size == length and is_value_of(source, value.bytes) {
+      findings.include(read_value(destination, value.bytes))
+    }
   } by {
     walk.misses_nothing(paths, findings, value.bytes, source, destination)
   }
@@ -146,7 +152,9 @@ fn Walk.new(
   max_joins: Size?,
   max_lap: Size? = none,
 ) -> Walk {
+  proved require has_length(source, length)
   claim result.is_ready(),
+    result.graphs.source.size() == length,
     result.graphs.stand_for(source, destination),
     result.can_fail.size == destination.integer_count
 

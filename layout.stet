@@ -1,12 +1,15 @@
 // Layouts, which say where each byte of a type is and what it may hold. The constructors refuse
 // anything without a valid value, so every Layout has at least one.
-part views
+part views, proofs/views
 
 import ./integer {
   Integer, Interval, Number, are_ascending, fit_in, have_same_values, held_at_most_once, holders,
   is_among, merged,
 }
 import ./lengths { Lengths, max_size }
+import ./meaning {
+  Outcome, fits, has_length, integers_in_members, read_members, read_part, slice_count,
+}
 
 // A layout that ends in a slice is open. It has a tail, and its size is its shortest length.
 pub type Layout {
@@ -20,6 +23,8 @@ pub type Layout {
   internal readonly integer_count: Size,
 }
   claim is_consistent(@shape, @size, @integer_count)
+  claim is_tail_of(@tail, @shape, @size)
+  claim @tail is not some(tail) or tail.has_counts_for(@size)
 
 // Where an open layout's elements start, the size of each, and the counts that its slice was given.
 pub data Tail { offset: Size, stride: Size, least: Size, most: Size? } where stride >= 1
@@ -130,6 +135,19 @@ pub fn Layout.array(take element: Layout, count: Size) -> Layout fails LayoutErr
 pub fn Layout.slice(take element: Layout, least: Int = 0, most: Int? = none) -> Layout
     fails LayoutError {
   require least >= 0, most is not some(count) or count >= 0
+  claim fails
+    == (element.is_open()
+      or element.size == 0
+      or least > (most else least)
+      or element.size * (most else least) > 1 << 56)
+  claim if succeeds {
+    result.size == element.size * least and result.alignment == element.alignment
+  }
+
+  claim if succeeds { result.shape is :slice(each, _) and identical(each, element) }
+  claim if succeeds {
+    result.tail is some(tail) and tail.least == least and tail.most == most
+  }
 
   if element.is_open() { fail :misplaced_slice }
   if element.size == 0 { fail :empty_element }
@@ -274,6 +292,8 @@ pub fn Layout.is_open(self) -> Bool { @tail is not none }
 
 // Returns every length that a value of this layout can have.
 pub fn Layout.lengths(self) -> Lengths {
+  claim every length: Size { result.include(length) == has_length(self, length) }
+
   Tail { offset, stride, most, .. } = @tail else return Lengths { shortest: @size, longest: @size }
   count = elements_in(max_size - offset, stride, most)
   Lengths { shortest: @size, longest: offset + count * stride, step: stride }
@@ -281,6 +301,8 @@ pub fn Layout.lengths(self) -> Lengths {
 
 // A slice takes as many elements as there's room for, up to its most count.
 internal fn elements_in(room: Size, stride: Size, most: Size?) -> Size {
+  claim result == slice_count(room, stride, most)
+
   if most is some(count) { min(room / stride, count) } else { room / stride }
 }
 
@@ -297,6 +319,41 @@ spec fn is_consistent(shape: Shape, size: Int, integer_count: Int) -> Bool {
     :union(union) => is_consistent_union(union, size)
       and integer_count == 1 + union.cases.sum(case => case.payload.integer_count)
   }
+}
+
+// Whether only the last part is open, and the tail is that part's.
+internal spec fn is_tail_of(tail: Tail?, shape: Shape, size: Int) -> Bool {
+  match shape {
+    :integer(_, _) => tail is none
+    :array(element, _) => tail is none and element.tail is none
+    :slice(element, most) => element.tail is none
+      and tail is some(own)
+      and own.offset == 0
+      and own.stride == element.size
+      and own.most == most
+    :record(members) => (every i, member in members {
+      i == members.size - 1 or member.layout.tail is none
+    })
+      and is_tail_of_last(tail, members)
+      and (tail is none or size == end_of(members, members.size))
+    :union(union) => tail is none and every case in union.cases { case.payload.tail is none }
+  }
+}
+
+spec fn is_tail_of_last(tail: Tail?, members: [Member]) -> Bool {
+  last = members.last() else return tail is none
+  inner = last.layout.tail else return tail is none
+  tail is some(own)
+    and own.offset == last.offset + inner.offset
+    and own.stride == inner.stride
+    and own.least == inner.least
+    and own.most == inner.most
+}
+
+// Whether the least count gives this size, and any most count is allowed.
+spec fn Tail.has_counts_for(self, size: Int) -> Bool {
+  size == @offset + @least * @stride
+    and (@most is not some(most) or (@least <= most and @offset + most * @stride <= 1 << 56))
 }
 
 internal spec fn are_values_of(intervals: [Interval], integer: Integer) -> Bool {

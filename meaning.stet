@@ -1,7 +1,7 @@
 // What a layout says about some bytes. The claims about values are written in these terms, and
 // nothing here is built. A byte is none if it was never written, as padding may not have been.
 import ./integer { ByteOrder, Integer, is_among, radix }
-import ./layout { Case, Layout, Member }
+import ./layout { Case, Layout, Member, View }
 
 // Integers are read whole and in order, up to the first that's out of range or has an undefined
 // byte. An invalid one is given by its number in the layout.
@@ -11,7 +11,29 @@ internal spec type Outcome = valid | invalid(integer: Int) | undefined
 internal spec data Value { bytes: [u8?] }
 
 internal spec fn is_value_of(layout: Layout, bytes: [u8?]) -> Bool {
-  bytes.size == layout.size and read_value(layout, bytes) is :valid
+  has_length(layout, bytes.size) and read_value(layout, bytes) is :valid
+}
+
+// An open layout ends with its last element, and has a length for each count that it allows.
+internal spec fn has_length(layout: Layout, length: Int) -> Bool {
+  opaque
+
+  claim if result { layout.size <= length <= 1 << 56 }
+  claim if layout.tail is none { result == (length == layout.size) }
+
+  tail = layout.tail else return length == layout.size
+  count = (length - tail.offset) / tail.stride
+  length == tail.offset + count * tail.stride
+    and length <= 1 << 56
+    and tail.least <= count
+    and (tail.most is not some(most) or count <= most)
+}
+
+internal spec fn fits(destination: Layout, view: View, length: Int) -> Bool {
+  match view {
+    :whole => has_length(destination, length)
+    :prefix => destination.size <= length
+  }
 }
 
 // Bytes in memory, whose padding holds something.
@@ -52,6 +74,8 @@ internal spec fn read_part(layout: Layout, bytes: [u8?], at: Int, first: Int) ->
 
 // How many elements a slice has, if the bytes end this far after its start.
 internal spec fn slice_count(room: Int, stride: Int, most: Size?) -> Int {
+  claim result >= 0, if room >= 0 { result * stride <= room }
+
   if room < 0 or stride <= 0 { return 0 }
   if most is some(count) and count < room / stride { count } else { room / stride }
 }
@@ -135,7 +159,7 @@ internal spec fn joined(order: ByteOrder, size: Int, byte: Int, rest: Int) -> In
 }
 
 internal proof fn no_bytes_are_valid(layout: Layout, bytes: [u8?], at: Int, first: Int) {
-  require layout.size == 0
+  require layout.size == 0, layout.tail is none
   claim read_part(layout, bytes, at, first) is :valid
 
   if layout.shape is :array(element, count) {

@@ -8,15 +8,30 @@ internal type View = whole | prefix
 // The count is 0 if there's no slice.
 pub data Fit { count: Size, left_over: Size }
 
+// Whether the count is the one that's read, and the layout then ends `left_over` before the length.
+spec fn Fit.is_right_for(self, layout: Layout, length: Int) -> Bool {
+  has_length(layout, length - @left_over) and match layout.tail {
+    some(tail) => @count == slice_count(length - tail.offset, tail.stride, tail.most)
+      and tail.offset + @count * tail.stride + @left_over == length
+    none => @count == 0
+  }
+}
+
 // Returns what a whole view makes of this length, or none if the layout can't have just that many
 // bytes.
 pub fn Layout.fit(self, length: Size) -> Fit? {
+  claim (result is not none) == fits(self, :whole, length)
+  claim if result is some(found) { found.is_right_for(self, length) and found.left_over == 0 }
+
   fit = try @fit_prefix(length)
   if fit.left_over == 0 { fit } else { none }
 }
 
 // Returns what a prefix view makes of this length, or none if it's too short.
 pub fn Layout.fit_prefix(self, length: Size) -> Fit? {
+  claim (result is not none) == fits(self, :prefix, length)
+  claim if result is some(found) { found.is_right_for(self, length) }
+
   if length < @size { return none }
   Tail { offset, stride, most, .. } = @tail else return Fit { count: 0, left_over: length - @size }
   count = elements_in(length - offset, stride, most)
@@ -24,6 +39,8 @@ pub fn Layout.fit_prefix(self, length: Size) -> Fit? {
 }
 
 internal fn Layout.lengths_that_fit(self, view: View) -> Lengths {
+  claim every length: Size { result.include(length) == fits(self, view, length) }
+
   match view {
     :whole => @lengths()
     :prefix => Lengths { shortest: @size, longest: max_size }
@@ -33,6 +50,8 @@ internal fn Layout.lengths_that_fit(self, view: View) -> Lengths {
 // Returns the layout with an array in place of its slice, of as many elements as there's room for.
 internal fn Layout.fixed_within(self, room: Size) -> Layout {
   require @is_open(), @size <= room
+  claim result.tail is none, result.size <= room, result.integer_count == @integer_count
+  claim is_fixed_form(result, self, room)
 
   match @shape {
     :slice(element, most) => {
@@ -43,12 +62,22 @@ internal fn Layout.fixed_within(self, room: Size) -> Layout {
       Member { name, offset, layout } = members[members.size - 1]
       last = Member { name, offset, layout: layout.fixed_within(room - offset) }
       size = offset + last.layout.size
-      @with_shape(:record(members[..members.size - 1] + [last]), size)
+      spec swapped = last
+      fixed = @with_shape(:record(members[..members.size - 1] + [last]), size)
+      prove every spot: Spot {
+        if spot.bytes.size - spot.at == room { spot.of(fixed) == spot.of(self) }
+      } by {
+        spot.swap_last(members, swapped, 0)
+      }
+
+      fixed
     }
     else => panic("only a slice or a record is open")
   }
 }
 
 fn Layout.with_shape(self, take shape: Shape, size: Size) -> Layout {
+  proved require is_consistent(shape, size, @integer_count), is_tail_of(none, shape, size)
+
   Layout { size, alignment: @alignment, shape, integer_count: @integer_count }
 }

@@ -439,7 +439,8 @@ proof fn Walk.misses_nothing(
 
   require @graphs.stand_for(source, destination),
     is_value_of(source, bytes),
-    @covers(starts, 0, ends_of(paths), source.size)
+    bytes.size == @graphs.source.size(),
+    @covers(starts, 0, ends_of(paths), bytes.size)
   require findings.can_fail == @can_fail,
     every path in paths { findings.note(path.pair.destination) }
 
@@ -448,11 +449,11 @@ proof fn Walk.misses_nothing(
   @graphs.judge(bytes, source, destination)
   probe = Probe { start: starts[0], offset: 0, bytes, marks: @can_fail }
   prove @graphs.meets(probe, 0, starts[0]) by { unfold @graphs.meets(probe, 0, starts[0]) }
-  unfold @graphs.cover(@can_fail, starts, 0, ends_of(paths), source.size)
-  @graphs.on_or_among(source.size, paths)
-  prove @graphs.is_on(probe, source.size, paths)
-  if paths.first_where(path => @graphs.meets(probe, source.size, path.pair)) is some(found) {
-    unfold @graphs.meets(probe, source.size, found.pair)
-    prove bytes[..source.size] == bytes
+  unfold @graphs.cover(@can_fail, starts, 0, ends_of(paths), bytes.size)
+  @graphs.on_or_among(bytes.size, paths)
+  prove @graphs.is_on(probe, bytes.size, paths)
+  if paths.first_where(path => @graphs.meets(probe, bytes.size, path.pair)) is some(found) {
+    unfold @graphs.meets(probe, bytes.size, found.pair)
+    prove bytes[..bytes.size] == bytes
   }
 }

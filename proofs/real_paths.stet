@@ -430,7 +430,7 @@ spec fn Graphs.beginning(self) -> Start {
 
 spec fn Graphs.stand_for(self, source: Layout, destination: Layout) -> Bool {
   @are_ready()
-    and @source.size() == source.size
+    and has_length(source, @source.size())
     and @source.means(source)
     and @destination.means(destination)
     and @can_start(@beginning())
@@ -442,20 +442,8 @@ spec fn Graphs.end_at(self, bytes: [u8?], node: NodeId) -> Bool {
     and @destination.after(@destination.start, 0, bytes) == node
 }
 
-spec fn Findings.are_true(self, source: Layout, destination: Layout) -> Bool {
-  (@invalid_value is not some(failure)
-      or (is_value_of(source, failure.value.contents())
-        and read_value(destination, failure.value.contents()) is :invalid(_)))
-    and (@padding_read is not some(failure)
-      or (is_value_of(source, failure.value.contents())
-        and read_value(destination, failure.value.contents()) is :undefined))
-    and (not @has_valid_value or any value: Value {
-      is_value_of(source, value.bytes) and read_value(destination, value.bytes) is :valid
-    })
-}
-
 proof fn Graphs.judge(self, bytes: [u8?], source: Layout, destination: Layout) {
-  require @stand_for(source, destination), bytes.size == source.size
+  require @stand_for(source, destination), bytes.size == @source.size()
   claim is_value_of(source, bytes) == not has_failed(@source.after(@source.start, 0, bytes))
   claim read_value(destination, bytes) == outcome_at(
     @destination.after(@destination.start, 0, bytes),
@@ -464,10 +452,12 @@ proof fn Graphs.judge(self, bytes: [u8?], source: Layout, destination: Layout) {
 }
 
 proof fn Graphs.judge_path(self, path: Path, source: Layout, destination: Layout) {
-  require @stand_for(source, destination), @follow(path, @beginning(), path.pair, source.size)
+  require @stand_for(source, destination), @follow(path, @beginning(), path.pair, @source.size())
   claim if path.pair.destination == accepted {
     any value: Value {
-      is_value_of(source, value.bytes) and read_value(destination, value.bytes) is :valid
+      value.bytes.size == @source.size()
+        and is_value_of(source, value.bytes)
+        and read_value(destination, value.bytes) is :valid
     }
   }
 }

@@ -203,7 +203,7 @@ proof fn members_are_valid(members: [Member], index: Int, bytes: [u8?], at: Int,
   if 0 <= index < members.size { members_are_valid(members, index + 1, bytes, at, first) }
 }
 
-proof fn split_elements(
+internal proof fn split_elements(
   element: Layout,
   some_count: Int,
   rest: Int,

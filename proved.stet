@@ -1,5 +1,5 @@
 // This file is only here for its proofs, and the package's users can't import it.
-import ./meaning { Value, defined, is_value_of, read_value }
+import ./meaning { Value, defined, has_length, is_value_of, read_value }
 import ./reinterpret { Case, Integer, Layout, check, check_prefix }
 
 // A view that's called safe never leads to a misaligned load, or to one past the source's end.
@@ -21,14 +21,26 @@ pub proof fn a_safe_view_is_valid(source: Layout, destination: Layout, bytes: [u
   claim read_value(destination, bytes) is :valid
 }
 
-// One value that would show its padding is enough to refuse a view, with checks or without.
+// One value that would show its padding is enough to refuse a view, with checks or without. If a
+// layout is open, that's a value whose length fits.
 pub proof fn a_view_of_padding_is_refused(source: Layout, destination: Layout, bytes: [u8?]) {
+  spec are_fixed = source.tail is none and destination.tail is none
+
   require is_value_of(source, bytes), read_value(destination, bytes) is :undefined
-  claim if check(source, destination) returns verdict { verdict is :unusable(_) }
-  claim if check_prefix(source, destination) returns verdict { verdict is :unusable(_) }
+
+  claim if (are_fixed or has_length(destination, bytes.size))
+      and check(source, destination) returns verdict {
+    verdict is :unusable(_)
+  }
+
+  claim if (are_fixed or destination.size <= bytes.size)
+      and check_prefix(source, destination) returns verdict {
+    verdict is :unusable(_)
+  }
 }
 
-// `are_met` lets through just the source values that are valid and aligned as the destination.
+// `are_met` lets through just the source values that fit, and are valid and aligned as the
+// destination.
 pub proof fn only_a_fit_value_meets_its_checks(
   source: Layout,
   destination: Layout,
@@ -42,12 +54,12 @@ pub proof fn only_a_fit_value_meets_its_checks(
 
   claim if check(source, destination) returns :safe_after(conditions)
       and conditions.are_met(bytes, address) returns is_met {
-    is_met == is_fit
+    is_met == (is_fit and has_length(destination, bytes.size))
   }
 
   claim if check_prefix(source, destination) returns :safe_after(conditions)
       and conditions.are_met(bytes, address) returns is_met {
-    is_met == is_fit
+    is_met == (is_fit and destination.size <= bytes.size)
   }
 }
 
@@ -59,7 +71,11 @@ pub proof fn a_harmless_view_is_called_safe(source: Layout, destination: Layout)
   }
 
   claim check_prefix(source, destination) is :safe
-  claim destination.size < source.size or check(source, destination) is :safe
+  claim if (every length: Size {
+    not has_length(source, length) or has_length(destination, length)
+  }) {
+    check(source, destination) is :safe
+  }
 }
 
 // At an address that's aligned for a record, each of its fields is aligned too.

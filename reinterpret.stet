@@ -55,10 +55,12 @@ pub fn exactly(value: i128) -> Interval { between(value, value) }
 // write through the view as well, the reverse conversion also has to be safe.
 pub fn check(source: Layout, destination: Layout) -> Verdict {
   claim if source == destination { result is :safe }
-  claim (result is :unusable(:wrong_size(_, _))) == (destination.size != source.size)
+  claim (result is :unusable(:wrong_size(_, _)))
+    == (source.tail is none and destination.tail is none and destination.size != source.size)
+  claim verdict.respects_lengths(result, source, destination, :whole)
   claim verdict.respects_alignment(result, source, destination)
-  claim verdict.respects_values(result, source, destination)
-  claim verdict.has_exact_checks(result, source, destination)
+  claim verdict.respects_values(result, source, destination, :whole)
+  claim verdict.has_exact_checks(result, source, destination, :whole)
 
   verdict.decide(source, destination, :whole)
 }
@@ -67,10 +69,12 @@ pub fn check(source: Layout, destination: Layout) -> Verdict {
 // A slice takes as many elements as there's room for, up to its most count.
 pub fn check_prefix(source: Layout, destination: Layout) -> Verdict {
   claim if source == destination { result is :safe }
-  claim (result is :unusable(:wrong_size(_, _))) == (destination.size > source.size)
+  claim (result is :unusable(:wrong_size(_, _)))
+    == (source.tail is none and destination.tail is none and destination.size > source.size)
+  claim verdict.respects_lengths(result, source, destination, :prefix)
   claim verdict.respects_alignment(result, source, destination)
-  claim verdict.respects_values(result, source, destination)
-  claim verdict.has_exact_checks(result, source, destination)
+  claim verdict.respects_values(result, source, destination, :prefix)
+  claim verdict.has_exact_checks(result, source, destination, :prefix)
 
   verdict.decide(source, destination, :prefix)
 }

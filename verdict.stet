@@ -1,14 +1,14 @@
 // Turns what the graphs show, and the two sizes and alignments, into the answer.
 import ./checks {
   Check, Memory, Run, Test, all_pass, are_tidy, describe, name_or, name_within, run_both,
-  run_checks, run_one, tag_name, value_checks,
+  run_checks, run_few, tag_name, value_checks,
 }
 import ./compare { Failure }
 import ./integer { contains }
 import ./layout { Layout, View }
 import ./lengths { Lengths }
-import ./meaning { Value, defined, is_value_of, read_value }
-import ./survey { survey }
+import ./meaning { Value, defined, fits, has_length, is_value_of, read_value }
+import ./survey { Fault, survey }
 import ./trail { Sample }
 
 const shown_bytes = 24
@@ -96,12 +96,48 @@ BadValue is Shown {
 pub fn Conditions.are_met(self, bytes: [u8], address: u64) -> Bool {
   claim if are_tidy(@checks) {
     result
-      == (bytes.size == @source_size
+      == (@allow(bytes.size)
         and run_checks(@checks, Memory { bytes: defined(bytes), address }, 0) is :passed)
   }
 
   is_source_length = @source_lengths?.has(bytes.size) else (bytes.size == @source_size)
   is_source_length and all_pass(@checks, bytes, address)
+}
+
+spec fn Conditions.allow(self, length: Int) -> Bool {
+  if @source_lengths is some(lengths) { lengths.include(length) } else { length == @source_size }
+}
+
+// Whether a verdict is right about which of the source's lengths fit.
+internal spec fn respects_lengths(
+  verdict: Verdict,
+  source: Layout,
+  destination: Layout,
+  view: View,
+) -> Bool {
+  is_wrong_size = verdict is :unusable(:wrong_size(_, _) | :wrong_lengths(_, _))
+  is_wrong_size == never_fits(source, destination, view) and match verdict {
+    :safe | :safe_after(Conditions { counterexample: :address(_), .. }) =>
+      always_fits(source, destination, view)
+    :safe_after(Conditions { counterexample: :length(first), .. }) => has_length(source, first)
+      and not fits(destination, view, first)
+      and every length: Size {
+        if length < first and has_length(source, length) { fits(destination, view, length) }
+      }
+    else => true
+  }
+}
+
+internal spec fn always_fits(source: Layout, destination: Layout, view: View) -> Bool {
+  every length: Size {
+    if has_length(source, length) { fits(destination, view, length) }
+  }
+}
+
+spec fn never_fits(source: Layout, destination: Layout, view: View) -> Bool {
+  every length: Size {
+    if has_length(source, length) { not fits(destination, view, length) }
+  }
 }
 
 // Whether a verdict is right about addresses, for a source that may be at any multiple of its
@@ -121,108 +157,132 @@ internal spec fn respects_alignment(verdict: Verdict, source: Layout, destinatio
   }
 }
 
-// Whether a verdict is right about every valid source value, whatever its padding holds and even if
-// that's undefined.
-internal spec fn respects_values(verdict: Verdict, source: Layout, destination: Layout) -> Bool {
+// Whether a verdict is right about every valid source value whose length fits, whatever its padding
+// holds and even if that's undefined.
+internal spec fn respects_values(
+  verdict: Verdict,
+  source: Layout,
+  destination: Layout,
+  view: View,
+) -> Bool {
   match verdict {
-    :safe => are_all_valid(source, destination)
-    :safe_after(conditions) => never_reads_padding(source, destination)
+    :safe => are_all_valid(source, destination, view)
+    :safe_after(conditions) => never_reads_padding(source, destination, view)
       and match conditions.counterexample {
-        :value(bad) =>
-          is_invalid_example(bad, source, destination) and is_any_valid(source, destination)
-        :length(_) | :address(_) => are_all_valid(source, destination)
+        :value(bad) => is_example(bad, :invalid_value, source, destination, view)
+          and is_any_valid(source, destination, view)
+        :length(_) | :address(_) => are_all_valid(source, destination, view)
       }
-    :unusable(:reads_padding(bad)) => is_value_of(source, bad.value().bytes)
-      and read_value(destination, bad.value().bytes) is :undefined
-    :unusable(:never_valid(bad)) => is_invalid_example(bad, source, destination)
-      and not is_any_valid(source, destination)
-      and never_reads_padding(source, destination)
+    :unusable(:reads_padding(bad)) => is_example(bad, :padding_read, source, destination, view)
+    :unusable(:never_valid(bad)) => is_example(bad, :invalid_value, source, destination, view)
+      and not is_any_valid(source, destination, view)
+      and never_reads_padding(source, destination, view)
     :unusable(:wrong_size(_, _) | :wrong_lengths(_, _)) => true
   }
 }
 
-internal spec fn are_all_valid(source: Layout, destination: Layout) -> Bool {
+spec fn is_judged(bytes: [u8?], source: Layout, destination: Layout, view: View) -> Bool {
+  is_value_of(source, bytes) and fits(destination, view, bytes.size)
+}
+
+internal spec fn are_all_valid(source: Layout, destination: Layout, view: View) -> Bool {
   every value: Value {
-    if is_value_of(source, value.bytes) { read_value(destination, value.bytes) is :valid }
+    if is_judged(value.bytes, source, destination, view) {
+      read_value(destination, value.bytes) is :valid
+    }
   }
 }
 
-spec fn is_any_valid(source: Layout, destination: Layout) -> Bool {
+spec fn is_any_valid(source: Layout, destination: Layout, view: View) -> Bool {
   any value: Value {
-    is_value_of(source, value.bytes) and read_value(destination, value.bytes) is :valid
+    is_judged(value.bytes, source, destination, view)
+      and read_value(destination, value.bytes) is :valid
   }
 }
 
-spec fn never_reads_padding(source: Layout, destination: Layout) -> Bool {
+spec fn never_reads_padding(source: Layout, destination: Layout, view: View) -> Bool {
   every value: Value {
-    if is_value_of(source, value.bytes) { read_value(destination, value.bytes) is not :undefined }
+    if is_judged(value.bytes, source, destination, view) {
+      read_value(destination, value.bytes) is not :undefined
+    }
   }
 }
 
 // A sample is one of the values that `every value: Value` ranges over.
 internal spec fn BadValue.value(self) -> Value { Value { bytes: @sample.contents() } }
 
-spec fn is_invalid_example(bad: BadValue, source: Layout, destination: Layout) -> Bool {
-  is_value_of(source, bad.value().bytes)
-    and read_value(destination, bad.value().bytes) is :invalid(_)
-}
-
-// Whether a verdict's checks pass just the source values that are valid and aligned as the
-// destination, and stop the others without reading an undefined byte.
-internal spec fn has_exact_checks(verdict: Verdict, source: Layout, destination: Layout) -> Bool {
-  :safe_after(conditions) = verdict else return true
-  conditions.source_size == source.size and are_tidy(conditions.checks) and every memory: Memory {
-    if is_value_of(source, memory.bytes)
-        and memory.address >= 0
-        and memory.address % source.alignment == 0 {
-      run_checks(conditions.checks, memory, 0) == right_run(memory, destination)
+// Whether the value fits and shows the fault, and no shorter one does.
+spec fn is_example(
+  bad: BadValue,
+  fault: Fault,
+  source: Layout,
+  destination: Layout,
+  view: View,
+) -> Bool {
+  fits(destination, view, bad.value().bytes.size)
+    and fault.is_shown_by(bad.value().bytes, source, destination)
+    and every other: Value {
+      if fits(destination, view, other.bytes.size)
+          and fault.is_shown_by(other.bytes, source, destination) {
+        bad.value().bytes.size <= other.bytes.size
+      }
     }
-  }
 }
 
-internal spec fn right_run(memory: Memory, destination: Layout) -> Run {
-  is_fit =
-    memory.address % destination.alignment == 0 and read_value(destination, memory.bytes) is :valid
+// Whether a verdict's checks pass just the source values that fit and are valid and aligned as the
+// destination, and stop the others without reading an undefined byte.
+internal spec fn has_exact_checks(
+  verdict: Verdict,
+  source: Layout,
+  destination: Layout,
+  view: View,
+) -> Bool {
+  :safe_after(conditions) = verdict else return true
+  conditions.source_size == source.size
+    and (every length: Size { conditions.allow(length) == has_length(source, length) })
+    and are_tidy(conditions.checks)
+    and every memory: Memory {
+      if is_value_of(source, memory.bytes)
+          and memory.address >= 0
+          and memory.address % source.alignment == 0 {
+        run_checks(conditions.checks, memory, 0) == right_run(memory, destination, view)
+      }
+    }
+}
+
+internal spec fn right_run(memory: Memory, destination: Layout, view: View) -> Run {
+  is_fit = is_placed(memory, destination, view) and read_value(destination, memory.bytes) is :valid
   if is_fit { :passed } else { :stopped }
+}
+
+spec fn is_placed(memory: Memory, destination: Layout, view: View) -> Bool {
+  memory.address % destination.alignment == 0 and fits(destination, view, memory.bytes.size)
 }
 
 // Judges a view of the source as the destination, at every length that the source can have.
 internal fn decide(source: Layout, destination: Layout, view: View) -> Verdict {
-  claim (result is :unusable(:wrong_size(_, _))) == (destination.size > source.size)
+  claim (result is :unusable(:wrong_size(_, _)))
+    == (source.tail is none
+      and destination.tail is none
+      and not fits(destination, view, source.size))
   claim if source == destination { result is :safe }
-  claim respects_alignment(result, source, destination),
-    respects_values(result, source, destination)
-  claim has_exact_checks(result, source, destination)
+  claim respects_lengths(result, source, destination, view)
+  claim respects_alignment(result, source, destination)
+  claim respects_values(result, source, destination, view)
+  claim has_exact_checks(result, source, destination, view)
 
-  (lengths, needed) = (source.lengths(), destination.lengths_that_fit(view))
-  fitting = lengths.shared_with(needed) else return :unusable(wrong_size(source, destination))
+  prove has_length(source, source.size)
+  lengths = source.lengths()
+  fitting = lengths.shared_with(destination.lengths_that_fit(view))
+    else return :unusable(wrong_size(source, destination))
   if source == destination { return :safe }
   findings = survey(source, destination, fitting)
   if findings.padding_read is some(failure) {
     return :unusable(:reads_padding(bad_value(destination, failure)))
   }
 
-  var checks = List<Check>(), counterexample: Counterexample? = none
-  if source.alignment % destination.alignment != 0 {
-    checks.push(:address_is_multiple_of(destination.alignment))
-    counterexample = :address(source.alignment)
-  }
-
-  if lengths.shortest_outside(needed) is some(length) {
-    checks.push(:length_is(needed))
-    counterexample = :length(length)
-  }
-
+  var (checks, counterexample) = buffer_checks(source, destination, view)
   spec early = checks
-  prove every memory: Memory {
-    if memory.address >= 0 and memory.address % source.alignment == 0 {
-      run_checks(early, memory, 0)
-        == if memory.address % destination.alignment == 0 { :passed } else { :stopped }
-    }
-  } by {
-    if early is [check] { run_one(check, memory, 0) }
-  }
-
   if findings.invalid_value is some(failure) {
     example = bad_value(destination, failure)
     if not findings.has_valid_value { return :unusable(:never_valid(example)) }
@@ -231,11 +291,13 @@ internal fn decide(source: Layout, destination: Layout, view: View) -> Verdict {
       if is_value_of(source, memory.bytes)
           and memory.address >= 0
           and memory.address % source.alignment == 0 {
-        run_checks(early + late, memory, 0) == right_run(memory, destination)
+        run_checks(early + late, memory, 0) == right_run(memory, destination, view)
       }
     } by {
       (value, test) = (Value { bytes: memory.bytes }, Test { memory, base: 0, first: 0 })
-      prove findings.include(read_value(destination, value.bytes)),
+      prove if fitting.include(value.bytes.size) {
+        findings.include(read_value(destination, value.bytes))
+      },
         test.agrees(late, destination, findings.can_fail, 0)
       run_both(early, late, memory, 0)
     }
@@ -246,7 +308,9 @@ internal fn decide(source: Layout, destination: Layout, view: View) -> Verdict {
 
   found = counterexample else return :safe
   prove every memory: Memory {
-    if is_value_of(source, memory.bytes) { findings.include(read_value(destination, memory.bytes)) }
+    if is_judged(memory.bytes, source, destination, view) {
+      findings.include(read_value(destination, memory.bytes))
+    }
   } by {
     value = Value { bytes: memory.bytes }
     prove findings.include(read_value(destination, value.bytes))
@@ -259,6 +323,39 @@ internal fn decide(source: Layout, destination: Layout, view: View) -> Verdict {
     checks,
     counterexample: found,
   })
+}
+
+// Returns any checks of the address and the length, and an example of what the last of them stops.
+fn buffer_checks(
+  source: Layout,
+  destination: Layout,
+  view: View,
+) -> (List<Check>, Counterexample?) {
+  claim are_tidy(result.0)
+  claim every memory: Memory {
+    if has_length(source, memory.bytes.size)
+        and memory.address >= 0
+        and memory.address % source.alignment == 0 {
+      run_checks(result.0, memory, 0)
+        == if is_placed(memory, destination, view) { :passed } else { :stopped }
+    }
+  } by {
+    run_few(result.0, memory)
+  }
+
+  var checks = List<Check>(), counterexample: Counterexample? = none
+  if source.alignment % destination.alignment != 0 {
+    checks.push(:address_is_multiple_of(destination.alignment))
+    counterexample = :address(source.alignment)
+  }
+
+  needed = destination.lengths_that_fit(view)
+  if source.lengths().shortest_outside(needed) is some(length) {
+    checks.push(:length_is(needed))
+    counterexample = :length(length)
+  }
+
+  (checks, counterexample)
 }
 
 fn wrong_size(source: Layout, destination: Layout) -> Reason {

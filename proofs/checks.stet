@@ -6,8 +6,11 @@ internal proof fn run_both(first: [Check], second: [Check], memory: Memory, at: 
     == run_checks(first, memory, at).then(run_checks(second, memory, at))
 }
 
-internal proof fn run_one(check: Check, memory: Memory, at: Int) {
-  claim run_checks([check], memory, at) == run_check(check, memory, at)
+internal proof fn run_few(checks: [Check], memory: Memory) {
+  claim if checks is [only] { run_checks(checks, memory, 0) == run_check(only, memory, 0) }
+  claim if checks is [first, second] {
+    run_checks(checks, memory, 0) == run_check(first, memory, 0).then(run_check(second, memory, 0))
+  }
 }
 
 // Whether the checks are right for the members before this index.

@@ -1,16 +1,17 @@
 // The tests that make a conversion safe, as data that a code generator can turn into code.
-part proofs/checks
+part proofs/bounds, proofs/checks
 
-import ./integer { Integer, Interval, are_ascending, contains, is_among }
-import ./layout { Alignment, Layout, Member, Union, elements_in, select_one_case }
+import ./integer { ByteOrder, Integer, Interval, are_ascending, contains, is_among }
+import ./layout { Alignment, Layout, Member, Union, are_in_order, elements_in, select_one_case }
 import ./lengths { Lengths }
 import ./meaning {
-  Outcome, defined, integers_in_cases, integers_in_members, number_at, read_elements, read_members,
-  read_part, slice_count,
+  Outcome, bits_at, defined, integers_in_cases, integers_in_members, number_at, read_elements,
+  read_members, read_part, slice_count,
 }
 
 // Checks have to run in order, and stop at the first that fails, since an earlier one may be what
-// shows that a later one isn't reading padding.
+// shows that a later one isn't reading padding, or past the end. They take for granted that the
+// length is one that the source can have.
 pub type Check =
   | address_is_multiple_of(Alignment)
   | length_is(Lengths)
@@ -45,6 +46,7 @@ internal fn value_checks(
 ) -> List<Check> {
   require can_fail.size == layout.integer_count
   claim are_tidy(result), every test: Test { test.agrees(result, layout, can_fail, offset) }
+  claim are_within(result, offset + layout.size)
 
   var checks = List<Check>()
   if not can_fail.has(true) { return checks }
@@ -70,9 +72,10 @@ internal fn value_checks(
         checks: inner,
       }))
     }
-    :record(members) => checks = member_checks(members, can_fail, name, offset)
+    :record(members) =>
+      checks = member_checks(members, can_fail, name, offset, proof_only(layout.size))
     :union(union) => {
-      branches = branches_of(union, can_fail, name, offset)
+      branches = branches_of(union, can_fail, name, offset, proof_only(layout.size))
       tag = ValueCheck { name: tag_name(name), offset, integer: union.tag, allowed: union.tags }
       spec (all_branches, tag_check) = (branches, tag)
       if can_fail[0] { checks.push(:value(tag)) }
@@ -94,7 +97,15 @@ internal fn value_checks(
   checks
 }
 
-fn member_checks(members: [Member], can_fail: [Bool], name: Str, offset: Size) -> List<Check> {
+fn member_checks(
+  members: [Member],
+  can_fail: [Bool],
+  name: Str,
+  offset: Size,
+  size: ProofOnly<Int>,
+) -> List<Check> {
+  proved require are_in_order(members, size)
+  claim are_within(result, offset + size)
   claim are_tidy(result),
     every test: Test {
       test.has_checked(result, members, members.size, can_fail, offset)
@@ -104,6 +115,7 @@ fn member_checks(members: [Member], can_fail: [Bool], name: Str, offset: Size) -
   for done, member in members {
     // The checks so far have either stopped the value, or passed each member so far.
     invariant every test: Test { test.has_checked(checks, members, done, can_fail, offset) }
+    invariant are_within(checks, offset + size)
 
     own = can_fail[first..first + member.layout.integer_count]
     inner = value_checks(member.layout, own, name_within(name, member.name), offset + member.offset)
@@ -113,6 +125,7 @@ fn member_checks(members: [Member], can_fail: [Bool], name: Str, offset: Size) -
       test.of_member(checks, inner, members, done, can_fail, own, offset)
     }
 
+    proof widen(inner, offset + member.offset + member.layout.size, offset + size)
     checks.append(inner)
     first += own.size
   }
@@ -120,10 +133,18 @@ fn member_checks(members: [Member], can_fail: [Bool], name: Str, offset: Size) -
   checks
 }
 
-fn branches_of(union: Union, can_fail: [Bool], name: Str, offset: Size) -> List<Branch> {
+fn branches_of(
+  union: Union,
+  can_fail: [Bool],
+  name: Str,
+  offset: Size,
+  size: ProofOnly<Int>,
+) -> List<Branch> {
+  proved require every case in union.cases { union.payload_offset + case.payload.size <= size }
   proved require select_one_case(union.tags, union.cases),
     every case in union.cases { are_ascending(case.tags) }
   claim every branch in result { are_ascending(branch.tags) and are_tidy(branch.checks) }
+  claim every branch in result { are_within(branch.checks, offset + size) }
   claim every test: Test {
     test.has_branched(result, union, union.cases.size, can_fail, offset)
   }
@@ -132,10 +153,12 @@ fn branches_of(union: Union, can_fail: [Bool], name: Str, offset: Size) -> List<
   for done, case in union.cases {
     // No tag of a later case has a branch yet, so the first branch that has a tag is the right one.
     invariant every test: Test { test.has_branched(branches, union, done, can_fail, offset) }
+    invariant every branch in branches { are_within(branch.checks, offset + size) }
 
     own = can_fail[first..first + case.payload.integer_count]
     inner =
       value_checks(case.payload, own, name_within(name, case.name), offset + union.payload_offset)
+    proof widen(inner, offset + union.payload_offset + case.payload.size, offset + size)
     spec (before, added) = (branches, inner)
     if not inner.is_empty() { branches.push(Branch { tags: case.tags, checks: inner }) }
     prove every test: Test {
@@ -264,9 +287,14 @@ inline fn elements_pass(
 
 // What follows says what it means to run checks, as the comments on their types do.
 
+// A byte that's past the end counts as padding.
 internal spec type Run = passed | stopped | read_padding
 
 internal spec data Memory { bytes: [u8?], address: Int }
+
+internal spec fn Memory.is_written(self) -> Bool {
+  every byte in @bytes { byte is not none }
+}
 
 internal spec fn Run.then(self, later: Run) -> Run {
   if self is :passed { later } else { self }
@@ -358,5 +386,23 @@ internal spec fn is_tidy(check: Check) -> Bool {
     :by_tag(union) => every branch in union.branches {
       are_ascending(branch.tags) and are_tidy(branch.checks)
     }
+  }
+}
+
+// Whether any bytes that are at least this long have all that the checks read.
+internal spec fn are_within(checks: [Check], size: Int) -> Bool {
+  every check in checks { is_within(check, size) }
+}
+
+spec fn is_within(check: Check, size: Int) -> Bool {
+  opaque
+  match check {
+    :address_is_multiple_of(_) | :length_is(_) => true
+    :value(field) => field.offset + field.integer.size <= size
+    :each_element(array) =>
+      array.offset + array.count * array.stride <= size and are_within(array.checks, array.stride)
+    :each_in_slice(slice) => slice.offset <= size and are_within(slice.checks, slice.stride)
+    :by_tag(union) => union.offset + union.tag.size <= size
+      and every branch in union.branches { are_within(branch.checks, size) }
   }
 }

@@ -21,6 +21,33 @@ pub proof fn a_safe_view_is_valid(source: Layout, destination: Layout, bytes: [u
   claim read_value(destination, bytes) is :valid
 }
 
+// Whatever a buffer's length or contents, a view that's allowed fits it. The claims on `fit` and
+// `fit_prefix` say that the elements then end within it.
+pub proof fn an_allowed_view_fits_its_buffer(
+  source: Layout,
+  destination: Layout,
+  bytes: [u8],
+  address: u64,
+) {
+  claim if has_length(source, bytes.size) and check(source, destination) returns :safe {
+    destination.fit(bytes.size) is not none
+  }
+
+  claim if has_length(source, bytes.size) and check_prefix(source, destination) returns :safe {
+    destination.fit_prefix(bytes.size) is not none
+  }
+
+  claim if check(source, destination) returns :safe_after(conditions)
+      and conditions.are_met(bytes, address) returns true {
+    destination.fit(bytes.size) is not none
+  }
+
+  claim if check_prefix(source, destination) returns :safe_after(conditions)
+      and conditions.are_met(bytes, address) returns true {
+    destination.fit_prefix(bytes.size) is not none
+  }
+}
+
 // One value that would show its padding is enough to refuse a view, with checks or without. If a
 // layout is open, that's a value whose length fits.
 pub proof fn a_view_of_padding_is_refused(source: Layout, destination: Layout, bytes: [u8?]) {

@@ -61,6 +61,7 @@ pub fn check(source: Layout, destination: Layout) -> Verdict {
   claim verdict.respects_alignment(result, source, destination)
   claim verdict.respects_values(result, source, destination, :whole)
   claim verdict.has_exact_checks(result, source, destination, :whole)
+  claim verdict.stays_in_bounds(result, source, destination, :whole)
 
   verdict.decide(source, destination, :whole)
 }
@@ -75,6 +76,7 @@ pub fn check_prefix(source: Layout, destination: Layout) -> Verdict {
   claim verdict.respects_alignment(result, source, destination)
   claim verdict.respects_values(result, source, destination, :prefix)
   claim verdict.has_exact_checks(result, source, destination, :prefix)
+  claim verdict.stays_in_bounds(result, source, destination, :prefix)
 
   verdict.decide(source, destination, :prefix)
 }

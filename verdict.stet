@@ -1,7 +1,7 @@
 // Turns what the graphs show, and the two sizes and alignments, into the answer.
 import ./checks {
-  Check, Memory, Run, Test, all_pass, are_tidy, describe, name_or, name_within, run_both,
-  run_checks, run_few, tag_name, value_checks,
+  Check, Memory, Run, Test, all_pass, are_tidy, are_within, checks_stay_in, describe, name_or,
+  name_within, run_both, run_checks, run_few, tag_name, value_checks,
 }
 import ./compare { Failure }
 import ./integer { contains }
@@ -250,6 +250,53 @@ internal spec fn has_exact_checks(
     }
 }
 
+internal spec fn stays_in_bounds(
+  verdict: Verdict,
+  source: Layout,
+  destination: Layout,
+  view: View,
+) -> Bool {
+  verdict is not :safe_after(conditions)
+    or are_in_bounds(conditions.checks, source, destination, view)
+}
+
+// Whether the checks stay inside any buffer of a length that the source can have, and only pass one
+// that fits. It needn't be aligned or valid as the source.
+spec fn are_in_bounds(checks: [Check], source: Layout, destination: Layout, view: View) -> Bool {
+  every memory: Memory {
+    if has_length(source, memory.bytes.size) and memory.is_written() {
+      run_checks(checks, memory, 0) is :stopped
+        or (run_checks(checks, memory, 0) is :passed and fits(destination, view, memory.bytes.size))
+    }
+  }
+}
+
+proof fn add_in_bounds(
+  early: [Check],
+  late: [Check],
+  source: Layout,
+  destination: Layout,
+  view: View,
+) {
+  require are_in_bounds(early, source, destination, view), are_within(late, destination.size)
+  claim are_in_bounds(early + late, source, destination, view)
+
+  prove every memory: Memory {
+    if destination.size <= memory.bytes.size and memory.is_written() {
+      run_checks(late, memory, 0) is not :read_padding
+    }
+  } by {
+    checks_stay_in(late, destination.size, memory, 0)
+  }
+
+  prove every memory: Memory {
+    run_checks(early + late, memory, 0)
+      == run_checks(early, memory, 0).then(run_checks(late, memory, 0))
+  } by {
+    run_both(early, late, memory, 0)
+  }
+}
+
 internal spec fn right_run(memory: Memory, destination: Layout, view: View) -> Run {
   is_fit = is_placed(memory, destination, view) and read_value(destination, memory.bytes) is :valid
   if is_fit { :passed } else { :stopped }
@@ -270,6 +317,7 @@ internal fn decide(source: Layout, destination: Layout, view: View) -> Verdict {
   claim respects_alignment(result, source, destination)
   claim respects_values(result, source, destination, view)
   claim has_exact_checks(result, source, destination, view)
+  claim stays_in_bounds(result, source, destination, view)
 
   prove has_length(source, source.size)
   lengths = source.lengths()
@@ -302,6 +350,7 @@ internal fn decide(source: Layout, destination: Layout, view: View) -> Verdict {
       run_both(early, late, memory, 0)
     }
 
+    proof add_in_bounds(early, late, source, destination, view)
     checks.append(late)
     counterexample = :value(example)
   }
@@ -331,7 +380,7 @@ fn buffer_checks(
   destination: Layout,
   view: View,
 ) -> (List<Check>, Counterexample?) {
-  claim are_tidy(result.0)
+  claim are_tidy(result.0), are_in_bounds(result.0, source, destination, view)
   claim every memory: Memory {
     if has_length(source, memory.bytes.size)
         and memory.address >= 0

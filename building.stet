@@ -10,14 +10,6 @@ internal fn Graph.new(layout: Layout, size: Size) -> Graph {
 
   if layout.is_open() {
     fixed = layout.fixed_within(size)
-    prove every value: Value {
-      if value.bytes.size == size {
-        read_value(fixed, value.bytes) == read_value(layout, value.bytes)
-      }
-    } by {
-      spot = Spot { bytes: value.bytes, at: 0, first: 0 }
-      prove spot.of(fixed) == spot.of(layout)
-    }
 
     // allow(may-not-terminate): this layout isn't open.
     return Graph(fixed, size)

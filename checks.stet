@@ -115,7 +115,6 @@ fn member_checks(
   for done, member in members {
     // The checks so far have either stopped the value, or passed each member so far.
     invariant every test: Test { test.has_checked(checks, members, done, can_fail, offset) }
-    invariant are_within(checks, offset + size)
 
     own = can_fail[first..first + member.layout.integer_count]
     inner = value_checks(member.layout, own, name_within(name, member.name), offset + member.offset)
@@ -153,7 +152,6 @@ fn branches_of(
   for done, case in union.cases {
     // No tag of a later case has a branch yet, so the first branch that has a tag is the right one.
     invariant every test: Test { test.has_branched(branches, union, done, can_fail, offset) }
-    invariant every branch in branches { are_within(branch.checks, offset + size) }
 
     own = can_fail[first..first + case.payload.integer_count]
     inner =

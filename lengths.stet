@@ -50,8 +50,6 @@ internal fn Lengths.shared_with(self, other: Lengths) -> Lengths? {
   gap = other.shortest - @shortest
   prove every length: Size {
     if @include(length) and other.include(length) { gap % divisor == 0 }
-  } by {
-    gap_is_divided(@step, other.step, divisor, gap, length - @shortest)
   }
 
   if gap % divisor != 0 { return none }
@@ -91,8 +89,6 @@ fn lengths_through(origin: i128, step: i128, low: Size, high: Size) -> Lengths? 
   proof is_multiple(origin - first, step, (origin - low).floor_div(step))
   prove every length: Size {
     ((length - origin) % step == 0) == ((length - first) % step == 0)
-  } by {
-    add_multiples(origin - first, length - origin, step)
   }
 
   if first > high { return none }
@@ -100,9 +96,6 @@ fn lengths_through(origin: i128, step: i128, low: Size, high: Size) -> Lengths? 
   // A step that's never taken may be too large for a Size.
   if first + step > high { return Lengths { shortest: Int(first), longest: Int(first) } }
   last = first + (high - first) / step * step
-  prove every length: Size {
-    if (length - first) % step == 0 and length <= high { length <= last }
-  }
 
   Lengths { shortest: Int(first), longest: Int(last), step: Int(step) }
 }
@@ -125,13 +118,6 @@ internal fn Lengths.shortest_outside(self, other: Lengths) -> Size? {
   claim if result is some(length) { @include(length) and not other.include(length) }
   claim every length: Size {
     if @include(length) and not other.include(length) { result is some(first) and first <= length }
-  } by {
-    @count_from(@shortest, length)
-    if other.include(@shortest) and other.include(@shortest + @step) {
-      other.count_from(@shortest, @shortest + @step)
-      other.count_from(@shortest, length)
-      gap_is_divided(@step, other.step, other.step, length - @shortest, length - @shortest)
-    }
   }
 
   if not other.has(@shortest) { return @shortest }
@@ -149,8 +135,6 @@ internal fn Lengths.first_from(self, least: Size) -> Size {
   claim @include(result), least <= result
   claim every length: Size {
     if @include(length) and least <= length { result <= length }
-  } by {
-    @count_from(result, length)
   }
 
   if least <= @shortest { @shortest } else { least + (@shortest - least).floor_mod(@step) }

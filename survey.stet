@@ -71,7 +71,6 @@ fn compare_up_to(source: Layout, destination: Layout, length: Size) -> Findings 
         or (value.bytes.size < length and read_value(destination, value.bytes) is :valid)
     }
   } by {
-    has_a_value(result, source, destination, length)
     include_shorter(result, source, destination, value, length)
   }
 
@@ -131,8 +130,6 @@ fn shortest_failure(
     if lengths.include(value.bytes.size) and low <= value.bytes.size {
       best.value.size <= value.bytes.size
     }
-  } by {
-    lengths.count_from(best.value.size, value.bytes.size)
   }
 
   best

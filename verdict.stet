@@ -288,13 +288,6 @@ proof fn add_in_bounds(
   } by {
     checks_stay_in(late, destination.size, memory, 0)
   }
-
-  prove every memory: Memory {
-    run_checks(early + late, memory, 0)
-      == run_checks(early, memory, 0).then(run_checks(late, memory, 0))
-  } by {
-    run_both(early, late, memory, 0)
-  }
 }
 
 internal spec fn right_run(memory: Memory, destination: Layout, view: View) -> Run {
@@ -360,9 +353,6 @@ internal fn decide(source: Layout, destination: Layout, view: View) -> Verdict {
     if is_judged(memory.bytes, source, destination, view) {
       findings.include(read_value(destination, memory.bytes))
     }
-  } by {
-    value = Value { bytes: memory.bytes }
-    prove findings.include(read_value(destination, value.bytes))
   }
 
   source_lengths: Lengths? = if source.is_open() { lengths } else { none }

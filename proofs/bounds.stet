@@ -6,8 +6,6 @@ proof fn widen(checks: [Check], size: Int, larger: Int) {
   claim are_within(checks, larger)
 
   prove every check in checks { is_within(check, larger) } by {
-    unfold is_within(check, size)
-    unfold is_within(check, larger)
     if check is :by_tag(union) {
       prove every branch in union.branches { are_within(branch.checks, larger) } by {
         widen(branch.checks, size, larger)
@@ -36,8 +34,6 @@ proof fn check_stays_in(check: Check, size: Int, memory: Memory, at: Int) {
   require is_within(check, size), memory.is_written(), 0 <= at, at + size <= memory.bytes.size
   claim run_check(check, memory, at) is not :read_padding
 
-  unfold is_within(check, size)
-  unfold run_check(check, memory, at)
   match check {
     :address_is_multiple_of(_) | :length_is(_) => {}
     :value(field) => has_bits(field.integer.order, field.integer.size, memory, at + field.offset)
@@ -45,10 +41,11 @@ proof fn check_stays_in(check: Check, size: Int, memory: Memory, at: Int) {
       elements_stay_in(array.checks, array.stride, array.count, memory, at + array.offset)
     :each_in_slice(slice) => {
       count = slice_count(memory.bytes.size - (at + slice.offset), slice.stride, slice.most)
+
+      // A slice only has the elements that there's room for.
       elements_stay_in(slice.checks, slice.stride, count, memory, at + slice.offset)
     }
     :by_tag(union) => {
-      has_bits(union.tag.order, union.tag.size, memory, at + union.offset)
       prove every branch in union.branches {
         run_checks(branch.checks, memory, at) is not :read_padding
       } by {

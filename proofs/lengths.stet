@@ -1,23 +1,9 @@
 // The arithmetic of evenly spaced numbers.
 part of lengths
 
-internal proof fn is_multiple(n: Int, step: Int, times: Int) {
+proof fn is_multiple(n: Int, step: Int, times: Int) {
   require step > 0, n == step * times
   claim n % step == 0, n / step == times
-}
-
-proof fn add_multiples(a: Int, b: Int, step: Int) {
-  require step > 0, a % step == 0
-  claim ((a + b) % step == 0) == (b % step == 0)
-  claim ((a - b) % step == 0) == (b % step == 0)
-
-  if b % step == 0 {
-    is_multiple(a + b, step, a / step + b / step)
-    is_multiple(a - b, step, a / step - b / step)
-  }
-
-  if (a + b) % step == 0 { is_multiple(b, step, (a + b) / step - a / step) }
-  if (a - b) % step == 0 { is_multiple(b, step, a / step - (a - b) / step) }
 }
 
 // Any one of the lengths will do to count the others from.
@@ -26,20 +12,6 @@ internal proof fn Lengths.count_from(self, known: Int, length: Int) {
   claim @include(length) == (@shortest <= length <= @longest and (length - known) % @step == 0)
   claim if @include(length) and length != known {
     length <= known - @step or length >= known + @step
-  }
-
-  add_multiples(known - @shortest, length - known, @step)
-}
-
-// Steps of a from 0 and steps of b from `gap` can only meet if a common divisor divides the gap.
-proof fn gap_is_divided(a: Int, b: Int, divisor: Int, gap: Int, n: Int) {
-  require a > 0, b > 0, divisor > 0, a % divisor == 0, b % divisor == 0
-  claim if n % a == 0 and (n - gap) % b == 0 { gap % divisor == 0 }
-
-  if n % a == 0 and (n - gap) % b == 0 {
-    multiply_both_sides(a, divisor * (a / divisor), n / a)
-    multiply_both_sides(b, divisor * (b / divisor), (n - gap) / b)
-    is_multiple(gap, divisor, a / divisor * (n / a) - b / divisor * ((n - gap) / b))
   }
 }
 

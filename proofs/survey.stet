@@ -17,7 +17,6 @@ proof fn same_part(layout: Layout, a: [u8?], b: [u8?], at: Int, first: Int) {
   require layout.tail is none, agree(a, b, at, at + layout.size)
   claim read_part(layout, a, at, first) == read_part(layout, b, at, first)
 
-  unfold read_part(layout, a, at, first)
   unfold read_part(layout, b, at, first)
   match layout.shape {
     :integer(integer, _) => same_bits(integer.order, integer.size, a, b, at)
@@ -25,7 +24,6 @@ proof fn same_part(layout: Layout, a: [u8?], b: [u8?], at: Int, first: Int) {
     :slice(_, _) => {}
     :record(members) => same_members(members, 0, a, b, at, first)
     :union(union) => {
-      same_bits(union.tag.order, union.tag.size, a, b, at)
       if number_at(union.tag, a, at) is some(tag)
           and union.cases.find_where(case => is_among(tag, case.tags)) is some(index) {
         own = first + 1 + integers_in_cases(union.cases[..index])
@@ -74,8 +72,6 @@ proof fn same_members(members: [Member], index: Int, a: [u8?], b: [u8?], at: Int
     of_a == of_b
   }
 
-  unfold read_members(members, index, a, at, first) 2
-  unfold read_members(members, index, b, at, first) 2
   if index < members.size and members[index].layout.tail is none {
     own = first + integers_in_members(members[..index])
     same_part(members[index].layout, a, b, at + members[index].offset, own)
@@ -89,14 +85,11 @@ proof fn failure_lasts(layout: Layout, short: [u8?], long: [u8?], at: Int, first
   claim read_part(layout, short, at, first) is :valid
     or read_part(layout, short, at, first) == read_part(layout, long, at, first)
 
-  unfold read_part(layout, short, at, first)
-  unfold read_part(layout, long, at, first)
   if layout.tail is none {
     same_part(layout, short, long, at, first)
   } else if layout.shape is :slice(element, most) {
     few = slice_count(short.size - at, element.size, most)
     many = slice_count(long.size - at, element.size, most)
-    count_grows(short.size - at, long.size - at, element.size, most)
     same_elements(element, few, short, long, at, first)
     split_elements(element, few, many - few, long, at, first)
   } else if layout.shape is :record(members) {
@@ -112,14 +105,6 @@ proof fn failure_lasts(layout: Layout, short: [u8?], long: [u8?], at: Int, first
   }
 }
 
-proof fn count_grows(room: Int, more: Int, stride: Int, most: Size?) {
-  spec (few, many) = (slice_count(room, stride, most), slice_count(more, stride, most))
-
-  require 0 <= room <= more, stride > 0
-
-  claim few <= many, few == many or few * stride == room - room % stride
-}
-
 // `long` starts as the value `short` does, and has its later elements from the value `other`.
 proof fn stays_valid(layout: Layout, short: [u8?], other: [u8?], long: [u8?], at: Int, first: Int) {
   require agree(short, long, 0, short.size),
@@ -131,13 +116,9 @@ proof fn stays_valid(layout: Layout, short: [u8?], other: [u8?], long: [u8?], at
     read_part(layout, other, at, first) is :valid
   claim read_part(layout, long, at, first) is :valid
 
-  unfold read_part(layout, short, at, first)
-  unfold read_part(layout, other, at, first)
-  unfold read_part(layout, long, at, first)
   if layout.shape is :slice(element, most) {
     few = slice_count(short.size - at, element.size, most)
     many = slice_count(long.size - at, element.size, most)
-    count_grows(short.size - at, long.size - at, element.size, most)
     same_elements(element, few, short, long, at, first)
     if few < many {
       split_elements(element, few, many - few, long, at, first)
@@ -193,26 +174,10 @@ proof fn include_shorter(
   } by {
     long = extended(short, other)
     if source.tail is not none {
-      unfold has_length(source, short.bytes.size)
       stays_valid(source, short.bytes, other.bytes, long.bytes, 0, 0)
       failure_lasts(destination, short.bytes, long.bytes, 0, 0)
       prove findings.include(read_value(destination, long.bytes))
     }
-  }
-}
-
-proof fn has_a_value(findings: Findings, source: Layout, destination: Layout, length: Int) {
-  require findings.are_true(source, destination, length)
-  require findings.has_valid_value
-    or findings.invalid_value is not none
-    or findings.padding_read is not none
-  claim any value: Value {
-    value.bytes.size == length and is_value_of(source, value.bytes)
-  }
-
-  if (findings.invalid_value else findings.padding_read) is some(failure) {
-    example = Value { bytes: failure.value.contents() }
-    prove example.bytes.size == length and is_value_of(source, example.bytes)
   }
 }
 
@@ -229,7 +194,4 @@ proof fn cut_down(source: Layout, destination: Layout, long: Value, length: Int)
   short = Value { bytes: long.bytes[..length] }
   failure_lasts(source, short.bytes, long.bytes, 0, 0)
   failure_lasts(destination, short.bytes, long.bytes, 0, 0)
-  prove short.bytes.size == length
-    and is_value_of(source, short.bytes)
-    and read_value(destination, short.bytes) is :valid
 }

@@ -23,8 +23,5 @@ proof fn Spot.swap_last(self, members: [Member], last: Member, index: Int) {
   claim read_members(earlier + [last], index, @bytes, @at, @first)
     == read_members(members, index, @bytes, @at, @first)
 
-  prove identical((earlier + [last])[..index], members[..index])
-  unfold read_members(earlier + [last], index, @bytes, @at, @first) 2
-  unfold read_members(members, index, @bytes, @at, @first) 2
   if index + 1 < members.size { @swap_last(members, last, index + 1) }
 }

@@ -32,6 +32,6 @@ There are none. The owner has settled these:
 - If an integer can be wrong in any element of an array or a slice, it's checked in every element.
 - Nothing follows a slice's last element, even if the layout's alignment is raised. A slice whose least and most counts are equal is still open.
 - An integer is aligned to its size, or to 1 if its size isn't a power of two. For a target that differs, use `aligned_to`.
-- A negative size or count, an Integer of over 8 bytes, or a slice outside a sample is the caller's mistake, and panics.
+- A negative size, count or length, a length of over 2^56, an Integer of over 8 bytes, or a `sample.slice` outside its sample is the caller's mistake, and panics.
 - `are_met` is false for a length that the source can't have.
 - A printed counterexample shows at most 24 bytes, around the integer that's wrong.

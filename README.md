@@ -25,6 +25,34 @@ counterexample: [02 00 00 00], where urgent at +0 is invalid
 unusable: padding would be read as data
 counterexample: [00 ?? 00 00], where [1] at +1 is invalid
 ```
+A header with a slice after it gets one answer, and one set of checks, for a buffer of any length:
+
+```stet
+import local/reinterpret { Layout, between, check, uint16, uint8 }
+
+fn main() {
+  flag = Layout.ranged(uint8, [between(0, 1)])
+  item = Layout.record([("on", flag), ("value", Layout.integer(uint16))])
+  packet = Layout.record([
+    ("kind", Layout.ranged(uint8, [between(1, 2)])),
+    ("id", Layout.integer(uint16)),
+    ("items", Layout.slice(item)),
+  ])
+
+  Console.print("{check(Layout.slice(Layout.integer(uint8)), packet)}")
+  if packet.fit(12) is some(fit) { Console.print("12 bytes have {fit.count} items") }
+}
+```
+```text
+safe after checking, in order, that:
+  the address is a multiple of 2
+  the length is one of 4, 8, 12 and so on
+  kind (u8 at +0) is 1..=2
+  for each element of items (any number at +4, stride 4):
+    items[].on (u8 at +0) is 0..=1
+counterexample: [00 00 00 00], where kind at +0 is invalid
+12 bytes have 2 items
+```
 demo/main.stet has a longer example, with a tagged union. Build it with `stet build demo/main.stet -o tmp/demo`.
 
 ## Layouts
@@ -34,29 +62,36 @@ demo/main.stet has a longer example, with a tagged union. Build it with `stet bu
 | `Layout.ranged(int8, [between(-3, 3), exactly(9)])` | An integer with only these values. |
 | `Layout.padding(3)` | Bytes that may hold anything, or be uninitialized. |
 | `Layout.array(element, count)` | An array. |
+| `Layout.slice(element)` | Any number of elements. To limit them, add `least: 1` or `most: 8`. |
 | `Layout.record([("name", layout)])` | Fields, padded as in C. Add `:packed` for no padding. |
 | `Layout.union(uint8, [Case { name: "some", tags: [exactly(1)], payload }])` | A tag and then a payload, as in Rust's `#[repr(C, u8)]` enums. Add `:packed` to put each payload right after the tag. |
 | `layout.aligned_to(16)` | The same, with a higher or lower alignment. |
 
 A call fails with a `LayoutError` if it makes no sense, as with an empty range or a tag that two cases share, or if the layout would be over 2^56 bytes. Describe a float as an integer of its size, and an unrestricted 128-bit integer as 16 aligned bytes.
 
+A slice stands alone or is a record's last field, where it's placed as an array would be. Such a layout is *open*. It can be realigned or be the last field of another record, but can't be an element, a payload or an earlier field. Nothing follows its last element, not even padding, so don't make a reference to it that rounds its size up to its alignment, as Rust's would. `layout.lengths()` gives the lengths that it can have, and its `size` is the shortest. `layout.tail` has the `offset` and `stride` of its elements.
+
 ## Verdicts
-`check(source, destination)` needs equal sizes, and `check_prefix` lets the destination be shorter. Both are about reading. If the view will be written through, the reverse conversion has to be safe too.
+`check(source, destination)` judges a whole view, where a length *fits* if the destination can have exactly that length. `check_prefix` lets the destination be shorter, and a slice then takes as many elements as there's room for, up to its most count. Either side may be open, and values are only judged at the source's lengths that fit. Both are about reading. If the view will be written through, the reverse conversion has to be safe too.
 
 | Verdict | Meaning |
 |-|-|
-| `:safe` | Every source value is a valid destination, at any address that the source may have. |
-| `:safe_after(conditions)` | `conditions.checks` is a tree of tests on the address and on integers, to run in order. It leaves out what the source guarantees. Generate code from it, or call `conditions.are_met(bytes, address)`. `conditions.counterexample` is a value or an address that they stop. |
-| `:unusable(reason)` | The size is wrong, or padding would be read as data, or no source value is valid. The last two come with a counterexample. |
+| `:safe` | Every source value fits and is a valid destination, at any address that the source may have. |
+| `:safe_after(conditions)` | `conditions.checks` is a tree of tests on the address, the length and integers, to run in order. It leaves out what the source guarantees, such as that the length is `conditions.source_size`, or is one of `conditions.source_lengths` if the source is open. Generate code from it, or call `conditions.are_met(bytes, address)`, which tests that too. `conditions.counterexample` is a value that they stop, or else the shortest length, or else an address. |
+| `:unusable(reason)` | The size is wrong, or padding would be read as data, or no source value is valid. The last two come with a counterexample. A wrong size is `:wrong_size` with two sizes, or `:wrong_lengths` with the lengths of both sides if either is open. |
 
-A value counterexample has the `name` and `offset` of the first integer that's wrong, and a `sample`. `sample.bytes()` returns all of its bytes, with none for padding, and `sample.slice(from, to)` reads part of one that's too large for memory.
+`destination.fit(length)` and `destination.fit_prefix(length)` return the `count` of its slice's elements and the bytes that are `left_over`, or none if the length doesn't fit that view. With no slice, the count is 0.
+
+A value counterexample is as short as any that fits and shows the reason. It has the `name` and `offset` of the first integer that's wrong, and a `sample`. `sample.bytes()` returns all of its bytes, with none for padding, and `sample.slice(from, to)` reads part of one that's too large for memory.
 
 ## How it works, and how fast
 Each layout becomes a graph whose edges are ranges of bytes, with a loop for each array (graph.stet and building.stet). The two graphs are walked together, keeping the pairs of nodes that a source value can reach (compare.stet). Inside arrays those pairs usually soon repeat, and the walk skips ahead. If they don't, it finds where each pair leads after 1, 2, 4 and so on elements.
 
+Whatever goes wrong at one length also goes wrong at each longer one. So open layouts are compared at the longest length that fits, and then usually at two or three more to find the shortest counterexample and any valid value (survey.stet).
+
 | Conversion, from test/large.stet | Time |
 |-|-|
-| Bytes to a small record, or to an array of 2^53 of them | under 0.1 ms |
+| Bytes to a small record, or to an array of 2^53 of them, or to a slice of them | under 0.1 ms |
 | 2^50 unions of 256 cases, read one byte out of step | 11 ms |
 | Bytes to a union of 65,536 cases | 0.12 s |
 | 2^50 unions of 238 cases, out of step, whose tags go round cycles of 13 lengths | 0.14 s |
@@ -64,7 +99,7 @@ Each layout becomes a graph whose edges are ranges of bytes, with a loop for eac
 | Bytes to a u64 with 1,000 scattered ranges | 0.7 s |
 | Bytes to a record of 100,000 small records | 1 s |
 
-Arrays that never line up take time for each element: about 2 s for a million rows of a million bytes, and four times that if they need checks. 2^28 - 1 by 2^27 bytes takes about 9 minutes (slow/rows.stet). Where arrays of records are nested and are out of step at every level, each level doubles the time and can double the memory. That's about 1 to 3 s at 18 levels, and up to 40 s and 1 GB at 23.
+Arrays that never line up take time for each element: about 2 s for a million rows of a million bytes, and four times that if they need checks. 2^28 - 1 by 2^27 bytes takes about 9 minutes (slow/rows.stet). Slices of such rows take up to three times as long as those arrays. Where arrays of records are nested and are out of step at every level, each level doubles the time and can double the memory. That's about 1 to 3 s at 18 levels, and up to 40 s and 1 GB at 23.
 
 Otherwise memory depends on how many parts the layouts have, and not on how long their arrays are. All of those rows take under 50 MB. The exception is a counterexample that only goes wrong after many rows that never line up, and whose bytes until then aren't all alike. It has to hold each of those rows, which is about 300 MB for a million.
 
@@ -76,25 +111,31 @@ A few other things cost more than their size suggests:
 - `are_met` tries a union's branches in turn. Each element takes up to 1 µs with 256 of them, and 0.3 ms with 65,536, so generate a `switch` for a wide union.
 
 ## What's proved, and what's tested
-meaning.stet says what makes bytes a valid value of a layout, and the claims are in its terms. They cover layouts of every size, and values whose padding holds anything or was never written. proved.stet has the main ones, and proofs/ has the reasons.
+meaning.stet says what makes bytes a valid value of a layout, and the claims are in its terms. They cover fixed layouts of every size, open ones at every length, and values whose padding holds anything or was never written. proved.stet has the main ones, and proofs/ has the reasons.
 
 Proved of `check` and `check_prefix`, for every call that returns:
-- If a conversion is called safe, every valid source value is a valid destination value. It needs no stricter alignment than the source has, and no more bytes.
-- Any conversion like that is called safe, though `check` also needs equal sizes. So any layout can safely be viewed as itself.
-- If any source value would have its padding read as data, the conversion is unusable.
-- For a valid source at an address that's aligned for it, the checks pass exactly when the value is valid and the address is aligned as the destination. No check reads padding, and `are_met` gives that same answer. If the alignment is stricter, the first check is of the address.
-- Every value counterexample is valid as the source and not as the destination. It has padding where data is read if that's the reason given, and otherwise an integer that's out of range. `sample.bytes()` and `sample.slice` return those bytes.
+- If a conversion is called safe, every length of the source fits, and every valid source value is a valid destination value. It needs no stricter alignment than the source has.
+- Any conversion like that is called safe. So any layout can safely be viewed as itself.
+- If any source value whose length fits would have its padding read as data, the conversion is unusable.
+- For a valid source at an address that's aligned for it, the checks pass exactly when the length fits, the value is valid and the address is aligned as the destination. No check reads padding, and `are_met` gives that same answer. If the alignment is stricter, the first check is of the address.
+- Whatever a buffer holds, `are_met` refuses a length that the source can't have. At any other length no check reads past the end, and the checks only pass if the length fits.
+- Every value counterexample is valid as the source and not as the destination. It has padding where data is read if that's the reason given, and otherwise an integer that's out of range. Its length fits, and no shorter value that fits shows the same reason. `sample.bytes()` and `sample.slice` return those bytes.
+- A length counterexample is the source's shortest length that doesn't fit. It's only given if no value can be, and an address only if neither can.
 - An address counterexample is aligned for the source and not for the destination.
-- A conversion is refused for its size exactly when the sizes don't fit, and for having no valid value only if it has none.
+- A conversion is refused for its size exactly when no length of the source fits, and for having no valid value only if it has none that fits.
 
 Proved of the constructors, for every call that succeeds:
 - Sizes, offsets and alignments follow C's rules, so a field or a payload that isn't packed is aligned whenever its record or union is. Putting that in a packed layout, or lowering its alignment, gives this up.
+- Only the last part of a layout is open, and no padding follows it. A slice has the element and the counts that it was given.
 - An integer or a case has just the values that it was given, and no two cases share a tag.
+
+It's also proved that `fit` and `fit_prefix` return none just for a length that doesn't fit. Otherwise the count is the one that the verdict is about, and the elements end `left_over` bytes before the length does.
 
 The proofs don't say that a call returns. A bug could still make one panic or run forever, but not give a wrong verdict. These are only tested:
 - That an answer comes, and how soon. Memory is measured by hand, though tests check the limits on what a walk keeps.
 - The `name` and `offset` of a counterexample, the names in checks, and all printed text.
 - That no check is needless: each of them fails for some source value.
+- That a length check comes straight after any check of the address, and which sizes or lengths a wrong size reports.
 - When `Layout.record` and `Layout.union` fail, and which error any constructor gives.
 - That `uint8` to `int64` and `big_endian()` describe the integers that they're named for.
 

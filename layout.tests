@@ -225,3 +225,8 @@ test "a layout with no slice fits with a count of 0" {
   expect word.fit(4) == Fit { count: 0, left_over: 0 } and word.fit(5) is none
   expect word.fit_prefix(5) == Fit { count: 0, left_over: 1 } and word.fit_prefix(3) is none
 }
+
+test "a refusal of a slice says what's wrong" {
+  expect "{LayoutError.backward_counts(3, 2)}"
+    == "a slice can't have at least 3 and at most 2 elements"
+}

@@ -3,8 +3,8 @@ import reinterpret {
   Case, Layout, between, check, check_prefix, exactly, int16, uint16, uint32, uint8,
 }
 
-fn packet() -> Layout {
-  reading = Layout.union(uint8, [
+fn reading() -> Layout {
+  Layout.union(uint8, [
     Case { name: "missing", tags: [exactly(0)] },
     Case {
       name: "celsius",
@@ -13,12 +13,30 @@ fn packet() -> Layout {
     },
     Case { name: "count", tags: [exactly(2)], payload: Layout.integer(uint16) },
   ])
+}
 
-  Layout.record([("id", Layout.integer(uint32)), ("readings", Layout.array(reading, 1_000_000))])
+fn packet(take readings: Layout) -> Layout {
+  Layout.record([("id", Layout.integer(uint32)), ("readings", readings)])
+}
+
+// With a slice after the header, one answer covers a buffer of any length.
+fn show_any_length() {
+  typed = packet(Layout.slice(reading()))
+  verdict = check(Layout.slice(Layout.integer(uint8)), typed)
+  Console.print("A buffer as a packet of any length: {verdict}\n")
+
+  received: List<u8> = [7, 0, 0, 0, 1, 0, 21, 0, 2, 0, 99, 0]
+  if verdict is :safe_after(conditions)
+      and conditions.are_met(received, 0x1000)
+      and typed.fit(received.size) is some(fit) {
+    Console.print("These {received.size} bytes have {fit.count} readings\n")
+  }
 }
 
 fn main() {
-  typed = packet()
+  show_any_length()
+
+  typed = packet(Layout.array(reading(), 1_000_000))
   bytes = Layout.array(Layout.integer(uint8), typed.size)
   Console.print("A packet's start as a u32: {check_prefix(typed, Layout.integer(uint32))}\n")
   Console.print("Bytes as a packet: {check(bytes, typed)}\n")

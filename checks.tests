@@ -138,6 +138,10 @@ test "a slice's checks cover each whole element up to its most count, and no oth
   }
 }
 
+test "a slice that starts past the end has no element to check" {
+  expect all_pass(checks_of_flags(none), [], 0)
+}
+
 test "a length check passes just its lengths" {
   checks: List<Check> = [:length_is(Lengths { shortest: 3, longest: 7, step: 2 })]
   length = each(0..12)

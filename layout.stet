@@ -300,9 +300,10 @@ pub fn Layout.lengths(self) -> Lengths {
 }
 
 // A slice takes as many elements as there's room for, up to its most count.
-internal fn elements_in(room: Size, stride: Size, most: Size?) -> Size {
+internal fn elements_in(room: Int, stride: Size, most: Size?) -> Size {
   claim result == slice_count(room, stride, most)
 
+  if room < 0 { return 0 }
   if most is some(count) { min(room / stride, count) } else { room / stride }
 }
 

@@ -1,7 +1,10 @@
 # Notes
 
 ## Open questions
-There are none. The owner has settled these:
+- **What has to be aligned if a skip isn't a multiple of the destination's alignment?** For now, the address plus the skip, since that's where the view is. A made-up record that begins with the skipped bytes would test the source's own address, or none, and so allow a misaligned view. Rule 3 forbids that.
+- **Is a view unusable if its skip misaligns it at every address that the source can have?** An example is a u32 one byte into a u64. For now it gets a check of the address, as stricter alignment does, though no address that's aligned for the source passes it.
+
+The owner has settled these:
 - **May the destination be shorter than the source?** Not for `check`, so that no bytes are dropped by accident. `check_prefix` allows it.
 - **Is stricter alignment unusable, or a check?** It's a check, since an address can be tested at run time.
 - **What if only some cases of a union have padding where the destination has data?** That's unusable, unless an earlier integer of the destination rejects all of those cases. Checks test the destination's rules, and never narrow the source further.
@@ -22,6 +25,8 @@ There are none. The owner has settled these:
 8. Whatever the buffer's length, neither a view that I'm allowed nor any check reaches past its end.
 9. Every rule above holds for open layouts, which end in a slice, at every length.
 10. Layouts without a slice get the same answers as they did before there were slices, with as much proved about them.
+11. With a skip of 0, every answer is the same as it was before there were skips, with as much proved about it.
+12. No check reads a skipped byte.
 
 ## Other rules
 - The destination is read one whole integer at a time, in address order, up to the first that's invalid. An integer with any padding in it reads padding, even if its other bytes already rule it out.
@@ -33,5 +38,7 @@ There are none. The owner has settled these:
 - Nothing follows a slice's last element, even if the layout's alignment is raised. A slice whose least and most counts are equal is still open.
 - An integer is aligned to its size, or to 1 if its size isn't a power of two. For a target that differs, use `aligned_to`.
 - A negative size, count or length, a length of over 2^56, an Integer of over 8 bytes, or a `sample.slice` outside its sample is the caller's mistake, and panics.
+- So is a negative skip, or one that takes the destination's size, or a count that it states, past 2^56 bytes. That goes for `fit` and `fit_prefix` too, whatever the length.
+- With a skip, the answer is the one for a destination that begins with just that many unread bytes, and gains no padding at its end. Only its alignment still applies where the view starts.
 - `are_met` is false for a length that the source can't have.
 - A printed counterexample shows at most 24 bytes, around the integer that's wrong.

@@ -1,3 +1,5 @@
+import sim
+import tasks
 import ./reinterpret { between, exactly, int8, uint16, uint32, uint64, uint8 }
 
 fn offsets(layout: Layout) -> List<Size> {
@@ -224,6 +226,36 @@ test "a layout with no slice fits with a count of 0" {
   word = Layout.integer(uint32)
   expect word.fit(4) == Fit { count: 0, left_over: 0 } and word.fit(5) is none
   expect word.fit_prefix(5) == Fit { count: 0, left_over: 1 } and word.fit_prefix(3) is none
+}
+
+test "a fit is that of the bytes after the skip, and a length short of the skip has none" {
+  word = Layout.integer(uint32)
+  layout = each(Layout.record([]), word, any_bytes(), Layout.slice(word, 1, 3))
+  skip = each(0..=6)
+  for length in 0..skip {
+    expect layout.fit(length, skip) is none and layout.fit_prefix(length, skip) is none
+  }
+
+  for after in 0..20 {
+    expect layout.fit(skip + after, skip) == layout.fit(after)
+    expect layout.fit_prefix(skip + after, skip) == layout.fit_prefix(after)
+  }
+}
+
+test "a skip may take the size or a stated count up to 2^56 bytes, and no further" {
+  word = Layout.integer(uint32)
+  (layout, stated, count) = each<(Layout, Size, Size)>(
+    (Layout.padding(1), 1, 0),
+    (Layout.slice(word, 2), 8, 2),
+    (Layout.record([("a", word), ("b", Layout.slice(word, 1, 3))]), 16, 3),
+  )
+
+  skip = (1 << 56) - stated
+  expect layout.max_skip() == skip
+  expect layout.fit(1 << 56, skip) == Fit { count, left_over: 0 }
+  sim.allow_panics(2)
+  expect tasks.isolated(() => layout.fit(0, skip + 1)) fails tasks.StopReport { .. }
+  expect tasks.isolated(() => layout.fit_prefix(0, skip + 1)) fails tasks.StopReport { .. }
 }
 
 test "a refusal of a slice says what's wrong" {

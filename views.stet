@@ -17,25 +17,40 @@ spec fn Fit.is_right_for(self, layout: Layout, length: Int) -> Bool {
   }
 }
 
-// Returns what a whole view makes of this length, or none if the layout can't have just that many
-// bytes.
-pub fn Layout.fit(self, length: Size) -> Fit? {
-  claim (result is not none) == fits(self, :whole, length)
-  claim if result is some(found) { found.is_right_for(self, length) and found.left_over == 0 }
+// Returns what a whole view makes of this length, or none if the layout can't have just as many
+// bytes as come after the skip.
+pub fn Layout.fit(self, length: Size, skip: Size = 0) -> Fit? {
+  require skip <= @max_skip()
+  claim (result is not none) == fits(self, :whole, length - skip)
+  claim if result is some(found) {
+    found.is_right_for(self, length - skip) and found.left_over == 0
+  }
 
-  fit = try @fit_prefix(length)
+  fit = try @fit_prefix(length, skip)
   if fit.left_over == 0 { fit } else { none }
 }
 
-// Returns what a prefix view makes of this length, or none if it's too short.
-pub fn Layout.fit_prefix(self, length: Size) -> Fit? {
-  claim (result is not none) == fits(self, :prefix, length)
-  claim if result is some(found) { found.is_right_for(self, length) }
+// Returns what a prefix view makes of this length, or none if it's too short. Skipped bytes don't
+// count as left over.
+pub fn Layout.fit_prefix(self, length: Size, skip: Size = 0) -> Fit? {
+  require skip <= @max_skip()
+  claim (result is not none) == fits(self, :prefix, length - skip)
+  claim if result is some(found) { found.is_right_for(self, length - skip) }
 
-  if length < @size { return none }
-  Tail { offset, stride, most, .. } = @tail else return Fit { count: 0, left_over: length - @size }
-  count = elements_in(length - offset, stride, most)
-  Fit { count, left_over: length - offset - count * stride }
+  room = length - skip
+  if room < @size { return none }
+  Tail { offset, stride, most, .. } = @tail else return Fit { count: 0, left_over: room - @size }
+  count = elements_in(room - offset, stride, most)
+  Fit { count, left_over: room - offset - count * stride }
+}
+
+// Returns the largest skip that keeps the layout's size, and any most count, within 2^56 bytes.
+pub fn Layout.max_skip(self) -> Size {
+  if @tail is some(tail) and tail.most is some(count) {
+    return max_size - (tail.offset + count * tail.stride)
+  }
+
+  max_size - @size
 }
 
 internal fn Layout.lengths_that_fit(self, view: View) -> Lengths {

@@ -14,6 +14,7 @@ import ./meaning {
 // length is one that the source can have.
 pub type Check =
   | address_is_multiple_of(Alignment)
+  | address_plus_skip_is_multiple_of(skip: Size, alignment: Alignment)
   | length_is(Lengths)
   | value(ValueCheck)
   | each_element(ElementChecks)
@@ -184,6 +185,8 @@ internal fn describe(checks: [Check], indent: Str, edit lines: List<Text>) {
     match check {
       :address_is_multiple_of(alignment) =>
         lines.push("{indent}the address is a multiple of {alignment}")
+      :address_plus_skip_is_multiple_of(skip, alignment) =>
+        lines.push("{indent}the address plus {skip} is a multiple of {alignment}")
       :length_is(lengths) => lines.push("{indent}the length is {lengths}")
       :value(field) => {
         subject = name_or(field.name, "the value")
@@ -244,6 +247,7 @@ inline fn passes(check: Check, bytes: [u8], address: u64, at: Size) -> Bool {
 
   match check {
     :address_is_multiple_of(alignment) => address % u64(alignment) == 0
+    :address_plus_skip_is_multiple_of(skip, alignment) => (i128(address) + skip) % alignment == 0
     :length_is(lengths) => lengths.has(bytes.size)
     :value(field) => contains(field.allowed, field.integer.decode(bytes, at + field.offset))
     :each_element(array) =>
@@ -308,6 +312,12 @@ internal spec fn run_check(check: Check, memory: Memory, at: Int) -> Run {
   opaque
   match check {
     :address_is_multiple_of(alignment) => if memory.address % alignment == 0 {
+      :passed
+    } else {
+      :stopped
+    }
+    :address_plus_skip_is_multiple_of(skip, alignment) => if (memory.address + skip) % alignment
+        == 0 {
       :passed
     } else {
       :stopped
@@ -377,7 +387,7 @@ internal spec fn are_tidy(checks: [Check]) -> Bool {
 internal spec fn is_tidy(check: Check) -> Bool {
   opaque
   match check {
-    :address_is_multiple_of(_) | :length_is(_) => true
+    :address_is_multiple_of(_) | :address_plus_skip_is_multiple_of(_, _) | :length_is(_) => true
     :value(field) => are_ascending(field.allowed)
     :each_element(array) => are_tidy(array.checks)
     :each_in_slice(slice) => are_tidy(slice.checks)
@@ -395,7 +405,7 @@ internal spec fn are_within(checks: [Check], size: Int) -> Bool {
 spec fn is_within(check: Check, size: Int) -> Bool {
   opaque
   match check {
-    :address_is_multiple_of(_) | :length_is(_) => true
+    :address_is_multiple_of(_) | :address_plus_skip_is_multiple_of(_, _) | :length_is(_) => true
     :value(field) => field.offset + field.integer.size <= size
     :each_element(array) =>
       array.offset + array.count * array.stride <= size and are_within(array.checks, array.stride)

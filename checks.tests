@@ -9,7 +9,7 @@ import ./reinterpret { between, exactly, uint16, uint8 }
 pub fn first_to_fail(checks: [Check], bytes: [u8?], at: Int = 0) -> Text? {
   for check in checks {
     match check {
-      :address_is_multiple_of(_) => {}
+      :address_is_multiple_of(_) | :address_plus_skip_is_multiple_of(_, _) => {}
       :length_is(Lengths { shortest, longest, step }) => {
         if bytes.size < shortest or bytes.size > longest or bytes.size % step != shortest % step {
           return "(length)"
@@ -50,7 +50,8 @@ pub fn first_to_fail(checks: [Check], bytes: [u8?], at: Int = 0) -> Text? {
 
 pub fn checked_names(checks: [Check]) -> List<Text> {
   checks.flat_map(check => match check {
-    :address_is_multiple_of(_) | :length_is(_) => List<Text>()
+    :address_is_multiple_of(_) | :address_plus_skip_is_multiple_of(_, _) | :length_is(_) =>
+      List<Text>()
     :value(field) => [field.name]
     :each_element(array) => checked_names(array.checks)
     :each_in_slice(slice) => checked_names(slice.checks)
@@ -159,4 +160,14 @@ test "the checks of a length and of a slice can be printed" {
     for each element of flags (any number at +1, stride 2):
       flags[] (u16le at +0) is 0..=1
     """
+}
+
+test "a check of the address plus a skip passes just those that align what follows the skip" {
+  checks: List<Check> = [:address_plus_skip_is_multiple_of(5, 4)]
+  (base, past) = (each<u64>(0, 0x1000, u64.max_value() - 7), each(0..8))
+  expect all_pass(checks, [], base + u64(past)) == [3, 7].has(past)
+
+  var lines = List<Text>()
+  describe(checks, "", edit lines)
+  expect lines == ["the address plus 5 is a multiple of 4"]
 }

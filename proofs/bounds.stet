@@ -35,7 +35,7 @@ proof fn check_stays_in(check: Check, size: Int, memory: Memory, at: Int) {
   claim run_check(check, memory, at) is not :read_padding
 
   match check {
-    :address_is_multiple_of(_) | :length_is(_) => {}
+    :address_is_multiple_of(_) | :address_plus_skip_is_multiple_of(_, _) | :length_is(_) => {}
     :value(field) => has_bits(field.integer.order, field.integer.size, memory, at + field.offset)
     :each_element(array) =>
       elements_stay_in(array.checks, array.stride, array.count, memory, at + array.offset)

@@ -53,30 +53,41 @@ pub fn exactly(value: i128) -> Interval { between(value, value) }
 
 // Decides whether every valid source value can be read as a destination of the same length. To
 // write through the view as well, the reverse conversion also has to be safe.
-pub fn check(source: Layout, destination: Layout) -> Verdict {
-  claim if source == destination { result is :safe }
-  claim (result is :unusable(:wrong_size(_, _)))
-    == (source.tail is none and destination.tail is none and destination.size != source.size)
-  claim verdict.respects_lengths(result, source, destination, :whole)
-  claim verdict.respects_alignment(result, source, destination)
-  claim verdict.respects_values(result, source, destination, :whole)
-  claim verdict.has_exact_checks(result, source, destination, :whole)
-  claim verdict.stays_in_bounds(result, source, destination, :whole)
+//
+// The view starts after `skip` bytes, and has to be aligned there. The answer's offsets, sizes and
+// lengths include those bytes, and its checks are run on the whole source and its address.
+pub fn check(source: Layout, destination: Layout, skip: Size = 0) -> Verdict {
+  require skip <= destination.max_skip()
 
-  verdict.decide(source, destination, :whole)
+  spec shifted = destination.with_skip(skip)
+
+  claim if skip == 0 and source == destination { result is :safe }
+  claim (result is :unusable(:wrong_size(_, _)))
+    == (source.tail is none and destination.tail is none and skip + destination.size != source.size)
+  claim verdict.respects_lengths(result, source, shifted, :whole)
+  claim verdict.respects_alignment(result, source, destination, skip)
+  claim verdict.respects_values(result, source, shifted, :whole)
+  claim verdict.has_exact_checks(result, source, shifted, :whole, skip)
+  claim verdict.stays_in_bounds(result, source, shifted, :whole)
+
+  verdict.decide_with_skip(source, destination, :whole, skip)
 }
 
-// Like `check`, but the destination may be shorter, and then only covers the source's first bytes.
-// A slice takes as many elements as there's room for, up to its most count.
-pub fn check_prefix(source: Layout, destination: Layout) -> Verdict {
-  claim if source == destination { result is :safe }
-  claim (result is :unusable(:wrong_size(_, _)))
-    == (source.tail is none and destination.tail is none and destination.size > source.size)
-  claim verdict.respects_lengths(result, source, destination, :prefix)
-  claim verdict.respects_alignment(result, source, destination)
-  claim verdict.respects_values(result, source, destination, :prefix)
-  claim verdict.has_exact_checks(result, source, destination, :prefix)
-  claim verdict.stays_in_bounds(result, source, destination, :prefix)
+// Like `check`, but the destination may be shorter, and then only covers the first bytes after the
+// skip. A slice takes as many elements as there's room for, up to its most count.
+pub fn check_prefix(source: Layout, destination: Layout, skip: Size = 0) -> Verdict {
+  require skip <= destination.max_skip()
 
-  verdict.decide(source, destination, :prefix)
+  spec shifted = destination.with_skip(skip)
+
+  claim if skip == 0 and source == destination { result is :safe }
+  claim (result is :unusable(:wrong_size(_, _)))
+    == (source.tail is none and destination.tail is none and skip + destination.size > source.size)
+  claim verdict.respects_lengths(result, source, shifted, :prefix)
+  claim verdict.respects_alignment(result, source, destination, skip)
+  claim verdict.respects_values(result, source, shifted, :prefix)
+  claim verdict.has_exact_checks(result, source, shifted, :prefix, skip)
+  claim verdict.stays_in_bounds(result, source, shifted, :prefix)
+
+  verdict.decide_with_skip(source, destination, :prefix, skip)
 }

@@ -28,7 +28,7 @@ pub data Conditions {
 pub type Counterexample =
   | value(BadValue)
   | length(Size)   // This is the source's shortest length that doesn't fit.
-  | address(Size)  // This is aligned for the source, and not for the destination.
+  | address(Size)  // This is aligned for the source, and leaves the view misaligned.
 
 // Bytes that are valid as the source and not as the destination, with the name and offset of the
 // destination's first integer that's out of range or undefined.
@@ -142,14 +142,25 @@ spec fn never_fits(source: Layout, destination: Layout, view: View) -> Bool {
 
 // Whether a verdict is right about addresses, for a source that may be at any multiple of its
 // alignment.
-internal spec fn respects_alignment(verdict: Verdict, source: Layout, destination: Layout) -> Bool {
-  is_always_aligned = source.alignment % destination.alignment == 0
+internal spec fn respects_alignment(
+  verdict: Verdict,
+  source: Layout,
+  destination: Layout,
+  skip: Size,
+) -> Bool {
+  is_skip_aligned = skip % destination.alignment == 0
+  is_always_aligned = is_skip_aligned and source.alignment % destination.alignment == 0
+  needed: Check = if is_skip_aligned {
+    :address_is_multiple_of(destination.alignment)
+  } else {
+    :address_plus_skip_is_multiple_of(skip, destination.alignment)
+  }
+
   match verdict {
     :safe => is_always_aligned
-    :safe_after(conditions) => (is_always_aligned
-        or conditions.checks.first() == :address_is_multiple_of(destination.alignment))
+    :safe_after(conditions) => (is_always_aligned or conditions.checks.first() == needed)
       and (if conditions.counterexample is :address(at) {
-        at % source.alignment == 0 and at % destination.alignment != 0
+        at % source.alignment == 0 and (at + skip) % destination.alignment != 0
       } else {
         true
       })
@@ -236,6 +247,7 @@ internal spec fn has_exact_checks(
   source: Layout,
   destination: Layout,
   view: View,
+  skip: Size,
 ) -> Bool {
   :safe_after(conditions) = verdict else return true
   conditions.source_size == source.size
@@ -245,7 +257,7 @@ internal spec fn has_exact_checks(
       if is_value_of(source, memory.bytes)
           and memory.address >= 0
           and memory.address % source.alignment == 0 {
-        run_checks(conditions.checks, memory, 0) == right_run(memory, destination, view)
+        run_checks(conditions.checks, memory, 0) == right_run(memory, destination, view, skip)
       }
     }
 }
@@ -290,39 +302,53 @@ proof fn add_in_bounds(
   }
 }
 
-internal spec fn right_run(memory: Memory, destination: Layout, view: View) -> Run {
-  is_fit = is_placed(memory, destination, view) and read_value(destination, memory.bytes) is :valid
+internal spec fn right_run(memory: Memory, destination: Layout, view: View, skip: Size) -> Run {
+  is_fit =
+    is_placed(memory, destination, view, skip) and read_value(destination, memory.bytes) is :valid
   if is_fit { :passed } else { :stopped }
 }
 
-spec fn is_placed(memory: Memory, destination: Layout, view: View) -> Bool {
-  memory.address % destination.alignment == 0 and fits(destination, view, memory.bytes.size)
+spec fn is_placed(memory: Memory, destination: Layout, view: View, skip: Size) -> Bool {
+  (memory.address + skip) % destination.alignment == 0
+    and fits(destination, view, memory.bytes.size)
 }
 
-// Judges a view of the source as the destination, at every length that the source can have.
-internal fn decide(source: Layout, destination: Layout, view: View) -> Verdict {
+internal fn decide_with_skip(
+  source: Layout,
+  destination: Layout,
+  view: View,
+  skip: Size,
+) -> Verdict {
+  if skip == 0 { return decide(source, destination, view, 0) }  // This saves copying the layout.
+  decide(source, destination.with_skip(skip), view, skip)
+}
+
+// Judges a view of the source as the destination, at every length that the source can have. The
+// destination already begins with the skipped bytes, so `skip` only says where it has to be
+// aligned.
+fn decide(source: Layout, destination: Layout, view: View, skip: Size) -> Verdict {
   claim (result is :unusable(:wrong_size(_, _)))
     == (source.tail is none
       and destination.tail is none
       and not fits(destination, view, source.size))
-  claim if source == destination { result is :safe }
+  claim if skip == 0 and source == destination { result is :safe }
   claim respects_lengths(result, source, destination, view)
-  claim respects_alignment(result, source, destination)
+  claim respects_alignment(result, source, destination, skip)
   claim respects_values(result, source, destination, view)
-  claim has_exact_checks(result, source, destination, view)
+  claim has_exact_checks(result, source, destination, view, skip)
   claim stays_in_bounds(result, source, destination, view)
 
   prove has_length(source, source.size)
   lengths = source.lengths()
   fitting = lengths.shared_with(destination.lengths_that_fit(view))
     else return :unusable(wrong_size(source, destination))
-  if source == destination { return :safe }
+  if skip == 0 and source == destination { return :safe }
   findings = survey(source, destination, fitting)
   if findings.padding_read is some(failure) {
     return :unusable(:reads_padding(bad_value(destination, failure)))
   }
 
-  var (checks, counterexample) = buffer_checks(source, destination, view)
+  var (checks, counterexample) = buffer_checks(source, destination, view, skip)
   spec early = checks
   if findings.invalid_value is some(failure) {
     example = bad_value(destination, failure)
@@ -332,7 +358,7 @@ internal fn decide(source: Layout, destination: Layout, view: View) -> Verdict {
       if is_value_of(source, memory.bytes)
           and memory.address >= 0
           and memory.address % source.alignment == 0 {
-        run_checks(early + late, memory, 0) == right_run(memory, destination, view)
+        run_checks(early + late, memory, 0) == right_run(memory, destination, view, skip)
       }
     } by {
       (value, test) = (Value { bytes: memory.bytes }, Test { memory, base: 0, first: 0 })
@@ -369,6 +395,7 @@ fn buffer_checks(
   source: Layout,
   destination: Layout,
   view: View,
+  skip: Size,
 ) -> (List<Check>, Counterexample?) {
   claim are_tidy(result.0), are_in_bounds(result.0, source, destination, view)
   claim every memory: Memory {
@@ -376,14 +403,21 @@ fn buffer_checks(
         and memory.address >= 0
         and memory.address % source.alignment == 0 {
       run_checks(result.0, memory, 0)
-        == if is_placed(memory, destination, view) { :passed } else { :stopped }
+        == if is_placed(memory, destination, view, skip) { :passed } else { :stopped }
     }
   } by {
     run_few(result.0, memory)
   }
 
   var checks = List<Check>(), counterexample: Counterexample? = none
-  if source.alignment % destination.alignment != 0 {
+  if skip % destination.alignment != 0 {
+    checks.push(:address_plus_skip_is_multiple_of(skip, destination.alignment))
+
+    // If the skip aligns the view at the source's first address, it can't at the second too.
+    is_first_aligned = (source.alignment + skip) % destination.alignment == 0
+    counterexample =
+      :address(if is_first_aligned { 2 * source.alignment } else { source.alignment })
+  } else if source.alignment % destination.alignment != 0 {
     checks.push(:address_is_multiple_of(destination.alignment))
     counterexample = :address(source.alignment)
   }

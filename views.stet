@@ -53,6 +53,21 @@ pub fn Layout.max_skip(self) -> Size {
   max_size - @size
 }
 
+// Returns the layout with this many unread bytes before it, and none added after. Its alignment is
+// still the one that's needed where the skip ends.
+internal fn Layout.with_skip(take self, skip: Size) -> Layout {
+  require skip <= @max_skip()
+
+  if skip == 0 { return self }
+  Layout {
+    size: skip + @size,
+    alignment: @alignment,
+    tail: @tail.map(tail => Tail { ..tail, offset: skip + tail.offset }),
+    integer_count: @integer_count,
+    shape: :record([Member { name: "", offset: skip, layout: self }]),
+  }
+}
+
 internal fn Layout.lengths_that_fit(self, view: View) -> Lengths {
   claim every length: Size { result.include(length) == fits(self, view, length) }
 

@@ -1,26 +1,9 @@
 // What a user sees of slices.
 import reinterpret {
-  BadValue, Conditions, Fit, Layout, Lengths, SliceChecks, ValueCheck, Verdict, between, check,
-  check_prefix, uint16, uint32, uint8,
+  Fit, Layout, Lengths, SliceChecks, ValueCheck, between, check, check_prefix, uint16, uint32,
+  uint8,
 }
-
-const largest = 1 << 56
-
-fn byte() -> Layout { Layout.integer(uint8) }
-
-fn flag() -> Layout { Layout.ranged(uint8, [between(0, 1)]) }
-
-fn bytes(least: Int = 0, most: Int? = none) -> Layout { Layout.slice(byte(), least, most) }
-
-fn conditions_of(verdict: Verdict) -> Conditions {
-  :safe_after(conditions) = verdict else panic("it's safe after checks")
-  conditions
-}
-
-fn bad_value(conditions: Conditions) -> BadValue {
-  :value(bad) = conditions.counterexample else panic("a value is the counterexample")
-  bad
-}
+import ./helpers { bad_value, byte, bytes, conditions_of, flag, largest, packet }
 
 test "words are bytes, and bytes are words at the right address and length" {
   words = Layout.slice(Layout.integer(uint32))
@@ -35,15 +18,6 @@ test "words are bytes, and bytes are words at the right address and length" {
   prefix = conditions_of(check_prefix(bytes(), words))
   expect prefix.checks == [:address_is_multiple_of(4)] and prefix.counterexample is :address(1)
   expect words.fit_prefix(10) == Fit { count: 2, left_over: 2 }
-}
-
-fn packet() -> Layout {
-  item = Layout.record([("on", flag()), ("value", Layout.integer(uint16))])
-  Layout.record([
-    ("kind", Layout.ranged(uint8, [between(1, 2)])),
-    ("id", Layout.integer(uint16)),
-    ("items", Layout.slice(item)),
-  ])
 }
 
 test "bytes are a packet after checking the length, the header and each item" {

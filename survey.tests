@@ -78,8 +78,11 @@ fn random_side(edit rng: Rng, scale: Size) -> Layout {
   random_open_layout(edit rng, scale, style)
 }
 
-fn judge(source: Layout, destination: Layout, view: View) -> Verdict {
-  if view == :whole { check(source, destination) } else { check_prefix(source, destination) }
+fn judge(source: Layout, destination: Layout, view: View, skip: Size = 0) -> Verdict {
+  match view {
+    :whole => check(source, destination, skip)
+    :prefix => check_prefix(source, destination, skip)
+  }
 }
 
 fn expect_shortest_invalid(bad: BadValue, source: Layout, destination: Layout, answers: Answers) {
@@ -132,28 +135,52 @@ test "one answer says just what asking at each length does" (seed: u64) {
   }
 }
 
+// Tries any checks at each short length, against the plain reader of the bytes after the skip.
+fn expect_exact_checks(edit rng: Rng, source: Layout, destination: Layout, skip: Size) {
+  view = View.all[rng.below(2)]
+  :safe_after(conditions) = judge(source, destination, view, skip) else return
+  (ours, theirs) =
+    (fixed_forms(source).map(form => form.size), fixed_forms(destination).map(form => form.size))
+  for length in 0..60 {
+    fits = theirs.any(size => skip + size == length or (view == :prefix and skip + size < length))
+    noise = List.filled_by(length, _ => u8(rng.below(2)))
+    if conditions.are_met(noise, 0) { expect ours.has(length) and fits }
+    if not ours.has(length) { continue }
+
+    value = random_value(edit rng, source, length)
+    is_valid = fits and read_as(destination, value[skip..]) == :valid
+
+    // The skipped bytes are made undefined, so that reading one fails the test.
+    hidden = List<u8?>.filled_by(length, at => if at < skip { none } else { value[at] })
+    expect (first_to_fail(conditions.checks, hidden) is none) == is_valid
+    address = source.alignment * rng.between(1, 8)
+    expect conditions.are_met(value.map(byte => byte else 0xaa), u64(address))
+      == (is_valid and (address + skip) % destination.alignment == 0)
+  }
+}
+
 test "the checks pass just the values that fit and are valid, and stay inside any buffer" (
   seed: u64,
 ) {
   var rng = random.new(seed)
   for scale in 1..=12 {
     (source, destination) = (random_side(edit rng, scale), random_side(edit rng, scale))
-    view = View.all[rng.below(2)]
-    :safe_after(conditions) = judge(source, destination, view) else continue
-    (ours, theirs) =
-      (fixed_forms(source).map(form => form.size), fixed_forms(destination).map(form => form.size))
-    for length in 0..60 {
-      fits = theirs.has(length) or (view == :prefix and theirs[0] <= length)
-      noise = List.filled_by(length, _ => u8(rng.below(2)))
-      if conditions.are_met(noise, 0) { expect ours.has(length) and fits }
-      if not ours.has(length) { continue }
+    for skip in [0, rng.between(1, 9)] { expect_exact_checks(edit rng, source, destination, skip) }
+  }
+}
 
-      value = random_value(edit rng, source, length)
-      is_valid = fits and read_as(destination, value) == :valid
-      expect (first_to_fail(conditions.checks, value) is none) == is_valid
-      address = source.alignment * rng.between(1, 8)
-      expect conditions.are_met(value.map(byte => byte else 0xaa), u64(address))
-        == (is_valid and address % destination.alignment == 0)
+test "apart from alignment, a skip gets the answer of a record that begins with padding" (
+  seed: u64,
+) {
+  var rng = random.new(seed)
+  for scale in 1..=5 {
+    (source, destination) = (random_side(edit rng, scale), random_side(edit rng, scale))
+    for skip in [0, rng.between(1, 12), max(source.size - destination.size, 1), 1 << 40] {
+      made_up = Layout.record([("", Layout.padding(skip)), ("", destination)], :packed)
+      for view in View.all {
+        expect "{judge(source, destination.aligned_to(1), view, skip)}"
+          == "{judge(source, made_up, view)}"
+      }
     }
   }
 }

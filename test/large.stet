@@ -18,10 +18,22 @@ fn kind_of(verdict: Verdict) -> Kind {
   }
 }
 
-fn time(title: Str, source: Layout, destination: Layout, expected: Kind, is_prefix: Bool = false) {
+fn time(
+  title: Str,
+  source: Layout,
+  destination: Layout,
+  expected: Kind,
+  is_prefix: Bool = false,
+  skip: Size = 0,
+) {
   start = Clock.monotonic()
-  kind =
-    kind_of(if is_prefix { check_prefix(source, destination) } else { check(source, destination) })
+  kind = kind_of(
+    if is_prefix {
+      check_prefix(source, destination, skip)
+    } else {
+      check(source, destination, skip)
+    }
+  )
   Console.print("{title}: {Clock.monotonic() - start}")
   if kind != expected { fail WrongVerdict { title } }
 }
@@ -129,6 +141,30 @@ fn time_slices(entry: Layout) {
   time("the same, as a prefix", wide, narrow, :safe_after, is_prefix: true)
 }
 
+fn time_skips(entry: Layout) {
+  (half, buffer) = (1 << 49, Layout.slice(up_to(255)))
+  start = Clock.monotonic()
+  time(
+    "2^49 flags after as many bytes",
+    bytes(2 * half),
+    Layout.array(up_to(1), half),
+    :safe_after,
+    skip: half,
+  )
+  time("a small record after the largest skip", buffer, entry, :safe_after, skip: entry.max_skip())
+  if Clock.monotonic() - start > 500ms { fail TooSlow {} }
+
+  choices = Layout.slice(choice(1, 256))
+  time(
+    "a slice of unions of 256 cases, after a skip that ends inside one",
+    choices,
+    choices,
+    :safe_after,
+    is_prefix: true,
+    skip: (1 << 55) + 1,
+  )
+}
+
 fn main() {
   scalar = Layout.ranged(uint32, [between(0, 0xd7ff), between(0xe000, 0x10ffff)])
   entry = Layout.record([("key", scalar), ("kind", choice(1, 3)), ("size", Layout.integer(uint16))])
@@ -179,4 +215,5 @@ fn main() {
   )
 
   time_slices(entry)
+  time_skips(entry)
 }

@@ -118,6 +118,22 @@ test "a skip can misalign a view at every address, unless its alignment is lower
   expect check_prefix(wide, word().aligned_to(1), skip: 1) is :safe
 }
 
+test "the address is checked just if the view can be misaligned, and only an aligned one passes" {
+  (ours, theirs, skip) = (each(1, 2, 4, 8), each(1, 2, 4, 8), each(0..=9))
+  verdict = check(bytes(skip).aligned_to(ours), bytes().aligned_to(theirs), skip)
+  addresses = List.filled_by(8, i => (i + 1) * ours)
+  misaligned = addresses.filter(address => (address + skip) % theirs != 0)
+  expect (verdict is :safe) == misaligned.is_empty()
+  if verdict is :safe { return }
+
+  conditions = conditions_of(verdict)
+  expect conditions.checks.size == 1
+  expect conditions.counterexample is :address(example) and example == misaligned[0]
+  for address in addresses {
+    expect conditions.are_met(List.filled(skip, u8(0)), u64(address)) == not misaligned.has(address)
+  }
+}
+
 test "the largest skip gets an answer, and a larger or a negative one panics" {
   flags = each(Layout.array(flag(), 2), Layout.slice(flag(), 2), Layout.slice(flag(), most: 2))
   skip = largest - 2

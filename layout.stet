@@ -8,7 +8,8 @@ import ./integer {
 }
 import ./lengths { Lengths, max_size }
 import ./meaning {
-  Outcome, fits, has_length, integers_in_members, read_members, read_part, slice_count,
+  Outcome, Value, fits, has_length, integers_in_members, part_after, read_members, read_part,
+  read_value, slice_count,
 }
 
 // A layout that ends in a slice is open. It has a tail, and its size is its shortest length.

@@ -259,3 +259,64 @@ internal proof fn unwrap(
     unfold read_part(outer, bytes, at, first)
   }
 }
+
+// A part that comes after some skipped bytes is read just as it would be without them.
+internal proof fn part_after(skip: Int, layout: Layout, bytes: [u8?], at: Int, first: Int) {
+  require 0 <= skip <= bytes.size, at >= 0
+  claim read_part(layout, bytes, skip + at, first) == read_part(layout, bytes[skip..], at, first)
+
+  match layout.shape {
+    :integer(integer, _) => bits_after(skip, integer.order, integer.size, bytes, at)
+    :array(element, count) => elements_after(skip, element, count, bytes, at, first)
+    :slice(element, most) => {
+      count = slice_count(bytes.size - skip - at, element.size, most)
+      elements_after(skip, element, count, bytes, at, first)
+    }
+    :record(members) => members_after(skip, members, 0, bytes, at, first)
+    :union(union) => {
+      bits_after(skip, union.tag.order, union.tag.size, bytes, at)
+      if number_at(union.tag, bytes, skip + at) is some(tag)
+          and union.cases.find_where(case => is_among(tag, case.tags)) is some(index) {
+        own_first = first + 1 + integers_in_cases(union.cases[..index])
+        part_after(skip, union.cases[index].payload, bytes, at + union.payload_offset, own_first)
+      }
+    }
+  }
+}
+
+proof fn elements_after(skip: Int, element: Layout, count: Int, bytes: [u8?], at: Int, first: Int) {
+  require 0 <= skip <= bytes.size, at >= 0
+  claim read_elements(element, count, bytes, skip + at, first)
+    == read_elements(element, count, bytes[skip..], at, first)
+
+  if count > 0 {
+    part_after(skip, element, bytes, at, first)
+    elements_after(skip, element, count - 1, bytes, at + element.size, first)
+  }
+}
+
+proof fn members_after(
+  skip: Int,
+  members: [Member],
+  index: Int,
+  bytes: [u8?],
+  at: Int,
+  first: Int,
+) {
+  require 0 <= skip <= bytes.size, at >= 0
+  claim read_members(members, index, bytes, skip + at, first)
+    == read_members(members, index, bytes[skip..], at, first)
+
+  if 0 <= index < members.size {
+    own_first = first + integers_in_members(members[..index])
+    part_after(skip, members[index].layout, bytes, at + members[index].offset, own_first)
+    members_after(skip, members, index + 1, bytes, at, first)
+  }
+}
+
+internal proof fn bits_after(skip: Int, order: ByteOrder, size: Int, bytes: [u8?], at: Int) {
+  require 0 <= skip <= bytes.size, at >= 0
+  claim bits_at(order, size, bytes, skip + at) == bits_at(order, size, bytes[skip..], at)
+
+  if size > 0 { bits_after(skip, order, size - 1, bytes, at + 1) }
+}

@@ -6,19 +6,24 @@ import ./reinterpret { Case, Integer, Layout, check, check_prefix }
 pub proof fn a_safe_view_is_aligned_and_in_bounds(
   source: Layout,
   destination: Layout,
+  skip: Size,
   address: Size,
 ) {
-  require check(source, destination) is :safe or check_prefix(source, destination) is :safe
+  require skip <= destination.max_skip()
+  require check(source, destination, skip) is :safe
+    or check_prefix(source, destination, skip) is :safe
   require address % source.alignment == 0
-  claim address % destination.alignment == 0
-  claim destination.size <= source.size
+  claim (address + skip) % destination.alignment == 0
+  claim skip + destination.size <= source.size
 }
 
 // Nor does it show a value that's out of range, or one with a byte that was never written.
-pub proof fn a_safe_view_is_valid(source: Layout, destination: Layout, bytes: [u8?]) {
-  require check(source, destination) is :safe or check_prefix(source, destination) is :safe
+pub proof fn a_safe_view_is_valid(source: Layout, destination: Layout, skip: Size, bytes: [u8?]) {
+  require skip <= destination.max_skip()
+  require check(source, destination, skip) is :safe
+    or check_prefix(source, destination, skip) is :safe
   require is_value_of(source, bytes)
-  claim read_value(destination, bytes) is :valid
+  claim read_value(destination, bytes[skip..]) is :valid
 }
 
 // Whatever a buffer's length or contents, a view that's allowed fits it. The claims on `fit` and
@@ -26,42 +31,51 @@ pub proof fn a_safe_view_is_valid(source: Layout, destination: Layout, bytes: [u
 pub proof fn an_allowed_view_fits_its_buffer(
   source: Layout,
   destination: Layout,
+  skip: Size,
   bytes: [u8],
   address: u64,
 ) {
-  claim if has_length(source, bytes.size) and check(source, destination) returns :safe {
-    destination.fit(bytes.size) is not none
+  require skip <= destination.max_skip()
+  claim if has_length(source, bytes.size) and check(source, destination, skip) returns :safe {
+    destination.fit(bytes.size, skip) is not none
   }
 
-  claim if has_length(source, bytes.size) and check_prefix(source, destination) returns :safe {
-    destination.fit_prefix(bytes.size) is not none
+  claim if has_length(source, bytes.size)
+      and check_prefix(source, destination, skip) returns :safe {
+    destination.fit_prefix(bytes.size, skip) is not none
   }
 
-  claim if check(source, destination) returns :safe_after(conditions)
+  claim if check(source, destination, skip) returns :safe_after(conditions)
       and conditions.are_met(bytes, address) returns true {
-    destination.fit(bytes.size) is not none
+    destination.fit(bytes.size, skip) is not none
   }
 
-  claim if check_prefix(source, destination) returns :safe_after(conditions)
+  claim if check_prefix(source, destination, skip) returns :safe_after(conditions)
       and conditions.are_met(bytes, address) returns true {
-    destination.fit_prefix(bytes.size) is not none
+    destination.fit_prefix(bytes.size, skip) is not none
   }
 }
 
 // One value that would show its padding is enough to refuse a view, with checks or without. If a
 // layout is open, that's a value whose length fits.
-pub proof fn a_view_of_padding_is_refused(source: Layout, destination: Layout, bytes: [u8?]) {
+pub proof fn a_view_of_padding_is_refused(
+  source: Layout,
+  destination: Layout,
+  skip: Size,
+  bytes: [u8?],
+) {
   spec are_fixed = source.tail is none and destination.tail is none
 
-  require is_value_of(source, bytes), read_value(destination, bytes) is :undefined
+  require skip <= destination.max_skip()
+  require is_value_of(source, bytes), read_value(destination, bytes[skip..]) is :undefined
 
-  claim if (are_fixed or has_length(destination, bytes.size))
-      and check(source, destination) returns verdict {
+  claim if (are_fixed or has_length(destination, bytes.size - skip))
+      and check(source, destination, skip) returns verdict {
     verdict is :unusable(_)
   }
 
-  claim if (are_fixed or destination.size <= bytes.size)
-      and check_prefix(source, destination) returns verdict {
+  claim if (are_fixed or skip + destination.size <= bytes.size)
+      and check_prefix(source, destination, skip) returns verdict {
     verdict is :unusable(_)
   }
 }
@@ -71,37 +85,42 @@ pub proof fn a_view_of_padding_is_refused(source: Layout, destination: Layout, b
 pub proof fn only_a_fit_value_meets_its_checks(
   source: Layout,
   destination: Layout,
+  skip: Size,
   bytes: [u8],
   address: u64,
 ) {
-  spec is_fit =
-    address % destination.alignment == 0 and read_value(destination, defined(bytes)) is :valid
+  spec is_fit = (address + skip) % destination.alignment == 0
+    and skip <= bytes.size
+    and read_value(destination, defined(bytes)[skip..]) is :valid
 
+  require skip <= destination.max_skip()
   require is_value_of(source, defined(bytes)), address % source.alignment == 0
 
-  claim if check(source, destination) returns :safe_after(conditions)
+  claim if check(source, destination, skip) returns :safe_after(conditions)
       and conditions.are_met(bytes, address) returns is_met {
-    is_met == (is_fit and has_length(destination, bytes.size))
+    is_met == (is_fit and has_length(destination, bytes.size - skip))
   }
 
-  claim if check_prefix(source, destination) returns :safe_after(conditions)
+  claim if check_prefix(source, destination, skip) returns :safe_after(conditions)
       and conditions.are_met(bytes, address) returns is_met {
-    is_met == (is_fit and destination.size <= bytes.size)
+    is_met == (is_fit and skip + destination.size <= bytes.size)
   }
 }
 
 // A checker that refused everything would keep those rules too.
-pub proof fn a_harmless_view_is_called_safe(source: Layout, destination: Layout) {
-  require destination.size <= source.size, source.alignment % destination.alignment == 0
+pub proof fn a_harmless_view_is_called_safe(source: Layout, destination: Layout, skip: Size) {
+  require skip <= destination.max_skip()
+  require skip + destination.size <= source.size
+  require source.alignment % destination.alignment == 0, skip % destination.alignment == 0
   require every value: Value {
-    if is_value_of(source, value.bytes) { read_value(destination, value.bytes) is :valid }
+    if is_value_of(source, value.bytes) { read_value(destination, value.bytes[skip..]) is :valid }
   }
 
-  claim check_prefix(source, destination) is :safe
+  claim check_prefix(source, destination, skip) is :safe
   claim if (every length: Size {
-    not has_length(source, length) or has_length(destination, length)
+    not has_length(source, length) or has_length(destination, length - skip)
   }) {
-    check(source, destination) is :safe
+    check(source, destination, skip) is :safe
   }
 }
 

@@ -1,11 +1,11 @@
 // Turns what the graphs show, and the two sizes and alignments, into the answer.
 import ./checks {
   Check, Memory, Run, Test, all_pass, are_tidy, are_within, checks_stay_in, describe, name_or,
-  name_within, run_both, run_checks, run_few, tag_name, value_checks,
+  name_within, run_both, run_check, run_checks, run_few, tag_name, value_checks,
 }
 import ./compare { Failure }
 import ./integer { contains }
-import ./layout { Layout, View }
+import ./layout { Alignment, Layout, View }
 import ./lengths { Lengths }
 import ./meaning { Value, defined, fits, has_length, is_value_of, read_value }
 import ./survey { Fault, survey }
@@ -410,16 +410,9 @@ fn buffer_checks(
   }
 
   var checks = List<Check>(), counterexample: Counterexample? = none
-  if skip % destination.alignment != 0 {
-    checks.push(:address_plus_skip_is_multiple_of(skip, destination.alignment))
-
-    // If the skip aligns the view at the source's first address, it can't at the second too.
-    is_first_aligned = (source.alignment + skip) % destination.alignment == 0
-    counterexample =
-      :address(if is_first_aligned { 2 * source.alignment } else { source.alignment })
-  } else if source.alignment % destination.alignment != 0 {
-    checks.push(:address_is_multiple_of(destination.alignment))
-    counterexample = :address(source.alignment)
+  if address_check(source.alignment, destination.alignment, skip) is some((check, address)) {
+    checks.push(check)
+    counterexample = :address(address)
   }
 
   needed = destination.lengths_that_fit(view)
@@ -429,6 +422,28 @@ fn buffer_checks(
   }
 
   (checks, counterexample)
+}
+
+// If the view can be misaligned, returns a check of that and the first address after 0 that it
+// stops.
+fn address_check(guaranteed: Alignment, needed: Alignment, skip: Size) -> (Check, Size)? {
+  claim if result is some((_, at)) { at % guaranteed == 0 and (at + skip) % needed != 0 }
+  claim every memory: Memory {
+    is_aligned = (memory.address + skip) % needed == 0
+    match result {
+      some((check, _)) => run_check(check, memory, 0) == if is_aligned { :passed } else { :stopped }
+      none => is_aligned or memory.address < 0 or memory.address % guaranteed != 0
+    }
+  }
+
+  if skip % needed != 0 {
+    // If the skip aligns the view at the source's first address, it can't at the second too.
+    address = if (guaranteed + skip) % needed == 0 { 2 * guaranteed } else { guaranteed }
+    return (:address_plus_skip_is_multiple_of(skip, needed), address)
+  }
+
+  if guaranteed % needed != 0 { return (:address_is_multiple_of(needed), guaranteed) }
+  none
 }
 
 fn wrong_size(source: Layout, destination: Layout) -> Reason {

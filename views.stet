@@ -57,6 +57,19 @@ pub fn Layout.max_skip(self) -> Size {
 // still the one that's needed where the skip ends.
 internal fn Layout.with_skip(take self, skip: Size) -> Layout {
   require skip <= @max_skip()
+  claim if skip == 0 { identical(result, self) }
+  claim result.size == skip + @size, result.alignment == @alignment, result.is_open() == @is_open()
+  claim every length: Size {
+    has_length(result, length) == has_length(self, length - skip)
+  }
+
+  claim every value: Value {
+    if skip <= value.bytes.size {
+      read_value(result, value.bytes) == read_value(self, value.bytes[skip..])
+    }
+  } by {
+    part_after(skip, self, value.bytes, 0, 0)
+  }
 
   if skip == 0 { return self }
   Layout {

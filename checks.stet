@@ -1,5 +1,5 @@
 // The tests that make a conversion safe, as data that a code generator can turn into code.
-part proofs/bounds, proofs/checks
+part proofs/bounds, proofs/checks, proofs/skipped
 
 import ./integer { ByteOrder, Integer, Interval, are_ascending, contains, is_among }
 import ./layout { Alignment, Layout, Member, Union, are_in_order, elements_in, select_one_case }
@@ -48,6 +48,9 @@ internal fn value_checks(
   require can_fail.size == layout.integer_count
   claim are_tidy(result), every test: Test { test.agrees(result, layout, can_fail, offset) }
   claim are_within(result, offset + layout.size)
+  claim every skip: Size {
+    if skip <= offset + skip_of(layout) { are_after(result, skip) }
+  }
 
   var checks = List<Check>()
   if not can_fail.has(true) { return checks }
@@ -107,6 +110,10 @@ fn member_checks(
 ) -> List<Check> {
   proved require are_in_order(members, size)
   claim are_within(result, offset + size)
+  claim every skip: Size {
+    if skip <= offset + skip_before(members) { are_after(result, skip) }
+  }
+
   claim are_tidy(result),
     every test: Test {
       test.has_checked(result, members, members.size, can_fail, offset)
@@ -145,6 +152,12 @@ fn branches_of(
     every case in union.cases { are_ascending(case.tags) }
   claim every branch in result { are_ascending(branch.tags) and are_tidy(branch.checks) }
   claim every branch in result { are_within(branch.checks, offset + size) }
+  claim every skip: Size {
+    if skip <= offset {
+      every branch in result { are_after(branch.checks, skip) }
+    }
+  }
+
   claim every test: Test {
     test.has_branched(result, union, union.cases.size, can_fail, offset)
   }
@@ -298,6 +311,13 @@ internal spec fn Memory.is_written(self) -> Bool {
   every byte in @bytes { byte is not none }
 }
 
+// Whether the two differ at most in their first `skip` bytes.
+internal spec fn Memory.is_same_after(self, skip: Int, other: Memory) -> Bool {
+  @address == other.address
+    and @bytes.size == other.bytes.size
+    and every at, byte in @bytes { at < skip or byte == other.bytes[at] }
+}
+
 internal spec fn Run.then(self, later: Run) -> Run {
   if self is :passed { later } else { self }
 }
@@ -413,4 +433,31 @@ spec fn is_within(check: Check, size: Int) -> Bool {
     :by_tag(union) => union.offset + union.tag.size <= size
       and every branch in union.branches { are_within(branch.checks, size) }
   }
+}
+
+// Whether all that the checks read comes after this many bytes. An element's checks can't reach
+// back before it, since no offset is negative.
+internal spec fn are_after(checks: [Check], skip: Int) -> Bool {
+  every check in checks { is_after(check, skip) }
+}
+
+spec fn is_after(check: Check, skip: Int) -> Bool {
+  opaque
+  match check {
+    :address_is_multiple_of(_) | :address_plus_skip_is_multiple_of(_, _) | :length_is(_) => true
+    :value(field) => skip <= field.offset
+    :each_element(array) => skip <= array.offset
+    :each_in_slice(slice) => skip <= slice.offset
+    :by_tag(union) => skip <= union.offset
+      and every branch in union.branches { are_after(branch.checks, skip) }
+  }
+}
+
+// How many bytes `with_skip` put before a layout.
+internal spec fn skip_of(layout: Layout) -> Int {
+  if layout.shape is :record(members) { skip_before(members) } else { 0 }
+}
+
+spec fn skip_before(members: [Member]) -> Int {
+  if members is [only] { only.offset } else { 0 }
 }

@@ -314,7 +314,7 @@ proof fn members_after(
   }
 }
 
-internal proof fn bits_after(skip: Int, order: ByteOrder, size: Int, bytes: [u8?], at: Int) {
+proof fn bits_after(skip: Int, order: ByteOrder, size: Int, bytes: [u8?], at: Int) {
   require 0 <= skip <= bytes.size, at >= 0
   claim bits_at(order, size, bytes, skip + at) == bits_at(order, size, bytes[skip..], at)
 

@@ -1,4 +1,5 @@
 // This file is only here for its proofs, and the package's users can't import it.
+import ./checks { Memory, checks_ignore, run_checks }
 import ./meaning { Value, defined, has_length, is_value_of, read_value }
 import ./reinterpret { Case, Integer, Layout, check, check_prefix }
 
@@ -104,6 +105,33 @@ pub proof fn only_a_fit_value_meets_its_checks(
   claim if check_prefix(source, destination, skip) returns :safe_after(conditions)
       and conditions.are_met(bytes, address) returns is_met {
     is_met == (is_fit and skip + destination.size <= bytes.size)
+  }
+}
+
+// The checks end the same way whatever the skipped bytes hold, and even if those were never
+// written.
+pub proof fn skipped_bytes_never_matter(
+  source: Layout,
+  destination: Layout,
+  skip: Size,
+  one: Memory,
+  other: Memory,
+) {
+  require skip <= destination.max_skip(), one.is_same_after(skip, other)
+  claim if check(source, destination, skip) returns :safe_after(conditions) {
+    run_checks(conditions.checks, one, 0) == run_checks(conditions.checks, other, 0)
+  }
+
+  claim if check_prefix(source, destination, skip) returns :safe_after(conditions) {
+    run_checks(conditions.checks, one, 0) == run_checks(conditions.checks, other, 0)
+  }
+
+  if check(source, destination, skip) returns :safe_after(conditions) {
+    checks_ignore(skip, conditions.checks, one, other, 0)
+  }
+
+  if check_prefix(source, destination, skip) returns :safe_after(conditions) {
+    checks_ignore(skip, conditions.checks, one, other, 0)
   }
 }
 

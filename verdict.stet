@@ -1,7 +1,7 @@
 // Turns what the graphs show, and the two sizes and alignments, into the answer.
 import ./checks {
-  Check, Memory, Run, Test, all_pass, are_tidy, are_within, checks_stay_in, describe, name_or,
-  name_within, run_both, run_check, run_checks, run_few, tag_name, value_checks,
+  Check, Memory, Run, Test, all_pass, are_after, are_tidy, are_within, checks_stay_in, describe,
+  name_or, name_within, run_both, run_check, run_checks, run_few, skip_of, tag_name, value_checks,
 }
 import ./compare { Failure }
 import ./integer { contains }
@@ -302,6 +302,10 @@ proof fn add_in_bounds(
   }
 }
 
+internal spec fn reads_no_skipped_byte(verdict: Verdict, skip: Int) -> Bool {
+  verdict is not :safe_after(conditions) or are_after(conditions.checks, skip)
+}
+
 internal spec fn right_run(memory: Memory, destination: Layout, view: View, skip: Size) -> Run {
   is_fit =
     is_placed(memory, destination, view, skip) and read_value(destination, memory.bytes) is :valid
@@ -327,6 +331,7 @@ internal fn decide_with_skip(
 // destination already begins with the skipped bytes, so `skip` only says where it has to be
 // aligned.
 fn decide(source: Layout, destination: Layout, view: View, skip: Size) -> Verdict {
+  proved require skip <= skip_of(destination)
   claim (result is :unusable(:wrong_size(_, _)))
     == (source.tail is none
       and destination.tail is none
@@ -337,6 +342,7 @@ fn decide(source: Layout, destination: Layout, view: View, skip: Size) -> Verdic
   claim respects_values(result, source, destination, view)
   claim has_exact_checks(result, source, destination, view, skip)
   claim stays_in_bounds(result, source, destination, view)
+  claim reads_no_skipped_byte(result, skip)
 
   prove has_length(source, source.size)
   lengths = source.lengths()
@@ -398,6 +404,7 @@ fn buffer_checks(
   skip: Size,
 ) -> (List<Check>, Counterexample?) {
   claim are_tidy(result.0), are_in_bounds(result.0, source, destination, view)
+  claim are_after(result.0, skip)
   claim every memory: Memory {
     if has_length(source, memory.bytes.size)
         and memory.address >= 0

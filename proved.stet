@@ -130,6 +130,7 @@ pub proof fn skipped_bytes_never_matter(
     checks_ignore(skip, conditions.checks, one, other, 0)
   }
 
+  // A prefix view's checks come after the skip too.
   if check_prefix(source, destination, skip) returns :safe_after(conditions) {
     checks_ignore(skip, conditions.checks, one, other, 0)
   }

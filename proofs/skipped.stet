@@ -26,7 +26,6 @@ proof fn check_ignores(skip: Int, check: Check, one: Memory, other: Memory, at: 
       elements_ignore(skip, slice.checks, slice.stride, count, one, other, at + slice.offset)
     }
     :by_tag(union) => {
-      bits_ignore(skip, union.tag.order, union.tag.size, one, other, at + union.offset)
       prove every branch in union.branches {
         run_checks(branch.checks, one, at) == run_checks(branch.checks, other, at)
       } by {

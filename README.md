@@ -53,6 +53,29 @@ safe after checking, in order, that:
 counterexample: [00 00 00 00], where kind at +0 is invalid
 12 bytes have 2 items
 ```
+To view something that starts partway into the source, say how many bytes to skip:
+
+```stet
+import local/reinterpret { Layout, between, check, check_prefix, uint16, uint32, uint64, uint8 }
+
+fn main() {
+  flag = Layout.ranged(uint8, [between(0, 1)])
+  header = Layout.record([("urgent", flag), ("length", Layout.integer(uint16))])
+
+  Console.print("{check(Layout.integer(uint64), Layout.integer(uint32), skip: 4)}")
+  Console.print("{check_prefix(Layout.slice(Layout.integer(uint8)), header, skip: 3)}")
+  if header.fit_prefix(12, skip: 3) is some(fit) { Console.print("{fit.left_over} bytes follow") }
+}
+```
+```text
+always safe
+safe after checking, in order, that:
+  the address plus 3 is a multiple of 2
+  the length is at least 7
+  urgent (u8 at +3) is 0..=1
+counterexample: [00 00 00 02 00 00 00], where urgent at +3 is invalid
+5 bytes follow
+```
 demo/main.stet has a longer example, with a tagged union. Build it with `stet build demo/main.stet -o tmp/demo`.
 
 ## Layouts
@@ -84,6 +107,14 @@ A slice stands alone or is a record's last field, where it's placed as an array 
 
 A value counterexample is as short as any that fits and shows the reason. It has the `name` and `offset` of the first integer that's wrong, and a `sample`. `sample.bytes()` returns all of its bytes, with none for padding, and `sample.slice(from, to)` reads part of one that's too large for memory.
 
+## Skipping the first bytes
+`check`, `check_prefix`, `fit` and `fit_prefix` all take a `skip`, which is 0 unless you give one. The answer is the one for a destination that begins with just that many unread bytes. They may be padding, and may end in the middle of one of the source's parts.
+
+- A length fits if the bytes after the skip do, so one that's shorter than the skip never fits. The destination's size and lengths in a verdict include the skipped bytes, and `left_over` doesn't.
+- Offsets count from the source's start, except inside an element, and names are the destination's own. Run the checks on the whole source and its address. A value counterexample is a whole source value.
+- The view has to be aligned where it starts. If the skip isn't a multiple of the destination's alignment, the check is `:address_plus_skip_is_multiple_of(skip, alignment)` in place of `:address_is_multiple_of`. It may be that no address that's aligned for the source passes, as with a u32 one byte into a u64. If you read that with unaligned loads, ask about `destination.aligned_to(1)`.
+- A negative skip panics. So does one over `destination.max_skip()`, which would take its size, or a count that it states, past 2^56 bytes.
+
 ## How it works, and how fast
 Each layout becomes a graph whose edges are ranges of bytes, with a loop for each array (graph.stet and building.stet). The two graphs are walked together, keeping the pairs of nodes that a source value can reach (compare.stet). Inside arrays those pairs usually soon repeat, and the walk skips ahead. If they don't, it finds where each pair leads after 1, 2, 4 and so on elements.
 
@@ -92,6 +123,7 @@ Whatever goes wrong at one length also goes wrong at each longer one. So open la
 | Conversion, from test/large.stet | Time |
 |-|-|
 | Bytes to a small record, or to an array of 2^53 of them, or to a slice of them | under 0.1 ms |
+| 2^50 bytes to 2^49 flags, with a skip of 2^49 | under 0.1 ms |
 | 2^50 unions of 256 cases, read one byte out of step | 11 ms |
 | Bytes to a union of 65,536 cases | 0.12 s |
 | 2^50 unions of 238 cases, out of step, whose tags go round cycles of 13 lengths | 0.14 s |
@@ -111,13 +143,14 @@ A few other things cost more than their size suggests:
 - `are_met` tries a union's branches in turn. Each element takes up to 1 µs with 256 of them, and 0.3 ms with 65,536, so generate a `switch` for a wide union.
 
 ## What's proved, and what's tested
-meaning.stet says what makes bytes a valid value of a layout, and the claims are in its terms. They cover fixed layouts of every size, open ones at every length, and values whose padding holds anything or was never written. proved.stet has the main ones, and proofs/ has the reasons.
+meaning.stet says what makes bytes a valid value of a layout, and the claims are in its terms. They cover fixed layouts of every size, open ones at every length, every skip, and values whose padding holds anything or was never written. proved.stet has the main ones, and proofs/ has the reasons.
 
-Proved of `check` and `check_prefix`, for every call that returns:
-- If a conversion is called safe, every length of the source fits, and every valid source value is a valid destination value. It needs no stricter alignment than the source has.
-- Any conversion like that is called safe. So any layout can safely be viewed as itself.
+Proved of `check` and `check_prefix`, for every call that returns. With a skip, it's the bytes and the address after it that have to fit, be valid and be aligned as the destination.
+- If a conversion is called safe, every length of the source fits, and every valid source value is a valid destination value. It needs no stricter alignment than the source has, and the skip is a multiple of the one that it needs.
+- Any conversion like that is called safe. So any layout can safely be viewed as itself, with no skip.
 - If any source value whose length fits would have its padding read as data, the conversion is unusable.
-- For a valid source at an address that's aligned for it, the checks pass exactly when the length fits, the value is valid and the address is aligned as the destination. No check reads padding, and `are_met` gives that same answer. If the alignment is stricter, the first check is of the address.
+- For a valid source at an address that's aligned for it, the checks pass exactly when the length fits, the value is valid and the address is aligned as the destination. No check reads padding, and `are_met` gives that same answer. If the alignment is stricter, or the skip isn't a multiple of it, the first check is of the address.
+- No check reads a skipped byte. The checks end the same way whatever those bytes hold, and even if they were never written.
 - Whatever a buffer holds, `are_met` refuses a length that the source can't have. At any other length no check reads past the end, and the checks only pass if the length fits.
 - Every value counterexample is valid as the source and not as the destination. It has padding where data is read if that's the reason given, and otherwise an integer that's out of range. Its length fits, and no shorter value that fits shows the same reason. `sample.bytes()` and `sample.slice` return those bytes.
 - A length counterexample is the source's shortest length that doesn't fit. It's only given if no value can be, and an address only if neither can.
@@ -129,14 +162,15 @@ Proved of the constructors, for every call that succeeds:
 - Only the last part of a layout is open, and no padding follows it. A slice has the element and the counts that it was given.
 - An integer or a case has just the values that it was given, and no two cases share a tag.
 
-It's also proved that `fit` and `fit_prefix` return none just for a length that doesn't fit. Otherwise the count is the one that the verdict is about, and the elements end `left_over` bytes before the length does.
+It's also proved that `fit` and `fit_prefix` return none just for a length that doesn't fit, with any skip. Otherwise the count is the one that the verdict is about, and the elements end `left_over` bytes before the length does.
 
 The proofs don't say that a call returns. A bug could still make one panic or run forever, but not give a wrong verdict. These are only tested:
 - That an answer comes, and how soon. Memory is measured by hand, though tests check the limits on what a walk keeps.
 - The `name` and `offset` of a counterexample, the names in checks, and all printed text.
 - That no check is needless: each of them fails for some source value.
 - That a length check comes straight after any check of the address, and which sizes or lengths a wrong size reports.
+- That a skip panics just when it's negative or too large.
 - When `Layout.record` and `Layout.union` fail, and which error any constructor gives.
 - That `uint8` to `int64` and `big_endian()` describe the integers that they're named for.
 
-The tests also compare every part with a plain reader (model.tests), which shares no code with meaning.stet, and so would show a slip in it. They use every kind of byte string for random layouts of up to 4 bytes, and sampled values for longer ones. Skipping is compared with the same layouts written out without arrays.
+The tests also compare every part with a plain reader (model.tests), which shares no code with meaning.stet, and so would show a slip in it. They use every kind of byte string for random layouts of up to 4 bytes, and sampled values for longer ones. A walk that skips ahead is compared with the same layouts written out without arrays, and a view with a skip with a record that begins with padding.

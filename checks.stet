@@ -336,11 +336,9 @@ internal spec fn run_check(check: Check, memory: Memory, at: Int) -> Run {
     } else {
       :stopped
     }
-    :address_plus_skip_is_multiple_of(skip, alignment) => if (memory.address + skip) % alignment
-        == 0 {
-      :passed
-    } else {
-      :stopped
+    :address_plus_skip_is_multiple_of(skip, alignment) => {
+      start = memory.address + skip
+      if start % alignment == 0 { :passed } else { :stopped }
     }
     :length_is(lengths) => if lengths.include(memory.bytes.size) { :passed } else { :stopped }
     :value(field) => {

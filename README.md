@@ -145,32 +145,40 @@ A few other things cost more than their size suggests:
 ## What's proved, and what's tested
 meaning.stet says what makes bytes a valid value of a layout, and the claims are in its terms. They cover fixed layouts of every size, open ones at every length, every skip, and values whose padding holds anything or was never written. proved.stet has the main ones, and proofs/ has the reasons.
 
-Proved of `check` and `check_prefix`, for every call that returns. With a skip, it's the bytes and the address after it that have to fit, be valid and be aligned as the destination.
-- If a conversion is called safe, every length of the source fits, and every valid source value is a valid destination value. It needs no stricter alignment than the source has, and the skip is a multiple of the one that it needs.
-- Any conversion like that is called safe. So any layout can safely be viewed as itself, with no skip.
-- If any source value whose length fits would have its padding read as data, the conversion is unusable.
-- For a valid source at an address that's aligned for it, the checks pass exactly when the length fits, the value is valid and the address is aligned as the destination. No check reads padding, and `are_met` gives that same answer. If the alignment is stricter, or the skip isn't a multiple of it, the first check is of the address.
+The rules here are proved of every call of `check` and `check_prefix` that returns. With a skip, it's the bytes and the address after it that have to fit, be valid and be aligned as the destination.
+
+The verdict:
+- A conversion is called safe exactly when every length of the source fits, every valid source value is a valid destination, and the view is aligned at every address that the source may have. So any layout can safely be viewed as itself, with no skip.
+- A conversion is unusable if it would read padding as data, for even one source value whose length fits.
+- It's refused for its size exactly when no length of the source fits. It's refused for having no valid value only if no source value both fits and is a valid destination.
+
+The checks, if they're run in order and stop at the first that fails:
+- Given a valid source value at an address that's aligned for the source, they pass exactly when the length fits, the value is a valid destination and the view is aligned. They read no padding, and `are_met` gives the same answer.
+- If the view could be misaligned, the first check is of the address. After a skip, there may be no address of the source that passes it.
 - No check reads a skipped byte. The checks end the same way whatever those bytes hold, and even if they were never written.
-- Whatever a buffer holds, `are_met` refuses a length that the source can't have. At any other length no check reads past the end, and the checks only pass if the length fits.
-- Every value counterexample is valid as the source and not as the destination. It has padding where data is read if that's the reason given, and otherwise an integer that's out of range. Its length fits, and no shorter value that fits shows the same reason. `sample.bytes()` and `sample.slice` return those bytes.
-- A length counterexample is the source's shortest length that doesn't fit. It's only given if no value can be, and an address only if neither can.
-- An address counterexample is aligned for the source and not for the destination.
-- A conversion is refused for its size exactly when no length of the source fits, and for having no valid value only if it has none that fits.
+- At any length that the source can have, no check reads past the end, whatever the buffer holds, and the checks only pass if the length fits. `are_met` refuses every other length, and code that you generate has to refuse those itself.
+
+Neither the checks nor `are_met` test that a buffer is valid and aligned as the source. If it isn't, they can pass a view that's invalid or misaligned.
+
+The counterexample:
+- A value is valid as the source and not as the destination, and its length fits. If the reason is padding, it has padding where data is read, and otherwise it has an integer that's out of range. No shorter value that fits shows the same reason. `sample.bytes()` and `sample.slice` return its bytes.
+- A length is the source's shortest one that doesn't fit. It's only given if every source value that fits is a valid destination.
+- An address is aligned for the source, and leaves the view misaligned. It's only given if every source value fits and is a valid destination.
 
 Proved of the constructors, for every call that succeeds:
 - Sizes, offsets and alignments follow C's rules, so a field or a payload that isn't packed is aligned whenever its record or union is. Putting that in a packed layout, or lowering its alignment, gives this up.
 - Only the last part of a layout is open, and no padding follows it. A slice has the element and the counts that it was given.
 - An integer or a case has just the values that it was given, and no two cases share a tag.
 
-It's also proved that `fit` and `fit_prefix` return none just for a length that doesn't fit, with any skip. Otherwise the count is the one that the verdict is about, and the elements end `left_over` bytes before the length does.
+It's also proved that `fit` and `fit_prefix` return none just for a length that doesn't fit, with any skip. Otherwise `count` is the number of elements that the verdict and its checks cover, and just `left_over` bytes come after the view.
 
-The proofs don't say that a call returns. A bug could still make one panic or run forever, but not give a wrong verdict. These are only tested:
+The proofs don't say that a call returns. One could still panic, run out of memory or run forever, but not give a wrong verdict. These are only tested:
 - That an answer comes, and how soon. Memory is measured by hand, though tests check the limits on what a walk keeps.
 - The `name` and `offset` of a counterexample, the names in checks, and all printed text.
 - That no check is needless: each of them fails for some source value.
 - That a length check comes straight after any check of the address, and which sizes or lengths a wrong size reports.
-- That a skip panics just when it's negative or too large.
+- The limit that `max_skip()` gives, and that a skip panics just when it's negative or over that.
 - When `Layout.record` and `Layout.union` fail, and which error any constructor gives.
-- That `uint8` to `int64` and `big_endian()` describe the integers that they're named for.
+- That `uint8` to `int64`, `big_endian()`, `between` and `exactly` describe the integers and values that they're named for.
 
 The tests also compare every part with a plain reader (model.tests), which shares no code with meaning.stet, and so would show a slip in it. They use every kind of byte string for random layouts of up to 4 bytes, and sampled values for longer ones. A walk that skips ahead is compared with the same layouts written out without arrays, and a view with a skip with a record that begins with padding.

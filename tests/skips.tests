@@ -110,12 +110,42 @@ test "a view has to be aligned where the skip ends" {
   expect conditions_of(verdict).are_met([0; 7], u64(address)) == [1, 5].has(address)
 }
 
-test "a skip can misalign a view at every address, unless its alignment is lowered" {
+fn never_aligned(skip: Size, source: Int, destination: Int) -> Text {
+  "unusable: a skip of {skip} never aligns the view, since the source's alignment is {source} and the destination's is {destination}"
+}
+
+test "a view that a skip misaligns at every address is unusable, even if it's empty" {
   wide = Layout.integer(uint64)
-  conditions = conditions_of(check_prefix(wide, word(), skip: 1))
-  expect conditions.checks == [:address_plus_skip_is_multiple_of(1, 4)]
-  expect conditions.counterexample is :address(8) and not conditions.are_met([0; 8], 0x1000)
+  expect "{check_prefix(wide, word(), skip: 1)}"
+    == "unusable: a skip of 1 never aligns the view, since the source's alignment is 8 and the destination's is 4"
+  expect "{check_prefix(wide, word(), skip: 2)}" == never_aligned(2, 8, 4)
+  expect "{check_prefix(wide, Layout.array(word(), 0), skip: 1)}" == never_aligned(1, 8, 4)
+  expect check_prefix(wide, word(), skip: 4) is :safe
   expect check_prefix(wide, word().aligned_to(1), skip: 1) is :safe
+}
+
+test "a skip has to be a multiple of the smaller alignment" {
+  (words, alignment) = (Layout.array(word(), 5), each(1, 2, 4, 8))
+  verdict = check_prefix(bytes().aligned_to(alignment), words, skip: 14)
+  if alignment >= 4 {
+    expect "{verdict}" == never_aligned(14, alignment, 4)
+  } else {
+    expect conditions_of(verdict).checks == [
+      :address_plus_skip_is_multiple_of(14, 4),
+      :length_is(Lengths { shortest: 34, longest: largest }),
+    ]
+  }
+
+  expect "{check_prefix(bytes().aligned_to(2), words, skip: 13)}" == never_aligned(13, 2, 4)
+}
+
+test "a wrong size, padding and having no valid value all come before never being aligned" {
+  expect check(Layout.integer(uint64), word(), skip: 1) is :unusable(:wrong_size(8, 5))
+  padded = Layout.record([("a", byte()), ("b", word())])
+  expect check_prefix(padded, Layout.integer(uint16), skip: 1) is :unusable(:reads_padding(_))
+  (zero, one) = (Layout.ranged(uint32, [exactly(0)]), Layout.ranged(uint16, [exactly(1)]))
+  expect check_prefix(zero, one, skip: 1) is :unusable(:never_valid(_))
+  expect "{check_prefix(word(), one, skip: 1)}" == never_aligned(1, 4, 2)
 }
 
 test "the address is checked just if the view can be misaligned, and only an aligned one passes" {

@@ -68,6 +68,7 @@ pub fn check(source: Layout, destination: Layout, skip: Size = 0) -> Verdict {
   claim verdict.respects_alignment(result, source, destination, skip)
   claim verdict.respects_values(result, source, shifted, :whole)
   claim verdict.has_exact_checks(result, source, shifted, :whole, skip)
+  claim verdict.can_be_met(result, source)
   claim verdict.stays_in_bounds(result, source, shifted, :whole)
   claim verdict.reads_no_skipped_byte(result, skip)
 
@@ -88,6 +89,7 @@ pub fn check_prefix(source: Layout, destination: Layout, skip: Size = 0) -> Verd
   claim verdict.respects_alignment(result, source, destination, skip)
   claim verdict.respects_values(result, source, shifted, :prefix)
   claim verdict.has_exact_checks(result, source, shifted, :prefix, skip)
+  claim verdict.can_be_met(result, source)
   claim verdict.stays_in_bounds(result, source, shifted, :prefix)
   claim verdict.reads_no_skipped_byte(result, skip)
 

@@ -169,6 +169,20 @@ test "the checks pass just the values that fit and are valid, and stay inside an
   }
 }
 
+test "some address that the source can have passes any check of the address" (seed: u64) {
+  var rng = random.new(seed)
+  for scale in 1..=12 {
+    source = random_side(edit rng, scale).aligned_to(1 << rng.below(5))
+    destination = random_side(edit rng, scale).aligned_to(1 << rng.below(5))
+    view = View.all[rng.below(2)]
+    :safe_after(conditions) = judge(source, destination, view, rng.below(20)) else continue
+    if conditions.checks[0] is :address_plus_skip_is_multiple_of(skip, alignment) {
+      addresses = List.filled_by(16, i => i * source.alignment)
+      expect addresses.any(address => (address + skip) % alignment == 0)
+    }
+  }
+}
+
 test "apart from alignment, a skip gets the answer of a record that begins with padding" (
   seed: u64,
 ) {

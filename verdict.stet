@@ -262,6 +262,17 @@ internal spec fn has_exact_checks(
     }
 }
 
+// Whether some source value passes a verdict's checks, at an address that the source can have.
+internal spec fn can_be_met(verdict: Verdict, source: Layout) -> Bool {
+  :safe_after(conditions) = verdict else return true
+  any memory: Memory {
+    is_value_of(source, memory.bytes)
+      and 0 < memory.address <= 1 << 56
+      and memory.address % source.alignment == 0
+      and run_checks(conditions.checks, memory, 0) is :passed
+  }
+}
+
 internal spec fn stays_in_bounds(
   verdict: Verdict,
   source: Layout,
@@ -341,6 +352,7 @@ fn decide(source: Layout, destination: Layout, view: View, skip: Size) -> Verdic
   claim respects_alignment(result, source, destination, skip)
   claim respects_values(result, source, destination, view)
   claim has_exact_checks(result, source, destination, view, skip)
+  claim can_be_met(result, source)
   claim stays_in_bounds(result, source, destination, view)
   claim reads_no_skipped_byte(result, skip)
 

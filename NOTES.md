@@ -1,12 +1,13 @@
 # Notes
 
 ## Open questions
-- **What has to be aligned if a skip isn't a multiple of the destination's alignment?** For now, the address plus the skip, since that's where the view is. A made-up record that begins with the skipped bytes would test the source's own address, or none, and so allow a misaligned view. Rule 3 forbids that.
-- **Is a view unusable if its skip misaligns it at every address that the source can have?** An example is a u32 one byte into a u64. For now it gets a check of the address, as stricter alignment does, though no address that's aligned for the source passes it.
+None.
 
 The owner has settled these:
 - **May the destination be shorter than the source?** Not for `check`, so that no bytes are dropped by accident. `check_prefix` allows it.
 - **Is stricter alignment unusable, or a check?** It's a check, since an address can be tested at run time.
+- **What has to be aligned if there's a skip?** The address plus the skip, since that's where the view is.
+- **Is a view unusable if its skip misaligns it at every address that the source can have?** Yes, even if the destination is empty. That's when the skip isn't a multiple of the smaller of the two alignments.
 - **What if only some cases of a union have padding where the destination has data?** That's unusable, unless an earlier integer of the destination rejects all of those cases. Checks test the destination's rules, and never narrow the source further.
 - **Where is a union's tag?** At its start. A tag that follows its payload, or hides in the middle of one, can't be described.
 - **May the view be written through?** The answer is about reading. To write, the reverse conversion has to be safe too.
@@ -17,7 +18,7 @@ The owner has settled these:
 ## Rules that must always hold
 1. If a conversion is called safe, every valid source value is a valid destination value.
 2. A conversion that reads padding as data is never called safe, with or without checks. The checks don't read padding either.
-3. A conversion that needs stricter alignment than the source guarantees is never called safe, and its checks include the address.
+3. A conversion that needs stricter alignment than the source guarantees is never called safe, and any checks that it's given include the address.
 4. Every value counterexample is valid as the source and invalid as the destination.
 5. Any layout can safely be viewed as itself.
 6. The checks that I'm given pass exactly the source values that are valid as the destination.
@@ -27,10 +28,11 @@ The owner has settled these:
 10. Layouts without a slice get the same answers as they did before there were slices, with as much proved about them.
 11. With a skip of 0, every answer is the same as it was before there were skips, with as much proved about it.
 12. No check reads a skipped byte.
+13. Whenever I'm given checks, some source value passes them at some address that the source can have.
 
 ## Other rules
 - The destination is read one whole integer at a time, in address order, up to the first that's invalid. An integer with any padding in it reads padding, even if its other bytes already rule it out.
-- If several reasons apply, a wrong size comes first, then padding, and then having no valid value.
+- If several reasons apply, a wrong size comes first, then padding, then having no valid value, and then never being aligned.
 - Values are judged only at the source's lengths that fit. If there are none, the size is wrong.
 - The counterexample is a value if there is one, else the shortest source length that doesn't fit, else an address. A value has the shortest length that fits and shows the reason given.
 - The length is checked only if some lengths fit and others don't, after the address and before any integer. Like other checks, it states the destination's rule, so it may allow lengths that the source can't have.

@@ -101,7 +101,7 @@ A slice stands alone or is a record's last field, where it's placed as an array 
 |-|-|
 | `:safe` | Every source value fits and is a valid destination, at any address that the source may have. |
 | `:safe_after(conditions)` | `conditions.checks` is a tree of tests on the address, the length and integers, to run in order. It leaves out what the source guarantees, such as that the length is `conditions.source_size`, or is one of `conditions.source_lengths` if the source is open. Generate code from it, or call `conditions.are_met(bytes, address)`, which tests that too. `conditions.counterexample` is a value that they stop, or else the shortest length, or else an address. |
-| `:unusable(reason)` | The size is wrong, or padding would be read as data, or no source value is valid. The last two come with a counterexample. A wrong size is `:wrong_size` with two sizes, or `:wrong_lengths` with the lengths of both sides if either is open. |
+| `:unusable(reason)` | The size is wrong, or padding would be read as data, or no source value is valid, or a skip never aligns the view. The first of those that applies is given. Padding and having no valid value come with a counterexample. A wrong size is `:wrong_size` with two sizes, or `:wrong_lengths` with the lengths of both sides if either is open. |
 
 `destination.fit(length)` and `destination.fit_prefix(length)` return the `count` of its slice's elements and the bytes that are `left_over`, or none if the length doesn't fit that view. With no slice, the count is 0.
 
@@ -112,7 +112,8 @@ A value counterexample is as short as any that fits and shows the reason. It has
 
 - A length fits if the bytes after the skip do, so one that's shorter than the skip never fits. The destination's size and lengths in a verdict include the skipped bytes, and `left_over` doesn't.
 - Offsets count from the source's start, except inside an element, and names are the destination's own. Run the checks on the whole source and its address. A value counterexample is a whole source value.
-- The view has to be aligned where it starts. If the skip isn't a multiple of the destination's alignment, the check is `:address_plus_skip_is_multiple_of(skip, alignment)` in place of `:address_is_multiple_of`. It may be that no address that's aligned for the source passes, as with a u32 one byte into a u64. If you read that with unaligned loads, ask about `destination.aligned_to(1)`.
+- The view has to be aligned where it starts. If the skip isn't a multiple of the destination's alignment, the check is `:address_plus_skip_is_multiple_of(skip, alignment)` in place of `:address_is_multiple_of`.
+- If the skip isn't a multiple of the smaller of the two alignments, no address of the source aligns the view, as with a u32 one byte into a u64. That's unusable, even for an empty destination, and the reason is `:never_aligned` with the skip and both alignments. If you read it with unaligned loads, ask about `destination.aligned_to(1)`.
 - A negative skip panics. So does one over `destination.max_skip()`, which would take its size, or a count that it states, past 2^56 bytes.
 
 ## How it works, and how fast
@@ -151,10 +152,12 @@ The verdict:
 - A conversion is called safe exactly when every length of the source fits, every valid source value is a valid destination, and the view is aligned at every address that the source may have. So any layout can safely be viewed as itself, with no skip.
 - A conversion is unusable if it would read padding as data, for even one source value whose length fits.
 - It's refused for its size exactly when no length of the source fits. It's refused for having no valid value only if no source value both fits and is a valid destination.
+- It's refused as never aligned only if no address of the source aligns the view, and none of the other reasons applies. The reason has the skip and the two alignments.
 
 The checks, if they're run in order and stop at the first that fails:
 - Given a valid source value at an address that's aligned for the source, they pass exactly when the length fits, the value is a valid destination and the view is aligned. They read no padding, and `are_met` gives the same answer.
-- If the view could be misaligned, the first check is of the address. After a skip, there may be no address of the source that passes it.
+- Some source value passes them, at some address that the source can have.
+- If the view could be misaligned, the first check is of the address.
 - No check reads a skipped byte. The checks end the same way whatever those bytes hold, and even if they were never written.
 - At any length that the source can have, no check reads past the end, whatever the buffer holds, and the checks only pass if the length fits. `are_met` refuses every other length, and code that you generate has to refuse those itself.
 

@@ -21,6 +21,9 @@ internal type Fault = invalid_value | padding_read
 internal fn survey(source: Layout, destination: Layout, lengths: Lengths) -> Findings {
   proved require can_compare(source, destination, lengths)
   claim result.can_fail.size == destination.integer_count
+  claim result.has_valid_value
+    or result.invalid_value is not none
+    or result.padding_read is not none
   claim if result.padding_read is some(failure) {
     is_shortest(failure, :padding_read, source, destination, lengths)
   }

@@ -34,12 +34,13 @@ pub type Counterexample =
 // destination's first integer that's out of range or undefined.
 pub data BadValue { sample: Sample, name: Text, offset: Size }
 
-// A wrong size is given as :wrong_lengths if either layout is open.
+// If several apply, the first is given. A wrong size is :wrong_lengths if either layout is open.
 pub type Reason =
   | wrong_size(source: Size, destination: Size)
   | wrong_lengths(source: Lengths, destination: Lengths)
   | reads_padding(BadValue)  // No check can help, since it would have to read the padding too.
   | never_valid(BadValue)    // Every source value would fail the checks.
+  | never_aligned(skip: Size, source: Alignment, destination: Alignment)
 
 Verdict is Shown {
   fn text(self) -> Text {
@@ -65,6 +66,10 @@ Reason is Shown {
         "the source's length is {source}, and the destination's is {destination}"
       :reads_padding(bad) => "padding would be read as data\ncounterexample: {bad}"
       :never_valid(bad) => "no source value is valid as the destination\ncounterexample: {bad}"
+      :never_aligned(skip, source, destination) => {
+        alignments = "the source's alignment is {source} and the destination's is {destination}"
+        "a skip of {skip} never aligns the view, since {alignments}"
+      }
     }
   }
 }
@@ -164,6 +169,11 @@ internal spec fn respects_alignment(
       } else {
         true
       })
+    :unusable(:never_aligned(given, guaranteed, required)) => (given, guaranteed, required)
+        == (skip, source.alignment, destination.alignment)
+      and every address: Size {
+        address % source.alignment != 0 or (address + skip) % destination.alignment != 0
+      }
     :unusable(_) => true
   }
 }
@@ -188,6 +198,8 @@ internal spec fn respects_values(
     :unusable(:never_valid(bad)) => is_example(bad, :invalid_value, source, destination, view)
       and not is_any_valid(source, destination, view)
       and never_reads_padding(source, destination, view)
+    :unusable(:never_aligned(_, _, _)) =>
+      is_any_valid(source, destination, view) and never_reads_padding(source, destination, view)
     :unusable(:wrong_size(_, _) | :wrong_lengths(_, _)) => true
   }
 }
@@ -366,11 +378,17 @@ fn decide(source: Layout, destination: Layout, view: View, skip: Size) -> Verdic
     return :unusable(:reads_padding(bad_value(destination, failure)))
   }
 
+  if not findings.has_valid_value and findings.invalid_value is some(failure) {
+    return :unusable(:never_valid(bad_value(destination, failure)))
+  }
+
+  if not can_align(source.alignment, destination.alignment, skip) {
+    return :unusable(:never_aligned(skip, source.alignment, destination.alignment))
+  }
+
   var (checks, counterexample) = buffer_checks(source, destination, view, skip)
   spec early = checks
   if findings.invalid_value is some(failure) {
-    example = bad_value(destination, failure)
-    if not findings.has_valid_value { return :unusable(:never_valid(example)) }
     late = value_checks(destination, findings.can_fail)
     prove every memory: Memory {
       if is_value_of(source, memory.bytes)
@@ -389,13 +407,21 @@ fn decide(source: Layout, destination: Layout, view: View, skip: Size) -> Verdic
 
     proof add_in_bounds(early, late, source, destination, view)
     checks.append(late)
-    counterexample = :value(example)
+    counterexample = :value(bad_value(destination, failure))
   }
 
   found = counterexample else return :safe
   prove every memory: Memory {
     if is_judged(memory.bytes, source, destination, view) {
       findings.include(read_value(destination, memory.bytes))
+    }
+  }
+
+  spec address = aligning_address(source.alignment, destination.alignment, skip)
+  prove every value: Value {
+    if is_judged(value.bytes, source, destination, view)
+        and read_value(destination, value.bytes) is :valid {
+      run_checks(checks, Memory { bytes: value.bytes, address }, 0) is :passed
     }
   }
 
@@ -406,6 +432,49 @@ fn decide(source: Layout, destination: Layout, view: View, skip: Size) -> Verdic
     checks,
     counterexample: found,
   })
+}
+
+// Says whether the view is aligned at any address that the source can have.
+fn can_align(guaranteed: Alignment, needed: Alignment, skip: Size) -> Bool {
+  spec example = aligning_address(guaranteed, needed, skip)
+
+  claim if result {
+    0 < example <= 1 << 56 and example % guaranteed == 0 and (example + skip) % needed == 0
+  } else {
+    every address: Size { address % guaranteed != 0 or (address + skip) % needed != 0 }
+  }
+
+  proof if guaranteed < needed {
+    carry_over(guaranteed, needed, needed - skip % needed, skip)
+    prove every address: Size {
+      address % guaranteed != 0 or (address + skip) % needed != 0 or skip % guaranteed == 0
+    } by {
+      carry_over(guaranteed, needed, address, skip)
+    }
+  } else {
+    prove every address: Size { address % guaranteed != 0 or address % needed == 0 } by {
+      carry_over(needed, guaranteed, address, 0)
+    }
+  }
+
+  skip % min(guaranteed, needed) == 0
+}
+
+// Two numbers whose sum has the larger alignment have the smaller one both or neither.
+proof fn carry_over(small: Alignment, large: Alignment, a: Int, b: Int) {
+  require small <= large, a >= 0, b >= 0
+  claim if (a + b) % large == 0 { (a % small == 0) == (b % small == 0) }
+
+  prove large % small == 0
+
+  if (a + b) % large == 0 {
+    prove a + b == small * (large / small * ((a + b) / large))
+    prove (a + b) % small == 0
+  }
+}
+
+spec fn aligning_address(guaranteed: Alignment, needed: Alignment, skip: Size) -> Int {
+  max(guaranteed, needed - skip % needed)
 }
 
 // Returns any checks of the address and the length, and an example of what the last of them stops.

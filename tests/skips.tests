@@ -148,13 +148,14 @@ test "a wrong size, padding and having no valid value all come before never bein
   expect "{check_prefix(word(), one, skip: 1)}" == never_aligned(1, 4, 2)
 }
 
-test "the address is checked just if the view can be misaligned, and only an aligned one passes" {
+test "the address is checked just if only some addresses align the view, and only those pass" {
   (ours, theirs, skip) = (each(1, 2, 4, 8), each(1, 2, 4, 8), each(0..=9))
   verdict = check(bytes(skip).aligned_to(ours), bytes().aligned_to(theirs), skip)
   addresses = List.filled_by(8, i => (i + 1) * ours)
   misaligned = addresses.filter(address => (address + skip) % theirs != 0)
   expect (verdict is :safe) == misaligned.is_empty()
-  if verdict is :safe { return }
+  expect (verdict is :unusable(:never_aligned(_, _, _))) == (misaligned == addresses)
+  if misaligned.is_empty() or misaligned == addresses { return }
 
   conditions = conditions_of(verdict)
   expect conditions.checks.size == 1

@@ -1,0 +1,27 @@
+// What happens to a source when a user follows the advice on writing through a view.
+import reinterpret { Layout, between, check, check_prefix, uint32 }
+import ./helpers { byte, bytes, flag }
+
+// The rule that README.md gives.
+fn may_write(source: Layout, destination: Layout, is_prefix: Bool = false) -> Bool {
+  back = if is_prefix { check_prefix(destination, source) } else { check(destination, source) }
+  back is :safe
+}
+
+test "a prefix view that's safe both ways may not be written through" {
+  scalars = Layout.slice(Layout.ranged(uint32, [between(0, 0x10_ffff)])).aligned_to(1)
+  three = bytes(most: 3)
+  expect check_prefix(scalars, three) is :safe and check_prefix(three, scalars) is :safe
+
+  // Writing FF FF FF over 00 00 00 00 leaves no source value.
+  expect check(bytes(), scalars) is :safe_after(conditions)
+    and conditions.are_met([0, 0, 0, 0], 1)
+    and not conditions.are_met([0xff, 0xff, 0xff, 0], 1)
+  expect not may_write(scalars, three, is_prefix: true)
+  expect not may_write(scalars, three)
+}
+
+test "a whole view may be written through just if the reverse is always safe" {
+  expect may_write(Layout.array(byte(), 4), Layout.integer(uint32))
+  expect not may_write(flag(), byte())
+}

@@ -136,6 +136,21 @@ pub proof fn skipped_bytes_never_matter(
   }
 }
 
+// The advice on writing. Whatever valid destination is written over a source, with its padding left
+// undefined or not, the bytes are still a valid source.
+pub proof fn an_advised_write_keeps_the_source_valid(
+  source: Layout,
+  destination: Layout,
+  before: [u8?],
+  written: [u8?],
+) {
+  require is_value_of(source, before), is_value_of(destination, written)
+  require (written.size == before.size and check(destination, source) is :safe)
+    or (destination.fit_prefix(before.size)?.left_over == before.size - written.size
+      and check_prefix(destination, source) is :safe)
+  claim is_value_of(source, written + before[written.size..])
+}
+
 // A checker that refused everything would keep those rules too.
 pub proof fn a_harmless_view_is_called_safe(source: Layout, destination: Layout, skip: Size) {
   require skip <= destination.max_skip()

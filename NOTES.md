@@ -10,7 +10,7 @@ The owner has settled these:
 - **Is a view unusable if its skip misaligns it at every address that the source can have?** Yes, even if the destination is empty. That's when the skip isn't a multiple of the smaller of the two alignments.
 - **What if only some cases of a union have padding where the destination has data?** That's unusable, unless an earlier integer of the destination rejects all of those cases. Checks test the destination's rules, and never narrow the source further.
 - **Where is a union's tag?** At its start. A tag that follows its payload, or hides in the middle of one, can't be described.
-- **May the view be written through?** The answer is about reading. To write, the reverse conversion has to be safe too.
+- **May the view be written through?** The answer is about reading. A whole view with no skip may be written through if the reverse whole view is always safe. No verdict covers writing through any other view.
 - **How soon does an answer have to come?** There's no limit, and no fourth verdict such as "too costly to decide". Rule 7 names the costly shapes.
 - **Can layouts come from someone who isn't trusted?** No. They come from trusted authors, and nothing limits how deeply one is nested.
 - **Does `are_met` have to be quick for a union of thousands of cases?** No. It may try the branches in turn.

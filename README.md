@@ -95,7 +95,9 @@ A call fails with a `LayoutError` if it makes no sense, as with an empty range o
 A slice stands alone or is a record's last field, where it's placed as an array would be. Such a layout is *open*. It can be realigned or be the last field of another record, but can't be an element, a payload or an earlier field. Nothing follows its last element, not even padding, so don't make a reference to it that rounds its size up to its alignment, as Rust's would. `layout.lengths()` gives the lengths that it can have, and its `size` is the shortest. `layout.tail` has the `offset` and `stride` of its elements.
 
 ## Verdicts
-`check(source, destination)` judges a whole view, where a length *fits* if the destination can have exactly that length. `check_prefix` lets the destination be shorter, and a slice then takes as many elements as there's room for, up to its most count. Either side may be open, and values are only judged at the source's lengths that fit. Both are about reading. If the view will be written through, the reverse conversion has to be safe too.
+`check(source, destination)` judges a whole view, where a length *fits* if the destination can have exactly that length. `check_prefix` lets the destination be shorter, and a slice then takes as many elements as there's room for, up to its most count. Either side may be open, and values are only judged at the source's lengths that fit.
+
+Verdicts are about reading. A whole view with no skip may be written through if the reverse whole view is always safe, so if `check(destination, source)` is `:safe`. **No verdict covers writing through any other view.** That includes any view with a skip, and a prefix view that's always safe in both directions.
 
 | Verdict | Meaning |
 |-|-|
@@ -150,6 +152,7 @@ The rules here are proved of every call of `check` and `check_prefix` that retur
 
 The verdict:
 - A conversion is called safe exactly when every length of the source fits, every valid source value is a valid destination, and the view is aligned at every address that the source may have. So any layout can safely be viewed as itself, with no skip.
+- If the reverse whole view is always safe, any valid destination that's written over the whole source is a valid source.
 - A conversion is unusable if it would read padding as data, for even one source value whose length fits.
 - It's refused for its size exactly when no length of the source fits. It's refused for having no valid value only if no source value both fits and is a valid destination.
 - It's refused as never aligned only if no address of the source aligns the view, and none of the other reasons applies. The reason has the skip and the two alignments.

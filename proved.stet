@@ -136,19 +136,15 @@ pub proof fn skipped_bytes_never_matter(
   }
 }
 
-// The advice on writing. Whatever valid destination is written over a source, with its padding left
-// undefined or not, the bytes are still a valid source.
+// A whole view with no skip may be written through if the reverse whole view is safe. Whatever
+// valid destination is written, and even if its padding is left undefined, it's a valid source.
 pub proof fn an_advised_write_keeps_the_source_valid(
   source: Layout,
   destination: Layout,
-  before: [u8?],
   written: [u8?],
 ) {
-  require is_value_of(source, before), is_value_of(destination, written)
-  require (written.size == before.size and check(destination, source) is :safe)
-    or (destination.fit_prefix(before.size)?.left_over == before.size - written.size
-      and check_prefix(destination, source) is :safe)
-  claim is_value_of(source, written + before[written.size..])
+  require check(destination, source) is :safe, is_value_of(destination, written)
+  claim is_value_of(source, written)
 }
 
 // A checker that refused everything would keep those rules too.

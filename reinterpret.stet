@@ -51,8 +51,10 @@ pub fn between(low: i128, high: i128) -> Interval { Interval { low, high } }
 
 pub fn exactly(value: i128) -> Interval { between(value, value) }
 
-// Decides whether every valid source value can be read as a destination of the same length. To
-// write through the view as well, the reverse conversion also has to be safe.
+// Decides whether every valid source value can be read as a destination of the same length.
+//
+// A whole view with no skip may be written through if the reverse whole view is always safe, so if
+// `check(destination, source)` is `:safe`. No verdict covers writing through any other view.
 //
 // The view starts after `skip` bytes, and has to be aligned there. The answer's offsets, sizes and
 // lengths include those bytes, and its checks are run on the whole source and its address.
@@ -77,6 +79,8 @@ pub fn check(source: Layout, destination: Layout, skip: Size = 0) -> Verdict {
 
 // Like `check`, but the destination may be shorter, and then only covers the first bytes after the
 // skip. A slice takes as many elements as there's room for, up to its most count.
+//
+// No verdict covers writing through a prefix view, even if it's safe in both directions.
 pub fn check_prefix(source: Layout, destination: Layout, skip: Size = 0) -> Verdict {
   require skip <= destination.max_skip()
 

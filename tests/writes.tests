@@ -4,8 +4,7 @@ import ./helpers { byte, bytes, flag }
 
 // The rule that README.md gives.
 fn may_write(source: Layout, destination: Layout, is_prefix: Bool = false) -> Bool {
-  back = if is_prefix { check_prefix(destination, source) } else { check(destination, source) }
-  back is :safe
+  not is_prefix and check(destination, source) is :safe
 }
 
 test "a prefix view that's safe both ways may not be written through" {

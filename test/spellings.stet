@@ -1,4 +1,5 @@
 // Checks that an answer comes about as soon, however the same values are written.
+import random { Rng }
 import reinterpret {
   Case, Integer, Layout, LayoutError, Packing, Verdict, between, check, check_prefix, exactly,
   uint16, uint64, uint8,
@@ -78,7 +79,66 @@ fn time_payloads() {
   expect_soon("an id as 256 payloads", "always safe", () => check(entry, words))
 }
 
+fn expect_as_soon(title: Str, quick: fn() -> Verdict, other: fn() -> Verdict) {
+  start = Clock.monotonic()
+  expected = quick()
+  middle = Clock.monotonic()
+  verdict = other()
+  if Clock.monotonic() - middle > (middle - start) * 5 + 1s { fail TooSlow { title } }
+  if "{verdict}".lines()[0] != "{expected}".lines()[0] {
+    fail WrongChecks { title, checks: summary(verdict) }
+  }
+}
+
+// The same values, with a case for each tag and with a case for each kind of payload.
+data Spellings { wide: Layout, narrow: Layout }
+
+// Returns a union of 2,048 tags, which are scattered among up to three of these payloads.
+fn random_union(edit rng: Rng, payloads: [Layout]) -> Spellings {
+  var narrow = List.filled_by(rng.between(1, 3), i => Case {
+    name: "kind{i}",
+    tags: [],
+    payload: payloads[rng.below(payloads.size)],
+  })
+
+  var wide = List<Case>()
+  for tag in 0..2048 {
+    edit kind = narrow[rng.below(narrow.size)]
+    kind.tags.push(exactly(tag))
+    payload = Layout.record([("field{tag}", kind.payload)])
+    wide.push(Case { name: "case{tag}", tags: [exactly(tag)], payload })
+  }
+
+  Spellings { wide: Layout.union(uint16, wide), narrow: Layout.union(uint16, narrow) }
+}
+
+// The destination is inside the source's payload, or else starts with it.
+fn time_random_unions(seed: u64) {
+  var rng = random.new(seed)
+  flag = Layout.ranged(uint8, [between(0, 1)])
+  nonzero = Layout.ranged(uint64, [between(1, uint64.range().high)])
+  is_inside = rng.chance(0.5)
+  (outer, inner): (List<Layout>, List<Layout>) = if is_inside {
+    (
+      [bytes(64), Layout.record([("a", bytes(63)), ("b", flag)])],
+      [bytes(32), Layout.array(flag, 32)],
+    )
+  } else {
+    ([Layout.integer(uint64), nonzero, id(50)], [Layout.integer(uint64), nonzero, id(40)])
+  }
+
+  (source, destination) = (random_union(edit rng, outer), random_union(edit rng, inner))
+  skip = if is_inside { rng.between(1, 8) * 2 } else { 0 }
+  ours = if rng.chance(0.7) { source.wide } else { source.narrow }
+  expect_as_soon(
+    "random unions, with the seed {seed}",
+    () => check_prefix(source.narrow, destination.narrow, skip),
+    () => check_prefix(ours, destination.wide, skip),
+  )
+}
+
 fn main() {
+  for seed in 0..30 { time_random_unions(u64(seed)) }
   time_messages()
   time_payloads()
 }

@@ -389,6 +389,7 @@ fn decide(source: Layout, destination: Layout, view: View, skip: Size) -> Verdic
   var (checks, counterexample) = buffer_checks(source, destination, view, skip)
   spec early = checks
   if findings.invalid_value is some(failure) {
+    counterexample = :value(bad_value(destination, failure))
     late = value_checks(destination, findings.can_fail)
     prove every memory: Memory {
       if is_value_of(source, memory.bytes)
@@ -407,7 +408,6 @@ fn decide(source: Layout, destination: Layout, view: View, skip: Size) -> Verdic
 
     proof add_in_bounds(early, late, source, destination, view)
     checks.append(late)
-    counterexample = :value(bad_value(destination, failure))
   }
 
   found = counterexample else return :safe

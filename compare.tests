@@ -7,7 +7,7 @@ import ./model {
 }
 
 // Expects each example to be a valid source value that fails where it's said to.
-fn expect_true_examples(findings: Findings, source: Layout, destination: Layout, length: Size) {
+pub fn expect_true_examples(findings: Findings, source: Layout, destination: Layout, length: Size) {
   if findings.invalid_value is some(failure) {
     bytes = failure.value.bytes()
     expect bytes.size == length and read_as(source, bytes) == :valid

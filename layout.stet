@@ -1,6 +1,6 @@
 // Layouts, which say where each byte of a type is and what it may hold. The constructors refuse
 // anything without a valid value, so every Layout has at least one.
-part views, proofs/views
+part simplify, views, proofs/views
 
 import ./integer {
   Integer, Interval, Number, are_ascending, fit_in, have_same_values, held_at_most_once, holders,

@@ -5,7 +5,7 @@
 // longer one, and if any value is valid, then one of the shortest is.
 part proofs/survey
 
-import ./compare { Failure, Findings, compare }
+import ./compare { Failure, Findings }
 import ./integer { ByteOrder, is_among }
 import ./layout { Layout, Member }
 import ./lengths { Lengths }
@@ -13,6 +13,7 @@ import ./meaning {
   Outcome, Value, bits_at, has_length, integers_in_cases, integers_in_members, is_value_of,
   number_at, read_elements, read_members, read_part, read_value, slice_count, split_elements,
 }
+import ./merging { compare_simplified }
 
 internal type Fault = invalid_value | padding_read
 
@@ -57,7 +58,8 @@ internal fn survey(source: Layout, destination: Layout, lengths: Lengths) -> Fin
   } else if findings.invalid_value.take() is some(failure) {
     findings.invalid_value = shortest_failure(source, destination, lengths, :invalid_value, failure)
     if not findings.has_valid_value and lengths.shortest < lengths.longest {
-      findings.has_valid_value = compare(source, destination, lengths.shortest).has_valid_value
+      findings.has_valid_value =
+        compare_simplified(source, destination, lengths.shortest).has_valid_value
     }
   }
 
@@ -77,7 +79,7 @@ fn compare_up_to(source: Layout, destination: Layout, length: Size) -> Findings 
     include_shorter(result, source, destination, value, length)
   }
 
-  findings = compare(source, destination, length)
+  findings = compare_simplified(source, destination, length)
 
   // The proof extends a shorter value with the elements of one that was found.
   if not findings.has_valid_value

@@ -1,6 +1,7 @@
 // Compares the one answer for every length with what a user would get by asking at each length.
 import random { Rng }
 import ./checks { checked_names, first_to_fail, value_checks }
+import ./compare { compare }
 import ./layout { View }
 import ./model { random_layout, random_open_layout, random_style, random_value, read_as }
 import ./reinterpret { BadValue, Verdict, between, check, check_prefix, uint8 }

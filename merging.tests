@@ -1,0 +1,66 @@
+// Compares what's found by way of simpler layouts with what a walk of the layouts themselves finds.
+import random { Rng }
+import ./compare { expect_true_examples }
+import ./integer { Interval }
+import ./layout { Case }
+import ./model { Style, number_at, random_integer, random_layout }
+
+// Returns a layout of this size, in which the cases of each union share a few payloads.
+fn random_repetitive(edit rng: Rng, size: Size, style: Style) -> Layout {
+  if size <= 1 or rng.chance(0.15) { return random_layout(edit rng, size, style) }
+  if rng.chance(0.5) { return random_union(edit rng, size, style) }
+
+  count = rng.between(1, min(size, 6))
+  stride = rng.between(1, if count == 1 { size - 1 } else { size / count })
+  var fields: List<(Text, Layout)> = [
+    ("items", Layout.array(random_repetitive(edit rng, stride, style), count)),
+    ("rest", random_repetitive(edit rng, size - stride * count, style)),
+  ]
+
+  rng.shuffle(edit fields)
+  Layout.record(fields, :packed)
+}
+
+fn random_union(edit rng: Rng, size: Size, style: Style) -> Layout {
+  tag = random_integer(edit rng, rng.between(1, min(size - 1, 3)))
+  var payloads = List<Layout>(), values = List<i128>(), cases = List<Case>()
+  for _ in 0..rng.between(1, 2) {
+    payloads.push(random_repetitive(edit rng, size - tag.size, style))
+  }
+
+  for _ in 0..rng.between(2, 6) {
+    bytes = List<u8?>.filled_by(tag.size, _ => [u8(0), 0, 1, 1, 2, 128, 255][rng.below(7)])
+    values.push_unique(number_at(tag, bytes, 0) else panic("each byte is defined"))
+  }
+
+  values.sort()
+  for i, low in values {
+    high = if rng.chance(0.7) { low } else { values.get(i + 1).map(next => next - 1) else low }
+    payload = Layout.record([("field{i}", payloads[rng.below(payloads.size)])], :packed)
+    cases.push(Case { name: "case{i}", tags: [Interval { low, high }], payload })
+  }
+
+  rng.shuffle(edit cases)
+  Layout.union(tag, cases, :packed)
+}
+
+fn expect_same_findings(source: Layout, destination: Layout, length: Size) {
+  (fast, plain) =
+    (compare_simplified(source, destination, length), compare(source, destination, length))
+  expect fast.has_valid_value == plain.has_valid_value
+  expect (fast.invalid_value is none) == (plain.invalid_value is none)
+  expect (fast.padding_read is none) == (plain.padding_read is none)
+
+  // Where padding is read, there are no checks to make.
+  expect fast.padding_read is not none or fast.can_fail == plain.can_fail
+  expect_true_examples(fast, source, destination, length)
+}
+
+test "simpler layouts give the same findings, case by case" (seed: u64) {
+  var rng = random.new(seed)
+  for size in [2, 3, 3, 4, 4, 5, 6, 8, 12] {
+    style = Style { padding: [0.0, 0.0, 0.1][rng.below(3)], ranges: [0.2, 0.6][rng.below(2)] }
+    source = random_repetitive(edit rng, size, style)
+    expect_same_findings(source, random_repetitive(edit rng, size, style), size)
+  }
+}

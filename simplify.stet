@@ -5,31 +5,56 @@
 // dropped, or they'd hide that two payloads are the same.
 part of layout
 
-// Returns a fixed layout with the same values of this length.
-internal fn Layout.simplified(self, length: Size) -> Layout {
+// A fixed layout with the same values as another. For each integer of the other, `stand_ins` has
+// the number of the integer here that's wrong whenever that one is, or none if it never is.
+internal data Simplified { layout: Layout, stand_ins: List<Size?> }
+
+// Simplifies the layout for values of this length. Cases are only merged if they're of the same
+// kind, which `kinds` has at the number of a case's first integer. With no kinds, any may be.
+internal fn Layout.simplified(self, length: Size, kinds: [Size] = []) -> Simplified {
   require @size <= length
 
-  if @is_open() { simplify(@fixed_within(length)) } else { simplify(self) }
+  // allow(may-not-terminate): that layout isn't open.
+  if @is_open() { return @fixed_within(length).simplified(length, kinds) }
+
+  var stand_ins = List<Size?>()
+  layout = simplify(self, kinds, 0, edit stand_ins)
+  Simplified { layout, stand_ins }
 }
 
-fn simplify(layout: Layout) -> Layout {
+// Adds a stand-in for each integer of a part. The result's own are numbered from `first`.
+fn simplify(layout: Layout, kinds: [Size], first: Size, edit stand_ins: List<Size?>) -> Layout {
+  if layout.size == 0 {
+    stand_ins.grow_by(layout.integer_count, none)
+    return Layout.padding(0)
+  }
+
   match layout.shape {
-    :integer(integer, allowed) => fixed_layout(:integer(integer, allowed), layout.size, 1)
+    :integer(integer, allowed) => {
+      stand_ins.push(first)
+      fixed_layout(:integer(integer, allowed), layout.size, 1)
+    }
     :array(element, count) => {
-      inner = simplify(element)
+      inner = simplify(element, kinds, first, edit stand_ins)
       integer_count = inner.integer_count
       fixed_layout(:array(inner, count), layout.size, integer_count)
     }
     :slice(_, _) => panic("only a fixed layout is simplified")
-    :record(members) => simplify_record(members, layout.size)
-    :union(union) => simplify_union(layout, union)
+    :record(members) => simplify_record(members, layout.size, kinds, first, edit stand_ins)
+    :union(union) => simplify_union(layout, union, kinds, first, edit stand_ins)
   }
 }
 
-fn simplify_record(members: [Member], size: Size) -> Layout {
+fn simplify_record(
+  members: [Member],
+  size: Size,
+  kinds: [Size],
+  first: Size,
+  edit stand_ins: List<Size?>,
+) -> Layout {
   var kept = List<Member>(), integer_count = 0
   for member in members {
-    part = simplify(member.layout)
+    part = simplify(member.layout, kinds, first + integer_count, edit stand_ins)
     if part.shape is :record([]) { continue }
     integer_count += part.integer_count
     kept.push(Member { name: "", offset: member.offset, layout: part })
@@ -39,21 +64,37 @@ fn simplify_record(members: [Member], size: Size) -> Layout {
   fixed_layout(:record(kept), size, integer_count)
 }
 
-fn simplify_union(layout: Layout, union: Union) -> Layout {
-  var cases = List<Case>(), indexes = Map<Layout, Size>(), integer_count = 1
+fn simplify_union(
+  layout: Layout,
+  union: Union,
+  kinds: [Size],
+  first: Size,
+  edit stand_ins: List<Size?>,
+) -> Layout {
+  var cases = List<Case>(), integer_count = 1
+
+  // The index of each merged case, and how many integers come before it.
+  var known = Map<(Layout, Size?), (Size, Size)>()
+  stand_ins.push(first)
   for case in union.cases {
-    payload = simplify(case.payload)
+    start = stand_ins.size
+    payload = simplify(case.payload, kinds, first + integer_count, edit stand_ins)
+    kind = if payload.integer_count > 0 { kinds.get(start) } else { none }
 
     // A payload with most of the integers has no twin. Looking for one would copy and hash it again
     // at each level of nested unions.
     is_alone = payload.integer_count > layout.integer_count - case.payload.integer_count
-    index = if is_alone { cases.size } else { indexes.get_or_insert(payload, cases.size) }
-    if index == cases.size {
+    next = (cases.size, integer_count)
+    (index, before) = if is_alone { next } else { known.get_or_insert((payload, kind), next) }
+    if index < cases.size {
+      cases[index].tags.extend(case.tags)
+      for edit each in stand_ins[start..] {
+        each = each.map(number => number - integer_count + before)
+      }
+    } else {
       integer_count += payload.integer_count
-      cases.push(Case { name: "", tags: [], payload })
+      cases.push(Case { name: "", tags: case.tags, payload })
     }
-
-    cases[index].tags.extend(case.tags)
   }
 
   for edit case in cases { case.tags = merged(case.tags) }

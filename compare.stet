@@ -78,6 +78,9 @@ type Periods = Map<(List<Pair>, Size, Size), List<Path>>
 // The paths from one pair across some number of a skip's periods.
 type Leaps = Map<(Pair, Size), List<Path>>
 
+// For some of the destination's integers, each pair at which a walk read one of its bytes.
+internal data Sightings { source: Graph, pairs: Map<Size, Set<Pair>> }
+
 data Graphs { source: Graph, destination: Graph }
 
 type Walk {
@@ -89,6 +92,9 @@ type Walk {
   // The periods that have been crossed, by their first pairs, offset and length. Without these,
   // each level of nested arrays would double the work.
   periods: Periods = Map(),
+
+  // The pairs of each integer that's being watched.
+  seen: Map<Size, Set<Pair>> = Map(),
 
   // These are only kept so that find_skip doesn't allocate.
   source_spans: List<Span> = [],
@@ -114,16 +120,40 @@ internal fn compare(
   }
 
   var walk = Walk(source, destination, length, max_joins, max_lap)
-  paths = walk.cross([walk.start()], 0, length)
-  var findings = Findings { can_fail: walk.can_fail }
+  walk.judge(proof_only(source), proof_only(destination), length)
+}
+
+// The same, but it also reports where these integers of the destination were read.
+internal fn compare_and_watch(
+  source: Layout,
+  destination: Layout,
+  length: Size,
+  watched: [Size],
+) -> (Findings, Sightings) {
+  require source.lengths().has(length), destination.size <= length
+
+  var walk = Walk(source, destination, length, none)
+  walk.seen = Map.of(watched, number => (number, Set<Pair>()))
+  findings = walk.judge(proof_only(source), proof_only(destination), length)
+  (findings, Sightings { source: take walk.graphs.source, pairs: take walk.seen })
+}
+
+fn Walk.judge(
+  edit self,
+  source: ProofOnly<Layout>,
+  destination: ProofOnly<Layout>,
+  length: Size,
+) -> Findings {
+  paths = @cross([@start()], 0, length)
+  var findings = Findings { can_fail: @can_fail }
   for path in paths {
     invariant findings.are_true(source, destination, length)
 
-    proof walk.graphs.judge_path(path, source, destination)
+    proof @graphs.judge_path(path, source, destination)
     match path.pair.destination {
       graph.accepted => findings.has_valid_value = true
       graph.rejected | graph.read_padding => {
-        failure = walk.failure(path, length)
+        failure = @failure(path, length)
         if path.pair.destination == rejected {
           findings.invalid_value = failure
         } else {
@@ -139,7 +169,7 @@ internal fn compare(
       findings.include(read_value(destination, value.bytes))
     }
   } by {
-    walk.misses_nothing(paths, findings, value.bytes, source, destination)
+    @misses_nothing(paths, findings, value.bytes, source, destination)
   }
 
   findings
@@ -292,10 +322,19 @@ fn Walk.step_or_group(
       skipping.get_or_insert(skip, []).push(path)
       proof @graphs.join_group(before, skipping, skip, path, offset)
     } else {
+      @watch(path.pair)
       @step(path, offset, edit candidates, start)
       proof @take_step(path.pair, offset, to, candidates)
     }
   }
+}
+
+fn Walk.watch(edit self, pair: Pair) {
+  claim identical(self, Walk { ..old self, seen: @seen })
+
+  if @seen.is_empty() { return }
+  number = @graphs.destination.nodes[pair.destination].integer else return
+  if edit @seen.get(number) is some(pairs) { pairs.add(pair) }
 }
 
 fn Walk.take_skips(

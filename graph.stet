@@ -82,6 +82,22 @@ internal fn Graph.settle(self, target: NodeId, offset: Size) -> NodeId {
   node
 }
 
+// Returns each node that `settle` may give for this target, at one offset or another.
+internal fn Graph.settlings(self, target: NodeId) -> List<NodeId> {
+  var nodes = List<NodeId>(), node = target
+  while @nodes[node].step is :end_of_element(id) {
+    nodes.push(@loops[id].body)
+    node = @loops[id].exit
+  }
+
+  nodes + [node]
+}
+
+// A node that doesn't read data has no edges.
+internal fn Graph.edges_of(self, node: NodeId) -> [Edge] {
+  if @nodes[node].step is :data(first, end) { @edges[first..end] } else { [] }
+}
+
 // Given a node that was reached as if the loop would go on, returns the one that really reads the
 // byte at this offset.
 internal fn Graph.leave_if_over(

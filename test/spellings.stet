@@ -79,6 +79,40 @@ fn time_payloads() {
   expect_soon("an id as 256 payloads", "always safe", () => check(entry, words))
 }
 
+fn tree(levels: Size, parts: Size) -> Layout {
+  flag = Layout.ranged(uint8, [between(0, 1)])
+  var layout = flag
+  for _ in 0..levels {
+    layout = Layout.record([("on", flag), ("parts", Layout.array(layout, parts))])
+  }
+
+  layout
+}
+
+// The checks of every flag are the ones that just as many bytes need.
+fn flag_checks(layout: Layout) -> Text { summary(check(bytes(layout.size), layout)) }
+
+fn time_trees() {
+  word = Layout.integer(uint64)
+  (words, many) = (Layout.slice(word), Layout.array(word, 1 << 25))
+  (deep, bushy, small) = (tree(9, 8), tree(6, 100), tree(8, 8))
+  expect_soon(
+    "2^25 u64s as a tree of 8 levels",
+    flag_checks(small),
+    () => check_prefix(many, small),
+  )
+  expect_soon(
+    "u64s as a tree of 9 levels",
+    "the length is at least 153391689; {flag_checks(deep)}",
+    () => check_prefix(words, deep),
+  )
+  expect_soon(
+    "u64s as a tree with 100 parts",
+    "the length is at least 1010101010101; {flag_checks(bushy)}",
+    () => check_prefix(words, bushy),
+  )
+}
+
 fn expect_as_soon(title: Str, quick: fn() -> Verdict, other: fn() -> Verdict) {
   start = Clock.monotonic()
   expected = quick()
@@ -141,4 +175,5 @@ fn main() {
   for seed in 0..30 { time_random_unions(u64(seed)) }
   time_messages()
   time_payloads()
+  time_trees()
 }

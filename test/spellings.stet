@@ -171,7 +171,47 @@ fn time_random_unions(seed: u64) {
   )
 }
 
+// Returns a layout that has no padding, and whose bytes may have any values.
+fn random_plain(edit rng: Rng, depth: Int) -> Layout {
+  match if depth == 0 { 0 } else { rng.below(4) } {
+    0 => {
+      integer = Integer { size: rng.between(1, 8), is_signed: rng.chance(0.5) }
+      Layout.integer(if rng.chance(0.5) { integer.big_endian() } else { integer })
+    }
+    // allow(may-not-terminate): the depth counts down to 0.
+    1 => Layout.array(random_plain(edit rng, depth - 1), rng.between(1, 300))
+    2 => {
+      (a, b) = (random_plain(edit rng, depth - 1), random_plain(edit rng, depth - 1))
+      Layout.record([("a", a), ("nothing", Layout.padding(0)), ("b", b)], :packed)
+    }
+    else => {
+      payload = random_plain(edit rng, depth - 1)
+      union_of(uint8, 256, _ => payload, :packed)
+    }
+  }
+}
+
+// The plain elements are the source, or else the destination.
+fn time_random_buffers(seed: u64) {
+  var rng = random.new(seed)
+  (element, nested) = (random_plain(edit rng, 2), tree(rng.between(7, 8), rng.between(7, 10)))
+  plain = Layout.slice(element)
+  spelled_out = Layout.slice(bytes(element.size).aligned_to(element.alignment))
+  (title, skip) = ("random buffers, with the seed {seed}", rng.below(3) * 8)
+  expect_as_soon(
+    title,
+    () => check_prefix(spelled_out, nested, skip),
+    () => check_prefix(plain, nested, skip),
+  )
+  expect_as_soon(
+    title,
+    () => check_prefix(nested, spelled_out, skip),
+    () => check_prefix(nested, plain, skip),
+  )
+}
+
 fn main() {
+  for seed in 0..100 { time_random_buffers(u64(seed)) }
   for seed in 0..30 { time_random_unions(u64(seed)) }
   time_messages()
   time_payloads()

@@ -3,6 +3,7 @@ import random { Rng }
 import ./compare { expect_true_examples }
 import ./integer { Interval }
 import ./layout { Case }
+import ./reinterpret { between, int32, uint16, uint64, uint8 }
 import ./model { Style, number_at, random_integer, random_layout }
 
 // Returns a layout of this size, in which the cases of each union share a few payloads.
@@ -63,4 +64,22 @@ test "simpler layouts give the same findings, case by case" (seed: u64) {
     source = random_repetitive(edit rng, size, style)
     expect_same_findings(source, random_repetitive(edit rng, size, style), size)
   }
+}
+
+test "plain data is simplified to its bytes, however it's written" {
+  (word, half) = (Layout.integer(uint64), Layout.integer(int32.big_endian()))
+  any_code = Layout.union(uint16, [
+    Case { name: "low", tags: [between(0, 9)] },
+    Case { name: "high", tags: [between(10, 65_535)] },
+  ])
+
+  layout = each(
+    Layout.slice(word),
+    Layout.array(Layout.record([("a", word), ("b", Layout.array(half, 2))]), 3),
+    Layout.record([("code", any_code), ("rest", Layout.slice(Layout.integer(uint16)))]),
+  )
+
+  simple = layout.simplified(48)
+  expect simple.layout == Layout.array(Layout.integer(uint8), 48)
+  expect simple.stand_ins.all(number => number is none)
 }

@@ -3,6 +3,10 @@
 // A walk takes time for each pair of nodes that it can reach, and each case of a union has its own
 // nodes. So cases whose payloads hold the same values become one case. Names and alignments are
 // dropped, or they'd hide that two payloads are the same.
+//
+// A walk can only skip ahead where two arrays line up, and an array of bytes lines up with any
+// other. So a part that's plain, which means that it has no padding and allows any bytes, becomes
+// just those bytes.
 part of layout
 
 // A fixed layout with the same values as another. For each integer of the other, `stand_ins` has
@@ -31,11 +35,17 @@ fn simplify(layout: Layout, kinds: [Size], first: Size, edit stand_ins: List<Siz
 
   match layout.shape {
     :integer(integer, allowed) => {
+      if allowed == [integer.range()] {
+        stand_ins.push(none)
+        return plain_bytes(layout.size)
+      }
+
       stand_ins.push(first)
       fixed_layout(:integer(integer, allowed), layout.size, 1)
     }
     :array(element, count) => {
       inner = simplify(element, kinds, first, edit stand_ins)
+      if is_plain(inner) { return plain_bytes(layout.size) }
       integer_count = inner.integer_count
       fixed_layout(:array(inner, count), layout.size, integer_count)
     }
@@ -56,8 +66,15 @@ fn simplify_record(
   for member in members {
     part = simplify(member.layout, kinds, first + integer_count, edit stand_ins)
     if part.shape is :record([]) { continue }
-    integer_count += part.integer_count
-    kept.push(Member { name: "", offset: member.offset, layout: part })
+    if is_plain(part)
+        and edit kept.last() is some(last)
+        and is_plain(last.layout)
+        and last.offset + last.layout.size == member.offset {
+      last.layout = plain_bytes(last.layout.size + part.size)
+    } else {
+      integer_count += part.integer_count
+      kept.push(Member { name: "", offset: member.offset, layout: part })
+    }
   }
 
   if kept.size == 1 and kept[0].layout.size == size { return kept.remove(0).layout }
@@ -75,6 +92,7 @@ fn simplify_union(
 
   // The index of each merged case, and how many integers come before it.
   var known = Map<(Layout, Size?), (Size, Size)>()
+  tag_number = stand_ins.size
   stand_ins.push(first)
   for case in union.cases {
     start = stand_ins.size
@@ -97,10 +115,31 @@ fn simplify_union(
     }
   }
 
+  if cases is [only]
+      and union.tags == [union.tag.range()]
+      and is_plain(only.payload)
+      and union.tag.size + only.payload.size == layout.size {
+    stand_ins[tag_number] = none
+    return plain_bytes(layout.size)
+  }
+
   for edit case in cases { case.tags = merged(case.tags) }
   shape: Shape =
     :union(Union { tag: union.tag, tags: union.tags, payload_offset: union.payload_offset, cases })
   fixed_layout(shape, layout.size, integer_count)
+}
+
+// A few bytes are quicker to walk as an integer than as an array.
+fn plain_bytes(size: Size) -> Layout {
+  integer = Integer { size: if size <= 8 { size } else { 1 } }
+  unit = fixed_layout(:integer(integer, [integer.range()]), integer.size, 1)
+  if size <= 8 { unit } else { fixed_layout(:array(unit, size), size, 1) }
+}
+
+// Says whether a simplified layout is plain.
+fn is_plain(layout: Layout) -> Bool {
+  unit = if layout.shape is :array(element, _) { element } else { layout }
+  layout.size == 0 or (unit.shape is :integer(integer, [allowed]) and allowed == integer.range())
 }
 
 fn fixed_layout(take shape: Shape, size: Size, integer_count: Size) -> Layout {

@@ -204,13 +204,14 @@ fn main() {
   time("the same, with checks", rows(a, b, 2), rows(b, a, 1), :safe_after)
 
   // Each mark is 1 and each cell may be 0, so the counterexample is too varied for one walk to
-  // keep.
+  // keep. If the cells allowed any byte, the destination's rows would be one run of bytes.
   (c, d) = (1_000_003, 999_983)
-  marked = Layout.record([("mark", Layout.ranged(uint8, [exactly(1)])), ("cells", bytes(c - 1))])
+  cells = Layout.array(up_to(254), c - 1)
+  marked = Layout.record([("mark", Layout.ranged(uint8, [exactly(1)])), ("cells", cells)])
   time(
     "a million rows that never line up, and then a byte to check",
     Layout.record([("rows", Layout.array(marked, d)), ("last", up_to(2))]),
-    Layout.record([("rows", rows(d, c, 255)), ("last", up_to(1))]),
+    Layout.record([("rows", rows(d, c, 254)), ("last", up_to(1))]),
     :safe_after,
   )
 

@@ -12,19 +12,27 @@ import ./tags { Choice, find_choices }
 internal fn compare_simplified(source: Layout, destination: Layout, length: Size) -> Findings {
   require source.lengths().has(length), destination.size <= length
 
-  ours = source.simplified(length).layout
+  if not source.may_shrink() { return compare_merged(source, destination, length) }
+  compare_merged(source.simplified(length).layout, destination, length)
+}
+
+// The same, but only the destination is simplified.
+fn compare_merged(source: Layout, destination: Layout, length: Size) -> Findings {
+  require source.lengths().has(length), destination.size <= length
+
+  if not destination.may_shrink() { return compare(source, destination, length) }
   var theirs = destination.simplified(length)
   shared = shared_stand_ins(theirs)
   var choices = List<Choice>()
   if shared.has(true) { find_choices(destination, 0, edit choices) }
   watched = choices.filter_map(choice => theirs.stand_ins[choice.number])
-  var (findings, sightings) = compare_and_watch(ours, theirs.layout, length, watched)
+  var (findings, sightings) = compare_and_watch(source, theirs.layout, length, watched)
 
   doubts = theirs.stand_ins.map(each => each is some(n) and shared[n] and findings.can_fail[n])
   if findings.padding_read is none and doubts.has(true) {
     finer = destination.simplified(length, kinds_of_cases(choices, theirs, doubts, sightings))
     if finer.layout != theirs.layout {
-      findings = compare(ours, finer.layout, length)
+      findings = compare(source, finer.layout, length)
       theirs = finer
     }
   }

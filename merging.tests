@@ -4,7 +4,7 @@ import ./compare { expect_true_examples }
 import ./integer { Interval }
 import ./layout { Case }
 import ./reinterpret { between, int32, uint16, uint64, uint8 }
-import ./model { Style, number_at, random_integer, random_layout }
+import ./model { Style, number_at, random_integer, random_layout, random_style }
 
 // Returns a layout of this size, in which the cases of each union share a few payloads.
 fn random_repetitive(edit rng: Rng, size: Size, style: Style) -> Layout {
@@ -79,7 +79,26 @@ test "plain data is simplified to its bytes, however it's written" {
     Layout.record([("code", any_code), ("rest", Layout.slice(Layout.integer(uint16)))]),
   )
 
+  expect layout.may_shrink()
   simple = layout.simplified(48)
   expect simple.layout == Layout.array(Layout.integer(uint8), 48)
   expect simple.stand_ins.all(number => number is none)
+}
+
+fn case_count(layout: Layout) -> Int {
+  if layout.size == 0 { return 0 }
+  match layout.shape {
+    :integer(_, _) => 0
+    :array(element, _) | :slice(element, _) => case_count(element)
+    :record(members) => members.sum(member => case_count(member.layout))
+    :union(union) => union.cases.sum(case => 1 + case_count(case.payload)) - 1
+  }
+}
+
+test "a layout is only left as it is if no cases would be merged" (seed: u64) {
+  var rng = random.new(seed)
+  for size in 2..=12 {
+    layout = random_repetitive(edit rng, size, random_style(edit rng))
+    expect layout.may_shrink() or case_count(layout.simplified(size).layout) == case_count(layout)
+  }
 }

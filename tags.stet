@@ -46,6 +46,9 @@ internal fn find_choices(part: Layout, first: Size, edit out: List<Choice>) {
 // Returns a number for each case, which is the same for two that the source can't tell apart.
 // `pairs` are those at which a walk read a byte of the tag.
 internal fn Choice.kinds(self, source: Graph, pairs: Set<Pair>) -> List<Size> {
+  // Plain bytes tell no tags apart.
+  if pairs.all(pair => source.edges_of(pair.source).size == 1) { return List.filled(@arms.size, 0) }
+
   var ends = List.filled(@arms.size, List<Progress>())
   for (progress, arm) in @follow_tags(source, pairs) { ends[arm].push(progress) }
 

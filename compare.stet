@@ -65,6 +65,22 @@ internal spec fn Findings.are_true(self, source: Layout, destination: Layout, le
     })
 }
 
+// Whether the findings are true, and miss no source value of this length.
+internal spec fn Findings.are_right(
+  self,
+  source: Layout,
+  destination: Layout,
+  length: Int,
+) -> Bool {
+  @are_true(source, destination, length)
+    and @can_fail.size == destination.integer_count
+    and every value: Value {
+      if value.bytes.size == length and is_value_of(source, value.bytes) {
+        @include(read_value(destination, value.bytes))
+      }
+    }
+}
+
 // A path whose last byte hasn't been joined to its trail yet, since it may turn out to be a
 // duplicate.
 data Candidate { path: Path, last: Trail }
@@ -111,13 +127,7 @@ internal fn compare(
   max_lap: Size? = none,
 ) -> Findings {
   require source.lengths().has(length), destination.size <= length
-  claim result.are_true(source, destination, length)
-  claim result.can_fail.size == destination.integer_count
-  claim every value: Value {
-    if value.bytes.size == length and is_value_of(source, value.bytes) {
-      result.include(read_value(destination, value.bytes))
-    }
-  }
+  claim result.are_right(source, destination, length)
 
   var walk = Walk(source, destination, length, max_joins, max_lap)
   walk.judge(proof_only(source), proof_only(destination), length)
@@ -131,6 +141,7 @@ internal fn compare_and_watch(
   watched: [Size],
 ) -> (Findings, Sightings) {
   require source.lengths().has(length), destination.size <= length
+  claim result.0.are_right(source, destination, length)
 
   var walk = Walk(source, destination, length, none)
   walk.seen = Map.of(watched, number => (number, Set<Pair>()))
@@ -144,6 +155,12 @@ fn Walk.judge(
   destination: ProofOnly<Layout>,
   length: Size,
 ) -> Findings {
+  proved require @is_ready(),
+    @graphs.source.size() == length,
+    @graphs.stand_for(source, destination),
+    @can_fail.size == destination.integer_count
+  claim result.are_right(source, destination, length)
+
   paths = @cross([@start()], 0, length)
   var findings = Findings { can_fail: @can_fail }
   for path in paths {

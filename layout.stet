@@ -1,15 +1,16 @@
 // Layouts, which say where each byte of a type is and what it may hold. The constructors refuse
 // anything without a valid value, so every Layout has at least one.
-part simplify, views, proofs/views
+part simplify, views, proofs/simplify, proofs/views
 
 import ./integer {
-  Integer, Interval, Number, are_ascending, fit_in, have_same_values, held_at_most_once, holders,
-  is_among, merged,
+  ByteOrder, Integer, Interval, Number, are_ascending, fit_in, have_same_values, held_at_most_once,
+  holders, is_among, merged,
 }
 import ./lengths { Lengths, max_size }
 import ./meaning {
-  Outcome, Value, fits, has_length, integers_in_members, part_after, read_members, read_part,
-  read_value, slice_count,
+  Outcome, Value, bits_at, fits, has_length, integers_in_cases, integers_in_members,
+  no_bytes_are_valid, number_at, part_after, read_elements, read_members, read_part, read_value,
+  slice_count,
 }
 
 // A layout that ends in a slice is open. It has a tail, and its size is its shortest length.
@@ -477,7 +478,7 @@ fn checked_values(integer: Integer, intervals: [Interval]) -> List<Interval> fai
 fn distinct_tags(tag: Integer, cases: [Case]) -> List<Interval> fails LayoutError {
   proved require every case in cases { are_values_of(case.tags, tag) }
   claim if succeeds {
-    are_values_of(result, tag) and select_one_case(result, cases)
+    cases.size > 0 and are_values_of(result, tag) and select_one_case(result, cases)
   }
 
   if cases.is_empty() { fail :no_values }

@@ -169,8 +169,10 @@ internal spec fn respects_alignment(
       } else {
         true
       })
-    :unusable(:never_aligned(given, guaranteed, required)) => (given, guaranteed, required)
-        == (skip, source.alignment, destination.alignment)
+    :unusable(:never_aligned(given, ours, theirs)) => given == skip
+      and ours == source.alignment
+      and theirs == destination.alignment
+      and skip % min(ours, theirs) != 0
       and every address: Size {
         address % source.alignment != 0 or (address + skip) % destination.alignment != 0
       }

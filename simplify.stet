@@ -38,14 +38,6 @@ internal fn Layout.simplified(self, length: Size, kinds: [Size] = []) -> Simplif
 
   if @is_open() {
     fixed = @fixed_within(length)
-    prove every value: Value {
-      if value.bytes.size == length {
-        read_value(fixed, value.bytes) == read_value(self, value.bytes)
-      }
-    } by {
-      prove Spot { bytes: value.bytes, at: 0, first: 0 }.of(fixed)
-        == Spot { bytes: value.bytes, at: 0, first: 0 }.of(self)
-    }
 
     // allow(may-not-terminate): this layout isn't open.
     return fixed.simplified(length, kinds)
@@ -53,12 +45,6 @@ internal fn Layout.simplified(self, length: Size, kinds: [Size] = []) -> Simplif
 
   var stand_ins = List<Size?>()
   layout = simplify(self, kinds, 0, edit stand_ins)
-  prove every value: Value {
-    stands_in(read_value(layout, value.bytes), read_value(self, value.bytes), stand_ins)
-  } by {
-    prove Place { bytes: value.bytes, at: 0 }.agrees(layout, 0, self, 0, stand_ins)
-  }
-
   Simplified { layout, stand_ins }
 }
 
@@ -73,24 +59,18 @@ fn simplify(layout: Layout, kinds: [Size], first: Size, edit stand_ins: List<Siz
 
   if layout.size == 0 {
     stand_ins.grow_by(layout.integer_count, none)
-    empty = Layout.padding(0)
-    proof plain_are_alike(empty, first, layout, start, stand_ins)
-    return empty
+    return Layout.padding(0)
   }
 
   match layout.shape {
     :integer(integer, allowed) => {
       if is_plain(layout) {
         stand_ins.push(none)
-        bytes = plain_bytes(layout.size)
-        proof plain_are_alike(bytes, first, layout, start, stand_ins)
-        return bytes
+        return plain_bytes(layout.size)
       }
 
       stand_ins.push(first)
-      same = fixed_layout(:integer(integer, allowed), layout.size, 1)
-      proof integers_are_alike(same, first, layout, start, stand_ins)
-      same
+      fixed_layout(:integer(integer, allowed), layout.size, 1)
     }
     :array(element, count) => {
       inner = simplify(element, kinds, first, edit stand_ins)
@@ -132,6 +112,8 @@ fn simplify_record(
       stand_ins.size == start + integers_in_members(members[..done])
     invariant are_fixed_members(kept, end_of(members, done)),
       integer_count == integers_in_members(kept)
+
+    // The members that were kept are read just as those that are done.
     invariant are_alike_members(kept, first, members[..done], start, stand_ins)
 
     spec (before, earlier) = (kept, stand_ins)
@@ -166,10 +148,7 @@ fn add_member(edit members: List<Member>, take member: Member) -> Size {
   claim every spot: Spot { spot.reads_added(members, old members, member) }
 
   spec (before, added) = (members, member)
-  if member.layout.shape is :record([]) {
-    proof padding_is_left_out(members, member)
-    return 0
-  }
+  if member.layout.shape is :record([]) { return 0 }
 
   if is_plain(member.layout)
       and members.last() is some(last)

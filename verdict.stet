@@ -468,11 +468,6 @@ proof fn carry_over(small: Alignment, large: Alignment, a: Int, b: Int) {
   claim if (a + b) % large == 0 { (a % small == 0) == (b % small == 0) }
 
   prove large % small == 0
-
-  if (a + b) % large == 0 {
-    prove a + b == small * (large / small * ((a + b) / large))
-    prove (a + b) % small == 0
-  }
 }
 
 spec fn aligning_address(guaranteed: Alignment, needed: Alignment, skip: Size) -> Int {

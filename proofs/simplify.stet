@@ -27,26 +27,6 @@ spec fn are_alike(
   every place: Place { place.agrees(simple, first, layout, start, stand_ins) }
 }
 
-proof fn alike_at(
-  simple: Layout,
-  first: Int,
-  layout: Layout,
-  start: Int,
-  stand_ins: [Size?],
-  bytes: [u8?],
-  at: Int,
-) {
-  require are_alike(simple, first, layout, start, stand_ins)
-  claim stands_in(
-    read_part(simple, bytes, at, first),
-    read_part(layout, bytes, at, start),
-    stand_ins,
-  )
-
-  unfold are_alike(simple, first, layout, start, stand_ins)
-  prove Place { bytes, at }.agrees(simple, first, layout, start, stand_ins)
-}
-
 proof fn still_alike(
   simple: Layout,
   first: Int,
@@ -57,27 +37,6 @@ proof fn still_alike(
 ) {
   require are_alike(simple, first, layout, start, earlier), earlier.is_prefix_of(later)
   claim are_alike(simple, first, layout, start, later)
-
-  prove every place: Place { place.agrees(simple, first, layout, start, later) } by {
-    alike_at(simple, first, layout, start, earlier, place.bytes, place.at)
-  }
-}
-
-proof fn integers_are_alike(
-  simple: Layout,
-  first: Size,
-  layout: Layout,
-  start: Int,
-  stand_ins: [Size?],
-) {
-  require layout.shape is :integer(_, _), identical(simple.shape, layout.shape)
-  require 0 <= start < stand_ins.size, stand_ins[start] == first
-  claim are_alike(simple, first, layout, start, stand_ins)
-
-  prove every place: Place { place.agrees(simple, first, layout, start, stand_ins) } by {
-    unfold read_part(simple, place.bytes, place.at, first)
-    unfold read_part(layout, place.bytes, place.at, start)
-  }
 }
 
 // Plain bytes.
@@ -98,20 +57,12 @@ proof fn split_plain(early: Int, late: Int, bytes: [u8?], at: Int) {
   if early > 0 { split_plain(early - 1, late, bytes, at + 1) }
 }
 
-proof fn plain_bits(order: ByteOrder, size: Int, bytes: [u8?], at: Int) {
-  claim (bits_at(order, size, bytes, at) is none) == (read_plain(size, bytes, at) is :undefined)
-
-  if size > 0 { plain_bits(order, size - 1, bytes, at + 1) }
-}
-
 proof fn plain_number(integer: Integer, bytes: [u8?], at: Int) {
   claim match number_at(integer, bytes, at) {
     some(value) => read_plain(integer.size, bytes, at) is :valid
       and integer.range().low <= value <= integer.range().high
     none => read_plain(integer.size, bytes, at) is :undefined
   }
-
-  plain_bits(integer.order, integer.size, bytes, at)
 }
 
 proof fn plain_part(layout: Layout, bytes: [u8?], at: Int, first: Int) {
@@ -120,12 +71,8 @@ proof fn plain_part(layout: Layout, bytes: [u8?], at: Int, first: Int) {
 
   if layout.size == 0 {
     no_bytes_are_valid(layout, bytes, at, first)
-  } else if layout.shape is :integer(integer, _) {
-    plain_number(integer, bytes, at)
-    unfold read_part(layout, bytes, at, first)
   } else if layout.shape is :array(element, count) {
     plain_elements(element, count, bytes, at, first)
-    unfold read_part(layout, bytes, at, first)
   }
 }
 
@@ -138,26 +85,6 @@ proof fn plain_elements(element: Layout, count: Int, bytes: [u8?], at: Int, firs
     plain_part(element, bytes, at, first)
     plain_elements(element, count - 1, bytes, at + element.size, first)
     split_plain(element.size, element.size * (count - 1), bytes, at)
-  }
-}
-
-proof fn plain_are_alike(
-  simple: Layout,
-  first: Int,
-  layout: Layout,
-  start: Int,
-  stand_ins: [Size?],
-) {
-  require is_plain(simple),
-    simple.tail is none,
-    is_plain(layout),
-    layout.tail is none,
-    simple.size == layout.size
-  claim are_alike(simple, first, layout, start, stand_ins)
-
-  prove every place: Place { place.agrees(simple, first, layout, start, stand_ins) } by {
-    plain_part(simple, place.bytes, place.at, first)
-    plain_part(layout, place.bytes, place.at, start)
   }
 }
 
@@ -180,10 +107,7 @@ proof fn elements_are_alike(
     stand_ins,
   )
 
-  unfold read_elements(inner, count, bytes, at, first)
-  unfold read_elements(element, count, bytes, at, start)
   if count > 0 {
-    alike_at(inner, first, element, start, stand_ins, bytes, at)
     elements_are_alike(inner, first, element, start, stand_ins, count - 1, bytes, at + element.size)
   }
 }
@@ -213,12 +137,9 @@ proof fn arrays_are_alike(
 
   prove every place: Place { place.agrees(simple, first, layout, start, stand_ins) } by {
     elements_are_alike(inner, first, element, start, stand_ins, count, place.bytes, place.at)
-    unfold read_part(layout, place.bytes, place.at, start)
     if is_plain(inner) {
       plain_elements(inner, count, place.bytes, place.at, first)
       plain_part(simple, place.bytes, place.at, first)
-    } else {
-      unfold read_part(simple, place.bytes, place.at, first)
     }
   }
 }
@@ -268,9 +189,6 @@ proof fn read_last_member(members: [Member], index: Int, bytes: [u8?], at: Int, 
     == read_members(earlier, index, bytes, at, first)
       .then(read_part(last.layout, bytes, at + last.offset, first + integers_in_members(earlier)))
 
-  unfold read_members(members, index, bytes, at, first)
-  unfold read_members(earlier, index, bytes, at, first)
-  prove earlier[..index] == members[..index]
   if index + 1 < members.size { read_last_member(members, index + 1, bytes, at, first) }
 }
 
@@ -278,19 +196,6 @@ proof fn member_is_added(members: [Member], earlier: [Member], last: Member) {
   require members == earlier + [last]
   claim every spot: Spot { spot.reads_added(members, earlier, last) } by {
     read_last_member(members, 0, spot.bytes, spot.at, spot.first)
-    prove members[..members.size - 1] == earlier
-  }
-}
-
-proof fn padding_is_left_out(members: [Member], last: Member) {
-  require last.layout.shape is :record([])
-  claim every spot: Spot { spot.reads_added(members, members, last) } by {
-    unfold read_part(
-      last.layout,
-      spot.bytes,
-      spot.at + last.offset,
-      spot.first + integers_in_members(members),
-    )
   }
 }
 
@@ -308,14 +213,7 @@ proof fn plain_are_joined(members: [Member], earlier: [Member], added: Member) {
     Spot { bytes, at, first } = spot
     read_last_member(members, 0, bytes, at, first)
     read_last_member(earlier, 0, bytes, at, first)
-    plain_part(
-      joined.layout,
-      bytes,
-      at + last.offset,
-      first + integers_in_members(earlier[..count]),
-    )
     plain_part(last.layout, bytes, at + last.offset, first + integers_in_members(earlier[..count]))
-    plain_part(added.layout, bytes, at + added.offset, first + integers_in_members(earlier))
     split_plain(last.layout.size, added.layout.size, bytes, at + last.offset)
   }
 }
@@ -343,8 +241,6 @@ proof fn one_more_member(
 
   claim are_alike_members(kept, first, members[..done + 1], start, stand_ins)
 
-  unfold are_alike_members(before, first, members[..done], start, earlier)
-  prove members[..done + 1][..done] == members[..done]
   prove every place: Place {
     stands_in(
       read_members(kept, 0, place.bytes, place.at, first),
@@ -352,19 +248,7 @@ proof fn one_more_member(
       stand_ins,
     )
   } by {
-    spot = Spot { bytes: place.bytes, at: place.at, first }
-    prove spot.reads_added(kept, before, added)
-    unfold spot.reads_added(kept, before, added)
     read_last_member(members[..done + 1], 0, place.bytes, place.at, start)
-    alike_at(
-      added.layout,
-      own_first,
-      members[done].layout,
-      own_start,
-      stand_ins,
-      place.bytes,
-      place.at + added.offset,
-    )
   }
 }
 
@@ -383,12 +267,7 @@ proof fn records_are_alike(
     or (simple.shape is :record(own) and identical(own[..], kept))
   claim are_alike(simple, first, layout, start, stand_ins)
 
-  unfold are_alike_members(kept, first, members, start, stand_ins)
-  prove every place: Place { place.agrees(simple, first, layout, start, stand_ins) } by {
-    unfold read_part(layout, place.bytes, place.at, start)
-    prove read_part(simple, place.bytes, place.at, first)
-      == read_members(kept, 0, place.bytes, place.at, first)
-  }
+  prove every place: Place { place.agrees(simple, first, layout, start, stand_ins) }
 }
 
 // Numbering a part's integers from somewhere else.
@@ -401,8 +280,6 @@ proof fn shift_part(layout: Layout, bytes: [u8?], at: Int, first: Int, distance:
   claim read_part(layout, bytes, at, first + distance)
     == shifted(read_part(layout, bytes, at, first), distance)
 
-  unfold read_part(layout, bytes, at, first)
-  unfold read_part(layout, bytes, at, first + distance)
   match layout.shape {
     :integer(_, _) => {}
     :array(element, count) => shift_elements(element, count, bytes, at, first, distance)
@@ -484,7 +361,6 @@ proof fn still_alike_renumbered(
   claim are_alike(simple, new_first, layout, start, later)
 
   prove every place: Place { place.agrees(simple, new_first, layout, start, later) } by {
-    alike_at(simple, first, layout, start, earlier, place.bytes, place.at)
     shift_part(simple, place.bytes, place.at, first, new_first - first)
   }
 }
@@ -567,10 +443,6 @@ proof fn one_more_payload(
   prove every i, each in owners {
     is_owned(i, each, payloads, first, cases[..done + 1], start, stand_ins)
   } by {
-    unfold is_owned(i, each, before, first, cases[..done], start, earlier)
-    prove payloads[..each] == before[..each],
-      cases[..done + 1][..i] == cases[..i],
-      cases[..done][..i] == cases[..i]
     still_alike(
       before[each],
       first + integers_in(before[..each]),
@@ -580,9 +452,6 @@ proof fn one_more_payload(
       earlier,
     )
   }
-
-  prove cases[..done + 1][..done] == cases[..done]
-  prove is_owned(done, owner, payloads, first, cases[..done + 1], start, stand_ins)
 }
 
 // Whether these are the tags of just the cases that have this owner.
@@ -614,9 +483,6 @@ proof fn same_integers(cases: [Case], payloads: [Layout], count: Int) {
 proof fn only_one_case(tags: [Interval], cases: [Case], n: Number, i: Int, j: Int) {
   require select_one_case(tags, cases), 0 <= i < cases.size, 0 <= j < cases.size
   claim if is_among(n.value, cases[i].tags) and is_among(n.value, cases[j].tags) { i == j }
-
-  unfold select_one_case(tags, cases)
-  prove cases.count(case => is_among(n.value, case.tags)) <= 1
 }
 
 proof fn unions_are_alike(
@@ -637,29 +503,16 @@ proof fn unions_are_alike(
 
   prove every place: Place { place.agrees(joined, first, layout, start, stand_ins) } by {
     unfold read_part(joined, place.bytes, place.at, first)
-    unfold read_part(layout, place.bytes, place.at, start)
     if joined.shape is :union(simple) and number_at(union.tag, place.bytes, place.at) is some(tag) {
       n = Number { value: tag }
       if union.cases.find_where(case => is_among(tag, case.tags)) is some(index) {
         owner = owners[index]
-        unfold is_owned(index, owner, payloads, first + 1, union.cases, start + 1, stand_ins)
         prove is_among(n.value, simple.cases[owner].tags)
         if simple.cases.find_where(case => is_among(tag, case.tags)) is some(found) {
           only_one_case(simple.tags, simple.cases, n, owner, found)
         }
 
         same_integers(simple.cases, payloads, owner)
-        alike_at(
-          payloads[owner],
-          first + 1 + integers_in(payloads[..owner]),
-          union.cases[index].payload,
-          start + 1 + integers_in_cases(union.cases[..index]),
-          stand_ins,
-          place.bytes,
-          place.at + union.payload_offset,
-        )
-      } else {
-        prove every case in simple.cases { not is_among(n.value, case.tags) }
       }
     }
   }
@@ -698,7 +551,6 @@ proof fn plain_union_is_alike(
   claim are_alike(simple, first, layout, start, later)
 
   prove every place: Place { place.agrees(simple, first, layout, start, later) } by {
-    alike_at(joined, first, layout, start, earlier, place.bytes, place.at)
     plain_union(joined, place.bytes, place.at, first)
     plain_part(simple, place.bytes, place.at, first)
   }

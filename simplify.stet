@@ -9,6 +9,10 @@
 // just those bytes.
 part of layout
 
+// Simplifying takes more stack for each level than building a graph does. So that it never turns an
+// answer into an overflow, a layout that's nested deeper than this is compared as it is.
+const max_levels = 20_000
+
 // A fixed layout with the same values as another. For each integer of the other, `stand_ins` has
 // the number of the integer here that's wrong whenever that one is, or none if it never is.
 internal data Simplified { layout: Layout, stand_ins: List<Size?> }
@@ -336,7 +340,21 @@ fn fixed_layout(take shape: Shape, size: Size, integer_count: Size) -> Layout {
 
 // Says whether simplifying might merge some cases, or turn an array into one of bytes. If not, it
 // would only cost the time and memory of a copy.
-internal fn Layout.may_shrink(self) -> Bool { fingerprint(self) is none }
+internal fn Layout.may_shrink(self) -> Bool {
+  fingerprint(self) is none and levels(self) <= max_levels
+}
+
+fn levels(layout: Layout) -> Int {
+  var below = 0
+  match layout.shape {
+    :integer(_, _) => {}
+    :array(element, _) | :slice(element, _) => below = levels(element)
+    :record(members) => for member in members { below = max(below, levels(member.layout)) }
+    :union(union) => for case in union.cases { below = max(below, levels(case.payload)) }
+  }
+
+  below + 1
+}
 
 // Returns none if the layout may shrink. Otherwise it's a sum over the restricted integers, and so
 // is the same for two payloads that would be merged, and is 0 for a plain part.

@@ -181,6 +181,14 @@ fn main() {
   for _ in 0..2000 { deep = Layout.record([("inner", deep), ("flag", up_to(1))]) }
   from_bytes("records nested 2,000 deep", deep)
 
+  var chain = up_to(1)
+  for _ in 0..100_000 {
+    last = Case { name: "last", tags: [exactly(0)], payload: up_to(1) }
+    chain = Layout.union(uint8, [last, Case { name: "more", tags: [exactly(1)], payload: chain }])
+  }
+
+  time("unions nested 100,000 deep", chain, chain.aligned_to(1), :safe)
+
   time(
     "arrays nested 38 deep, with 200 more at each level",
     nested(38, 200, 2),

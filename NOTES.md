@@ -22,13 +22,14 @@ The owner has settled these:
 4. Every value counterexample is valid as the source and invalid as the destination.
 5. Any layout can safely be viewed as itself.
 6. The checks that I'm given pass exactly the source values that are valid as the destination.
-7. Values are never listed, however long my arrays and slices are. The limits on a quick answer are the costly shapes that README.md gives figures for: arrays or slices that never line up, a counterexample that only goes wrong after many of their elements, nested arrays that are out of step, a little-endian integer with many scattered ranges, tags that go round cycles of many lengths, a layout that's used in very many places, and very deep nesting. Those can fail for want of time or memory.
+7. Values are never listed, however long my arrays and slices are. The limits on a quick answer are the costly shapes that README.md gives figures for: arrays or slices that never line up, a counterexample that only goes wrong after many of their elements, nested arrays that are out of step with arrays that aren't plain, wide unions whose payloads differ from case to case, a wide destination whose payloads can fail and whose tags the source tells apart in many ways, a little-endian integer with many scattered ranges, tags that go round cycles of many lengths, a layout that's used in very many places, and very deep nesting. Those can fail for want of time or memory.
 8. Whatever the buffer's length, neither a view that I'm allowed nor any check reaches past its end.
 9. Every rule above holds for open layouts, which end in a slice, at every length.
-10. Layouts without a slice get the same answers as they did before there were slices, with as much proved about them.
-11. With a skip of 0, every answer is the same as it was before there were skips, with as much proved about it.
+10. Layouts without a slice get the same verdicts and checks as they did before there were slices, with as much proved about them.
+11. With a skip of 0, every verdict and check is the same as it was before there were skips, with as much proved about it.
 12. No check reads a skipped byte.
 13. Whenever I'm given checks, some source value passes them at some address that the source can have.
+14. Outside rule 7's limits, an answer comes about as soon whether or not cases with the same payload are written as one, and whether or not plain data is written as bytes. Plain data has no padding, and allows any bytes.
 
 ## Other rules
 - The destination is read one whole integer at a time, in address order, up to the first that's invalid. An integer with any padding in it reads padding, even if its other bytes already rule it out.

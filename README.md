@@ -121,28 +121,52 @@ A value counterexample is as short as any that fits and shows the reason. It has
 ## How it works, and how fast
 Each layout becomes a graph whose edges are ranges of bytes, with a loop for each array (graph.stet and building.stet). The two graphs are walked together, keeping the pairs of nodes that a source value can reach (compare.stet). Inside arrays those pairs usually soon repeat, and the walk skips ahead. If they don't, it finds where each pair leads after 1, 2, 4 and so on elements.
 
+First, each layout is simplified (simplify.stet). A *plain* part, which has no padding and allows any bytes, becomes just those bytes. A union's cases become one if their payloads differ only in names, alignments and how their plain parts are written. The destination's cases still get their own checks, so if a payload can fail, only those that the source can't tell apart stay merged (merging.stet and tags.stet).
+
 Whatever goes wrong at one length also goes wrong at each longer one. So open layouts are compared at the longest length that fits, and then usually at two or three more to find the shortest counterexample and any valid value (survey.stet).
 
-| Conversion, from test/large.stet | Time |
+| Conversion, from test/large.stet and test/spellings.stet | Time |
 |-|-|
 | Bytes to a small record, or to an array of 2^53 of them, or to a slice of them | under 0.1 ms |
 | 2^50 bytes to 2^49 flags, with a skip of 2^49 | under 0.1 ms |
+| A slice of u64s to 9 levels of arrays of 8, which is 153 MB of flags | under 0.1 ms |
+| A union of 4,096 cases inside another, each with the same payload in every case | 2 ms |
 | 2^50 unions of 256 cases, read one byte out of step | 11 ms |
 | Bytes to a union of 65,536 cases | 0.12 s |
 | 2^50 unions of 238 cases, out of step, whose tags go round cycles of 13 lengths | 0.14 s |
 | 100,000 rows of 100,000 bytes, to rows that never line up with them | 0.2 s |
 | Bytes to a u64 with 1,000 scattered ranges | 0.7 s |
+| A union of 256 u64s to a byte and a u64 with 1,000 ranges, or back | 0.7 s |
 | Bytes to a record of 100,000 small records | 1 s |
 
-Arrays that never line up take time for each element: about 2 s for a million rows of a million bytes, and four times that if they need checks. 2^28 - 1 by 2^27 bytes takes about 9 minutes (slow/rows.stet). Slices of such rows take up to three times as long as those arrays. Where arrays of records are nested and are out of step at every level, each level doubles the time and can double the memory. That's about 1 to 3 s at 18 levels, and up to 40 s and 1 GB at 23.
+Arrays that never line up, if neither is plain, take time for each element: about 2 s for a million rows of a million bytes, and four times that if they need checks. 2^28 - 1 by 2^27 bytes takes about 9 minutes (slow/rows.stet). Slices of such rows take up to three times as long as those arrays.
 
-Otherwise memory depends on how many parts the layouts have, and not on how long their arrays are. All of those rows take under 50 MB. The exception is a counterexample that only goes wrong after many rows that never line up, and whose bytes until then aren't all alike. It has to hold each of those rows, which is about 300 MB for a million.
+Memory mostly depends on how many parts the layouts have, and not on how long their arrays are. All of those rows take under 50 MB. The exception is a counterexample that only goes wrong after many rows that never line up, and whose bytes until then aren't all alike. It has to hold each of those rows, which is about 300 MB for a million.
+
+Nested arrays are costly if they're out of step at every level with the other side's arrays, and neither side is plain. The other side may be nested too, or be one array of restricted or padded elements. Each level multiplies the time by about its number of elements, or by less if that's large, and can double the memory:
+
+| Nested arrays of flags, viewed from | Elements at each level | Time |
+|-|-|-|
+| Other nested arrays | 2 | 1 to 3 s at 18 levels, and up to a minute and 1 GB at 23 |
+| Other nested arrays | 8 | 1 s at 7 levels, and 9 s at 8 |
+| A slice of u64s that are never 0 | 8 | 2 s at 7 levels, and 24 s at 8 |
+| A slice of u64s that are never 0 | 100 | 2 s at 5 levels, and 35 s at 6 |
+
+A wide union is costly if its cases can't be merged, and the other side can be in many states at once. It then takes time and memory for each case in each of those states:
+
+| Conversion | Time and memory |
+|-|-|
+| One union inside another, each with a different payload in every case | 3 s and 800 MB with 1,000 cases, and 15 s and 3 GB with 2,000 |
+| A union of 256 different payloads, to a byte and a u64 with 100 ranges | 7 s and 1 GB |
+| A u64 with scattered ranges, to a union of 256 cases whose tag is that u64's first byte, and whose one payload can fail | 2 s and 400 MB with 100 ranges, and 13 s and 2 GB with 300 |
+
+Payloads also count as different if they hold the same values, but end in different amounts of padding, or have restricted parts that are grouped differently.
 
 A few other things cost more than their size suggests:
 - A little-endian integer takes time for the square of its scattered ranges. A u64 with 10,000 takes 27 s and 600 MB. Single values and big-endian integers don't.
 - Tags that go round cycles of many lengths can take time for the cube of their cases. With 150 more cases that can all follow each other, that's about 15 s.
-- A layout that's used in several places counts as new parts in each. A million fields take 700 MB.
-- Nesting takes memory for the square of its depth, which is 100 MB at 10,000 levels and 10 GB at 100,000. A million levels overflow the stack.
+- A layout that's used in several places counts as new parts in each. A million fields take 700 MB. A layout that's simplified is copied, which can double its time and memory.
+- Nesting takes memory for the square of its depth, which is 100 MB at 10,000 levels and 10 GB at 100,000. A layout of over 20,000 levels isn't simplified, and a million levels overflow the stack.
 - `are_met` tries a union's branches in turn. Each element takes up to 1 µs with 256 of them, and 0.3 ms with 65,536, so generate a `switch` for a wide union.
 
 ## What's proved, and what's tested
@@ -181,10 +205,10 @@ It's also proved that `fit` and `fit_prefix` return none just for a length that 
 The proofs don't say that a call returns. One could still panic, run out of memory or run forever, but not give a wrong verdict. These are only tested:
 - That an answer comes, and how soon. Memory is measured by hand, though tests check the limits on what a walk keeps.
 - The `name` and `offset` of a counterexample, the names in checks, and all printed text.
-- That no check is needless: each of them fails for some source value.
+- That no check is needless: each of them fails for some source value. For a union, that rests on finding which cases the source can tell apart.
 - That a length check comes straight after any check of the address, and which sizes or lengths a wrong size reports.
 - The limit that `max_skip()` gives, and that a skip panics just when it's negative or over that.
 - When `Layout.record` and `Layout.union` fail, and which error any constructor gives.
 - That `uint8` to `int64`, `big_endian()`, `between` and `exactly` describe the integers and values that they're named for.
 
-The tests also compare every part with a plain reader (model.tests), which shares no code with meaning.stet, and so would show a slip in it. They use every kind of byte string for random layouts of up to 4 bytes, and sampled values for longer ones. A walk that skips ahead is compared with the same layouts written out without arrays, and a view with a skip with a record that begins with padding.
+The tests also compare every part with a plain reader (model.tests), which shares no code with meaning.stet, and so would show a slip in it. They use every kind of byte string for random layouts of up to 4 bytes, and sampled values for longer ones. A walk that skips ahead is compared with the same layouts written out without arrays, simplified layouts with the ones that they came from, and a view with a skip with a record that begins with padding.

@@ -1,7 +1,7 @@
 // This file is only here for its proofs, and the package's users can't import it.
 import ./checks { Memory, checks_ignore, run_checks }
 import ./meaning { Value, defined, has_length, is_value_of, read_value }
-import ./reinterpret { Case, Integer, Layout, check, check_prefix }
+import ./reinterpret { Case, Conditions, Integer, Layout, check, check_prefix }
 
 // A view that's called safe never leads to a misaligned load, or to one past the source's end.
 pub proof fn a_safe_view_is_aligned_and_in_bounds(
@@ -161,6 +161,14 @@ pub proof fn a_harmless_view_is_called_safe(source: Layout, destination: Layout,
     not has_length(source, length) or has_length(destination, length - skip)
   }) {
     check(source, destination, skip) is :safe
+  }
+
+  // One case at a time is quicker to prove.
+  if check_prefix(source, destination, skip) returns verdict {
+    prove verdict is not :unusable(:wrong_size(_, _) | :wrong_lengths(_, _))
+    prove verdict is not :unusable(_)
+    prove verdict is not :safe_after(Conditions { counterexample: :value(_), .. })
+    prove verdict is not :safe_after(Conditions { counterexample: :length(_), .. })
   }
 }
 

@@ -3,6 +3,7 @@ import ./compare { compare }
 import ./layout { Case }
 import ./model { all_byte_strings, random_layout, random_style, random_value, read_as }
 import ./reinterpret { between, exactly, uint16, uint8 }
+import ./tests/layouts { byte, flag }
 
 // Runs checks as their comments describe, and returns the name of the one that fails. Reading an
 // undefined byte fails the test.
@@ -100,21 +101,19 @@ test "checks agree with the plain reader on longer values" (seed: u64) {
 }
 
 test "only what the source doesn't guarantee is checked" {
-  (byte, flag) = (Layout.integer(uint8), Layout.ranged(uint8, [between(0, 1)]))
-  source = Layout.record([("a", flag), ("b", byte)])
-  destination = Layout.record([("on", flag), ("ready", flag)])
+  source = Layout.record([("a", flag()), ("b", byte())])
+  destination = Layout.record([("on", flag()), ("ready", flag())])
   ready = ValueCheck { name: "ready", offset: 1, integer: uint8, allowed: [between(0, 1)] }
   expect checks_for(source, destination) is some([:value(only)]) and only == ready
 }
 
 test "a tag's check can keep padding from being read, but not within one integer" {
-  byte = Layout.integer(uint8)
   optional = Layout.union(uint8, [
     Case { name: "none", tags: [exactly(0)] },
-    Case { name: "some", tags: [exactly(1)], payload: byte },
+    Case { name: "some", tags: [exactly(1)], payload: byte() },
   ])
 
-  present = Layout.record([("marker", Layout.ranged(uint8, [exactly(1)])), ("byte", byte)])
+  present = Layout.record([("marker", Layout.ranged(uint8, [exactly(1)])), ("byte", byte())])
   expect checks_for(optional, present) is some(checks) and checked_names(checks) == ["marker"]
 
   // This permits the same bytes, but its check would load both of them.
@@ -124,7 +123,7 @@ test "a tag's check can keep padding from being read, but not within one integer
 // The checks of one byte and then a slice of 16-bit flags.
 fn checks_of_flags(most: Int?) -> List<Check> {
   flags = Layout.slice(Layout.ranged(uint16, [between(0, 1)]), 0, most)
-  layout = Layout.record([("id", Layout.integer(uint8)), ("flags", flags)], :packed)
+  layout = Layout.record([("id", byte()), ("flags", flags)], :packed)
   value_checks(layout, [false, true])
 }
 

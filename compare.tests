@@ -5,6 +5,7 @@ import ./reinterpret { between, exactly, uint8 }
 import ./model {
   all_byte_strings, random_layout, random_open_layout, random_style, random_value, read_as,
 }
+import ./tests/layouts { byte, byte_array, flag }
 
 // Expects each example to be a valid source value that fails where it's said to.
 pub fn expect_true_examples(findings: Findings, source: Layout, destination: Layout, length: Size) {
@@ -150,8 +151,8 @@ test "leaping finds just what looking for cycles finds" (seed: u64) {
 }
 
 fn rows(width: Size, count: Size, least_mark: i128 = 0) -> Layout {
-  (byte, mark) = (Layout.integer(uint8), Layout.ranged(uint8, [between(least_mark, 255)]))
-  Layout.array(Layout.record([("mark", mark), ("cells", Layout.array(byte, width - 1))]), count)
+  mark = Layout.ranged(uint8, [between(least_mark, 255)])
+  Layout.array(Layout.record([("mark", mark), ("cells", byte_array(width - 1))]), count)
 }
 
 test "what a walk remembers doesn't grow with rows that never line up" {
@@ -163,9 +164,8 @@ test "what a walk remembers doesn't grow with rows that never line up" {
 }
 
 test "a counterexample that's all one byte until it goes wrong needs no room for its rows" {
-  (byte, flag) = (Layout.integer(uint8), Layout.ranged(uint8, [between(0, 1)]))
-  source = Layout.record([("rows", rows(1009, 997)), ("last", byte)])
-  destination = Layout.record([("rows", rows(997, 1009)), ("last", flag)])
+  source = Layout.record([("rows", rows(1009, 997)), ("last", byte())])
+  destination = Layout.record([("rows", rows(997, 1009)), ("last", flag())])
   var walk = Walk(source, destination, source.size, 1)
   paths = walk.cross([walk.start()], 0, source.size)
   expect paths.size == 2 and paths.all(path => path.trail != forgotten)

@@ -1,6 +1,7 @@
 import random
 import ./model { Reading, all_byte_strings, random_integer, random_layout, random_style, read_as }
 import ./reinterpret { between, uint64, uint8 }
+import ./tests/layouts { byte }
 
 // Returns the node that these bytes lead to.
 fn Graph.run(self, bytes: [u8?]) -> NodeId {
@@ -74,7 +75,7 @@ test "an integer's graph is right on both sides of any bound" (seed: u64) {
 
 test "a graph's size doesn't depend on how many values or elements there are" {
   wide = Layout.ranged(uint64, [between(0x0123_4567_89ab_cdef, 0xfedc_ba98_7654_3210)])
-  entry = Layout.record([("kind", Layout.integer(uint8)), ("value", wide)])
+  entry = Layout.record([("kind", byte()), ("value", wide)])
   entries = Layout.array(entry, 1 << 50)
   expect Graph(entries, entries.size).nodes.size < 50
 }

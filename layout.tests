@@ -1,6 +1,7 @@
 import sim
 import tasks
 import ./reinterpret { between, exactly, int8, uint16, uint32, uint64, uint8 }
+import ./tests/layouts { byte, byte_array, byte_slice }
 
 fn offsets(layout: Layout) -> List<Size> {
   :record(members) = layout.shape else panic("it's a record")
@@ -8,7 +9,7 @@ fn offsets(layout: Layout) -> List<Size> {
 }
 
 fn mixed_fields() -> List<(Text, Layout)> {
-  [("a", Layout.integer(uint8)), ("b", Layout.integer(uint32)), ("c", Layout.integer(uint16))]
+  [("a", byte()), ("b", Layout.integer(uint32)), ("c", Layout.integer(uint16))]
 }
 
 test "a record is laid out as in C" {
@@ -24,7 +25,7 @@ test "a packed record has no padding" {
 test "a union's payloads share the strictest alignment" {
   var cases: List<Case> = [
     Case { name: "none", tags: [exactly(0)] },
-    Case { name: "text", tags: [exactly(1)], payload: Layout.array(Layout.integer(uint8), 5) },
+    Case { name: "text", tags: [exactly(1)], payload: byte_array(5) },
     Case { name: "number", tags: [exactly(2)], payload: Layout.integer(uint32) },
   ]
 
@@ -97,7 +98,7 @@ test "a union is refused just when two cases share a tag, which is the one that'
 
 test "a record or a union can fill a Size to its last byte" {
   most = Layout.padding(max_size - 1)
-  expect Layout.record([("a", most), ("b", Layout.integer(uint8))]).size == 1 << 56
+  expect Layout.record([("a", most), ("b", byte())]).size == 1 << 56
   expect Layout.union(uint8, [Case { name: "a", tags: [exactly(0)], payload: most }]).size
     == 1 << 56
 }
@@ -121,14 +122,12 @@ test "a refusal says what's wrong" {
   expect false
 }
 
-fn any_bytes() -> Layout { Layout.slice(Layout.integer(uint8)) }
-
 test "a slice has its element's alignment, and a length for each count" {
   words = Layout.slice(Layout.integer(uint32), 2, 5)
   expect words.is_open() and words.size == 8 and words.alignment == 4
   expect words.lengths() == Lengths { shortest: 8, longest: 20, step: 4 }
-  expect any_bytes().lengths() == Lengths { shortest: 0, longest: 1 << 56 }
-  expect Layout.slice(Layout.integer(uint8), 3, 3).is_open()
+  expect byte_slice().lengths() == Lengths { shortest: 0, longest: 1 << 56 }
+  expect Layout.slice(byte(), 3, 3).is_open()
   expect Layout.integer(uint32).lengths() == Lengths { shortest: 4, longest: 4 }
 }
 
@@ -143,10 +142,9 @@ test "a slice is placed as an array would be, and no padding follows it" {
 }
 
 test "an open layout can end another record, or be realigned, and gains no padding at its end" {
-  inner =
-    Layout.record([("a", Layout.integer(uint32)), ("b", Layout.integer(uint8)), ("c", any_bytes())])
+  inner = Layout.record([("a", Layout.integer(uint32)), ("b", byte()), ("c", byte_slice())])
   expect inner.tail?.offset == 5
-  outer = Layout.record([("mark", Layout.integer(uint8)), ("inner", inner)])
+  outer = Layout.record([("mark", byte()), ("inner", inner)])
   expect outer.tail?.offset == 9 and outer.lengths() == Lengths { shortest: 9, longest: 1 << 56 }
   alignment = each(1, 16)
   realigned = outer.aligned_to(alignment)
@@ -155,10 +153,10 @@ test "an open layout can end another record, or be realigned, and gains no paddi
 
 test "an open layout can't be an element, a payload or an earlier field" {
   open = each(
-    any_bytes(),
-    any_bytes().aligned_to(2),
-    Layout.slice(Layout.integer(uint8), 1, 1),
-    Layout.record([("a", Layout.integer(uint8)), ("b", any_bytes())]),
+    byte_slice(),
+    byte_slice().aligned_to(2),
+    Layout.slice(byte(), 1, 1),
+    Layout.record([("a", byte()), ("b", byte_slice())]),
   )
 
   expect Layout.array(open, each(0, 2)) fails :misplaced_slice
@@ -166,13 +164,13 @@ test "an open layout can't be an element, a payload or an earlier field" {
   expect Layout.union(uint8, [
     Case { name: "a", tags: [exactly(0)], payload: open },
   ]) fails :misplaced_slice
-  later = each(Layout.integer(uint8), Layout.padding(0), any_bytes())
+  later = each(byte(), Layout.padding(0), byte_slice())
   expect Layout.record([("open", open), ("later", later)]) fails :misplaced_slice
 }
 
 test "a slice needs an element with bytes, and counts that are in order" {
   expect Layout.slice(Layout.record([])) fails :empty_element
-  expect Layout.slice(Layout.integer(uint8), 3, 2) fails :backward_counts(3, 2)
+  expect Layout.slice(byte(), 3, 2) fails :backward_counts(3, 2)
 }
 
 test "a stated count can't take the whole past 2^56 bytes" {
@@ -190,10 +188,7 @@ test "a stated count can't take the whole past 2^56 bytes" {
 }
 
 test "a slice with no most count stops at the last element that 2^56 bytes hold" {
-  fields: List<(Text, Layout)> = [
-    ("a", Layout.integer(uint8)),
-    ("b", Layout.slice(Layout.integer(uint32))),
-  ]
+  fields: List<(Text, Layout)> = [("a", byte()), ("b", Layout.slice(Layout.integer(uint32)))]
   expect Layout.record(fields, :packed).lengths().longest == (1 << 56) - 3
 }
 
@@ -230,7 +225,7 @@ test "a layout with no slice fits with a count of 0" {
 
 test "a fit is that of the bytes after the skip, and a length short of the skip has none" {
   word = Layout.integer(uint32)
-  layout = each(Layout.record([]), word, any_bytes(), Layout.slice(word, 1, 3))
+  layout = each(Layout.record([]), word, byte_slice(), Layout.slice(word, 1, 3))
   skip = each(0..=6)
   for length in 0..skip {
     expect layout.fit(length, skip) is none and layout.fit_prefix(length, skip) is none

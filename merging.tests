@@ -5,6 +5,7 @@ import ./integer { Interval }
 import ./layout { Case }
 import ./reinterpret { between, int32, uint16, uint64, uint8 }
 import ./model { Style, number_at, random_integer, random_layout, random_style }
+import ./tests/layouts { byte_array }
 
 // Returns a layout of this size, in which the cases of each union share a few payloads.
 fn random_repetitive(edit rng: Rng, size: Size, style: Style) -> Layout {
@@ -81,7 +82,7 @@ test "plain data is simplified to its bytes, however it's written" {
 
   expect layout.may_shrink()
   simple = layout.simplified(48)
-  expect simple.layout == Layout.array(Layout.integer(uint8), 48)
+  expect simple.layout == byte_array(48)
   expect simple.stand_ins.all(number => number is none)
 }
 

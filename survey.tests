@@ -5,6 +5,7 @@ import ./compare { compare }
 import ./layout { View }
 import ./model { random_layout, random_open_layout, random_style, random_value, read_as }
 import ./reinterpret { BadValue, Verdict, between, check, check_prefix, uint8 }
+import ./tests/layouts { byte_slice, flag }
 
 // The drawn layouts are small, and do nothing new after this many bytes.
 const horizon = 160
@@ -201,16 +202,13 @@ test "apart from alignment, a skip gets the answer of a record that begins with 
 }
 
 fn flags_after(count: Size) -> Layout {
-  flags = Layout.slice(Layout.ranged(uint8, [between(0, 1)]))
+  flags = Layout.slice(flag())
   Layout.record([("head", Layout.padding(count)), ("flags", flags)])
 }
 
 test "the shortest failure is found from one that goes wrong much later" {
   (first, step, guesses) = (each(0, 1, 5, 1000, 1 << 40), each(1, 3), each(0..=2))
-  (bytes, lengths) = (
-    Layout.slice(Layout.integer(uint8)),
-    Lengths { shortest: first, longest: first + (3 << 54), step },
-  )
+  (bytes, lengths) = (byte_slice(), Lengths { shortest: first, longest: first + (3 << 54), step })
   late = failure_at(bytes, flags_after(1 << 50), lengths.longest, :invalid_value)
     else panic("a byte can be 2")
   shortest = shortest_failure(bytes, flags_after(first), lengths, :invalid_value, late, guesses)

@@ -4,15 +4,15 @@ import tasks
 import reinterpret {
   Case, Fit, Layout, Lengths, between, check, check_prefix, exactly, uint16, uint32, uint64, uint8,
 }
-import ./helpers { bad_value, byte, bytes, conditions_of, flag, largest, packet }
+import ./helpers { bad_value, conditions_of, largest }
+import ./layouts { byte, byte_array, byte_slice, flag, packet }
 
 fn word() -> Layout { Layout.integer(uint32) }
 
 test "the second half of 8 bytes is a word, and the skip counts in a wrong size" {
   wide = Layout.integer(uint64)
   expect check(wide, word(), skip: 4) is :safe
-  expect conditions_of(check(Layout.array(byte(), 8), word(), skip: 4)).checks
-    == [:address_is_multiple_of(4)]
+  expect conditions_of(check(byte_array(8), word(), skip: 4)).checks == [:address_is_multiple_of(4)]
   expect check(wide, word(), skip: 8) is :unusable(:wrong_size(8, 12))
   expect check_prefix(wide, word(), skip: 8) is :unusable(:wrong_size(8, 12))
   expect "{check(wide, Layout.slice(word()), skip: 3)}"
@@ -21,13 +21,13 @@ test "the second half of 8 bytes is a word, and the skip counts in a wrong size"
 
 test "padding may be skipped, but not read" {
   padded = Layout.record([("a", byte()), ("b", Layout.integer(uint16))])
-  expect check(padded, Layout.array(byte(), 2), skip: 2) is :safe
-  expect check(padded, Layout.array(byte(), 3), skip: 1) is :unusable(:reads_padding(bad))
+  expect check(padded, byte_array(2), skip: 2) is :safe
+  expect check(padded, byte_array(3), skip: 1) is :unusable(:reads_padding(bad))
     and (bad.sample.size, bad.name, bad.offset) == (4, "[0]", 1)
 }
 
 test "a packet behind a preamble is checked from the source's start" {
-  verdict = check(bytes().aligned_to(2), packet(), skip: 6)
+  verdict = check(byte_slice().aligned_to(2), packet(), skip: 6)
   expect "{verdict}" == """
     safe after checking, in order, that:
       the length is one of 10, 14, 18 and so on
@@ -59,7 +59,7 @@ test "a skipped tag isn't checked, though it decides what follows" {
 
 test "a prefix view starts after the skip, and only leaves over what follows it" {
   flags = Layout.slice(flag(), most: 2)
-  expect "{check_prefix(bytes(), flags, skip: 3)}" == """
+  expect "{check_prefix(byte_slice(), flags, skip: 3)}" == """
     safe after checking, in order, that:
       the length is at least 3
       for each element of the slice (up to 2 at +3, stride 1):
@@ -72,12 +72,12 @@ test "a prefix view starts after the skip, and only leaves over what follows it"
 }
 
 test "a length that's shorter than the skip never fits, even an empty destination" {
-  expect check(bytes(3), bytes(), skip: 3) is :safe
-  short = conditions_of(check(bytes(2), bytes(), skip: 3))
+  expect check(byte_slice(3), byte_slice(), skip: 3) is :safe
+  short = conditions_of(check(byte_slice(2), byte_slice(), skip: 3))
   expect short.checks == [:length_is(Lengths { shortest: 3, longest: largest })]
   expect short.counterexample is :length(2)
 
-  (three, empty) = (Layout.array(byte(), 3), Layout.record([]))
+  (three, empty) = (byte_array(3), Layout.record([]))
   expect check(three, empty, skip: 3) is :safe
   expect check(three, empty, skip: 4) is :unusable(:wrong_size(3, 4))
   expect check_prefix(three, empty, skip: 4) is :unusable(:wrong_size(3, 4))
@@ -85,21 +85,20 @@ test "a length that's shorter than the skip never fits, even an empty destinatio
 
 test "half of a huge array can be skipped" {
   half = 1 << 49
-  conditions =
-    conditions_of(check(Layout.array(byte(), 2 * half), Layout.array(flag(), half), skip: half))
-  expect conditions.checks is [:each_element(array)]
+  verdict = check(byte_array(2 * half), Layout.array(flag(), half), skip: half)
+  expect conditions_of(verdict).checks is [:each_element(array)]
     and (array.offset, array.count) == (562_949_953_421_312, half)
-  expect bad_value(conditions).offset == half and bad_value(conditions).name == "[0]"
+  expect bad_value(verdict).offset == half and bad_value(verdict).name == "[0]"
 }
 
 test "a layout needn't be safe as itself after a skip" {
   pairs = Layout.slice(Layout.record([("on", flag()), ("level", byte())]))
-  expect bad_value(conditions_of(check_prefix(pairs, pairs, skip: 1))).name == "[0].on"
+  expect bad_value(check_prefix(pairs, pairs, skip: 1)).name == "[0].on"
   expect check(byte(), byte(), skip: 1) is :unusable(:wrong_size(1, 2))
 }
 
 test "a view has to be aligned where the skip ends" {
-  verdict = check(Layout.array(byte(), 7), word(), skip: 3)
+  verdict = check(byte_array(7), word(), skip: 3)
   expect "{verdict}" == """
     safe after checking, in order, that:
       the address plus 3 is a multiple of 4
@@ -126,7 +125,7 @@ test "a view that a skip misaligns at every address is unusable, even if it's em
 
 test "a skip has to be a multiple of the smaller alignment" {
   (words, alignment) = (Layout.array(word(), 5), each(1, 2, 4, 8))
-  verdict = check_prefix(bytes().aligned_to(alignment), words, skip: 14)
+  verdict = check_prefix(byte_slice().aligned_to(alignment), words, skip: 14)
   if alignment >= 4 {
     expect "{verdict}" == never_aligned(14, alignment, 4)
   } else {
@@ -136,7 +135,7 @@ test "a skip has to be a multiple of the smaller alignment" {
     ]
   }
 
-  expect "{check_prefix(bytes().aligned_to(2), words, skip: 13)}" == never_aligned(13, 2, 4)
+  expect "{check_prefix(byte_slice().aligned_to(2), words, skip: 13)}" == never_aligned(13, 2, 4)
 }
 
 test "a wrong size, padding and having no valid value all come before never being aligned" {
@@ -150,7 +149,7 @@ test "a wrong size, padding and having no valid value all come before never bein
 
 test "the address is checked just if only some addresses align the view, and only those pass" {
   (ours, theirs, skip) = (each(1, 2, 4, 8), each(1, 2, 4, 8), each(0..=9))
-  verdict = check(bytes(skip).aligned_to(ours), bytes().aligned_to(theirs), skip)
+  verdict = check(byte_slice(skip).aligned_to(ours), byte_slice().aligned_to(theirs), skip)
   addresses = List.filled_by(8, i => (i + 1) * ours)
   misaligned = addresses.filter(address => (address + skip) % theirs != 0)
   expect (verdict is :safe) == misaligned.is_empty()
@@ -168,12 +167,14 @@ test "the address is checked just if only some addresses align the view, and onl
 test "the largest skip gets an answer, and a larger or a negative one panics" {
   flags = each(Layout.array(flag(), 2), Layout.slice(flag(), 2), Layout.slice(flag(), most: 2))
   skip = largest - 2
-  expect bad_value(conditions_of(check(bytes(), flags, skip))).offset == skip
-  expect bad_value(conditions_of(check_prefix(bytes(), flags, skip))).offset == skip
-  expect check(bytes(largest), bytes(), skip: largest) is :safe
+  expect bad_value(check(byte_slice(), flags, skip)).offset == skip
+  expect bad_value(check_prefix(byte_slice(), flags, skip)).offset == skip
+  expect check(byte_slice(largest), byte_slice(), skip: largest) is :safe
 
   mistake = each(-1, largest - 1)
   sim.allow_panics(2)
-  expect tasks.isolated(() => check(bytes(), flags, mistake)) fails tasks.StopReport { .. }
-  expect tasks.isolated(() => check_prefix(bytes(), flags, mistake)) fails tasks.StopReport { .. }
+  expect tasks.isolated(() => check(byte_slice(), flags, mistake)) fails tasks.StopReport { .. }
+  expect tasks.isolated(() => check_prefix(byte_slice(), flags, mistake)) fails tasks.StopReport {
+    ..,
+  }
 }

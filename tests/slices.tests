@@ -3,25 +3,26 @@ import reinterpret {
   Fit, Layout, Lengths, SliceChecks, ValueCheck, between, check, check_prefix, uint16, uint32,
   uint8,
 }
-import ./helpers { bad_value, byte, bytes, conditions_of, flag, largest, packet }
+import ./helpers { bad_value, conditions_of, largest }
+import ./layouts { byte, byte_array, byte_slice, flag, packet }
 
 test "words are bytes, and bytes are words at the right address and length" {
   words = Layout.slice(Layout.integer(uint32))
-  expect check(words, bytes()) is :safe
+  expect check(words, byte_slice()) is :safe
 
-  whole = conditions_of(check(bytes(), words))
+  whole = conditions_of(check(byte_slice(), words))
   multiples = Lengths { shortest: 0, longest: largest, step: 4 }
   expect whole.checks == [:address_is_multiple_of(4), :length_is(multiples)]
   expect whole.counterexample is :length(1)
   expect words.fit(12) == Fit { count: 3, left_over: 0 } and words.fit(10) is none
 
-  prefix = conditions_of(check_prefix(bytes(), words))
+  prefix = conditions_of(check_prefix(byte_slice(), words))
   expect prefix.checks == [:address_is_multiple_of(4)] and prefix.counterexample is :address(1)
   expect words.fit_prefix(10) == Fit { count: 2, left_over: 2 }
 }
 
 test "bytes are a packet after checking the length, the header and each item" {
-  verdict = check(bytes().aligned_to(2), packet())
+  verdict = check(byte_slice().aligned_to(2), packet())
   expect "{verdict}" == """
     safe after checking, in order, that:
       the length is one of 4, 8, 12 and so on
@@ -39,19 +40,18 @@ test "bytes are a packet after checking the length, the header and each item" {
 
 test "a packet is safe as itself, and shows its padding as bytes" {
   expect check(packet(), packet()) is :safe
-  expect check(packet(), bytes()) is :unusable(:reads_padding(bad))
+  expect check(packet(), byte_slice()) is :unusable(:reads_padding(bad))
     and (bad.sample.size, bad.name, bad.offset) == (4, "[1]", 1)
 }
 
 test "a record's slice can start and end where a fixed record would have padding" {
-  record = Layout.record([("a", Layout.integer(uint32)), ("b", byte()), ("rest", bytes())])
-  expect record.tail?.offset == 5 and check(record, bytes()) is :safe
-  expect conditions_of(check(Layout.array(byte(), 7), record)).checks
-    == [:address_is_multiple_of(4)]
+  record = Layout.record([("a", Layout.integer(uint32)), ("b", byte()), ("rest", byte_slice())])
+  expect record.tail?.offset == 5 and check(record, byte_slice()) is :safe
+  expect conditions_of(check(byte_array(7), record)).checks == [:address_is_multiple_of(4)]
   expect record.fit(7) == Fit { count: 2, left_over: 0 }
-  expect "{check(Layout.array(byte(), 4), record)}"
+  expect "{check(byte_array(4), record)}"
     == "unusable: the source's length is 4, and the destination's is at least 5"
-  expect check(bytes(5), record.aligned_to(1)) is :safe
+  expect check(byte_slice(5), record.aligned_to(1)) is :safe
 }
 
 test "even lengths never make an odd one, but can start with one" {
@@ -70,10 +70,11 @@ test "even lengths never make an odd one, but can start with one" {
 
 test "the empty slice is valid even if no element is" {
   (other, flags) = (Layout.ranged(uint8, [between(2, 3)]), Layout.slice(flag()))
-  conditions = conditions_of(check(Layout.slice(other), flags))
+  verdict = check(Layout.slice(other), flags)
+  conditions = conditions_of(verdict)
   expect conditions.are_met([], 0)
   expect not conditions.are_met([2], 0) and not conditions.are_met([3, 2], 0)
-  expect bad_value(conditions).sample.size == 1
+  expect bad_value(verdict).sample.size == 1
   expect check(Layout.slice(other, 1), flags) is :unusable(:never_valid(bad))
     and bad.sample.size == 1
 }
@@ -81,34 +82,34 @@ test "the empty slice is valid even if no element is" {
 test "padding only counts at the lengths that fit, and in the elements that are taken" {
   item = Layout.record([("a", byte()), ("b", Layout.integer(uint16))])
   source = Layout.record([("id", Layout.integer(uint16)), ("items", Layout.slice(item))])
-  short = conditions_of(check(source, bytes(most: 5)))
+  short = conditions_of(check(source, byte_slice(most: 5)))
   expect short.checks is [:length_is(_)] and short.counterexample is :length(6)
   for length in 0..12 {
     expect short.are_met(List.filled(length, u8(0)), 0) == (length == 2)
   }
 
-  expect check(source, bytes(most: 6)) is :unusable(:reads_padding(bad))
+  expect check(source, byte_slice(most: 6)) is :unusable(:reads_padding(bad))
     and (bad.sample.size, bad.name, bad.offset) == (6, "[3]", 3)
-  expect check_prefix(source, bytes(most: 3)) is :safe
-  expect check_prefix(source, bytes(most: 4)) is :unusable(:reads_padding(_))
+  expect check_prefix(source, byte_slice(most: 3)) is :safe
+  expect check_prefix(source, byte_slice(most: 4)) is :unusable(:reads_padding(_))
 }
 
 test "every element is checked, even if the first million can't be wrong" {
-  source = Layout.record([("flags", Layout.array(flag(), 1_000_000)), ("rest", bytes())])
-  conditions = conditions_of(check(source, Layout.slice(flag())))
+  source = Layout.record([("flags", Layout.array(flag(), 1_000_000)), ("rest", byte_slice())])
+  verdict = check(source, Layout.slice(flag()))
   is_flag = ValueCheck { name: "[]", offset: 0, integer: uint8, allowed: [between(0, 1)] }
-  expect conditions.checks is [:each_in_slice(slice)]
+  expect conditions_of(verdict).checks is [:each_in_slice(slice)]
     and slice
       == SliceChecks { name: "", offset: 0, stride: 1, most: none, checks: [:value(is_flag)] }
 
-  bad = bad_value(conditions)
+  bad = bad_value(verdict)
   expect bad.sample.size == 1_000_001 and bad.name == "[1000000]"
 }
 
 test "rows of different widths first fit where they line up" {
-  source = Layout.slice(Layout.array(byte(), 1009))
+  source = Layout.slice(byte_array(1009))
   verdict = check(source, Layout.slice(Layout.array(flag(), 997)))
-  expect bad_value(conditions_of(verdict)).sample.size == 1_005_973
+  expect bad_value(verdict).sample.size == 1_005_973
   expect "{verdict}" == """
     safe after checking, in order, that:
       the length is one of 0, 997, 1994 and so on
@@ -128,14 +129,14 @@ test "the checks refuse a length that the source can't have, even if it fits" {
 }
 
 test "only the very longest length may be the one that goes wrong" {
-  expect "{check(bytes(), bytes(most: largest - 1))}" == """
+  expect "{check(byte_slice(), byte_slice(most: largest - 1))}" == """
     safe after checking, in order, that:
       the length is 0..={largest - 1}
     counterexample: a source of length {largest}
     """
 
-  source = Layout.record([("flags", Layout.array(flag(), largest - 1)), ("rest", bytes())])
-  bad = bad_value(conditions_of(check(source, Layout.slice(flag()))))
+  source = Layout.record([("flags", Layout.array(flag(), largest - 1)), ("rest", byte_slice())])
+  bad = bad_value(check(source, Layout.slice(flag())))
   expect bad.sample.size == largest and bad.offset == largest - 1
 }
 
@@ -143,8 +144,8 @@ test "an element is named through each record that it's in" {
   outer = Layout.record([("mark", byte()), ("packet", packet().aligned_to(1))])
   source = Layout.record([
     ("head", Layout.array(Layout.ranged(uint8, [between(1, 1)]), 10)),
-    ("rest", bytes()),
+    ("rest", byte_slice()),
   ])
-  bad = bad_value(conditions_of(check_prefix(source, outer)))
+  bad = bad_value(check_prefix(source, outer))
   expect (bad.sample.size, bad.name, bad.offset) == (17, "packet.items[2].on", 13)
 }

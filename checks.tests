@@ -84,7 +84,7 @@ test "checks pass just the valid values, and each one fails for some value" (see
   }
 }
 
-test "checks agree with the plain reader on longer values" (seed: u64) {
+test "checks agree with the model on longer values" (seed: u64) {
   var rng = random.new(seed)
   for size in 5..40 {
     source = random_layout(edit rng, size, random_style(edit rng))

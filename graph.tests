@@ -38,7 +38,7 @@ fn stored(integer: Integer, value: i128) -> List<u8?> {
   bytes
 }
 
-test "a graph reads every byte string as the plain reader does" (seed: u64) {
+test "a graph reads every byte string as the model does" (seed: u64) {
   var rng = random.new(seed)
   for size in 0..=4 {
     layout = random_layout(edit rng, size, random_style(edit rng))

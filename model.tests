@@ -1,4 +1,4 @@
-// The plain version that the tests compare the graphs with. It reads one whole value at a time,
+// The slow model that the tests compare the graphs with. It reads one whole value at a time,
 // and lists every value of a small layout. A byte is none if it was never written.
 import random { Rng }
 import ./integer { Integer, Interval }

@@ -137,7 +137,7 @@ test "one answer says just what asking at each length does" (seed: u64) {
   }
 }
 
-// Tries any checks at each short length, against the plain reader of the bytes after the skip.
+// Tries any checks at each short length, against the model's reading of the bytes after the skip.
 fn expect_exact_checks(edit rng: Rng, source: Layout, destination: Layout, skip: Size) {
   view = View.all[rng.below(2)]
   :safe_after(conditions) = judge(source, destination, view, skip) else return

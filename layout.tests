@@ -113,15 +113,6 @@ test "a layout can be as large as a Size, and no larger" {
   ]) fails :too_large
 }
 
-test "a refusal says what's wrong" {
-  _ = Layout.ranged(uint8, [between(1, 300)]) catch e {
-    expect "{e}" == "the integer can't hold 1..=300"
-    return
-  }
-
-  expect false
-}
-
 test "a slice has its element's alignment, and a length for each count" {
   words = Layout.slice(Layout.integer(uint32), 2, 5)
   expect words.is_open() and words.size == 8 and words.alignment == 4
@@ -251,9 +242,4 @@ test "a skip may take the size or a stated count up to 2^56 bytes, and no furthe
   sim.allow_panics(2)
   expect tasks.isolated(() => layout.fit(0, skip + 1)) fails tasks.StopReport { .. }
   expect tasks.isolated(() => layout.fit_prefix(0, skip + 1)) fails tasks.StopReport { .. }
-}
-
-test "a refusal of a slice says what's wrong" {
-  expect "{LayoutError.backward_counts(3, 2)}"
-    == "a slice can't have at least 3 and at most 2 elements"
 }

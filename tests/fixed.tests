@@ -3,7 +3,7 @@ import reinterpret {
   Case, Integer, Layout, between, check, check_prefix, exactly, int16, int32, int64, int8, uint16,
   uint32, uint64, uint8,
 }
-import ./helpers { bad_value, conditions_of }
+import ./helpers { bad_value, conditions_of, printed_checks }
 import ./layouts { byte, byte_array, flag }
 
 fn optional(take payload: Layout) -> Layout {
@@ -279,4 +279,14 @@ test "an array of realigned elements has their padding" {
   expect check(rows, spaced) is :safe
   source = Layout.record([("flags", Layout.array(flag(), 3999)), ("stray", byte())])
   expect bad_value(check(source, rows)).name == "[999][3]"
+}
+
+test "a signed, big-endian integer of 3 bytes is checked at both ends of its range" {
+  sample = Integer { size: 3, is_signed: true }.big_endian()
+  verdict = check(byte_array(3), Layout.ranged(sample, [between(-1000, 1000)]))
+  expect printed_checks(verdict) == ["the value (i24be at +0) is -1000..=1000"]
+
+  conditions = conditions_of(verdict)
+  expect conditions.are_met([0xff, 0xfc, 0x18], 1) and not conditions.are_met([0xff, 0xfc, 0x17], 1)
+  expect conditions.are_met([0x00, 0x03, 0xe8], 1) and not conditions.are_met([0x00, 0x03, 0xe9], 1)
 }

@@ -12,3 +12,9 @@ pub fn bad_value(verdict: Verdict) -> BadValue {
   :value(bad) = conditions_of(verdict).counterexample else panic("a value is the counterexample")
   bad
 }
+
+// Returns the lines between the heading and the counterexample, without their indents.
+pub fn printed_checks(verdict: Verdict) -> List<Text> {
+  lines = "{verdict}".lines()
+  lines[1..lines.size - 1].map(line => Text(line.trim()))
+}

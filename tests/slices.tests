@@ -1,7 +1,7 @@
 // What a user sees of slices.
 import reinterpret {
   Fit, Layout, Lengths, SliceChecks, ValueCheck, between, check, check_prefix, uint16, uint32,
-  uint8,
+  uint64, uint8,
 }
 import ./helpers { bad_value, conditions_of, largest }
 import ./layouts { byte, byte_array, byte_slice, flag, packet }
@@ -148,4 +148,12 @@ test "an element is named through each record that it's in" {
   ])
   bad = bad_value(check_prefix(source, outer))
   expect (bad.sample.size, bad.name, bad.offset) == (17, "packet.items[2].on", 13)
+}
+
+test "elements that allow any value still have their padding" {
+  words = Layout.slice(Layout.integer(uint64))
+  padded = Layout.slice(Layout.record([("a", byte()), ("b", Layout.integer(uint32))]))
+  expect check(words, padded) is :safe
+  expect check(padded, words) is :unusable(:reads_padding(bad))
+    and "{bad}" == "[00 ?? ?? ?? 00 00 00 00], where [0] at +0 is invalid"
 }

@@ -119,7 +119,7 @@ A value counterexample is as short as any that fits and shows the reason. It has
 - A negative skip panics. So does one over `destination.max_skip()`, which would take its size, or a count that it states, past 2^56 bytes.
 
 ## How it works, and how fast
-Each layout becomes a graph whose edges are ranges of bytes, with a loop for each array (graph.stet and building.stet). The two graphs are walked together, keeping the pairs of nodes that a source value can reach (compare.stet). Inside arrays those pairs usually soon repeat, and the walk skips ahead. If they don't, it finds where each pair leads after 1, 2, 4 and so on elements.
+Each layout becomes a graph whose edges are ranges of bytes, with a loop for each array (graph.stet and building.stet). The two graphs are walked together, keeping the pairs of nodes that a source value can reach (compare.stet). Inside arrays those pairs usually soon repeat, and the walk jumps ahead. If they don't, it finds where each pair leads after 1, 2, 4 and so on elements.
 
 First, each layout is simplified (simplify.stet). A *plain* part, which has no padding and allows any bytes, becomes just those bytes. A union's cases become one if their payloads differ only in names, alignments and how their plain parts are written. The destination's cases still get their own checks, so if a payload can fail, only those that the source can't tell apart stay merged (merging.stet and tags.stet).
 
@@ -211,4 +211,4 @@ The proofs don't say that a call returns. One could still panic, run out of memo
 - When `Layout.record` and `Layout.union` fail, and which error any constructor gives.
 - That `uint8` to `int64`, `big_endian()`, `between` and `exactly` describe the integers and values that they're named for.
 
-The tests also compare every part with a plain reader (model.tests), which shares no code with meaning.stet, and so would show a slip in it. They use every kind of byte string for random layouts of up to 4 bytes, and sampled values for longer ones. A walk that skips ahead is compared with the same layouts written out without arrays, simplified layouts with the ones that they came from, and a view with a skip with a record that begins with padding.
+The tests also compare every part with a plain reader (model.tests), which shares no code with meaning.stet, and so would show a slip in it. They use every kind of byte string for random layouts of up to 4 bytes, and sampled values for longer ones. A walk that jumps ahead is compared with the same layouts written out without arrays, simplified layouts with the ones that they came from, and a view with a skip with a record that begins with padding.

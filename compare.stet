@@ -4,7 +4,7 @@
 // The walk keeps the pairs of nodes that some source value can reach at the current offset, with
 // one example for each. Values that reach the same pair have the same future, so the work depends
 // on the number of pairs and not on the number of values. Where both graphs are in arrays, the
-// same edges repeat, and the walk skips to where one of the arrays ends.
+// same edges repeat, and the walk jumps to where one of the arrays ends.
 part proofs/no_value_missed, proofs/real_paths
 
 import sorted { SortedMap }
@@ -15,7 +15,7 @@ import ./path {
   Pair, Path, are_spelled, chain, empty_paths, ends_of, is_chain, is_spelled, one_to_each_pair,
   pairs_of,
 }
-import ./skip { Skip, longest_skip }
+import ./jump { Jump, longest_jump }
 import ./trail { Piece, Sample, Trail, Trails, forgotten, no_bytes, undefined_byte }
 
 // Arrays that never line up need new trails for each element. So that their memory doesn't grow
@@ -85,13 +85,13 @@ internal spec fn Findings.are_right(
 // duplicate.
 data Candidate { path: Path, last: Trail }
 
-// Paths that have skipped ahead, and wait for the others to reach their offset. There's only one
+// Paths that have jumped ahead, and wait for the others to reach their offset. There's only one
 // for each offset and pair, or a new one could be waiting for every element of an array.
 type Arrivals = SortedMap<(Size, NodeId, NodeId), Path>
 
 type Periods = Map<(List<Pair>, Size, Size), List<Path>>
 
-// The paths from one pair across some number of a skip's periods.
+// The paths from one pair across some number of a jump's periods.
 type Leaps = Map<(Pair, Size), List<Path>>
 
 // For some of the destination's integers, each pair at which a walk read one of its bytes.
@@ -103,7 +103,7 @@ type Walk {
   graphs: Graphs,
   trails: Trails,
   can_fail: List<Bool>,
-  max_lap: Size,  // The longest cycle of periods that a skip looks for.
+  max_lap: Size,  // The longest cycle of periods that a jump looks for.
 
   // The periods that have been crossed, by their first pairs, offset and length. Without these,
   // each level of nested arrays would double the work.
@@ -112,7 +112,7 @@ type Walk {
   // The pairs of each integer that's being watched.
   seen: Map<Size, Set<Pair>> = Map(),
 
-  // These are only kept so that find_skip doesn't allocate.
+  // These are only kept so that find_jump doesn't allocate.
   source_spans: List<Span> = [],
   destination_spans: List<Span> = [],
 }
@@ -234,7 +234,7 @@ fn Walk.failure(self, path: Path, size: Size) -> Failure {
   if path.trail != forgotten { return failure_on(path, @trails) }
 
   // A second walk forgets no trail. But from the end of the integer that's wrong it only follows
-  // values that have failed, and those skip over the source's arrays whatever the destination has.
+  // values that have failed, and those jump over the source's arrays whatever the destination has.
   var walk = Walk { ..self, trails: Trails(), periods: Map() }
   middle = min(path.bytes_read + 7, size)
   first = walk.cross([walk.start()], 0, middle)
@@ -262,12 +262,12 @@ fn Walk.cross(edit self, starts: [Pair], from: Size, to: Size) -> List<Path> {
   claim @went_on_from(old self), @has(result, start, to), @covers(starts, from, ends_of(result), to)
 
   var paths = empty_paths(starts), offset = from, candidates = List<Candidate>()
-  var skipping = Map<Skip, List<Path>>(), ahead = Arrivals.new(), skips = 0
+  var jumping = Map<Jump, List<Path>>(), ahead = Arrivals.new(), jumps = 0
   while offset < to {
     invariant @went_on_from(old self),
       from <= offset <= to,
       candidates.is_empty(),
-      skipping.is_empty()
+      jumping.is_empty()
     invariant @has(paths, start, offset), @has_arrivals(ahead, start, offset + 1, to)
     invariant every probe: Probe {
       if probe.suits(@can_fail, to) and @graphs.is_among(probe, from, starts) {
@@ -275,21 +275,21 @@ fn Walk.cross(edit self, starts: [Pair], from: Size, to: Size) -> List<Path> {
       }
     }
 
-    @step_or_group(paths, offset, to, edit candidates, edit skipping, proof_only(start))
-    if not skipping.is_empty() {
-      // With more skips than nodes, this stretch is going through an array one element at a time,
+    @step_or_group(paths, offset, to, edit candidates, edit jumping, proof_only(start))
+    if not jumping.is_empty() {
+      // With more jumps than nodes, this stretch is going through an array one element at a time,
       // so it stops keeping their periods. Dropping older ones instead would slow down nested
       // arrays.
-      skips += 1
-      kept: Periods? = if skips > @graphs.node_count() {
+      jumps += 1
+      kept: Periods? = if jumps > @graphs.node_count() {
         replace(edit @periods, Map())
       } else {
         none
       }
 
-      // allow(may-not-terminate): a skip crosses one period, which is at most half of this stretch.
-      @take_skips(
-        replace(edit skipping, Map()),
+      // allow(may-not-terminate): a jump crosses one period, which is at most half of this stretch.
+      @take_jumps(
+        replace(edit jumping, Map()),
         edit ahead,
         proof_only(start),
         proof_only(offset),
@@ -306,38 +306,38 @@ fn Walk.cross(edit self, starts: [Pair], from: Size, to: Size) -> List<Path> {
   paths
 }
 
-// Each path either takes one step, or joins the group of those that can take the same skip.
+// Each path either takes one step, or joins the group of those that can take the same jump.
 fn Walk.step_or_group(
   edit self,
   paths: [Path],
   offset: Size,
   to: Size,
   edit candidates: List<Candidate>,
-  edit skipping: Map<Skip, List<Path>>,
+  edit jumping: Map<Jump, List<Path>>,
   start: ProofOnly<Start>,
 ) {
   proved require @can_go(start, offset + 1, to),
     @has(paths, start, offset),
     candidates.is_empty(),
-    skipping.is_empty()
+    jumping.is_empty()
   claim @went_on_from(old self),
     @has_candidates(candidates, start, offset + 1),
-    @has_groups(skipping, start, offset, to)
+    @has_groups(jumping, start, offset, to)
   claim every probe: Probe {
     if probe.suits(@can_fail, to) and @graphs.is_on(probe, offset, paths) {
-      @graphs.is_placed(probe, offset, candidates, skipping)
+      @graphs.is_placed(probe, offset, candidates, jumping)
     }
   }
 
   for path in paths {
     invariant @has_candidates(candidates, start, offset + 1),
-      @has_groups(skipping, start, offset, to)
+      @has_groups(jumping, start, offset, to)
 
     proof @graphs.stay_in_step(path, start, offset)
-    if @find_skip(path.pair, offset, to) is some(skip) {
-      spec before = skipping
-      skipping.get_or_insert(skip, []).push(path)
-      proof @graphs.join_group(before, skipping, skip, path, offset)
+    if @find_jump(path.pair, offset, to) is some(jump) {
+      spec before = jumping
+      jumping.get_or_insert(jump, []).push(path)
+      proof @graphs.join_group(before, jumping, jump, path, offset)
     } else {
       @watch(path.pair)
       @step(path, offset, edit candidates, start)
@@ -354,33 +354,33 @@ fn Walk.watch(edit self, pair: Pair) {
   if edit @seen.get(number) is some(pairs) { pairs.add(pair) }
 }
 
-fn Walk.take_skips(
+fn Walk.take_jumps(
   edit self,
-  skipping: Map<Skip, List<Path>>,
+  jumping: Map<Jump, List<Path>>,
   edit ahead: Arrivals,
   start: ProofOnly<Start>,
   offset: ProofOnly<Int>,
   to: ProofOnly<Int>,
 ) {
   proved require @can_go(start, offset, to),
-    @has_groups(skipping, start, offset, to),
+    @has_groups(jumping, start, offset, to),
     @has_arrivals(ahead, start, offset + 1, to)
   claim @went_on_from(old self), @has_arrivals(ahead, start, offset + 1, to)
   claim every probe: Probe {
     if probe.suits(@can_fail, to)
-        and (@graphs.is_waiting(probe, old ahead) or @graphs.is_grouped(probe, offset, skipping)) {
+        and (@graphs.is_waiting(probe, old ahead) or @graphs.is_grouped(probe, offset, jumping)) {
       @graphs.is_waiting(probe, ahead)
     }
   }
 
-  for skip, group in skipping {
+  for jump, group in jumping {
     invariant @went_on_from(old self), @has_arrivals(ahead, start, offset + 1, to)
     invariant every probe: Probe {
       if @graphs.is_waiting(probe, old ahead) { @graphs.is_waiting(probe, ahead) }
     }
 
     invariant every probe: Probe {
-      every other, members in skipping {
+      every other, members in jumping {
         if not _rest.has(other)
             and probe.suits(@can_fail, to)
             and @graphs.is_on(probe, offset, members) {
@@ -389,9 +389,9 @@ fn Walk.take_skips(
       }
     }
 
-    prove @is_group(group, skip, start, offset, to)
-    arrivals = @take_skip(group, skip, start)
-    end = skip.end()
+    prove @is_group(group, jump, start, offset, to)
+    arrivals = @take_jump(group, jump, start)
+    end = jump.end()
     prove end > offset
     spec before = ahead
     for done, path in arrivals {
@@ -458,7 +458,7 @@ fn Walk.arrive(
   offset
 }
 
-fn Walk.find_skip(edit self, pair: Pair, offset: Size, to: Size) -> Skip? {
+fn Walk.find_jump(edit self, pair: Pair, offset: Size, to: Size) -> Jump? {
   proved require @graphs.are_ready(),
     @graphs.are_at(pair, offset),
     offset < to <= @graphs.source.size()
@@ -468,75 +468,75 @@ fn Walk.find_skip(edit self, pair: Pair, offset: Size, to: Size) -> Skip? {
     destination_spans: @destination_spans,
   })
 
-  claim if result is some(skip) { is_ahead(skip, offset, to) and @graphs.can_skip(pair, skip) }
+  claim if result is some(jump) { is_ahead(jump, offset, to) and @graphs.can_jump(pair, jump) }
 
   @graphs.source.find_spans(pair.source, offset, edit @source_spans)
   if @source_spans.is_empty() { return none }
   @graphs.destination.find_spans(pair.destination, offset, edit @destination_spans)
-  longest_skip(@source_spans, @destination_spans, offset, to)
+  longest_jump(@source_spans, @destination_spans, offset, to)
 }
 
-// Extends the paths to the end of the skip. Every period has the same edges, so the first one
+// Extends the paths to the end of the jump. Every period has the same edges, so the first one
 // stands in for them all.
-fn Walk.take_skip(edit self, paths: [Path], skip: Skip, start: ProofOnly<Start>) -> List<Path> {
-  proved require @can_take(skip, ends_of(paths)), @has(paths, start, skip.start)
-  claim @went_on_from(old self), @has(result, start, skip.after(skip.count))
-  claim @covers(ends_of(paths), skip.start, ends_of(result), skip.after(skip.count))
+fn Walk.take_jump(edit self, paths: [Path], jump: Jump, start: ProofOnly<Start>) -> List<Path> {
+  proved require @can_take(jump, ends_of(paths)), @has(paths, start, jump.start)
+  claim @went_on_from(old self), @has(result, start, jump.after(jump.count))
+  claim @covers(ends_of(paths), jump.start, ends_of(result), jump.after(jump.count))
 
   // Periods are crossed until the same pairs come back. A lap is twice as long each time that they
   // don't (this is Brent's method). Pairs that go round cycles of different lengths may hardly ever
   // come back together, so once laps are too long, the rest is crossed in one leap.
-  var done = copy paths, left = skip.count, longest_lap = 1
+  var done = copy paths, left = jump.count, longest_lap = 1
   while left > 0 {
     invariant @went_on_from(old self),
-      0 <= left <= skip.count,
+      0 <= left <= jump.count,
       longest_lap >= 1,
       are_spelled(done, @trails)
 
     // The paths so far are real, and between them they stand for every value.
-    invariant @graphs.have_skipped(done, skip, start, skip.count - left)
-    invariant @covers_laps(ends_of(paths), ends_of(done), skip, skip.count - left)
+    invariant @graphs.have_jumped(done, jump, start, jump.count - left)
+    invariant @covers_laps(ends_of(paths), ends_of(done), jump, jump.count - left)
 
     starts = pairs_of(done)
     (lap, periods, is_cycle) = if longest_lap <= @max_lap {
-      @find_lap(starts, skip, min(longest_lap, left))
+      @find_lap(starts, jump, min(longest_lap, left))
     } else {
       var known = Leaps()
-      (@leap(starts, skip, left, edit known), left, false)
+      (@leap(starts, jump, left, edit known), left, false)
     }
 
     laps = if is_cycle { left / periods } else { 1 }
-    rest = @repeat(lap, laps, proof_only(skip), proof_only(starts), proof_only(periods))
+    rest = @repeat(lap, laps, proof_only(jump), proof_only(starts), proof_only(periods))
     spec before = done
     done = chain(edit @trails, done, rest)
-    proof @graphs.skip_on(done, before, rest, skip, start, skip.count - left, laps * periods)
+    proof @graphs.jump_on(done, before, rest, jump, start, jump.count - left, laps * periods)
     left -= laps * periods
     if not is_cycle { longest_lap *= 2 }
   }
 
   spec ends = ends_of(done)
-  arrivals = @leave(done, skip, start)
-  proof @all_laps(ends_of(paths), ends, ends_of(arrivals), skip)
+  arrivals = @leave(done, jump, start)
+  proof @all_laps(ends_of(paths), ends, ends_of(arrivals), jump)
   arrivals
 }
 
 // Crosses periods until the pairs come back, or `most` of them. Returns the paths, how many periods
 // they cross, and whether the pairs came back.
-fn Walk.find_lap(edit self, starts: [Pair], skip: Skip, most: Int) -> (List<Path>, Int, Bool) {
-  proved require @can_take(skip, starts), most >= 1
+fn Walk.find_lap(edit self, starts: [Pair], jump: Jump, most: Int) -> (List<Path>, Int, Bool) {
+  proved require @can_take(jump, starts), most >= 1
   claim @went_on_from(old self), 1 <= result.1 <= most, not result.2 or ends_of(result.0) == starts
-  claim @has_lap(result.0, skip, starts, result.1)
+  claim @has_lap(result.0, jump, starts, result.1)
 
-  var lap = @cross_period(starts, skip), periods = 1
+  var lap = @cross_period(starts, jump), periods = 1
   loop {
     ends = pairs_of(lap)
     is_cycle = ends == starts
     if is_cycle or periods == most { return (lap, periods, is_cycle) }
-    period = @cross_period(ends, skip)
+    period = @cross_period(ends, jump)
     lap = @chain_laps(
       lap,
       period,
-      proof_only(skip),
+      proof_only(jump),
       proof_only(starts),
       proof_only(periods),
       proof_only(1),
@@ -551,23 +551,23 @@ fn Walk.repeat(
   edit self,
   lap: [Path],
   times: Size,
-  skip: ProofOnly<Skip>,
+  jump: ProofOnly<Jump>,
   starts: ProofOnly<[Pair]>,
   periods: ProofOnly<Int>,
 ) -> List<Path> {
-  proved require @can_take(skip, starts), @has_lap(lap, skip, starts, periods), periods >= 1
-  proved require times == 1 or (times > 1 and ends_of(lap) == starts), times * periods <= skip.count
+  proved require @can_take(jump, starts), @has_lap(lap, jump, starts, periods), periods >= 1
+  proved require times == 1 or (times > 1 and ends_of(lap) == starts), times * periods <= jump.count
   claim @went_on_from(old self),
-    @has_lap(result, skip, starts, times * periods),
+    @has_lap(result, jump, starts, times * periods),
     ends_of(result) == ends_of(lap)
   decreases times
 
   if times <= 1 { return copy lap }
-  half = @repeat(lap, times / 2, skip, starts, periods)
+  half = @repeat(lap, times / 2, jump, starts, periods)
   spec halfway = times / 2 * periods
-  even = @chain_laps(half, half, skip, starts, proof_only(halfway), proof_only(halfway))
+  even = @chain_laps(half, half, jump, starts, proof_only(halfway), proof_only(halfway))
   if times % 2 == 0 { return even }
-  @chain_laps(even, lap, skip, starts, proof_only(2 * halfway), periods)
+  @chain_laps(even, lap, jump, starts, proof_only(2 * halfway), periods)
 }
 
 // Crosses this many periods from each pair by itself. That's slower than finding a short cycle, but
@@ -575,27 +575,27 @@ fn Walk.repeat(
 fn Walk.leap(
   edit self,
   starts: [Pair],
-  skip: Skip,
+  jump: Jump,
   periods: Size,
   edit known: Leaps,
 ) -> List<Path> {
-  proved require @can_take(skip, starts), periods >= 1, @has_leaps(known, skip)
-  claim @went_on_from(old self), @has_lap(result, skip, starts, periods), @has_leaps(known, skip)
+  proved require @can_take(jump, starts), periods >= 1, @has_leaps(known, jump)
+  claim @went_on_from(old self), @has_lap(result, jump, starts, periods), @has_leaps(known, jump)
 
   var paths = List<Path>()
   for done, start in starts {
-    invariant @covers_laps(starts[..done], ends_of(paths), skip, periods)
+    invariant @covers_laps(starts[..done], ends_of(paths), jump, periods)
 
     origin = u32(done)
-    own = @leap_from(start, skip, periods, edit known)
+    own = @leap_from(start, jump, periods, edit known)
     spec before = paths
     paths.append(own.map(path => Path { ..path, origin }))
-    proof @add_leap(paths, before, own, skip, starts, origin, periods)
+    proof @add_leap(paths, before, own, jump, starts, origin, periods)
   }
 
   spec ends = ends_of(paths)
   distinct = one_to_each_pair(paths)
-  proof @graphs.cover_more(@can_fail, starts, ends, ends_of(distinct), skip, periods)
+  proof @graphs.cover_more(@can_fail, starts, ends, ends_of(distinct), jump, periods)
   distinct
 }
 
@@ -603,22 +603,22 @@ fn Walk.leap(
 fn Walk.leap_from(
   edit self,
   start: Pair,
-  skip: Skip,
+  jump: Jump,
   periods: Size,
   edit known: Leaps,
 ) -> List<Path> {
-  proved require @can_take(skip, [start]), periods >= 1, @has_leaps(known, skip)
-  claim @went_on_from(old self), @has_lap(result, skip, [start], periods), @has_leaps(known, skip)
+  proved require @can_take(jump, [start]), periods >= 1, @has_leaps(known, jump)
+  claim @went_on_from(old self), @has_lap(result, jump, [start], periods), @has_leaps(known, jump)
 
-  if periods == 1 { return @cross_period([start], skip) }
+  if periods == 1 { return @cross_period([start], jump) }
   if known.get((start, periods)) is some(paths) { return paths }
   (early, late) = (periods / 2, periods - periods / 2)
-  first = @leap_from(start, skip, early, edit known)
-  second = @leap(pairs_of(first), skip, late, edit known)
+  first = @leap_from(start, jump, early, edit known)
+  second = @leap(pairs_of(first), jump, late, edit known)
   paths = @chain_laps(
     first,
     second,
-    proof_only(skip),
+    proof_only(jump),
     proof_only([start]),
     proof_only(early),
     proof_only(late),
@@ -632,59 +632,59 @@ fn Walk.chain_laps(
   edit self,
   first: [Path],
   second: [Path],
-  skip: ProofOnly<Skip>,
+  jump: ProofOnly<Jump>,
   starts: ProofOnly<[Pair]>,
   early: ProofOnly<Int>,
   late: ProofOnly<Int>,
 ) -> List<Path> {
-  proved require @is_ready(), skip.is_possible(), early >= 1, late >= 1
-  proved require @has_lap(first, skip, starts, early), @has_lap(second, skip, ends_of(first), late)
+  proved require @is_ready(), jump.is_possible(), early >= 1, late >= 1
+  proved require @has_lap(first, jump, starts, early), @has_lap(second, jump, ends_of(first), late)
   claim @went_on_from(old self),
-    @has_lap(result, skip, starts, early + late),
+    @has_lap(result, jump, starts, early + late),
     ends_of(result) == ends_of(second)
 
   paths = chain(edit @trails, first, second)
-  proof @graphs.lap_on(paths, first, second, skip, starts, early, late)
+  proof @graphs.lap_on(paths, first, second, jump, starts, early, late)
   paths
 }
 
-fn Walk.cross_period(edit self, starts: [Pair], skip: Skip) -> List<Path> {
-  proved require @can_take(skip, starts)
-  claim @went_on_from(old self), @has_lap(result, skip, starts, 1)
+fn Walk.cross_period(edit self, starts: [Pair], jump: Jump) -> List<Path> {
+  proved require @can_take(jump, starts)
+  claim @went_on_from(old self), @has_lap(result, jump, starts, 1)
 
-  key = (copy starts, skip.start, skip.period)
-  proof @graphs.start_period(starts, skip)
+  key = (copy starts, jump.start, jump.period)
+  proof @graphs.start_period(starts, jump)
   if @periods.get(key) is some(known) {
     prove @has_period(key, known)
-    proof @graphs.one_lap(known, skip, starts)
-    proof @first_lap(starts, ends_of(known), skip)
+    proof @graphs.one_lap(known, jump, starts)
+    proof @first_lap(starts, ends_of(known), jump)
     return known
   }
 
-  paths = @cross(starts, skip.start, skip.start + skip.period)
-  proof @graphs.one_lap(paths, skip, starts)
-  proof @first_lap(starts, ends_of(paths), skip)
+  paths = @cross(starts, jump.start, jump.start + jump.period)
+  proof @graphs.one_lap(paths, jump, starts)
+  proof @first_lap(starts, ends_of(paths), jump)
   @periods[key] = paths
   paths
 }
 
-// Moves the paths out of each loop that ends with the skip.
-fn Walk.leave(self, take paths: List<Path>, skip: Skip, start: ProofOnly<Start>) -> List<Path> {
+// Moves the paths out of each loop that ends with the jump.
+fn Walk.leave(self, take paths: List<Path>, jump: Jump, start: ProofOnly<Start>) -> List<Path> {
   proved require @is_ready(),
-    skip.is_possible(),
+    jump.is_possible(),
     are_spelled(paths, @trails),
-    @graphs.have_skipped(paths, skip, start, skip.count)
-  claim @has(result, start, skip.after(skip.count))
+    @graphs.have_jumped(paths, jump, start, jump.count)
+  claim @has(result, start, jump.after(jump.count))
   claim result.size == paths.size
-    and every i, path in result { path.pair == @graphs.left(paths[i].pair, skip, skip.count) }
+    and every i, path in result { path.pair == @graphs.left(paths[i].pair, jump, jump.count) }
 
-  end = skip.end()
+  end = jump.end()
   for done, edit path in paths {
     invariant every i, each in paths {
       identical(
         each,
         if i < done {
-          Path { ..(old paths)[i], pair: @graphs.left((old paths)[i].pair, skip, skip.count) }
+          Path { ..(old paths)[i], pair: @graphs.left((old paths)[i].pair, jump, jump.count) }
         } else {
           (old paths)[i]
         },
@@ -694,15 +694,15 @@ fn Walk.leave(self, take paths: List<Path>, skip: Skip, start: ProofOnly<Start>)
     path.pair = Pair {
       source: @graphs.source.leave_if_over(
         path.pair.source,
-        skip.source,
+        jump.source,
         end,
-        proof_only(skip.start),
+        proof_only(jump.start),
       ),
       destination: @graphs.destination.leave_if_over(
         path.pair.destination,
-        skip.destination,
+        jump.destination,
         end,
-        proof_only(skip.start),
+        proof_only(jump.start),
       ),
     }
   }

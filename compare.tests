@@ -62,7 +62,7 @@ test "a graph has no failure against itself" (seed: u64, size: u8) {
     and findings.padding_read is none
 }
 
-// Returns the same bytes with each array written out as a record, so that no array is skipped.
+// Returns the same bytes with each array written out as a record, which a walk can't jump over.
 fn unrolled(layout: Layout) -> Layout {
   match layout.shape {
     :integer(_, _) | :slice(_, _) => layout
@@ -112,7 +112,7 @@ fn expect_same_as_unrolled(source: Layout, destination: Layout) {
   expect_true_examples(fast, source, destination, source.size)
 }
 
-test "skipping finds just what walking every byte finds" (seed: u64) {
+test "jumping finds just what walking every byte finds" (seed: u64) {
   var rng = random.new(seed)
   for size in [7, 12, 24, 36, 60, 120] {
     source = random_layout(edit rng, size, random_style(edit rng))
@@ -171,7 +171,7 @@ test "a counterexample that's all one byte until it goes wrong needs no room for
   expect paths.size == 2 and paths.all(path => path.trail != forgotten)
 }
 
-test "of the paths that skip to one offset and pair, only the one that fails first waits" {
+test "of the paths that jump to one offset and pair, only the one that fails first waits" {
   var ahead = Arrivals.new()
   pair = Pair { source: accepted, destination: rejected }
   for bytes_read in [5, 3, 9] {

@@ -4,7 +4,7 @@
 // nodes. So cases whose payloads hold the same values become one case. Names and alignments are
 // dropped, or they'd hide that two payloads are the same.
 //
-// A walk can only skip ahead where two arrays line up, and an array of bytes lines up with any
+// A walk can only jump ahead where two arrays line up, and an array of bytes lines up with any
 // other. So a part that's plain, which means that it has no padding and allows any bytes, becomes
 // just those bytes.
 part of layout

@@ -214,7 +214,7 @@ proof fn Graph.one_element(self, node: NodeId, element: Layout, place: Place, ne
   }
 }
 
-proof fn Trial.skips_padding(self, graph: Graph, id: LoopId, again: NodeId, index: Int) {
+proof fn Trial.passes_padding(self, graph: Graph, id: LoopId, again: NodeId, index: Int) {
   spec each = graph.loops[id]
 
   require graph.is_loop(id, again),
@@ -231,7 +231,7 @@ proof fn Trial.skips_padding(self, graph: Graph, id: LoopId, again: NodeId, inde
     == @from(each.exit, each.place.offset + each.size)
 
   @element(graph, id, again, index)
-  if index + 1 < each.size { @skips_padding(graph, id, again, index + 1) }
+  if index + 1 < each.size { @passes_padding(graph, id, again, index + 1) }
 }
 
 proof fn Graph.loop_is_padding(self, id: LoopId, again: NodeId, from: Int, to: Int, place: Place) {
@@ -258,7 +258,7 @@ proof fn Graph.loop_is_padding(self, id: LoopId, again: NodeId, from: Int, to: I
         trial.from(each.body, position) == trial.from(each.exit, place.offset + to)
       }
     } by {
-      trial.skips_padding(self, id, again, position - each.place.offset)
+      trial.passes_padding(self, id, again, position - each.place.offset)
     }
   }
 }

@@ -1,4 +1,4 @@
-// Why a path stays on nodes that belong at its offset, and why every period of a skip is alike.
+// Why a path stays on nodes that belong at its offset, and why every period of a jump is alike.
 part of graph
 
 proof fn Graph.node_is_sound(self, node: NodeId) {

@@ -71,13 +71,8 @@ spec fn Graphs.is_candidate(self, probe: Probe, offset: Int, candidates: [Candid
   any candidate in candidates { @meets(probe, offset, candidate.path.pair) }
 }
 
-spec fn Graphs.is_grouped(
-  self,
-  probe: Probe,
-  offset: Int,
-  skipping: Map<Skip, List<Path>>,
-) -> Bool {
-  any _, group in skipping { @is_on(probe, offset, group) }
+spec fn Graphs.is_grouped(self, probe: Probe, offset: Int, jumping: Map<Jump, List<Path>>) -> Bool {
+  any _, group in jumping { @is_on(probe, offset, group) }
 }
 
 spec fn Graphs.is_placed(
@@ -85,9 +80,9 @@ spec fn Graphs.is_placed(
   probe: Probe,
   offset: Int,
   candidates: [Candidate],
-  skipping: Map<Skip, List<Path>>,
+  jumping: Map<Jump, List<Path>>,
 ) -> Bool {
-  @is_candidate(probe, offset + 1, candidates) or @is_grouped(probe, offset, skipping)
+  @is_candidate(probe, offset + 1, candidates) or @is_grouped(probe, offset, jumping)
 }
 
 spec fn Graphs.is_waiting(self, probe: Probe, ahead: Arrivals) -> Bool {
@@ -96,10 +91,10 @@ spec fn Graphs.is_waiting(self, probe: Probe, ahead: Arrivals) -> Bool {
   }
 }
 
-spec fn Graphs.is_skipping(self, probe: Probe, skip: Skip, periods: Int, pairs: [Pair]) -> Bool {
+spec fn Graphs.is_jumping(self, probe: Probe, jump: Jump, periods: Int, pairs: [Pair]) -> Bool {
   opaque
   any pair in pairs {
-    @meets(probe, skip.after(periods), @left(pair, skip, periods))
+    @meets(probe, jump.after(periods), @left(pair, jump, periods))
   }
 }
 
@@ -122,9 +117,9 @@ spec fn Graphs.cover(
   }
 }
 
-// The same over this many periods, wherever in the skip they are.
-spec fn Walk.covers_laps(self, starts: [Pair], ends: [Pair], skip: Skip, periods: Int) -> Bool {
-  @graphs.cover_laps(@can_fail, starts, ends, skip, periods)
+// The same over this many periods, wherever in the jump they are.
+spec fn Walk.covers_laps(self, starts: [Pair], ends: [Pair], jump: Jump, periods: Int) -> Bool {
+  @graphs.cover_laps(@can_fail, starts, ends, jump, periods)
 }
 
 spec fn Graphs.cover_laps(
@@ -132,15 +127,14 @@ spec fn Graphs.cover_laps(
   can_fail: [Bool],
   starts: [Pair],
   ends: [Pair],
-  skip: Skip,
+  jump: Jump,
   periods: Int,
 ) -> Bool {
   opaque
   every probe: Probe {
-    every first in 0..=skip.count - periods {
-      if probe.suits(can_fail, skip.after(skip.count))
-          and @is_skipping(probe, skip, first, starts) {
-        @is_skipping(probe, skip, first + periods, ends)
+    every first in 0..=jump.count - periods {
+      if probe.suits(can_fail, jump.after(jump.count)) and @is_jumping(probe, jump, first, starts) {
+        @is_jumping(probe, jump, first + periods, ends)
       }
     }
   }
@@ -167,12 +161,12 @@ proof fn still_covers_laps(
   earlier: [Bool],
   starts: [Pair],
   ends: [Pair],
-  skip: Skip,
+  jump: Jump,
   periods: Int,
 ) {
-  about has_marks(later, earlier), graphs.cover_laps(earlier, starts, ends, skip, periods)
-  claim if has_marks(later, earlier) and graphs.cover_laps(earlier, starts, ends, skip, periods) {
-    graphs.cover_laps(later, starts, ends, skip, periods)
+  about has_marks(later, earlier), graphs.cover_laps(earlier, starts, ends, jump, periods)
+  claim if has_marks(later, earlier) and graphs.cover_laps(earlier, starts, ends, jump, periods) {
+    graphs.cover_laps(later, starts, ends, jump, periods)
   }
 }
 
@@ -311,16 +305,16 @@ proof fn Walk.take_step(self, pair: Pair, offset: Int, to: Int, out: [Candidate]
 
 proof fn Graphs.join_group(
   self,
-  before: Map<Skip, List<Path>>,
-  after: Map<Skip, List<Path>>,
-  skip: Skip,
+  before: Map<Jump, List<Path>>,
+  after: Map<Jump, List<Path>>,
+  jump: Jump,
   path: Path,
   offset: Int,
 ) {
-  require after.get(skip) is some(group)
-    and identical(group[..], (before.get(skip) else []) + [path])
+  require after.get(jump) is some(group)
+    and identical(group[..], (before.get(jump) else []) + [path])
   require every other, members in before {
-    other == skip or identical(after.get(other), some(members))
+    other == jump or identical(after.get(other), some(members))
   }
 
   claim every probe: Probe {
@@ -336,7 +330,7 @@ spec fn was_added(ahead: Arrivals, earlier: Arrivals, key: (Size, NodeId, NodeId
   }
 }
 
-// Skips.
+// Jumps.
 
 // A probe's bytes for a later period are a probe of the first.
 proof fn Walk.later_lap(
@@ -345,64 +339,64 @@ proof fn Walk.later_lap(
   start: Pair,
   starts: [Pair],
   ends: [Pair],
-  skip: Skip,
+  jump: Jump,
   index: Int,
 ) {
   require @graphs.are_ready(),
-    skip.is_possible(),
-    0 <= index < skip.count,
+    jump.is_possible(),
+    0 <= index < jump.count,
     starts.has(start),
-    @graphs.can_skip(start, skip)
-  require @covers(starts, skip.start, ends, skip.start + skip.period)
-  require probe.suits(@can_fail, skip.after(skip.count)),
-    @graphs.meets(probe, skip.after(index), start)
-  claim @graphs.is_skipping(probe, skip, index + 1, ends)
+    @graphs.can_jump(start, jump)
+  require @covers(starts, jump.start, ends, jump.start + jump.period)
+  require probe.suits(@can_fail, jump.after(jump.count)),
+    @graphs.meets(probe, jump.after(index), start)
+  claim @graphs.is_jumping(probe, jump, index + 1, ends)
 
-  bytes = probe.part(skip.after(index), skip.period)
-  @graphs.go_on(probe, skip.after(index), start, skip.period, start)
-  later_period(@graphs.source, start.source, skip.source, skip, index, bytes)
-  later_period(@graphs.destination, start.destination, skip.destination, skip, index, bytes)
-  early = Probe { start, offset: skip.start, bytes, marks: probe.marks }
-  prove @graphs.meets(early, skip.start, start)
+  bytes = probe.part(jump.after(index), jump.period)
+  @graphs.go_on(probe, jump.after(index), start, jump.period, start)
+  later_period(@graphs.source, start.source, jump.source, jump, index, bytes)
+  later_period(@graphs.destination, start.destination, jump.destination, jump, index, bytes)
+  early = Probe { start, offset: jump.start, bytes, marks: probe.marks }
+  prove @graphs.meets(early, jump.start, start)
 
   prove every end in ends {
-    if @graphs.meets(early, skip.start + skip.period, end) {
-      @graphs.meets(probe, skip.after(index + 1), @graphs.left(end, skip, index + 1))
+    if @graphs.meets(early, jump.start + jump.period, end) {
+      @graphs.meets(probe, jump.after(index + 1), @graphs.left(end, jump, index + 1))
     }
   } by {
-    @graphs.go_on(probe, skip.after(index), start, skip.period, @graphs.left(end, skip, index + 1))
+    @graphs.go_on(probe, jump.after(index), start, jump.period, @graphs.left(end, jump, index + 1))
   }
 }
 
-proof fn Walk.first_lap(self, starts: [Pair], ends: [Pair], skip: Skip) {
+proof fn Walk.first_lap(self, starts: [Pair], ends: [Pair], jump: Jump) {
   require @graphs.are_ready(),
-    skip.is_possible(),
-    every pair in starts { @graphs.can_skip(pair, skip) }
-  require @covers(starts, skip.start, ends, skip.start + skip.period)
-  claim @covers_laps(starts, ends, skip, 1)
+    jump.is_possible(),
+    every pair in starts { @graphs.can_jump(pair, jump) }
+  require @covers(starts, jump.start, ends, jump.start + jump.period)
+  claim @covers_laps(starts, ends, jump, 1)
 
   prove every probe: Probe {
-    every first in 0..skip.count {
-      if probe.suits(@can_fail, skip.after(skip.count))
-          and @graphs.is_skipping(probe, skip, first, starts) {
-        @graphs.is_skipping(probe, skip, first + 1, ends)
+    every first in 0..jump.count {
+      if probe.suits(@can_fail, jump.after(jump.count))
+          and @graphs.is_jumping(probe, jump, first, starts) {
+        @graphs.is_jumping(probe, jump, first + 1, ends)
       }
     }
   } by {
     if starts.first_where(
-      pair => @graphs.meets(probe, skip.after(first), @graphs.left(pair, skip, first))
+      pair => @graphs.meets(probe, jump.after(first), @graphs.left(pair, jump, first))
     ) is some(start) {
-      @graphs.not_over(start, skip, first)
-      @later_lap(probe, start, starts, ends, skip, first)
+      @graphs.not_over(start, jump, first)
+      @later_lap(probe, start, starts, ends, jump, first)
     }
   }
 }
 
-proof fn Walk.all_laps(self, starts: [Pair], ends: [Pair], arrivals: [Pair], skip: Skip) {
-  require skip.is_possible(), @covers_laps(starts, ends, skip, skip.count)
+proof fn Walk.all_laps(self, starts: [Pair], ends: [Pair], arrivals: [Pair], jump: Jump) {
+  require jump.is_possible(), @covers_laps(starts, ends, jump, jump.count)
   require arrivals.size == ends.size,
-    every i, end in ends { arrivals[i] == @graphs.left(end, skip, skip.count) }
-  claim @covers(starts, skip.start, arrivals, skip.after(skip.count))
+    every i, end in ends { arrivals[i] == @graphs.left(end, jump, jump.count) }
+  claim @covers(starts, jump.start, arrivals, jump.after(jump.count))
 }
 
 proof fn Graphs.cover_more(
@@ -411,11 +405,11 @@ proof fn Graphs.cover_more(
   starts: [Pair],
   ends: [Pair],
   more: [Pair],
-  skip: Skip,
+  jump: Jump,
   periods: Int,
 ) {
-  require @cover_laps(can_fail, starts, ends, skip, periods), every end in ends { more.has(end) }
-  claim @cover_laps(can_fail, starts, more, skip, periods)
+  require @cover_laps(can_fail, starts, ends, jump, periods), every end in ends { more.has(end) }
+  claim @cover_laps(can_fail, starts, more, jump, periods)
 }
 
 // Whole values.

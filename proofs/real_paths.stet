@@ -146,22 +146,22 @@ spec fn Walk.has_arrivals(self, ahead: Arrivals, start: Start, from: Int, to: In
 
 spec fn Walk.has_groups(
   self,
-  skipping: Map<Skip, List<Path>>,
+  jumping: Map<Jump, List<Path>>,
   start: Start,
   offset: Int,
   to: Int,
 ) -> Bool {
-  every skip, group in skipping { @is_group(group, skip, start, offset, to) }
+  every jump, group in jumping { @is_group(group, jump, start, offset, to) }
 }
 
-spec fn Walk.is_group(self, group: [Path], skip: Skip, start: Start, offset: Int, to: Int) -> Bool {
-  is_ahead(skip, offset, to)
+spec fn Walk.is_group(self, group: [Path], jump: Jump, start: Start, offset: Int, to: Int) -> Bool {
+  is_ahead(jump, offset, to)
     and @has(group, start, offset)
-    and every path in group { @graphs.can_skip(path.pair, skip) }
+    and every path in group { @graphs.can_jump(path.pair, jump) }
 }
 
-spec fn is_ahead(skip: Skip, offset: Int, to: Int) -> Bool {
-  skip.is_possible() and skip.start == offset and skip.after(skip.count) <= to
+spec fn is_ahead(jump: Jump, offset: Int, to: Int) -> Bool {
+  jump.is_possible() and jump.start == offset and jump.after(jump.count) <= to
 }
 
 spec fn is_edge_for(graph: Graph, first: Int, end: Int, at: Int, byte: Int) -> Bool {
@@ -210,68 +210,68 @@ proof fn Graphs.start_from(self, paths: [Path], start: Start, offset: Int) {
   prove every path in paths { @are_at(path.pair, offset) } by { @stay_in_step(path, start, offset) }
 }
 
-// Skips. A path that's part way through one is at a pair for the start of a period, as if both
+// Jumps. A path that's part way through one is at a pair for the start of a period, as if both
 // loops went on.
 
-spec fn Graphs.can_skip(self, pair: Pair, skip: Skip) -> Bool {
+spec fn Graphs.can_jump(self, pair: Pair, jump: Jump) -> Bool {
   not has_failed(pair.source)
-    and @source.is_within(pair.source, skip.source, skip.start)
-    and @destination.is_within(pair.destination, skip.destination, skip.start)
+    and @source.is_within(pair.source, jump.source, jump.start)
+    and @destination.is_within(pair.destination, jump.destination, jump.start)
 }
 
-spec fn Walk.can_take(self, skip: Skip, pairs: [Pair]) -> Bool {
+spec fn Walk.can_take(self, jump: Jump, pairs: [Pair]) -> Bool {
   @is_ready()
-    and is_ahead(skip, skip.start, @graphs.source.size())
-    and every pair in pairs { @graphs.can_skip(pair, skip) }
+    and is_ahead(jump, jump.start, @graphs.source.size())
+    and every pair in pairs { @graphs.can_jump(pair, jump) }
 }
 
 // The pair that such a path is really at, after this many periods.
-spec fn Graphs.left(self, pair: Pair, skip: Skip, periods: Int) -> Pair {
+spec fn Graphs.left(self, pair: Pair, jump: Jump, periods: Int) -> Pair {
   opaque
   Pair {
-    source: @source.left_if_over(pair.source, skip.source, skip.after(periods)),
-    destination: @destination.left_if_over(pair.destination, skip.destination, skip.after(periods)),
+    source: @source.left_if_over(pair.source, jump.source, jump.after(periods)),
+    destination: @destination.left_if_over(pair.destination, jump.destination, jump.after(periods)),
   }
 }
 
-proof fn Graphs.not_over(self, pair: Pair, skip: Skip, periods: Int) {
-  require skip.is_possible(), periods < skip.count
-  claim @left(pair, skip, periods) == pair
+proof fn Graphs.not_over(self, pair: Pair, jump: Jump, periods: Int) {
+  require jump.is_possible(), periods < jump.count
+  claim @left(pair, jump, periods) == pair
 }
 
-spec fn Graphs.have_skipped(self, paths: [Path], skip: Skip, start: Start, periods: Int) -> Bool {
+spec fn Graphs.have_jumped(self, paths: [Path], jump: Jump, start: Start, periods: Int) -> Bool {
   every path in paths {
-    @can_skip(path.pair, skip)
-      and @follow(path, start, @left(path.pair, skip, periods), skip.after(periods))
+    @can_jump(path.pair, jump)
+      and @follow(path, start, @left(path.pair, jump, periods), jump.after(periods))
   }
 }
 
-// Whether the path crosses this many periods, wherever in the skip they are.
-spec fn Graphs.is_lap(self, path: Path, skip: Skip, starts: [Pair], periods: Int) -> Bool {
+// Whether the path crosses this many periods, wherever in the jump they are.
+spec fn Graphs.is_lap(self, path: Path, jump: Jump, starts: [Pair], periods: Int) -> Bool {
   opaque
-  path.bytes.size == skip.period * periods
+  path.bytes.size == jump.period * periods
     and starts.get(path.origin) is some(origin)
-    and every first in 0..skip.count {
-      if first + periods <= skip.count {
-        @lead(origin, skip.after(first), path.bytes, @left(path.pair, skip, first + periods))
+    and every first in 0..jump.count {
+      if first + periods <= jump.count {
+        @lead(origin, jump.after(first), path.bytes, @left(path.pair, jump, first + periods))
       }
     }
 }
 
-spec fn Graphs.are_laps(self, paths: [Path], skip: Skip, starts: [Pair], periods: Int) -> Bool {
+spec fn Graphs.are_laps(self, paths: [Path], jump: Jump, starts: [Pair], periods: Int) -> Bool {
   every path in paths {
-    @can_skip(path.pair, skip) and @is_lap(path, skip, starts, periods)
+    @can_jump(path.pair, jump) and @is_lap(path, jump, starts, periods)
   }
 }
 
-spec fn Walk.has_lap(self, paths: [Path], skip: Skip, starts: [Pair], periods: Int) -> Bool {
-  @graphs.are_laps(paths, skip, starts, periods)
+spec fn Walk.has_lap(self, paths: [Path], jump: Jump, starts: [Pair], periods: Int) -> Bool {
+  @graphs.are_laps(paths, jump, starts, periods)
     and are_spelled(paths, @trails)
-    and @covers_laps(starts, ends_of(paths), skip, periods)
+    and @covers_laps(starts, ends_of(paths), jump, periods)
 }
 
-spec fn Walk.has_leaps(self, known: Leaps, skip: Skip) -> Bool {
-  every key, paths in known { @has_lap(paths, skip, [key.0], key.1) }
+spec fn Walk.has_leaps(self, known: Leaps, jump: Jump) -> Bool {
+  every key, paths in known { @has_lap(paths, jump, [key.0], key.1) }
 }
 
 // The laps from one more of the starts join those from the earlier ones.
@@ -280,28 +280,28 @@ proof fn Walk.add_leap(
   paths: [Path],
   before: [Path],
   own: [Path],
-  skip: Skip,
+  jump: Jump,
   starts: [Pair],
   origin: u32,
   periods: Int,
 ) {
-  require origin < starts.size, @has_lap(own, skip, [starts[origin]], periods)
-  require @graphs.are_laps(before, skip, starts, periods), are_spelled(before, @trails)
-  require @covers_laps(starts[..origin], ends_of(before), skip, periods)
+  require origin < starts.size, @has_lap(own, jump, [starts[origin]], periods)
+  require @graphs.are_laps(before, jump, starts, periods), are_spelled(before, @trails)
+  require @covers_laps(starts[..origin], ends_of(before), jump, periods)
   require identical(paths, before + own.map(path => Path { ..path, origin }))
-  claim @graphs.are_laps(paths, skip, starts, periods), are_spelled(paths, @trails)
-  claim @covers_laps(starts[..origin + 1], ends_of(paths), skip, periods)
+  claim @graphs.are_laps(paths, jump, starts, periods), are_spelled(paths, @trails)
+  claim @covers_laps(starts[..origin + 1], ends_of(paths), jump, periods)
 
   prove ends_of(paths) == ends_of(before) + ends_of(own)
 }
 
-proof fn Graphs.start_period(self, starts: [Pair], skip: Skip) {
-  require @are_ready(), skip.is_possible(), every pair in starts { @can_skip(pair, skip) }
-  claim @can_start(Start { pairs: starts, offset: skip.start }),
-    skip.start + skip.period <= skip.after(skip.count)
+proof fn Graphs.start_period(self, starts: [Pair], jump: Jump) {
+  require @are_ready(), jump.is_possible(), every pair in starts { @can_jump(pair, jump) }
+  claim @can_start(Start { pairs: starts, offset: jump.start }),
+    jump.start + jump.period <= jump.after(jump.count)
 
-  prove every pair in starts { @are_at(pair, skip.start) } by {
-    @source.stays_within(pair.source, skip.source, skip.start, skip.start)
+  prove every pair in starts { @are_at(pair, jump.start) } by {
+    @source.stays_within(pair.source, jump.source, jump.start, jump.start)
   }
 }
 
@@ -310,45 +310,45 @@ proof fn later_period(
   graph: Graph,
   node: NodeId,
   span: Span,
-  skip: Skip,
+  jump: Jump,
   index: Int,
   bytes: [u8?],
 ) {
-  spec end = graph.after(node, skip.start, bytes)
+  spec end = graph.after(node, jump.start, bytes)
 
   require graph.is_finished(),
     graph.is_sound(),
-    graph.is_within(node, span, skip.start),
-    skip.is_possible(),
-    skip.suits(span)
-  require 0 <= index < skip.count, bytes.size == skip.period
+    graph.is_within(node, span, jump.start),
+    jump.is_possible(),
+    jump.suits(span)
+  require 0 <= index < jump.count, bytes.size == jump.period
 
-  claim graph.after(node, skip.after(index), bytes)
-    == graph.left_if_over(end, span, skip.after(index + 1))
-  claim graph.culprit(node, skip.after(index), bytes) == graph.culprit(node, skip.start, bytes)
-  claim graph.is_within(end, span, skip.start)
-  claim has_failed(graph.left_if_over(end, span, skip.after(index + 1))) == has_failed(end)
+  claim graph.after(node, jump.after(index), bytes)
+    == graph.left_if_over(end, span, jump.after(index + 1))
+  claim graph.culprit(node, jump.after(index), bytes) == graph.culprit(node, jump.start, bytes)
+  claim graph.is_within(end, span, jump.start)
+  claim has_failed(graph.left_if_over(end, span, jump.after(index + 1))) == has_failed(end)
 
-  graph.periods_are_alike(node, span, skip.start, skip.after(index), bytes)
-  if not has_failed(end) { graph.leaving_never_fails(end, span, skip.start) }
+  graph.periods_are_alike(node, span, jump.start, jump.after(index), bytes)
+  if not has_failed(end) { graph.leaving_never_fails(end, span, jump.start) }
 }
 
-proof fn Graphs.one_lap(self, paths: [Path], skip: Skip, starts: [Pair]) {
-  require @are_ready(), skip.is_possible(), every pair in starts { @can_skip(pair, skip) }
-  require @are_real(paths, Start { pairs: starts, offset: skip.start }, skip.start + skip.period)
-  claim @are_laps(paths, skip, starts, 1)
+proof fn Graphs.one_lap(self, paths: [Path], jump: Jump, starts: [Pair]) {
+  require @are_ready(), jump.is_possible(), every pair in starts { @can_jump(pair, jump) }
+  require @are_real(paths, Start { pairs: starts, offset: jump.start }, jump.start + jump.period)
+  claim @are_laps(paths, jump, starts, 1)
 
   prove every path in paths {
-    @can_skip(path.pair, skip) and @is_lap(path, skip, starts, 1)
+    @can_jump(path.pair, jump) and @is_lap(path, jump, starts, 1)
   } by {
     origin = starts[path.origin]
-    later_period(@source, origin.source, skip.source, skip, 0, path.bytes)
-    later_period(@destination, origin.destination, skip.destination, skip, 0, path.bytes)
-    prove every index in 0..skip.count {
-      @lead(origin, skip.after(index), path.bytes, @left(path.pair, skip, index + 1))
+    later_period(@source, origin.source, jump.source, jump, 0, path.bytes)
+    later_period(@destination, origin.destination, jump.destination, jump, 0, path.bytes)
+    prove every index in 0..jump.count {
+      @lead(origin, jump.after(index), path.bytes, @left(path.pair, jump, index + 1))
     } by {
-      later_period(@source, origin.source, skip.source, skip, index, path.bytes)
-      later_period(@destination, origin.destination, skip.destination, skip, index, path.bytes)
+      later_period(@source, origin.source, jump.source, jump, index, path.bytes)
+      later_period(@destination, origin.destination, jump.destination, jump, index, path.bytes)
     }
   }
 }
@@ -358,57 +358,57 @@ proof fn Graphs.lap_on(
   paths: [Path],
   first: [Path],
   second: [Path],
-  skip: Skip,
+  jump: Jump,
   starts: [Pair],
   early: Int,
   late: Int,
 ) {
-  require @are_ready(), skip.is_possible(), early >= 1, late >= 1, is_chain(paths, first, second)
-  require @are_laps(first, skip, starts, early), @are_laps(second, skip, ends_of(first), late)
-  claim @are_laps(paths, skip, starts, early + late), ends_of(paths) == ends_of(second)
+  require @are_ready(), jump.is_possible(), early >= 1, late >= 1, is_chain(paths, first, second)
+  require @are_laps(first, jump, starts, early), @are_laps(second, jump, ends_of(first), late)
+  claim @are_laps(paths, jump, starts, early + late), ends_of(paths) == ends_of(second)
 
-  prove every i, path in paths { @is_lap(path, skip, starts, early + late) } by {
+  prove every i, path in paths { @is_lap(path, jump, starts, early + late) } by {
     (before, after) = (first[second[i].origin], second[i])
-    unfold @is_lap(before, skip, starts, early)
+    unfold @is_lap(before, jump, starts, early)
     origin = starts[path.origin]
-    prove every index in 0..skip.count {
-      if index + early + late <= skip.count {
-        @lead(origin, skip.after(index), path.bytes, @left(path.pair, skip, index + early + late))
+    prove every index in 0..jump.count {
+      if index + early + late <= jump.count {
+        @lead(origin, jump.after(index), path.bytes, @left(path.pair, jump, index + early + late))
       }
     } by {
       @lead_on(
         origin,
-        skip.after(index),
+        jump.after(index),
         before.bytes,
         before.pair,
         after.bytes,
-        @left(path.pair, skip, index + early + late),
+        @left(path.pair, jump, index + early + late),
       )
     }
   }
 }
 
-proof fn Graphs.skip_on(
+proof fn Graphs.jump_on(
   self,
   paths: [Path],
   first: [Path],
   second: [Path],
-  skip: Skip,
+  jump: Jump,
   start: Start,
   early: Int,
   late: Int,
 ) {
   require @are_ready(),
-    skip.is_possible(),
+    jump.is_possible(),
     early >= 0,
     late >= 1,
-    early + late <= skip.count,
+    early + late <= jump.count,
     is_chain(paths, first, second)
-  require @have_skipped(first, skip, start, early), @are_laps(second, skip, ends_of(first), late)
-  claim @have_skipped(paths, skip, start, early + late), ends_of(paths) == ends_of(second)
+  require @have_jumped(first, jump, start, early), @are_laps(second, jump, ends_of(first), late)
+  claim @have_jumped(paths, jump, start, early + late), ends_of(paths) == ends_of(second)
 
   prove every i, path in paths {
-    @follow(path, start, @left(path.pair, skip, early + late), skip.after(early + late))
+    @follow(path, start, @left(path.pair, jump, early + late), jump.after(early + late))
   } by {
     (before, after) = (first[second[i].origin], second[i])
     @lead_on(
@@ -417,7 +417,7 @@ proof fn Graphs.skip_on(
       before.bytes,
       before.pair,
       after.bytes,
-      @left(path.pair, skip, early + late),
+      @left(path.pair, jump, early + late),
     )
   }
 }

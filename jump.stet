@@ -2,35 +2,35 @@
 import ./graph { Span }
 
 // From `start`, both graphs go through the same `period` bytes `count` times, inside these loops.
-internal data Skip { start: Size, period: Size, count: Size, source: Span, destination: Span }
+internal data Jump { start: Size, period: Size, count: Size, source: Span, destination: Span }
 
-internal fn Skip.end(self) -> Size {
+internal fn Jump.end(self) -> Size {
   claim result == @after(@count)
 
   @start + @period * @count
 }
 
 // The offset after this many periods.
-internal spec fn Skip.after(self, periods: Int) -> Int { @start + @period * periods }
+internal spec fn Jump.after(self, periods: Int) -> Int { @start + @period * periods }
 
 // Whether each period is a whole number of elements, and both loops last until the end.
-internal spec fn Skip.is_possible(self) -> Bool {
+internal spec fn Jump.is_possible(self) -> Bool {
   @period > 0 and @count >= 2 and @suits(@source) and @suits(@destination)
 }
 
-internal spec fn Skip.suits(self, span: Span) -> Bool {
+internal spec fn Jump.suits(self, span: Span) -> Bool {
   span.stride > 0 and @period % span.stride == 0 and @after(@count) <= span.end
 }
 
-// Returns the skip from this offset that goes furthest, given the loops that each graph is in.
-internal fn longest_skip(sources: [Span], destinations: [Span], start: Size, limit: Size) -> Skip? {
-  claim result is not some(skip) or is_among_spans(skip, sources, destinations, start, limit)
+// Returns the jump from this offset that goes furthest, given the loops that each graph is in.
+internal fn longest_jump(sources: [Span], destinations: [Span], start: Size, limit: Size) -> Jump? {
+  claim result is not some(jump) or is_among_spans(jump, sources, destinations, start, limit)
 
-  var longest: Skip? = none
+  var longest: Jump? = none
   for source in sources {
     for destination in destinations {
-      skip = skip_within(source, destination, start, limit) else continue
-      if skip.end() > (longest?.end() else start) { longest = skip }
+      jump = jump_within(source, destination, start, limit) else continue
+      if jump.end() > (longest?.end() else start) { longest = jump }
     }
   }
 
@@ -38,23 +38,23 @@ internal fn longest_skip(sources: [Span], destinations: [Span], start: Size, lim
 }
 
 internal spec fn is_among_spans(
-  skip: Skip,
+  jump: Jump,
   sources: [Span],
   destinations: [Span],
   start: Int,
   limit: Int,
 ) -> Bool {
-  skip.is_possible()
-    and skip.start == start
-    and skip.after(skip.count) <= limit
-    and sources.has(skip.source)
-    and destinations.has(skip.destination)
+  jump.is_possible()
+    and jump.start == start
+    and jump.after(jump.count) <= limit
+    and sources.has(jump.source)
+    and destinations.has(jump.destination)
 }
 
-fn skip_within(source: Span, destination: Span, start: Size, limit: Size) -> Skip? {
-  claim result is not some(skip) or is_among_spans(skip, [source], [destination], start, limit)
+fn jump_within(source: Span, destination: Span, start: Size, limit: Size) -> Jump? {
+  claim result is not some(jump) or is_among_spans(jump, [source], [destination], start, limit)
 
-  // A skip waits for the start of the larger element. Then paths skip together, and the arrays
+  // A jump waits for the start of the larger element. Then paths jump together, and the arrays
   // inside that element aren't cut in two.
   larger = if source.stride >= destination.stride { source } else { destination }
   room = min(limit, min(source.end, destination.end)) - start
@@ -64,5 +64,5 @@ fn skip_within(source: Span, destination: Span, start: Size, limit: Size) -> Ski
   // the rest, so it mustn't be the last, where a loop may end.
   period = i128(source.stride / source.stride.gcd(destination.stride)) * destination.stride
   if room < 2 * period { return none }
-  Skip { start, period: Int(period), count: room / Int(period), source, destination }
+  Jump { start, period: Int(period), count: room / Int(period), source, destination }
 }

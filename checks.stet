@@ -46,7 +46,8 @@ internal fn value_checks(
   offset: Size = 0,
 ) -> List<Check> {
   require can_fail.size == layout.integer_count
-  claim are_tidy(result), every test: Test { test.agrees(result, layout, can_fail, offset) }
+  claim have_sorted_intervals(result),
+    every input: Input { input.agrees(result, layout, can_fail, offset) }
   claim are_within(result, offset + layout.size)
   claim every skip: Size {
     if skip <= offset + skip_of(layout) { are_after(result, skip) }
@@ -88,14 +89,14 @@ internal fn value_checks(
         checks.push(:by_tag(TagChecks { name: tag.name, offset, tag: union.tag, branches }))
       }
 
-      prove every test: Test { test.agrees(checks, layout, can_fail, offset) } by {
-        test.of_union(early, checks[early.size..], all_branches, layout, union, can_fail, offset)
+      prove every input: Input { input.agrees(checks, layout, can_fail, offset) } by {
+        input.of_union(early, checks[early.size..], all_branches, layout, union, can_fail, offset)
       }
     }
   }
 
-  prove every test: Test { test.agrees(checks, layout, can_fail, offset) } by {
-    test.of_part(checks, layout, can_fail, offset)
+  prove every input: Input { input.agrees(checks, layout, can_fail, offset) } by {
+    input.of_part(checks, layout, can_fail, offset)
   }
 
   checks
@@ -114,22 +115,22 @@ fn member_checks(
     if skip <= offset + skip_before(members) { are_after(result, skip) }
   }
 
-  claim are_tidy(result),
-    every test: Test {
-      test.has_checked(result, members, members.size, can_fail, offset)
+  claim have_sorted_intervals(result),
+    every input: Input {
+      input.has_checked(result, members, members.size, can_fail, offset)
     }
 
   var checks = List<Check>(), first = 0
   for done, member in members {
     // The checks so far have either stopped the value, or passed each member so far.
-    invariant every test: Test { test.has_checked(checks, members, done, can_fail, offset) }
+    invariant every input: Input { input.has_checked(checks, members, done, can_fail, offset) }
 
     own = can_fail[first..first + member.layout.integer_count]
     inner = value_checks(member.layout, own, name_within(name, member.name), offset + member.offset)
-    prove every test: Test {
-      test.has_checked(checks + inner, members, done + 1, can_fail, offset)
+    prove every input: Input {
+      input.has_checked(checks + inner, members, done + 1, can_fail, offset)
     } by {
-      test.of_member(checks, inner, members, done, can_fail, own, offset)
+      input.of_member(checks, inner, members, done, can_fail, own, offset)
     }
 
     proof widen(inner, offset + member.offset + member.layout.size, offset + size)
@@ -150,7 +151,10 @@ fn branches_of(
   proved require every case in union.cases { union.payload_offset + case.payload.size <= size }
   proved require select_one_case(union.tags, union.cases),
     every case in union.cases { are_ascending(case.tags) }
-  claim every branch in result { are_ascending(branch.tags) and are_tidy(branch.checks) }
+  claim every branch in result {
+    are_ascending(branch.tags) and have_sorted_intervals(branch.checks)
+  }
+
   claim every branch in result { are_within(branch.checks, offset + size) }
   claim every skip: Size {
     if skip <= offset {
@@ -158,14 +162,14 @@ fn branches_of(
     }
   }
 
-  claim every test: Test {
-    test.has_branched(result, union, union.cases.size, can_fail, offset)
+  claim every input: Input {
+    input.has_branched(result, union, union.cases.size, can_fail, offset)
   }
 
   var branches = List<Branch>(), first = 1
   for done, case in union.cases {
     // No tag of a later case has a branch yet, so the first branch that has a tag is the right one.
-    invariant every test: Test { test.has_branched(branches, union, done, can_fail, offset) }
+    invariant every input: Input { input.has_branched(branches, union, done, can_fail, offset) }
 
     own = can_fail[first..first + case.payload.integer_count]
     inner =
@@ -173,10 +177,10 @@ fn branches_of(
     proof widen(inner, offset + union.payload_offset + case.payload.size, offset + size)
     spec (before, added) = (branches, inner)
     if not inner.is_empty() { branches.push(Branch { tags: case.tags, checks: inner }) }
-    prove every test: Test {
-      test.has_branched(branches, union, done + 1, can_fail, offset)
+    prove every input: Input {
+      input.has_branched(branches, union, done + 1, can_fail, offset)
     } by {
-      test.of_case(before, branches, added, union, done, can_fail, own, offset)
+      input.of_case(before, branches, added, union, done, can_fail, own, offset)
     }
 
     first += own.size
@@ -241,7 +245,7 @@ fn any_of(intervals: [Interval]) -> Text { intervals.map(interval => "{interval}
 // Runs the checks of a part that starts at the offset `at`. The bytes have to reach as far as the
 // checks do.
 internal fn all_pass(checks: [Check], bytes: [u8], address: u64, at: Size = 0) -> Bool {
-  claim if are_tidy(checks) {
+  claim if have_sorted_intervals(checks) {
     result == (run_checks(checks, Memory { bytes: defined(bytes), address }, at) is :passed)
   }
 
@@ -256,7 +260,7 @@ internal fn all_pass(checks: [Check], bytes: [u8], address: u64, at: Size = 0) -
 inline fn passes(check: Check, bytes: [u8], address: u64, at: Size) -> Bool {
   spec memory = Memory { bytes: defined(bytes), address }
 
-  claim if is_tidy(check) { result == (run_check(check, memory, at) is :passed) }
+  claim if has_sorted_intervals(check) { result == (run_check(check, memory, at) is :passed) }
 
   match check {
     :address_is_multiple_of(alignment) => address % u64(alignment) == 0
@@ -288,10 +292,10 @@ inline fn elements_pass(
   spec memory = Memory { bytes: defined(bytes), address }
   spec run = run_elements(checks, stride, count, memory, at)
 
-  claim if are_tidy(checks) { result == (run is :passed) }
+  claim if have_sorted_intervals(checks) { result == (run is :passed) }
 
   for i in 0..count {
-    invariant not are_tidy(checks)
+    invariant not have_sorted_intervals(checks)
       or run == run_elements(checks, stride, count - i, memory, at + i * stride)
 
     if not all_pass(checks, bytes, address, at + i * stride) { return false }
@@ -370,12 +374,12 @@ spec fn run_elements(checks: [Check], stride: Int, count: Int, memory: Memory, a
   run_checks(checks, memory, at).then(run_elements(checks, stride, count - 1, memory, at + stride))
 }
 
-// Any run of a part's checks. Their offsets count from `base`, and `first` is the number of the
-// part's first integer.
-internal spec data Test { memory: Memory, base: Int, first: Int }
+// Anything that a part's checks may be run on. Their offsets count from `base`, and `first` is the
+// number of the part's first integer.
+internal spec data Input { memory: Memory, base: Int, first: Int }
 
 // Whether the checks pass the part if it's valid, and stop it if an integer that can fail does.
-internal spec fn Test.agrees(
+internal spec fn Input.agrees(
   self,
   checks: [Check],
   layout: Layout,
@@ -389,7 +393,7 @@ internal spec fn Test.agrees(
   )
 }
 
-spec fn Test.matches(self, run: Run, outcome: Outcome, can_fail: [Bool]) -> Bool {
+spec fn Input.matches(self, run: Run, outcome: Outcome, can_fail: [Bool]) -> Bool {
   match outcome {
     :valid => run is :passed
     :invalid(number) => run is :stopped or can_fail.get(number - @first) != true
@@ -398,19 +402,19 @@ spec fn Test.matches(self, run: Run, outcome: Outcome, can_fail: [Bool]) -> Bool
 }
 
 // Whether every list of intervals is in order, so that it can be searched by halves.
-internal spec fn are_tidy(checks: [Check]) -> Bool {
-  every check in checks { is_tidy(check) }
+internal spec fn have_sorted_intervals(checks: [Check]) -> Bool {
+  every check in checks { has_sorted_intervals(check) }
 }
 
-internal spec fn is_tidy(check: Check) -> Bool {
+internal spec fn has_sorted_intervals(check: Check) -> Bool {
   opaque
   match check {
     :address_is_multiple_of(_) | :address_plus_skip_is_multiple_of(_, _) | :length_is(_) => true
     :value(field) => are_ascending(field.allowed)
-    :each_element(array) => are_tidy(array.checks)
-    :each_in_slice(slice) => are_tidy(slice.checks)
+    :each_element(array) => have_sorted_intervals(array.checks)
+    :each_in_slice(slice) => have_sorted_intervals(slice.checks)
     :by_tag(union) => every branch in union.branches {
-      are_ascending(branch.tags) and are_tidy(branch.checks)
+      are_ascending(branch.tags) and have_sorted_intervals(branch.checks)
     }
   }
 }

@@ -49,7 +49,12 @@ internal spec fn Findings.include(self, outcome: Outcome) -> Bool {
 }
 
 // Whether some source value of this length bears out each finding.
-internal spec fn Findings.are_true(self, source: Layout, destination: Layout, length: Int) -> Bool {
+internal spec fn Findings.are_sound(
+  self,
+  source: Layout,
+  destination: Layout,
+  length: Int,
+) -> Bool {
   (@invalid_value is not some(failure)
       or (failure.value.size == length
         and is_value_of(source, failure.value.contents())
@@ -65,14 +70,14 @@ internal spec fn Findings.are_true(self, source: Layout, destination: Layout, le
     })
 }
 
-// Whether the findings are true, and miss no source value of this length.
-internal spec fn Findings.are_right(
+// Whether the findings are sound, and miss no source value of this length.
+internal spec fn Findings.are_sound_and_complete(
   self,
   source: Layout,
   destination: Layout,
   length: Int,
 ) -> Bool {
-  @are_true(source, destination, length)
+  @are_sound(source, destination, length)
     and @can_fail.size == destination.integer_count
     and every value: Value {
       if value.bytes.size == length and is_value_of(source, value.bytes) {
@@ -127,7 +132,7 @@ internal fn compare(
   max_lap: Size? = none,
 ) -> Findings {
   require source.lengths().has(length), destination.size <= length
-  claim result.are_right(source, destination, length)
+  claim result.are_sound_and_complete(source, destination, length)
 
   var walk = Walk(source, destination, length, max_joins, max_lap)
   walk.judge(proof_only(source), proof_only(destination), length)
@@ -141,7 +146,7 @@ internal fn compare_and_watch(
   watched: [Size],
 ) -> (Findings, Sightings) {
   require source.lengths().has(length), destination.size <= length
-  claim result.0.are_right(source, destination, length)
+  claim result.0.are_sound_and_complete(source, destination, length)
 
   var walk = Walk(source, destination, length, none)
   walk.seen = Map.of(watched, number => (number, Set<Pair>()))
@@ -159,12 +164,12 @@ fn Walk.judge(
     @graphs.source.size() == length,
     @graphs.stand_for(source, destination),
     @can_fail.size == destination.integer_count
-  claim result.are_right(source, destination, length)
+  claim result.are_sound_and_complete(source, destination, length)
 
   paths = @cross([@start()], 0, length)
   var findings = Findings { can_fail: @can_fail }
   for path in paths {
-    invariant findings.are_true(source, destination, length)
+    invariant findings.are_sound(source, destination, length)
 
     proof @graphs.judge_path(path, source, destination)
     match path.pair.destination {

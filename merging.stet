@@ -11,7 +11,7 @@ import ./tags { Choice, find_choices }
 // Finds just what `compare` does, though its examples may be others.
 internal fn compare_simplified(source: Layout, destination: Layout, length: Size) -> Findings {
   require source.lengths().has(length), destination.size <= length
-  claim result.are_right(source, destination, length)
+  claim result.are_sound_and_complete(source, destination, length)
 
   if not source.may_shrink() { return compare_merged(source, destination, length) }
   compare_merged(source.simplified(length).layout, destination, length)
@@ -20,7 +20,7 @@ internal fn compare_simplified(source: Layout, destination: Layout, length: Size
 // The same, but only the destination is simplified.
 fn compare_merged(source: Layout, destination: Layout, length: Size) -> Findings {
   require source.lengths().has(length), destination.size <= length
-  claim result.are_right(source, destination, length)
+  claim result.are_sound_and_complete(source, destination, length)
 
   if not destination.may_shrink() { return compare(source, destination, length) }
   var theirs = destination.simplified(length)

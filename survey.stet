@@ -68,7 +68,7 @@ internal fn survey(source: Layout, destination: Layout, lengths: Lengths) -> Fin
 
 // Compares the layouts at one length, which also finds all that can go wrong at shorter ones.
 fn compare_up_to(source: Layout, destination: Layout, length: Size) -> Findings {
-  claim result.are_true(source, destination, length),
+  claim result.are_sound(source, destination, length),
     result.can_fail.size == destination.integer_count
   claim every value: Value {
     if destination.size <= value.bytes.size <= length and is_value_of(source, value.bytes) {

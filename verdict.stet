@@ -1,7 +1,8 @@
 // Turns what the graphs show, and the two sizes and alignments, into the answer.
 import ./checks {
-  Check, Memory, Run, Test, all_pass, are_after, are_tidy, are_within, checks_stay_in, describe,
-  name_or, name_within, run_both, run_check, run_checks, run_few, skip_of, tag_name, value_checks,
+  Check, Memory, Run, Input, all_pass, are_after, have_sorted_intervals, are_within, checks_stay_in,
+  describe, name_or, name_within, run_both, run_check, run_checks, run_few, skip_of, tag_name,
+  value_checks,
 }
 import ./compare { Failure }
 import ./integer { contains }
@@ -99,7 +100,7 @@ BadValue is Shown {
 // Says whether a source value with these bytes, at this address, may be viewed as the destination.
 // The bytes are trusted to be valid as the source. It's false if the source can't have that many.
 pub fn Conditions.are_met(self, bytes: [u8], address: u64) -> Bool {
-  claim if are_tidy(@checks) {
+  claim if have_sorted_intervals(@checks) {
     result
       == (@allow(bytes.size)
         and run_checks(@checks, Memory { bytes: defined(bytes), address }, 0) is :passed)
@@ -266,7 +267,7 @@ internal spec fn has_exact_checks(
   :safe_after(conditions) = verdict else return true
   conditions.source_size == source.size
     and (every length: Size { conditions.allow(length) == has_length(source, length) })
-    and are_tidy(conditions.checks)
+    and have_sorted_intervals(conditions.checks)
     and every memory: Memory {
       if is_value_of(source, memory.bytes)
           and memory.address >= 0
@@ -400,11 +401,11 @@ fn decide(source: Layout, destination: Layout, view: View, skip: Size) -> Verdic
         run_checks(early + late, memory, 0) == right_run(memory, destination, view, skip)
       }
     } by {
-      (value, test) = (Value { bytes: memory.bytes }, Test { memory, base: 0, first: 0 })
+      (value, input) = (Value { bytes: memory.bytes }, Input { memory, base: 0, first: 0 })
       prove if fitting.include(value.bytes.size) {
         findings.include(read_value(destination, value.bytes))
       },
-        test.agrees(late, destination, findings.can_fail, 0)
+        input.agrees(late, destination, findings.can_fail, 0)
       run_both(early, late, memory, 0)
     }
 
@@ -481,7 +482,7 @@ fn buffer_checks(
   view: View,
   skip: Size,
 ) -> (List<Check>, Counterexample?) {
-  claim are_tidy(result.0), are_in_bounds(result.0, source, destination, view)
+  claim have_sorted_intervals(result.0), are_in_bounds(result.0, source, destination, view)
   claim are_after(result.0, skip)
   claim every memory: Memory {
     if has_length(source, memory.bytes.size)

@@ -14,7 +14,7 @@ internal proof fn run_few(checks: [Check], memory: Memory) {
 }
 
 // Whether the checks are right for the members before this index.
-spec fn Test.has_checked(
+spec fn Input.has_checked(
   self,
   checks: [Check],
   members: [Member],
@@ -37,7 +37,7 @@ spec fn is_part_of(own: [Bool], can_fail: [Bool], earlier: Int, layout: Layout) 
     and own == can_fail[earlier..earlier + layout.integer_count]
 }
 
-proof fn Test.of_member(
+proof fn Input.of_member(
   self,
   checks: [Check],
   inner: [Check],
@@ -51,13 +51,13 @@ proof fn Test.of_member(
 
   require 0 <= index < members.size, @has_checked(checks, members, index, can_fail, offset)
   require is_part_of(own, can_fail, earlier, members[index].layout)
-  require every test: Test {
-    test.agrees(inner, members[index].layout, own, offset + members[index].offset)
+  require every input: Input {
+    input.agrees(inner, members[index].layout, own, offset + members[index].offset)
   }
 
   claim @has_checked(checks + inner, members, index + 1, can_fail, offset)
 
-  prove Test { ..self, first: @first + earlier }.agrees(
+  prove Input { ..self, first: @first + earlier }.agrees(
     inner,
     members[index].layout,
     own,
@@ -66,7 +66,7 @@ proof fn Test.of_member(
   run_both(checks, inner, @memory, @base)
 }
 
-proof fn Test.of_elements(
+proof fn Input.of_elements(
   self,
   checks: [Check],
   element: Layout,
@@ -74,7 +74,7 @@ proof fn Test.of_elements(
   count: Int,
   at: Int,
 ) {
-  require every test: Test { test.agrees(checks, element, can_fail, 0) }
+  require every input: Input { input.agrees(checks, element, can_fail, 0) }
   decreases count
 
   claim @matches(
@@ -84,13 +84,13 @@ proof fn Test.of_elements(
   )
 
   if count > 0 {
-    prove Test { ..self, base: at }.agrees(checks, element, can_fail, 0)
+    prove Input { ..self, base: at }.agrees(checks, element, can_fail, 0)
     @of_elements(checks, element, can_fail, count - 1, at + element.size)
   }
 }
 
 // Whether the branches are right for the cases before this index, and have no other tag.
-spec fn Test.has_branched(
+spec fn Input.has_branched(
   self,
   branches: [Branch],
   union: Union,
@@ -123,7 +123,7 @@ proof fn one_case(union: Union, tag: Int, index: Int) {
   claim if union.cases.get(index) is some(case) and is_among(tag, case.tags) { found == index }
 }
 
-proof fn Test.of_case(
+proof fn Input.of_case(
   self,
   before: [Branch],
   branches: [Branch],
@@ -141,8 +141,8 @@ proof fn Test.of_case(
     select_one_case(union.tags, union.cases),
     @has_branched(before, union, index, can_fail, offset)
   require is_part_of(own, can_fail, earlier, case.payload)
-  require every test: Test {
-    test.agrees(inner, case.payload, own, offset + union.payload_offset)
+  require every input: Input {
+    input.agrees(inner, case.payload, own, offset + union.payload_offset)
   }
 
   require before.is_prefix_of(branches), branches.size == before.size + Int(inner.size > 0)
@@ -152,7 +152,7 @@ proof fn Test.of_case(
 
   claim @has_branched(branches, union, index + 1, can_fail, offset)
 
-  prove Test { ..self, first: @first + earlier }.agrees(
+  prove Input { ..self, first: @first + earlier }.agrees(
     inner,
     case.payload,
     own,
@@ -170,7 +170,7 @@ proof fn Test.of_case(
 }
 
 // `early` has any check of the tag, and `late` any check of the branches.
-proof fn Test.of_union(
+proof fn Input.of_union(
   self,
   early: [Check],
   late: [Check],
@@ -207,7 +207,7 @@ proof fn Test.of_union(
   if number_at(union.tag, @memory.bytes, @base + offset) is some(tag) { one_case(union, tag, 0) }
 }
 
-proof fn Test.of_part(self, checks: [Check], layout: Layout, can_fail: [Bool], offset: Int) {
+proof fn Input.of_part(self, checks: [Check], layout: Layout, can_fail: [Bool], offset: Int) {
   require match layout.shape {
     :integer(integer, allowed) => checks is [:value(field)]
       and field.offset == offset
@@ -217,12 +217,12 @@ proof fn Test.of_part(self, checks: [Check], layout: Layout, can_fail: [Bool], o
       and array.offset == offset
       and array.stride == element.size
       and array.count == count
-      and every test: Test { test.agrees(array.checks, element, can_fail, 0) }
+      and every input: Input { input.agrees(array.checks, element, can_fail, 0) }
     :slice(element, most) => checks is [:each_in_slice(slice)]
       and slice.offset == offset
       and slice.stride == element.size
       and slice.most == most
-      and every test: Test { test.agrees(slice.checks, element, can_fail, 0) }
+      and every input: Input { input.agrees(slice.checks, element, can_fail, 0) }
     :record(members) => @has_checked(checks, members, members.size, can_fail, offset)
     :union(_) => @agrees(checks, layout, can_fail, offset)
   }

@@ -2,7 +2,9 @@
 part proofs/bounds, proofs/checks, proofs/skipped
 
 import ./integer { ByteOrder, Integer, Interval, are_ascending, contains, is_among }
-import ./layout { Alignment, Layout, Member, Union, are_in_order, elements_in, select_one_case }
+import ./layout {
+  Alignment, Layout, Member, Union, are_in_order, elements_in, select_one_case, tag_has_one_case,
+}
 import ./lengths { Lengths }
 import ./meaning {
   Outcome, bits_at, defined, integers_in_cases, integers_in_members, number_at, read_elements,

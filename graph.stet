@@ -10,9 +10,7 @@ import ./bands {
   is_routed, last_bytes_of_groups, look_up, look_up_alike,
 }
 import ./integer { Integer, Interval, Number, are_ascending, is_among, radix }
-import ./layout {
-  Case, Layout, Member, Spot, Union, are_in_order, are_values_of, is_consistent_union,
-}
+import ./layout { Case, Layout, Member, Union, are_in_order, are_values_of, is_consistent_union }
 import ./meaning {
   Outcome, Value, bits_at, flatten, integers_in_cases, integers_in_members, joined,
   no_bytes_are_valid, number_at, read_value, read_elements, read_members, read_part, signed, unwrap,

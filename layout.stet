@@ -1,6 +1,6 @@
 // Layouts, which say where each byte of a type is and what it may hold. The constructors refuse
 // anything without a valid value, so every Layout has at least one.
-part simplify, views, proofs/simplify, proofs/views
+part simplify, views, proofs/layout, proofs/simplify, proofs/views
 
 import ./integer {
   ByteOrder, Integer, Interval, Number, are_ascending, fit_in, have_same_values, held_at_most_once,
@@ -500,15 +500,6 @@ fn distinct_tags(tag: Integer, cases: [Case]) -> List<Interval> fails LayoutErro
   }
 
   merged(tags)
-}
-
-proof fn count_cases(cases: [Case], tag: Int) {
-  spec count = cases.count(case => is_among(tag, case.tags))
-  spec intervals = holders(cases.flat_map(case => case.tags), tag)
-
-  claim count <= intervals, (count == 0) == (intervals == 0)
-
-  if cases.last() is some(last) { count_cases(cases[..cases.size - 1], tag) }
 }
 
 // Returns the tail of a record with these members.

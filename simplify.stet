@@ -128,7 +128,7 @@ fn simplify_record(
     }
 
     spec added = part
-    integer_count += add_member(edit kept, part)
+    integer_count += add_member(edit kept, part, proof_only(first))
     proof one_more_member(kept, before, added, first, members, done, start, stand_ins, earlier)
   }
 
@@ -145,11 +145,11 @@ fn simplify_record(
 
 // Leaves out padding, and joins plain bytes to any just before them. Returns how many integers
 // were added.
-fn add_member(edit members: List<Member>, take member: Member) -> Size {
+fn add_member(edit members: List<Member>, take member: Member, first: ProofOnly<Int>) -> Size {
   proved require are_fixed_members(members, member.offset), member.layout.tail is none
   claim are_fixed_members(members, member.offset + member.layout.size)
   claim integers_in_members(members) == integers_in_members(old members) + result
-  claim every spot: Spot { spot.reads_added(members, old members, member) }
+  claim every spot: Spot { spot.reads_added(members, old members, member, first) }
 
   spec (before, added) = (members, member)
   if member.layout.shape is :record([]) { return 0 }
@@ -162,13 +162,13 @@ fn add_member(edit members: List<Member>, take member: Member) -> Size {
     joined = Member { name: "", offset, layout: plain_bytes(last.layout.size + member.layout.size) }
     _ = members.pop()
     members.push(joined)
-    proof plain_are_joined(members, before, added)
+    proof plain_are_joined(members, before, added, first)
     return 1 - dropped
   }
 
   integer_count = member.layout.integer_count
   members.push(member)
-  proof member_is_added(members, before, added)
+  proof member_is_added(members, before, added, first)
   integer_count
 }
 

@@ -107,12 +107,7 @@ internal fn Layout.fixed_within(self, room: Size) -> Layout {
       size = offset + last.layout.size
       spec swapped = last
       fixed = @with_shape(:record(members[..members.size - 1] + [last]), size)
-      prove every spot: Spot {
-        if spot.bytes.size - spot.at == room { spot.of(fixed) == spot.of(self) }
-      } by {
-        spot.swap_last(members, swapped, 0)
-      }
-
+      proof last_member_is_fixed(fixed, self, members, swapped, room)
       fixed
     }
     else => panic("only a slice or a record is open")

@@ -113,16 +113,6 @@ spec fn Input.has_branched(
   every branch in branches { not is_among(tag, branch.tags) }
 }
 
-// A tag is valid if a case has it, and then that's the only one.
-proof fn one_case(union: Union, tag: Int, index: Int) {
-  spec found = union.cases.find_where(case => is_among(tag, case.tags))
-
-  require select_one_case(union.tags, union.cases)
-
-  claim is_among(tag, union.tags) == (found is not none)
-  claim if union.cases.get(index) is some(case) and is_among(tag, case.tags) { found == index }
-}
-
 proof fn Input.of_case(
   self,
   before: [Branch],
@@ -159,7 +149,7 @@ proof fn Input.of_case(
     offset + union.payload_offset,
   )
   if number_at(union.tag, @memory.bytes, @base + offset) is some(tag) {
-    one_case(union, tag, index)
+    tag_has_one_case(union, tag, index)
     prove run_branch(branches, tag, @memory, @base)
       == if is_among(tag, case.tags) {
         run_checks(inner, @memory, @base)
@@ -204,7 +194,9 @@ proof fn Input.of_union(
 
   run_both(early, late, @memory, @base)
   unfold read_part(layout, @memory.bytes, @base + offset, @first)
-  if number_at(union.tag, @memory.bytes, @base + offset) is some(tag) { one_case(union, tag, 0) }
+  if number_at(union.tag, @memory.bytes, @base + offset) is some(tag) {
+    tag_has_one_case(union, tag, 0)
+  }
 }
 
 proof fn Input.of_part(self, checks: [Check], layout: Layout, can_fail: [Bool], offset: Int) {

@@ -1,10 +1,7 @@
 // Why a simplified layout reads any bytes just as the original does.
 part of layout
 
-// Any place where two parts may be read, whose integers are numbered differently.
-spec data Place { bytes: [u8?], at: Int }
-
-spec fn Place.agrees(
+spec fn Spot.agrees(
   self,
   simple: Layout,
   first: Int,
@@ -12,7 +9,7 @@ spec fn Place.agrees(
   start: Int,
   stand_ins: [Size?],
 ) -> Bool {
-  stands_in(read_part(simple, @bytes, @at, first), read_part(layout, @bytes, @at, start), stand_ins)
+  stands_in(@of(simple, first), @of(layout, start), stand_ins)
 }
 
 // The simple part's integers are numbered from `first`, and the original's from `start`.
@@ -24,7 +21,7 @@ spec fn are_alike(
   stand_ins: [Size?],
 ) -> Bool {
   opaque
-  every place: Place { place.agrees(simple, first, layout, start, stand_ins) }
+  every spot: Spot { spot.agrees(simple, first, layout, start, stand_ins) }
 }
 
 proof fn still_alike(
@@ -135,11 +132,11 @@ proof fn arrays_are_alike(
 
   claim are_alike(simple, first, layout, start, stand_ins)
 
-  prove every place: Place { place.agrees(simple, first, layout, start, stand_ins) } by {
-    elements_are_alike(inner, first, element, start, stand_ins, count, place.bytes, place.at)
+  prove every spot: Spot { spot.agrees(simple, first, layout, start, stand_ins) } by {
+    elements_are_alike(inner, first, element, start, stand_ins, count, spot.bytes, spot.at)
     if is_plain(inner) {
-      plain_elements(inner, count, place.bytes, place.at, first)
-      plain_part(simple, place.bytes, place.at, first)
+      plain_elements(inner, count, spot.bytes, spot.at, first)
+      plain_part(simple, spot.bytes, spot.at, first)
     }
   }
 }
@@ -161,22 +158,26 @@ spec fn are_alike_members(
 
   claim if kept.size == 0 and members.size == 0 { result }
 
-  every place: Place {
+  every spot: Spot {
     stands_in(
-      read_members(kept, 0, place.bytes, place.at, first),
-      read_members(members, 0, place.bytes, place.at, start),
+      read_members(kept, 0, spot.bytes, spot.at, first),
+      read_members(members, 0, spot.bytes, spot.at, start),
       stand_ins,
     )
   }
 }
 
 // Whether the members are read as the earlier ones and then one more would be.
-spec fn Spot.reads_added(self, members: [Member], earlier: [Member], last: Member) -> Bool {
+spec fn Spot.reads_added(
+  self,
+  members: [Member],
+  earlier: [Member],
+  last: Member,
+  first: Int,
+) -> Bool {
   opaque
-  read_members(members, 0, @bytes, @at, @first)
-    == read_members(earlier, 0, @bytes, @at, @first).then(
-      read_part(last.layout, @bytes, @at + last.offset, @first + integers_in_members(earlier))
-    )
+  read_members(members, 0, @bytes, @at, first) == read_members(earlier, 0, @bytes, @at, first)
+    .then(read_part(last.layout, @bytes, @at + last.offset, first + integers_in_members(earlier)))
 }
 
 proof fn read_last_member(members: [Member], index: Int, bytes: [u8?], at: Int, first: Int) {
@@ -192,14 +193,14 @@ proof fn read_last_member(members: [Member], index: Int, bytes: [u8?], at: Int, 
   if index + 1 < members.size { read_last_member(members, index + 1, bytes, at, first) }
 }
 
-proof fn member_is_added(members: [Member], earlier: [Member], last: Member) {
+proof fn member_is_added(members: [Member], earlier: [Member], last: Member, first: Int) {
   require members == earlier + [last]
-  claim every spot: Spot { spot.reads_added(members, earlier, last) } by {
-    read_last_member(members, 0, spot.bytes, spot.at, spot.first)
+  claim every spot: Spot { spot.reads_added(members, earlier, last, first) } by {
+    read_last_member(members, 0, spot.bytes, spot.at, first)
   }
 }
 
-proof fn plain_are_joined(members: [Member], earlier: [Member], added: Member) {
+proof fn plain_are_joined(members: [Member], earlier: [Member], added: Member, first: Int) {
   spec count = members.size - 1
   spec (joined, last) = (members[count], earlier[count])
 
@@ -209,8 +210,8 @@ proof fn plain_are_joined(members: [Member], earlier: [Member], added: Member) {
     added.offset == last.offset + last.layout.size,
     joined.layout.size == last.layout.size + added.layout.size
 
-  claim every spot: Spot { spot.reads_added(members, earlier, added) } by {
-    Spot { bytes, at, first } = spot
+  claim every spot: Spot { spot.reads_added(members, earlier, added, first) } by {
+    Spot { bytes, at } = spot
     read_last_member(members, 0, bytes, at, first)
     read_last_member(earlier, 0, bytes, at, first)
     plain_part(last.layout, bytes, at + last.offset, first + integers_in_members(earlier[..count]))
@@ -237,18 +238,18 @@ proof fn one_more_member(
     earlier.is_prefix_of(stand_ins)
   require are_alike_members(before, first, members[..done], start, earlier)
   require are_alike(added.layout, own_first, members[done].layout, own_start, stand_ins)
-  require every spot: Spot { spot.reads_added(kept, before, added) }
+  require every spot: Spot { spot.reads_added(kept, before, added, first) }
 
   claim are_alike_members(kept, first, members[..done + 1], start, stand_ins)
 
-  prove every place: Place {
+  prove every spot: Spot {
     stands_in(
-      read_members(kept, 0, place.bytes, place.at, first),
-      read_members(members[..done + 1], 0, place.bytes, place.at, start),
+      read_members(kept, 0, spot.bytes, spot.at, first),
+      read_members(members[..done + 1], 0, spot.bytes, spot.at, start),
       stand_ins,
     )
   } by {
-    read_last_member(members[..done + 1], 0, place.bytes, place.at, start)
+    read_last_member(members[..done + 1], 0, spot.bytes, spot.at, start)
   }
 }
 
@@ -267,7 +268,7 @@ proof fn records_are_alike(
     or (simple.shape is :record(own) and identical(own[..], kept))
   claim are_alike(simple, first, layout, start, stand_ins)
 
-  prove every place: Place { place.agrees(simple, first, layout, start, stand_ins) }
+  prove every spot: Spot { spot.agrees(simple, first, layout, start, stand_ins) }
 }
 
 // Numbering a part's integers from somewhere else.
@@ -360,8 +361,8 @@ proof fn still_alike_renumbered(
     is_renumbered(later, earlier, start, new_first - first)
   claim are_alike(simple, new_first, layout, start, later)
 
-  prove every place: Place { place.agrees(simple, new_first, layout, start, later) } by {
-    shift_part(simple, place.bytes, place.at, first, new_first - first)
+  prove every spot: Spot { spot.agrees(simple, new_first, layout, start, later) } by {
+    shift_part(simple, spot.bytes, spot.at, first, new_first - first)
   }
 }
 
@@ -480,11 +481,6 @@ proof fn same_integers(cases: [Case], payloads: [Layout], count: Int) {
   if count > 0 { same_integers(cases, payloads, count - 1) }
 }
 
-proof fn only_one_case(tags: [Interval], cases: [Case], n: Number, i: Int, j: Int) {
-  require select_one_case(tags, cases), 0 <= i < cases.size, 0 <= j < cases.size
-  claim if is_among(n.value, cases[i].tags) and is_among(n.value, cases[j].tags) { i == j }
-}
-
 proof fn unions_are_alike(
   joined: Layout,
   payloads: [Layout],
@@ -501,17 +497,14 @@ proof fn unions_are_alike(
   require 0 <= start < stand_ins.size, stand_ins[start] == first
   claim are_alike(joined, first, layout, start, stand_ins)
 
-  prove every place: Place { place.agrees(joined, first, layout, start, stand_ins) } by {
-    unfold read_part(joined, place.bytes, place.at, first)
-    if joined.shape is :union(simple) and number_at(union.tag, place.bytes, place.at) is some(tag) {
+  prove every spot: Spot { spot.agrees(joined, first, layout, start, stand_ins) } by {
+    unfold read_part(joined, spot.bytes, spot.at, first)
+    if joined.shape is :union(simple) and number_at(union.tag, spot.bytes, spot.at) is some(tag) {
       n = Number { value: tag }
       if union.cases.find_where(case => is_among(tag, case.tags)) is some(index) {
         owner = owners[index]
         prove is_among(n.value, simple.cases[owner].tags)
-        if simple.cases.find_where(case => is_among(tag, case.tags)) is some(found) {
-          only_one_case(simple.tags, simple.cases, n, owner, found)
-        }
-
+        tag_has_one_case(simple, tag, owner)
         same_integers(simple.cases, payloads, owner)
       }
     }
@@ -550,8 +543,8 @@ proof fn plain_union_is_alike(
   require are_alike(joined, first, layout, start, earlier)
   claim are_alike(simple, first, layout, start, later)
 
-  prove every place: Place { place.agrees(simple, first, layout, start, later) } by {
-    plain_union(joined, place.bytes, place.at, first)
-    plain_part(simple, place.bytes, place.at, first)
+  prove every spot: Spot { spot.agrees(simple, first, layout, start, later) } by {
+    plain_union(joined, spot.bytes, spot.at, first)
+    plain_part(simple, spot.bytes, spot.at, first)
   }
 }

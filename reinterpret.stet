@@ -3,9 +3,11 @@
 pub module
 
 import ./checks
+import ./decide
 import ./integer
 import ./layout
 import ./lengths
+import ./promises
 import ./trail
 import ./verdict
 
@@ -66,15 +68,15 @@ pub fn check(source: Layout, destination: Layout, skip: Size = 0) -> Verdict {
   claim if skip == 0 and source == destination { result is :safe }
   claim (result is :unusable(:wrong_size(_, _)))
     == (source.tail is none and destination.tail is none and skip + destination.size != source.size)
-  claim verdict.respects_lengths(result, source, shifted, :whole)
-  claim verdict.respects_alignment(result, source, destination, skip)
-  claim verdict.respects_values(result, source, shifted, :whole)
-  claim verdict.has_exact_checks(result, source, shifted, :whole, skip)
-  claim verdict.can_be_met(result, source)
-  claim verdict.stays_in_bounds(result, source, shifted, :whole)
-  claim verdict.reads_no_skipped_byte(result, skip)
+  claim promises.respects_lengths(result, source, shifted, :whole)
+  claim promises.respects_alignment(result, source, destination, skip)
+  claim promises.respects_values(result, source, shifted, :whole)
+  claim promises.has_exact_checks(result, source, shifted, :whole, skip)
+  claim promises.can_be_met(result, source)
+  claim promises.stays_in_bounds(result, source, shifted, :whole)
+  claim promises.reads_no_skipped_byte(result, skip)
 
-  verdict.decide_with_skip(source, destination, :whole, skip)
+  decide.decide_with_skip(source, destination, :whole, skip)
 }
 
 // Like `check`, but the destination may be shorter, and then only covers the first bytes after the
@@ -89,13 +91,13 @@ pub fn check_prefix(source: Layout, destination: Layout, skip: Size = 0) -> Verd
   claim if skip == 0 and source == destination { result is :safe }
   claim (result is :unusable(:wrong_size(_, _)))
     == (source.tail is none and destination.tail is none and skip + destination.size > source.size)
-  claim verdict.respects_lengths(result, source, shifted, :prefix)
-  claim verdict.respects_alignment(result, source, destination, skip)
-  claim verdict.respects_values(result, source, shifted, :prefix)
-  claim verdict.has_exact_checks(result, source, shifted, :prefix, skip)
-  claim verdict.can_be_met(result, source)
-  claim verdict.stays_in_bounds(result, source, shifted, :prefix)
-  claim verdict.reads_no_skipped_byte(result, skip)
+  claim promises.respects_lengths(result, source, shifted, :prefix)
+  claim promises.respects_alignment(result, source, destination, skip)
+  claim promises.respects_values(result, source, shifted, :prefix)
+  claim promises.has_exact_checks(result, source, shifted, :prefix, skip)
+  claim promises.can_be_met(result, source)
+  claim promises.stays_in_bounds(result, source, shifted, :prefix)
+  claim promises.reads_no_skipped_byte(result, skip)
 
-  verdict.decide_with_skip(source, destination, :prefix, skip)
+  decide.decide_with_skip(source, destination, :prefix, skip)
 }

@@ -52,7 +52,7 @@ internal fn value_checks(
     every input: Input { input.agrees(result, layout, can_fail, offset) }
   claim are_within(result, offset + layout.size)
   claim every skip: Size {
-    if skip <= offset + skip_of(layout) { are_after(result, skip) }
+    if skip <= offset { are_after(result, skip) }
   }
 
   var checks = List<Check>()
@@ -114,7 +114,7 @@ fn member_checks(
   proved require are_in_order(members, size)
   claim are_within(result, offset + size)
   claim every skip: Size {
-    if skip <= offset + skip_before(members) { are_after(result, skip) }
+    if skip <= offset { are_after(result, skip) }
   }
 
   claim have_sorted_intervals(result),
@@ -455,13 +455,4 @@ spec fn is_after(check: Check, skip: Int) -> Bool {
     :by_tag(union) => skip <= union.offset
       and every branch in union.branches { are_after(branch.checks, skip) }
   }
-}
-
-// How many bytes `with_skip` put before a layout.
-internal spec fn skip_of(layout: Layout) -> Int {
-  if layout.shape is :record(members) { skip_before(members) } else { 0 }
-}
-
-spec fn skip_before(members: [Member]) -> Int {
-  if members is [only] { only.offset } else { 0 }
 }

@@ -4,101 +4,86 @@ part proofs/decide
 import ./alignment { address_check, aligning_address, can_align }
 import ./checks {
   Check, Input, Memory, are_after, are_within, checks_stay_in, have_sorted_intervals, name_within,
-  run_both, run_checks, run_few, skip_of, tag_name, value_checks,
+  run_both, run_checks, run_few, tag_name, value_checks,
 }
-import ./compare { Failure }
+import ./compare { Failure, Findings }
 import ./integer { contains }
-import ./layout { Layout, View }
+import ./layout { Layout }
 import ./lengths { Lengths }
-import ./meaning { Value, fits, has_length, is_value_of, read_value }
+import ./meaning { Value, has_length, is_value_of }
 import ./promises {
-  are_in_bounds, can_be_met, has_exact_checks, is_judged, is_placed, reads_no_skipped_byte,
-  respects_alignment, respects_lengths, respects_values, right_run, stays_in_bounds,
+  Conversion, are_in_bounds, can_be_met, has_exact_checks, reads_no_skipped_byte,
+  respects_alignment, respects_lengths, respects_values, stays_in_bounds,
 }
 import ./survey { survey }
 import ./verdict { BadValue, Conditions, Counterexample, Reason, Verdict }
 
-internal fn decide_with_skip(
-  source: Layout,
-  destination: Layout,
-  view: View,
-  skip: Size,
-) -> Verdict {
-  if skip == 0 { return decide(source, destination, view, 0) }  // This saves copying the layout.
-  decide(source, destination.with_skip(skip), view, skip)
-}
-
-// Judges a view of the source as the destination, at every length that the source can have. The
-// destination already begins with the skipped bytes, so `skip` only says where it has to be
-// aligned.
-fn decide(source: Layout, destination: Layout, view: View, skip: Size) -> Verdict {
-  proved require skip <= skip_of(destination)
+// Judges a conversion, at every length that the source can have.
+internal fn decide(conversion: Conversion) -> Verdict {
   claim (result is :unusable(:wrong_size(_, _)))
-    == (source.tail is none
-      and destination.tail is none
-      and not fits(destination, view, source.size))
-  claim if skip == 0 and source == destination { result is :safe }
-  claim respects_lengths(result, source, destination, view)
-  claim respects_alignment(result, source, destination, skip)
-  claim respects_values(result, source, destination, view)
-  claim has_exact_checks(result, source, destination, view, skip)
-  claim can_be_met(result, source)
-  claim stays_in_bounds(result, source, destination, view)
-  claim reads_no_skipped_byte(result, skip)
+    == (conversion.source.tail is none
+      and conversion.destination.tail is none
+      and not conversion.fits(conversion.source.size))
+  claim if conversion.skip == 0 and conversion.source == conversion.destination { result is :safe }
+  claim respects_lengths(result, conversion)
+  claim respects_alignment(result, conversion)
+  claim respects_values(result, conversion)
+  claim has_exact_checks(result, conversion)
+  claim can_be_met(result, conversion.source)
+  claim stays_in_bounds(result, conversion)
+  claim reads_no_skipped_byte(result, conversion.skip)
 
+  Conversion { source, destination, view, skip } = conversion
   prove has_length(source, source.size)
   lengths = source.lengths()
-  fitting = lengths.shared_with(destination.lengths_that_fit(view))
-    else return :unusable(wrong_size(source, destination))
+  fitting = lengths.shared_with(destination.lengths_that_fit(view, skip))
+    else return :unusable(wrong_size(conversion))
   if skip == 0 and source == destination { return :safe }
-  findings = survey(source, destination, fitting)
+  findings = survey_after_skip(conversion, fitting)
   if findings.padding_read is some(failure) {
-    return :unusable(:reads_padding(bad_value(destination, failure)))
+    return :unusable(:reads_padding(bad_value(conversion, failure)))
   }
 
   if not findings.has_valid_value and findings.invalid_value is some(failure) {
-    return :unusable(:never_valid(bad_value(destination, failure)))
+    return :unusable(:never_valid(bad_value(conversion, failure)))
   }
 
   if not can_align(source.alignment, destination.alignment, skip) {
     return :unusable(:never_aligned(skip, source.alignment, destination.alignment))
   }
 
-  var (checks, counterexample) = buffer_checks(source, destination, view, skip)
+  var (checks, counterexample) = buffer_checks(conversion)
   spec early = checks
   if findings.invalid_value is some(failure) {
-    counterexample = :value(bad_value(destination, failure))
-    late = value_checks(destination, findings.can_fail)
+    counterexample = :value(bad_value(conversion, failure))
+    late = value_checks(destination, findings.can_fail, offset: skip)
     prove every memory: Memory {
       if is_value_of(source, memory.bytes)
           and memory.address >= 0
           and memory.address % source.alignment == 0 {
-        run_checks(early + late, memory, 0) == right_run(memory, destination, view, skip)
+        run_checks(early + late, memory, 0) == conversion.right_run(memory)
       }
     } by {
       (value, input) = (Value { bytes: memory.bytes }, Input { memory, base: 0, first: 0 })
       prove if fitting.include(value.bytes.size) {
-        findings.include(read_value(destination, value.bytes))
+        findings.include(conversion.outcome(value.bytes))
       },
-        input.agrees(late, destination, findings.can_fail, 0)
+        input.agrees(late, destination, findings.can_fail, skip)
       run_both(early, late, memory, 0)
     }
 
-    proof add_in_bounds(early, late, source, destination, view)
+    proof add_in_bounds(early, late, conversion)
     checks.append(late)
   }
 
   found = counterexample else return :safe
   prove every memory: Memory {
-    if is_judged(memory.bytes, source, destination, view) {
-      findings.include(read_value(destination, memory.bytes))
-    }
+    if conversion.judges(memory.bytes) { findings.include(conversion.outcome(memory.bytes)) }
   }
 
   spec address = aligning_address(source.alignment, destination.alignment, skip)
   prove every value: Value {
-    if is_judged(value.bytes, source, destination, view)
-        and read_value(destination, value.bytes) is :valid {
+    if conversion.judges(value.bytes) and conversion.outcome(value.bytes) is :valid {
       run_checks(checks, Memory { bytes: value.bytes, address }, 0) is :passed
     }
   }
@@ -112,33 +97,42 @@ fn decide(source: Layout, destination: Layout, view: View, skip: Size) -> Verdic
   })
 }
 
+// A survey reads both layouts from their starts, so it's given the skipped bytes as padding.
+fn survey_after_skip(conversion: Conversion, fitting: Lengths) -> Findings {
+  proved require every length: Size {
+    fitting.include(length) == (has_length(conversion.source, length) and conversion.fits(length))
+  }
+
+  claim are_findings_of(result, conversion)
+
+  Conversion { source, destination, skip, .. } = conversion
+  if skip == 0 { return survey(source, destination, fitting) }  // This saves copying the layout.
+  survey(source, destination.after_padding(skip), fitting)
+}
+
 // Returns any checks of the address and the length, and an example of what the last of them stops.
-fn buffer_checks(
-  source: Layout,
-  destination: Layout,
-  view: View,
-  skip: Size,
-) -> (List<Check>, Counterexample?) {
-  claim have_sorted_intervals(result.0), are_in_bounds(result.0, source, destination, view)
-  claim are_after(result.0, skip)
+fn buffer_checks(conversion: Conversion) -> (List<Check>, Counterexample?) {
+  claim have_sorted_intervals(result.0), are_in_bounds(result.0, conversion)
+  claim are_after(result.0, conversion.skip)
   claim every memory: Memory {
-    if has_length(source, memory.bytes.size)
+    if has_length(conversion.source, memory.bytes.size)
         and memory.address >= 0
-        and memory.address % source.alignment == 0 {
+        and memory.address % conversion.source.alignment == 0 {
       run_checks(result.0, memory, 0)
-        == if is_placed(memory, destination, view, skip) { :passed } else { :stopped }
+        == if conversion.is_placed_in(memory) { :passed } else { :stopped }
     }
   } by {
     run_few(result.0, memory)
   }
 
+  Conversion { source, destination, view, skip } = conversion
   var checks = List<Check>(), counterexample: Counterexample? = none
   if address_check(source.alignment, destination.alignment, skip) is some((check, address)) {
     checks.push(check)
     counterexample = :address(address)
   }
 
-  needed = destination.lengths_that_fit(view)
+  needed = destination.lengths_that_fit(view, skip)
   if source.lengths().shortest_outside(needed) is some(length) {
     checks.push(:length_is(needed))
     counterexample = :length(length)
@@ -147,18 +141,19 @@ fn buffer_checks(
   (checks, counterexample)
 }
 
-fn wrong_size(source: Layout, destination: Layout) -> Reason {
+fn wrong_size(conversion: Conversion) -> Reason {
+  Conversion { source, destination, skip, .. } = conversion
   if source.is_open() or destination.is_open() {
-    :wrong_lengths(source.lengths(), destination.lengths())
+    :wrong_lengths(source.lengths(), destination.lengths_that_fit(:whole, skip))
   } else {
-    :wrong_size(source.size, destination.size)
+    :wrong_size(source.size, skip + destination.size)
   }
 }
 
-fn bad_value(destination: Layout, failure: Failure) -> BadValue {
+fn bad_value(conversion: Conversion, failure: Failure) -> BadValue {
   claim identical(result.sample, failure.value)
 
-  (name, offset) = failed_integer(destination, failure, "", 0)
+  (name, offset) = failed_integer(conversion.destination, failure, "", conversion.skip)
   BadValue { sample: failure.value, name, offset }
 }
 

@@ -296,9 +296,7 @@ pub fn Layout.is_open(self) -> Bool { @tail is not none }
 pub fn Layout.lengths(self) -> Lengths {
   claim every length: Size { result.include(length) == has_length(self, length) }
 
-  Tail { offset, stride, most, .. } = @tail else return Lengths { shortest: @size, longest: @size }
-  count = elements_in(max_size - offset, stride, most)
-  Lengths { shortest: @size, longest: offset + count * stride, step: stride }
+  @lengths_that_fit(:whole)
 }
 
 // A slice takes as many elements as there's room for, up to its most count.

@@ -3,11 +3,11 @@
 pub module
 
 import ./checks
-import ./decide
+import ./decide { decide }
 import ./integer
 import ./layout
 import ./lengths
-import ./promises
+import ./promises { Conversion }
 import ./trail
 import ./verdict
 
@@ -63,20 +63,20 @@ pub fn exactly(value: i128) -> Interval { between(value, value) }
 pub fn check(source: Layout, destination: Layout, skip: Size = 0) -> Verdict {
   require skip <= destination.max_skip()
 
-  spec shifted = destination.with_skip(skip)
+  spec conversion = Conversion { source, destination, view: :whole, skip }
 
   claim if skip == 0 and source == destination { result is :safe }
   claim (result is :unusable(:wrong_size(_, _)))
     == (source.tail is none and destination.tail is none and skip + destination.size != source.size)
-  claim promises.respects_lengths(result, source, shifted, :whole)
-  claim promises.respects_alignment(result, source, destination, skip)
-  claim promises.respects_values(result, source, shifted, :whole)
-  claim promises.has_exact_checks(result, source, shifted, :whole, skip)
+  claim promises.respects_lengths(result, conversion)
+  claim promises.respects_alignment(result, conversion)
+  claim promises.respects_values(result, conversion)
+  claim promises.has_exact_checks(result, conversion)
   claim promises.can_be_met(result, source)
-  claim promises.stays_in_bounds(result, source, shifted, :whole)
+  claim promises.stays_in_bounds(result, conversion)
   claim promises.reads_no_skipped_byte(result, skip)
 
-  decide.decide_with_skip(source, destination, :whole, skip)
+  decide(Conversion { source, destination, view: :whole, skip })
 }
 
 // Like `check`, but the destination may be shorter, and then only covers the first bytes after the
@@ -86,18 +86,18 @@ pub fn check(source: Layout, destination: Layout, skip: Size = 0) -> Verdict {
 pub fn check_prefix(source: Layout, destination: Layout, skip: Size = 0) -> Verdict {
   require skip <= destination.max_skip()
 
-  spec shifted = destination.with_skip(skip)
+  spec conversion = Conversion { source, destination, view: :prefix, skip }
 
   claim if skip == 0 and source == destination { result is :safe }
   claim (result is :unusable(:wrong_size(_, _)))
     == (source.tail is none and destination.tail is none and skip + destination.size > source.size)
-  claim promises.respects_lengths(result, source, shifted, :prefix)
-  claim promises.respects_alignment(result, source, destination, skip)
-  claim promises.respects_values(result, source, shifted, :prefix)
-  claim promises.has_exact_checks(result, source, shifted, :prefix, skip)
+  claim promises.respects_lengths(result, conversion)
+  claim promises.respects_alignment(result, conversion)
+  claim promises.respects_values(result, conversion)
+  claim promises.has_exact_checks(result, conversion)
   claim promises.can_be_met(result, source)
-  claim promises.stays_in_bounds(result, source, shifted, :prefix)
+  claim promises.stays_in_bounds(result, conversion)
   claim promises.reads_no_skipped_byte(result, skip)
 
-  decide.decide_with_skip(source, destination, :prefix, skip)
+  decide(Conversion { source, destination, view: :prefix, skip })
 }

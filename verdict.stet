@@ -4,7 +4,7 @@ part printing
 import ./checks { Check, Memory, all_pass, describe, have_sorted_intervals, name_or, run_checks }
 import ./layout { Alignment }
 import ./lengths { Lengths }
-import ./meaning { Value, defined }
+import ./meaning { defined }
 import ./trail { Sample }
 
 pub type Verdict = safe | safe_after(Conditions) | unusable(Reason)
@@ -52,6 +52,3 @@ pub fn Conditions.are_met(self, bytes: [u8], address: u64) -> Bool {
 internal spec fn Conditions.allow(self, length: Int) -> Bool {
   if @source_lengths is some(lengths) { lengths.include(length) } else { length == @source_size }
 }
-
-// A sample is one of the values that `every value: Value` ranges over.
-internal spec fn BadValue.value(self) -> Value { Value { bytes: @sample.contents() } }

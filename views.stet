@@ -53,41 +53,44 @@ pub fn Layout.max_skip(self) -> Size {
   max_size - @size
 }
 
-// Returns the layout with this many unread bytes before it, and none added after. Its alignment is
-// still the one that's needed where the skip ends.
-internal fn Layout.with_skip(take self, skip: Size) -> Layout {
-  require skip <= @max_skip()
-  claim if skip == 0 { identical(result, self) }
-  claim result.size == skip + @size, result.alignment == @alignment, result.is_open() == @is_open()
+// Returns the layout with this many bytes of padding before it, and none added after.
+internal fn Layout.after_padding(take self, count: Size) -> Layout {
+  require count <= @max_skip()
+  claim if count == 0 { identical(result, self) }
+  claim result.size == count + @size, result.alignment == @alignment, result.is_open() == @is_open()
   claim every length: Size {
-    has_length(result, length) == has_length(self, length - skip)
+    has_length(result, length) == has_length(self, length - count)
   }
 
   claim every value: Value {
-    if skip <= value.bytes.size {
-      read_value(result, value.bytes) == read_value(self, value.bytes[skip..])
+    if count <= value.bytes.size {
+      read_value(result, value.bytes) == read_value(self, value.bytes[count..])
     }
   } by {
-    part_after(skip, self, value.bytes, 0, 0)
+    part_after(count, self, value.bytes, 0, 0)
   }
 
-  if skip == 0 { return self }
+  if count == 0 { return self }
   Layout {
-    size: skip + @size,
+    size: count + @size,
     alignment: @alignment,
-    tail: @tail.map(tail => Tail { ..tail, offset: skip + tail.offset }),
+    tail: @tail.map(tail => Tail { ..tail, offset: count + tail.offset }),
     integer_count: @integer_count,
-    shape: :record([Member { name: "", offset: skip, layout: self }]),
+    shape: :record([Member { name: "", offset: count, layout: self }]),
   }
 }
 
-internal fn Layout.lengths_that_fit(self, view: View) -> Lengths {
-  claim every length: Size { result.include(length) == fits(self, view, length) }
+// The lengths include the skipped bytes.
+internal fn Layout.lengths_that_fit(self, view: View, skip: Size = 0) -> Lengths {
+  require skip <= @max_skip()
+  claim every length: Size { result.include(length) == fits(self, view, length - skip) }
 
-  match view {
-    :whole => @lengths()
-    :prefix => Lengths { shortest: @size, longest: max_size }
-  }
+  shortest = skip + @size
+  if view == :prefix { return Lengths { shortest, longest: max_size } }
+  Tail { offset, stride, most, .. } = @tail else return Lengths { shortest, longest: shortest }
+  start = skip + offset
+  count = elements_in(max_size - start, stride, most)
+  Lengths { shortest, longest: start + count * stride, step: stride }
 }
 
 // Returns the layout with an array in place of its slice, of as many elements as there's room for.

@@ -10,10 +10,10 @@ import ./compare { Failure, Findings }
 import ./integer { contains }
 import ./layout { Layout }
 import ./lengths { Lengths }
-import ./meaning { Value, has_length, is_value_of }
+import ./meaning { Value, has_length, is_value_of, part_after }
 import ./promises {
-  Conversion, are_in_bounds, can_be_met, has_exact_checks, reads_no_skipped_byte,
-  respects_alignment, respects_lengths, respects_values, stays_in_bounds,
+  Conversion, are_exact, are_in_bounds, can_pass, can_be_met, has_exact_checks,
+  reads_no_skipped_byte, respects_alignment, respects_lengths, respects_values, stays_in_bounds,
 }
 import ./survey { survey }
 import ./verdict { BadValue, Conditions, Counterexample, Reason, Verdict }
@@ -35,10 +35,10 @@ internal fn decide(conversion: Conversion) -> Verdict {
 
   Conversion { source, destination, view, skip } = conversion
   prove has_length(source, source.size)
-  lengths = source.lengths()
-  fitting = lengths.shared_with(destination.lengths_that_fit(view, skip))
+  fitting = source.lengths().shared_with(destination.lengths_that_fit(view, skip))
     else return :unusable(wrong_size(conversion))
   if skip == 0 and source == destination { return :safe }
+
   findings = survey_after_skip(conversion, fitting)
   if findings.padding_read is some(failure) {
     return :unusable(:reads_padding(bad_value(conversion, failure)))
@@ -52,49 +52,11 @@ internal fn decide(conversion: Conversion) -> Verdict {
     return :unusable(:never_aligned(skip, source.alignment, destination.alignment))
   }
 
-  var (checks, counterexample) = buffer_checks(conversion)
-  spec early = checks
-  if findings.invalid_value is some(failure) {
-    counterexample = :value(bad_value(conversion, failure))
-    late = value_checks(destination, findings.can_fail, offset: skip)
-    prove every memory: Memory {
-      if is_value_of(source, memory.bytes)
-          and memory.address >= 0
-          and memory.address % source.alignment == 0 {
-        run_checks(early + late, memory, 0) == conversion.right_run(memory)
-      }
-    } by {
-      (value, input) = (Value { bytes: memory.bytes }, Input { memory, base: 0, first: 0 })
-      prove if fitting.include(value.bytes.size) {
-        findings.include(conversion.outcome(value.bytes))
-      },
-        input.agrees(late, destination, findings.can_fail, skip)
-      run_both(early, late, memory, 0)
-    }
-
-    proof add_in_bounds(early, late, conversion)
-    checks.append(late)
-  }
-
-  found = counterexample else return :safe
-  prove every memory: Memory {
-    if conversion.judges(memory.bytes) { findings.include(conversion.outcome(memory.bytes)) }
-  }
-
-  spec address = aligning_address(source.alignment, destination.alignment, skip)
-  prove every value: Value {
-    if conversion.judges(value.bytes) and conversion.outcome(value.bytes) is :valid {
-      run_checks(checks, Memory { bytes: value.bytes, address }, 0) is :passed
-    }
-  }
-
-  source_lengths: Lengths? = if source.is_open() { lengths } else { none }
-  :safe_after(Conditions {
-    source_size: source.size,
-    source_lengths,
-    checks,
-    counterexample: found,
-  })
+  (checks, example) = take all_checks(conversion, findings)
+  counterexample = example else return :safe
+  proof exact_checks_can_pass(checks, conversion)
+  source_lengths: Lengths? = if source.is_open() { source.lengths() } else { none }
+  :safe_after(Conditions { source_size: source.size, source_lengths, checks, counterexample })
 }
 
 // A survey reads both layouts from their starts, so it's given the skipped bytes as padding.
@@ -110,20 +72,30 @@ fn survey_after_skip(conversion: Conversion, fitting: Lengths) -> Findings {
   survey(source, destination.after_padding(skip), fitting)
 }
 
+// Returns the checks of the buffer and then of its values, and an example of what they stop.
+fn all_checks(conversion: Conversion, findings: Findings) -> (List<Check>, Counterexample?) {
+  proved require are_findings_of(findings, conversion), findings.padding_read is none
+  claim are_exact(result.0, conversion), are_in_bounds(result.0, conversion)
+  claim have_sorted_intervals(result.0), are_after(result.0, conversion.skip)
+
+  var (checks, example) = buffer_checks(conversion)
+  failure = findings.invalid_value else {
+    proof buffer_checks_suffice(checks, findings, conversion)
+    return (checks, example)
+  }
+
+  late = value_checks(conversion.destination, findings.can_fail, offset: conversion.skip)
+  proof add_exact(checks, late, findings, conversion)
+  proof add_in_bounds(checks, late, conversion)
+  checks.append(late)
+  (checks, :value(bad_value(conversion, failure)))
+}
+
 // Returns any checks of the address and the length, and an example of what the last of them stops.
 fn buffer_checks(conversion: Conversion) -> (List<Check>, Counterexample?) {
   claim have_sorted_intervals(result.0), are_in_bounds(result.0, conversion)
   claim are_after(result.0, conversion.skip)
-  claim every memory: Memory {
-    if has_length(conversion.source, memory.bytes.size)
-        and memory.address >= 0
-        and memory.address % conversion.source.alignment == 0 {
-      run_checks(result.0, memory, 0)
-        == if conversion.is_placed_in(memory) { :passed } else { :stopped }
-    }
-  } by {
-    run_few(result.0, memory)
-  }
+  claim are_exact_for_buffer(result.0, conversion)
 
   Conversion { source, destination, view, skip } = conversion
   var checks = List<Check>(), counterexample: Counterexample? = none
@@ -136,6 +108,17 @@ fn buffer_checks(conversion: Conversion) -> (List<Check>, Counterexample?) {
   if source.lengths().shortest_outside(needed) is some(length) {
     checks.push(:length_is(needed))
     counterexample = :length(length)
+  }
+
+  prove every memory: Memory {
+    if has_length(conversion.source, memory.bytes.size)
+        and memory.address >= 0
+        and memory.address % conversion.source.alignment == 0 {
+      run_checks(checks, memory, 0)
+        == if conversion.is_placed_in(memory) { :passed } else { :stopped }
+    }
+  } by {
+    run_few(checks, memory)
   }
 
   (checks, counterexample)

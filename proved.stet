@@ -170,6 +170,13 @@ pub proof fn a_harmless_view_is_called_safe(source: Layout, destination: Layout,
     prove verdict is not :safe_after(Conditions { counterexample: :value(_), .. })
     prove verdict is not :safe_after(Conditions { counterexample: :length(_), .. })
   }
+
+  // A whole view has the same values, so only its lengths can count against it.
+  if check(source, destination, skip) returns verdict {
+    prove verdict is not :unusable(:reads_padding(_) | :never_valid(_) | :never_aligned(_, _, _))
+    prove verdict is not :safe_after(Conditions { counterexample: :value(_), .. })
+    prove verdict is not :safe_after(Conditions { counterexample: :address(_), .. })
+  }
 }
 
 // At an address that's aligned for a record, each of its fields is aligned too.

@@ -19,6 +19,59 @@ spec fn are_findings_of(findings: Findings, conversion: Conversion) -> Bool {
     }
 }
 
+// Whether the checks pass just the source's addresses and lengths that suit the view.
+spec fn are_exact_for_buffer(checks: [Check], conversion: Conversion) -> Bool {
+  every memory: Memory {
+    if has_length(conversion.source, memory.bytes.size)
+        and memory.address >= 0
+        and memory.address % conversion.source.alignment == 0 {
+      run_checks(checks, memory, 0)
+        == if conversion.is_placed_in(memory) { :passed } else { :stopped }
+    }
+  }
+}
+
+proof fn buffer_checks_suffice(checks: [Check], findings: Findings, conversion: Conversion) {
+  require are_exact_for_buffer(checks, conversion), are_findings_of(findings, conversion)
+  require findings.padding_read is none, findings.invalid_value is none
+  claim are_exact(checks, conversion)
+
+  prove every memory: Memory {
+    if is_value_of(conversion.source, memory.bytes)
+        and memory.address >= 0
+        and memory.address % conversion.source.alignment == 0 {
+      run_checks(checks, memory, 0) == conversion.right_run(memory)
+    }
+  } by {
+    value = Value { bytes: memory.bytes }
+    prove if conversion.judges(value.bytes) { findings.include(conversion.outcome(value.bytes)) }
+  }
+}
+
+proof fn add_exact(early: [Check], late: [Check], findings: Findings, conversion: Conversion) {
+  spec (destination, skip) = (conversion.destination, conversion.skip)
+
+  require are_findings_of(findings, conversion), findings.padding_read is none
+  require are_exact_for_buffer(early, conversion)
+  require every input: Input { input.agrees(late, destination, findings.can_fail, skip) }
+
+  claim are_exact(early + late, conversion)
+
+  prove every memory: Memory {
+    if is_value_of(conversion.source, memory.bytes)
+        and memory.address >= 0
+        and memory.address % conversion.source.alignment == 0 {
+      run_checks(early + late, memory, 0) == conversion.right_run(memory)
+    }
+  } by {
+    value = Value { bytes: memory.bytes }
+    prove if conversion.judges(value.bytes) { findings.include(conversion.outcome(value.bytes)) }
+    prove Input { memory, base: 0, first: 0 }.agrees(late, destination, findings.can_fail, skip)
+    if skip <= value.bytes.size { part_after(skip, destination, value.bytes, 0, 0) }
+    run_both(early, late, memory, 0)
+  }
+}
+
 proof fn add_in_bounds(early: [Check], late: [Check], conversion: Conversion) {
   spec size = conversion.skip + conversion.destination.size
 
@@ -32,5 +85,21 @@ proof fn add_in_bounds(early: [Check], late: [Check], conversion: Conversion) {
     }
   } by {
     checks_stay_in(late, size, memory, 0)
+  }
+}
+
+proof fn exact_checks_can_pass(checks: [Check], conversion: Conversion) {
+  spec (guaranteed, needed) = (conversion.source.alignment, conversion.destination.alignment)
+  spec address = aligning_address(guaranteed, needed, conversion.skip)
+
+  require are_exact(checks, conversion), conversion.is_ever_valid()
+  require can_align(guaranteed, needed, conversion.skip)
+
+  claim can_pass(checks, conversion.source)
+
+  prove every value: Value {
+    if conversion.judges(value.bytes) and conversion.outcome(value.bytes) is :valid {
+      run_checks(checks, Memory { bytes: value.bytes, address }, 0) is :passed
+    }
   }
 }

@@ -34,9 +34,12 @@ internal spec fn stands_in(simple: Outcome, outcome: Outcome, stand_ins: [Size?]
     and given == own
 }
 
-// Simplifies the layout for values of this length. Cases are only merged if they're of the same
-// kind, which `kinds` has at the number of a case's first integer. With no kinds, any may be.
-internal fn Layout.simplified(self, length: Size, kinds: [Size] = []) -> Simplified {
+// Limits which cases are merged. For some unions, each known by its tag's number, it has the group
+// of each case in order. Cases in different groups are kept apart, even with the same payload.
+internal type CaseGroups = Map<Size, List<Size>>
+
+// Simplifies the layout for values of this length.
+internal fn Layout.simplified(self, length: Size, groups: CaseGroups = Map()) -> Simplified {
   require @size <= length
   claim result.stands_for(self, length)
 
@@ -44,16 +47,21 @@ internal fn Layout.simplified(self, length: Size, kinds: [Size] = []) -> Simplif
     fixed = @fixed_within(length)
 
     // allow(may-not-terminate): this layout isn't open.
-    return fixed.simplified(length, kinds)
+    return fixed.simplified(length, groups)
   }
 
   var stand_ins = List<Size?>()
-  layout = simplify(self, kinds, 0, edit stand_ins)
+  layout = simplify(self, groups, 0, edit stand_ins)
   Simplified { layout, stand_ins }
 }
 
 // Adds a stand-in for each integer of a part. The result's own are numbered from `first`.
-fn simplify(layout: Layout, kinds: [Size], first: Size, edit stand_ins: List<Size?>) -> Layout {
+fn simplify(
+  layout: Layout,
+  groups: CaseGroups,
+  first: Size,
+  edit stand_ins: List<Size?>,
+) -> Layout {
   spec start = old stand_ins.size
 
   proved require layout.tail is none
@@ -77,7 +85,7 @@ fn simplify(layout: Layout, kinds: [Size], first: Size, edit stand_ins: List<Siz
       fixed_layout(:integer(integer, allowed), layout.size, 1)
     }
     :array(element, count) => {
-      inner = simplify(element, kinds, first, edit stand_ins)
+      inner = simplify(element, groups, first, edit stand_ins)
       if is_plain(inner) {
         bytes = plain_bytes(layout.size)
         proof arrays_are_alike(bytes, inner, first, layout, element, count, start, stand_ins)
@@ -91,15 +99,15 @@ fn simplify(layout: Layout, kinds: [Size], first: Size, edit stand_ins: List<Siz
       array
     }
     :slice(_, _) => panic("only a fixed layout is simplified")
-    :record(members) => simplify_record(layout, members, kinds, first, edit stand_ins)
-    :union(union) => simplify_union(layout, union, kinds, first, edit stand_ins)
+    :record(members) => simplify_record(layout, members, groups, first, edit stand_ins)
+    :union(union) => simplify_union(layout, union, groups, first, edit stand_ins)
   }
 }
 
 fn simplify_record(
   layout: Layout,
   members: [Member],
-  kinds: [Size],
+  groups: CaseGroups,
   first: Size,
   edit stand_ins: List<Size?>,
 ) -> Layout {
@@ -124,7 +132,7 @@ fn simplify_record(
     part = Member {
       name: "",
       offset: member.offset,
-      layout: simplify(member.layout, kinds, first + integer_count, edit stand_ins),
+      layout: simplify(member.layout, groups, first + integer_count, edit stand_ins),
     }
 
     spec added = part
@@ -175,7 +183,7 @@ fn add_member(edit members: List<Member>, take member: Member, first: ProofOnly<
 fn simplify_union(
   layout: Layout,
   union: Union,
-  kinds: [Size],
+  groups: CaseGroups,
   first: Size,
   edit stand_ins: List<Size?>,
 ) -> Layout {
@@ -188,7 +196,9 @@ fn simplify_union(
 
   tag_number = stand_ins.size
   stand_ins.push(first)
-  (payloads, owners) = take simplify_payloads(union.cases, kinds, first + 1, edit stand_ins)
+  own_groups: [Size] = if groups.get(tag_number) is some(given) { given[..] } else { [] }
+  (payloads, owners) =
+    take simplify_payloads(union.cases, own_groups, groups, first + 1, edit stand_ins)
   spec distinct = payloads
   joined = merge_cases(layout, union, payloads, owners)
   proof unions_are_alike(joined, distinct, owners, first, layout, union, start, stand_ins)
@@ -201,10 +211,12 @@ fn simplify_union(
   bytes
 }
 
-// Returns the payloads that differ, and the index among them of each case's own.
+// Returns the payloads that differ, and the index among them of each case's own. `own_groups` has
+// the group of each case, or is empty if any of them may be merged.
 fn simplify_payloads(
   cases: [Case],
-  kinds: [Size],
+  own_groups: [Size],
+  groups: CaseGroups,
   first: Size,
   edit stand_ins: List<Size?>,
 ) -> (List<Layout>, List<Size>) {
@@ -228,14 +240,14 @@ fn simplify_payloads(
 
     spec (before, earlier, owned) = (payloads, stand_ins, owners)
     own_start = stand_ins.size
-    payload = simplify(case.payload, kinds, next, edit stand_ins)
-    kind = if payload.integer_count > 0 { kinds.get(own_start) } else { none }
+    payload = simplify(case.payload, groups, next, edit stand_ins)
+    group = own_groups.get(done)
 
     // A payload with most of the integers has no twin. Looking for one would copy and hash it again
     // at each level of nested unions.
     is_alone = payload.integer_count > total - case.payload.integer_count
     fresh = (payloads.size, next)
-    (index, number) = if is_alone { fresh } else { known.get_or_insert((payload, kind), fresh) }
+    (index, number) = if is_alone { fresh } else { known.get_or_insert((payload, group), fresh) }
     if index < payloads.size {
       spec numbered = stand_ins
       renumber(edit stand_ins, own_start, number - next)

@@ -13,7 +13,7 @@ import ./meaning {
   Outcome, Value, bits_at, has_length, integers_in_cases, integers_in_members, is_value_of,
   number_at, read_elements, read_members, read_part, read_value, slice_count, split_elements,
 }
-import ./merging { compare_simplified }
+import ./refine { compare_simplified }
 
 internal type Fault = invalid_value | padding_read
 

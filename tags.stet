@@ -8,58 +8,65 @@ import ./integer { Integer, Interval }
 import ./layout { Case, Layout }
 import ./path { Pair }
 
-// A union of the destination, with the number of its tag.
-internal data Choice { number: Size, tag: Integer, arms: List<Arm> }
+// A union of the destination. Its number is its tag's, among the destination's integers.
+internal data NumberedUnion { number: Size, tag: Integer, cases: List<NumberedCase> }
 
 // A case, whose payload has the integers first..end.
-internal data Arm { tags: List<Interval>, first: Size, end: Size }
+internal data NumberedCase { tags: List<Interval>, first: Size, end: Size }
 
 // Where the source has got to within a tag. Two have the same `history` if they began at the same
 // node, and went on in the same way from the end of each element.
 data Progress { history: Size, target: NodeId }
 
 // Adds each union in a part whose integers are numbered from `first`.
-internal fn find_choices(part: Layout, first: Size, edit out: List<Choice>) {
+internal fn find_unions(part: Layout, first: Size, edit out: List<NumberedUnion>) {
   match part.shape {
     :integer(_, _) => {}
-    :array(element, _) | :slice(element, _) => find_choices(element, first, edit out)
+    :array(element, _) | :slice(element, _) => find_unions(element, first, edit out)
     :record(members) => {
       var next = first
       for member in members {
-        find_choices(member.layout, next, edit out)
+        find_unions(member.layout, next, edit out)
         next += member.layout.integer_count
       }
     }
     :union(union) => {
-      var arms = List<Arm>(), next = first + 1
+      var cases = List<NumberedCase>(), next = first + 1
       for case in union.cases {
-        find_choices(case.payload, next, edit out)
-        arms.push(Arm { tags: case.tags, first: next, end: next + case.payload.integer_count })
+        find_unions(case.payload, next, edit out)
+        cases.push(NumberedCase {
+          tags: case.tags,
+          first: next,
+          end: next + case.payload.integer_count,
+        })
+
         next += case.payload.integer_count
       }
 
-      out.push(Choice { number: first, tag: union.tag, arms })
+      out.push(NumberedUnion { number: first, tag: union.tag, cases })
     }
   }
 }
 
-// Returns a number for each case, which is the same for two that the source can't tell apart.
+// Returns a group for each case, which is the same for two that the source can't tell apart.
 // `pairs` are those at which a walk read a byte of the tag.
-internal fn Choice.kinds(self, source: Graph, pairs: Set<Pair>) -> List<Size> {
+internal fn NumberedUnion.group_cases(self, source: Graph, pairs: Set<Pair>) -> List<Size> {
   // Plain bytes tell no tags apart.
-  if pairs.all(pair => source.edges_of(pair.source).size == 1) { return List.filled(@arms.size, 0) }
+  if pairs.all(pair => source.edges_of(pair.source).size == 1) {
+    return List.filled(@cases.size, 0)
+  }
 
-  var ends = List.filled(@arms.size, List<Progress>())
-  for (progress, arm) in @follow_tags(source, pairs) { ends[arm].push(progress) }
+  var ends = List.filled(@cases.size, List<Progress>())
+  for (progress, index) in @follow_tags(source, pairs) { ends[index].push(progress) }
 
-  var kinds = Map<List<Progress>, Size>()
+  var groups = Map<List<Progress>, Size>()
   ends.map(
-    list => kinds.get_or_insert(list.sorted_by(each => (each.history, each.target)), kinds.size)
+    list => groups.get_or_insert(list.sorted_by(each => (each.history, each.target)), groups.size)
   )
 }
 
 // Returns everywhere that a tag can take the source, with the index of that tag's case.
-fn Choice.follow_tags(self, source: Graph, pairs: Set<Pair>) -> List<(Progress, Size)> {
+fn NumberedUnion.follow_tags(self, source: Graph, pairs: Set<Pair>) -> List<(Progress, Size)> {
   // A graph is built from the end, so an integer's first node has the highest number.
   first = pairs.map(pair => pair.destination).max()
   (readers, tags) = (Set.of(pairs.map(pair => pair.source)), @graph())
@@ -95,9 +102,9 @@ fn Choice.follow_tags(self, source: Graph, pairs: Set<Pair>) -> List<(Progress, 
 
 // Returns a graph in which each case's tags lead to one byte, whose number is one more than the
 // case's index.
-fn Choice.graph(self) -> Graph {
+fn NumberedUnion.graph(self) -> Graph {
   byte = Layout.integer(Integer { size: 1 })
-  cases = @arms.map(arm => Case { name: "", tags: arm.tags, payload: byte })
+  cases = @cases.map(case => Case { name: "", tags: case.tags, payload: byte })
   layout = Layout.union(@tag, cases, :packed) catch _ { panic("the tags came from a union") }
   Graph(layout, layout.size)
 }

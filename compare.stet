@@ -122,33 +122,28 @@ type Walk {
   destination_spans: List<Span> = [],
 }
 
-// Judges the source's values of one length. `max_joins` and `max_lap` are for tests, and change
-// only the time and memory that it takes.
-internal fn compare(
-  source: Layout,
-  destination: Layout,
-  length: Size,
-  max_joins: Size? = none,
-  max_lap: Size? = none,
-) -> Findings {
-  require source.lengths().has(length), destination.size <= length
+// Judges the source's values of one length.
+internal fn compare(source: Layout, destination: Layout, length: Size) -> Findings {
   claim result.are_sound_and_complete(source, destination, length)
 
-  var walk = Walk(source, destination, length, max_joins, max_lap)
-  walk.judge(proof_only(source), proof_only(destination), length)
+  (findings, _) = take compare_and_watch(source, destination, length, watched: [])
+  findings
 }
 
-// The same, but it also reports where these integers of the destination were read.
+// The same, but it also reports where these integers of the destination were read. `max_joins` and
+// `max_lap` are for tests, and change only the time and memory that it takes.
 internal fn compare_and_watch(
   source: Layout,
   destination: Layout,
   length: Size,
   watched: [Size],
+  max_joins: Size? = none,
+  max_lap: Size? = none,
 ) -> (Findings, Sightings) {
   require source.lengths().has(length), destination.size <= length
   claim result.0.are_sound_and_complete(source, destination, length)
 
-  var walk = Walk(source, destination, length, none)
+  var walk = Walk(source, destination, length, max_joins, max_lap)
   walk.seen = Map.of(watched, number => (number, Set<Pair>()))
   findings = walk.judge(proof_only(source), proof_only(destination), length)
   (findings, Sightings { source: take walk.graphs.source, pairs: take walk.seen })

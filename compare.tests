@@ -134,7 +134,8 @@ test "a walk that runs out of room finds the same" (seed: u64) {
   for size in [1, 3, 7, 12, 24, 36, 60, 120] {
     source = random_layout(edit rng, size, random_style(edit rng))
     destination = random_layout(edit rng, size, random_style(edit rng))
-    cramped = compare(source, destination, source.size, max_joins: rng.below(3 * size))
+    (cramped, _) =
+      compare_and_watch(source, destination, source.size, [], max_joins: rng.below(3 * size))
     expect_usual_findings(cramped, source, destination)
   }
 }
@@ -145,7 +146,8 @@ test "leaping finds just what looking for cycles finds" (seed: u64) {
     source = random_layout(edit rng, size, random_style(edit rng))
     destination = random_layout(edit rng, size, random_style(edit rng))
     max_joins: Size? = if rng.chance(0.5) { rng.below(3 * size) } else { none }
-    leaping = compare(source, destination, source.size, max_joins, max_lap: rng.below(2))
+    (leaping, _) =
+      compare_and_watch(source, destination, source.size, [], max_joins, max_lap: rng.below(2))
     expect_usual_findings(leaping, source, destination)
   }
 }

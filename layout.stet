@@ -1,6 +1,6 @@
 // Layouts, which say where each byte of a type is and what it may hold. The constructors refuse
 // anything without a valid value, so every Layout has at least one.
-part simplify, views, proofs/layout, proofs/simplify, proofs/views
+part shrinking, simplify, views, proofs/layout, proofs/simplify, proofs/views
 
 import ./integer {
   ByteOrder, Integer, Interval, Number, are_ascending, fit_in, have_same_values, held_at_most_once,

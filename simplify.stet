@@ -9,10 +9,6 @@
 // just those bytes.
 part of layout
 
-// Simplifying takes more stack for each level than building a graph does. So that it never turns an
-// answer into an overflow, a layout that's nested deeper than this is compared as it is.
-const max_levels = 20_000
-
 // A fixed layout with the same values as another. For each integer of the other, `stand_ins` has
 // the number of the integer here that's wrong whenever that one is, or none if it never is.
 internal data Simplified { layout: Layout, stand_ins: List<Size?> }
@@ -348,60 +344,4 @@ fn fixed_layout(take shape: Shape, size: Size, integer_count: Size) -> Layout {
   proved require is_consistent(shape, size, integer_count), is_tail_of(none, shape, size)
 
   Layout { size, alignment: 1, shape, integer_count }
-}
-
-// Says whether simplifying might merge some cases, or turn an array into one of bytes. If not, it
-// would only cost the time and memory of a copy.
-internal fn Layout.may_shrink(self) -> Bool {
-  fingerprint(self) is none and levels(self) <= max_levels
-}
-
-fn levels(layout: Layout) -> Int {
-  var below = 0
-  match layout.shape {
-    :integer(_, _) => {}
-    :array(element, _) | :slice(element, _) => below = levels(element)
-    :record(members) => for member in members { below = max(below, levels(member.layout)) }
-    :union(union) => for case in union.cases { below = max(below, levels(case.payload)) }
-  }
-
-  below + 1
-}
-
-// Returns none if the layout may shrink. Otherwise it's a sum over the restricted integers, and so
-// is the same for two payloads that would be merged, and is 0 for a plain part.
-fn fingerprint(layout: Layout) -> u64? {
-  if layout.size == 0 and not layout.is_open() { return 0 }
-  match layout.shape {
-    :integer(integer, allowed) => fingerprint_of_values(integer, allowed)
-    :array(element, _) | :slice(element, _) => {
-      own = try fingerprint(element)
-      if own == 0 and element.size > 1 { none } else { own }
-    }
-    :record(members) => {
-      var sum: u64 = 0
-      for member in members { sum = sum +% try fingerprint(member.layout) }
-      sum
-    }
-    :union(union) => {
-      var sum = fingerprint_of_values(union.tag, union.tags), seen = Set<(Size, u64)>()
-      for case in union.cases {
-        own = try fingerprint(case.payload)
-        if not seen.add((case.payload.size, own)) { return none }
-        sum = sum +% own
-      }
-
-      sum
-    }
-  }
-}
-
-fn fingerprint_of_values(integer: Integer, allowed: [Interval]) -> u64 {
-  if allowed == [integer.range()] { return 0 }
-  var hash: u64 = 1
-  for Interval { low, high } in allowed {
-    for bound in [low, high] { hash = (hash +% u64.wrap(bound)) *% 0x9e37_79b9_7f4a_7c15 }
-  }
-
-  hash
 }

@@ -1,14 +1,14 @@
 import random
 import ./checks { checked_names, value_checks }
 import ./layout { Case }
-import ./reinterpret { between, exactly, uint8 }
+import ./reinterpret { between, uint8 }
 import ./model {
   all_byte_strings, random_layout, random_open_layout, random_style, random_value, read_as,
 }
-import ./tests/layouts { byte, byte_array, flag }
+import ./tests/layouts { byte, cycles, flag, one_of, rows, stepping }
 
 // Expects each example to be a valid source value that fails where it's said to.
-pub fn expect_true_examples(findings: Findings, source: Layout, destination: Layout, length: Size) {
+fn expect_true_examples(findings: Findings, source: Layout, destination: Layout, length: Size) {
   if findings.invalid_value is some(failure) {
     bytes = failure.value.bytes()
     expect bytes.size == length and read_as(source, bytes) == :valid
@@ -20,6 +20,20 @@ pub fn expect_true_examples(findings: Findings, source: Layout, destination: Lay
     expect bytes.size == length and read_as(source, bytes) == :valid
     expect read_as(destination, bytes) is :undefined(at) and at <= failure.offset < at + 8
   }
+}
+
+// Expects the same kinds of value as another walk found, with true examples. Which integers can
+// fail is left to the caller, since the other walk may number them differently.
+pub fn expect_same_outcomes(
+  findings: Findings,
+  other: Findings,
+  source: Layout,
+  destination: Layout,
+) {
+  expect findings.has_valid_value == other.has_valid_value
+  expect (findings.invalid_value is none) == (other.invalid_value is none)
+  expect (findings.padding_read is none) == (other.padding_read is none)
+  expect_true_examples(findings, source, destination, source.size)
 }
 
 fn leaves_padding_undefined(layout: Layout, bytes: [u8?]) -> Bool {
@@ -100,16 +114,11 @@ fn names_that_fail(layout: Layout, findings: Findings) -> Set<Text> {
 }
 
 fn expect_same_as_unrolled(source: Layout, destination: Layout) {
-  plain_destination = unrolled(destination)
-  (fast, plain) = (
-    compare(source, destination, source.size),
-    compare(unrolled(source), plain_destination, source.size),
-  )
-  expect fast.has_valid_value == plain.has_valid_value
-  expect (fast.invalid_value is none) == (plain.invalid_value is none)
-  expect (fast.padding_read is none) == (plain.padding_read is none)
-  expect names_that_fail(destination, fast) == names_that_fail(plain_destination, plain)
-  expect_true_examples(fast, source, destination, source.size)
+  unrolled_destination = unrolled(destination)
+  fast = compare(source, destination, source.size)
+  slow = compare(unrolled(source), unrolled_destination, source.size)
+  expect_same_outcomes(fast, slow, source, destination)
+  expect names_that_fail(destination, fast) == names_that_fail(unrolled_destination, slow)
 }
 
 test "jumping finds just what walking every byte finds" (seed: u64) {
@@ -120,13 +129,17 @@ test "jumping finds just what walking every byte finds" (seed: u64) {
   }
 }
 
-// Compares these findings with those of a walk that has the usual limits.
-fn expect_usual_findings(findings: Findings, source: Layout, destination: Layout) {
+// Compares a walk that has these limits with one that has the usual ones.
+fn expect_same_with_limits(
+  source: Layout,
+  destination: Layout,
+  max_joins: Size?,
+  max_lap: Size? = none,
+) {
+  (limited, _) = compare_and_watch(source, destination, source.size, [], max_joins, max_lap)
   usual = compare(source, destination, source.size)
-  expect findings.has_valid_value == usual.has_valid_value and findings.can_fail == usual.can_fail
-  expect (findings.invalid_value is none) == (usual.invalid_value is none)
-  expect (findings.padding_read is none) == (usual.padding_read is none)
-  expect_true_examples(findings, source, destination, source.size)
+  expect_same_outcomes(limited, usual, source, destination)
+  expect limited.can_fail == usual.can_fail
 }
 
 test "a walk that runs out of room finds the same" (seed: u64) {
@@ -134,9 +147,7 @@ test "a walk that runs out of room finds the same" (seed: u64) {
   for size in [1, 3, 7, 12, 24, 36, 60, 120] {
     source = random_layout(edit rng, size, random_style(edit rng))
     destination = random_layout(edit rng, size, random_style(edit rng))
-    (cramped, _) =
-      compare_and_watch(source, destination, source.size, [], max_joins: rng.below(3 * size))
-    expect_usual_findings(cramped, source, destination)
+    expect_same_with_limits(source, destination, max_joins: rng.below(3 * size))
   }
 }
 
@@ -146,19 +157,13 @@ test "leaping finds just what looking for cycles finds" (seed: u64) {
     source = random_layout(edit rng, size, random_style(edit rng))
     destination = random_layout(edit rng, size, random_style(edit rng))
     max_joins: Size? = if rng.chance(0.5) { rng.below(3 * size) } else { none }
-    (leaping, _) =
-      compare_and_watch(source, destination, source.size, [], max_joins, max_lap: rng.below(2))
-    expect_usual_findings(leaping, source, destination)
+    expect_same_with_limits(source, destination, max_joins, max_lap: rng.below(2))
   }
 }
 
-fn rows(width: Size, count: Size, least_mark: i128 = 0) -> Layout {
-  mark = Layout.ranged(uint8, [between(least_mark, 255)])
-  Layout.array(Layout.record([("mark", mark), ("cells", byte_array(width - 1))]), count)
-}
-
 test "what a walk remembers doesn't grow with rows that never line up" {
-  (source, destination) = (rows(1009, 997, 1), rows(997, 1009))
+  mark = Layout.ranged(uint8, [between(1, 255)])
+  (source, destination) = (rows(1009, 997, byte(), mark), rows(997, 1009, byte()))
   var walk = Walk(source, destination, source.size, 640)
   paths = walk.cross([walk.start()], 0, source.size)
   expect paths.map(path => path.trail) == [forgotten]
@@ -166,8 +171,8 @@ test "what a walk remembers doesn't grow with rows that never line up" {
 }
 
 test "a counterexample that's all one byte until it goes wrong needs no room for its rows" {
-  source = Layout.record([("rows", rows(1009, 997)), ("last", byte())])
-  destination = Layout.record([("rows", rows(997, 1009)), ("last", flag())])
+  source = Layout.record([("rows", rows(1009, 997, byte())), ("last", byte())])
+  destination = Layout.record([("rows", rows(997, 1009, byte())), ("last", flag())])
   var walk = Walk(source, destination, source.size, 1)
   paths = walk.cross([walk.start()], 0, source.size)
   expect paths.size == 2 and paths.all(path => path.trail != forgotten)
@@ -183,78 +188,22 @@ test "of the paths that jump to one offset and pair, only the one that fails fir
   expect ahead.values().map(path => path.bytes_read) == [3]
 }
 
-// A union whose tag decides its one byte of payload.
-fn mapping(payloads: [i128]) -> Layout {
-  Layout.union(uint8, List.filled_by(payloads.size, tag => Case {
-    name: "case{tag}",
-    tags: [exactly(tag)],
-    payload: Layout.ranged(uint8, [exactly(payloads[tag])]),
-  }))
-}
-
-// The source repeats each byte, and the destination is one byte behind and wants each to be one
-// more than the last, modulo the cycle. So one value is valid, and its last byte depends on the
-// count.
-fn counting(cycle: Size, count: Size, last: i128) -> (Layout, Layout) {
-  source = Layout.array(mapping(List.filled_by(cycle, i => i128(i))), count + 1)
-  destination = Layout.record([
-    ("first", Layout.ranged(uint8, [exactly(0)])),
-    ("steps", Layout.array(mapping(List.filled_by(cycle, i => i128((i + 1) % cycle))), count)),
-    ("last", Layout.ranged(uint8, [exactly(last)])),
-  ])
-
-  (source, destination)
-}
-
 test "pairs that take several periods to come back are followed exactly" {
   (cycle, base) = (each(2, 3, 7), each(0, 1 << 50))
+  (firsts, nexts) = cycles([cycle])
   for count in base..base + 24 {
     for last in 0..cycle {
-      (source, destination) = counting(cycle, count, last)
+      (source, destination) = stepping(firsts, nexts, count, one_of([last]))
       expect compare(source, destination, source.size).has_valid_value == (last == count % cycle)
       if base == 0 { expect_same_as_unrolled(source, destination) }
     }
   }
 }
 
-// The source repeats each byte, and the destination is one byte behind. So the destination reads a
-// row of tags, which starts with one of `firsts` and where each has to be in the last one's
-// `nexts`.
-fn stepping(firsts: [Int], nexts: [List<Int>], count: Size, last: Int) -> (Layout, Layout) {
-  cases = List.filled_by(nexts.size, tag => Case {
-    name: "case{tag}",
-    tags: [exactly(tag)],
-    payload: one_of(nexts[tag]),
-  })
-
-  source = Layout.array(mapping(List.filled_by(nexts.size, i => i128(i))), count + 1)
-  destination = Layout.record([
-    ("first", one_of(firsts)),
-    ("steps", Layout.array(Layout.union(uint8, cases), count)),
-    ("last", one_of([last])),
-  ])
-
-  (source, destination)
-}
-
-fn one_of(values: [Int]) -> Layout { Layout.ranged(uint8, values.map(value => exactly(value))) }
-
-// Returns the first tag of each cycle, and the tag that follows each tag.
-fn cycles(lengths: [Int]) -> (List<Int>, List<List<Int>>) {
-  var firsts = List<Int>(), nexts = List<List<Int>>()
-  for length in lengths {
-    first = nexts.size
-    firsts.push(first)
-    for i in 1..=length { nexts.push([first + i % length]) }
-  }
-
-  (firsts, nexts)
-}
-
 test "cycles that hardly ever come back together are followed through a huge array" {
   (firsts, nexts) = cycles([29, 23, 19, 17, 13, 11, 7, 5, 3, 2])
   (count, extra) = (1 << 50, each(0, 1))
-  (source, destination) = stepping(firsts, nexts, count + extra, count % 29)
+  (source, destination) = stepping(firsts, nexts, count + extra, one_of([count % 29]))
   expect compare(source, destination, source.size).has_valid_value == (extra == 0)
 }
 
@@ -280,7 +229,7 @@ test "any rule from one tag to the next is judged exactly, in work that its leng
   for count in [rng.below(5000), rng.below(1 << 54)] {
     lasts = any_after(firsts, tags_after(nexts, count))
     last = if rng.chance(0.5) { lasts[rng.below(lasts.size)] } else { rng.below(nexts.size) }
-    (source, destination) = stepping(firsts, nexts, count, last)
+    (source, destination) = stepping(firsts, nexts, count, one_of([last]))
     var walk = Walk(source, destination, source.size, none)
     _ = walk.cross([walk.start()], 0, source.size)
     expect walk.periods.size <= 5 * walk.graphs.node_count()

@@ -1,6 +1,6 @@
 // Compares what's found by way of simpler layouts with what a walk of the layouts themselves finds.
 import random { Rng }
-import ./compare { expect_true_examples }
+import ./compare { expect_same_outcomes }
 import ./integer { Interval }
 import ./layout { Case }
 import ./reinterpret { between, int32, uint16, uint64, uint8 }
@@ -46,24 +46,18 @@ fn random_union(edit rng: Rng, size: Size, style: Style) -> Layout {
   Layout.union(tag, cases, :packed)
 }
 
-fn expect_same_findings(source: Layout, destination: Layout, length: Size) {
-  (fast, plain) =
-    (compare_simplified(source, destination, length), compare(source, destination, length))
-  expect fast.has_valid_value == plain.has_valid_value
-  expect (fast.invalid_value is none) == (plain.invalid_value is none)
-  expect (fast.padding_read is none) == (plain.padding_read is none)
-
-  // Where padding is read, there are no checks to make.
-  expect fast.padding_read is not none or fast.can_fail == plain.can_fail
-  expect_true_examples(fast, source, destination, length)
-}
-
 test "simpler layouts give the same findings, case by case" (seed: u64) {
   var rng = random.new(seed)
   for size in [2, 3, 3, 4, 4, 5, 6, 8, 12] {
     style = Style { padding: [0.0, 0.0, 0.1][rng.below(3)], ranges: [0.2, 0.6][rng.below(2)] }
     source = random_repetitive(edit rng, size, style)
-    expect_same_findings(source, random_repetitive(edit rng, size, style), size)
+    destination = random_repetitive(edit rng, size, style)
+    fast = compare_simplified(source, destination, size)
+    slow = compare(source, destination, size)
+    expect_same_outcomes(fast, slow, source, destination)
+
+    // Where padding is read, there are no checks to make.
+    expect fast.padding_read is not none or fast.can_fail == slow.can_fail
   }
 }
 

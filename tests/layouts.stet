@@ -31,3 +31,43 @@ pub fn packet() -> Layout {
     ("items", Layout.slice(item)),
   ])
 }
+
+// A mark and then cells, each of which is one byte.
+pub fn row(width: Size, take cell: Layout, take mark: Layout? = none) -> Layout {
+  Layout.record([("mark", mark else cell), ("cells", Layout.array(cell, width - 1))])
+}
+
+pub fn rows(width: Size, count: Size, take cell: Layout, take mark: Layout? = none) -> Layout {
+  Layout.array(row(width, cell, mark), count)
+}
+
+pub fn one_of(values: [Int]) -> Layout { Layout.ranged(uint8, values.map(value => exactly(value))) }
+
+// Returns a source that repeats each byte, and a destination that's one byte behind. So the
+// destination reads a row of tags, which starts with one of `firsts` and where each has to be in
+// the last one's `nexts`.
+pub fn stepping(
+  firsts: [Int],
+  nexts: [List<Int>],
+  count: Size,
+  take last: Layout,
+) -> (Layout, Layout) {
+  repeat = union_of(List.filled_by(nexts.size, tag => one_of([tag])))
+  step = union_of(nexts.map(tags => one_of(tags)))
+  destination =
+    Layout.record([("first", one_of(firsts)), ("steps", Layout.array(step, count)), ("last", last)])
+
+  (Layout.array(repeat, count + 1), destination)
+}
+
+// Returns the first tag of each cycle, and the tag that follows each tag.
+pub fn cycles(lengths: [Int]) -> (List<Int>, List<List<Int>>) {
+  var firsts = List<Int>(), nexts = List<List<Int>>()
+  for length in lengths {
+    first = nexts.size
+    firsts.push(first)
+    for i in 1..=length { nexts.push([first + i % length]) }
+  }
+
+  (firsts, nexts)
+}

@@ -2,12 +2,10 @@
 import reinterpret { Layout, between, check, check_prefix, uint32 }
 import ./layouts { byte, byte_array, byte_slice, flag }
 
-// The rule that README.md gives.
-fn may_write(source: Layout, destination: Layout, is_prefix: Bool = false) -> Bool {
-  not is_prefix and check(destination, source) is :safe
-}
+// The rule that README.md gives for a whole view with no skip. No verdict covers any other view.
+fn may_write(source: Layout, destination: Layout) -> Bool { check(destination, source) is :safe }
 
-test "a prefix view that's safe both ways may not be written through" {
+test "a write through a prefix view that's safe both ways can spoil the source" {
   scalars = Layout.slice(Layout.ranged(uint32, [between(0, 0x10_ffff)])).aligned_to(1)
   three = byte_slice(most: 3)
   expect check_prefix(scalars, three) is :safe and check_prefix(three, scalars) is :safe
@@ -16,7 +14,6 @@ test "a prefix view that's safe both ways may not be written through" {
   expect check(byte_slice(), scalars) is :safe_after(conditions)
     and conditions.are_met([0, 0, 0, 0], 1)
     and not conditions.are_met([0xff, 0xff, 0xff, 0], 1)
-  expect not may_write(scalars, three, is_prefix: true)
   expect not may_write(scalars, three)
 }
 

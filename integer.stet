@@ -79,7 +79,7 @@ internal proof fn held_at_most_once(intervals: [Interval], value: Int) {
   if intervals.size > 0 { held_at_most_once(intervals[..intervals.size - 1], value) }
 }
 
-// An integer whose size isn't a power of two, such as a 24-bit sample, is stored as plain bytes.
+// An integer whose size isn't a power of two, such as a 24-bit sample, may be at any address.
 internal fn Integer.alignment(self) -> Int {
   claim result == if @size is 1 | 2 | 4 | 8 { @size } else { 1 }
 

@@ -9,7 +9,8 @@ const max_levels = 20_000
 type Outlook = may_shrink | stays(Fingerprint)
 
 // A sum of hashes, with one for each restricted integer. Two payloads that would be merged have the
-// same one. Others may too, which only gets a layout simplified for no gain.
+// same one. Others may too, which only gets a layout simplified for no gain. Even so, a simplified
+// layout may get another counterexample, so changing the hash changes some answers.
 data Fingerprint { sum: u64 }
 
 // This is the fingerprint of plain data, and of padding.

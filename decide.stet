@@ -34,7 +34,6 @@ internal fn decide(conversion: Conversion) -> Verdict {
   claim reads_no_skipped_byte(result, conversion.skip)
 
   Conversion { source, destination, view, skip } = conversion
-  prove has_length(source, source.size)
   fitting = source.lengths().shared_with(destination.lengths_that_fit(view, skip))
     else return :unusable(wrong_size(conversion))
   if skip == 0 and source == destination { return :safe }
@@ -79,10 +78,7 @@ fn all_checks(conversion: Conversion, findings: Findings) -> (List<Check>, Count
   claim have_sorted_intervals(result.0), are_after(result.0, conversion.skip)
 
   var (checks, example) = buffer_checks(conversion)
-  failure = findings.invalid_value else {
-    proof buffer_checks_suffice(checks, findings, conversion)
-    return (checks, example)
-  }
+  failure = findings.invalid_value else return (checks, example)
 
   late = value_checks(conversion.destination, findings.can_fail, offset: conversion.skip)
   proof add_exact(checks, late, findings, conversion)

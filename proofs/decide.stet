@@ -31,23 +31,6 @@ spec fn are_exact_for_buffer(checks: [Check], conversion: Conversion) -> Bool {
   }
 }
 
-proof fn buffer_checks_suffice(checks: [Check], findings: Findings, conversion: Conversion) {
-  require are_exact_for_buffer(checks, conversion), are_findings_of(findings, conversion)
-  require findings.padding_read is none, findings.invalid_value is none
-  claim are_exact(checks, conversion)
-
-  prove every memory: Memory {
-    if is_value_of(conversion.source, memory.bytes)
-        and memory.address >= 0
-        and memory.address % conversion.source.alignment == 0 {
-      run_checks(checks, memory, 0) == conversion.right_run(memory)
-    }
-  } by {
-    value = Value { bytes: memory.bytes }
-    prove if conversion.judges(value.bytes) { findings.include(conversion.outcome(value.bytes)) }
-  }
-}
-
 proof fn add_exact(early: [Check], late: [Check], findings: Findings, conversion: Conversion) {
   spec (destination, skip) = (conversion.destination, conversion.skip)
 
@@ -65,7 +48,6 @@ proof fn add_exact(early: [Check], late: [Check], findings: Findings, conversion
     }
   } by {
     value = Value { bytes: memory.bytes }
-    prove if conversion.judges(value.bytes) { findings.include(conversion.outcome(value.bytes)) }
     prove Input { memory, base: 0, first: 0 }.agrees(late, destination, findings.can_fail, skip)
     if skip <= value.bytes.size { part_after(skip, destination, value.bytes, 0, 0) }
     run_both(early, late, memory, 0)

@@ -42,9 +42,6 @@ proof fn last_member_is_fixed(
       }
     }
   } by {
-    inner = Spot { ..spot, at: spot.at + last.offset }
-    number = Number { value: first.value + integers_in_members(members[..count]) }
-    prove inner.of(last.layout, number.value) == inner.of(members[count].layout, number.value)
     spot.swap_last(members, last, 0, first.value)
   }
 }

@@ -49,7 +49,7 @@ Nothing follows the last element of a layout that ends in a slice, not even padd
 ## What's proved, and what's tested
 It's proved that a verdict is never wrong, that its checks pass just the right source values, and that its counterexample is real. It's only tested that an answer comes, how soon it comes, and how it's named and printed.
 
-The proofs cover fixed layouts of every size, layouts that end in a slice at every length, every skip, and values whose padding holds anything or was never written. A length *fits* if the destination can have it, or for a prefix view, if the destination has room in it.
+The proofs cover fixed layouts of every size, layouts that end in a slice at every length, every skip, and values whose padding holds anything or was never written. A length *fits* if the destination can have it, or for a prefix view, if it has room for the destination.
 
 The rules here are proved of every call of `check` and `check_prefix` that returns. With a skip, it's the bytes and the address after it that have to fit, be valid and be aligned as the destination.
 
